@@ -1,0 +1,274 @@
+// Splits a Markdown page into blocks, by CommonMark's rules and GitHub's for tables. This decides
+// which text can hold links, and which is code that only looks as if it did.
+
+pub type Kind = paragraph | heading(level: Int) | code
+pub data Block { kind: Kind, start: Int, end: Int }
+
+// `text` is the page with its quote and list markers blanked out. So a block that spans several
+// lines is one slice of it, and every offset is also an offset in the page.
+pub data Layout { text: List<u8>, blocks: List<Block> }
+
+type Container = quote | item(width: Int)
+
+// What the next line may continue.
+type Open = nothing | paragraph | table | empty_item | fence(marker: u8, length: Int)
+
+type Parser {
+  text: List<u8>,
+  blocks: List<Block> = [],
+  containers: List<Container> = [],
+  open: Open = :nothing,
+}
+
+// The unread part of a line. `column` is that of `at`, and `margin` is where its container begins.
+type Line { at: Int, end: Int, column: Int = 0, margin: Int = 0 }
+
+const blanks = ascii_set(" \t")
+const digits = ascii_set("0123456789")
+const code_indent = 4
+
+pub fn parse(page: [u8]) -> Layout {
+  var parser = Parser { text: copy page }
+  var at = if page.starts_with("\u{feff}") { 3 } else { 0 }
+  if front_matter_size(page[at..]) is some(size) {
+    parser.add(:code, at, at + size)
+    at += size
+  }
+
+  while at < page.size {
+    end = at + page[at..].find_or_end('\n')
+    parser.read_line(Line { at, end: at + page[at..end].trim_end().size })
+    at = end + 1
+  }
+
+  Layout { text: parser.text, blocks: parser.blocks }
+}
+
+fn front_matter_size(page: [u8]) -> Int? {
+  (first, rest) = page.cut('\n')
+  marker = first.trim_end()
+  if marker != "---".bytes and marker != "+++".bytes { return none }
+
+  var size = first.size
+  for line in (try rest).split('\n') {
+    size += 1 + line.size
+    if line.trim_end() == marker { return size }
+  }
+
+  none
+}
+
+fn Line.indent(self) -> Int { @column - @margin }
+fn Line.is_blank(self) -> Bool { @at == @end }
+
+fn Line.skip_blanks(edit self, text: [u8]) {
+  while @at < @end and blanks.has(text[@at]) {
+    @column += if text[@at] == '\t' { 4 - @column % 4 } else { 1 }
+    @at += 1
+  }
+}
+
+// Blanks out a container's marker, and moves the margin past it and one space.
+fn Line.skip_marker(edit self, edit text: List<u8>, size: Int) {
+  for at in @at..@at + size { text[at] = ' ' }
+  marker_end = @column + size
+  @skip_blanks(text)
+  @margin = min(marker_end + 1, @column)
+}
+
+fn Parser.add(edit self, kind: Kind, start: Int, end: Int) {
+  @blocks.push(Block { kind, start, end })
+}
+
+fn Parser.read_line(edit self, whole: Line) {
+  var line = whole
+  line.skip_blanks(@text)
+  depth = @continue_containers(edit line)
+  is_inside = depth == @containers.size
+  if is_inside and @open is :fence(marker, length) {
+    @continue_fence(line, marker, length)
+    return
+  }
+
+  if is_inside and @open is :paragraph and @underline_paragraph(line) { return }
+
+  opened = @open_containers(edit line, interrupts: is_inside and @open is :paragraph)
+  if opened.is_empty() and @open is :paragraph and not ends_paragraph(@text, line) {
+    // This holds even if the line leaves out its containers' markers.
+    @blocks[@blocks.size - 1].end = line.end
+    return
+  }
+
+  is_row = is_inside and opened.is_empty() and @open is :table and not ends_paragraph(@text, line)
+  @containers.truncate(depth)
+  @containers.extend(opened)
+  if is_row {
+    @add_cells(line.at, line.end)
+  } else if line.is_blank() {
+    @open = if opened.last() is some(:item(_)) { :empty_item } else { :nothing }
+  } else {
+    @begin_block(line)
+  }
+}
+
+// Returns how many of the open containers the line stays in.
+fn Parser.continue_containers(edit self, edit line: Line) -> Int {
+  for depth in 0..@containers.size {
+    match @containers[depth] {
+      :quote => {
+        if line.is_blank() or line.indent() >= code_indent or @text[line.at] != '>' { return depth }
+        line.skip_marker(edit @text, 1)
+      }
+      :item(_) if line.is_blank() => {
+        if @open is :empty_item and depth == @containers.size - 1 { return depth }
+      }
+      :item(width) => {
+        if line.indent() < width { return depth }
+        line.margin += width
+      }
+    }
+  }
+
+  @containers.size
+}
+
+fn Parser.open_containers(edit self, edit line: Line, interrupts: Bool) -> List<Container> {
+  var opened = List<Container>()
+  while not line.is_blank() and line.indent() < code_indent {
+    if @text[line.at] == '>' {
+      line.skip_marker(edit @text, 1)
+      opened.push(:quote)
+      continue
+    }
+
+    size = list_marker_size(@text[line.at..line.end], interrupts and opened.is_empty()) else break
+    outer_margin = line.margin
+    marker_end = line.column + size
+    line.skip_marker(edit @text, size)
+    is_padded = not line.is_blank() and line.indent() < code_indent
+    line.margin = if is_padded { line.column } else { marker_end + 1 }
+    opened.push(:item(line.margin - outer_margin))
+  }
+
+  opened
+}
+
+// Only a list that has some text and counts from 1 can interrupt a paragraph.
+fn list_marker_size(rest: [u8], interrupts: Bool) -> Int? {
+  count = rest.skip(0, digits)
+  marker = try rest.get(count)
+  is_marker = if count == 0 {
+    marker is '-' | '+' | '*'
+  } else {
+    count <= 9 and marker is '.' | ')'
+  }
+
+  if not is_marker or is_rule(rest) { return none }
+  if rest.get(count + 1) is some(next) and not blanks.has(next) { return none }
+  if interrupts and (rest.size == count + 1 or (count > 0 and rest[..count].to_int() != 1)) {
+    return none
+  }
+
+  count + 1
+}
+
+fn ends_paragraph(text: [u8], line: Line) -> Bool {
+  if line.is_blank() { return true }
+  rest = text[line.at..line.end]
+  line.indent() < code_indent
+    and (is_rule(rest) or heading_level(rest) is not none or opening_fence(rest) is not none)
+}
+
+fn Parser.begin_block(edit self, line: Line) {
+  rest = @text[line.at..line.end]
+  if line.indent() >= code_indent {
+    @open = :nothing
+    @add(:code, line.at, line.end)
+  } else if opening_fence(rest) is some(fence) {
+    @open = fence
+  } else if heading_level(rest) is some(level) {
+    start = line.at + rest.skip(level, blanks)
+    end = start + without_closing_hashes(@text[start..line.end]).size
+    @open = :nothing
+    @add(:heading(level), start, end)
+  } else if is_rule(rest) {
+    @open = :nothing
+  } else {
+    @open = :paragraph
+    @add(:paragraph, line.at, line.end)
+  }
+}
+
+fn Parser.continue_fence(edit self, line: Line, marker: u8, length: Int) {
+  rest = @text[line.at..line.end]
+  if line.indent() < code_indent and rest.size >= length and run_size(rest, marker) == rest.size {
+    @open = :nothing
+  } else {
+    @add(:code, line.at, line.end)
+  }
+}
+
+// Returns true if the line turns the paragraph above it into a heading or a table's first row.
+fn Parser.underline_paragraph(edit self, line: Line) -> Bool {
+  if line.is_blank() or line.indent() >= code_indent { return false }
+  rest = @text[line.at..line.end]
+  last = @blocks.size - 1
+  if rest[0] is '=' | '-' and run_size(rest, rest[0]) == rest.size {
+    @blocks[last].kind = :heading(if rest[0] == '=' { 1 } else { 2 })
+    @open = :nothing
+    return true
+  }
+
+  if not is_table_rule(rest) { return false }
+  Block { start, end, .. } = @blocks[last]
+  row_start = start + (@text[start..end].find_last('\n') else 0)
+  @blocks[last].end = row_start
+  @add_cells(row_start, end)
+  @open = :table
+  true
+}
+
+// Each cell is a paragraph, so that a stray backtick or bracket doesn't reach into the next.
+fn Parser.add_cells(edit self, start: Int, end: Int) {
+  var cell_start = start
+  for at in start..end {
+    if @text[at] == '|' and (at == start or @text[at - 1] != '\\') {
+      @add(:paragraph, cell_start, at)
+      cell_start = at + 1
+    }
+  }
+
+  @add(:paragraph, cell_start, end)
+}
+
+fn is_table_rule(rest: [u8]) -> Bool {
+  rest.all(c => c is '|' | '-' | ':' | ' ' | '\t') and rest.has('|') and rest.has('-')
+}
+
+fn is_rule(rest: [u8]) -> Bool {
+  marker = rest[0]
+  marker is '-' | '*' | '_'
+    and rest.all(c => c == marker or blanks.has(c))
+    and rest.count(c => c == marker) >= 3
+}
+
+fn opening_fence(rest: [u8]) -> Open? {
+  marker = rest[0]
+  if marker is not '`' | '~' { return none }
+  length = run_size(rest, marker)
+  if length < 3 or (marker == '`' and rest[length..].has('`')) { return none }
+  :fence(marker, length)
+}
+
+fn heading_level(rest: [u8]) -> Int? {
+  level = run_size(rest, '#')
+  if 1 <= level <= 6 and (level == rest.size or blanks.has(rest[level])) { level } else { none }
+}
+
+fn without_closing_hashes(title: [u8]) -> [u8] {
+  kept = title.trim_end_chars("#")
+  if kept.last() is some(last) and not blanks.has(last) { title } else { kept.trim_end() }
+}
+
+// Returns how many times `c` is repeated at the start of `text`.
+pub fn run_size(text: [u8], c: u8) -> Int { text.find_where(other => other != c) else text.size }

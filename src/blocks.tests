@@ -1,0 +1,57 @@
+// Shows each block that has any text as its kind and its words.
+fn outline(page: Str) -> Text {
+  layout = parse(page)
+  var shown = List<Text>()
+  for block in layout.blocks {
+    words = layout.text[block.start..block.end].utf8_lossy().words().list().join(" ")
+    kind = match block.kind {
+      :paragraph => "p"
+      :heading(level) => "h{level}"
+      :code => "code"
+    }
+
+    if not words.is_empty() { shown.push("{kind}({words})") }
+  }
+
+  shown.join(" ")
+}
+
+test "headings" {
+  expect outline("# One\ntext\n### Two ##\n#5 bolts\n\n## C#")
+    == "h1(One) p(text) h3(Two) p(#5 bolts) h2(C#)"
+  expect outline("One\r\n===\r\n\r\nTwo\nlines\n-\n\n---\nend") == "h1(One) h2(Two lines) p(end)"
+  expect outline("\u{feff}# One") == "h1(One)"
+}
+
+test "a fence is closed only by one that's as long" {
+  expect outline("````md\n```\n# a\n````\nb") == "code(```) code(# a) p(b)"
+  expect outline("~~~\n```\n    ~~~\na") == "code(```) code(~~~) code(a)"
+  expect outline("```a``` b") == "p(```a``` b)"
+}
+
+test "a fence ends with its container" {
+  expect outline("> ```\n> a\nb") == "code(a) p(b)"
+  expect outline("1. ```\n   a\n\n   b\n   ```\n   c") == "code(a) code(b) p(c)"
+}
+
+test "indentation is measured from the container" {
+  expect outline("a\n    b\n\n    c\n\td") == "p(a b) code(c) code(d)"
+  expect outline("- a\n\n    b\n\n      c\n    - d") == "p(a) p(b) code(c) p(d)"
+  expect outline("-\ta\n\n\tb\n\n\t\tc") == "p(a) p(b) code(c)"
+  expect outline("-\n\n    a") == "code(a)"
+  expect outline(">     a\n> # b") == "code(a) h1(b)"
+}
+
+test "a paragraph goes on without its markers" {
+  expect outline("> a\nb\n> c\n---") == "p(a b c)"
+  expect outline("a\n2. b\n1. c\n2. d") == "p(a 2. b) p(c) p(d)"
+}
+
+test "front matter is code" {
+  expect outline("---\ntitle: a\n---\nb") == "code(--- title: a ---) p(b)"
+  expect outline("---\nb") == "p(b)"
+}
+
+test "a table is read a cell at a time" {
+  expect outline("a\nb | c\n-|-\n`d | e\\|f\n\ng | h") == "p(a) p(b) p(c) p(`d) p(e\\|f) p(g | h)"
+}

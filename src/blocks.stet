@@ -1,7 +1,8 @@
 // Splits a Markdown page into blocks, by CommonMark's rules and GitHub's for tables. This decides
 // which text can hold links, and which is code that only looks as if it did.
+import ./link_syntax { Definition, spaces }
 
-pub type Kind = paragraph | heading(level: Int) | code
+pub type Kind = paragraph | heading(level: Int) | code | definition(Definition)
 pub data Block { kind: Kind, start: Int, end: Int }
 
 // `text` is the page with its quote and list markers blanked out. So a block that spans several
@@ -41,6 +42,7 @@ pub fn parse(page: [u8]) -> Layout {
     at = end + 1
   }
 
+  parser.close_paragraph()
   Layout { text: parser.text, blocks: parser.blocks }
 }
 
@@ -99,6 +101,7 @@ fn Parser.read_line(edit self, whole: Line) {
     return
   }
 
+  @close_paragraph()
   is_row = is_inside and opened.is_empty() and @open is :table and not ends_paragraph(@text, line)
   @containers.truncate(depth)
   @containers.extend(opened)
@@ -212,20 +215,37 @@ fn Parser.continue_fence(edit self, line: Line, marker: u8, length: Int) {
 fn Parser.underline_paragraph(edit self, line: Line) -> Bool {
   if line.is_blank() or line.indent() >= code_indent { return false }
   rest = @text[line.at..line.end]
+  marker = rest[0]
+  is_underline = marker is '=' | '-' and run_size(rest, marker) == rest.size
+  if not is_underline and not is_table_rule(rest) { return false }
+
+  @close_paragraph()
   last = @blocks.size - 1
-  if rest[0] is '=' | '-' and run_size(rest, rest[0]) == rest.size {
-    @blocks[last].kind = :heading(if rest[0] == '=' { 1 } else { 2 })
-    @open = :nothing
-    return true
+  Block { kind: :paragraph, start, end } = @blocks[last] else return false
+  if is_underline {
+    @blocks[last].kind = :heading(if marker == '=' { 1 } else { 2 })
+  } else {
+    row_start = start + (@text[start..end].find_last('\n') else 0)
+    @blocks[last].end = row_start
+    @add_cells(row_start, end)
+    @open = :table
   }
 
-  if not is_table_rule(rest) { return false }
-  Block { start, end, .. } = @blocks[last]
-  row_start = start + (@text[start..end].find_last('\n') else 0)
-  @blocks[last].end = row_start
-  @add_cells(row_start, end)
-  @open = :table
   true
+}
+
+// Splits off the definitions that the open paragraph begins with, now that its end is known.
+fn Parser.close_paragraph(edit self) {
+  if @open is not :paragraph { return }
+  @open = :nothing
+  paragraph = @blocks.pop() else panic("an open paragraph is the last block")
+  var at = paragraph.start
+  while link_syntax.definition(@text[..paragraph.end], at) is some(definition) {
+    @add(:definition(definition), at, definition.end)
+    at = @text[..paragraph.end].skip(definition.end, spaces)
+  }
+
+  if at < paragraph.end { @add(:paragraph, at, paragraph.end) }
 }
 
 // Each cell is a paragraph, so that a stray backtick or bracket doesn't reach into the next.

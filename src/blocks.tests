@@ -8,6 +8,7 @@ fn outline(page: Str) -> Text {
       :paragraph => "p"
       :heading(level) => "h{level}"
       :code => "code"
+      :definition(_) => "def"
     }
 
     if not words.is_empty() { shown.push("{kind}({words})") }
@@ -54,4 +55,10 @@ test "front matter is code" {
 
 test "a table is read a cell at a time" {
   expect outline("a\nb | c\n-|-\n`d | e\\|f\n\ng | h") == "p(a) p(b) p(c) p(`d) p(e\\|f) p(g | h)"
+}
+
+test "definitions can only begin a paragraph" {
+  expect outline("[a]: a\n[b]:\n b\nc\n[d]: d") == "def([a]: a) def([b]: b) p(c [d]: d)"
+  expect outline("> [a]:\n> a\n\n# [b]: b") == "def([a]: a) h1([b]: b)"
+  expect outline("[a]: a\nb\n---\n[c]: c\n---") == "def([a]: a) h2(b) def([c]: c)"
 }

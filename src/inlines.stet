@@ -1,0 +1,130 @@
+// Separates a block's wording from its links.
+import ./blocks { run_size }
+import ./link_syntax { Site, is_escape }
+
+// `label` is the wording that the link is attached to.
+pub data Link { site: Site, label: Text }
+
+// `wording` keeps some markup, but only as punctuation that no anchor or word would include.
+pub data Inlines { wording: List<u8> = [], links: List<Link> = [] }
+
+// A `[` or `![` that hasn't been closed. Its label begins at `at`, and at `wording_at` in the
+// wording.
+type Opener { at: Int, wording_at: Int, is_image: Bool }
+
+type Scanner {
+  text: [u8],
+  at: Int,
+  found: Inlines = Inlines {},
+  openers: List<Opener> = [],
+  last_link_at: Int = 0,        // Links don't nest, so no `[` before this can begin one.
+  underscores: List<Int> = [],  // Where in the wording an emphasis may have begun.
+}
+
+// Reads `text` from `start` to its end. `defined` has the keys of the page's definitions.
+pub fn scan(text: [u8], start: Int, defined: Set<Text>) -> Inlines {
+  var scanner = Scanner { text, at: start }
+  while scanner.at < text.size {
+    match text[scanner.at] {
+      '\\' if is_escape(text, scanner.at) => {
+        scanner.at += 1
+        scanner.keep(1)
+      }
+      '`' => scanner.read_code_span()
+      '&' => scanner.read_reference()
+      '_' => scanner.read_underscores()
+      '[' => scanner.open_bracket(is_image: false)
+      '!' if text.get(scanner.at + 1) == '[' => scanner.open_bracket(is_image: true)
+      ']' => scanner.close_bracket(defined)
+      else => scanner.keep(1)
+    }
+  }
+
+  scanner.found
+}
+
+fn Scanner.keep(edit self, size: Int) {
+  @found.wording.extend(@text[@at..@at + size])
+  @at += size
+}
+
+fn Scanner.read_code_span(edit self) {
+  ticks = run_size(@text[@at..], '`')
+  var at = @at + ticks
+  while @text[at..].find('`') is some(gap) {
+    close = at + gap
+    at = close + run_size(@text[close..], '`')
+    if at - close == ticks {
+      @found.wording.extend(@text[@at + ticks..close].trim())
+      @at = at
+      return
+    }
+  }
+
+  @keep(ticks)
+}
+
+fn Scanner.read_reference(edit self) {
+  if link_syntax.character_reference(@text, @at) is some((character, end)) {
+    @found.wording.extend(character)
+    @at = end
+  } else {
+    @keep(1)
+  }
+}
+
+// An anchor keeps the underscores of snake_case but not those of _emphasis_, which become stars.
+fn Scanner.read_underscores(edit self) {
+  size = run_size(@text[@at..], '_')
+  before = @text.get(@at - 1) else ' '
+  after = @text.get(@at + size) else ' '
+  for _ in 0..size {
+    here = @found.wording.size
+    @keep(1)
+    if before.is_space() or is_in_word(after) {
+      if not is_in_word(before) and not after.is_space() { @underscores.push(here) }
+    } else if @underscores.pop() is some(opening) {
+      @found.wording[opening] = '*'
+      @found.wording[here] = '*'
+    }
+  }
+}
+
+fn is_in_word(c: u8) -> Bool { c.is_letter() or c.is_digit() or c > 127 }
+
+fn Scanner.open_bracket(edit self, is_image: Bool) {
+  @keep(if is_image { 2 } else { 1 })
+  @openers.push(Opener { at: @at, wording_at: @found.wording.size, is_image })
+}
+
+fn Scanner.close_bracket(edit self, defined: Set<Text>) {
+  close = @at
+  @keep(1)
+  opener = @openers.pop() else return
+  if not opener.is_image and opener.at < @last_link_at { return }
+
+  if link_syntax.inline_target(@text, @at) is some((site, end)) {
+    label = @found.wording[opener.wording_at..@found.wording.size - 1]
+    @found.links.push(Link { site, label: link_syntax.label_key(label) })
+    @at = end
+  } else {
+    @at = reference_end(@text, opener.at, close, defined) else return
+  }
+
+  if opener.is_image {
+    // An image's description isn't shown, so it isn't part of a heading's anchor.
+    @found.wording.truncate(opener.wording_at)
+    while @underscores.last() is some(at) and at >= opener.wording_at { _ = @underscores.pop() }
+  } else {
+    @last_link_at = opener.at
+  }
+}
+
+// If the brackets around `start..close` begin `[text][label]`, `[label][]` or `[label]`, and the
+// label is defined, returns where that ends.
+fn reference_end(text: [u8], start: Int, close: Int, defined: Set<Text>) -> Int? {
+  end = link_syntax.label_end(text, close + 1) else (close + 1)
+  label = if end > close + 3 { text[close + 2..end - 1] } else { text[start..close] }
+  if label.size > link_syntax.max_label_size { return none }
+  if defined.has(link_syntax.label_key(label)) { end } else { none }
+}

@@ -1,0 +1,30 @@
+fn read(text: Str) -> Inlines { scan(text, 0, Set.of(["ref"])) }
+fn wording(text: Str) -> Text { read(text).wording.utf8_lossy() }
+
+fn links(text: Str) -> Text {
+  read(text).links.map(link => "{link.label}={text[link.site.start..link.site.end]}").join(" ")
+}
+
+test "links and images" {
+  expect links("See [The\n`a]` Guide](a.md 'x') and ![b](b.png).") == "the a] guide=a.md b=b.png"
+  expect links("[![badge](b.svg)](a.md)") == "badge=b.svg ![=a.md"
+  expect links("[a [b] c](d)") == "a [b] c=d"
+}
+
+test "what only looks like a link is wording" {
+  expect links(each("`[a](b)`", "`` ` [a](b) ``", `\[a](b)`, `[a\](b)`, "[a] (b)", "[a`](b)`"))
+    == ""
+  expect links("[a][ref](b)") == ""
+  expect links("[a [ref] c](d)") == ""
+  expect links("[a [b](c) d](e)") == "b=c"
+}
+
+test "a stray backtick or an undefined label hides no link" {
+  expect links("` [a](b) ``") == "a=b"
+  expect links("[a][other](b)") == "other=b"
+}
+
+test "the wording leaves out targets and the descriptions of images" {
+  expect wording("[a](b 'c') [d][ref] ![_e](f)g_ &amp; \\# ` h `") == "[a] [d] ![g_ & # h"
+  expect wording("_a_ snake_case __b__ `__c__` _d") == "*a* snake_case **b** __c__ _d"
+}

@@ -1,8 +1,9 @@
 // Splits a Markdown page into blocks, by CommonMark's rules and GitHub's for tables. This decides
 // which text can hold links, and which is code that only looks as if it did.
 import ./link_syntax { Definition, spaces }
+import ./tags
 
-pub type Kind = paragraph | heading(level: Int) | code | definition(Definition)
+pub type Kind = paragraph | heading(level: Int) | code | html | definition(Definition)
 pub data Block { kind: Kind, start: Int, end: Int }
 
 // `text` is the page with its quote and list markers blanked out. So a block that spans several
@@ -12,7 +13,13 @@ pub data Layout { text: List<u8>, blocks: List<Block> }
 type Container = quote | item(width: Int)
 
 // What the next line may continue.
-type Open = nothing | paragraph | table | empty_item | fence(marker: u8, length: Int)
+type Open =
+  | nothing
+  | paragraph
+  | table
+  | empty_item
+  | fence(marker: u8, length: Int)
+  | html(tags.BlockEnd)
 
 type Parser {
   text: List<u8>,
@@ -89,6 +96,11 @@ fn Parser.read_line(edit self, whole: Line) {
   is_inside = depth == @containers.size
   if is_inside and @open is :fence(marker, length) {
     @continue_fence(line, marker, length)
+    return
+  }
+
+  if is_inside and @open is :html(ending) {
+    @continue_html(line, copy ending)
     return
   }
 
@@ -178,8 +190,11 @@ fn list_marker_size(rest: [u8], interrupts: Bool) -> Int? {
 fn ends_paragraph(text: [u8], line: Line) -> Bool {
   if line.is_blank() { return true }
   rest = text[line.at..line.end]
-  line.indent() < code_indent
-    and (is_rule(rest) or heading_level(rest) is not none or opening_fence(rest) is not none)
+  if line.indent() >= code_indent { return false }
+  is_rule(rest)
+    or heading_level(rest) is not none
+    or opening_fence(rest) is not none
+    or tags.block_end(rest, interrupts_paragraph: true) is not none
 }
 
 fn Parser.begin_block(edit self, line: Line) {
@@ -194,6 +209,10 @@ fn Parser.begin_block(edit self, line: Line) {
     end = start + without_closing_hashes(@text[start..line.end]).size
     @open = :nothing
     @add(:heading(level), start, end)
+  } else if tags.block_end(rest, interrupts_paragraph: false) is some(ending) {
+    @open = :html(ending)
+    @add(:html, line.at, line.end)
+    @continue_html(line, ending)
   } else if is_rule(rest) {
     @open = :nothing
   } else {
@@ -209,6 +228,16 @@ fn Parser.continue_fence(edit self, line: Line, marker: u8, length: Int) {
   } else {
     @add(:code, line.at, line.end)
   }
+}
+
+fn Parser.continue_html(edit self, line: Line, ending: tags.BlockEnd) {
+  @blocks[@blocks.size - 1].end = line.end
+  is_last = match ending {
+    :blank_line => line.is_blank()
+    :text(closer) => tags.find_end(@text[line.at..line.end], closer) is not none
+  }
+
+  if is_last { @open = :nothing }
 }
 
 // Returns true if the line turns the paragraph above it into a heading or a table's first row.

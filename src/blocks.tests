@@ -8,6 +8,7 @@ fn outline(page: Str) -> Text {
       :paragraph => "p"
       :heading(level) => "h{level}"
       :code => "code"
+      :html => "html"
       :definition(_) => "def"
     }
 
@@ -61,4 +62,12 @@ test "definitions can only begin a paragraph" {
   expect outline("[a]: a\n[b]:\n b\nc\n[d]: d") == "def([a]: a) def([b]: b) p(c [d]: d)"
   expect outline("> [a]:\n> a\n\n# [b]: b") == "def([a]: a) h1([b]: b)"
   expect outline("[a]: a\nb\n---\n[c]: c\n---") == "def([a]: a) h2(b) def([c]: c)"
+}
+
+test "HTML blocks" {
+  expect outline("a\n<div>\n# b\n\n# c") == "p(a) html(<div> # b) h1(c)"
+  expect outline("<!--\n\n# a\n-->\nb") == "html(<!-- # a -->) p(b)"
+  expect outline("<PRE>\n\na\n</PRE>\nb") == "html(<PRE> a </PRE>) p(b)"
+  expect outline("<img src=a>\nb\n\n<i>c</i>\n<img src=d>")
+    == "html(<img src=a> b) p(<i>c</i> <img src=d>)"
 }

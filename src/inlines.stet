@@ -1,12 +1,16 @@
 // Separates a block's wording from its links.
 import ./blocks { run_size }
 import ./link_syntax { Site, is_escape }
+import ./tags
 
 // `label` is the wording that the link is attached to.
 pub data Link { site: Site, label: Text }
 
+// An id that an HTML tag gives to the place at `wording_at` in the wording.
+pub data Anchor { id: Text, wording_at: Int }
+
 // `wording` keeps some markup, but only as punctuation that no anchor or word would include.
-pub data Inlines { wording: List<u8> = [], links: List<Link> = [] }
+pub data Inlines { wording: List<u8> = [], links: List<Link> = [], anchors: List<Anchor> = [] }
 
 // A `[` or `![` that hasn't been closed. Its label begins at `at`, and at `wording_at` in the
 // wording.
@@ -31,11 +35,27 @@ pub fn scan(text: [u8], start: Int, defined: Set<Text>) -> Inlines {
         scanner.keep(1)
       }
       '`' => scanner.read_code_span()
+      '<' => scanner.read_angle_bracket()
       '&' => scanner.read_reference()
       '_' => scanner.read_underscores()
       '[' => scanner.open_bracket(is_image: false)
       '!' if text.get(scanner.at + 1) == '[' => scanner.open_bracket(is_image: true)
       ']' => scanner.close_bracket(defined)
+      else => scanner.keep(1)
+    }
+  }
+
+  scanner.found
+}
+
+// Reads an HTML block, in which Markdown's syntax is shown as it's written.
+pub fn scan_html(text: [u8], start: Int) -> Inlines {
+  var scanner = Scanner { text, at: start }
+  while scanner.at < text.size {
+    match text[scanner.at] {
+      '<' if tags.is_left_open(text[scanner.at..]) => break
+      '<' => scanner.read_angle_bracket()
+      '&' => scanner.read_reference()
       else => scanner.keep(1)
     }
   }
@@ -62,6 +82,31 @@ fn Scanner.read_code_span(edit self) {
   }
 
   @keep(ticks)
+}
+
+fn Scanner.read_angle_bracket(edit self) {
+  tag = tags.read(@text, @at) else {
+    @keep(autolink_size(@text[@at..]) else 1)
+    return
+  }
+
+  for attribute in tag.attributes {
+    site = attribute.value
+    if attribute.name is "href" | "src" {
+      @found.links.push(Link { site, label: "<{tag.name}>" })
+    } else if attribute.name == "id" or (attribute.name == "name" and tag.name == "a") {
+      id = link_syntax.unescape(@text[site.start..site.end], site.wrapping).utf8_lossy()
+      @found.anchors.push(Anchor { id, wording_at: @found.wording.size })
+    }
+  }
+
+  @at = tag.end
+}
+
+// A URL in angle brackets is shown whole, whatever brackets it has in it.
+fn autolink_size(text: [u8]) -> Int? {
+  size = 2 + try text[1..].find_where(c => c <= ' ' or c is '<' | '>')
+  if text[size - 1] == '>' and link_syntax.has_scheme(text[1..size]) { size } else { none }
 }
 
 fn Scanner.read_reference(edit self) {
@@ -115,6 +160,7 @@ fn Scanner.close_bracket(edit self, defined: Set<Text>) {
     // An image's description isn't shown, so it isn't part of a heading's anchor.
     @found.wording.truncate(opener.wording_at)
     while @underscores.last() is some(at) and at >= opener.wording_at { _ = @underscores.pop() }
+    @found.anchors.retain(anchor => anchor.wording_at < opener.wording_at)
   } else {
     @last_link_at = opener.at
   }

@@ -28,3 +28,20 @@ test "the wording leaves out targets and the descriptions of images" {
   expect wording("[a](b 'c') [d][ref] ![_e](f)g_ &amp; \\# ` h `") == "[a] [d] ![g_ & # h"
   expect wording("_a_ snake_case __b__ `__c__` _d") == "*a* snake_case **b** __c__ _d"
 }
+
+test "HTML has links and anchors too" {
+  expect links(`<A class=x HREF = "a.md">a</A> <img alt='[b](c)' src=d.png />`)
+    == "<a>=a.md <img>=d.png"
+  expect read(`a <a name="b"></a>c<p id='d' name=e>`).anchors
+    == [Anchor { id: "b", wording_at: 2 }, Anchor { id: "d", wording_at: 3 }]
+  expect wording("<b>a</b> < c <!-- d -->") == "a < c "
+}
+
+test "comments, scripts and autolinks hold no links" {
+  expect links("<!-- [a](b) --> <script>'<a href=c>'</script> <http://x/[d](e)> `<a href=f>`") == ""
+}
+
+test "Markdown in an HTML block is only wording" {
+  found = scan_html("<div>[a](b) <a href=c> <!-- <a href=d>", 0)
+  expect found.wording == "[a](b)  ".bytes and found.links.size == 1
+}

@@ -13,6 +13,10 @@ pub data Definition { label: Text, site: Site, end: Int }
 
 pub const spaces = ascii_set(" \t\r\n")
 const line_blanks = ascii_set(" \t\r")
+
+const scheme_characters =
+  ascii_set_where(c => c is 'a'..='z' | 'A'..='Z' | '0'..='9' | '+' | '.' | '-')
+
 const punctuation = ascii_set_where(c => c is '!'..='/' | ':'..='@' | '['..='`' | '{'..='~')
 
 // CommonMark's limit on a label, and the one that GitHub has on parentheses in a target.
@@ -21,6 +25,13 @@ const max_nesting = 32
 
 pub fn is_escape(text: [u8], at: Int) -> Bool {
   text[at] == '\\' and text.get(at + 1) is some(next) and punctuation.has(next)
+}
+
+// Returns true if the URL begins as `https:` or `mailto:` does.
+pub fn has_scheme(url: [u8]) -> Bool {
+  url.first() is some(first)
+    and first.is_letter()
+    and url.get(url.skip(0, scheme_characters)) == ':'
 }
 
 // Reads `(target "title")` at `at`, and returns the target and where the parentheses end.

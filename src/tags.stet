@@ -1,0 +1,118 @@
+// Reads the HTML that Markdown may contain.
+import ./link_syntax { Site, spaces }
+
+pub data Attribute { name: Text, value: Site }
+
+// A comment, a declaration or a whole script counts as a tag with no name.
+pub data Tag { name: Text = "", attributes: List<Attribute> = [], end: Int }
+
+// An HTML block ends at a blank line, or else with the line that holds a certain text.
+pub type BlockEnd = blank_line | text(Text)
+
+const name_characters = ascii_set_where(c => c is 'a'..='z' | 'A'..='Z' | '0'..='9' | '-')
+
+const attribute_characters =
+  ascii_set_where(c => c > ' ' and c is not '"' | '\'' | '<' | '>' | '=' | '/' | '(' | '[' | '`')
+
+const value_ends = ascii_set(" \t\r\n\"'=<>`")
+
+// Each of these begins something whose contents aren't markup, and is followed by what ends it.
+const opaque: List<(Text, Text)> = [
+  ("<!--", "-->"),
+  ("<?", "?>"),
+  ("<![cdata[", "]]>"),
+  ("<!doctype", ">"),
+  ("<script", "</script>"),
+  ("<style", "</style>"),
+  ("<textarea", "</textarea>"),
+]
+
+// The tags that begin a block even with text after them, as CommonMark lists them.
+const block_names = Set.of(
+  """
+    address article aside base basefont blockquote body caption center col colgroup dd details
+    dialog dir div dl dt fieldset figcaption figure footer form frame frameset h1 h2 h3 h4 h5 h6
+    head header hr html iframe legend li link main menu menuitem nav noframes ol optgroup option p
+    param search section summary table tbody td tfoot th thead title tr track ul
+    """.words()
+    .map(name => "{name}")
+)
+
+// If this line begins an HTML block, returns what will end it.
+pub fn block_end(line: [u8], interrupts_paragraph: Bool) -> BlockEnd? {
+  if not line.starts_with("<") { return none }
+  if opaque_end(line) is some(closer) { return :text(closer) }
+  (name, name_end) = try read_name(line, 0)
+  if line.get(name_end) is some(next) and next is not ' ' | '\t' | '>' | '/' { return none }
+  if name == "pre" and line[1] != '/' { return :text("</pre>") }
+  is_alone = read(line, 0)?.end == line.size
+  if block_names.has(name) or (is_alone and not interrupts_paragraph) { :blank_line } else { none }
+}
+
+// Reads the tag whose `<` is at `start`.
+pub fn read(text: [u8], start: Int) -> Tag? {
+  if opaque_end(text[start..]) is some(closer) {
+    return Tag { end: start + try find_end(text[start..], closer) }
+  }
+
+  (name, name_end) = try read_name(text, start)
+  var attributes = List<Attribute>(), at = name_end
+  loop {
+    next = text.skip(at, spaces)
+    if text[next..].starts_with(">") { return Tag { name, attributes, end: next + 1 } }
+    if text[next..].starts_with("/>") { return Tag { name, attributes, end: next + 2 } }
+    if next == at { return none }
+
+    at = text.skip(next, attribute_characters)
+    if at == next { return none }
+    equals = text.skip(at, spaces)
+    if text.get(equals) == '=' {
+      (value, end) = try read_value(text, text.skip(equals + 1, spaces))
+      attributes.push(Attribute { name: text[next..at].lower_ascii().utf8_lossy(), value })
+      at = end
+    }
+  }
+}
+
+// Returns the offset just after the first `closer`, in any case.
+pub fn find_end(text: [u8], closer: Str) -> Int? {
+  for at in 0..text.size {
+    if text[at..].starts_with_no_case_ascii(closer) { return at + closer.size }
+  }
+
+  none
+}
+
+// Returns true if the tag at the start of `text` hides all up to a closer that never comes.
+pub fn is_left_open(text: [u8]) -> Bool {
+  opaque_end(text) is some(closer) and find_end(text, closer) is none
+}
+
+fn opaque_end(text: [u8]) -> Text? {
+  for (opener, closer) in opaque {
+    if not text.starts_with_no_case_ascii(opener) { continue }
+    is_longer_name =
+      opener[1].is_letter() and text.get(opener.size) is some(next) and name_characters.has(next)
+    if not is_longer_name { return closer }
+  }
+
+  none
+}
+
+fn read_name(text: [u8], start: Int) -> (Text, Int)? {
+  at = start + if text.get(start + 1) == '/' { 2 } else { 1 }
+  if not (try text.get(at)).is_letter() { return none }
+  end = text.skip(at, name_characters)
+  (text[at..end].lower_ascii().utf8_lossy(), end)
+}
+
+fn read_value(text: [u8], start: Int) -> (Site, Int)? {
+  first = try text.get(start)
+  if first is '"' | '\'' {
+    end = start + 1 + try text[start + 1..].find(first)
+    return (Site { start: start + 1, end, wrapping: :quoted_attribute }, end + 1)
+  }
+
+  end = start + text[start..].find_in_or_end(value_ends)
+  if end > start { (Site { start, end, wrapping: :bare_attribute }, end) } else { none }
+}

@@ -1,0 +1,162 @@
+// A page as the rest of the program sees it: sections, with their wording, anchors and links.
+import unicode
+import ./blocks { Block }
+import ./inlines { Inlines, Link }
+import ./link_syntax
+
+// A heading and the text up to the next one. An HTML anchor in the text begins a section too, below
+// every level of heading. A page's first section is whatever comes before any of those.
+pub data Section {
+  level: Int = 0,
+  title: Text = "",          // the heading, in the form of an anchor
+  anchors: List<Text> = [],  // the one to use in a new link comes first
+  parent: Int? = none,
+  heading: Text = "",
+  body: Text = "",
+  links: List<Link> = [],
+}
+
+// `anchors` gives the position of the section that each anchor leads to.
+pub data Page { bytes: List<u8>, sections: List<Section>, anchors: Map<Text, Int> }
+
+const anchor_level = 7
+
+type Builder { sections: List<Section> = [Section {}], slug_uses: Map<Text, Int> = Map() }
+
+pub fn parse(take bytes: List<u8>) -> Page {
+  layout = blocks.parse(bytes)
+  var defined = Set<Text>()
+  for block in layout.blocks {
+    if block.kind is :definition(definition) { defined.add(definition.label) }
+  }
+
+  var builder = Builder {}
+  for block in layout.blocks { builder.add_block(block, layout.text[..block.end], defined) }
+
+  var sections = take builder.sections
+  set_parents(edit sections)
+  anchors = index_anchors(edit sections)
+  Page { bytes, sections, anchors }
+}
+
+// The page's first heading, in the form of an anchor.
+pub fn Page.title(self) -> Str {
+  @sections.first_where(section => 0 < section.level < anchor_level)?.title else ""
+}
+
+// Returns the URL that one of this page's links has as its target.
+pub fn Page.url(self, link: Link) -> List<u8> {
+  link_syntax.unescape(@bytes[link.site.start..link.site.end], link.site.wrapping)
+}
+
+fn Builder.add_block(edit self, block: Block, text: [u8], defined: Set<Text>) {
+  match block.kind {
+    :heading(level) => @add_heading(level, inlines.scan(text, block.start, defined))
+    :paragraph => @add_text(inlines.scan(text, block.start, defined))
+    :html => @add_text(inlines.scan_html(text, block.start))
+    :code => @add_wording(text[block.start..])
+    :definition(definition) => @add_links([Link { site: definition.site, label: definition.label }])
+  }
+}
+
+fn Builder.add_wording(edit self, wording: [u8]) {
+  @sections[@sections.size - 1].body.add("{wording.utf8_lossy()}\n")
+}
+
+fn Builder.add_links(edit self, links: [Link]) { @sections[@sections.size - 1].links.extend(links) }
+
+fn Builder.add_text(edit self, found: Inlines) {
+  var at = 0
+  for anchor in found.anchors {
+    @add_wording(found.wording[at..anchor.wording_at])
+    @sections.push(Section { level: anchor_level, title: anchor.id, anchors: [anchor.id] })
+    at = anchor.wording_at
+  }
+
+  @add_wording(found.wording[at..])
+  @add_links(found.links)
+}
+
+fn Builder.add_heading(edit self, level: Int, found: Inlines) {
+  wording = found.wording.utf8_lossy()
+  (heading, custom_id) = split_custom_id(wording)
+  title = if custom_id is some(id) { "{id}" } else { slug(heading) }
+  var anchors: List<Text> = [if custom_id is none { @numbered(title) } else { title }]
+  anchors.extend(found.anchors.map(anchor => anchor.id))
+
+  // An HTML anchor just above a heading is another name for it.
+  while @sections[@sections.size - 1].is_bare_anchor() {
+    anchors.extend(@sections[@sections.size - 1].anchors)
+    @sections.truncate(@sections.size - 1)
+  }
+
+  @sections.push(Section { level, title, anchors, heading, links: found.links })
+}
+
+fn Section.is_bare_anchor(self) -> Bool {
+  @level == anchor_level and @body.is_blank() and @links.is_empty()
+}
+
+// Splits a heading such as `Setting up {#setup}`.
+fn split_custom_id(wording: Str) -> (Str, Str?) {
+  (heading, some(rest)) = wording.cut_last_text("\{#") else return (wording, none)
+  id = rest.strip_suffix("}")?.trim() else return (wording, none)
+  if id.words().count() == 1 { (heading, id) } else { (wording, none) }
+}
+
+// Returns the anchor that GitHub gives to a heading.
+fn slug(heading: Str) -> Text {
+  var anchor = ""
+  for c in unicode.lower(heading).chars {
+    if c == ' ' { anchor.push('-') } else if c == '-' or is_kept_in_slug(c) { anchor.push_char(c) }
+  }
+
+  anchor
+}
+
+fn is_kept_in_slug(c: Char) -> Bool {
+  unicode.is_letter(c)
+    or unicode.category(c) is :nonspacing_mark | :spacing_mark | :enclosing_mark | :decimal_number
+      | :letter_number | :connector_punctuation
+}
+
+// A repeated heading's anchors are `usage`, `usage-1`, `usage-2` and so on.
+fn Builder.numbered(edit self, title: Str) -> Text {
+  var anchor = "{title}"
+  while @slug_uses.has(anchor) {
+    @slug_uses.increment(title)
+    anchor = "{title}-{@slug_uses.get(title) else panic("it was just counted")}"
+  }
+
+  @slug_uses[anchor] = 0
+  anchor
+}
+
+fn set_parents(edit sections: List<Section>) {
+  var open = List<Int>()
+  for at in 1..sections.size {
+    while open.last() is some(above) and sections[above].level >= sections[at].level {
+      _ = open.pop()
+    }
+
+    sections[at].parent = open.last()
+    open.push(at)
+  }
+}
+
+// A browser goes to the first place that has an anchor, so any later section loses it.
+fn index_anchors(edit sections: List<Section>) -> Map<Text, Int> {
+  var anchors = Map<Text, Int>()
+  for at in 0..sections.size {
+    var own = List<Text>()
+    for anchor in sections[at].anchors {
+      if anchor.is_empty() or anchors.has(anchor) { continue }
+      anchors[anchor] = at
+      own.push(anchor)
+    }
+
+    sections[at].anchors = own
+  }
+
+  anchors
+}

@@ -1,0 +1,67 @@
+fn read(text: Str) -> Page { parse(copy text.bytes) }
+
+// Shows each section's anchors, after the first section, which has none.
+fn anchors(text: Str) -> Text {
+  read(text).sections[1..].map(section => section.anchors.join(",")).join(" ")
+}
+
+test "anchors are made as on GitHub" {
+  expect anchors("# What's `new` in v2.0?") == "whats-new-in-v20"
+  expect anchors("# Q &amp; A - _really_ snake_case") == "q--a---really-snake_case"
+  expect anchors("# [Über](a.md) <b>日本語</b>") == "über-日本語"
+  expect anchors("# ![logo](a.png) Name\n# 🎉 Party") == "-name -party"
+  expect anchors("# [1.0][v1]\n\n[v1]: a.md") == "10"
+}
+
+test "repeated headings are numbered" {
+  expect anchors("# A\n# A\n# A 1\n# A") == "a a-1 a-1-1 a-2"
+}
+
+test "anchors that are written out" {
+  expect anchors("# Setting up \{#setup}") == "setup"
+  expect anchors("# A <a name='y'></a>") == "a-,y"
+  expect anchors("<a id='x'></a>\n\n# A<a name='y'></a>\ntext <a id='z'></a> more") == "a,y,x z"
+  expect anchors("# A\ntext <a id='a'></a> more") == "a "
+}
+
+test "sections have their own wording, links and parents" {
+  page = read("top\n# A\none [b](<b c.md>)\n### B\n```\n[c](c)\n```\n## C\n[d]: d\\_.md\n# D")
+  expect page.title() == "a"
+  expect page.sections.map(section => section.body.trim()) == ["top", "one [b]", "[c](c)", "", ""]
+  expect page.sections.map(section => section.parent) == [none, none, 1, 1, none]
+  expect page.sections.flat_map(section => section.links).map(link => page.url(link).utf8_lossy())
+    == ["b c.md", "d_.md"]
+}
+
+table Piece  | text: Str {
+  newline    | "\n"
+  indent     | "    "
+  word       | "a"
+  accent     | "é"
+  heading    | "# "
+  quote      | "> "
+  item       | "- "
+  underline  | "\n---"
+  table_rule | "\n-|-\n"
+  bar        | "|"
+  fence      | "```"
+  tick       | "`"
+  open       | "["
+  image      | "!["
+  close      | "]"
+  target     | "](b)"
+  definition | "[a]: b"
+  underscore | "_"
+  backslash  | "\\"
+  anchor     | "<a id=c href=d>"
+  comment    | "<!--"
+}
+
+test "any page is read, and its links are in order and apart" (pieces: List<Piece>) {
+  page = read(pieces.map(piece => piece.text).join(""))
+  var end = 0
+  for link in page.sections.flat_map(section => section.links) {
+    expect end <= link.site.start <= link.site.end <= page.bytes.size
+    end = link.site.end
+  }
+}

@@ -1,0 +1,90 @@
+// One copy of a documentation folder, and where links lead in it.
+import unicode
+import ./names
+import ./page { Page }
+import ./target { Target }
+
+pub type Place =
+  | page(path: Text)
+  | heading(path: Text, anchor: Text)  // by its first anchor, if it has several
+  | file(path: Text)                   // any file that isn't a page
+  | folder(path: Text)                 // one that has no index page
+  | unseen(path: Text)                 // outside the folder, or in a part of it that wasn't read
+
+pub data Fingerprint { size: Int, hash: u64 }
+
+pub data Tree {
+  pages: Map<Text, Page> = Map(),
+  files: Map<Text, Fingerprint> = Map(),
+  folders: Set<Text> = Set.of([""]),
+  unseen: Set<Text> = Set(),
+}
+
+pub fn Place.path(self) -> Str {
+  match self {
+    :page(path) | :heading(path, _) | :file(path) | :folder(path) | :unseen(path) => path
+  }
+}
+
+// Returns where a link on the page at `from` leads, or none if it's broken.
+pub fn Tree.resolve(self, from: Str, link: Target) -> Place? {
+  place = try @locate(from, link)
+  :page(path) = place else return place
+  fragment = link.fragment else return place
+  @find_anchor(path, target.decode(fragment))
+}
+
+// Like `resolve`, but pays no attention to the fragment.
+pub fn Tree.locate(self, from: Str, link: Target) -> Place? {
+  if link.path.is_empty() {
+    return if @pages.has(from) { :page(from) } else { none }
+  }
+
+  path = names.follow(names.folder_of(from), target.decode(link.path))
+  if @is_unseen(path) { return :unseen(path) }
+  if not link.path.ends_with("/") {
+    if @pages.has(path) { return :page(path) }
+    if @files.has(path) { return :file(path) }
+
+    // A site's links may name a page with no extension, or with that of the page it's built into.
+    if @page_with_stem(path.trim_suffix(".html")) is some(found) { return :page(found) }
+  }
+
+  if not @folders.has(path) { return none }
+  for name in names.index_names {
+    if @page_with_stem(names.inside(path, name)) is some(found) { return :page(found) }
+  }
+
+  :folder(path)
+}
+
+pub fn Tree.find_anchor(self, path: Str, anchor: Str) -> Place? {
+  found = try @pages.get(path)
+  if (found.anchors.get(anchor) else found.anchors.get(unicode.lower(anchor))) is some(section) {
+    return place_of(path, found, section)
+  }
+
+  // A browser takes these for the top of any page.
+  if anchor is "" | "top" { :page(path) } else { none }
+}
+
+// A section that has no anchor is reached by way of the one that it's under.
+pub fn place_of(path: Str, found: Page, section: Int) -> Place {
+  if found.sections[section].anchors.first() is some(anchor) { return :heading(path, anchor) }
+  parent = found.sections[section].parent else return :page(path)
+  place_of(path, found, parent)
+}
+
+fn Tree.page_with_stem(self, stem: Str) -> Text? {
+  names.page_extensions.map(extension => "{stem}.{extension}").first_where(path => @pages.has(path))
+}
+
+fn Tree.is_unseen(self, path: Str) -> Bool {
+  var above = path
+  while not above.is_empty() {
+    if above == ".." or @unseen.has(above) { return true }
+    above = names.folder_of(above)
+  }
+
+  false
+}

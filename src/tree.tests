@@ -1,0 +1,36 @@
+import ./helpers { tree_of }
+
+// Resolves a link on guide/setup.md.
+fn lead(url: Str) -> Place? {
+  var docs = tree_of([
+    ("README.md", "# Home"),
+    ("guide/setup.md", "# Set up\n<a id='Old'></a>\n## Über"),
+    ("my notes.md", ""),
+    ("img/a.pdf", ""),
+  ])
+  docs.unseen.add(".github")
+  docs.resolve("guide/setup.md", target.parse(url) else panic("it's relative"))
+}
+
+test "the ways to name a page" {
+  expect lead(each("setup.md", "./setup", "../guide/setup.html?a", "", "#", "#top"))
+    == :page("guide/setup.md")
+  expect lead(each("..", "../", "../README.md")) == :page("README.md")
+  expect lead(each("../my%20notes.md", "../my notes.md")) == :page("my notes.md")
+}
+
+test "the ways to name a heading" {
+  expect lead(each("#über", "#%C3%BCber", "#Über", "setup#Old"))
+    == :heading("guide/setup.md", "über")
+}
+
+test "other places" {
+  expect lead("../img/a.pdf#page=2") == :file("img/a.pdf")
+  expect lead("../img/") == :folder("img")
+  expect lead("../../src/a.c") == :unseen("../src/a.c")
+  expect lead("../.github/a.md") == :unseen(".github/a.md")
+}
+
+test "broken links" {
+  expect lead(each("README.md", "Setup.md", "setup.md/", "#home", "#old", "../img/a")) is none
+}

@@ -10,6 +10,8 @@ pub type Score = Int where 0 <= it <= 200
 // So a page that was split has no winner unless one part has about twice as much as any other.
 pub const clear_margin = 30
 
+pub fn certain(place: Place) -> Candidate { Candidate { place, score: 200, is_convincing: true } }
+
 pub fn winner(candidates: [Candidate]) -> Place? {
   // There's a winner exactly when a convincing candidate is well ahead of all the others.
   claim (result is not none) == any at in 0..candidates.size { clearly_wins(candidates, at) }

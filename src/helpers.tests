@@ -4,7 +4,7 @@ import ./page
 import ./tree { Fingerprint, Tree }
 
 // Makes a tree from each file's path and contents.
-pub fn tree_of(files: [(Str, Str)]) -> Tree {
+pub fn tree_of(files: [(Str, Text)]) -> Tree {
   var made = Tree {}
   for (path, contents) in files {
     if names.is_page(path) {
@@ -22,3 +22,6 @@ pub fn tree_of(files: [(Str, Str)]) -> Tree {
 
   made
 }
+
+// Returns a paragraph of 30 words that no other topic has.
+pub fn prose(topic: Str) -> Text { List.filled_by(30, at => "{topic}w{at}").join(" ") + "\n\n" }

@@ -22,6 +22,8 @@ pub fn is_page(path: Str) -> Bool {
 // Returns a page's path without its extension.
 pub fn stem(page: Str) -> Str { page.cut_last('.').0 }
 
+pub fn is_index(page: Str) -> Bool { index_names.has(stem(name_of(page))) }
+
 pub fn parts(path: Str) -> List<Str> { path.split('/').filter(name => not name.is_empty()) }
 
 // Follows a relative path from a folder. If it leaves the documentation, the result begins with

@@ -1,0 +1,95 @@
+// Weighs the evidence that an earlier page or section became a current one. The rules here are the
+// same for both, so this calls either a passage.
+import ./choice { Candidate }
+import ./tree { Place }
+import ./wording { Comparison, Overlap, Percent }
+
+// The evidence that an earlier passage became the current one at `to`.
+pub data Lead {
+  to: Int,
+  weight: Int = 0,  // of the wording that they share
+  share: Percent = 0,
+  has_same_heading: Bool = false,
+  is_at_home: Bool = false,  // it's a section on the page where its own page went
+  bonus: Int = 0,            // the points for all but wording
+  is_taken: Bool = false,    // another earlier passage accounts for whatever they share
+}
+
+// The shares of wording that are worth a mention, enough under the same heading, and enough alone.
+pub const notable_share = 20
+const supporting_share = 25
+pub const convincing_share = 50
+
+// A passage with this many more bonus points has the better claim to wording that both had.
+const rival_bonus = 15
+
+// The earlier passage that has the best lead to a current one.
+pub data Owner { from: Int, lead: Lead }
+
+pub fn Lead.score(self) -> Int { @share + @bonus }
+
+pub fn Lead.is_convincing(self) -> Bool {
+  if @is_taken { return false }
+  @share >= convincing_share or (@has_same_heading and (@share >= supporting_share or @is_at_home))
+}
+
+pub fn Lead.candidate(self, place: Place) -> Candidate {
+  Candidate { place, score: @score(), is_convincing: @is_convincing() }
+}
+
+// Returns a lead to each passage that has a notable share of the wording, and to each of `related`.
+pub fn gather(compared: Comparison, from: Int, related: [Int]) -> List<Lead> {
+  var found = Map.of(related, to => (to, Lead { to }))
+  for overlap in compared.overlaps(from) {
+    Overlap { to, weight, share } = overlap
+    if share >= notable_share or found.has(to) { found[to] = Lead { to, weight, share } }
+  }
+
+  found.values()
+}
+
+// Given the leads from each earlier passage, returns the owners by their current passages.
+pub fn find_owners(leads: [List<Lead>]) -> Map<Int, Owner> {
+  var owners = Map<Int, Owner>()
+  for from, own in leads {
+    for lead in own {
+      if lead.share < notable_share and not lead.is_convincing() { continue }
+      edit owner = owners.get_or_insert(lead.to, Owner { from, lead })
+      if (lead.score(), lead.weight) > (owner.lead.score(), owner.lead.weight) {
+        owner = Owner { from, lead }
+      }
+    }
+  }
+
+  owners
+}
+
+// Takes out of each lead the wording that its destination had anyway, from its owner. Otherwise a
+// deleted page would seem to have moved to any sibling that was written from the same template.
+pub fn discount(
+  leads: [Lead],
+  from: Int,
+  owners: Map<Int, Owner>,
+  compared: Comparison,
+) -> List<Lead> {
+  kept = leads.map(lead => {
+    owner = owners.get(lead.to) else return lead
+    if not has_better_claim(owner.lead, lead) or owner.from == from { return lead }
+    distinct = min(lead.share, compared.distinct_share(from, owner.from, lead.to))
+    if distinct < notable_share {
+      Lead { ..lead, is_taken: true }
+    } else {
+      Lead { ..lead, share: distinct }
+    }
+  })
+
+  if kept.any(lead => not lead.is_taken) { return kept.filter(lead => not lead.is_taken) }
+
+  // It may have been dropped as a duplicate of one of these, which only a person can tell.
+  kept.filter(lead => lead.share >= convincing_share)
+}
+
+fn has_better_claim(owner: Lead, lead: Lead) -> Bool {
+  if lead.has_same_heading and not owner.has_same_heading { return false }
+  owner.weight > lead.weight or owner.bonus >= lead.bonus + rival_bonus
+}

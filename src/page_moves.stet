@@ -1,0 +1,67 @@
+// Works out where each page of the earlier copy went. Pages are known by their positions in a tree.
+import ./leads { Lead, notable_share }
+import ./names
+import ./page { Page }
+import ./tree { Tree }
+import ./wording { Comparison, max_repeats }
+
+// `stays` is the page that still stands for the earlier one at its address, whatever was split off.
+pub data PageMove { leads: List<Lead>, stays: Int? }
+
+// A title and a name together can decide between a split page's parts, but neither can alone.
+const title_bonus = 20
+const name_bonus = 15
+const address_bonus = 15
+
+type Identity { path: Text, address: Text, name: Text, title: Text }
+
+pub fn find(earlier: Tree, current: Tree, compared: Comparison) -> List<PageMove> {
+  before = earlier.pages.map((path, found) => identify(path, found))
+  after = current.pages.map((path, found) => identify(path, found))
+  var by_name = Map<Text, List<Int>>(), by_address = Map<Text, List<Int>>()
+  for at, identity in after {
+    by_name.get_or_insert(identity.name, []).push(at)
+    by_address.get_or_insert(identity.address, []).push(at)
+  }
+
+  var all_leads = List<List<Lead>>()
+  for from, identity in before {
+    var related = copy by_address.get(identity.address) else []
+    if by_name.get(identity.name) is some(namesakes) and namesakes.size <= max_repeats {
+      related.extend(namesakes)
+    }
+
+    all_leads.push(leads.gather(compared, from, related).map(lead => {
+      weigh(lead, identity, after[lead.to], compared.is_identical(from, lead.to))
+    }))
+  }
+
+  owners = leads.find_owners(all_leads)
+  List.filled_by(before.size, from => {
+    kept = leads.discount(all_leads[from], from, owners, compared)
+    PageMove { stays: find_stay(before[from], kept, after), leads: kept }
+  })
+}
+
+// guide.md and guide/index.md have the same address, and are both named "guide".
+fn identify(path: Str, found: Page) -> Identity {
+  address = if names.is_index(path) { names.folder_of(path) } else { names.stem(path) }
+  Identity { path, address, name: names.name_of(address), title: found.title() }
+}
+
+fn weigh(lead: Lead, before: Identity, after: Identity, is_identical: Bool) -> Lead {
+  has_same_heading = before.title == after.title and not before.title.is_empty()
+  var bonus = if has_same_heading { title_bonus } else { 0 }
+  if before.name == after.name { bonus += name_bonus }
+  if before.address == after.address { bonus += address_bonus }
+  Lead { ..lead, share: if is_identical { 100 } else { lead.share }, has_same_heading, bonus }
+}
+
+fn find_stay(before: Identity, found: [Lead], after: [Identity]) -> Int? {
+  here = found.filter(lead => after[lead.to].address == before.address and not lead.is_taken)
+  lead = try (here.first_where(lead => after[lead.to].path == before.path) else here.first())
+  is_recognized = lead.has_same_heading or lead.share >= notable_share
+  is_rewritten =
+    after[lead.to].path == before.path and not found.any(other => other.is_convincing())
+  if is_recognized or is_rewritten { lead.to } else { none }
+}

@@ -3,8 +3,10 @@ import ./names
 import ./page
 import ./tree { Fingerprint, Tree }
 
-// Makes a tree from each file's path and contents.
-pub fn tree_of(files: [(Str, Text)]) -> Tree {
+// Each file's path and contents.
+pub type Files = List<(Text, Text)>
+
+pub fn tree_of(files: [(Text, Text)]) -> Tree {
   var made = Tree {}
   for (path, contents) in files {
     if names.is_page(path) {

@@ -1,19 +1,24 @@
 // Works out where each place in the earlier copy went.
 import ./choice { Candidate }
-import ./page { Page }
 import ./page_moves { PageMove }
+import ./section_moves
 import ./tree { Place, Tree }
 import ./wording { Passage, Phrasebook }
 
 pub type Moves { candidates: Map<Place, List<Candidate>> }
 
+// A tree's wording, page by page and section by section. Only a page's includes its headings, since
+// a section's heading is weighed separately.
+type Passages { pages: List<Passage> = [], sections: List<Passage> = [] }
+
 pub fn find(earlier: Tree, current: Tree) -> Moves {
   var book = Phrasebook.new()
-  before = earlier.pages.map((_, found) => read_page(edit book, found))
-  after = current.pages.map((_, found) => read_page(edit book, found))
-  pages = page_moves.find(earlier, current, book.compare(before, after))
+  before = read_passages(edit book, earlier)
+  after = read_passages(edit book, current)
+  pages = page_moves.find(earlier, current, book.compare(take before.pages, take after.pages))
+  sections = book.compare(take before.sections, take after.sections)
 
-  var candidates = Map<Place, List<Candidate>>()
+  var candidates = section_moves.find(earlier, current, pages, sections)
   paths = current.pages.keys()
   for at, path in earlier.pages.keys() {
     candidates[:page(path)] = page_candidates(pages[at], paths)
@@ -25,11 +30,16 @@ pub fn find(earlier: Tree, current: Tree) -> Moves {
 // Returns the places in the current folder that a place in the earlier copy may have become.
 pub fn Moves.candidates_for(self, place: Place) -> [Candidate] { @candidates.get(place) else [] }
 
-fn read_page(edit book: Phrasebook, found: Page) -> Passage {
-  wording.union(found.sections.flat_map(section => [
-    book.read(section.heading),
-    book.read(section.body),
-  ]))
+fn read_passages(edit book: Phrasebook, docs: Tree) -> Passages {
+  var passages = Passages {}
+  for _, page in docs.pages {
+    bodies = page.sections.map(section => book.read(section.body))
+    headings = page.sections.map(section => book.read(section.heading))
+    passages.pages.push(wording.union(headings + bodies))
+    passages.sections.append(bodies)
+  }
+
+  passages
 }
 
 fn page_candidates(move: PageMove, paths: [Text]) -> List<Candidate> {

@@ -1,9 +1,9 @@
-import ./helpers { prose, tree_of }
+import ./helpers { Files, prose, tree_of }
 import ./target
 
 // Shows where a link to `url` from the top of the earlier copy should now lead: to the winner, or
 // else to any of the contenders, which are shown after a question mark.
-fn went(url: Str, before: [(Str, Text)], after: [(Str, Text)]) -> Text {
+fn went(url: Str, before: [(Text, Text)], after: [(Text, Text)]) -> Text {
   earlier = tree_of(before)
   link = target.parse(url) else panic("it's relative")
   place = earlier.resolve("", link) else panic("it's in the earlier copy")
@@ -51,11 +51,83 @@ test "a page that's still at its address stays there" {
 }
 
 test "a deleted page isn't taken for its sibling" {
-  before = [("get.md", "{a} get"), ("set.md", "{a} set")]
+  before: Files = [("get.md", "{a} get"), ("set.md", "{a} set")]
   expect went("get.md", before, [("new/put.md", "{a} set")]) == "? new/put.md"
 }
 
 test "a page's twin in another version doesn't hide where it went" {
   expect went("v1/x.md", [("v1/x.md", a), ("v2/x.md", a)], [("v1/y.md", a), ("v2/x.md", a)])
     == "v1/y.md"
+}
+
+const guide: Files = [("x.md", "# Guide\n{a}## Install\n{b}## Use\n{c}")]
+
+test "headings are followed when their page is split" {
+  after: Files = [
+    ("x.md", "# Guide\n{a}"),
+    ("y.md", "# Install\n{b}"),
+    ("z.md", "# Daily work\n{c}"),
+  ]
+  expect went("x.md#guide", guide, after) == "x.md#guide"
+  expect went("x.md#install", guide, after) == "y.md#install"
+  expect went("x.md#use", guide, after) == "z.md#daily-work"
+}
+
+test "a section that lost its heading is followed to whatever holds its wording" {
+  expect went("x.md#use", guide, [("y.md", "# Guide\n{a}## Install\n{b}{c}")]) == "y.md#install"
+  expect went("x.md#use", guide, [("x.md", "# Guide\n{a}## Install\n{b}"), ("y.md", c)]) == "y.md"
+}
+
+test "a heading without its wording is enough only where its page went" {
+  expect went("x.md#use", guide, [("y.md", "# Guide\n{a}## Install\n{b}## Use\n{d}")]) == "y.md#use"
+  expect went("x.md#use", guide, [("y.md", "# Guide\n{a}{b}"), ("z.md", "# Use\n{d}")])
+    == "? z.md#use"
+}
+
+test "wording counts for more than a stub that was left behind" {
+  after: Files = [("y.md", "# Guide\n{a}## Install\n{b}## Use\nMoved."), ("z.md", "# Use\n{c}")]
+  expect went("x.md#use", guide, after) == "z.md#use"
+}
+
+test "a deleted section has no destination" {
+  expect went("x.md#use", guide, [("y.md", "# Guide\n{a}## Install\n{b}")]) == "?"
+}
+
+test "a section that was copied has no winner, unless it's also where it was" {
+  copies: Files = [("y.md", "# Linux\n{a}## Install\n{b}"), ("z.md", "# Mac\n{c}## Install\n{b}")]
+  expect went("x.md#install", guide, copies) == "? y.md#install z.md#install"
+  expect went("x.md#install", guide, guide + copies) == "x.md#install"
+}
+
+test "a section that was split evenly has no winner" {
+  expect went("x.md#all", [("x.md", "# All\n{a}{b}")], [("y.md", "# One\n{a}# Two\n{b}")])
+    == "? y.md#one y.md#two"
+}
+
+test "repeated headings are told apart" {
+  before: Files = [("x.md", "# X\n{a}## Example\n{b}## Example\n{c}")]
+  after: Files = [("y.md", "# X\n{a}## Example\n{c}")]
+  expect went("x.md#example-1", before, after) == "y.md#example"
+  expect went("x.md#example", before, after) == "?"
+
+  alike = "# X\n{a}" + "## Returns\nNothing.\n".repeat(each(3, 50))
+  expect went("x.md#returns-1", [("x.md", alike)], [("y.md", alike)]) == "y.md#returns-1"
+}
+
+test "a section that many pages have goes with its own page" {
+  count = each(2, 50)
+  pages = List.filled_by(
+    count,
+    at => "# P{at}\n{prose("p{at}").repeat(2)}{prose("q{at}")}## License\n{d}",
+  )
+  before = List.filled_by(count, at => ("old{at}.md", pages[at]))
+  after = List.filled_by(count, at => ("new{at}.md", pages[at]))
+  expect went("old1.md#license", before, after) == "new1.md#license"
+}
+
+test "an HTML anchor is followed like a heading" {
+  before: Files = [("x.md", "# Terms\n<a id='one'></a>{a}<a id='two'></a>{b}")]
+  after: Files = [("y.md", "# Early\n<a id='one'></a>{a}"), ("z.md", "# Late\n{b}")]
+  expect went("x.md#one", before, after) == "y.md#one"
+  expect went("x.md#two", before, after) == "z.md#late"
 }

@@ -1,0 +1,149 @@
+// Works out where each section of the earlier copy went.
+import ./choice { Candidate }
+import ./leads { Lead, convincing_share }
+import ./page_moves { PageMove }
+import ./tree { Place, Tree }
+import ./wording { Comparison, Percent, max_repeats }
+
+// The points for the same heading, and the most for being where the rest of the page went.
+const heading_bonus = 35
+const page_bonus = 40
+
+// A tree's sections in one list, page after page. They're known by their positions in it.
+type Outline {
+  entries: List<Entry> = [],
+  page_starts: List<Int> = [0],
+  by_title: Map<Text, List<Int>> = Map(),
+  by_page_and_title: Map<(Int, Text), List<Int>> = Map(),
+}
+
+type Entry { place: Place, page: Int, title: Text, parent: Int?, has_body: Bool }
+
+// Where an earlier page went. `twin` is the page that it became, if that has the very same
+// headings.
+type Home { shares: Map<Int, Percent>, stays: Int?, twin: Int? }
+
+type Matcher { before: Outline, after: Outline, homes: List<Home> }
+
+// Returns the candidates for each earlier heading.
+pub fn find(
+  earlier: Tree,
+  current: Tree,
+  pages: [PageMove],
+  compared: Comparison,
+) -> Map<Place, List<Candidate>> {
+  before = outline_of(earlier)
+  after = outline_of(current)
+  homes = List.filled_by(pages.size, page => home_of(page, pages[page], before, after))
+  matcher = Matcher { before, after, homes }
+
+  all_leads = List.filled_by(matcher.before.entries.size, from => {
+    leads.gather(compared, from, matcher.namesakes(from)).map(lead => matcher.weigh(from, lead))
+  })
+
+  owners = leads.find_owners(all_leads)
+  var found = Map<Place, List<Candidate>>()
+  for from, entry in matcher.before.entries {
+    kept = leads.discount(all_leads[from], from, owners, compared)
+    if entry.place is :heading(_, _) and not found.has(entry.place) {
+      found[entry.place] = matcher.candidates(from, kept)
+    }
+  }
+
+  found
+}
+
+fn outline_of(docs: Tree) -> Outline {
+  var outline = Outline {}
+  for path, found in docs.pages {
+    page = outline.page_starts.size - 1
+    start = outline.entries.size
+    for at, section in found.sections {
+      outline.entries.push(Entry {
+        place: tree.place_of(path, found, at),
+        page,
+        title: section.title,
+        parent: section.parent.map(parent => start + parent),
+        has_body: not section.body.is_blank(),
+      })
+
+      if section.title.is_empty() { continue }
+      outline.by_title.get_or_insert(section.title, []).push(start + at)
+      outline.by_page_and_title.get_or_insert((page, section.title), []).push(start + at)
+    }
+
+    outline.page_starts.push(outline.entries.size)
+  }
+
+  outline
+}
+
+fn Outline.titles(self, page: Int) -> List<Text> {
+  @entries[@page_starts[page]..@page_starts[page + 1]].map(entry => entry.title)
+}
+
+fn home_of(page: Int, move: PageMove, before: Outline, after: Outline) -> Home {
+  var shares = Map.of(move.leads.filter(lead => not lead.is_taken), lead => (lead.to, lead.share))
+  if move.stays is some(at) { shares[at] = 100 }
+  best =
+    move.stays else move.leads.filter(lead => lead.is_convincing()).max_by(lead => lead.score())?.to
+  twin = if best is some(at) and before.titles(page) == after.titles(at) { best } else { none }
+  Home { shares, stays: move.stays, twin }
+}
+
+// Returns the section in the same position on the page's twin.
+fn Matcher.counterpart(self, from: Int) -> Int? {
+  page = @before.entries[from].page
+  @after.page_starts[try @homes[page].twin] + from - @before.page_starts[page]
+}
+
+// Returns the sections with the same heading. If it's a common one, that's only those near home.
+fn Matcher.namesakes(self, from: Int) -> List<Int> {
+  entry = @before.entries[from]
+  everywhere = @after.by_title.get(entry.title) else return []
+  if everywhere.size <= max_repeats { return copy everywhere }
+
+  var near = List<Int>()
+  if @counterpart(from) is some(at) { near.push(at) }
+  for page, _ in @homes[entry.page].shares {
+    if @after.by_page_and_title.get((page, entry.title)) is some(here)
+        and here.size <= max_repeats {
+      near.extend(here)
+    }
+  }
+
+  near
+}
+
+fn Matcher.weigh(self, from: Int, lead: Lead) -> Lead {
+  before = @before.entries[from]
+  after = @after.entries[lead.to]
+  home = @homes[before.page]
+
+  // If no heading on the page has changed, position tells the repeated ones apart.
+  is_other_repeat = home.twin == after.page and @counterpart(from) != lead.to
+  has_same_heading =
+    before.title == after.title and not before.title.is_empty() and not is_other_repeat
+  page_share = home.shares.get(after.page) else 0
+  bonus = page_bonus * page_share / 100 + if has_same_heading { heading_bonus } else { 0 }
+  Lead { ..lead, has_same_heading, is_at_home: page_share >= convincing_share, bonus }
+}
+
+fn Matcher.candidates(self, from: Int, found: [Lead]) -> List<Candidate> {
+  if found.first_where(lead => @stays(from, lead)) is some(lead) {
+    return [choice.certain(@after.entries[lead.to].place)]
+  }
+
+  found.map(lead => lead.candidate(@after.entries[lead.to].place))
+}
+
+// A section that's still at its address with most of its wording hasn't moved, even if it was
+// copied.
+fn Matcher.stays(self, from: Int, lead: Lead) -> Bool {
+  before = @before.entries[from]
+  after = @after.entries[lead.to]
+  @homes[before.page].stays == after.page
+    and before.place == after.place
+    and lead.share >= convincing_share
+    and not lead.is_taken
+}

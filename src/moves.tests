@@ -131,3 +131,20 @@ test "an HTML anchor is followed like a heading" {
   expect went("x.md#one", before, after) == "y.md#one"
   expect went("x.md#two", before, after) == "z.md#late"
 }
+
+const parts: Files = [("x.md", "# X\n{a}## Install\n### Linux\n{b}### Mac\n{c}## Use\n{d}")]
+
+test "a heading with no wording of its own goes where its subsections went" {
+  after: Files = [("x.md", "# X\n{a}## Use\n{d}"), ("y.md", "# Setup\n## Linux\n{b}## Mac\n{c}")]
+  expect went("x.md#install", parts, after) == "y.md#setup"
+}
+
+test "a heading whose subsections went their own ways has no winner" {
+  after: Files = [("x.md", "# X\n{a}## Use\n{d}"), ("y.md", "# Linux\n{b}"), ("z.md", "# Mac\n{c}")]
+  expect went("x.md#install", parts, after) == "? y.md#linux z.md#mac"
+}
+
+test "a heading that adopted another's subsections is only suggested" {
+  adopted: Files = [("x.md", "# X\n{a}## Use\n{d}### Linux\n{b}### Mac\n{c}")]
+  expect went("x.md#install", parts, adopted) == "? x.md#use"
+}

@@ -1,6 +1,6 @@
 // Works out where each section of the earlier copy went.
 import ./choice { Candidate }
-import ./leads { Lead, convincing_share }
+import ./leads { Lead, convincing_share, notable_share }
 import ./page_moves { PageMove }
 import ./tree { Place, Tree }
 import ./wording { Comparison, Percent, max_repeats }
@@ -23,6 +23,9 @@ type Entry { place: Place, page: Int, title: Text, parent: Int?, has_body: Bool 
 // headings.
 type Home { shares: Map<Int, Percent>, stays: Int?, twin: Int? }
 
+// A section's direct subsections, and the destinations of those that have a clear one.
+type Subsections { count: Int = 0, winners: List<Int> = [] }
+
 type Matcher { before: Outline, after: Outline, homes: List<Home> }
 
 // Returns the candidates for each earlier heading.
@@ -43,10 +46,28 @@ pub fn find(
 
   owners = leads.find_owners(all_leads)
   var found = Map<Place, List<Candidate>>()
-  for from, entry in matcher.before.entries {
-    kept = leads.discount(all_leads[from], from, owners, compared)
-    if entry.place is :heading(_, _) and not found.has(entry.place) {
-      found[entry.place] = matcher.candidates(from, kept)
+
+  // Going backward settles a section's subsections before the section itself.
+  var subsections = List.filled(all_leads.size, Subsections {})
+  for from, entry in reverse matcher.before.entries {
+    own = matcher.with_subsections(from, all_leads[from], subsections[from])
+    kept = matcher.narrow(from, leads.discount(own, from, owners, compared))
+    candidates = kept.map(lead => matcher.candidate(lead))
+    if entry.parent is some(parent) {
+      subsections[parent].count += 1
+      if choice.winner(candidates) is not none {
+        subsections[parent].winners.push(
+          kept.max_by(lead => lead.score())?.to else panic("one won")
+        )
+      }
+    }
+
+    if entry.place is :heading(_, _) {
+      found[entry.place] = if kept.is_empty() {
+        matcher.scattered(subsections[from])
+      } else {
+        candidates
+      }
     }
   }
 
@@ -129,12 +150,37 @@ fn Matcher.weigh(self, from: Int, lead: Lead) -> Lead {
   Lead { ..lead, has_same_heading, is_at_home: page_share >= convincing_share, bonus }
 }
 
-fn Matcher.candidates(self, from: Int, found: [Lead]) -> List<Candidate> {
-  if found.first_where(lead => @stays(from, lead)) is some(lead) {
-    return [choice.certain(@after.entries[lead.to].place)]
+// A heading that has little or no wording of its own goes where its subsections went. They count
+// for half as much if it does have some.
+fn Matcher.with_subsections(self, from: Int, own: [Lead], subsections: Subsections) -> List<Lead> {
+  var votes = Map<Int, Int>()
+  for winner in subsections.winners {
+    if @after.entries[winner].parent is some(parent) { votes.increment(parent) }
   }
 
-  found.map(lead => lead.candidate(@after.entries[lead.to].place))
+  full_share = if @before.entries[from].has_body { 50 } else { 100 }
+  var found = Map.of(own, lead => (lead.to, lead))
+  for to, count in votes {
+    share = full_share * count / subsections.count
+    if share < notable_share { continue }
+    edit lead = found.get_or_insert(to, @weigh(from, Lead { to }))
+    lead.share = max(lead.share, share)
+  }
+
+  found.values()
+}
+
+// If a heading is gone and its subsections live on, a person can choose among those.
+fn Matcher.scattered(self, subsections: Subsections) -> List<Candidate> {
+  subsections.winners.reversed().map(to => @candidate(Lead { to }))
+}
+
+fn Matcher.candidate(self, lead: Lead) -> Candidate {
+  lead.candidate(@after.entries[lead.to].place)
+}
+
+fn Matcher.narrow(self, from: Int, take found: List<Lead>) -> List<Lead> {
+  if found.first_where(lead => @stays(from, lead)) is some(lead) { [lead] } else { found }
 }
 
 // A section that's still at its address with most of its wording hasn't moved, even if it was

@@ -1,5 +1,6 @@
 // Works out where each place in the earlier copy went.
 import ./choice { Candidate }
+import ./file_moves
 import ./page_moves { PageMove }
 import ./section_moves
 import ./tree { Place, Tree }
@@ -24,6 +25,9 @@ pub fn find(earlier: Tree, current: Tree) -> Moves {
     candidates[:page(path)] = page_candidates(pages[at], paths)
   }
 
+  for place, found in file_moves.find_files(earlier, current) { candidates[place] = found }
+  folders = file_moves.find_folders(earlier, current, candidates)
+  for place, found in folders { candidates[place] = found }
   Moves { candidates }
 }
 

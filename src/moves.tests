@@ -148,3 +148,20 @@ test "a heading that adopted another's subsections is only suggested" {
   adopted: Files = [("x.md", "# X\n{a}## Use\n{d}### Linux\n{b}### Mac\n{c}")]
   expect went("x.md#install", parts, adopted) == "? x.md#use"
 }
+
+test "a picture is followed by its contents" {
+  before: Files = [("x.png", "1"), ("y.png", "2")]
+  expect went("x.png", before, [("new/x.png", "2"), ("new/z.png", "1")]) == "new/z.png"
+  expect went("x.png", before, [("new/x.png", "1"), ("z.png", "1")]) == "new/x.png"
+  expect went("x.png", before, [("w.png", "1"), ("z.png", "1")]) == "? w.png z.png"
+  expect went("x.png", before, [("new/x.png", "redrawn")]) == "? new/x.png"
+  expect went("x.png", before, [("x.png", "redrawn"), ("z.png", "1")]) == "x.png"
+  expect went("empty", [("empty", "")], [("other", "")]) == "?"
+}
+
+test "a folder goes where most of its files went" {
+  before: Files = [("a/b/x.png", "1"), ("a/y.md", a)]
+  expect went("a", before, [("c/b/x.png", "1"), ("c/y.md", a)]) == "c"
+  expect went("a/b", before, [("x.png", "1"), ("README.md", a)]) == "README.md"
+  expect went("a", before, [("c/b/x.png", "1"), ("d/y.md", a)]) == "? c d"
+}

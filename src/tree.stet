@@ -50,7 +50,11 @@ pub fn Tree.locate(self, from: Str, link: Target) -> Place? {
     if @page_with_stem(path.trim_suffix(".html")) is some(found) { return :page(found) }
   }
 
-  if not @folders.has(path) { return none }
+  if @folders.has(path) { @folder_place(path) } else { none }
+}
+
+// A link to a folder leads to its index page, if it has one.
+pub fn Tree.folder_place(self, path: Str) -> Place {
   for name in names.index_names {
     if @page_with_stem(names.inside(path, name)) is some(found) { return :page(found) }
   }

@@ -44,9 +44,11 @@ pub fn Page.title(self) -> Str {
   @sections.first_where(section => 0 < section.level < anchor_level)?.title else ""
 }
 
-// Returns the URL that one of this page's links has as its target.
+// Returns the target of one of this page's links, as it's written.
+pub fn Page.written(self, link: Link) -> [u8] { @bytes[link.site.start..link.site.end] }
+
 pub fn Page.url(self, link: Link) -> List<u8> {
-  link_syntax.unescape(@bytes[link.site.start..link.site.end], link.site.wrapping)
+  link_syntax.unescape(@written(link), link.site.wrapping)
 }
 
 fn Builder.add_block(edit self, block: Block, text: [u8], defined: Set<Text>) {

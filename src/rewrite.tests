@@ -1,0 +1,27 @@
+// Gives the page's first link a new target.
+fn retarget(text: Str, target: Str) -> Text? {
+  before = page.parse(copy text.bytes)
+  site = before.sections.flat_map(section => section.links)[0].site
+  apply(before, [Edit { start: site.start, end: site.end, text: target.bytes }])?.bytes.utf8_lossy()
+}
+
+test "only the target changes" {
+  expect retarget("# [a.md](a.md 'a.md')\r\n[b](a.md)", "x/b.md")
+    == "# [a.md](x/b.md 'a.md')\r\n[b](a.md)"
+}
+
+test "an edit that would change how the page reads is refused" {
+  expect retarget("[a](a.md)", each("b c.md", "b).md", "b.md 'title'")) is none
+  expect retarget("a | b\n-|-\n[a](a.md) | c", "b|c.md") is none
+  expect retarget("<a href='a.md'>", "b' id='c") is none
+}
+
+test "an edit outside a link is refused" {
+  before = page.parse("text [a](a.md)")
+  expect apply(before, [Edit { start: each(0, 6), end: 7, text: "[b" }]) is none
+}
+
+expect splice("abcdef", [
+  Edit { start: 1, end: 2, text: "" },
+  Edit { start: 4, end: 4, text: "xy" },
+]) == "acdxyef".bytes

@@ -1,0 +1,111 @@
+// Works out what a link was written to mean. A relative link makes sense only from the page that it
+// was written on, and it may since have been carried to another folder.
+import ./choice
+import ./moves { Moves }
+import ./page { Page }
+import ./spelling { Form }
+import ./target { Target }
+import ./tree { Place, Tree }
+
+// A place in the earlier copy, and how the link named it.
+pub data Meaning { place: Place, form: Form }
+
+// What can be recognized of a link after it has been carried elsewhere.
+pub data Mark { label: Text, url: List<u8> }
+
+pub type Origins {
+  earlier: read Tree,
+  // What the earlier links meant, by the section and the page that each was clearly carried to.
+  // The list is empty for one that was already broken.
+  carried: Map<(Place, Mark), List<Meaning>> = Map(),
+  // What they meant wherever they were, or none if they disagree.
+  anywhere: Map<Mark, Meaning?> = Map(),
+  // The earlier pages that each current page has wording from, and the targets on those.
+  sources: Map<Text, Set<Text>> = Map(),
+  urls: Set<(Text, List<u8>)> = Set(),
+}
+
+pub fn trace_links(earlier: Tree, moves: Moves) -> Origins {
+  var origins = Origins { earlier }
+  for path, found in earlier.pages {
+    origins.add_source(path, moves.candidates_for(:page(path)))
+    page_home = choice.winner(moves.candidates_for(:page(path)))
+    for at in 0..found.sections.size {
+      candidates = moves.candidates_for(tree.place_of(path, found, at))
+      origins.add_source(path, candidates)
+
+      var homes = Set<Place>()
+      if page_home is some(home) { homes.add(home) }
+      if choice.winner(candidates) is some(home) { homes.extend([home, :page(home.path())]) }
+      origins.add_links(path, found, at, homes)
+    }
+  }
+
+  origins
+}
+
+fn Origins.add_source(edit self, path: Str, candidates: [choice.Candidate]) {
+  for candidate in choice.contenders(candidates) {
+    @sources.get_or_insert(candidate.place.path(), Set()).add(path)
+  }
+}
+
+fn Origins.add_links(edit self, path: Str, found: Page, section: Int, homes: Set<Place>) {
+  for link in found.sections[section].links {
+    mark = Mark { label: link.label, url: found.url(link) }
+    meaning = @meaning_from(path, target.parse(mark.url) else continue)
+    @urls.add((path, mark.url))
+    edit agreed = @anywhere.get_or_insert(mark, meaning)
+    if agreed != meaning { agreed = none }
+    for home in homes {
+      edit meanings = @carried.get_or_insert((home, mark), [])
+      if meaning is some(known) { meanings.push_unique(known) }
+    }
+  }
+}
+
+fn Origins.meaning_from(self, path: Str, link: Target) -> Meaning? {
+  place = try @earlier.resolve(path, link)
+  Meaning { place, form: spelling.form_of(link, place) }
+}
+
+// Returns what the link meant, if it was clearly carried to this section or its page unchanged.
+pub fn Origins.carried_meanings(self, section: Place, mark: Mark) -> List<Meaning>? {
+  @carried.get((section, mark)) else @carried.get((:page(section.path()), mark))
+}
+
+// Returns all that a link in `section` may mean, by the best evidence that there is.
+pub fn Origins.meanings(
+  self,
+  current: Tree,
+  section: Place,
+  mark: Mark,
+  link: Target,
+) -> List<Meaning> {
+  if @carried_meanings(section, mark) is some(meanings) { return meanings }
+
+  path = section.path()
+  sources = @sources_of(path)
+  holders = sources.filter(source => @urls.has((source, mark.url)))
+  if not holders.is_empty() { return @meanings_from(holders, link) }
+
+  // It's new, or came with a scrap of text. It may still have been written for the old layout.
+  var meanings = @meanings_from(sources + [path], link)
+  if @anywhere.get(mark) is some(some(meaning)) { meanings.push_unique(meaning) }
+
+  // Or someone has corrected its path, but not its fragment.
+  if current.locate(path, link) is some(:page(named)) and link.fragment is some(fragment) {
+    for source in @sources_of(named) {
+      place = @earlier.find_anchor(source, target.decode(fragment)) else continue
+      meanings.push_unique(Meaning { place, form: spelling.form_of(link, :page(named)) })
+    }
+  }
+
+  meanings
+}
+
+fn Origins.sources_of(self, path: Str) -> List<Text> { @sources.get(path)?.keys() else [] }
+
+fn Origins.meanings_from(self, paths: [Text], link: Target) -> List<Meaning> {
+  Set.of(paths.filter_map(path => @meaning_from(path, link))).keys()
+}

@@ -34,6 +34,8 @@ pub fn find(earlier: Tree, current: Tree) -> Moves {
 // Returns the places in the current folder that a place in the earlier copy may have become.
 pub fn Moves.candidates_for(self, place: Place) -> [Candidate] { @candidates.get(place) else [] }
 
+pub fn Moves.winner_for(self, place: Place) -> Place? { choice.winner(@candidates_for(place)) }
+
 fn read_passages(edit book: Phrasebook, docs: Tree) -> Passages {
   var passages = Passages {}
   for _, page in docs.pages {

@@ -29,7 +29,7 @@ pub fn trace_links(earlier: Tree, moves: Moves) -> Origins {
   var origins = Origins { earlier }
   for path, found in earlier.pages {
     origins.add_source(path, moves.candidates_for(:page(path)))
-    page_home = choice.winner(moves.candidates_for(:page(path)))
+    page_home = moves.winner_for(:page(path))
     for at in 0..found.sections.size {
       candidates = moves.candidates_for(tree.place_of(path, found, at))
       origins.add_source(path, candidates)

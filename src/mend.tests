@@ -1,0 +1,93 @@
+import ./helpers { Files, prose, tree_of }
+
+// Returns the page at `path` once it's mended, and then why each link was left, with its
+// candidates.
+fn mended(path: Str, before: Files, after: Files) -> Text {
+  current = tree_of(after)
+  unchanged = current.pages.get(path)?.bytes else panic("the page is there")
+  repairs = plan(tree_of(before), current)
+  found = repairs.first_where(each => each.path == path) else return unchanged.utf8_lossy()
+  var shown = (found.bytes else unchanged).utf8_lossy()
+  for finding in found.findings {
+    if finding.verdict is :left(reason, candidates) {
+      shown.add(" <{reason.name}{candidates.map(place => " {place.path()}").join("")}>")
+    }
+  }
+
+  shown
+}
+
+const a = prose("a")
+const b = prose("b")
+const c = prose("c")
+const d = prose("d")
+
+// Mends a page that stayed where it was, after x.md moved and its second section was split off.
+fn after_split(text: Str) -> Text {
+  before: Files = [("from.md", text), ("x.md", "# X\n{a}{c}## Part\n{b}"), ("x.png", "1")]
+  after: Files = [
+    ("from.md", text),
+    ("d/y.md", "# X\n{a}{c}"),
+    ("d/z.md", "# Whole\n{b}"),
+    ("d/x.png", "1"),
+  ]
+  mended("from.md", before, after)
+}
+
+test "every kind of link is mended in its own style" {
+  expect after_split("[x.md](x.md 'x.md') ![](<./x.png>)")
+    == "[x.md](d/y.md 'x.md') ![](<./d/x.png>)"
+  expect after_split("[a][]\r\n\r\n> [a]:\r\n> x#part\r\n")
+    == "[a][]\r\n\r\n> [a]:\r\n> d/z#whole\r\n"
+  expect after_split("<a href='x.html#x'><img src=x.png></a>")
+    == "<a href='d/y.html#x'><img src=d/x.png></a>"
+}
+
+test "code, other sites' links and links that work are untouched" {
+  text =
+    each("`[a](x.md)`", "    [a](x.md)", "[a](/x.md)", "[a](http://a/x.md)", "[a](././from.md#)")
+  expect after_split(text) == text
+}
+
+test "a moved page's own links are mended" {
+  text = "# X\n{a}{d}[b](b.md#b) [top](#x) [self](x.md) [part](#part)\n"
+  before: Files = [("x.md", "{text}## Part\n{c}"), ("b.md", "# B\n{b}")]
+  after: Files = [("d/y.md", text), ("b.md", "# B\n{b}## Part\n{c}")]
+  expect mended("d/y.md", before, after)
+    == "# X\n{a}{d}[b](../b.md#b) [top](#x) [self](y.md) [part](../b.md#part)\n"
+}
+
+test "a link that can't be mended is left, with the reason" {
+  link = "[x](x.md)"
+  before: Files = [("from.md", link), ("x.md", a + b)]
+  expect mended("from.md", before, [("from.md", link), ("y.md", a), ("z.md", b)])
+    == "{link} <ambiguous y.md z.md>"
+  expect mended("from.md", before, [("from.md", link), ("d/x.md", c)])
+    == "{link} <unconvincing d/x.md>"
+  expect mended("from.md", before, [("from.md", link)]) == "{link} <gone>"
+  expect after_split("[x](x.md#typo)") == "[x](x.md#typo) <never_worked>"
+}
+
+test "a link with two meanings is left" {
+  before: Files = [
+    ("a/x.md", "{a}[to](to.png)"),
+    ("b/x.md", "{b}[to](to.png)"),
+    ("a/to.png", "1"),
+    ("b/to.png", "2"),
+  ]
+  after: Files = [("x.md", "{a}{b}[to](to.png)"), ("a/to.png", "1"), ("b/to.png", "2")]
+  expect mended("x.md", before, after) == "{a}{b}[to](to.png) <ambiguous a/to.png b/to.png>"
+}
+
+test "a link out of the folder isn't changed, since it can't be checked" {
+  text = "{a}[code](../main.c)"
+  expect mended("d/x.md", [("x.md", text)], [("d/x.md", text)]) == "{text} <unseen ../main.c>"
+}
+
+test "a page is left whole if its new targets would change how it reads" {
+  // Without the space, the brackets around the link would become a link of their own.
+  text = "[a](x.md) ![b]([c](<x y.md>))"
+  before: Files = [("from.md", text), ("x.md", a), ("x y.md", b)]
+  expect mended("from.md", before, [("from.md", text), ("y.md", a), ("z.md", b)])
+    == "{text} <unwritable y.md> <unwritable z.md>"
+}

@@ -47,7 +47,9 @@ spec fn clearly_wins(candidates: [Candidate], at: Int) -> Bool {
 // Returns the best candidate and those that it isn't clearly ahead of, best first.
 pub fn contenders(candidates: [Candidate]) -> List<Candidate> {
   best = candidates.max_by(candidate => candidate.score) else return []
-  candidates.filter(other => is_close(other, best)).sorted_by(candidate => -candidate.score)
+  candidates
+    .filter(other => is_close(other, best))
+    .sorted_by(each => (-each.score, each.place.path()))
 }
 
 fn is_close(other: Candidate, best: Candidate) -> Bool { best.score - other.score < clear_margin }

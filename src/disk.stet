@@ -1,4 +1,5 @@
-// Reads a documentation folder.
+// Reads a documentation folder, and saves its pages.
+import file_changes
 import io
 import xxh
 import ./names
@@ -22,6 +23,20 @@ pub fn read_tree(root: Path) -> Tree {
   }
 
   found
+}
+
+// Replaces a page in one step, unless someone has edited it since it was read as `seen`.
+pub fn save_page(root: Path, name: Str, seen: [u8], bytes: [u8]) {
+  claim before file_changes.Snapshot.replace_if_unchanged(replaced, _, _) {
+    replaced.bytes is some(contents) and contents == seen
+  }
+
+  claim never uses files except [files.read, file_changes.Snapshot.replace_if_unchanged]
+
+  path = root.inside(name) else panic("the name came from a listing")
+  snapshot = file_changes.snapshot(path)
+  if snapshot.bytes != seen { fail io.error(path, :changed) }
+  snapshot.replace_if_unchanged(path, bytes)
 }
 
 fn is_skipped(path: Str) -> Bool {

@@ -1,33 +1,63 @@
-// The command: reads the folder, and lists the links in it that lead nowhere.
+// The command: reads both copies, saves the mended pages, and reports.
 import cli
 import io
-import printf
 import ./disk
-import ./target
+import ./mend
+import ./report { Totals }
 
-// Lists the broken relative links in a folder of Markdown pages.
-data Options { docs: cli.File }
+// Repairs the relative links in DOCS, a folder of Markdown pages that have moved or split.
+// EARLIER is a copy of it from before that, and is only read.
+data Options {
+  earlier: cli.File,
+  docs: cli.File,
+  dry_run: Bool,  // report what would be mended, and change nothing
+}
 
-Options is cli.Cli { docs as "DOCS" }
+Options is cli.Cli {
+  earlier as "EARLIER", docs as "DOCS", dry_run as "-n --dry-run"
+}
 
 const all_right: u8 = 0
 const links_left: u8 = 1
 const trouble: u8 = 2
 
 fn run(options: Options) -> u8 {
-  docs = disk.read_tree(options.docs.path())
-  var exit_code = all_right
-  for path, page in docs.pages {
-    for link in page.sections.flat_map(section => section.links) {
-      url = page.url(link)
-      if target.parse(url) is some(relative) and docs.resolve(path, relative) is none {
-        Console.print(printf.replace_control_chars("{path}: broken: {url.utf8_lossy()}"))
-        exit_code = links_left
-      }
-    }
+  // A dry run changes no file.
+  claim if options.dry_run { disk.save_page never called }
+  claim never uses files except [files.read, io.lock, disk.save_page]
+
+  earlier = options.earlier.path()
+  docs = options.docs.path()
+  if io.is_within(earlier, docs) or io.is_within(docs, earlier) {
+    return io.report(
+      trouble,
+      "mend-links: EARLIER and DOCS have to be apart, with neither inside the other",
+    )
   }
 
-  exit_code
+  // Another run would otherwise plan its repairs from pages that this one is about to replace.
+  _lock = io.lock("{docs}/", shared: options.dry_run)
+  before = disk.read_tree(earlier)
+  current = disk.read_tree(docs)
+
+  var totals = Totals {}, has_unsaved = false
+  for repair in mend.plan(before, current) {
+    found = current.pages.get(repair.path) else panic("a repair is for a current page")
+    if repair.bytes is some(bytes) and not options.dry_run {
+      disk.save_page(docs, repair.path, found.bytes, bytes) catch e {
+        Log.line("mend-links: couldn't save {e}")
+        has_unsaved = true
+        continue
+      }
+    }
+
+    name = "{options.docs.text().trim_end_chars("/")}/{repair.path}"
+    for line in report.describe(repair, found, name) { Console.print(line) }
+    totals.add(repair)
+  }
+
+  Console.print(totals.summary(options.dry_run))
+  if has_unsaved { trouble } else if totals.left > 0 { links_left } else { all_right }
 }
 
 fn main() -> u8 {

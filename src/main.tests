@@ -1,30 +1,100 @@
 // These tests run the real main on a simulated machine.
-import server/scenarios { CommandResult, run_command }
+import server/scenarios {
+  CommandResult, check_all_or_nothing, check_concurrent, main_host, read_file, run_command,
+  write_file,
+}
+import ./helpers { prose }
 
-fn with_files(files: [(Str, [u8])], scene: fn()) {
+const install = prose("i")
+const billing = prose("b")
+const accounts = prose("a")
+const index = "# Home\n\nFirst [install](guide.md#install).\n"
+const mended_index = "# Home\n\nFirst [install](start/setup.md#setting-up).\n"
+
+// Runs a test's commands on a machine where the guide has moved, and the FAQ has been split.
+fn with_docs(scene: fn()) {
+  old_guide = "# Guide\n## Install\n{install}"
+  new_guide = "# Guide\n## Setting up\n{install}"
+  files: List<(Str, [u8])> = [
+    ("old/index.md", index),
+    ("old/guide.md", old_guide),
+    ("old/faq.md", concat([billing, accounts])),
+    ("docs/index.md", index),
+    ("docs/start/setup.md", new_guide),
+    ("docs/billing.md", billing),
+    ("docs/accounts.md", accounts),
+  ]
+
   scenarios.run(main, autostart: false, files: files, scene)
 }
 
-test "broken links are listed" with scenarios {
-  with_files(
-    [
-      ("docs/a.md", "[b](sub/b.md#b) [c](c.md) [web](https://example.com) [hidden](.x/y.md)"),
-      ("docs/sub/b.md", "# B\n![](../a.png) [a](../a.md#a)"),
-      ("docs/a.png", "picture"),
-      ("docs/.x/z.md", "[c](c.md)"),
-    ],
-    () => {
-      expect run_command("docs") == CommandResult {
-        exit_code: 1,
-        stdout: "a.md: broken: c.md\nsub/b.md: broken: ../a.md#a\n",
-      }
-    },
-  )
+const mended_line = "docs/index.md:3: guide.md#install -> start/setup.md#setting-up\n"
+
+test "links are mended in place, and a second run has nothing to do" with scenarios {
+  with_docs(() => {
+    expect run_command("old docs")
+      == CommandResult { stdout: "{mended_line}Mended 1 link in 1 page.\n" }
+    expect read_file("docs/index.md") == mended_index
+    expect read_file("old/index.md") == index
+    expect run_command("old docs/") == CommandResult { stdout: "Mended 0 links in 0 pages.\n" }
+  })
 }
 
-test "a folder that's missing" with scenarios {
-  with_files([], () => {
-    expect run_command("docs")
-      == CommandResult { exit_code: 2, stderr: "mend-links: \"docs\": no such file or folder\n" }
+test "a dry run only reports" with scenarios {
+  with_docs(() => {
+    expect run_command("old docs -n")
+      == CommandResult { stdout: "{mended_line}Would mend 1 link in 1 page.\n" }
+    expect read_file("docs/index.md") == index
+  })
+}
+
+test "links that are left are reported with their candidates" with scenarios {
+  with_docs(() => {
+    write_file("docs/start/help.md", "[FAQ](../faq.md)\n\n[typo](\u{7f}x.md)")
+    write_file("docs/.hidden/a.md", "[unread](x.md)")
+    expected = """
+      {mended_line}docs/start/help.md:1: ../faq.md is left: it could mean several places
+          maybe ../accounts.md
+          maybe ../billing.md
+      docs/start/help.md:3: \u{fffd}x.md is left: it led nowhere in the earlier copy either
+      Mended 1 link in 1 page. Left 2 links for you to check.
+
+      """
+    expect run_command("old docs") == CommandResult { exit_code: 1, stdout: expected }
+  })
+}
+
+test "folders that are missing or overlap are refused" with scenarios {
+  with_docs(() => {
+    expect run_command("gone docs")
+      == CommandResult { exit_code: 2, stderr: "mend-links: \"gone\": no such file or folder\n" }
+    expect run_command(
+      each("old gone", "old", "docs docs", "docs/start docs", "docs docs/start")
+    ).exit_code == 2
+    expect read_file("docs/index.md") == index
+  })
+}
+
+test "whatever fails, a page is the old one or the mended one" with scenarios {
+  // If a save couldn't be synced, and was reported, a later power cut may bring the old page back
+  // whole. The next run then mends it again.
+  with_docs(() => check_all_or_nothing("old docs", second_run_lasts: false))
+}
+
+test "two runs at once act as if one ran after the other" with scenarios {
+  with_docs(() => check_concurrent("old docs", each("old docs", "old docs -n")))
+}
+
+test "an edit that's saved after the pages were read isn't overwritten" with scenarios {
+  with_docs(() => {
+    write_file("docs/index.md", "edited")
+    main_host().run_function(() => {
+      expect disk.save_page("docs", "index.md", index, mended_index) fails io.Error {
+        reason: :changed,
+        ..,
+      }
+    })
+
+    expect read_file("docs/index.md") == "edited"
   })
 }

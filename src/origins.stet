@@ -17,12 +17,12 @@ pub type Origins {
   earlier: read Tree,
   // What the earlier links meant, by the section and the page that each was clearly carried to.
   // The list is empty for one that was already broken.
-  carried: Map<(Place, Mark), List<Meaning>> = Map(),
+  carried: Map<Place, Map<Mark, List<Meaning>>> = Map(),
   // What they meant wherever they were, or none if they disagree.
   anywhere: Map<Mark, Meaning?> = Map(),
   // The earlier pages that each current page has wording from, and the targets on those.
   sources: Map<Text, Set<Text>> = Map(),
-  urls: Set<(Text, List<u8>)> = Set(),
+  urls: Map<Text, Set<List<u8>>> = Map(),
 }
 
 pub fn trace_links(earlier: Tree, moves: Moves) -> Origins {
@@ -54,11 +54,11 @@ fn Origins.add_links(edit self, path: Str, found: Page, section: Int, homes: Set
   for link in found.sections[section].links {
     mark = Mark { label: link.label, url: found.url(link) }
     meaning = @meaning_from(path, target.parse(mark.url) else continue)
-    @urls.add((path, mark.url))
+    @urls.get_or_insert(path, Set()).add(mark.url)
     edit agreed = @anywhere.get_or_insert(mark, meaning)
     if agreed != meaning { agreed = none }
     for home in homes {
-      edit meanings = @carried.get_or_insert((home, mark), [])
+      edit meanings = @carried.get_or_insert(home, Map()).get_or_insert(mark, [])
       if meaning is some(known) { meanings.push_unique(known) }
     }
   }
@@ -71,7 +71,7 @@ fn Origins.meaning_from(self, path: Str, link: Target) -> Meaning? {
 
 // Returns what the link meant, if it was clearly carried to this section or its page unchanged.
 pub fn Origins.carried_meanings(self, section: Place, mark: Mark) -> List<Meaning>? {
-  @carried.get((section, mark)) else @carried.get((:page(section.path()), mark))
+  @carried.get(section)?.get(mark) else @carried.get(:page(section.path()))?.get(mark)
 }
 
 // Returns all that a link in `section` may mean, by the best evidence that there is.
@@ -86,7 +86,7 @@ pub fn Origins.meanings(
 
   path = section.path()
   sources = @sources_of(path)
-  holders = sources.filter(source => @urls.has((source, mark.url)))
+  holders = sources.filter(source => @urls.get(source) is some(urls) and urls.has(mark.url))
   if not holders.is_empty() { return @meanings_from(holders, link) }
 
   // It's new, or came with a scrap of text. It may still have been written for the old layout.

@@ -52,4 +52,9 @@ pub fn contenders(candidates: [Candidate]) -> List<Candidate> {
     .sorted_by(each => (-each.score, each.place.path()))
 }
 
+// Returns every place that a link could lead to without being plainly wrong.
+pub fn plausible(candidates: [Candidate]) -> List<Place> {
+  (contenders(candidates) + candidates.filter(each => each.is_convincing)).map(each => each.place)
+}
+
 fn is_close(other: Candidate, best: Candidate) -> Bool { best.score - other.score < clear_margin }

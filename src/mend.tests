@@ -91,3 +91,64 @@ test "a page is left whole if its new targets would change how it reads" {
   expect mended("from.md", before, [("from.md", text), ("y.md", a), ("z.md", b)])
     == "{text} <unwritable y.md> <unwritable z.md>"
 }
+
+test "links that work by accident are mended, and then stay as they are" {
+  before: Files = [("from.md", "[a](1.md) [b](2.md)"), ("1.md", a), ("2.md", b)]
+  swapped: Files = [("1.md", b), ("2.md", a)]
+  expect mended(
+    "from.md",
+    before,
+    swapped + [("from.md", each("[a](1.md) [b](2.md)", "[a](2.md) [b](1.md)"))],
+  ) == "[a](2.md) [b](1.md)"
+}
+
+test "a moved page's link doesn't settle for a namesake in its new folder" {
+  indexes: Files = [("a/index.md", "# Index\n{a}"), ("b/index.md", "# Index\n{b}")]
+  text = "{c}[up](index.md)"
+  expect mended("b/x.md", indexes + [("a/x.md", text)], indexes + [("b/x.md", text)])
+    == "{c}[up](../a/index.md)"
+
+  // A page that was only copied from it is new, and so is taken at its word.
+  expect mended(
+    "b/x.md",
+    indexes + [("a/x.md", text)],
+    indexes + [("a/x.md", text), ("b/x.md", text)],
+  ) == text
+}
+
+test "a numbered anchor that now names another section is mended" {
+  before: Files = [
+    ("from.md", "[c](x.md#use)"),
+    ("x.md", "# X\n{a}## Use\n{c}"),
+    ("y.md", "## Use\n{b}"),
+  ]
+  after: Files = [("from.md", "[c](x.md#use)"), ("x.md", "# X\n{a}## Use\n{b}## Use\n{c}")]
+  expect mended("from.md", before, after) == "[c](x.md#use-1)"
+}
+
+test "a link to a page that's been replaced by new writing is only reported" {
+  before: Files = [("from.md", "[x](x.md)"), ("x.md", "# Old\n{a}")]
+  after: Files = [("from.md", "[x](x.md)"), ("x.md", "# New\n{b}"), ("y.md", "# Old\n{a}")]
+  expect mended("from.md", before, after) == "[x](x.md) <doubtful y.md>"
+}
+
+test "a link to a page or a heading that was left as a signpost is right" {
+  links = "[x](x.md) [part](x.md#part)"
+  before: Files = [("from.md", links), ("x.md", "# X\n## Part\n{a}")]
+  after: Files = [("from.md", links), ("x.md", "# X\n## Part\nMoved."), ("y.md", "# Part\n{a}")]
+  expect mended("from.md", before, after) == links
+}
+
+test "a page that moved up has links that now leave the folder" {
+  text = "{a}[b](../b.md) [code](../../main.c)"
+  before: Files = [("d/x.md", text), ("b.md", b)]
+  expect mended("d/x.md", before, before) == text
+  expect mended("x.md", before, [("x.md", text), ("b.md", b)])
+    == "{a}[b](b.md) [code](../../main.c) <unseen ../main.c>"
+}
+
+test "a new link isn't mended into what the next run would take for an old one" {
+  before: Files = [("from.md", "{c}[x](2.md)"), ("1.md", a), ("2.md", b)]
+  after: Files = [("from.md", "{c}[x](2.md) [x](1.md)"), ("2.md", a), ("3.md", b)]
+  expect mended("from.md", before, after) == "{c}[x](3.md) [x](1.md) <unconvincing 2.md>"
+}

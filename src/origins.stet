@@ -15,9 +15,12 @@ pub data Mark { label: Text, url: List<u8> }
 
 pub type Origins {
   earlier: read Tree,
+  moves: read Moves,
   // What the earlier links meant, by the section and the page that each was clearly carried to.
   // The list is empty for one that was already broken.
   carried: Map<Place, Map<Mark, List<Meaning>>> = Map(),
+  // For each current page, where the links that were carried to it may rightly lead, by label.
+  fitting: Map<Text, Map<Text, Set<Place>>> = Map(),
   // What they meant wherever they were, or none if they disagree.
   anywhere: Map<Mark, Meaning?> = Map(),
   // The earlier pages that each current page has wording from, and the targets on those.
@@ -26,7 +29,7 @@ pub type Origins {
 }
 
 pub fn trace_links(earlier: Tree, moves: Moves) -> Origins {
-  var origins = Origins { earlier }
+  var origins = Origins { earlier, moves }
   for path, found in earlier.pages {
     origins.add_source(path, moves.candidates_for(:page(path)))
     page_home = moves.winner_for(:page(path))
@@ -59,7 +62,10 @@ fn Origins.add_links(edit self, path: Str, found: Page, section: Int, homes: Set
     if agreed != meaning { agreed = none }
     for home in homes {
       edit meanings = @carried.get_or_insert(home, Map()).get_or_insert(mark, [])
-      if meaning is some(known) { meanings.push_unique(known) }
+      known = meaning else continue
+      meanings.push_unique(known)
+      edit places = @fitting.get_or_insert(home.path(), Map()).get_or_insert(mark.label, Set())
+      places.extend(choice.plausible(@moves.candidates_for(known.place)))
     }
   }
 }
@@ -74,7 +80,26 @@ pub fn Origins.carried_meanings(self, section: Place, mark: Mark) -> List<Meanin
   @carried.get(section)?.get(mark) else @carried.get(:page(section.path()))?.get(mark)
 }
 
-// Returns all that a link in `section` may mean, by the best evidence that there is.
+// Returns true if a link with this label was carried to the page, and may have meant `place`.
+pub fn Origins.fits(self, path: Str, label: Str, place: Place) -> Bool {
+  @fitting.get(path)?.get(label) is some(places) and places.has(place)
+}
+
+// Like `carried_meanings`, but settles for the same target on a page that this one has wording
+// from.
+pub fn Origins.inherited_meanings(
+  self,
+  section: Place,
+  mark: Mark,
+  link: Target,
+) -> List<Meaning>? {
+  if @carried_meanings(section, mark) is some(meanings) { return meanings }
+  holders = @sources_of(section.path())
+    .filter(source => @urls.get(source) is some(urls) and urls.has(mark.url))
+  if holders.is_empty() { none } else { @meanings_from(holders, link) }
+}
+
+// Returns all that a broken link in `section` may mean, by the best evidence that there is.
 pub fn Origins.meanings(
   self,
   current: Tree,
@@ -82,15 +107,11 @@ pub fn Origins.meanings(
   mark: Mark,
   link: Target,
 ) -> List<Meaning> {
-  if @carried_meanings(section, mark) is some(meanings) { return meanings }
-
-  path = section.path()
-  sources = @sources_of(path)
-  holders = sources.filter(source => @urls.get(source) is some(urls) and urls.has(mark.url))
-  if not holders.is_empty() { return @meanings_from(holders, link) }
+  if @inherited_meanings(section, mark, link) is some(meanings) { return meanings }
 
   // It's new, or came with a scrap of text. It may still have been written for the old layout.
-  var meanings = @meanings_from(sources + [path], link)
+  path = section.path()
+  var meanings = @meanings_from(@sources_of(path) + [path], link)
   if @anywhere.get(mark) is some(some(meaning)) { meanings.push_unique(meaning) }
 
   // Or someone has corrected its path, but not its fragment.

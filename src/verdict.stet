@@ -17,6 +17,7 @@ pub table Reason | message: Str {
   unconvincing   | "has no convincing match"
   gone           | "led to something that's gone"
   never_worked   | "led nowhere in the earlier copy either"
+  doubtful       | "works, but its old destination seems to have moved"
   unseen         | "led to something outside what was read"
   unwritable     | "can't be rewritten without changing the page"
 }
@@ -27,14 +28,44 @@ pub data Survey { current: read Tree, moves: read Moves, origins: read Origins }
 // A link on a current page.
 pub data Occurrence { written: Written, label: Str, section: Place }
 
-pub fn judge(survey: Survey, occurrence: Occurrence) -> Verdict {
-  written = occurrence.written
-  url = link_syntax.unescape(written.text, written.wrapping)
-  link = target.parse(url) else return :untouched
-  if survey.current.resolve(written.from, link) is not none { return :untouched }
+// How a link stands before anything is done about it.
+type Standing = right | suspect(meanings: List<Meaning>) | wrong(meanings: List<Meaning>)
 
-  mark = Mark { label: occurrence.label, url }
-  follow(survey, written, survey.origins.meanings(survey.current, occurrence.section, mark, link))
+pub fn judge(survey: Survey, occurrence: Occurrence) -> Verdict {
+  decided = match assess(survey, occurrence) {
+    :right => return :untouched
+    :suspect(meanings) => return :left(:doubtful, contenders(survey.moves, meanings))
+    :wrong(meanings) => follow(survey, occurrence.written, meanings)
+  }
+
+  // The next run mustn't take the new target for another link's old one, and move it again.
+  :mended(place, text) = decided else return decided
+  mended = Occurrence { ..occurrence, written: Written { ..occurrence.written, text } }
+  if assess(survey, mended) is :right { decided } else { :left(:unconvincing, [place]) }
+}
+
+fn assess(survey: Survey, occurrence: Occurrence) -> Standing {
+  Occurrence { written, label, section } = occurrence
+  mark = Mark { label, url: link_syntax.unescape(written.text, written.wrapping) }
+  link = target.parse(mark.url) else return :right
+  here = survey.current.resolve(written.from, link)
+    else return :wrong(survey.origins.meanings(survey.current, section, mark, link))
+
+  // Nothing says that this works, so it's wrong if it was written for some other path.
+  if here is :unseen(path) {
+    meanings = survey.origins.inherited_meanings(section, mark, link) else return :right
+    is_same = meanings.is_empty() or meanings.any(meaning => meaning.place.path() == path)
+    return if is_same { :right } else { :wrong(meanings) }
+  }
+
+  // It works, but it may only be by accident if nobody has touched it since the earlier copy.
+  meanings = survey.origins.carried_meanings(section, mark) else return :right
+  if survey.origins.fits(written.from, label, here)
+      or contenders(survey.moves, meanings).is_empty() {
+    return :right
+  }
+
+  if survey.moves.is_inherited(here) { :wrong(meanings) } else { :suspect(meanings) }
 }
 
 // Mends the link if all that it may mean clearly went to the same place.

@@ -74,7 +74,10 @@ pub fn discount(
 ) -> List<Lead> {
   kept = leads.map(lead => {
     owner = owners.get(lead.to) else return lead
-    if not has_better_claim(owner.lead, lead) or owner.from == from { return lead }
+    if owner.from == from or not has_better_claim(owner.lead, lead, compared.is_blank(from)) {
+      return lead
+    }
+
     distinct = min(lead.share, compared.distinct_share(from, owner.from, lead.to))
     if distinct < notable_share {
       Lead { ..lead, is_taken: true }
@@ -89,7 +92,9 @@ pub fn discount(
   kept.filter(lead => lead.share >= convincing_share)
 }
 
-fn has_better_claim(owner: Lead, lead: Lead) -> Bool {
-  if lead.has_same_heading and not owner.has_same_heading { return false }
+// A heading that only one of them shares settles it, unless that one's wording is all missing.
+fn has_better_claim(owner: Lead, lead: Lead, is_blank: Bool) -> Bool {
+  is_supported = is_blank or lead.share >= notable_share
+  if lead.has_same_heading and not owner.has_same_heading and is_supported { return false }
   owner.weight > lead.weight or owner.bonus >= lead.bonus + rival_bonus
 }

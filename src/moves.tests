@@ -165,3 +165,8 @@ test "a folder goes where most of its files went" {
   expect went("a/b", before, [("x.png", "1"), ("README.md", a)]) == "README.md"
   expect went("a", before, [("c/b/x.png", "1"), ("d/y.md", a)]) == "? c d"
 }
+
+test "a section isn't taken for another that has been given its heading" {
+  after: Files = [("x.md", "# Guide\n{a}## Use\n{b}"), ("y.md", "# Daily work\n{c}")]
+  expect went("x.md#use", guide, after) == "y.md#daily-work"
+}

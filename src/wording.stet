@@ -138,8 +138,10 @@ pub fn Comparison.distinct_share(self, from: Int, rival: Int, to: Int) -> Percen
   share_of(shared, total)
 }
 
+pub fn Comparison.is_blank(self, from: Int) -> Bool { @earlier[from].is_empty() }
+
 pub fn Comparison.is_identical(self, from: Int, to: Int) -> Bool {
-  not @earlier[from].is_empty() and @earlier[from] == @current[to]
+  not @is_blank(from) and @earlier[from] == @current[to]
 }
 
 fn has_phrase(passage: Passage, phrase: u32) -> Bool {

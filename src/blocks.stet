@@ -148,9 +148,13 @@ fn Parser.continue_containers(edit self, edit line: Line) -> Int {
 }
 
 fn Parser.open_containers(edit self, edit line: Line, interrupts: Bool) -> List<Container> {
-  var opened = List<Container>()
+  var opened = List<Container>(), previous: u8? = none
   while not line.is_blank() and line.indent() < code_indent {
-    if @text[line.at] == '>' {
+    // If `- - - a` isn't a rule then nor is `- - a`, so a long line is only tested once.
+    marker = @text[line.at]
+    if marker != previous and is_rule(@text[line.at..line.end]) { break }
+    previous = marker
+    if marker == '>' {
       line.skip_marker(edit @text, 1)
       opened.push(:quote)
       continue
@@ -178,7 +182,7 @@ fn list_marker_size(rest: [u8], interrupts: Bool) -> Int? {
     count <= 9 and marker is '.' | ')'
   }
 
-  if not is_marker or is_rule(rest) { return none }
+  if not is_marker { return none }
   if rest.get(count + 1) is some(next) and not blanks.has(next) { return none }
   if interrupts and (rest.size == count + 1 or (count > 0 and rest[..count].to_int() != 1)) {
     return none

@@ -71,3 +71,5 @@ test "HTML blocks" {
   expect outline("<img src=a>\nb\n\n<i>c</i>\n<img src=d>")
     == "html(<img src=a> b) p(<i>c</i> <img src=d>)"
 }
+
+expect outline("- - -\n    a\n\n* - - -\n\n    b") == "code(a) p(b)"

@@ -23,6 +23,7 @@ type Scanner {
   openers: List<Opener> = [],
   last_link_at: Int = 0,        // Links don't nest, so no `[` before this can begin one.
   underscores: List<Int> = [],  // Where in the wording an emphasis may have begun.
+  missing: Set<Text> = Set(),   // The closers, such as `-->`, that the rest of the text lacks.
 }
 
 // Reads `text` from `start` to its end. `defined` has the keys of the page's definitions.
@@ -53,7 +54,7 @@ pub fn scan_html(text: [u8], start: Int) -> Inlines {
   var scanner = Scanner { text, at: start }
   while scanner.at < text.size {
     match text[scanner.at] {
-      '<' if tags.is_left_open(text[scanner.at..]) => break
+      '<' if scanner.is_left_open() => break
       '<' => scanner.read_angle_bracket()
       '&' => scanner.read_reference()
       else => scanner.keep(1)
@@ -84,8 +85,19 @@ fn Scanner.read_code_span(edit self) {
   @keep(ticks)
 }
 
+// Returns true if a comment, a script or the like begins here and never ends.
+fn Scanner.is_left_open(edit self) -> Bool {
+  closer = tags.opaque_end(@text[@at..]) else return false
+  if not @missing.has(closer) and tags.find_end(@text[@at..], closer) is none {
+    @missing.add(closer)
+  }
+
+  @missing.has(closer)
+}
+
 fn Scanner.read_angle_bracket(edit self) {
-  tag = tags.read(@text, @at) else {
+  found = if @is_left_open() { none } else { tags.read(@text, @at) }
+  tag = found else {
     @keep(autolink_size(@text[@at..]) else 1)
     return
   }

@@ -83,12 +83,8 @@ pub fn find_end(text: [u8], closer: Str) -> Int? {
   none
 }
 
-// Returns true if the tag at the start of `text` hides all up to a closer that never comes.
-pub fn is_left_open(text: [u8]) -> Bool {
-  opaque_end(text) is some(closer) and find_end(text, closer) is none
-}
-
-fn opaque_end(text: [u8]) -> Text? {
+// If `text` begins a comment, a script or the like, returns what will end that.
+pub fn opaque_end(text: [u8]) -> Text? {
   for (opener, closer) in opaque {
     if not text.starts_with_no_case_ascii(opener) { continue }
     is_longer_name =

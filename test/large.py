@@ -1,0 +1,75 @@
+#!/usr/bin/env python3
+"""Runs the built program, $PROGRAM, on a large reorganization and on some awkward pages."""
+import os
+import random
+import subprocess
+import sys
+
+PAGES = int(sys.argv[1]) if len(sys.argv) > 1 else 2000
+SECTIONS = 6
+VOCABULARY = [f"word{n}" for n in range(20000)]
+FREQUENCIES = [1 / (n + 1) for n in range(len(VOCABULARY))]
+rng = random.Random(1)
+
+
+def write(path, text):
+    os.makedirs(os.path.dirname(path), exist_ok=True)
+    with open(path, "w") as file:
+        file.write(text)
+
+
+def mend(earlier, docs, exit_code):
+    command = [os.environ["PROGRAM"], earlier, docs]
+    result = subprocess.run(command, capture_output=True, text=True, timeout=120)
+    assert result.returncode == exit_code, (result.returncode, result.stdout[-500:], result.stderr)
+    return result.stdout.splitlines()[-1]
+
+
+def new_page(page, section):
+    """Every page is renamed, and its second half is split off."""
+    return f"{'first' if section < SECTIONS // 2 else 'second'}/{page % 50}/{page}.md"
+
+
+def check_reorganization():
+    expected = {}
+    for page in range(PAGES):
+        words = rng.choices(VOCABULARY, FREQUENCIES, k=100 * SECTIONS)
+        old_text, new_texts = "", {}
+        for section in range(SECTIONS):
+            to_page, to_section = rng.randrange(PAGES), rng.randrange(SECTIONS)
+            old_link = f"p{to_page}.md#part-{to_section}"
+            path = new_page(page, section)
+            route = os.path.relpath(new_page(to_page, to_section), os.path.dirname(path))
+            wording = words[100 * section : 100 * (section + 1)]
+            old_text += f"## Part {section}\n{' '.join(wording)} [see]({old_link})\n\n"
+
+            # Every heading changes, and so does every tenth word.
+            wording[::10] = ["new"] * 10
+            start = f"## Step {section}\n{' '.join(wording)} [see]("
+            new_texts[path] = new_texts.get(path, "") + f"{start}{old_link})\n\n"
+            expected[path] = expected.get(path, "") + f"{start}{route}#step-{to_section})\n\n"
+
+        write(f"old/p{page}.md", old_text)
+        for path, text in new_texts.items():
+            write(f"docs/{path}", text)
+
+    assert mend("old", "docs", 0) == f"Mended {PAGES * SECTIONS:,} links in {2 * PAGES:,} pages."
+    for path, text in expected.items():
+        with open(f"docs/{path}") as file:
+            assert file.read() == text, path
+
+
+def check_awkward_pages():
+    """Each of these would take minutes if reading or matching it took quadratic time."""
+    pieces = ["[", "](", "[a](<", "[a](b '", "_a ", "<a ", "<a b='", "a <!-- ", "> ", "- ", "[a]: b\n"]
+    pieces += ["## Same\ntext\n", "[a](#same) ", "<a id='x'></a>\n", "a|b\n", "[a](b ("]
+    for number, piece in enumerate(pieces):
+        text = piece * 200_000 + "x\n\n# Same\n"
+        write(f"odd-old/{number}.md", text)
+        write(f"odd/{number}.md", text)
+
+    assert mend("odd-old", "odd", 1).startswith("Mended 0 links")
+
+
+check_reorganization()
+check_awkward_pages()

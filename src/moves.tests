@@ -170,3 +170,11 @@ test "a section isn't taken for another that has been given its heading" {
   after: Files = [("x.md", "# Guide\n{a}## Use\n{b}"), ("y.md", "# Daily work\n{c}")]
   expect went("x.md#use", guide, after) == "y.md#daily-work"
 }
+
+test "a few unchanged words are enough only where their page went" {
+  before: Files = [("x.md", "# X\n{a}## Plans\nComing soon.")]
+  expect went("x.md#plans", before, [("y.md", "# X\n{a}## Roadmap\nComing soon.")])
+    == "y.md#roadmap"
+  expect went("x.md#plans", before, [("y.md", "# X\n{a}"), ("z.md", "# Shop\nComing soon.")])
+    == "? z.md#shop"
+}

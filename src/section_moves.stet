@@ -41,7 +41,9 @@ pub fn find(
   matcher = Matcher { before, after, homes }
 
   all_leads = List.filled_by(matcher.before.entries.size, from => {
-    leads.gather(compared, from, matcher.namesakes(from)).map(lead => matcher.weigh(from, lead))
+    leads.gather(compared, from, matcher.namesakes(from)).map(lead => {
+      matcher.weigh(from, matcher.credit_unchanged(from, lead, compared))
+    })
   })
 
   owners = leads.find_owners(all_leads)
@@ -134,6 +136,16 @@ fn Matcher.namesakes(self, from: Int) -> List<Int> {
   }
 
   near
+}
+
+// A short or formulaic section has too little wording of its own to be convincing. But it's enough
+// if it's unchanged, and is where its page went.
+fn Matcher.credit_unchanged(self, from: Int, lead: Lead, compared: Comparison) -> Lead {
+  is_near_home = @homes[@before.entries[from].page].shares.get(@after.entries[lead.to].page)
+      is some(share)
+    and share >= notable_share
+  if not is_near_home or not compared.is_identical(from, lead.to) { return lead }
+  Lead { ..lead, share: max(lead.share, convincing_share) }
 }
 
 fn Matcher.weigh(self, from: Int, lead: Lead) -> Lead {

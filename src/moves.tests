@@ -178,3 +178,11 @@ test "a few unchanged words are enough only where their page went" {
   expect went("x.md#plans", before, [("y.md", "# X\n{a}"), ("z.md", "# Shop\nComing soon.")])
     == "? z.md#shop"
 }
+
+test "subsections vouch for a rewritten section only if it kept its heading" {
+  before: Files = [("x.md", "# X\n{a}## Use\n{b}### More\n{c}")]
+  expect went("x.md#use", before, [("x.md", "# X\n{a}"), ("y.md", "# Use\n{d}## More\n{c}")])
+    == "y.md#use"
+  expect went("x.md#use", before, [("x.md", "# X\n{a}"), ("y.md", "# Tips\n{d}## More\n{c}")])
+    == "? y.md#tips"
+}

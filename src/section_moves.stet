@@ -9,6 +9,9 @@ import ./wording { Comparison, Percent, max_repeats }
 const heading_bonus = 35
 const page_bonus = 40
 
+// This is enough under the same heading, but not under another.
+const subsections_share = 40
+
 // A tree's sections in one list, page after page. They're known by their positions in it.
 type Outline {
   entries: List<Entry> = [],
@@ -162,15 +165,15 @@ fn Matcher.weigh(self, from: Int, lead: Lead) -> Lead {
   Lead { ..lead, has_same_heading, is_at_home: page_share >= convincing_share, bonus }
 }
 
-// A heading that has little or no wording of its own goes where its subsections went. They count
-// for half as much if it does have some.
+// A heading that has no wording of its own goes where its subsections went. If it does have some,
+// they can only support its claim.
 fn Matcher.with_subsections(self, from: Int, own: [Lead], subsections: Subsections) -> List<Lead> {
   var votes = Map<Int, Int>()
   for winner in subsections.winners {
     if @after.entries[winner].parent is some(parent) { votes.increment(parent) }
   }
 
-  full_share = if @before.entries[from].has_body { 50 } else { 100 }
+  full_share = if @before.entries[from].has_body { subsections_share } else { 100 }
   var found = Map.of(own, lead => (lead.to, lead))
   for to, count in votes {
     share = full_share * count / subsections.count

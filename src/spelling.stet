@@ -8,6 +8,8 @@ import ./tree { Place, Tree }
 // A target as it's written on the page at `from`.
 pub data Written { from: Str, text: [u8], wrapping: Wrapping }
 
+pub fn Written.url(self) -> List<u8> { link_syntax.unescape(@text, @wrapping) }
+
 // How a path names guide/index.md: as that, guide/index, guide/index.html or guide/.
 pub type Form = whole_name | no_extension | built_page | folder
 
@@ -30,7 +32,7 @@ pub fn form_of(link: Target, meant: Place) -> Form {
 pub fn respell(docs: Tree, written: Written, form: Form, place: Place) -> List<u8>? {
   claim if result is some(text) { leads_to(docs, Written { ..written, text }, place) }
 
-  url = link_syntax.unescape(written.text, written.wrapping)
+  url = written.url()
   link = try target.parse(url)
   style = Style {
     link,
@@ -55,10 +57,15 @@ pub fn respell(docs: Tree, written: Written, form: Form, place: Place) -> List<u
   none
 }
 
-// Returns true if the target is relative, and leads to `place`.
+// Returns true if the target is relative, and leads to `place`, and that's known to be there.
 pub fn leads_to(docs: Tree, written: Written, place: Place) -> Bool {
-  target.parse(link_syntax.unescape(written.text, written.wrapping)) is some(link)
+  claim if result {
+    tree.exists(docs, place) and target.is_relative(written.url())
+  }
+
+  target.parse(written.url()) is some(link)
     and docs.resolve(written.from, link) == place
+    and place is not :unseen(_)
 }
 
 fn path_in_form(place: Place, form: Form) -> Text {

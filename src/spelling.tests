@@ -62,6 +62,7 @@ test "odd characters are escaped as the link escaped them" {
 
 test "nothing is written for a place that isn't there, or for another site's link" {
   expect spell("x.md", each(:page("gone.md"), :heading("guide/next.md", "gone"))) is none
+  expect spell("x.md", :unseen("../outside.md")) is none
   expect spell("https://example.com/x.md", next) is none
 }
 

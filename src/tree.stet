@@ -26,8 +26,25 @@ pub fn Place.path(self) -> Str {
   }
 }
 
+// True if the place was seen to be there. For a heading, some section of its page has that anchor.
+pub spec fn exists(docs: Tree, place: Place) -> Bool {
+  match place {
+    :page(path) => docs.pages.has(path)
+    :heading(path, anchor) => docs.pages.get(path) is some(found) and has_anchor(found, anchor)
+    :file(path) => docs.files.has(path)
+    :folder(path) => docs.folders.has(path)
+    :unseen(_) => false
+  }
+}
+
+spec fn has_anchor(found: Page, anchor: Str) -> Bool {
+  any section in found.sections { section.anchors.has(anchor) }
+}
+
 // Returns where a link on the page at `from` leads, or none if it's broken.
 pub fn Tree.resolve(self, from: Str, link: Target) -> Place? {
+  claim if result is some(found) { found is :unseen(_) or exists(self, found) }
+
   place = try @locate(from, link)
   :page(path) = place else return place
   fragment = link.fragment else return place
@@ -74,6 +91,12 @@ pub fn Tree.find_anchor(self, path: Str, anchor: Str) -> Place? {
 
 // A section that has no anchor is reached by way of the one that it's under.
 pub fn place_of(path: Str, found: Page, section: Int) -> Place {
+  claim match result {
+    :page(named) => named == path
+    :heading(named, anchor) => named == path and has_anchor(found, anchor)
+    else => false
+  }
+
   if found.sections[section].anchors.first() is some(anchor) { return :heading(path, anchor) }
   parent = found.sections[section].parent else return :page(path)
   place_of(path, found, parent)

@@ -1,6 +1,5 @@
 // Decides what to do about one link.
 import ./choice
-import ./link_syntax
 import ./moves { Moves }
 import ./origins { Mark, Meaning, Origins }
 import ./spelling { Written }
@@ -32,6 +31,30 @@ pub data Occurrence { written: Written, label: Str, section: Place }
 type Standing = right | suspect(meanings: List<Meaning>) | wrong(meanings: List<Meaning>)
 
 pub fn judge(survey: Survey, occurrence: Occurrence) -> Verdict {
+  // A link is changed only to the clear winner for all that it may mean.
+  claim if result is :mended(place, _) {
+    assess(survey, occurrence) is :wrong(meanings)
+      and not meanings.is_empty()
+      and every meaning in meanings { survey.moves.winner_for(meaning.place) == place }
+  }
+
+  // The new target is relative, and leads to that place, which exists.
+  claim if result is :mended(place, text) {
+    spelling.leads_to(survey.current, Written { ..occurrence.written, text }, place)
+      and tree.exists(survey.current, place)
+  }
+
+  // Other links are never touched, and no broken link is passed over in silence.
+  claim match target.parse(occurrence.written.url()) {
+    none => result is :untouched
+    some(link) => match survey.current.resolve(occurrence.written.from, link) {
+      none => result is not :untouched
+      some(:unseen(_)) => true
+      // The harm: a link that works is never pulled away from new writing.
+      some(here) => result is not :mended(_, _) or survey.moves.is_inherited(here)
+    }
+  }
+
   decided = match assess(survey, occurrence) {
     :right => return :untouched
     :suspect(meanings) => return :left(:doubtful, contenders(survey.moves, meanings))
@@ -46,7 +69,7 @@ pub fn judge(survey: Survey, occurrence: Occurrence) -> Verdict {
 
 fn assess(survey: Survey, occurrence: Occurrence) -> Standing {
   Occurrence { written, label, section } = occurrence
-  mark = Mark { label, url: link_syntax.unescape(written.text, written.wrapping) }
+  mark = Mark { label, url: written.url() }
   link = target.parse(mark.url) else return :right
   here = survey.current.resolve(written.from, link)
     else return :wrong(survey.origins.meanings(survey.current, section, mark, link))

@@ -217,6 +217,10 @@ fn Parser.begin_block(edit self, line: Line) {
     @open = :html(ending)
     @add(:html, line.at, line.end)
     @continue_html(line, ending)
+  } else if is_callout(rest) {
+    @open = :nothing
+    @add(:paragraph, line.at, line.end)
+    @containers.push(:item(code_indent))
   } else if is_rule(rest) {
     @open = :nothing
   } else {
@@ -292,6 +296,11 @@ fn Parser.add_cells(edit self, start: Int, end: Int) {
   }
 
   @add(:paragraph, cell_start, end)
+}
+
+// MkDocs indents the text of its notes and tabs, which CommonMark would take for code.
+fn is_callout(rest: [u8]) -> Bool {
+  ["!!! ", "??? ", "???+ ", "=== \""].any(marker => rest.starts_with(marker))
 }
 
 fn is_table_rule(rest: [u8]) -> Bool {

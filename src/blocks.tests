@@ -73,3 +73,8 @@ test "HTML blocks" {
 }
 
 expect outline("- - -\n    a\n\n* - - -\n\n    b") == "code(a) p(b)"
+
+test "the text of a MkDocs note isn't code" {
+  expect outline("!!! note\n\n    a\n\n        b\n\nc\n\n    d")
+    == "p(!!! note) p(a) code(b) p(c) code(d)"
+}

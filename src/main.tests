@@ -1,4 +1,5 @@
 // These tests run the real main on a simulated machine.
+import file_details
 import server/scenarios {
   CommandResult, check_all_or_nothing, check_concurrent, main_host, read_file, run_command,
   write_file,
@@ -71,6 +72,20 @@ test "folders that are missing or overlap are refused" with scenarios {
     expect run_command(
       each("old gone", "old", "docs docs", "docs/start docs", "docs docs/start")
     ).exit_code == 2
+    expect read_file("docs/index.md") == index
+  })
+}
+
+test "a page that can't be saved isn't reported as mended, and the others are" with scenarios {
+  with_docs(() => {
+    write_file("docs/start/more.md", "[guide](../guide.md)")
+    main_host().run_function(() => file_details.chmod("docs/index.md", 0o444))
+    expect run_command("old docs") == CommandResult {
+      exit_code: 2,
+      stdout: "docs/start/more.md:1: ../guide.md -> setup.md\nMended 1 link in 1 page.\n",
+      stderr: "mend-links: couldn't save \"docs/index.md\": access is denied\n",
+    }
+
     expect read_file("docs/index.md") == index
   })
 }

@@ -15,3 +15,30 @@
 5. A link that's already right stays untouched, so a second run changes nothing.
 6. No writing is lost: the earlier copy is never changed, a dry run changes nothing, and a page is
    never left half written.
+
+## Other rules
+- Pages end in .md, .markdown or .mdx. A link to a folder means its index, README or _index page.
+- Hidden files and folders, node_modules and symbolic links aren't read. They count as outside DOCS.
+- A link that leaves DOCS and comes back in by its name counts as outside too.
+- A target with a scheme, a leading `/` or a `{` isn't relative.
+- Wiki links, `srcset`, and Markdown inside an HTML block aren't links. The indented text of a MkDocs
+  note or tab isn't code.
+- A heading's anchor is GitHub's, or the one in a trailing `{#id}`. A fragment may be in any case if
+  the anchor is in lower case. Paths are case-sensitive.
+- A candidate scores the percentage of the old wording that it has, plus points for the same heading,
+  name or page. It's convincing with half of the wording, or a quarter under the same heading.
+- A section is also convincing if it's where its page went, and kept its heading or all its words.
+- Wording that more than 32 earlier sections or pages share is no evidence. Nor is wording that a
+  candidate had anyway, so a deleted page is never mended to its look-alike.
+- A page that's still at its address, with its title or a fifth of its wording, hasn't moved, whatever
+  was split off. guide.md and guide/index.md are one address.
+- A section that lost its heading is followed to the heading that its wording is now under, or to the
+  top of that page. A link to a deleted section is left, and doesn't fall back to its page.
+- A heading with no text of its own goes where its subsections went.
+- A folder goes where more than half of its files went. A file whose contents changed as it moved is
+  only suggested.
+- A link that was broken in the earlier copy too is reported, and counts toward exit code 1.
+- If a page's new targets would change how it reads, none of them is written.
+- If a page can't be saved, or someone edits it during the run, the others are still mended, and the
+  exit code is 2. If any file can't be read, nothing is changed.
+- EARLIER and DOCS can't be the same folder, or one inside the other.

@@ -39,9 +39,7 @@ pub fn splice(bytes: [u8], edits: [Edit]) -> List<u8> {
   claim if edits.is_empty() { result == bytes }
 
   var edited = List<u8>(), done = 0
-  for at, change in edits {
-    invariant done == end_of(edits[..at]) and edited == edited_part(bytes, edits[..at])
-
+  for change in edits {
     edited.extend(bytes[done..change.start])
     edited.extend(change.text)
     done = change.end

@@ -24,6 +24,8 @@ const anchor_level = 7
 type Builder { sections: List<Section> = [Section {}], slug_uses: Map<Text, Int> = Map() }
 
 pub fn parse(take bytes: List<u8>) -> Page {
+  claim result.bytes == old bytes
+
   layout = blocks.parse(bytes)
   var defined = Set<Text>()
   for block in layout.blocks {

@@ -1,52 +1,106 @@
 // Puts new targets into a page.
-import ./page { Page }
+import ./inlines { Link }
+import ./page { Page, Section }
 
 // Replaces the bytes from `start` to `end`.
 pub data Edit { start: Int, end: Int, text: List<u8> }
 
 // Returns the edited page, or none if a reader or a link would find more changed than the targets.
 pub fn apply(before: Page, edits: [Edit]) -> Page? {
-  claim if result is some(after) { reads_the_same(before, after, edits) }
+  // The page has its new targets and no other change, and is refused only if it reads differently.
+  claim if result is some(after) { after.bytes == edited(before.bytes, edits) }
+  claim match result {
+    some(after) => identical(after, page.parse(splice(before.bytes, edits)))
+      and is_retargeted(before, after, edits)
+    none => not is_retargeted(before, page.parse(splice(before.bytes, edits)), edits)
+  }
 
   after = page.parse(splice(before.bytes, edits))
   if reads_the_same(before, after, edits) { after } else { none }
 }
 
-// Returns true if `after` has the same wording, anchors and links, and just the targets of `edits`.
-pub fn reads_the_same(before: Page, after: Page, edits: [Edit]) -> Bool {
+// True if `after` has the same headings, wording, anchors and links, and just the targets of
+// `edits`. This is the rule that `reads_the_same` is held to, so the two share no code.
+pub spec fn is_retargeted(before: Page, after: Page, edits: [Edit]) -> Bool {
+  after.anchors == before.anchors
+    and after.sections.size == before.sections.size
+    and every at, was in before.sections {
+      has_same_text(was, after.sections[at])
+        and after.sections[at].links.size == was.links.size
+        and every position, link in was.links {
+          is_same_link(before, link, after, after.sections[at].links[position], edits)
+        }
+    }
+}
+
+spec fn has_same_text(was: Section, now: Section) -> Bool {
+  now.level == was.level
+    and now.heading == was.heading
+    and now.body == was.body
+    and now.anchors == was.anchors
+}
+
+spec fn is_same_link(before: Page, was: Link, after: Page, now: Link, edits: [Edit]) -> Bool {
+  now.label == was.label
+    and now.site.wrapping == was.site.wrapping
+    and after.bytes.slice(now.site.start, now.site.end) == match text_at(edits, was.site.start) {
+      some(text) => some(text)
+      none => before.bytes.slice(was.site.start, was.site.end)
+    }
+}
+
+spec fn text_at(edits: [Edit], start: Int) -> [u8]? {
+  last = try edits.last()
+  if last.start == start { last.text } else { text_at(edits[..edits.size - 1], start) }
+}
+
+fn reads_the_same(before: Page, after: Page, edits: [Edit]) -> Bool {
+  claim result == is_retargeted(before, after, edits)
+
   if before.sections.size != after.sections.size or before.anchors != after.anchors { return false }
-  new_targets = Map.of(edits, change => (change.start, change.text))
+  new_targets = by_start(edits)
   for at, was in before.sections {
     now = after.sections[at]
-    if was.heading != now.heading or was.body != now.body or was.links.size != now.links.size {
-      return false
-    }
-
+    if was.level != now.level or was.heading != now.heading or was.body != now.body { return false }
+    if was.anchors != now.anchors or was.links.size != now.links.size { return false }
     for position, link in was.links {
       expected: [u8] = new_targets.get(link.site.start) else before.written(link)
       found = now.links[position]
-      if found.label != link.label or after.written(found) != expected { return false }
+      if found.label != link.label or found.site.wrapping != link.site.wrapping { return false }
+      if after.written(found) != expected { return false }
     }
   }
 
   true
 }
 
+fn by_start(edits: [Edit]) -> Map<Int, List<u8>> {
+  claim every start: Int { result.get(start) == text_at(edits, start) }
+
+  var texts = Map<Int, List<u8>>()
+  for change in edits { texts[change.start] = change.text }
+  texts
+}
+
 // The edits have to be in order, and mustn't overlap.
 pub fn splice(bytes: [u8], edits: [Edit]) -> List<u8> {
-  // Every byte outside the edits is kept, in order, and nothing is added but the edits' text.
-  claim result == edited_part(bytes, edits) + bytes[end_of(edits)..]
+  claim result == edited(bytes, edits)
   claim if edits.is_empty() { result == bytes }
 
-  var edited = List<u8>(), done = 0
+  var spliced = List<u8>(), done = 0
   for change in edits {
-    edited.extend(bytes[done..change.start])
-    edited.extend(change.text)
+    spliced.extend(bytes[done..change.start])
+    spliced.extend(change.text)
     done = change.end
   }
 
-  edited.extend(bytes[done..])
-  edited
+  spliced.extend(bytes[done..])
+  spliced
+}
+
+// Every byte outside the edits is kept, in order, and nothing is added but the edits' text.
+pub spec fn edited(bytes: [u8], edits: [Edit]) -> [u8] {
+  edited_part(bytes, edits) + (bytes.slice(end_of(edits), bytes.size) else [])
 }
 
 spec fn end_of(edits: [Edit]) -> Int { edits.last()?.end else 0 }

@@ -21,6 +21,24 @@ test "an edit outside a link is refused" {
   expect apply(before, [Edit { start: each(0, 6), end: 7, text: "[b" }]) is none
 }
 
+test "any difference that a reader or another link could notice is found" {
+  text = "# Title\nSome [words](a.md) <a id='x'></a> more\n\n[ref]: b.md"
+  (was, now) = each(
+    ("# Title", "## Title"),
+    ("Title", "Title!"),
+    ("Some", "Other"),
+    ("'x'", "'y'"),
+    ("[ref]", "[fer]"),
+    ("b.md", "c.md"),
+    ("b.md", "<b.md>"),
+    ("[ref]: b.md", ""),
+  )
+
+  before = page.parse(copy text.bytes)
+  expect reads_the_same(before, before, [])
+  expect not reads_the_same(before, page.parse(text.replace(was, now).into_bytes()), [])
+}
+
 expect splice("abcdef", [
   Edit { start: 1, end: 2, text: "" },
   Edit { start: 4, end: 4, text: "xy" },

@@ -18,6 +18,7 @@
 
 ## Other rules
 - Pages end in .md, .markdown or .mdx. A link to a folder means its index, README or _index page.
+  If it has none, a link to a heading in it is broken.
 - Hidden files and folders, node_modules and symbolic links aren't read. They count as outside DOCS.
 - A link that leaves DOCS and comes back in by its name counts as outside too.
 - A target with a scheme, a leading `/` or a `{` isn't relative.

@@ -152,3 +152,11 @@ test "a new link isn't mended into what the next run would take for an old one" 
   after: Files = [("from.md", "{c}[x](2.md) [x](1.md)"), ("2.md", a), ("3.md", b)]
   expect mended("from.md", before, after) == "{c}[x](3.md) [x](1.md) <unconvincing 2.md>"
 }
+
+test "a link to a heading by way of its folder is broken once the index page has gone" {
+  link = "[use](d/#use)"
+  before: Files = [("from.md", link), ("d/index.md", "# Use\n{a}")]
+  expect mended("from.md", before, [("from.md", link), ("d/x.md", "# Use\n{a}")])
+    == "[use](d/x.md#use)"
+  expect mended("from.md", before, [("from.md", link), ("d/x.png", "1")]) == "{link} <gone>"
+}

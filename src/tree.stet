@@ -46,9 +46,13 @@ pub fn Tree.resolve(self, from: Str, link: Target) -> Place? {
   claim if result is some(found) { found is :unseen(_) or exists(self, found) }
 
   place = try @locate(from, link)
-  :page(path) = place else return place
-  fragment = link.fragment else return place
-  @find_anchor(path, target.decode(fragment))
+  anchor = target.decode(link.fragment else return place)
+  match place {
+    :page(path) => @find_anchor(path, anchor)
+    // With no index page, a folder has no headings.
+    :folder(_) if not is_top(anchor) => none
+    else => place
+  }
 }
 
 // Like `resolve`, but pays no attention to the fragment.
@@ -85,9 +89,11 @@ pub fn Tree.find_anchor(self, path: Str, anchor: Str) -> Place? {
     return place_of(path, found, section)
   }
 
-  // A browser takes these for the top of any page.
-  if anchor is "" | "top" { :page(path) } else { none }
+  if is_top(anchor) { :page(path) } else { none }
 }
+
+// A browser takes these for the top of any page.
+fn is_top(anchor: Str) -> Bool { anchor is "" | "top" }
 
 // A section that has no anchor is reached by way of the one that it's under.
 pub fn place_of(path: Str, found: Page, section: Int) -> Place {

@@ -26,11 +26,12 @@ test "the ways to name a heading" {
 
 test "other places" {
   expect lead("../img/a.pdf#page=2") == :file("img/a.pdf")
-  expect lead("../img/") == :folder("img")
+  expect lead(each("../img/", "../img/#top")) == :folder("img")
   expect lead("../../src/a.c") == :unseen("../src/a.c")
   expect lead("../.github/a.md") == :unseen(".github/a.md")
 }
 
 test "broken links" {
   expect lead(each("README.md", "Setup.md", "setup.md/", "#home", "#old", "../img/a")) is none
+  expect lead("../img/#home") is none
 }

@@ -50,10 +50,19 @@ pub fn gather(compared: Comparison, from: Int, related: [Int]) -> List<Lead> {
 
 // Given the leads from each earlier passage, returns the owners by their current passages.
 pub fn find_owners(leads: [List<Lead>]) -> Map<Int, Owner> {
+  // A heading alone can't own a passage that has most of another's wording, however well it scores.
+  var explained = Set<Int>()
+  for own in leads {
+    for lead in own {
+      if lead.share >= convincing_share { explained.add(lead.to) }
+    }
+  }
+
   var owners = Map<Int, Owner>()
   for from, own in leads {
     for lead in own {
-      if lead.share < notable_share and not lead.is_convincing() { continue }
+      is_by_heading = lead.is_convincing() and not explained.has(lead.to)
+      if lead.share < notable_share and not is_by_heading { continue }
       edit owner = owners.get_or_insert(lead.to, Owner { from, lead })
       if (lead.score(), lead.weight) > (owner.lead.score(), owner.lead.weight) {
         owner = Owner { from, lead }

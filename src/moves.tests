@@ -171,6 +171,16 @@ test "a section isn't taken for another that has been given its heading" {
   expect went("x.md#use", guide, after) == "y.md#daily-work"
 }
 
+test "nor for a reworded one from another page" {
+  before: Files = guide + [("w.md", "# W\n{prose("w")}{prose("x")}{prose("y")}## Tips\n{d}")]
+  after: Files = [
+    ("x.md", "# Guide\n{a}## Install\n{b}## Use\n{d.replace("5", "v").replace("0", "o")}"),
+    ("w.md", "# W\n{prose("w")}{prose("x")}{prose("y")}"),
+  ]
+  expect went("x.md#use", before, after) == "?"
+  expect went("w.md#tips", before, after) == "x.md#use"
+}
+
 test "a few unchanged words are enough only where their page went" {
   before: Files = [("x.md", "# X\n{a}## Plans\nComing soon.")]
   expect went("x.md#plans", before, [("y.md", "# X\n{a}## Roadmap\nComing soon.")])

@@ -9,15 +9,26 @@ pub data Spot { file: File, title: Title }
 // A link to the section numbered `to`. Unless it `is_common`, no other link has its label.
 pub data Link { to: u8, style: Style, is_common: Bool }
 
+// The two parts of a section that's copied or split go to new pages, so neither has a better claim.
+pub type Fate = moved(Spot) | reworded(Spot) | copied | split | deleted
+
 // A section, which has wording of its own.
-pub data Topic { before: Spot, after: Spot?, link: Link, more: Link?, decoy: Decoy? }
+pub data Topic { before: Spot, fate: Fate, link: Link, more: Link?, decoy: Decoy? }
 pub type Topics = List<Topic> where it.size <= 12
 
 // Where a topic's wording is, in one copy of the documentation.
-data Placement { topic: Int, path: Text, title: Text, anchor: Text }
+data Placement { topic: Int, path: Text, title: Text, anchor: Text, wording: Text }
 
-// A line of a current page, and all that it may rightly be once it's mended.
-pub data Line { text: Text, allowed: List<Text> }
+// A line of a current page, which has at most one link.
+pub data Line { text: Text, outcomes: List<Outcome> }
+
+// What a line may rightly be after a run, and what the report then says about it.
+pub data Outcome { text: Text, report: Report }
+
+pub type Report =
+  | silence
+  | change(Text)                                 // what the target was, and what it is now
+  | left(target: Text, candidates: List<Text>?)  // none if the model doesn't know them
 
 pub data Case { before: Files, pages: Map<Text, List<Line>> }
 
@@ -26,8 +37,11 @@ type Model { topics: List<Topic>, before: List<Placement>, after: List<Placement
 pub fn reorganize(topics: [Topic]) -> Case {
   var model = Model { topics, before: [], after: [] }
   for at, topic in topics {
-    place(edit model.before, at, topic.before.file.path, topic.before.title.name)
-    if topic.after is some(spot) { place(edit model.after, at, spot.file.path, spot.title.name) }
+    wording = prose("t{at}")
+    place(edit model.before, at, topic.before.file.path, topic.before.title.name, wording)
+    for (path, title, kept) in parts(topic.fate, at, wording) {
+      place(edit model.after, at, path, title, kept)
+    }
   }
 
   Case { before: files_of(model.write(model.before)), pages: model.write(model.after) }
@@ -39,21 +53,71 @@ fn files_of(pages: Map<Text, List<Line>>) -> Files {
   pages.map((path, lines) => (path, lines.map(line => line.text).join("\n")))
 }
 
-// Checks the pages as they are after a run.
-pub fn Case.check(self, mended: Files) {
+// Checks the pages as they are after a run, and the lines that it reported about them.
+pub fn Case.check(self, mended: Files, report: [Text]) {
   expect mended.map(((path, _)) => path) == @pages.keys()
+  var explained = 0
   for (path, text) in mended {
     lines = @pages.get(path) else panic("the paths are the same")
     found = text.split('\n').list()
     expect found.size == lines.size
-    for at, line in lines { expect line.allowed.has(found[at]) }
+    for at, line in lines {
+      said = about(report, "docs/{path}:{at + 1}: ")
+      explained += said.size
+      expect_one_of(line.outcomes, found[at], said)
+    }
+  }
+
+  expect explained == report.size
+}
+
+fn expect_one_of(outcomes: [Outcome], text: Str, said: [Text]) {
+  if outcomes.any(outcome => outcome.text == text and outcome.report.is_met_by(said)) { return }
+  panic("found {text} and {said}, but expected one of {outcomes}")
+}
+
+// Returns the rest of the line that has this start, and then the candidates below it.
+fn about(report: [Text], start: Str) -> List<Text> {
+  at = report.find_where(line => line.starts_with(start)) else return []
+  var said: List<Text> = [report[at].trim_prefix(start)]
+  for line in report[at + 1..] { said.push(line.strip_prefix("    maybe ") else break) }
+  said
+}
+
+fn Report.is_met_by(self, said: [Text]) -> Bool {
+  match self {
+    :silence => said.is_empty()
+    :change(line) => said == [line]
+    :left(target, candidates) => said.first() is some(line)
+      and line.starts_with("{target} is left: ")
+      and (candidates is none or candidates == said[1..].sorted())
   }
 }
 
-fn place(edit placed: List<Placement>, topic: Int, path: Str, title: Str) {
+// Returns the path, the heading and the wording of each section that a topic became.
+fn parts(fate: Fate, topic: Int, wording: Str) -> List<(Text, Text, Text)> {
+  (one, other) = ("new/{topic}a.md", "new/{topic}b.md")
+  match fate {
+    :moved(spot) => [(spot.file.path, spot.title.name, wording)]
+    :reworded(spot) => [
+      (spot.file.path, spot.title.name, wording.replace("5 ", "v ").replace("9 ", "x ")),
+    ]
+    :copied => [(one, "setup", wording), (other, "setup", wording)]
+    :split => {
+      words = wording.words().list()
+      [
+        (one, "first", "{words[..15].join(" ")}\n\n"),
+        (other, "last", "{words[15..].join(" ")}\n\n"),
+      ]
+    }
+    :deleted => []
+  }
+}
+
+fn place(edit placed: List<Placement>, topic: Int, path: Str, title: Str, wording: Str) {
   repeats = placed.count(other => other.path == path and other.title == title)
   anchor = if repeats > 0 { "{title}-{repeats}" } else { "{title}" }
-  placed.push(Placement { topic, path, title, anchor })
+  placed.push(Placement { topic, path, title, anchor, wording })
 }
 
 fn Placement.address(self) -> Address { Address { path: @path, anchor: @anchor } }
@@ -67,7 +131,7 @@ fn Model.write(self, placed: [Placement]) -> Map<Text, List<Line>> {
   for here in placed {
     topic = @topics[here.topic]
     edit lines = pages.get_or_insert(here.path, [])
-    lines.extend(fixed("## {here.title}\n{prose("t{here.topic}")}"))
+    lines.extend(fixed("## {here.title}\n{here.wording}"))
     for at, link in topic.links() {
       lines.push(@link_line(here, link, if link.is_common { "here" } else { "l{here.topic}n{at}" }))
       lines.extend(fixed(""))
@@ -82,16 +146,24 @@ fn Model.write(self, placed: [Placement]) -> Map<Text, List<Line>> {
 }
 
 fn fixed(text: Str) -> List<Line> {
-  text.split('\n').map(line => Line { text: line, allowed: [line] })
+  text.split('\n')
+    .map(line => Line { text: line, outcomes: [Outcome { text: line, report: :silence }] })
 }
 
 fn Model.link_line(self, here: Placement, link: Link, label: Str) -> Line {
   target = @target(@topics[here.topic], link)
-  Line {
-    text: link.style.line(label, link.style.text(target)),
-    allowed: @outcomes(here, link, target)
-      .map(each => link.style.line(label, link.style.text(each))),
-  }
+  was = link.style.text(target)
+  text = link.style.line(label, was)
+  outcomes = @actions(here, link, target).map(action => match action {
+    :keep => Outcome { text, report: :silence }
+    :leave(candidates) => Outcome { text, report: :left(was, candidates) }
+    :mend(to) => {
+      now = link.style.text(target.mended(here.path, to))
+      Outcome { text: link.style.line(label, now), report: :change("{was} -> {now}") }
+    }
+  })
+
+  Line { text, outcomes }
 }
 
 fn Model.meant(self, link: Link) -> Placement { @before[Int(link.to) % @before.size] }
@@ -113,17 +185,27 @@ fn Model.reached(self, from: Str, target: Target) -> Address? {
     ?.address()
 }
 
-// Returns the targets that a link may rightly have after a run.
-fn Model.outcomes(self, here: Placement, link: Link, target: Target) -> List<Target> {
-  [home] = @homes(link) else return [target]
-  mended = target.mended(here.path, home)
+type Action = keep | mend(to: Address) | leave(candidates: List<Text>?)
 
-  // If it works, it may be taken for another link with its label, which rightly leads there.
-  is_mistakable = @reached(here.path, target) is some(reached)
-    and @topics
-      .flat_map(topic => topic.links())
-      .any(other => { share_label(link, other) and @homes(other).has(reached) })
-  if is_mistakable { [target, mended] } else { [mended] }
+// Returns what may rightly be done about a link. That's just one thing unless it works by accident.
+fn Model.actions(self, here: Placement, link: Link, target: Target) -> List<Action> {
+  homes = @homes(link)
+  action: Action = match homes {
+    [home] => :mend(home)
+    [] => :leave(none)
+    else => :leave(homes.map(home => home.seen_from(here.path)))
+  }
+
+  reached = @reached(here.path, target) else return [action]
+  if homes == [reached] { return [:keep] }
+
+  // It may be taken for another link with its label, which rightly leads there.
+  is_mistakable = @topics
+    .flat_map(topic => topic.links())
+    .any(other => { share_label(link, other) and @homes(other).has(reached) })
+
+  is_certain = action is :mend(_) and @topics[here.topic].fate is :moved(_) | :reworded(_)
+  if is_certain and not is_mistakable { [action] } else { [action, :keep] }
 }
 
 // HTML links are all alike, since the wording between their tags isn't taken for a label.

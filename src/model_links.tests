@@ -14,6 +14,10 @@ pub table File | path: Str {
 // A page, and perhaps one of its headings.
 pub data Address { path: Text, anchor: Text? }
 
+pub fn Address.seen_from(self, from: Str) -> Text {
+  if @anchor is some(anchor) { "{route(from, @path)}#{anchor}" } else { route(from, @path) }
+}
+
 pub type Syntax = plain | titled | image | angled | definition | html | bare_html
 pub type Naming = whole_name | no_extension | built_page | folder
 
@@ -80,7 +84,7 @@ fn named(page: Str, naming: Naming) -> Text {
   }
 }
 
-pub fn route(from: Str, to: Str, has_dot: Bool = false) -> Text {
+fn route(from: Str, to: Str, has_dot: Bool = false) -> Text {
   var folder = folder_of(from), up = ""
   while not to.starts_with(folder) {
     folder = folder_above(folder)

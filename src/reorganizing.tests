@@ -2,19 +2,24 @@
 import ./helpers { Files, tree_of }
 import ./mend
 import ./model { Topics }
+import ./report
 
-fn mend_all(before: Files, after: Files) -> Files {
-  var pages = Map.of_pairs(after)
-  for repair in mend.plan(tree_of(before), tree_of(after)) {
+// Returns the mended pages, and the lines about them.
+fn mend_all(before: Files, after: Files) -> (Files, List<Text>) {
+  current = tree_of(after)
+  var pages = Map.of_pairs(after), lines = List<Text>()
+  for repair in mend.plan(tree_of(before), current) {
     if repair.bytes is some(bytes) { pages[repair.path] = bytes.utf8_lossy() }
+    found = current.pages.get(repair.path) else panic("a repair is for a current page")
+    lines.append(report.describe(repair, found, "docs/{repair.path}"))
   }
 
-  pages.map((path, text) => (path, text))
+  (pages.map((path, text) => (path, text)), lines)
 }
 
-test "every link follows its section in its own style, and nothing else changes" (topics: Topics) {
+test "every link follows its section in its own style, or is reported" (topics: Topics) {
   case = model.reorganize(topics)
-  mended = mend_all(case.before, case.after())
-  case.check(mended)
-  expect mend_all(case.before, mended) == mended
+  (mended, lines) = mend_all(case.before, case.after())
+  case.check(mended, lines)
+  expect mend_all(case.before, mended).0 == mended
 }

@@ -6,8 +6,9 @@ import ./model_links { Address, Decoy, File, Style, Target }
 pub type Title = setup | usage | example
 pub data Spot { file: File, title: Title }
 
-// A link to the section numbered `to`. Unless it `is_common`, no other link has its label.
-pub data Link { to: u8, style: Style, is_common: Bool }
+// A link to the section numbered `to`, or to its whole page. Unless it `is_common`, no other link
+// has its label.
+pub data Link { to: u8, is_to_page: Bool, style: Style, is_common: Bool }
 
 // The two parts of a section that's copied or split go to new pages, so neither has a better claim.
 pub type Fate = moved(Spot) | reworded(Spot) | copied | split | deleted
@@ -27,8 +28,10 @@ pub data Outcome { text: Text, report: Report }
 
 pub type Report =
   | silence
-  | change(Text)                                 // what the target was, and what it is now
-  | left(target: Text, candidates: List<Text>?)  // none if the model doesn't know them
+  | change(Text)  // what the target was, and what it is now
+  | left(target: Text, Candidates)
+
+pub type Candidates = unknown | exactly(List<Text>) | at_least(List<Text>)
 
 pub data Case { before: Files, pages: Map<Text, List<Line>> }
 
@@ -90,7 +93,11 @@ fn Report.is_met_by(self, said: [Text]) -> Bool {
     :change(line) => said == [line]
     :left(target, candidates) => said.first() is some(line)
       and line.starts_with("{target} is left: ")
-      and (candidates is none or candidates == said[1..].sorted())
+      and match candidates {
+        :unknown => true
+        :exactly(places) => said[1..].sorted() == places
+        :at_least(places) => places.all(each => said.has(each))
+      }
   }
 }
 
@@ -120,7 +127,9 @@ fn place(edit placed: List<Placement>, topic: Int, path: Str, title: Str, wordin
   placed.push(Placement { topic, path, title, anchor, wording })
 }
 
-fn Placement.address(self) -> Address { Address { path: @path, anchor: @anchor } }
+fn Link.aim_at(self, section: Placement) -> Address {
+  Address { path: section.path, anchor: if @is_to_page { none } else { section.anchor } }
+}
 
 fn Topic.links(self) -> List<Link> {
   if @more is some(more) { [@link, more] } else { [@link] }
@@ -170,42 +179,97 @@ fn Model.meant(self, link: Link) -> Placement { @before[Int(link.to) % @before.s
 
 // Nobody has touched the links since the earlier copy.
 fn Model.target(self, topic: Topic, link: Link) -> Target {
-  link.style.target(topic.before.file.path, @meant(link).address())
+  link.style.target(topic.before.file.path, link.aim_at(@meant(link)))
 }
 
-// Returns where the link's destination went.
+// Returns the topics that the link led to.
+fn Model.topics_meant(self, link: Link) -> List<Int> {
+  meant = link.aim_at(@meant(link))
+  @before.filter(each => link.aim_at(each) == meant).map(each => each.topic)
+}
+
+// Returns each place that has some of the wording that the link led to, or may stand in for it.
 fn Model.homes(self, link: Link) -> List<Address> {
-  @after.filter(each => each.topic == @meant(link).topic).map(each => each.address())
+  topics = @topics_meant(link)
+  var homes = Set.of(@after.filter(each => topics.has(each.topic)).map(each => link.aim_at(each)))
+  if link.is_to_page and @may_be_rewritten(@meant(link).path, topics, homes.size) {
+    homes.add(link.aim_at(@meant(link)))
+  }
+
+  homes.keys()
+}
+
+// Other text at a page's path can pass for a new version of it, if that has its title, or if the
+// old text didn't all go to one place.
+fn Model.may_be_rewritten(self, path: Str, topics: [Int], home_count: Int) -> Bool {
+  now = @after.first_where(each => each.path == path) else return false
+  now.title == @before[topics[0]].title
+    or home_count != 1
+    or topics.any(topic => @topics[topic].fate is :deleted)
+}
+
+// Returns where the link's destination went, if that's beyond doubt.
+fn Model.sure_home(self, link: Link) -> Address? {
+  topics = @topics_meant(link)
+  homes = @homes(link)
+  if homes.size == 1 and topics.all(topic => @topics[topic].fate is not :deleted) {
+    return homes[0]
+  }
+
+  // A page is still itself if half of it is there, whatever became of the rest.
+  meant = link.aim_at(@meant(link))
+  kept = @after.count(each => topics.has(each.topic) and link.aim_at(each) == meant)
+  if 2 * kept >= topics.size { meant } else { none }
 }
 
 // Returns where a target on the current page at `from` leads, or none if it's broken.
 fn Model.reached(self, from: Str, target: Target) -> Address? {
-  @after
-    .first_where(each => target.names(from, each.path) and each.anchor == target.anchor)
-    ?.address()
-}
-
-type Action = keep | mend(to: Address) | leave(candidates: List<Text>?)
-
-// Returns what may rightly be done about a link. That's just one thing unless it works by accident.
-fn Model.actions(self, here: Placement, link: Link, target: Target) -> List<Action> {
-  homes = @homes(link)
-  action: Action = match homes {
-    [home] => :mend(home)
-    [] => :leave(none)
-    else => :leave(homes.map(home => home.seen_from(here.path)))
+  if @after.first_where(each => {
+    target.names(from, each.path) and (target.anchor is none or target.anchor == each.anchor)
+  }) is some(found) {
+    return Address { path: found.path, anchor: target.anchor }
   }
 
-  reached = @reached(here.path, target) else return [action]
-  if homes == [reached] { return [:keep] }
+  // A folder with no index page is shown as a list of its files.
+  folder = try target.followed(from)
+  is_listing = target.anchor is none
+    and target.naming is :folder
+    and @after.any(each => each.path.starts_with(folder))
+  if is_listing { Address { path: folder, anchor: none } } else { none }
+}
 
-  // It may be taken for another link with its label, which rightly leads there.
+type Action = keep | mend(to: Address) | leave(Candidates)
+
+// Returns what may rightly be done about a link.
+fn Model.actions(self, here: Placement, link: Link, target: Target) -> List<Action> {
+  repairs = @repairs(here.path, link)
+  reached = @reached(here.path, target) else return repairs
+  if @sure_home(link) == reached { return [:keep] }
+
+  // It may work only by accident. It can still be kept if there's any doubt about that, as there is
+  // if another link with its label rightly leads there.
   is_mistakable = @topics
     .flat_map(topic => topic.links())
     .any(other => { share_label(link, other) and @homes(other).has(reached) })
 
-  is_certain = action is :mend(_) and @topics[here.topic].fate is :moved(_) | :reworded(_)
-  if is_certain and not is_mistakable { [action] } else { [action, :keep] }
+  is_certain = @sure_home(link) is not none and @topics[here.topic].fate is :moved(_) | :reworded(_)
+  if is_certain and not is_mistakable and not link.is_to_page { return repairs }
+  repairs.filter(action => action != :mend(reached)) + [:keep, :leave(:unknown)]
+}
+
+// Returns what may be done about the link if it's broken. That's just one thing, unless it's to a
+// page whose sections had different fates.
+fn Model.repairs(self, from: Str, link: Link) -> List<Action> {
+  if @sure_home(link) is some(home) { return [:mend(home)] }
+  homes = @homes(link)
+  if homes.is_empty() { return [:leave(:unknown)] }
+  if homes.all(home => home.path.starts_with("new/")) and @topics_meant(link).size == 1 {
+    // A page with the same name or title may be suggested as well.
+    places = homes.map(home => home.seen_from(from))
+    return [:leave(if link.is_to_page { :at_least(places) } else { :exactly(places) })]
+  }
+
+  homes.map(home => Action.mend(home)) + [:leave(:unknown)]
 }
 
 // HTML links are all alike, since the wording between their tags isn't taken for a label.

@@ -64,15 +64,20 @@ pub fn Target.mended(self, from: Str, to: Address) -> Target {
 
 // Returns true if the path, followed from the page at `from`, is a name for `page`.
 pub fn Target.names(self, from: Str, page: Str) -> Bool {
-  if @path.is_empty() { return from == page }
+  @followed(from) is some(path) and Naming.all.any(naming => named(page, naming) == path)
+}
+
+// Returns the path from the top folder, or none if it leaves that.
+pub fn Target.followed(self, from: Str) -> Text? {
+  if @path.is_empty() { return from }
   var folder = folder_of(from), rest = @path.trim_prefix("./")
   while rest.strip_prefix("../") is some(below) {
-    if folder.is_empty() { return false }
+    if folder.is_empty() { return none }
     folder = folder_above(folder)
     rest = below
   }
 
-  Naming.all.any(naming => named(page, naming) == "{folder}{rest}")
+  "{folder}{rest}"
 }
 
 fn named(page: Str, naming: Naming) -> Text {

@@ -21,6 +21,8 @@
   If it has none, a link to a heading in it is broken.
 - Hidden files and folders, node_modules and symbolic links aren't read. They count as outside DOCS.
 - A link that leaves DOCS and comes back in by its name counts as outside too.
+- A link that leaves DOCS is mended only if an earlier link had its label and its target, and led
+  inside. With a new label it's only reported. It stays if a link with its label always led there.
 - A target with a scheme, a leading `/` or a `{` isn't relative.
 - Wiki links, `srcset`, and Markdown inside an HTML block aren't links. The indented text of a MkDocs
   note or tab isn't code.

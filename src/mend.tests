@@ -160,3 +160,15 @@ test "a link to a heading by way of its folder is broken once the index page has
     == "[use](d/x.md#use)"
   expect mended("from.md", before, [("from.md", link), ("d/x.png", "1")]) == "{link} <gone>"
 }
+
+test "a link out of the folder that was put right isn't taken for one that had its target" {
+  before: Files = [("d/x.md", "{a}[docs](../b.md) [project](../../b.md)"), ("b.md", b)]
+  text = "{a}[docs](b.md) [project](../b.md)"
+  expect mended("x.md", before, [("x.md", text), ("b.md", b)]) == text
+}
+
+test "a new link out of the folder is only reported, even if an old one had its target" {
+  before: Files = [("d/x.md", "{a}[docs](../b.md)"), ("b.md", b)]
+  text = "{a}[docs](b.md) [project](../b.md)"
+  expect mended("x.md", before, [("x.md", text), ("b.md", b)]) == "{text} <unchecked b.md>"
+}

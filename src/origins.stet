@@ -66,6 +66,7 @@ fn Origins.add_links(edit self, path: Str, found: Page, section: Int, homes: Set
       meanings.push_unique(known)
       edit places = @fitting.get_or_insert(home.path(), Map()).get_or_insert(mark.label, Set())
       places.extend(choice.plausible(@moves.candidates_for(known.place)))
+      if known.place is :unseen(_) { places.add(known.place) }
     }
   }
 }
@@ -84,6 +85,9 @@ pub fn Origins.carried_meanings(self, section: Place, mark: Mark) -> List<Meanin
 pub fn Origins.fits(self, path: Str, label: Str, place: Place) -> Bool {
   @fitting.get(path)?.get(label) is some(places) and places.has(place)
 }
+
+// Returns true if some earlier link had this label and this target.
+pub fn Origins.has_seen(self, mark: Mark) -> Bool { @anywhere.has(mark) }
 
 // Like `carried_meanings`, but settles for the same target on a page that this one has wording
 // from.

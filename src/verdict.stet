@@ -18,6 +18,7 @@ pub table Reason | message: Str {
   never_worked   | "led nowhere in the earlier copy either"
   doubtful       | "works, but its old destination seems to have moved"
   unseen         | "led to something outside what was read"
+  unchecked      | "leads outside what was read, but may have been written for another folder"
   unwritable     | "can't be rewritten without changing the page"
 }
 
@@ -28,7 +29,10 @@ pub data Survey { current: read Tree, moves: read Moves, origins: read Origins }
 pub data Occurrence { written: Written, label: Str, section: Place }
 
 // How a link stands before anything is done about it.
-type Standing = right | suspect(meanings: List<Meaning>) | wrong(meanings: List<Meaning>)
+type Standing =
+  | right
+  | suspect(reason: Reason, meanings: List<Meaning>)
+  | wrong(meanings: List<Meaning>)
 
 pub fn judge(survey: Survey, occurrence: Occurrence) -> Verdict {
   // A link is changed only to the clear winner for all that it may mean.
@@ -57,7 +61,7 @@ pub fn judge(survey: Survey, occurrence: Occurrence) -> Verdict {
 
   decided = match assess(survey, occurrence) {
     :right => return :untouched
-    :suspect(meanings) => return :left(:doubtful, contenders(survey.moves, meanings))
+    :suspect(reason, meanings) => return :left(reason, contenders(survey.moves, meanings))
     :wrong(meanings) => follow(survey, occurrence.written, meanings)
   }
 
@@ -74,21 +78,25 @@ fn assess(survey: Survey, occurrence: Occurrence) -> Standing {
   here = survey.current.resolve(written.from, link)
     else return :wrong(survey.origins.meanings(survey.current, section, mark, link))
 
-  // Nothing says that this works, so it's wrong if it was written for some other path.
+  if survey.origins.fits(written.from, label, here) { return :right }
+
+  // Nothing says that this works, so it's wrong if it was written for some other path. But if its
+  // label is new, someone may have meant what it says.
   if here is :unseen(path) {
     meanings = survey.origins.inherited_meanings(section, mark, link) else return :right
     is_same = meanings.is_empty() or meanings.any(meaning => meaning.place.path() == path)
-    return if is_same { :right } else { :wrong(meanings) }
+    if is_same { return :right }
+    return if survey.origins.has_seen(mark) {
+      :wrong(meanings)
+    } else {
+      :suspect(:unchecked, meanings)
+    }
   }
 
   // It works, but it may only be by accident if nobody has touched it since the earlier copy.
   meanings = survey.origins.carried_meanings(section, mark) else return :right
-  if survey.origins.fits(written.from, label, here)
-      or contenders(survey.moves, meanings).is_empty() {
-    return :right
-  }
-
-  if survey.moves.is_inherited(here) { :wrong(meanings) } else { :suspect(meanings) }
+  if contenders(survey.moves, meanings).is_empty() { return :right }
+  if survey.moves.is_inherited(here) { :wrong(meanings) } else { :suspect(:doubtful, meanings) }
 }
 
 // Mends the link if all that it may mean clearly went to the same place.

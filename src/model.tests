@@ -7,8 +7,8 @@ pub type Title = setup | usage | example
 pub data Spot { file: File, title: Title }
 
 // A link to the section numbered `to`, or to its whole page. Unless it `is_common`, no other link
-// has its label.
-pub data Link { to: u8, is_to_page: Bool, style: Style, is_common: Bool }
+// has its label. If it `is_updated`, and its destination is beyond doubt, someone has put it right.
+pub data Link { to: u8, is_to_page: Bool, style: Style, is_common: Bool, is_updated: Bool }
 
 // The two parts of a section that's copied or split go to new pages, so neither has a better claim.
 pub type Fate = moved(Spot) | reworded(Spot) | copied | split | deleted
@@ -47,7 +47,10 @@ pub fn reorganize(topics: [Topic]) -> Case {
     }
   }
 
-  Case { before: files_of(model.write(model.before)), pages: model.write(model.after) }
+  Case {
+    before: files_of(model.write(model.before, is_current: false)),
+    pages: model.write(model.after, is_current: true),
+  }
 }
 
 pub fn Case.after(self) -> Files { files_of(@pages) }
@@ -135,14 +138,21 @@ fn Topic.links(self) -> List<Link> {
   if @more is some(more) { [@link, more] } else { [@link] }
 }
 
-fn Model.write(self, placed: [Placement]) -> Map<Text, List<Line>> {
+fn Model.write(self, placed: [Placement], is_current: Bool) -> Map<Text, List<Line>> {
   var pages = Map<Text, List<Line>>()
   for here in placed {
     topic = @topics[here.topic]
     edit lines = pages.get_or_insert(here.path, [])
     lines.extend(fixed("## {here.title}\n{here.wording}"))
     for at, link in topic.links() {
-      lines.push(@link_line(here, link, if link.is_common { "here" } else { "l{here.topic}n{at}" }))
+      label = if link.is_common { "here" } else { "l{here.topic}n{at}" }
+      if is_current and link.is_updated and @sure_home(link) is some(home) {
+        right = link.style.text(link.style.target(here.path, home))
+        lines.extend(fixed(link.style.line(label, right)))
+      } else {
+        lines.push(@link_line(here, link, label))
+      }
+
       lines.extend(fixed(""))
     }
 
@@ -177,7 +187,7 @@ fn Model.link_line(self, here: Placement, link: Link, label: Str) -> Line {
 
 fn Model.meant(self, link: Link) -> Placement { @before[Int(link.to) % @before.size] }
 
-// Nobody has touched the links since the earlier copy.
+// Returns the target that the link had in the earlier copy.
 fn Model.target(self, topic: Topic, link: Link) -> Target {
   link.style.target(topic.before.file.path, link.aim_at(@meant(link)))
 }
@@ -250,7 +260,7 @@ fn Model.actions(self, here: Placement, link: Link, target: Target) -> List<Acti
   // if another link with its label rightly leads there.
   is_mistakable = @topics
     .flat_map(topic => topic.links())
-    .any(other => { share_label(link, other) and @homes(other).has(reached) })
+    .any(other => share_label(link, other) and @homes(other).has(reached))
 
   is_certain = @sure_home(link) is not none and @topics[here.topic].fate is :moved(_) | :reworded(_)
   if is_certain and not is_mistakable and not link.is_to_page { return repairs }

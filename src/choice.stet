@@ -54,6 +54,10 @@ pub fn contenders(candidates: [Candidate]) -> List<Candidate> {
 
 // Returns every place that a link could lead to without being plainly wrong.
 pub fn plausible(candidates: [Candidate]) -> List<Place> {
+  claim every each in candidates {
+    if each.is_convincing { result.has(each.place) }
+  }
+
   (contenders(candidates) + candidates.filter(each => each.is_convincing)).map(each => each.place)
 }
 

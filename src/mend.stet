@@ -4,6 +4,7 @@ import ./moves
 import ./origins
 import ./page { Page }
 import ./rewrite { Edit }
+import ./rules
 import ./spelling { Written }
 import ./tree { Tree }
 import ./verdict { Occurrence, Survey, Verdict }
@@ -18,14 +19,30 @@ pub data Repair { path: Text, findings: List<Finding>, bytes: List<u8>? }
 pub fn plan(earlier: Tree, current: Tree) -> List<Repair> {
   found_moves = moves.find(earlier, current)
   found_origins = origins.trace_links(earlier, found_moves)
-  survey = Survey { current, moves: found_moves, origins: found_origins }
+  unchanged = unchanged_pages(earlier, current)
+  survey = Survey { earlier, current, unchanged, moves: found_moves, origins: found_origins }
   current.pages.filter_map((path, found) => {
     findings = examine(survey, path, found)
     if findings.is_empty() { none } else { repair(path, found, findings) }
   })
 }
 
+fn unchanged_pages(earlier: Tree, current: Tree) -> Set<Text> {
+  claim every path: Text {
+    result.has(path) == rules.is_unchanged(earlier, current, path)
+  }
+
+  var unchanged = Set<Text>()
+  for path, found in current.pages {
+    if earlier.pages.get(path) is some(was) and was.bytes == found.bytes { unchanged.add(path) }
+  }
+
+  unchanged
+}
+
 fn examine(survey: Survey, path: Str, found: Page) -> List<Finding> {
+  proved require survey.is_sound()
+
   var findings = List<Finding>()
   for at, section in found.sections {
     for link in section.links {

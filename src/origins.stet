@@ -1,8 +1,12 @@
 // Works out what a link was written to mean. A relative link makes sense only from the page that it
 // was written on, and it may since have been carried to another folder.
+part proofs/origins
+
 import ./choice
+import ./inlines { Link }
 import ./moves { Moves }
 import ./page { Page }
+import ./rules
 import ./spelling { Form }
 import ./target { Target }
 import ./tree { Place, Tree }
@@ -29,11 +33,25 @@ pub type Origins {
 }
 
 pub fn trace_links(earlier: Tree, moves: Moves) -> Origins {
+  claim result.is_true_to(earlier, moves)
+
   var origins = Origins { earlier, moves }
   for path, found in earlier.pages {
+    invariant identical(origins.earlier, earlier) and identical(origins.moves, moves)
+    invariant origins.invents_nothing(earlier)
+    invariant every done, page in earlier.pages {
+      _rest.has(done)
+        or every at in 0..page.sections.size { origins.knows(earlier, moves, done, page, at) }
+    }
+
+    spec before = origins
     origins.add_source(path, moves.candidates_for(:page(path)))
     page_home = moves.winner_for(:page(path))
     for at in 0..found.sections.size {
+      invariant identical(origins.earlier, earlier) and identical(origins.moves, moves)
+      invariant origins.invents_nothing(earlier) and origins.extends(before)
+      invariant every done in 0..at { origins.knows(earlier, moves, path, found, done) }
+
       candidates = moves.candidates_for(tree.place_of(path, found, at))
       origins.add_source(path, candidates)
 
@@ -47,6 +65,19 @@ pub fn trace_links(earlier: Tree, moves: Moves) -> Origins {
   origins
 }
 
+// True if each earlier link is known wherever it clearly went, and no other link is known at all.
+pub spec fn Origins.is_true_to(self, earlier: Tree, moves: Moves) -> Bool {
+  @invents_nothing(earlier) and every from: Text, label: Text, here: Place {
+    if rules.was_meant(earlier, moves, from, label, here) { @fits(from, label, here) }
+  }
+}
+
+spec fn Origins.invents_nothing(self, earlier: Tree) -> Bool {
+  every mark: Mark {
+    if @has_seen(mark) { rules.is_old(earlier, mark.label, mark.url) }
+  }
+}
+
 fn Origins.add_source(edit self, path: Str, candidates: [choice.Candidate]) {
   for candidate in choice.contenders(candidates) {
     @sources.get_or_insert(candidate.place.path(), Set()).add(path)
@@ -54,7 +85,25 @@ fn Origins.add_source(edit self, path: Str, candidates: [choice.Candidate]) {
 }
 
 fn Origins.add_links(edit self, path: Str, found: Page, section: Int, homes: Set<Place>) {
-  for link in found.sections[section].links {
+  claim identical(@earlier, old @earlier) and identical(@moves, old @moves) and @extends(old self)
+  claim every mark, _ in @anywhere {
+    (old @anywhere).has(mark) or rules.has_link(found, mark.label, mark.url)
+  }
+
+  claim every link in found.sections[section].links { @fits_in(homes, path, found, link) }
+
+  for at, link in found.sections[section].links {
+    invariant identical(@earlier, old @earlier)
+      and identical(@moves, old @moves)
+      and @extends(old self)
+    invariant every mark, _ in @anywhere {
+      (old @anywhere).has(mark) or rules.has_link(found, mark.label, mark.url)
+    }
+
+    invariant every done in 0..at {
+      @fits_in(homes, path, found, found.sections[section].links[done])
+    }
+
     mark = Mark { label: link.label, url: found.url(link) }
     meaning = @meaning_from(path, target.parse(mark.url) else continue)
     @urls.get_or_insert(path, Set()).add(mark.url)
@@ -62,12 +111,32 @@ fn Origins.add_links(edit self, path: Str, found: Page, section: Int, homes: Set
     if agreed != meaning { agreed = none }
     for home in homes {
       edit meanings = @carried.get_or_insert(home, Map()).get_or_insert(mark, [])
-      known = meaning else continue
-      meanings.push_unique(known)
-      edit places = @fitting.get_or_insert(home.path(), Map()).get_or_insert(mark.label, Set())
-      places.extend(choice.plausible(@moves.candidates_for(known.place)))
-      if known.place is :unseen(_) { places.add(known.place) }
+      if meaning is some(known) { meanings.push_unique(known) }
     }
+
+    if meaning is some(known) { @add_fitting(homes, mark.label, @successors(known.place)) }
+  }
+}
+
+// Returns where a link that led to `was` may rightly lead now.
+fn Origins.successors(self, was: Place) -> List<Place> {
+  claim every now: Place {
+    if rules.became(@moves, was, now) { result.has(now) }
+  }
+
+  var places = choice.plausible(@moves.candidates_for(was))
+  if was is :unseen(_) { places.push(was) }
+  places
+}
+
+fn Origins.add_fitting(edit self, homes: Set<Place>, label: Str, places: [Place]) {
+  claim @extends(old self)
+  claim every home in homes {
+    every here in places { @fits(home.path(), label, here) }
+  }
+
+  for home in homes {
+    @fitting.get_or_insert(home.path(), Map()).get_or_insert(label, Set()).extend(places)
   }
 }
 

@@ -2,8 +2,9 @@
 import ./choice
 import ./moves { Moves }
 import ./origins { Mark, Meaning, Origins }
+import ./rules
 import ./spelling { Written }
-import ./target
+import ./target { Target }
 import ./tree { Place, Tree }
 
 pub type Verdict =
@@ -22,8 +23,20 @@ pub table Reason | message: Str {
   unwritable     | "can't be rewritten without changing the page"
 }
 
-// All that's known about the two copies.
-pub data Survey { current: read Tree, moves: read Moves, origins: read Origins }
+// All that's known about the two copies. `unchanged` has the pages that are the same in both.
+pub data Survey {
+  earlier: read Tree,
+  current: read Tree,
+  unchanged: Set<Text>,
+  moves: read Moves,
+  origins: read Origins,
+}
+
+pub spec fn Survey.is_sound(self) -> Bool {
+  @origins.is_true_to(@earlier, @moves) and every path: Text {
+    @unchanged.has(path) == rules.is_unchanged(@earlier, @current, path)
+  }
+}
 
 // A link on a current page.
 pub data Occurrence { written: Written, label: Str, section: Place }
@@ -35,6 +48,21 @@ type Standing =
   | wrong(meanings: List<Meaning>)
 
 pub fn judge(survey: Survey, occurrence: Occurrence) -> Verdict {
+  proved require survey.is_sound()
+
+  // A link that's already right stays untouched, and isn't reported either.
+  claim if rules.is_right(
+    survey.earlier, survey.current, survey.moves, occurrence.written, occurrence.label,
+  ) {
+    result is :untouched
+  }
+
+  // The harm: a link that someone has written or edited since is changed only if it's broken.
+  claim if result is :mended(_, _) {
+    rules.is_broken(survey.current, occurrence.written)
+      or rules.is_old(survey.earlier, occurrence.label, occurrence.written.url())
+  }
+
   // A link is changed only to the clear winner for all that it may mean.
   claim if result is :mended(place, _) {
     assess(survey, occurrence) is :wrong(meanings)
@@ -72,13 +100,28 @@ pub fn judge(survey: Survey, occurrence: Occurrence) -> Verdict {
 }
 
 fn assess(survey: Survey, occurrence: Occurrence) -> Standing {
+  proved require survey.is_sound()
+  claim if rules.is_right(
+    survey.earlier, survey.current, survey.moves, occurrence.written, occurrence.label,
+  ) {
+    result is :right
+  }
+
+  claim if result is :wrong(_) {
+    rules.is_broken(survey.current, occurrence.written)
+      or rules.is_old(survey.earlier, occurrence.label, occurrence.written.url())
+  }
+
   Occurrence { written, label, section } = occurrence
   mark = Mark { label, url: written.url() }
   link = target.parse(mark.url) else return :right
   here = survey.current.resolve(written.from, link)
     else return :wrong(survey.origins.meanings(survey.current, section, mark, link))
 
-  if survey.origins.fits(written.from, label, here) { return :right }
+  if survey.is_undisturbed(written.from, link, here)
+      or survey.origins.fits(written.from, label, here) {
+    return :right
+  }
 
   // Nothing says that this works, so it's wrong if it was written for some other path. But if its
   // label is new, someone may have meant what it says.
@@ -94,9 +137,18 @@ fn assess(survey: Survey, occurrence: Occurrence) -> Standing {
   }
 
   // It works, but it may only be by accident if nobody has touched it since the earlier copy.
+  if not survey.origins.has_seen(mark) { return :right }
   meanings = survey.origins.carried_meanings(section, mark) else return :right
   if contenders(survey.moves, meanings).is_empty() { return :right }
   if survey.moves.is_inherited(here) { :wrong(meanings) } else { :suspect(:doubtful, meanings) }
+}
+
+// This holds whatever the scores say, so no change to those can upset pages that nobody touched.
+fn Survey.is_undisturbed(self, from: Str, link: Target, here: Place) -> Bool {
+  is_on_page = here is :page(_) | :heading(_, _)
+  @unchanged.has(from)
+    and (not is_on_page or @unchanged.has(here.path()))
+    and @earlier.resolve(from, link) == here
 }
 
 // Mends the link if all that it may mean clearly went to the same place.

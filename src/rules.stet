@@ -1,0 +1,97 @@
+// What may be done about one link, stated in terms of the two copies and of what moved where. This
+// is only for claims. It doesn't rely on `origins` or `verdict`, since those are what it judges.
+import ./inlines { Link }
+import ./moves { Moves }
+import ./page { Page }
+import ./spelling { Written }
+import ./target { Target }
+import ./tree { Place, Tree }
+
+// True if the link is relative, and leads nowhere.
+pub spec fn is_broken(current: Tree, written: Written) -> Bool {
+  target.parse(written.url()) is some(link) and current.resolve(written.from, link) is none
+}
+
+// True if the link isn't relative, or is known to lead where it should.
+pub spec fn is_right(
+  earlier: Tree,
+  current: Tree,
+  moves: Moves,
+  written: Written,
+  label: Str,
+) -> Bool {
+  link = target.parse(written.url()) else return true
+  here = current.resolve(written.from, link) else return false
+  is_undisturbed(earlier, current, written.from, link, here)
+    or was_meant(earlier, moves, written.from, label, here)
+}
+
+// True if nothing has changed at either end of a link. No score has any say in this.
+pub spec fn is_undisturbed(
+  earlier: Tree,
+  current: Tree,
+  from: Str,
+  link: Target,
+  here: Place,
+) -> Bool {
+  is_unchanged(earlier, current, from)
+    and earlier.resolve(from, link) == here
+    and (here is not :page(_) | :heading(_, _) or is_unchanged(earlier, current, here.path()))
+}
+
+pub spec fn is_unchanged(earlier: Tree, current: Tree, path: Str) -> Bool {
+  earlier.pages.get(path) is some(was)
+    and current.pages.get(path) is some(now)
+    and was.bytes == now.bytes
+}
+
+// True if an earlier link with this label came to the page at `from`, and led to what's now `here`.
+// That's so whether its destination stayed, or moved and the link has since been put right.
+pub spec fn was_meant(earlier: Tree, moves: Moves, from: Str, label: Str, here: Place) -> Bool {
+  any path, found in earlier.pages {
+    any at in 0..found.sections.size {
+      went_to(moves, path, found, at, from) and any link in found.sections[at].links {
+        link.label == label and led_to(earlier, moves, path, found, link, here)
+      }
+    }
+  }
+}
+
+// True if an earlier section, or its whole page, clearly went to the page at `to`.
+pub spec fn went_to(moves: Moves, path: Str, found: Page, section: Int, to: Str) -> Bool {
+  moves.winner_for(:page(path))?.path() == to
+    or moves.winner_for(tree.place_of(path, found, section))?.path() == to
+}
+
+// True if what a link on an earlier page led to has become `here`.
+pub spec fn led_to(
+  earlier: Tree,
+  moves: Moves,
+  path: Str,
+  found: Page,
+  link: Link,
+  here: Place,
+) -> Bool {
+  target.parse(found.url(link)) is some(parsed)
+    and earlier.resolve(path, parsed) is some(was)
+    and became(moves, was, here)
+}
+
+// A convincing candidate is enough, even if it has rivals. What wasn't read is taken to have
+// stayed.
+pub spec fn became(moves: Moves, was: Place, now: Place) -> Bool {
+  (was is :unseen(_) and now == was) or any candidate in moves.candidates_for(was) {
+    candidate.is_convincing and candidate.place == now
+  }
+}
+
+// True if some link in the earlier copy had this label and this URL.
+pub spec fn is_old(earlier: Tree, label: Str, url: [u8]) -> Bool {
+  any _, found in earlier.pages { has_link(found, label, url) }
+}
+
+pub spec fn has_link(found: Page, label: Str, url: [u8]) -> Bool {
+  any section in found.sections {
+    any link in section.links { link.label == label and found.url(link) == url }
+  }
+}

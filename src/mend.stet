@@ -1,13 +1,16 @@
 // Plans the repair of a whole folder.
+part mend_rules, proofs/mend
+
+import ./inlines { Link }
 import ./link_syntax { Site }
-import ./moves
+import ./moves { Moves }
 import ./origins
 import ./page { Page }
 import ./rewrite { Edit }
 import ./rules
 import ./spelling { Written }
 import ./tree { Tree }
-import ./verdict { Occurrence, Survey, Verdict }
+import ./verdict { Occurrence, Reason, Survey, Verdict }
 
 // A link that was mended, or needs a person.
 pub data Finding { site: Site, verdict: Verdict }
@@ -17,14 +20,32 @@ pub data Repair { path: Text, findings: List<Finding>, bytes: List<u8>? }
 
 // Returns a repair for each current page that has any findings.
 pub fn plan(earlier: Tree, current: Tree) -> List<Repair> {
+  claim is_plan_for(earlier, current, moves.find(earlier, current), result)
+
   found_moves = moves.find(earlier, current)
   found_origins = origins.trace_links(earlier, found_moves)
   unchanged = unchanged_pages(earlier, current)
   survey = Survey { earlier, current, unchanged, moves: found_moves, origins: found_origins }
-  current.pages.filter_map((path, found) => {
+  var repairs = List<Repair>()
+  for path, found in current.pages {
+    invariant every each in repairs { is_repair_for(earlier, current, found_moves, each) }
+    invariant every done, page in current.pages {
+      _rest.has(done)
+        or misses_nothing(current, done, page, [])
+        or any each in repairs { each.path == done }
+    }
+
     findings = examine(survey, path, found)
-    if findings.is_empty() { none } else { repair(path, found, findings) }
-  })
+    if findings.is_empty() { continue }
+    planned = repair(path, found, findings)
+    proof giving_up_keeps_the_rules(survey, path, found, findings, planned.findings)
+    prove are_allowed(survey, path, found, planned.findings)
+    prove current.pages.get(planned.path) is some(same) and identical(same, found)
+    prove is_repair_for(earlier, current, found_moves, planned)
+    repairs.push(planned)
+  }
+
+  repairs
 }
 
 fn unchanged_pages(earlier: Tree, current: Tree) -> Set<Text> {
@@ -42,10 +63,25 @@ fn unchanged_pages(earlier: Tree, current: Tree) -> Set<Text> {
 
 fn examine(survey: Survey, path: Str, found: Page) -> List<Finding> {
   proved require survey.is_sound()
+  claim misses_nothing(survey.current, path, found, result)
+  claim are_allowed(survey, path, found, result)
 
   var findings = List<Finding>()
   for at, section in found.sections {
-    for link in section.links {
+    invariant are_allowed(survey, path, found, findings)
+    invariant every done in 0..at {
+      every link in found.sections[done].links {
+        is_covered(survey.current, path, found, link, findings)
+      }
+    }
+
+    spec before = findings
+    for position, link in section.links {
+      invariant are_allowed(survey, path, found, findings) and before.is_prefix_of(findings)
+      invariant every done in 0..position {
+        is_covered(survey.current, path, found, section.links[done], findings)
+      }
+
       written = Written { from: path, text: found.written(link), wrapping: link.site.wrapping }
       occurrence = Occurrence {
         written,
@@ -54,28 +90,51 @@ fn examine(survey: Survey, path: Str, found: Page) -> List<Finding> {
       }
 
       decided = verdict.judge(survey, occurrence)
-      if decided is not :untouched { findings.push(Finding { site: link.site, verdict: decided }) }
+      prove identical(written, written_on(path, found, link))
+      if decided is :untouched { continue }
+      finding = Finding { site: link.site, verdict: decided }
+      prove is_allowed(survey.earlier, survey.current, survey.moves, path, found, finding)
+      findings.push(finding)
     }
   }
 
   findings
 }
 
-fn repair(path: Str, found: Page, take findings: List<Finding>) -> Repair {
+fn repair(path: Str, found: Page, findings: [Finding]) -> Repair {
+  claim result.path == path and has_just_new_targets(found, result)
+  claim differ_only_by_giving_up(findings, result.findings)
+
   edits = edits_for(findings)
   if edits.is_empty() { return Repair { path, findings, bytes: none } }
   if rewrite.apply(found, edits) is some(after) {
     return Repair { path, findings, bytes: after.bytes }
   }
 
-  for edit finding in findings {
-    if finding.verdict is :mended(place, _) { finding.verdict = :left(:unwritable, [place]) }
-  }
+  give_up(path, findings, :unwritable)
+}
 
-  Repair { path, findings, bytes: none }
+// Returns a repair that changes nothing, in which the links that were to be mended are left.
+fn give_up(path: Str, findings: [Finding], reason: Reason) -> Repair {
+  claim result.path == path
+    and result.bytes is none
+    and differ_only_by_giving_up(findings, result.findings)
+  claim every finding in result.findings { finding.verdict is not :mended(_, _) }
+
+  left = findings.map(finding => {
+    :mended(place, _) = finding.verdict else return finding
+    Finding { ..finding, verdict: :left(reason, [place]) }
+  })
+
+  Repair { path, findings: left, bytes: none }
 }
 
 fn edits_for(findings: [Finding]) -> List<Edit> {
+  claim result == new_targets(findings)
+  claim if result.is_empty() {
+    every finding in findings { finding.verdict is not :mended(_, _) }
+  }
+
   findings.filter_map(finding => {
     :mended(_, text) = finding.verdict else return none
     Edit { start: finding.site.start, end: finding.site.end, text }

@@ -1,11 +1,39 @@
 // What may be done about one link, stated in terms of the two copies and of what moved where. This
-// is only for claims. It doesn't rely on `origins` or `verdict`, since those are what it judges.
+// is only for claims. It calls nothing in `origins` or `verdict`, since those are what it judges.
 import ./inlines { Link }
 import ./moves { Moves }
 import ./page { Page }
 import ./spelling { Written }
 import ./target { Target }
 import ./tree { Place, Tree }
+import ./verdict { Verdict }
+
+// True if the verdict keeps all the rules.
+pub spec fn allows(
+  earlier: Tree,
+  current: Tree,
+  moves: Moves,
+  written: Written,
+  label: Str,
+  decided: Verdict,
+) -> Bool {
+  opaque
+  match decided {
+    :untouched => not is_broken(current, written)
+    :left(_, _) => not is_right(earlier, current, moves, written, label)
+    :mended(place, text) => not is_right(earlier, current, moves, written, label)
+      and (is_broken(current, written) or is_old(earlier, label, written.url()))
+      and (any was: Place { moves.winner_for(was) == place })
+      and reaches(current, Written { ..written, text }, place)
+  }
+}
+
+// True if the link is relative, and leads to `place`, which exists.
+spec fn reaches(current: Tree, written: Written, place: Place) -> Bool {
+  target.parse(written.url()) is some(link)
+    and current.resolve(written.from, link) == place
+    and tree.exists(current, place)
+}
 
 // True if the link is relative, and leads nowhere.
 pub spec fn is_broken(current: Tree, written: Written) -> Bool {
@@ -20,6 +48,7 @@ pub spec fn is_right(
   written: Written,
   label: Str,
 ) -> Bool {
+  opaque
   link = target.parse(written.url()) else return true
   here = current.resolve(written.from, link) else return false
   is_undisturbed(earlier, current, written.from, link, here)

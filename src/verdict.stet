@@ -50,6 +50,10 @@ type Standing =
 pub fn judge(survey: Survey, occurrence: Occurrence) -> Verdict {
   proved require survey.is_sound()
 
+  claim rules.allows(
+    survey.earlier, survey.current, survey.moves, occurrence.written, occurrence.label, result,
+  )
+
   // A link that's already right stays untouched, and isn't reported either.
   claim if rules.is_right(
     survey.earlier, survey.current, survey.moves, occurrence.written, occurrence.label,

@@ -42,6 +42,6 @@
   only suggested.
 - A link that was broken in the earlier copy too is reported, and counts toward exit code 1.
 - If a page's new targets would change how it reads, none of them is written.
-- If a page can't be saved, or someone edits it during the run, the others are still mended, and the
-  exit code is 2. If any file can't be read, nothing is changed.
+- If a page can't be saved, or someone edits it during the run, its links are reported as left, the
+  other pages are still mended, and the exit code is 2. If any file can't be read, nothing is changed.
 - EARLIER and DOCS can't be the same folder, or one inside the other.

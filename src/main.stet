@@ -2,7 +2,8 @@
 import cli
 import io
 import ./disk
-import ./mend
+import ./mend { Repair }
+import ./page { Page }
 import ./report { Totals }
 
 // Repairs the relative links in DOCS, a folder of Markdown pages that have moved or split.
@@ -41,16 +42,11 @@ fn run(options: Options) -> u8 {
   current = disk.read_tree(docs)
 
   var totals = Totals {}, has_unsaved = false
-  for repair in mend.plan(before, current) {
-    found = current.pages.get(repair.path) else panic("a repair is for a current page")
-    if repair.bytes is some(bytes) and not options.dry_run {
-      disk.save_page(docs, repair.path, found.bytes, bytes) catch e {
-        Log.line("mend-links: couldn't save {e}")
-        has_unsaved = true
-        continue
-      }
-    }
-
+  for planned in mend.plan(before, current) {
+    found = current.pages.get(planned.path) else panic("a repair is for a current page")
+    is_done = options.dry_run or save(docs, found, planned)
+    if not is_done { has_unsaved = true }
+    repair = if is_done { planned } else { mend.give_up(planned.path, planned.findings, :unsaved) }
     name = "{options.docs.text().trim_end_chars("/")}/{repair.path}"
     for line in report.describe(repair, found, name) { Console.print(line) }
     totals.add(repair)
@@ -58,6 +54,17 @@ fn run(options: Options) -> u8 {
 
   Console.print(totals.summary(options.dry_run))
   if has_unsaved { trouble } else if totals.left > 0 { links_left } else { all_right }
+}
+
+// Returns false if the page has new bytes, and they couldn't be saved.
+fn save(docs: Path, found: Page, repair: Repair) -> Bool {
+  bytes = repair.bytes else return true
+  disk.save_page(docs, repair.path, found.bytes, bytes) catch e {
+    Log.line("mend-links: couldn't save {e}")
+    return false
+  }
+
+  true
 }
 
 fn main() -> u8 {

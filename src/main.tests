@@ -76,17 +76,29 @@ test "folders that are missing or overlap are refused" with scenarios {
   })
 }
 
-test "a page that can't be saved isn't reported as mended, and the others are" with scenarios {
+test "a page that can't be saved has its links reported as left, and the others are mended"
+    with scenarios {
   with_docs(() => {
+    write_file("docs/index.md", "{index}[FAQ](faq.md)")
     write_file("docs/start/more.md", "[guide](../guide.md)")
     main_host().run_function(() => file_details.chmod("docs/index.md", 0o444))
+    expected = """
+      docs/index.md:3: guide.md#install is left: it is on a page that couldn't be saved
+          maybe start/setup.md#setting-up
+      docs/index.md:4: faq.md is left: it could mean several places
+          maybe accounts.md
+          maybe billing.md
+      docs/start/more.md:1: ../guide.md -> setup.md
+      Mended 1 link in 1 page. Left 2 links for you to check.
+
+      """
     expect run_command("old docs") == CommandResult {
       exit_code: 2,
-      stdout: "docs/start/more.md:1: ../guide.md -> setup.md\nMended 1 link in 1 page.\n",
+      stdout: expected,
       stderr: "mend-links: couldn't save \"docs/index.md\": access is denied\n",
     }
 
-    expect read_file("docs/index.md") == index
+    expect read_file("docs/index.md") == "{index}[FAQ](faq.md)"
   })
 }
 

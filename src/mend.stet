@@ -115,7 +115,7 @@ fn repair(path: Str, found: Page, findings: [Finding]) -> Repair {
 }
 
 // Returns a repair that changes nothing, in which the links that were to be mended are left.
-fn give_up(path: Str, findings: [Finding], reason: Reason) -> Repair {
+pub fn give_up(path: Str, findings: [Finding], reason: Reason) -> Repair {
   claim result.path == path
     and result.bytes is none
     and differ_only_by_giving_up(findings, result.findings)

@@ -21,6 +21,7 @@ pub table Reason | message: Str {
   unseen         | "led to something outside what was read"
   unchecked      | "leads outside what was read, but may have been written for another folder"
   unwritable     | "can't be rewritten without changing the page"
+  unsaved        | "is on a page that couldn't be saved"
 }
 
 // All that's known about the two copies. `unchanged` has the pages that are the same in both.

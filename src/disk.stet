@@ -27,9 +27,14 @@ pub fn read_tree(root: Path) -> Tree {
 
 // Replaces a page in one step, unless someone has edited it since it was read as `seen`.
 pub fn save_page(root: Path, name: Str, seen: [u8], bytes: [u8]) {
-  claim before file_changes.Snapshot.replace_if_unchanged(replaced, _, _) {
-    replaced.bytes is some(contents) and contents == seen
+  claim before file_changes.Snapshot.replace_if_unchanged(replaced, path, data) {
+    replaced.bytes is some(contents)
+      and contents == seen
+      and data == bytes
+      and root.inside(name) == path
   }
+
+  claim if succeeds { file_changes.Snapshot.replace_if_unchanged returned _ }
 
   claim never uses files except [files.read, file_changes.Snapshot.replace_if_unchanged]
 

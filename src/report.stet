@@ -1,6 +1,6 @@
 // Words what was done, and what's left for a person.
 import printf
-import ./mend { Repair }
+import ./mend { Finding, Repair }
 import ./names
 import ./page { Page }
 import ./tree { Place }
@@ -25,18 +25,64 @@ pub fn Totals.summary(self, is_dry_run: Bool) -> Text {
 
 // Returns the lines about one page, which is shown as `name`.
 pub fn describe(repair: Repair, found: Page, name: Str) -> List<Text> {
+  claim every finding in repair.findings { tells_of(result, finding, repair.path, found, name) }
+
   var lines = List<Text>(), line_number = 1, counted = 0
-  for finding in repair.findings {
+  for at, finding in repair.findings {
+    invariant 0 <= counted <= found.bytes.size and line_number == line_at(found.bytes, counted)
+    invariant every done in 0..at {
+      tells_of(lines, repair.findings[done], repair.path, found, name)
+    }
+
+    proof lines_add_up(found.bytes, counted, finding.site.start)
     line_number += found.bytes[counted..finding.site.start].count(c => c == '\n')
     counted = finding.site.start
-    link = "{name}:{line_number}: {found.bytes[finding.site.start..finding.site.end].utf8_lossy()}"
-    match finding.verdict {
-      :untouched => {}
-      :mended(_, text) => lines.push("{link} -> {text.utf8_lossy()}")
-      :left(reason, candidates) => {
-        lines.push("{link} is left: it {reason.message}")
-        for place in candidates { lines.push("    maybe {seen_from(repair.path, place)}") }
-      }
+    lines.append(lines_about(finding, repair.path, found, name, line_number))
+  }
+
+  lines
+}
+
+// True if `lines` have all that there is to say about the finding, with the right line number.
+pub spec fn tells_of(lines: [Text], finding: Finding, path: Str, found: Page, name: Str) -> Bool {
+  number = Int.of(line_at(found.bytes, finding.site.start)) else return false
+  every line in lines_about(finding, path, found, name, number) { lines.has(line) }
+}
+
+spec fn line_at(bytes: [u8], at: Int) -> Int {
+  1 + (bytes.slice(0, at) else []).count(c => c == '\n')
+}
+
+proof fn lines_add_up(bytes: [u8], from: Int, to: Int) {
+  claim if 0 <= from <= to <= bytes.size {
+    line_at(bytes, to) == line_at(bytes, from) + bytes[from..to].count(c => c == '\n')
+  }
+
+  if 0 <= from <= to <= bytes.size { prove bytes[..to] == bytes[..from] + bytes[from..to] }
+}
+
+fn lines_about(
+  finding: Finding,
+  path: Str,
+  found: Page,
+  name: Str,
+  line_number: Int,
+) -> List<Text> {
+  // A link that's left has a line, and so does each of its candidates.
+  claim result.size == match finding.verdict {
+    :untouched => 0
+    :mended(_, _) => 1
+    :left(_, candidates) => 1 + candidates.size
+  }
+
+  link = "{name}:{line_number}: {found.bytes[finding.site.start..finding.site.end].utf8_lossy()}"
+  var lines = List<Text>()
+  match finding.verdict {
+    :untouched => {}
+    :mended(_, text) => lines.push("{link} -> {text.utf8_lossy()}")
+    :left(reason, candidates) => {
+      lines.push("{link} is left: it {reason.message}")
+      for place in candidates { lines.push("    maybe {seen_from(path, place)}") }
     }
   }
 

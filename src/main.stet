@@ -1,10 +1,13 @@
 // The command: reads both copies, saves the mended pages, and reports.
+part main_rules
+
 import cli
 import io
 import ./disk
 import ./mend { Repair }
 import ./page { Page }
 import ./report { Totals }
+import ./tree { Tree }
 
 // Repairs the relative links in DOCS, a folder of Markdown pages that have moved or split.
 // EARLIER is a copy of it from before that, and is only read.
@@ -27,6 +30,20 @@ fn run(options: Options) -> u8 {
   claim if options.dry_run { disk.save_page never called }
   claim never uses files except [files.read, io.lock, disk.save_page]
 
+  // The two copies aren't mixed up, nothing else saves a page, and the exit code is passed on.
+  claim before mend_folder(given, earlier, current) {
+    identical(given, options)
+      and (any disk.read_tree(root) returned found {
+        root == options.earlier.path() and identical(found, earlier)
+      })
+      and (any disk.read_tree(root) returned found {
+        root == options.docs.path() and identical(found, current)
+      })
+  }
+
+  claim never uses disk.save_page except [mend_folder]
+  claim if succeeds { result == 2 or mend_folder returned result }
+
   earlier = options.earlier.path()
   docs = options.docs.path()
   if io.is_within(earlier, docs) or io.is_within(docs, earlier) {
@@ -41,20 +58,71 @@ fn run(options: Options) -> u8 {
   before = disk.read_tree(earlier)
   current = disk.read_tree(docs)
 
+  mend_folder(options, before, current)
+}
+
+// Saves the mended pages, prints the report, and returns the exit code.
+fn mend_folder(options: Options, earlier: Tree, current: Tree) -> u8 {
+  // What's saved is the page that was read, with just its mended targets put in.
+  claim before disk.save_page(root, path, seen, bytes) {
+    root == options.docs.path()
+      and current.pages.get(path) is some(found)
+      and seen == found.bytes
+      and any repair in mend.plan(earlier, current) {
+        repair.path == path and repair.bytes == bytes and mend.has_just_new_targets(found, repair)
+      }
+  }
+
+  // Each repair is saved and reported, or else its links are reported as left.
+  claim every repair in mend.plan(earlier, current) { is_carried_out(options, current, repair) }
+
+  claim result
+    == if disk.save_page failed _ {
+      2
+    } else if any repair in mend.plan(earlier, current) { has_left(repair) } {
+      1
+    } else {
+      0
+    }
+
+  // The harm: it never exits with 0 and leaves a broken link behind.
+  claim if result == 0 {
+    every path, found in current.pages {
+      mend.misses_nothing(current, path, found, []) or any repair in mend.plan(earlier, current) {
+        repair.path == path
+          and mend.misses_nothing(current, path, found, repair.findings)
+          and every finding in repair.findings { finding.verdict is :mended(_, _) }
+      }
+    }
+  }
+
+  repairs = mend.plan(earlier, current)
   var totals = Totals {}, has_unsaved = false
-  for planned in mend.plan(before, current) {
+  for at, planned in repairs {
+    invariant has_unsaved == (disk.save_page failed _)
+    invariant totals.left >= 0
+    invariant has_unsaved or (totals.left > 0) == any done in 0..at { has_left(repairs[done]) }
+    invariant every done in 0..at { is_carried_out(options, current, repairs[done]) }
+
     found = current.pages.get(planned.path) else panic("a repair is for a current page")
-    is_done = options.dry_run or save(docs, found, planned)
+    is_done = options.dry_run or save(options.docs.path(), found, planned)
     if not is_done { has_unsaved = true }
     repair = if is_done { planned } else { mend.give_up(planned.path, planned.findings, :unsaved) }
-    name = "{options.docs.text().trim_end_chars("/")}/{repair.path}"
-    for line in report.describe(repair, found, name) { Console.print(line) }
+    print_findings(repair, found, options.shown_name(repair.path))
     totals.add(repair)
   }
 
   Console.print(totals.summary(options.dry_run))
   if has_unsaved { trouble } else if totals.left > 0 { links_left } else { all_right }
 }
+
+fn print_findings(repair: Repair, found: Page, name: Str) {
+  claim is_printed(repair, found, name)
+
+  for line in report.describe(repair, found, name) { Console.print(line) }
+}
+
+fn Options.shown_name(self, path: Str) -> Text { "{@docs.text().trim_end_chars("/")}/{path}" }
 
 // Returns false if the page has new bytes, and they couldn't be saved.
 fn save(docs: Path, found: Page, repair: Repair) -> Bool {
@@ -68,6 +136,13 @@ fn save(docs: Path, found: Page, repair: Repair) -> Bool {
 }
 
 fn main() -> u8 {
+  claim before run(options) {
+    any cli.read<Options>(_, _, _, _, _) returned given { identical(given, options) }
+  }
+
+  claim if run called { result == 2 or run returned result }
+  claim never uses files except [run]
+
   options = cli.read<Options>("mend-links") catch e { return cli.report(e) }
   run(options) catch e { io.report(trouble, "mend-links: {e}") }
 }

@@ -4,7 +4,8 @@ import server/scenarios {
   CommandResult, check_all_or_nothing, check_concurrent, main_host, read_file, run_command,
   write_file,
 }
-import ./helpers { prose }
+import ./helpers { Files, prose }
+import ./model { Topics }
 
 const install = prose("i")
 const billing = prose("b")
@@ -123,5 +124,46 @@ test "an edit that's saved after the pages were read isn't overwritten" with sce
     })
 
     expect read_file("docs/index.md") == "edited"
+  })
+}
+
+fn read_all(folder: Str, files: Files) -> Files {
+  files.map(((path, _)) => (path, read_file("{folder}/{path}") else panic("no page is removed")))
+}
+
+// Returns the last line that a report with these lines should have, after its first word or two.
+fn totals_of(lines: [Text]) -> Text {
+  changes = lines.filter(line => line.contains(" -> "))
+  pages = Set.of(changes.map(line => "{line.cut(':').0}")).size
+  left = lines.count(line => line.contains(" is left: "))
+  done = "{changes.size.with_noun("link", "links")} in {pages.with_noun("page", "pages")}."
+  if left == 0 {
+    done
+  } else {
+    "{done} Left {left.with_noun("link", "links")} for you to check."
+  }
+}
+
+test "the pages, the report and the exit code are the model's" (topics: Topics) with scenarios {
+  case = model.reorganize(topics)
+  after = case.after()
+  scenarios.run(main, autostart: false, () => {
+    for folder in ["old", "docs"] { write_file("{folder}/.keep", "") }
+    for (path, text) in case.before { write_file("old/{path}", text) }
+    for (path, text) in after { write_file("docs/{path}", text) }
+
+    dry_run = run_command("old docs --dry-run")
+    expect read_all("docs", after) == after
+
+    outcome = run_command("old docs")
+    lines = outcome.stdout.lines().map(line => "{line}")
+    findings = lines[..lines.size - 1]
+    case.check(read_all("docs", after), findings)
+    expect lines.last() == "Mended {totals_of(findings)}"
+    expect outcome.exit_code == if outcome.stdout.contains(" is left: ") { 1 } else { 0 }
+    expect outcome.stderr == ""
+    expect dry_run
+      == CommandResult { ..outcome, stdout: outcome.stdout.replace("Mended", "Would mend") }
+    expect read_all("old", case.before) == case.before
   })
 }

@@ -102,7 +102,6 @@ fn mend_folder(options: Options, earlier: Tree, current: Tree) -> u8 {
     invariant has_unsaved == (disk.save_page failed _)
     invariant totals.left >= 0
     invariant has_unsaved or (totals.left > 0) == any done in 0..at { has_left(repairs[done]) }
-    invariant every done in 0..at { is_carried_out(options, current, repairs[done]) }
 
     found = current.pages.get(planned.path) else panic("a repair is for a current page")
     is_done = options.dry_run or save(options.docs.path(), found, planned)

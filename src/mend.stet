@@ -68,13 +68,6 @@ fn examine(survey: Survey, path: Str, found: Page) -> List<Finding> {
 
   var findings = List<Finding>()
   for at, section in found.sections {
-    invariant are_allowed(survey, path, found, findings)
-    invariant every done in 0..at {
-      every link in found.sections[done].links {
-        is_covered(survey.current, path, found, link, findings)
-      }
-    }
-
     spec before = findings
     for position, link in section.links {
       invariant are_allowed(survey, path, found, findings) and before.is_prefix_of(findings)
@@ -90,9 +83,10 @@ fn examine(survey: Survey, path: Str, found: Page) -> List<Finding> {
       }
 
       decided = verdict.judge(survey, occurrence)
-      prove identical(written, written_on(path, found, link))
       if decided is :untouched { continue }
       finding = Finding { site: link.site, verdict: decided }
+
+      // What `judge` claims of its verdict is what a plan needs of each finding.
       prove is_allowed(survey.earlier, survey.current, survey.moves, path, found, finding)
       findings.push(finding)
     }

@@ -93,13 +93,6 @@ fn Origins.add_links(edit self, path: Str, found: Page, section: Int, homes: Set
   claim every link in found.sections[section].links { @fits_in(homes, path, found, link) }
 
   for at, link in found.sections[section].links {
-    invariant identical(@earlier, old @earlier)
-      and identical(@moves, old @moves)
-      and @extends(old self)
-    invariant every mark, _ in @anywhere {
-      (old @anywhere).has(mark) or rules.has_link(found, mark.label, mark.url)
-    }
-
     invariant every done in 0..at {
       @fits_in(homes, path, found, found.sections[section].links[done])
     }

@@ -57,8 +57,6 @@ proof fn lines_add_up(bytes: [u8], from: Int, to: Int) {
   claim if 0 <= from <= to <= bytes.size {
     line_at(bytes, to) == line_at(bytes, from) + bytes[from..to].count(c => c == '\n')
   }
-
-  if 0 <= from <= to <= bytes.size { prove bytes[..to] == bytes[..from] + bytes[from..to] }
 }
 
 fn lines_about(

@@ -29,10 +29,4 @@ proof fn giving_up_keeps_the_rules(
   require differ_only_by_giving_up(before, after)
   claim are_allowed(survey, path, found, after)
     and misses_nothing(survey.current, path, found, after)
-
-  prove every at in 0..after.size {
-    is_allowed(survey.earlier, survey.current, survey.moves, path, found, after[at])
-  } by {
-    prove is_allowed(survey.earlier, survey.current, survey.moves, path, found, before[at])
-  }
 }

@@ -42,7 +42,8 @@ fn run(options: Options) -> u8 {
   }
 
   claim never uses disk.save_page except [mend_folder]
-  claim if succeeds { result == 2 or mend_folder returned result }
+  claim every mend_folder(_, _, _) returned code { succeeds and result == code }
+  claim if succeeds { mend_folder called or result == 2 }
 
   earlier = options.earlier.path()
   docs = options.docs.path()
@@ -76,6 +77,14 @@ fn mend_folder(options: Options, earlier: Tree, current: Tree) -> u8 {
   // Each repair is saved and reported, or else its links are reported as left.
   claim every repair in mend.plan(earlier, current) { is_carried_out(options, current, repair) }
 
+  // The harm: nobody is told that a link was mended when its page wasn't saved.
+  claim before print_findings(repair, _, _) {
+    options.dry_run
+      or (repair.bytes is not none and is_saved(repair))
+      or every finding in repair.findings { finding.verdict is not :mended(_, _) }
+  }
+
+  // The exit code is 2 if a save failed, and otherwise says whether any link was left.
   claim result
     == if disk.save_page failed _ {
       2
@@ -139,7 +148,7 @@ fn main() -> u8 {
     any cli.read<Options>(_, _, _, _, _) returned given { identical(given, options) }
   }
 
-  claim if run called { result == 2 or run returned result }
+  claim cli.read<Options> failed _ or run returned result or (run failed _ and result == 2)
   claim never uses files except [run]
 
   options = cli.read<Options>("mend-links") catch e { return cli.report(e) }

@@ -31,6 +31,7 @@
 - A candidate scores the percentage of the old wording that it has, plus points for the same heading,
   name or page. It's convincing with half of the wording, or a quarter under the same heading.
 - A section is also convincing if it's where its page went, and kept its heading or all its words.
+  The heading isn't enough if it's now above half or more of another section's wording.
 - Wording that more than 32 earlier sections or pages share is no evidence. Nor is wording that a
   candidate had anyway, so a deleted page is never mended to its look-alike.
 - A page that's still at its address, with its title or a fifth of its wording, hasn't moved, whatever
@@ -40,6 +41,8 @@
 - A heading with no text of its own goes where its subsections went.
 - A folder goes where more than half of its files went. A file whose contents changed as it moved is
   only suggested.
+- A link that works stays if any link with its label on that page rightly leads there. An HTML link's
+  label is just its tag's name.
 - A link that was broken in the earlier copy too is reported, and counts toward exit code 1.
 - If a page's new targets would change how it reads, none of them is written.
 - If a page can't be saved, or someone edits it during the run, its links are reported as left, the

@@ -50,31 +50,50 @@ page's move upset it. To mend those too, compare two copies of the whole reposit
 [NOTES.md](NOTES.md) has the finer rules.
 
 ## How far it can be trusted
-**Proved**
+**Proved**, for runs that don't crash. The rules are written out in src/rules.stet,
+src/mend_rules.stet and src/main_rules.stet.
+- A link is neither changed nor marked as left if any of these is so:
+  - It isn't relative.
+  - Its page and the page that it reaches are byte for byte as they were, and it led to the same
+    place in the earlier copy. No score has a say in this.
+  - An earlier link with its label clearly came to its page, and it reaches a convincing match for
+    what that one led to. This covers a destination that stayed, and a link that's been put right.
+- A link that isn't broken is changed only if some earlier link had both its label and its target.
 - A link is changed only to a convincing candidate that scores at least 30 points above every other,
-  and only if that's so for everything the link was found to mean. The scores, and finding what a
-  link meant, are only tested.
+  and only if that's so for everything the link was found to mean.
 - Wherever a relative link is resolved to a page or a heading, that page or anchor was found in DOCS.
-- A link that isn't taken for relative is never changed. A broken relative link is always either
-  mended or marked as left. One that works is changed only if it now reaches a place that something
-  in the earlier copy clearly became.
-- Putting new targets into a page keeps every byte around them.
-- A dry run saves nothing. Just before a page is saved, it's read again and has to be unchanged.
+- What's saved is the page that was read, with the mended targets put in and every other byte kept.
+  Just before it's saved, the page is read again and has to be unchanged. A dry run saves nothing.
+- Each broken relative link is either mended or left, and is reported with its line number, and a
+  line for each candidate. Outside a dry run, it's reported as mended only if its page was saved.
+- If the run gets as far as planning, the exit code is 2 if a save failed, or else 1 if a link was
+  left, or else 0. So 0 means that every broken link was mended, or in a dry run would be.
 
-**Checked on every run**
-- Each new target is read back, and has to be relative and lead to the chosen place.
-- Each mended page is parsed again before it's saved, and has to have the same wording, anchors and
-  other links.
-- The runtime allows no writing outside DOCS, so EARLIER can't be changed.
+**Checked on every run**, by checks that are proved to be made, and to test what's said here
+- Each new target is read back, and has to be relative and lead to the chosen place, which exists.
+- Each mended page is parsed again before it's saved, and has to have the same headings, wording,
+  anchors, labels and other links.
+
+The runtime also allows no writing outside DOCS, so EARLIER can't be changed.
 
 **Only tested**
-- Reading Markdown, on which all of the above rely: what's a link, whether it's relative, which path
-  it names, and which anchors a page has.
-- That links reach the right section, that right ones stay untouched, and that a second run changes
-  nothing. Generated reorganizations are compared with a model.
-- Keeping a link's style, and that each decision reaches the saved page and the report.
+- Listing the folders and reading Markdown, on which all of the above rely: what's a link, whether
+  it's relative, which path it names, and which anchors a page has.
+- The scores, which decide what's a convincing match and what clearly went where, and finding what a
+  link meant. So it's only tested that links reach the right section, that a right link stays if
+  either of its pages has changed, and that a second run changes nothing.
+- That a link which can be mended is. The proofs would allow it to be left and reported.
+- Keeping a link's style, which candidates are listed, the report's wording, order and totals, and
+  that it says nothing else.
 - That a crash, a failing disk or a second run at the same time leaves each page whole. If a run is
   cut short, run it again.
+
+Generated reorganizations are run through the whole program and compared with a model, line by line.
+Their sections are moved, reworded, copied, split or deleted. Their links are to headings and whole
+pages, in Markdown and HTML and in many styles, with repeated labels and link-like text among them.
+The model allows more than one outcome for a link to a page whose sections had different fates, and
+for some links that work only by accident. Pictures and other files, links out of DOCS, nested
+headings and HTML anchors have only fixed examples.
 
 It takes about 2 seconds and 150 MB to plan the repairs for 9 MB of pages, and 18 seconds and 1.3 GB
 for 90 MB. Saving adds about a millisecond for each page.

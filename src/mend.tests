@@ -172,3 +172,27 @@ test "a new link out of the folder is only reported, even if an old one had its 
   text = "{a}[docs](b.md) [project](../b.md)"
   expect mended("x.md", before, [("x.md", text), ("b.md", b)]) == "{text} <unchecked b.md>"
 }
+
+test "chapters that trade folders keep their own pictures and data" {
+  (one, two) = ("{a}![](figure.png) [data](data/)", "{b}![](figure.png) [data](data/)")
+  before: Files = [
+    ("1/x.md", one),
+    ("1/figure.png", "a"),
+    ("1/data/a.csv", "aa"),
+    ("2/x.md", two),
+    ("2/figure.png", "b"),
+    ("2/data/b.csv", "bb"),
+  ]
+  after: Files = [
+    ("2/x.md", one),
+    ("2/figure.png", "a"),
+    ("2/data/a.csv", "aa"),
+    ("1/x.md", two),
+    ("1/figure.png", "b"),
+    ("1/data/b.csv", "bb"),
+  ]
+  expect mended("2/x.md", before, after) == one
+
+  index: Files = [("index.md", "![](1/figure.png)")]
+  expect mended("index.md", before + index, after + index) == "![](2/figure.png)"
+}

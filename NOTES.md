@@ -41,6 +41,10 @@
 - A heading with no text of its own goes where its subsections went.
 - A folder goes where more than half of its files went. A file whose contents changed as it moved is
   only suggested.
+- A file or a folder whose path is still in use has stayed, unless its contents are now elsewhere. It
+  has then moved if another's took its place. Otherwise both places count, and only a name decides.
+- A link that reaches a file with the contents that it led to is right. If a moved page's link reaches
+  another folder than it did, or another file while the old one has changed, it's only reported.
 - A link that works stays if any link with its label on that page rightly leads there. An HTML link's
   label is just its tag's name.
 - A link that was broken in the earlier copy too is reported, and counts toward exit code 1.

@@ -54,8 +54,8 @@ page's move upset it. To mend those too, compare two copies of the whole reposit
 src/mend_rules.stet and src/main_rules.stet.
 - A link is neither changed nor marked as left if any of these is so:
   - It isn't relative.
-  - Its page and the page that it reaches are byte for byte as they were, and it led to the same
-    place in the earlier copy. No score has a say in this.
+  - Its page and the page or file that it reaches are as they were, and it led to the same place in
+    the earlier copy. No score has a say in this.
   - An earlier link with its label clearly came to its page, and it reaches a convincing match for
     what that one led to. This covers a destination that stayed, and a link that's been put right.
 - A link that isn't broken is changed only if some earlier link had both its label and its target.

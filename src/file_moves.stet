@@ -17,30 +17,46 @@ pub fn find_files(earlier: Tree, current: Tree) -> Map<Place, List<Candidate>> {
     by_name.get_or_insert(names.name_of(path), []).push(path)
   }
 
+  var departed = Set<Fingerprint>()
+  for path, fingerprint in earlier.files {
+    if current.files.get(path) != fingerprint { departed.add(fingerprint) }
+  }
+
   var found = Map<Place, List<Candidate>>()
   for path, fingerprint in earlier.files {
-    name = names.name_of(path)
-    found[:file(path)] = if current.files.has(path) {
-      [choice.certain(:file(path))]
-    } else if by_contents.get(fingerprint) is some(copies) {
-      copies.map(to => {
-        score = contents_score + if names.name_of(to) == name { name_score } else { 0 }
-        Candidate { place: :file(to), score, is_convincing: true }
-      })
-    } else {
-      (by_name.get(name) else []).map(to => Candidate {
-        place: :file(to),
-        score: name_score,
-        is_convincing: false,
-      })
+    copies: [Text] = by_contents.get(fingerprint) else []
+    found[:file(path)] = match current.files.get(path) {
+      some(now) if now == fingerprint or copies.is_empty() => [choice.certain(:file(path))]
+      // What has its path may be a new version of it, unless that moved there from another path.
+      some(now) if not departed.has(now) => match_contents(path, [path] + copies)
+      _ if not copies.is_empty() => match_contents(path, copies)
+      else => suggest(by_name.get(names.name_of(path)) else [])
     }
   }
 
   found
 }
 
-// What was in a folder, and how much of that is now in each other folder under the same path.
+fn match_contents(path: Str, copies: [Text]) -> List<Candidate> {
+  copies.map(to => {
+    bonus = if names.name_of(to) == names.name_of(path) { name_score } else { 0 }
+    Candidate { place: :file(to), score: contents_score + bonus, is_convincing: true }
+  })
+}
+
+fn suggest(namesakes: [Text]) -> List<Candidate> {
+  namesakes.map(to => Candidate { place: :file(to), score: name_score, is_convincing: false })
+}
+
+// What was in a folder, and how much of that is now in each folder under the same path.
 type Tally { total: Int = 0, moved_to: Map<Text, Int> = Map() }
+
+// Returns the other folders that have most of what was in `folder`.
+fn Tally.heirs(self, folder: Str) -> List<Text> {
+  @moved_to.keys().filter(to => to != folder and @share(to) > convincing_share)
+}
+
+fn Tally.share(self, folder: Str) -> Int { 100 * (@moved_to.get(folder) else 0) / @total }
 
 // `known` has the candidates for the earlier pages and files.
 pub fn find_folders(
@@ -51,43 +67,48 @@ pub fn find_folders(
   var tallies = Map.of(earlier.folders.keys(), folder => (folder, Tally {}))
   for place, candidates in known {
     if place is :page(path) | :file(path) {
-      count(edit tallies, path, choice.winner(candidates)?.path())
+      best = choice.contenders(candidates).filter(each => each.is_convincing)
+      count(edit tallies, path, best.map(each => each.place.path()))
     }
   }
 
+  var taken_over = Set<Text>()
+  for folder, tally in tallies { taken_over.extend(tally.heirs(folder)) }
+
   var found = Map<Place, List<Candidate>>()
   for folder, tally in tallies {
-    found[:folder(folder)] = if current.folders.has(folder) {
-      [choice.certain(current.folder_place(folder))]
-    } else {
-      tally.moved_to.filter_map((to, moved) => {
-        share = 100 * moved / tally.total
-        if share < notable_share { return none }
-        Candidate {
-          place: current.folder_place(to),
-          score: share,
-          is_convincing: share > convincing_share,
-        }
-      })
+    is_there = current.folders.has(folder)
+    if is_there and tally.heirs(folder).is_empty() {
+      found[:folder(folder)] = [choice.certain(current.folder_place(folder))]
+      continue
     }
+
+    var shares = Map.of(tally.moved_to.keys(), to => (to, tally.share(to)))
+
+    // Its path is as good a claim as its files, unless another folder's have moved in.
+    if is_there and not taken_over.has(folder) { shares[folder] = 100 }
+    found[:folder(folder)] = shares.filter_map((to, share) => {
+      if share < notable_share { return none }
+      Candidate {
+        place: current.folder_place(to),
+        score: share,
+        is_convincing: share > convincing_share,
+      }
+    })
   }
 
   found
 }
 
 // If a/b/c.png is now x/b/c.png, that's a vote for a/b being x/b, and one for a being x.
-fn count(edit tallies: Map<Text, Tally>, path: Str, destination: Str?) {
-  var from = path, to = destination
+fn count(edit tallies: Map<Text, Tally>, path: Str, take destinations: List<Str>) {
+  var from = path
   while not from.is_empty() {
-    to = if to is some(at) and names.name_of(at) == names.name_of(from) {
-      names.folder_of(at)
-    } else {
-      none
-    }
-
+    destinations.retain(to => names.name_of(to) == names.name_of(from))
+    destinations = destinations.map(to => names.folder_of(to))
     from = names.folder_of(from)
     edit tally = tallies.get(from) else panic("a file's folders are in its tree")
     tally.total += 1
-    if to is some(folder) { tally.moved_to.increment(folder) }
+    for folder in destinations { tally.moved_to.increment(folder) }
   }
 }

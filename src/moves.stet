@@ -6,7 +6,7 @@ import ./section_moves
 import ./tree { Place, Tree }
 import ./wording { Passage, Phrasebook }
 
-pub type Moves { candidates: Map<Place, List<Candidate>>, winners: Set<Place> }
+pub type Moves { candidates: Map<Place, List<Candidate>>, inherited: Set<Place> }
 
 // A tree's wording, page by page and section by section. Only a page's includes its headings, since
 // a section's heading is weighed separately.
@@ -28,8 +28,16 @@ pub fn find(earlier: Tree, current: Tree) -> Moves {
   for place, found in file_moves.find_files(earlier, current) { candidates[place] = found }
   folders = file_moves.find_folders(earlier, current, candidates)
   for place, found in folders { candidates[place] = found }
-  winners = Set.of(candidates.filter_map((_, found) => choice.winner(found)))
-  Moves { candidates, winners }
+  var inherited = Set<Place>()
+  for place, found in candidates { inherited.extend(heirs(place, found)) }
+  Moves { candidates, inherited }
+}
+
+// Returns the places that are known to have what `was` had. Each copy of a file's contents does.
+fn heirs(was: Place, found: [Candidate]) -> List<Place> {
+  if choice.winner(found) is some(place) { return [place] }
+  if was is not :file(_) | :folder(_) { return [] }
+  found.filter(each => each.is_convincing and each.place != was).map(each => each.place)
 }
 
 // Returns the places in the current folder that a place in the earlier copy may have become.
@@ -38,7 +46,7 @@ pub fn Moves.candidates_for(self, place: Place) -> [Candidate] { @candidates.get
 pub fn Moves.winner_for(self, place: Place) -> Place? { choice.winner(@candidates_for(place)) }
 
 // Returns true if some place in the earlier copy clearly became this current one.
-pub fn Moves.is_inherited(self, place: Place) -> Bool { @winners.has(place) }
+pub fn Moves.is_inherited(self, place: Place) -> Bool { @inherited.has(place) }
 
 fn read_passages(edit book: Phrasebook, docs: Tree) -> Passages {
   var passages = Passages {}

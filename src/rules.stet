@@ -63,9 +63,12 @@ pub spec fn is_undisturbed(
   link: Target,
   here: Place,
 ) -> Bool {
-  is_unchanged(earlier, current, from)
-    and earlier.resolve(from, link) == here
-    and (here is not :page(_) | :heading(_, _) or is_unchanged(earlier, current, here.path()))
+  is_unchanged(earlier, current, from) and earlier.resolve(from, link) == here and match here {
+    :page(path) | :heading(path, _) => is_unchanged(earlier, current, path)
+    :file(path) => earlier.files.get(path) == current.files.get(path)
+    :folder(_) => false  // Its path may now hold another folder's files.
+    :unseen(_) => true
+  }
 }
 
 pub spec fn is_unchanged(earlier: Tree, current: Tree, path: Str) -> Bool {

@@ -145,15 +145,38 @@ fn assess(survey: Survey, occurrence: Occurrence) -> Standing {
   if not survey.origins.has_seen(mark) { return :right }
   meanings = survey.origins.carried_meanings(section, mark) else return :right
   if contenders(survey.moves, meanings).is_empty() { return :right }
-  if survey.moves.is_inherited(here) { :wrong(meanings) } else { :suspect(:doubtful, meanings) }
+  if meanings.any(meaning => survey.has_same_contents(meaning.place, here)) { return :right }
+  is_certain = survey.moves.is_inherited(here)
+    and not meanings.any(meaning => survey.may_have_come_along(meaning.place, here))
+  if is_certain { :wrong(meanings) } else { :suspect(:doubtful, meanings) }
+}
+
+fn Survey.has_same_contents(self, was: Place, now: Place) -> Bool {
+  was is :file(before)
+    and now is :file(after)
+    and @earlier.files.get(before) == @current.files.get(after)
+}
+
+// Returns true if a link that meant `was` and reaches `here` may have moved along with its files.
+fn Survey.may_have_come_along(self, was: Place, here: Place) -> Bool {
+  match was {
+    // What has its path now may be another file, and this a new version of it.
+    :file(_) => @moves.winner_for(was) == was and not @has_same_contents(was, was)
+    :folder(_) => here != was
+    else => false
+  }
 }
 
 // This holds whatever the scores say, so no change to those can upset pages that nobody touched.
 fn Survey.is_undisturbed(self, from: Str, link: Target, here: Place) -> Bool {
-  is_on_page = here is :page(_) | :heading(_, _)
-  @unchanged.has(from)
-    and (not is_on_page or @unchanged.has(here.path()))
-    and @earlier.resolve(from, link) == here
+  is_same = match here {
+    :page(path) | :heading(path, _) => @unchanged.has(path)
+    :file(_) => @has_same_contents(here, here)
+    :folder(_) => false
+    :unseen(_) => true
+  }
+
+  is_same and @unchanged.has(from) and @earlier.resolve(from, link) == here
 }
 
 // Mends the link if all that it may mean clearly went to the same place.

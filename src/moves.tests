@@ -196,3 +196,10 @@ test "subsections vouch for a rewritten section only if it kept its heading" {
   expect went("x.md#use", before, [("x.md", "# X\n{a}"), ("y.md", "# Tips\n{d}## More\n{c}")])
     == "? y.md#tips"
 }
+
+test "a heading whose subheadings were dropped isn't taken for the one above it" {
+  rest = ("x.md", "# X\n{a}## Use\n{d}")
+  title = each("install", "setup")
+  after: Files = [rest, ("y.md", "# Start\n## {title}\n{b}{c}")]
+  expect went("x.md#install", parts, after) == "y.md#{title}"
+}

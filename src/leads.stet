@@ -10,9 +10,10 @@ pub data Lead {
   weight: Int = 0,  // of the wording that they share
   share: Percent = 0,
   has_same_heading: Bool = false,
-  is_at_home: Bool = false,  // it's a section on the page where its own page went
-  bonus: Int = 0,            // the points for all but wording
-  is_taken: Bool = false,    // another earlier passage accounts for whatever they share
+  is_at_home: Bool = false,         // it's a section on the page where its own page went
+  holds_subsections: Bool = false,  // its text has that of the earlier section's subsections
+  bonus: Int = 0,                   // the points for all but wording
+  is_taken: Bool = false,           // another earlier passage accounts for whatever they share
 }
 
 // The shares of wording that are worth a mention, enough under the same heading, and enough alone.
@@ -82,6 +83,7 @@ pub fn discount(
   compared: Comparison,
 ) -> List<Lead> {
   kept = leads.map(lead => {
+    if lead.holds_subsections { return lead }
     owner = owners.get(lead.to) else return lead
     if owner.from == from or not has_better_claim(owner.lead, lead, compared.is_blank(from)) {
       return lead

@@ -199,7 +199,10 @@ test "subsections vouch for a rewritten section only if it kept its heading" {
 
 test "a heading whose subheadings were dropped isn't taken for the one above it" {
   rest = ("x.md", "# X\n{a}## Use\n{d}")
-  title = each("install", "setup")
-  after: Files = [rest, ("y.md", "# Start\n## {title}\n{b}{c}")]
-  expect went("x.md#install", parts, after) == "y.md#{title}"
+  expect went("x.md#install", parts, [rest, ("y.md", "# Start\n## Install\n{b}{c}")])
+    == "y.md#install"
+
+  // Install may have become Start, and its first subsection Setup.
+  expect went("x.md#install", parts, [rest, ("y.md", "# Start\n## Setup\n{b}{c}")])
+    == "? y.md#setup y.md#start"
 }

@@ -26,8 +26,8 @@ type Entry { place: Place, page: Int, title: Text, parent: Int?, has_body: Bool 
 // headings.
 type Home { shares: Map<Int, Percent>, stays: Int?, twin: Int? }
 
-// A section's direct subsections, and the destinations of those that have a clear one.
-type Subsections { count: Int = 0, winners: List<Int> = [] }
+// A section's direct subsections, and the leads of those that have a clear destination.
+type Subsections { count: Int = 0, winners: List<Lead> = [] }
 
 type Matcher { before: Outline, after: Outline, homes: List<Home> }
 
@@ -61,9 +61,7 @@ pub fn find(
     if entry.parent is some(parent) {
       subsections[parent].count += 1
       if choice.winner(candidates) is not none {
-        subsections[parent].winners.push(
-          kept.max_by(lead => lead.score())?.to else panic("one won")
-        )
+        subsections[parent].winners.push(kept.max_by(lead => lead.score()) else panic("one won"))
       }
     }
 
@@ -168,18 +166,26 @@ fn Matcher.weigh(self, from: Int, lead: Lead) -> Lead {
 // A heading that has no wording of its own goes where its subsections went. If it does have some,
 // they can only support its claim.
 fn Matcher.with_subsections(self, from: Int, own: [Lead], subsections: Subsections) -> List<Lead> {
-  var votes = Map<Int, Int>()
+  has_body = @before.entries[from].has_body
+  var votes = Map<Int, Int>(), holders = Set<Int>()
   for winner in subsections.winners {
-    if @after.entries[winner].parent is some(parent) { votes.increment(parent) }
+    if @after.entries[winner.to].parent is some(parent) { votes.increment(parent) }
+
+    // Under another heading, a subsection may have been renamed, or folded into this section.
+    if not winner.has_same_heading and not has_body {
+      votes.increment(winner.to)
+      holders.add(winner.to)
+    }
   }
 
-  full_share = if @before.entries[from].has_body { subsections_share } else { 100 }
+  full_share = if has_body { subsections_share } else { 100 }
   var found = Map.of(own, lead => (lead.to, lead))
   for to, count in votes {
     share = full_share * count / subsections.count
     if share < notable_share { continue }
     edit lead = found.get_or_insert(to, @weigh(from, Lead { to }))
     lead.share = max(lead.share, share)
+    lead.holds_subsections = holders.has(to)
   }
 
   found.values()
@@ -187,7 +193,7 @@ fn Matcher.with_subsections(self, from: Int, own: [Lead], subsections: Subsectio
 
 // If a heading is gone and its subsections live on, a person can choose among those.
 fn Matcher.scattered(self, subsections: Subsections) -> List<Candidate> {
-  subsections.winners.reversed().map(to => @candidate(Lead { to }))
+  subsections.winners.reversed().map(winner => @candidate(Lead { to: winner.to }))
 }
 
 fn Matcher.candidate(self, lead: Lead) -> Candidate {

@@ -206,3 +206,10 @@ test "a heading whose subheadings were dropped isn't taken for the one above it"
   expect went("x.md#install", parts, [rest, ("y.md", "# Start\n## Setup\n{b}{c}")])
     == "? y.md#setup y.md#start"
 }
+
+test "a heading that gained subheadings isn't taken for one of them" {
+  start = "# Guide\n{a}## Use\n{c}## Install\n### Linux\n"
+  expect went("x.md#install", guide, [("y.md", "{start}{b}### Mac\n{d}")]) == "y.md#install"
+  expect went("x.md#install", guide, [("y.md", start + b.replace("bw15", "\n### Mac\n"))])
+    == "y.md#install"
+}

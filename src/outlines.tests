@@ -4,7 +4,7 @@ import ./helpers { Files, prose, tree_of }
 import ./moves
 import ./tree { Place }
 
-type Subheading = kept | renamed | dropped
+type Subheading = kept | renamed | dropped | added
 type Parts = List<Subheading> where 1 <= it.size <= 3
 type Journey = stays | page_moves | split_off
 
@@ -16,7 +16,7 @@ fn Section.text(self, is_current: Bool) -> Text {
   for at, part in @parts {
     text.add(match (part, is_current) {
       (:renamed, true) => "### Step {at}\n"
-      (:dropped, true) => ""
+      (:dropped, true) | (:added, false) => ""
       else => "### Part {at}\n"
     })
 
@@ -38,7 +38,13 @@ test "a link follows its section, whatever happens to the subheadings" (section:
   found = moves.find(tree_of(before), tree_of(after)).winner_for(:heading("x.md", "install"))
   home: Place = :heading(after[0].0, if section.is_renamed { "setup" } else { "install" })
 
-  // Under a new name, it may be taken for one of its own parts, renamed, and so be left.
+  // Under a new name, it's just the heading that its wording is under, which may be a new one.
+  if section.is_renamed and section.parts.has(:added) and found is some(:heading(path, anchor)) {
+    expect path == home.path() and (anchor == "setup" or anchor.cut('-').0 is "part" | "step")
+    return
+  }
+
+  // It may also be taken for one of its own parts, renamed, and so be left.
   expect found == home or (found is none and section.is_renamed and not section.is_plain())
 }
 

@@ -38,6 +38,7 @@
   was split off. guide.md and guide/index.md are one address.
 - A section that lost its heading is followed to the heading that its wording is now under, or to the
   top of that page. A link to a deleted section is left, and doesn't fall back to its page.
+- A heading that's kept keeps its links when its text is put under new subheadings.
 - A heading with no text of its own goes where its subsections went. If it was renamed, and they were
   renamed or folded in too, its links may be left.
 - A folder goes where more than half of its files went. A file whose contents changed as it moved is

@@ -213,3 +213,8 @@ test "a heading that gained subheadings isn't taken for one of them" {
   expect went("x.md#install", guide, [("y.md", start + b.replace("bw15", "\n### Mac\n"))])
     == "y.md#install"
 }
+
+test "but a renamed heading isn't taken for a namesake above it" {
+  before: Files = [("x.md", "# Use\n## Use\n{a}")]
+  expect went("x.md#use-1", before, [("y.md", "# Use\n## Steps\n{a}")]) == "y.md#steps"
+}

@@ -44,8 +44,17 @@ test "a link follows its section, whatever happens to the subheadings" (section:
     return
   }
 
+  // With no text of its own, it has nothing to go by if its subsections were split as it left.
+  is_untraceable =
+    not section.has_intro and section.journey is :split_off and section.splits_a_part()
+  if is_untraceable and found is none { return }
+
   // It may also be taken for one of its own parts, renamed, and so be left.
   expect found == home or (found is none and section.is_renamed and not section.is_plain())
 }
 
 fn Section.is_plain(self) -> Bool { @parts.all(part => part is :kept) }
+
+fn Section.splits_a_part(self) -> Bool {
+  @parts.find_where(part => part is not :added) is some(at) and @parts[at..].has(:added)
+}

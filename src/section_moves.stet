@@ -1,6 +1,6 @@
 // Works out where each section of the earlier copy went.
 import ./choice { Candidate }
-import ./leads { Lead, convincing_share, notable_share }
+import ./leads { Lead, Owner, convincing_share, notable_share }
 import ./page_moves { PageMove }
 import ./tree { Place, Tree }
 import ./wording { Comparison, Percent, max_repeats }
@@ -56,7 +56,8 @@ pub fn find(
   var subsections = List.filled(all_leads.size, Subsections {})
   for from, entry in reverse matcher.before.entries {
     own = matcher.with_subsections(from, all_leads[from], subsections[from])
-    kept = matcher.narrow(from, leads.discount(own, from, owners, compared))
+    distinct = leads.discount(own, from, owners, compared)
+    kept = matcher.narrow(from, matcher.join_parts(from, distinct, owners))
     candidates = kept.map(lead => matcher.candidate(lead))
     if entry.parent is some(parent) {
       subsections[parent].count += 1
@@ -189,6 +190,31 @@ fn Matcher.with_subsections(self, from: Int, own: [Lead], subsections: Subsectio
   }
 
   found.values()
+}
+
+// Wording that's been given subheadings is still under its own heading, so it counts for that.
+fn Matcher.join_parts(self, from: Int, found: [Lead], owners: Map<Int, Owner>) -> List<Lead> {
+  own = found.filter(
+    lead => lead.has_same_heading and (owners.get(lead.to)?.from else from) == from
+  )
+  var wholes = Map.of(own, lead => (lead.to, lead))
+  var others = List<Lead>()
+  for lead in found {
+    if wholes.has(lead.to) { continue }
+    if not lead.has_same_heading and @after.nearest_above(lead.to, wholes) is some(above) {
+      edit whole = wholes.get(above) else panic("it was found there")
+      whole.share = min(whole.share + lead.share, 100)
+    } else {
+      others.push(lead)
+    }
+  }
+
+  wholes.values() + others
+}
+
+fn Outline.nearest_above(self, section: Int, among: Map<Int, Lead>) -> Int? {
+  parent = try @entries[section].parent
+  if among.has(parent) { parent } else { @nearest_above(parent, among) }
 }
 
 // If a heading is gone and its subsections live on, a person can choose among those.

@@ -196,3 +196,11 @@ test "chapters that trade folders keep their own pictures and data" {
   index: Files = [("index.md", "![](1/figure.png)")]
   expect mended("index.md", before + index, after + index) == "![](2/figure.png)"
 }
+
+test "a link back to the top stays so when its section goes to another page" {
+  section = "## Part\n{c}[Back to top](#top) <a href='#'>Up</a>"
+  other = "# Y\n{b}"
+  before: Files = [("x.md", "# X\n{a}{d}{section}"), ("y.md", other)]
+  after: Files = [("x.md", "# X\n{a}{d}"), ("y.md", other + section)]
+  expect mended("y.md", before, after) == other + section
+}

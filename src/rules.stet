@@ -51,8 +51,14 @@ pub spec fn is_right(
   opaque
   link = target.parse(written.url()) else return true
   here = current.resolve(written.from, link) else return false
-  is_undisturbed(earlier, current, written.from, link, here)
+  is_to_own_top(link)
+    or is_undisturbed(earlier, current, written.from, link, here)
     or was_meant(earlier, moves, written.from, label, here)
+}
+
+// Such a link means the top of whichever page it's on, so no move can make it wrong.
+pub spec fn is_to_own_top(link: Target) -> Bool {
+  link.path.is_empty() and (link.fragment is none or link.fragment == "" or link.fragment == "top")
 }
 
 // True if nothing has changed at either end of a link. No score has any say in this.

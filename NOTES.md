@@ -23,6 +23,7 @@
 - A link that leaves DOCS and comes back in by its name counts as outside too.
 - A link that leaves DOCS is mended only if an earlier link had its label and its target, and led
   inside. With a new label it's only reported. It stays if a link with its label always led there.
+- `#` and `#top` mean the top of whichever page they're on, even if a heading called Top has moved.
 - A target with a scheme, a leading `/` or a `{` isn't relative.
 - Wiki links, `srcset`, and Markdown inside an HTML block aren't links. The indented text of a MkDocs
   note or tab isn't code.

@@ -53,7 +53,7 @@ page's move upset it. To mend those too, compare two copies of the whole reposit
 **Proved**, for runs that don't crash. The rules are written out in src/rules.stet,
 src/mend_rules.stet and src/main_rules.stet.
 - A link is neither changed nor marked as left if any of these is so:
-  - It isn't relative.
+  - It isn't relative, or it's just `#` or `#top`.
   - Its page and the page or file that it reaches are as they were, and it led to the same place in
     the earlier copy. No score has a say in this.
   - An earlier link with its label clearly came to its page, and it reaches a convincing match for

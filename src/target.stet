@@ -17,6 +17,12 @@ pub fn parse(url: [u8]) -> Target? {
   Target { path: address[..query_at], query: address[query_at..], fragment }
 }
 
+pub fn Target.is_back_to_top(self) -> Bool {
+  if not @path.is_empty() { return false }
+  fragment = @fragment else return true
+  fragment.is_empty() or fragment == "top"
+}
+
 // Undoes percent escapes, and gives the result in the form that names have in a folder's listing.
 pub fn decode(part: [u8]) -> Text { system.decode_file_name(part.percent_decode_lenient()) }
 

@@ -123,7 +123,8 @@ fn assess(survey: Survey, occurrence: Occurrence) -> Standing {
   here = survey.current.resolve(written.from, link)
     else return :wrong(survey.origins.meanings(survey.current, section, mark, link))
 
-  if survey.is_undisturbed(written.from, link, here)
+  if link.is_back_to_top()
+      or survey.is_undisturbed(written.from, link, here)
       or survey.origins.fits(written.from, label, here) {
     return :right
   }

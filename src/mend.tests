@@ -204,3 +204,10 @@ test "a link back to the top stays so when its section goes to another page" {
   after: Files = [("x.md", "# X\n{a}{d}"), ("y.md", other + section)]
   expect mended("y.md", before, after) == other + section
 }
+
+test "a link to a new index page is only reported, like one to any other new page" {
+  link = "[Home](README.md)"
+  before: Files = [("from.md", link), ("README.md", "# Manual\n{a}")]
+  after: Files = [("from.md", link), ("README.md", "# Hello\n{b}"), ("y.md", "# Manual\n{a}")]
+  expect mended("from.md", before, after) == "{link} <doubtful y.md>"
+}

@@ -29,7 +29,13 @@ pub fn find(earlier: Tree, current: Tree) -> Moves {
   folders = file_moves.find_folders(earlier, current, candidates)
   for place, found in folders { candidates[place] = found }
   var inherited = Set<Place>()
-  for place, found in candidates { inherited.extend(heirs(place, found)) }
+  for place, found in candidates {
+    // A folder's links go to its index page, but that page may be new writing.
+    inherited.extend(
+      heirs(place, found).filter(heir => place is not :folder(_) or heir is :folder(_))
+    )
+  }
+
   Moves { candidates, inherited }
 }
 

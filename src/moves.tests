@@ -55,6 +55,11 @@ test "a deleted page isn't taken for its sibling" {
   expect went("get.md", before, [("new/put.md", "{a} set")]) == "? new/put.md"
 }
 
+test "nor for a sibling that was renamed and edited" {
+  before: Files = [("win.md", "{a}{b}{c} exe"), ("mac.md", "{a}{b}{c} brew dmg {d}")]
+  expect went("win.md", before, [("apple.md", "{a}{b}{c} brew dmg")]) == "? apple.md"
+}
+
 test "a page's twin in another version doesn't hide where it went" {
   expect went("v1/x.md", [("v1/x.md", a), ("v2/x.md", a)], [("v1/y.md", a), ("v2/x.md", a)])
     == "v1/y.md"

@@ -223,3 +223,28 @@ test "but a renamed heading isn't taken for a namesake above it" {
   before: Files = [("x.md", "# Use\n## Use\n{a}")]
   expect went("x.md#use-1", before, [("y.md", "# Use\n## Steps\n{a}")]) == "y.md#steps"
 }
+
+// A page or a section that has a template's wording, and `words` more of its own.
+data Sibling { words: Words, kept_words: Words }
+type Words = Int where 1 <= it <= 60
+
+fn filled_in(topic: Str, words: Int) -> Text {
+  "{a}{b}{List.filled_by(words, at => "{topic}{at}").join(" ")}\n"
+}
+
+test "what's deleted is never followed to another that shared its template" (
+  words: Words,
+  sibling: Sibling,
+  is_section: Bool,
+) {
+  deleted = filled_in("gone", words)
+  was = filled_in("own", sibling.words)
+  now = filled_in("own", min(sibling.words, sibling.kept_words))
+  found = if is_section {
+    went("x.md#one", [("x.md", "# One\n{deleted}# Two\n{was}")], [("y.md", "# Three\n{now}")])
+  } else {
+    went("x.md", [("x.md", deleted), ("y.md", was)], [("z.md", now)])
+  }
+
+  expect found.starts_with("?")
+}

@@ -34,7 +34,7 @@
 - A section is also convincing if it's where its page went, and kept its heading or all its words.
   The heading isn't enough if it's now above half or more of another section's wording.
 - Wording that more than 32 earlier sections or pages share is no evidence. Nor is wording that a
-  candidate had anyway, so a deleted page is never mended to its look-alike.
+  candidate had anyway, so a deleted page isn't mended to a look-alike that was there before.
 - A page that's still at its address, with its title or a fifth of its wording, hasn't moved, whatever
   was split off. guide.md and guide/index.md are one address.
 - A section that lost its heading is followed to the heading that its wording is now under, or to the

@@ -24,8 +24,12 @@ pub const convincing_share = 50
 // A passage with this many more bonus points has the better claim to wording that both had.
 const rival_bonus = 15
 
-// The earlier passage that has the best lead to a current one.
+// An earlier passage, and its lead to a current one.
 pub data Owner { from: Int, lead: Lead }
+
+// The earlier passages with the best score for a current one, and with the most of its wording.
+// They differ if one was cut down, since a smaller look-alike then has the greater share.
+pub data Owners { best: Owner, heaviest: Owner }
 
 pub fn Lead.score(self) -> Int { @share + @bonus }
 
@@ -50,7 +54,7 @@ pub fn gather(compared: Comparison, from: Int, related: [Int]) -> List<Lead> {
 }
 
 // Given the leads from each earlier passage, returns the owners by their current passages.
-pub fn find_owners(leads: [List<Lead>]) -> Map<Int, Owner> {
+pub fn find_owners(leads: [List<Lead>]) -> Map<Int, Owners> {
   // A heading alone can't own a passage that has most of another's wording, however well it scores.
   var explained = Set<Int>()
   for own in leads {
@@ -59,15 +63,18 @@ pub fn find_owners(leads: [List<Lead>]) -> Map<Int, Owner> {
     }
   }
 
-  var owners = Map<Int, Owner>()
+  var owners = Map<Int, Owners>()
   for from, own in leads {
     for lead in own {
       is_by_heading = lead.is_convincing() and not explained.has(lead.to)
       if lead.share < notable_share and not is_by_heading { continue }
-      edit owner = owners.get_or_insert(lead.to, Owner { from, lead })
-      if (lead.score(), lead.weight) > (owner.lead.score(), owner.lead.weight) {
-        owner = Owner { from, lead }
+      owner = Owner { from, lead }
+      edit known = owners.get_or_insert(lead.to, Owners { best: owner, heaviest: owner })
+      if (lead.score(), lead.weight) > (known.best.lead.score(), known.best.lead.weight) {
+        known.best = owner
       }
+
+      if lead.weight > known.heaviest.lead.weight { known.heaviest = owner }
     }
   }
 
@@ -79,12 +86,14 @@ pub fn find_owners(leads: [List<Lead>]) -> Map<Int, Owner> {
 pub fn discount(
   leads: [Lead],
   from: Int,
-  owners: Map<Int, Owner>,
+  owners: Map<Int, Owners>,
   compared: Comparison,
 ) -> List<Lead> {
   kept = leads.map(lead => {
     if lead.holds_subsections { return lead }
-    owner = owners.get(lead.to) else return lead
+    Owners { best, heaviest } = owners.get(lead.to) else return lead
+    is_contested = best.from == from and lead.bonus < heaviest.lead.bonus + rival_bonus
+    owner = if is_contested { heaviest } else { best }
     if owner.from == from or not has_better_claim(owner.lead, lead, compared.is_blank(from)) {
       return lead
     }

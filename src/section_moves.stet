@@ -1,6 +1,6 @@
 // Works out where each section of the earlier copy went.
 import ./choice { Candidate }
-import ./leads { Lead, Owner, convincing_share, notable_share }
+import ./leads { Lead, Owners, convincing_share, notable_share }
 import ./page_moves { PageMove }
 import ./tree { Place, Tree }
 import ./wording { Comparison, Percent, max_repeats }
@@ -193,9 +193,9 @@ fn Matcher.with_subsections(self, from: Int, own: [Lead], subsections: Subsectio
 }
 
 // Wording that's been given subheadings is still under its own heading, so it counts for that.
-fn Matcher.join_parts(self, from: Int, found: [Lead], owners: Map<Int, Owner>) -> List<Lead> {
+fn Matcher.join_parts(self, from: Int, found: [Lead], owners: Map<Int, Owners>) -> List<Lead> {
   own = found.filter(
-    lead => lead.has_same_heading and (owners.get(lead.to)?.from else from) == from
+    lead => lead.has_same_heading and (owners.get(lead.to)?.best.from else from) == from
   )
   var wholes = Map.of(own, lead => (lead.to, lead))
   var others = List<Lead>()

@@ -211,3 +211,13 @@ test "a link to a new index page is only reported, like one to any other new pag
   after: Files = [("from.md", link), ("README.md", "# Hello\n{b}"), ("y.md", "# Manual\n{a}")]
   expect mended("from.md", before, after) == "{link} <doubtful y.md>"
 }
+
+test "a footnote's later paragraphs aren't code" {
+  expect after_split("a[^1]\n\n[^1]: One.\n\n    [Two](x.md)")
+    == "a[^1]\n\n[^1]: One.\n\n    [Two](d/y.md)"
+}
+
+test "a script's source is mended, but not its text" {
+  expect after_split("<script src='x.png'>\n<a href='x.md'>\n</script>")
+    == "<script src='d/x.png'>\n<a href='x.md'>\n</script>"
+}

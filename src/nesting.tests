@@ -1,0 +1,44 @@
+// Puts each kind of link, and of text that only looks like one, inside each kind of container. A
+// page's links have to be the same however they're nested.
+import ./page
+
+table Content | text: Str                               | is_link: Bool {
+  inline      | "See [a](URL)."                         | true
+  definition  | "[a]: URL"                              | true
+  heading     | "## [a](URL)"                           | true
+  cell        | "a | b\n-|-\nc | [a](URL)"              | true
+  tag         | "<div>\n<img src='URL'>\n</div>"        | true
+  script      | "<script src='URL'>\n\n[a](b)</script>" | true
+  code_span   | "`<a href='URL'>`"                      | false
+  fence       | "~~~\n<a href='URL'>\n\n[a](URL)\n~~~"  | false
+  comment     | "<!--\n\n[a](URL)\n-->"                 | false
+}
+
+// What goes before the first line of the text inside, and before each of the others.
+table Container | first: Str       | others: Str {
+  quote         | "> "             | "> "
+  bullet        | "- "             | "  "
+  numbered      | "10. "           | "    "
+  note          | "!!! note\n    " | "    "
+  footnote      | "[^note]: "      | "    "
+}
+
+type Contents = List<Content> where it.size <= 4
+type Containers = List<Container> where it.size <= 3
+
+test "nesting hides no link and makes none" (contents: Contents, containers: Containers) {
+  var blocks = List<Text>(), urls = List<Text>()
+  for at, content in contents {
+    blocks.push(content.text.replace("URL", "{at}.md"))
+    if content.is_link { urls.push("{at}.md") }
+  }
+
+  var text = blocks.join("\n\n")
+  for container in containers {
+    text = container.first + text.replace("\n", "\n{container.others}")
+  }
+
+  found = page.parse(copy text.bytes)
+  links = found.sections.flat_map(section => section.links)
+  expect links.map(link => found.url(link).utf8_lossy()) == urls
+}

@@ -1,5 +1,5 @@
-// Splits a Markdown page into blocks, by CommonMark's rules and GitHub's for tables. This decides
-// which text can hold links, and which is code that only looks as if it did.
+// Splits a Markdown page into blocks, by CommonMark's rules and GitHub's for tables and footnotes.
+// This decides which text can hold links, and which is code that only looks as if it did.
 import ./link_syntax { Definition, spaces }
 import ./tags
 
@@ -160,6 +160,13 @@ fn Parser.open_containers(edit self, edit line: Line, interrupts: Bool) -> List<
       continue
     }
 
+    if footnote_marker_size(@text[line.at..line.end]) is some(length) {
+      line.skip_marker(edit @text, length)
+      line.margin = line.column
+      opened.push(:item(code_indent))
+      continue
+    }
+
     size = list_marker_size(@text[line.at..line.end], interrupts and opened.is_empty()) else break
     outer_margin = line.margin
     marker_end = line.column + size
@@ -170,6 +177,13 @@ fn Parser.open_containers(edit self, edit line: Line, interrupts: Bool) -> List<
   }
 
   opened
+}
+
+// Reads `[^name]:`. The footnote's later paragraphs are indented as code would be.
+fn footnote_marker_size(rest: [u8]) -> Int? {
+  name = try rest.strip_prefix("[^")
+  size = try name.find_where(c => c == ']' or blanks.has(c))
+  if size > 0 and name[size..].starts_with("]:") { size + 4 } else { none }
 }
 
 // Only a list that has some text and counts from 1 can interrupt a paragraph.

@@ -3,7 +3,7 @@ import ./link_syntax { Site, spaces }
 
 pub data Attribute { name: Text, value: Site }
 
-// A comment, a declaration or a whole script counts as a tag with no name.
+// A comment or a declaration counts as a tag with no name. A script's tag runs to the script's end.
 pub data Tag { name: Text = "", attributes: List<Attribute> = [], end: Int }
 
 // An HTML block ends at a blank line, or else with the line that holds a certain text.
@@ -51,10 +51,13 @@ pub fn block_end(line: [u8], interrupts_paragraph: Bool) -> BlockEnd? {
 
 // Reads the tag whose `<` is at `start`.
 pub fn read(text: [u8], start: Int) -> Tag? {
-  if opaque_end(text[start..]) is some(closer) {
-    return Tag { end: start + try find_end(text[start..], closer) }
-  }
+  closer = opaque_end(text[start..]) else return read_element(text, start)
+  end = start + try find_end(text[start..], closer)
+  opening = read_element(text[..end], start) else return Tag { end }
+  Tag { ..opening, end }
+}
 
+fn read_element(text: [u8], start: Int) -> Tag? {
   (name, name_end) = try read_name(text, start)
   var attributes = List<Attribute>(), at = name_end
   loop {

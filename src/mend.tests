@@ -221,3 +221,11 @@ test "a script's source is mended, but not its text" {
   expect after_split("<script src='x.png'>\n<a href='x.md'>\n</script>")
     == "<script src='d/x.png'>\n<a href='x.md'>\n</script>"
 }
+
+test "inside an MDX component, links are mended and code isn't" {
+  text =
+    "<Tabs>\n  <Tab>\n    ```\n    <a href='x.md'>\n    ```\n\n    [a](x.md)\n  </Tab>\n</Tabs>"
+  before: Files = [("from.mdx", text), ("x.md", a)]
+  expect mended("from.mdx", before, [("from.mdx", text), ("y.md", a)])
+    == text.replace("(x.md)", "(y.md)")
+}

@@ -27,6 +27,7 @@
 - A target with a scheme, a leading `/` or a `{` isn't relative.
 - Wiki links, `srcset`, and Markdown inside an HTML block aren't links. The indented text of a MkDocs
   note or tab, or of a footnote, isn't code.
+- In an .mdx page, the text between tags is Markdown, and indented text isn't code.
 - A heading's anchor is GitHub's, or the one in a trailing `{#id}`. A fragment may be in any case if
   the anchor is in lower case. Paths are case-sensitive.
 - A candidate scores the percentage of the old wording that it has, plus points for the same heading,

@@ -1,6 +1,7 @@
 // Splits a Markdown page into blocks, by CommonMark's rules and GitHub's for tables and footnotes.
 // This decides which text can hold links, and which is code that only looks as if it did.
 import ./link_syntax { Definition, spaces }
+import ./names { Dialect }
 import ./tags
 
 pub type Kind = paragraph | heading(level: Int) | code | html | definition(Definition)
@@ -29,13 +30,13 @@ type Parser {
 }
 
 // The unread part of a line. `column` is that of `at`, and `margin` is where its container begins.
-type Line { at: Int, end: Int, column: Int = 0, margin: Int = 0 }
+type Line { at: Int, end: Int, dialect: Dialect, column: Int = 0, margin: Int = 0 }
 
 const blanks = ascii_set(" \t")
 const digits = ascii_set("0123456789")
 const code_indent = 4
 
-pub fn parse(page: [u8]) -> Layout {
+pub fn parse(page: [u8], dialect: Dialect = :markdown) -> Layout {
   var parser = Parser { text: copy page }
   var at = if page.starts_with("\u{feff}") { 3 } else { 0 }
   if front_matter_size(page[at..]) is some(size) {
@@ -45,7 +46,7 @@ pub fn parse(page: [u8]) -> Layout {
 
   while at < page.size {
     end = at + page[at..].find_or_end('\n')
-    parser.read_line(Line { at, end: at + page[at..end].trim_end().size })
+    parser.read_line(Line { at, end: at + page[at..end].trim_end().size, dialect })
     at = end + 1
   }
 
@@ -69,6 +70,7 @@ fn front_matter_size(page: [u8]) -> Int? {
 
 fn Line.indent(self) -> Int { @column - @margin }
 fn Line.is_blank(self) -> Bool { @at == @end }
+fn Line.is_code(self) -> Bool { @dialect is :markdown and @indent() >= code_indent }
 
 fn Line.skip_blanks(edit self, text: [u8]) {
   while @at < @end and blanks.has(text[@at]) {
@@ -131,7 +133,7 @@ fn Parser.continue_containers(edit self, edit line: Line) -> Int {
   for depth in 0..@containers.size {
     match @containers[depth] {
       :quote => {
-        if line.is_blank() or line.indent() >= code_indent or @text[line.at] != '>' { return depth }
+        if line.is_blank() or line.is_code() or @text[line.at] != '>' { return depth }
         line.skip_marker(edit @text, 1)
       }
       :item(_) if line.is_blank() => {
@@ -149,7 +151,7 @@ fn Parser.continue_containers(edit self, edit line: Line) -> Int {
 
 fn Parser.open_containers(edit self, edit line: Line, interrupts: Bool) -> List<Container> {
   var opened = List<Container>(), previous: u8? = none
-  while not line.is_blank() and line.indent() < code_indent {
+  while not line.is_blank() and not line.is_code() {
     // If `- - - a` isn't a rule then nor is `- - a`, so a long line is only tested once.
     marker = @text[line.at]
     if marker != previous and is_rule(@text[line.at..line.end]) { break }
@@ -171,7 +173,7 @@ fn Parser.open_containers(edit self, edit line: Line, interrupts: Bool) -> List<
     outer_margin = line.margin
     marker_end = line.column + size
     line.skip_marker(edit @text, size)
-    is_padded = not line.is_blank() and line.indent() < code_indent
+    is_padded = not line.is_blank() and not line.is_code()
     line.margin = if is_padded { line.column } else { marker_end + 1 }
     opened.push(:item(line.margin - outer_margin))
   }
@@ -208,16 +210,16 @@ fn list_marker_size(rest: [u8], interrupts: Bool) -> Int? {
 fn ends_paragraph(text: [u8], line: Line) -> Bool {
   if line.is_blank() { return true }
   rest = text[line.at..line.end]
-  if line.indent() >= code_indent { return false }
+  if line.is_code() { return false }
   is_rule(rest)
     or heading_level(rest) is not none
     or opening_fence(rest) is not none
-    or tags.block_end(rest, interrupts_paragraph: true) is not none
+    or tags.block_end(rest, line.dialect, interrupts_paragraph: true) is not none
 }
 
 fn Parser.begin_block(edit self, line: Line) {
   rest = @text[line.at..line.end]
-  if line.indent() >= code_indent {
+  if line.is_code() {
     @open = :nothing
     @add(:code, line.at, line.end)
   } else if opening_fence(rest) is some(fence) {
@@ -227,9 +229,9 @@ fn Parser.begin_block(edit self, line: Line) {
     end = start + without_closing_hashes(@text[start..line.end]).size
     @open = :nothing
     @add(:heading(level), start, end)
-  } else if tags.block_end(rest, interrupts_paragraph: false) is some(ending) {
+  } else if tags.block_end(rest, line.dialect, interrupts_paragraph: false) is some(ending) {
     @open = :html(ending)
-    @add(:html, line.at, line.end)
+    @add(if ending is :bracket { :paragraph } else { :html }, line.at, line.end)
     @continue_html(line, ending)
   } else if is_callout(rest) {
     @open = :nothing
@@ -245,7 +247,7 @@ fn Parser.begin_block(edit self, line: Line) {
 
 fn Parser.continue_fence(edit self, line: Line, marker: u8, length: Int) {
   rest = @text[line.at..line.end]
-  if line.indent() < code_indent and rest.size >= length and run_size(rest, marker) == rest.size {
+  if not line.is_code() and rest.size >= length and run_size(rest, marker) == rest.size {
     @open = :nothing
   } else {
     @add(:code, line.at, line.end)
@@ -256,6 +258,7 @@ fn Parser.continue_html(edit self, line: Line, ending: tags.BlockEnd) {
   @blocks[@blocks.size - 1].end = line.end
   is_last = match ending {
     :blank_line => line.is_blank()
+    :bracket => line.is_blank() or @text[line.end - 1] == '>'
     :text(closer) => tags.find_end(@text[line.at..line.end], closer) is not none
   }
 
@@ -264,7 +267,7 @@ fn Parser.continue_html(edit self, line: Line, ending: tags.BlockEnd) {
 
 // Returns true if the line turns the paragraph above it into a heading or a table's first row.
 fn Parser.underline_paragraph(edit self, line: Line) -> Bool {
-  if line.is_blank() or line.indent() >= code_indent { return false }
+  if line.is_blank() or line.is_code() { return false }
   rest = @text[line.at..line.end]
   marker = rest[0]
   is_underline = marker is '=' | '-' and run_size(rest, marker) == rest.size

@@ -16,7 +16,7 @@ pub fn read_tree(root: Path) -> Tree {
     } else if entry.stat.kind is :folder {
       found.folders.add(path)
     } else if names.is_page(path) {
-      found.pages[path] = page.parse(folder.read(path))
+      found.pages[path] = page.parse(folder.read(path), names.dialect_of(path))
     } else {
       found.files[path] = fingerprint(folder.open(path))
     }

@@ -10,7 +10,7 @@ pub fn tree_of(files: [(Text, Text)]) -> Tree {
   var made = Tree {}
   for (path, contents) in files {
     if names.is_page(path) {
-      made.pages[path] = page.parse(copy contents.bytes)
+      made.pages[path] = page.parse(copy contents.bytes, names.dialect_of(path))
     } else {
       made.files[path] = Fingerprint { size: contents.size, hash: fnv.hash_64(contents) }
     }

@@ -71,7 +71,7 @@ pub spec fn has_just_new_targets(found: Page, planned: Repair) -> Bool {
   bytes = planned.bytes
     else return every finding in planned.findings { finding.verdict is not :mended(_, _) }
   bytes == rewrite.edited(found.bytes, edits)
-    and rewrite.is_retargeted(found, page.parse(bytes), edits)
+    and rewrite.is_retargeted(found, page.parse(bytes, found.dialect), edits)
 }
 
 spec fn new_targets(findings: [Finding]) -> [Edit] {

@@ -156,12 +156,18 @@ fn Model.write(self, placed: [Placement], is_current: Bool) -> Map<Text, List<Li
       lines.extend(fixed(""))
     }
 
-    if topic.decoy is some(decoy) {
+    if @decoy(here.topic) is some(decoy) {
       lines.extend(fixed(decoy.text(topic.link.style.text(@target(topic, topic.link))) + "\n"))
     }
   }
 
   pages
+}
+
+// MDX has no indented code, so a topic that's ever on such a page has a fence instead.
+fn Model.decoy(self, topic: Int) -> Decoy? {
+  is_mdx = (@before + @after).any(each => each.topic == topic and each.path.ends_with(".mdx"))
+  if is_mdx and @topics[topic].decoy == :indented { :fence } else { @topics[topic].decoy }
 }
 
 fn fixed(text: Str) -> List<Line> {

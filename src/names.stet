@@ -2,6 +2,9 @@
 
 pub const page_extensions: List<Text> = ["md", "markdown", "mdx"]
 
+// MDX has no indented code, and the text between its tags is Markdown.
+pub type Dialect = markdown | mdx
+
 // The pages that stand for their folder, in order of preference.
 pub const index_names: List<Text> = ["index", "README", "readme", "_index"]
 
@@ -13,6 +16,10 @@ pub fn name_of(path: Str) -> Str { path.cut_last('/').1 else path }
 
 pub fn inside(folder: Str, name: Str) -> Text {
   if folder.is_empty() { name } else { "{folder}/{name}" }
+}
+
+pub fn dialect_of(page: Str) -> Dialect {
+  if page.lower_ascii().ends_with(".mdx") { :mdx } else { :markdown }
 }
 
 pub fn is_page(path: Str) -> Bool {

@@ -3,6 +3,7 @@ import unicode
 import ./blocks { Block }
 import ./inlines { Inlines, Link }
 import ./link_syntax
+import ./names { Dialect }
 
 // A heading and the text up to the next one. An HTML anchor in the text begins a section too, below
 // every level of heading. A page's first section is whatever comes before any of those.
@@ -17,16 +18,21 @@ pub data Section {
 }
 
 // `anchors` gives the position of the section that each anchor leads to.
-pub data Page { bytes: List<u8>, sections: List<Section>, anchors: Map<Text, Int> }
+pub data Page {
+  bytes: List<u8>,
+  dialect: Dialect,
+  sections: List<Section>,
+  anchors: Map<Text, Int>,
+}
 
 const anchor_level = 7
 
 type Builder { sections: List<Section> = [Section {}], slug_uses: Map<Text, Int> = Map() }
 
-pub fn parse(take bytes: List<u8>) -> Page {
+pub fn parse(take bytes: List<u8>, dialect: Dialect) -> Page {
   claim result.bytes == old bytes
 
-  layout = blocks.parse(bytes)
+  layout = blocks.parse(bytes, dialect)
   var defined = Set<Text>()
   for block in layout.blocks {
     if block.kind is :definition(definition) { defined.add(definition.label) }
@@ -38,7 +44,7 @@ pub fn parse(take bytes: List<u8>) -> Page {
   var sections = take builder.sections
   set_parents(edit sections)
   anchors = index_anchors(edit sections)
-  Page { bytes, sections, anchors }
+  Page { bytes, dialect, sections, anchors }
 }
 
 // The page's first heading, in the form of an anchor.

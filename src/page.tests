@@ -1,4 +1,4 @@
-fn read(text: Str) -> Page { parse(copy text.bytes) }
+fn read(text: Str) -> Page { parse(copy text.bytes, :markdown) }
 
 // Shows each section's anchors, after the first section, which has none.
 fn anchors(text: Str) -> Text {
@@ -57,8 +57,11 @@ table Piece  | text: Str {
   comment    | "<!--"
 }
 
-test "any page is read, and its links are in order and apart" (pieces: List<Piece>) {
-  page = read(pieces.map(piece => piece.text).join(""))
+test "any page is read, and its links are in order and apart" (
+  pieces: List<Piece>,
+  dialect: Dialect,
+) {
+  page = parse(pieces.map(piece => piece.text).join("").into_bytes(), dialect)
   var end = 0
   for link in page.sections.flat_map(section => section.links) {
     expect end <= link.site.start <= link.site.end <= page.bytes.size

@@ -10,12 +10,13 @@ pub fn apply(before: Page, edits: [Edit]) -> Page? {
   // The page has its new targets and no other change, and is refused only if it reads differently.
   claim if result is some(after) { after.bytes == edited(before.bytes, edits) }
   claim match result {
-    some(after) => identical(after, page.parse(splice(before.bytes, edits)))
+    some(after) => identical(after, page.parse(splice(before.bytes, edits), before.dialect))
       and is_retargeted(before, after, edits)
-    none => not is_retargeted(before, page.parse(splice(before.bytes, edits)), edits)
+    none =>
+      not is_retargeted(before, page.parse(splice(before.bytes, edits), before.dialect), edits)
   }
 
-  after = page.parse(splice(before.bytes, edits))
+  after = page.parse(splice(before.bytes, edits), before.dialect)
   if reads_the_same(before, after, edits) { after } else { none }
 }
 

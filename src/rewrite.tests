@@ -1,6 +1,6 @@
 // Gives the page's first link a new target.
 fn retarget(text: Str, target: Str) -> Text? {
-  before = page.parse(copy text.bytes)
+  before = page.parse(copy text.bytes, :markdown)
   site = before.sections.flat_map(section => section.links)[0].site
   apply(before, [Edit { start: site.start, end: site.end, text: target.bytes }])?.bytes.utf8_lossy()
 }
@@ -17,7 +17,7 @@ test "an edit that would change how the page reads is refused" {
 }
 
 test "an edit outside a link is refused" {
-  before = page.parse("text [a](a.md)")
+  before = page.parse("text [a](a.md)", :markdown)
   expect apply(before, [Edit { start: each(0, 6), end: 7, text: "[b" }]) is none
 }
 
@@ -34,9 +34,9 @@ test "any difference that a reader or another link could notice is found" {
     ("[ref]: b.md", ""),
   )
 
-  before = page.parse(copy text.bytes)
+  before = page.parse(copy text.bytes, :markdown)
   expect reads_the_same(before, before, [])
-  expect not reads_the_same(before, page.parse(text.replace(was, now).into_bytes()), [])
+  expect not reads_the_same(before, page.parse(text.replace(was, now).into_bytes(), :markdown), [])
 }
 
 expect splice("abcdef", [

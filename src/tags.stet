@@ -1,13 +1,15 @@
 // Reads the HTML that Markdown may contain.
 import ./link_syntax { Site, spaces }
+import ./names { Dialect }
 
 pub data Attribute { name: Text, value: Site }
 
 // A comment or a declaration counts as a tag with no name. A script's tag runs to the script's end.
 pub data Tag { name: Text = "", attributes: List<Attribute> = [], end: Int }
 
-// An HTML block ends at a blank line, or else with the line that holds a certain text.
-pub type BlockEnd = blank_line | text(Text)
+// An HTML block ends at a blank line, or else with the line that holds a certain text. In MDX, a
+// tag is a block by itself, and ends with the line that ends in `>`.
+pub type BlockEnd = blank_line | text(Text) | bracket
 
 const name_characters = ascii_set_where(c => c is 'a'..='z' | 'A'..='Z' | '0'..='9' | '-')
 
@@ -39,12 +41,16 @@ const block_names = Set.of(
 )
 
 // If this line begins an HTML block, returns what will end it.
-pub fn block_end(line: [u8], interrupts_paragraph: Bool) -> BlockEnd? {
+pub fn block_end(line: [u8], dialect: Dialect, interrupts_paragraph: Bool) -> BlockEnd? {
   if not line.starts_with("<") { return none }
   if opaque_end(line) is some(closer) { return :text(closer) }
   (name, name_end) = try read_name(line, 0)
   if line.get(name_end) is some(next) and next is not ' ' | '\t' | '>' | '/' { return none }
   if name == "pre" and line[1] != '/' { return :text("</pre>") }
+  if dialect is :mdx {
+    return if line.ends_with(">") or not line.has('>') { :bracket } else { none }
+  }
+
   is_alone = read(line, 0)?.end == line.size
   if block_names.has(name) or (is_alone and not interrupts_paragraph) { :blank_line } else { none }
 }

@@ -229,3 +229,12 @@ test "inside an MDX component, links are mended and code isn't" {
   expect mended("from.mdx", before, [("from.mdx", text), ("y.md", a)])
     == text.replace("(x.md)", "(y.md)")
 }
+
+test "a heading that's written in HTML has an anchor too" {
+  link = "[use](x.md#use)"
+  markdown: Files = [("from.md", link), ("x.md", "# X\n{a}## Use\n{b}")]
+  html = "# X\n{a}<h2 align='center'>Use</h2>\n\n{b}"
+  expect mended("from.md", markdown, [("from.md", link), ("x.md", html)]) == link
+  expect mended("from.md", [("from.md", link), ("x.md", html)], [("from.md", link), ("y.md", html)])
+    == "[use](y.md#use)"
+}

@@ -68,3 +68,33 @@ test "any page is read, and its links are in order and apart" (
     end = link.site.end
   }
 }
+
+table Title | markdown: Str       | html: Str {
+  plain     | "Use it"            | "Use it"
+  marked    | "`Use` *it*"        | "<code>Use</code> <em>it</em>"
+  escaped   | "Q & A"             | "Q &amp; A"
+  named     | "Use<a id='x'></a>" | "Use<a id='x'></a>"
+}
+
+data Heading { level: Level, title: Title, is_html: Bool, has_text: Bool }
+type Level = Int where 1 <= it <= 6
+
+fn Heading.text(self, is_html: Bool) -> Text {
+  line = if is_html {
+    "<h{@level} align=center>{@title.html}</h{@level}>\n"
+  } else {
+    "\n{"#".repeat(@level)} {@title.markdown}\n"
+  }
+
+  if @has_text { "{line}<p>text</p>\n" } else { line }
+}
+
+test "a page has the same outline, however its headings are written" (headings: List<Heading>) {
+  plain = read(headings.map(heading => heading.text(false)).join(""))
+  mixed = read(headings.map(heading => heading.text(heading.is_html)).join(""))
+  expect outline(mixed) == outline(plain)
+}
+
+fn outline(page: Page) -> List<(Int, List<Text>, Text)> {
+  page.sections.map(section => (section.level, section.anchors, "{section.body.trim()}"))
+}

@@ -30,6 +30,7 @@
 - In an .mdx page, the text between tags is Markdown, and indented text isn't code.
 - A heading's anchor is GitHub's, or the one in a trailing `{#id}`. A fragment may be in any case if
   the anchor is in lower case. Paths are case-sensitive.
+- `<h1>` to `<h6>` in an HTML block are headings too, except in an .mdx page.
 - A candidate scores the percentage of the old wording that it has, plus points for the same heading,
   name or page. It's convincing with half of the wording, or a quarter under the same heading.
 - A section is also convincing if it's where its page went, and kept its heading or all its words.

@@ -9,8 +9,31 @@ pub data Link { site: Site, label: Text }
 // An id that an HTML tag gives to the place at `wording_at` in the wording.
 pub data Anchor { id: Text, wording_at: Int }
 
+// How much wording, and how many anchors, come before some point in a block.
+pub data Position { wording: Int = 0, anchors: Int = 0 }
+
+// An element from `<h1>` to `<h6>`.
+pub data Heading { level: Int, start: Position, end: Position }
+
 // `wording` keeps some markup, but only as punctuation that no anchor or word would include.
-pub data Inlines { wording: List<u8> = [], links: List<Link> = [], anchors: List<Anchor> = [] }
+pub data Inlines {
+  wording: List<u8> = [],
+  links: List<Link> = [],
+  anchors: List<Anchor> = [],
+  headings: List<Heading> = [],
+}
+
+pub fn Inlines.end(self) -> Position { Position { wording: @wording.size, anchors: @anchors.size } }
+
+// Returns the wording and the anchors between two points.
+pub fn Inlines.excerpt(self, start: Position, end: Position) -> Inlines {
+  anchors = @anchors[start.anchors..end.anchors].map(anchor => Anchor {
+    ..anchor,
+    wording_at: anchor.wording_at - start.wording,
+  })
+
+  Inlines { wording: @wording[start.wording..end.wording], anchors }
+}
 
 // A `[` or `![` that hasn't been closed. Its label begins at `at`, and at `wording_at` in the
 // wording.
@@ -51,8 +74,17 @@ pub fn scan(text: [u8], start: Int, defined: Set<Text>) -> Inlines {
 
 // Reads an HTML block, in which Markdown's syntax is shown as it's written.
 pub fn scan_html(text: [u8], start: Int) -> Inlines {
-  var scanner = Scanner { text, at: start }
+  var scanner = Scanner { text, at: start }, heading_start: Position? = none
   while scanner.at < text.size {
+    if tags.heading_level(text, scanner.at) is some(level) {
+      here = scanner.found.end()
+      if text[scanner.at + 1] != '/' {
+        heading_start = here
+      } else if heading_start.take() is some(opened) {
+        scanner.found.headings.push(Heading { level, start: opened, end: here })
+      }
+    }
+
     match text[scanner.at] {
       '<' if scanner.is_left_open() => break
       '<' => scanner.read_angle_bracket()

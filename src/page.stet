@@ -1,7 +1,7 @@
 // A page as the rest of the program sees it: sections, with their wording, anchors and links.
 import unicode
 import ./blocks { Block }
-import ./inlines { Inlines, Link }
+import ./inlines { Inlines, Link, Position }
 import ./link_syntax
 import ./names { Dialect }
 
@@ -63,7 +63,7 @@ fn Builder.add_block(edit self, block: Block, text: [u8], defined: Set<Text>) {
   match block.kind {
     :heading(level) => @add_heading(level, inlines.scan(text, block.start, defined))
     :paragraph => @add_text(inlines.scan(text, block.start, defined))
-    :html => @add_text(inlines.scan_html(text, block.start))
+    :html => @add_html(inlines.scan_html(text, block.start))
     :code => @add_wording(text[block.start..])
     :definition(definition) => @add_links([Link { site: definition.site, label: definition.label }])
   }
@@ -84,6 +84,19 @@ fn Builder.add_text(edit self, found: Inlines) {
   }
 
   @add_wording(found.wording[at..])
+  @add_links(found.links)
+}
+
+// An HTML block may have headings in it. Its links all count as part of the last section.
+fn Builder.add_html(edit self, found: Inlines) {
+  var at = Position {}
+  for heading in found.headings {
+    @add_text(found.excerpt(at, heading.start))
+    @add_heading(heading.level, found.excerpt(heading.start, heading.end))
+    at = heading.end
+  }
+
+  @add_text(found.excerpt(at, found.end()))
   @add_links(found.links)
 }
 

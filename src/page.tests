@@ -21,6 +21,7 @@ test "anchors that are written out" {
   expect anchors("# Setting up \{#setup}") == "setup"
   expect anchors("# A <a name='y'></a>") == "a-,y"
   expect anchors("<a id='x'></a>\n\n# A<a name='y'></a>\ntext <a id='z'></a> more") == "a,y,x z"
+  expect anchors("<h1>A</h1><h2 id='x'>B</h2>") == "a b,x"
   expect anchors("# A\ntext <a id='a'></a> more") == "a "
 }
 
@@ -55,6 +56,8 @@ table Piece  | text: Str {
   backslash  | "\\"
   anchor     | "<a id=c href=d>"
   comment    | "<!--"
+  html_start | "<h2>"
+  html_end   | "</h2>"
 }
 
 test "any page is read, and its links are in order and apart" (

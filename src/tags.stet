@@ -83,6 +83,13 @@ fn read_element(text: [u8], start: Int) -> Tag? {
   }
 }
 
+// If a tag such as `<h2>` or `</h2>` begins at `start`, returns its level.
+pub fn heading_level(text: [u8], start: Int) -> Int? {
+  if text[start] != '<' { return none }
+  (name, _) = try read_name(text, start)
+  if name is "h1" | "h2" | "h3" | "h4" | "h5" | "h6" { name[1..].to_int() } else { none }
+}
+
 // Returns the offset just after the first `closer`, in any case.
 pub fn find_end(text: [u8], closer: Str) -> Int? {
   for at in 0..text.size {

@@ -248,3 +248,11 @@ test "what's deleted is never followed to another that shared its template" (
 
   expect found.starts_with("?")
 }
+
+test "a file that every folder has isn't paired with every copy" {
+  before: Files = List.filled_by(200, at => ("old/{at}/icon.png", "1"))
+  contents = each("1", "redrawn")
+  after: Files = List.filled_by(200, at => ("new/{at}/icon.png", contents))
+  found = went("old/0/icon.png", before, after)
+  expect found.starts_with("?") and found.words().count() < 100
+}

@@ -3,12 +3,16 @@ import ./choice { Candidate }
 import ./leads { convincing_share, notable_share }
 import ./names
 import ./tree { Fingerprint, Place, Tree }
+import ./wording { max_repeats }
 
 // The same contents are convincing, and the same name decides between copies.
 const contents_score = 100
 const name_score = 35
 
-pub fn find_files(earlier: Tree, current: Tree) -> Map<Place, List<Candidate>> {
+// With no limit, folders that all have the same icon would cost the square of their number.
+type Shortlist = List<Candidate> where it.size <= 2 * max_repeats + 1
+
+pub fn find_files(earlier: Tree, current: Tree) -> Map<Place, Shortlist> {
   var by_contents = Map<Fingerprint, List<Text>>(), by_name = Map<Text, List<Text>>()
   for path, fingerprint in current.files {
     // A file that was there all along isn't where another one went.
@@ -22,7 +26,7 @@ pub fn find_files(earlier: Tree, current: Tree) -> Map<Place, List<Candidate>> {
     if current.files.get(path) != fingerprint { departed.add(fingerprint) }
   }
 
-  var found = Map<Place, List<Candidate>>()
+  var found = Map<Place, Shortlist>()
   for path, fingerprint in earlier.files {
     copies: [Text] = by_contents.get(fingerprint) else []
     found[:file(path)] = match current.files.get(path) {

@@ -45,7 +45,7 @@
 - A heading with no text of its own goes where its subsections went. If it was renamed, and they were
   renamed or folded in too, its links may be left.
 - A folder goes where more than half of its files went. A file whose contents changed as it moved is
-  only suggested.
+  only suggested, unless more than 32 have its name. Of many equal copies, the first 32 are listed.
 - A file or a folder whose path is still in use has stayed, unless its contents are now elsewhere. It
   has then moved if another's took its place. Otherwise both places count, and only a name decides.
 - A link that reaches a file with the contents that it led to is right. If a moved page's link reaches

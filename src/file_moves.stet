@@ -12,44 +12,65 @@ const name_score = 35
 // With no limit, folders that all have the same icon would cost the square of their number.
 type Shortlist = List<Candidate> where it.size <= 2 * max_repeats + 1
 
+// The files that are new at their paths. One that was there all along isn't where another one went.
+type Arrivals {
+  by_contents: Map<Fingerprint, List<Text>> = Map(),
+  by_name: Map<Text, List<Text>> = Map(),
+  by_both: Map<(Fingerprint, Text), List<Text>> = Map(),
+}
+
 pub fn find_files(earlier: Tree, current: Tree) -> Map<Place, Shortlist> {
-  var by_contents = Map<Fingerprint, List<Text>>(), by_name = Map<Text, List<Text>>()
+  var arrivals = Arrivals {}, departed = Set<Fingerprint>()
   for path, fingerprint in current.files {
-    // A file that was there all along isn't where another one went.
-    if earlier.files.get(path) == fingerprint { continue }
-    if fingerprint.size > 0 { by_contents.get_or_insert(fingerprint, []).push(path) }
-    by_name.get_or_insert(names.name_of(path), []).push(path)
+    if earlier.files.get(path) != fingerprint { arrivals.add(path, fingerprint) }
   }
 
-  var departed = Set<Fingerprint>()
   for path, fingerprint in earlier.files {
     if current.files.get(path) != fingerprint { departed.add(fingerprint) }
   }
 
   var found = Map<Place, Shortlist>()
   for path, fingerprint in earlier.files {
-    copies: [Text] = by_contents.get(fingerprint) else []
+    name = names.name_of(path)
+    copies = arrivals.copies_of(name, fingerprint)
     found[:file(path)] = match current.files.get(path) {
       some(now) if now == fingerprint or copies.is_empty() => [choice.certain(:file(path))]
       // What has its path may be a new version of it, unless that moved there from another path.
-      some(now) if not departed.has(now) => match_contents(path, [path] + copies)
-      _ if not copies.is_empty() => match_contents(path, copies)
-      else => suggest(by_name.get(names.name_of(path)) else [])
+      some(now) if not departed.has(now) => copies + [convincing(path, name_score)]
+      _ if not copies.is_empty() => copies
+      else => arrivals.namesakes(name)
     }
   }
 
   found
 }
 
-fn match_contents(path: Str, copies: [Text]) -> List<Candidate> {
-  copies.map(to => {
-    bonus = if names.name_of(to) == names.name_of(path) { name_score } else { 0 }
-    Candidate { place: :file(to), score: contents_score + bonus, is_convincing: true }
-  })
+fn Arrivals.add(edit self, path: Str, fingerprint: Fingerprint) {
+  name = "{names.name_of(path)}"
+  @by_name.get_or_insert(name, []).push(path)
+  if fingerprint.size == 0 { return }
+  @by_contents.get_or_insert(fingerprint, []).push(path)
+  @by_both.get_or_insert((fingerprint, name), []).push(path)
 }
 
-fn suggest(namesakes: [Text]) -> List<Candidate> {
-  namesakes.map(to => Candidate { place: :file(to), score: name_score, is_convincing: false })
+// Those that are left out tie with some that aren't, or lose to them, so no winner is changed.
+fn Arrivals.copies_of(self, name: Str, fingerprint: Fingerprint) -> List<Candidate> {
+  same: [Text] = @by_both.get((fingerprint, "{name}")) else []
+  all: [Text] = @by_contents.get(fingerprint) else []
+  renamed = all.first_items(max_repeats).filter(to => names.name_of(to) != name)
+  same.first_items(max_repeats).map(to => convincing(to, name_score))
+    + renamed.map(to => convincing(to, 0))
+}
+
+fn convincing(path: Str, bonus: Int) -> Candidate {
+  Candidate { place: :file(path), score: contents_score + bonus, is_convincing: true }
+}
+
+// A name that many files have is no evidence.
+fn Arrivals.namesakes(self, name: Str) -> List<Candidate> {
+  paths: [Text] = @by_name.get(name) else []
+  if paths.size > max_repeats { return [] }
+  paths.map(to => Candidate { place: :file(to), score: name_score, is_convincing: false })
 }
 
 // What was in a folder, and how much of that is now in each folder under the same path.
@@ -72,7 +93,10 @@ pub fn find_folders(
   for place, candidates in known {
     if place is :page(path) | :file(path) {
       best = choice.contenders(candidates).filter(each => each.is_convincing)
-      count(edit tallies, path, best.map(each => each.place.path()))
+
+      // So long a list may have been cut short, and would then favor the first few folders.
+      votes: [Candidate] = if best.size < max_repeats { best } else { [] }
+      count(edit tallies, path, votes.map(each => each.place.path()))
     }
   }
 

@@ -71,5 +71,17 @@ def check_awkward_pages():
     assert mend("odd-old", "odd", 1).startswith("Mended 0 links")
 
 
+def check_common_files():
+    """Pairing each copy with every other would take gigabytes."""
+    for number in range(5000):
+        for folder in (f"icons-old/a/{number}", f"icons/b/{number}"):
+            write(f"{folder}/icon.svg", "<svg/>")
+            write(f"{folder}/photo.svg", folder)
+            write(f"{folder}/page.md", f"# Page {number}\n![](icon.svg) ![](photo.svg)\n")
+
+    assert mend("icons-old", "icons", 0) == "Mended 0 links in 0 pages."
+
+
 check_reorganization()
+check_common_files()
 check_awkward_pages()

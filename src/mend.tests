@@ -238,3 +238,8 @@ test "a heading that's written in HTML has an anchor too" {
   expect mended("from.md", [("from.md", link), ("x.md", html)], [("from.md", link), ("y.md", html)])
     == "[use](y.md#use)"
 }
+
+test "code that runs across a mistyped table is still code" {
+  text = "`one\n-|-\n[a](x.md)`"
+  expect after_split(text) == text
+}

@@ -78,3 +78,18 @@ test "the text of a MkDocs note isn't code" {
   expect outline("!!! note\n\n    a\n\n        b\n\nc\n\n    d")
     == "p(!!! note) p(a) code(b) p(c) code(d)"
 }
+
+data Row { cells: Cells, has_left_bar: Bool, has_right_bar: Bool }
+type Cells = Int where 1 <= it <= 4
+
+fn Row.text(self, cell: Str) -> Text {
+  left = if @has_left_bar { "| " } else { "" }
+  right = if @has_right_bar { " |" } else { "" }
+  "{left}{List.filled_by(@cells, _ => "{cell}").join(" | ")}{right}"
+}
+
+test "a table's header and rule have the same number of cells" (header: Row, rule: Row) {
+  page = "above\n{header.text(each("a", "a\\|b"))}\n{rule.text(":-")}\nx | y"
+  is_table = header.cells == rule.cells and rule.text(":-").has('|')
+  expect outline(page).ends_with("p(x) p(y)") == is_table
+}

@@ -271,7 +271,7 @@ fn Parser.underline_paragraph(edit self, line: Line) -> Bool {
   rest = @text[line.at..line.end]
   marker = rest[0]
   is_underline = marker is '=' | '-' and run_size(rest, marker) == rest.size
-  if not is_underline and not is_table_rule(rest) { return false }
+  if not is_underline and not (is_table_rule(rest) and @has_header_for(rest)) { return false }
 
   @close_paragraph()
   last = @blocks.size - 1
@@ -287,6 +287,24 @@ fn Parser.underline_paragraph(edit self, line: Line) -> Bool {
 
   true
 }
+
+fn Parser.has_header_for(self, rule: [u8]) -> Bool {
+  Block { start, end, .. } = @blocks[@blocks.size - 1]
+  header_start = start + (@text[start..end].find_last('\n') else 0)
+  count_cells(@text[header_start..end].trim()) == count_cells(rule)
+}
+
+// A bar at either end of a row doesn't divide it.
+fn count_cells(row: [u8]) -> Int {
+  var cells = 1
+  for at in 1..row.size - 1 {
+    if is_bar(row, at) { cells += 1 }
+  }
+
+  cells
+}
+
+fn is_bar(text: [u8], at: Int) -> Bool { text[at] == '|' and text.get(at - 1) != '\\' }
 
 // Splits off the definitions that the open paragraph begins with, now that its end is known.
 fn Parser.close_paragraph(edit self) {
@@ -306,7 +324,7 @@ fn Parser.close_paragraph(edit self) {
 fn Parser.add_cells(edit self, start: Int, end: Int) {
   var cell_start = start
   for at in start..end {
-    if @text[at] == '|' and (at == start or @text[at - 1] != '\\') {
+    if is_bar(@text, at) {
       @add(:paragraph, cell_start, at)
       cell_start = at + 1
     }

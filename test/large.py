@@ -62,7 +62,8 @@ def check_reorganization():
 def check_awkward_pages():
     """Each of these would take minutes if reading or matching it took quadratic time."""
     pieces = ["[", "](", "[a](<", "[a](b '", "_a ", "<a ", "<a b='", "a <!-- ", "> ", "- ", "[a]: b\n"]
-    pieces += ["## Same\ntext\n", "[a](#same) ", "<a id='x'></a>\n", "a|b\n", "[a](b ("]
+    pieces += ["## Same\ntext\n", "[a](#same) ", "<a id='x'></a>\n", "a|b\n", "[a](b (", "a\n-|-\n"]
+    pieces += ["<h2>a</h2>", "[^a]: "]
     for number, piece in enumerate(pieces):
         text = piece * 200_000 + "x\n\n# Same\n"
         write(f"odd-old/{number}.md", text)

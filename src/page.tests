@@ -101,3 +101,36 @@ test "a page has the same outline, however its headings are written" (headings: 
 fn outline(page: Page) -> List<(Int, List<Text>, Text)> {
   page.sections.map(section => (section.level, section.anchors, "{section.body.trim()}"))
 }
+
+test "a page as people write them" {
+  sample = """
+    ---
+    title: Getting started
+    ---
+    <h1 align="center"><img src="img/logo.svg" alt="">Getting started</h1>
+
+    [![Build](https://example.com/badge.svg)](../ci.md#status)
+
+    ## Install `mend-links`
+    1. Read the [notes][notes], and _then_ run:[^1]
+
+       ```sh
+       mend-links old docs  # see [usage](usage.md)
+       ```
+
+    | Option      | Meaning                        |
+    |-------------|--------------------------------|
+    | `--dry-run` | [Only reports](<dry run.md#n>) |
+
+    [^1]: Or see the [FAQ](faq.md "Questions").
+
+    [notes]: ./NOTES.md
+    """
+  page = parse(copy sample.bytes, each(Dialect.all))
+  expect page.anchors.has("install-mend-links")
+  expect page.sections.flat_map(section => section.links).map(link => page.url(link).utf8_lossy())
+    == [
+      "img/logo.svg", "https://example.com/badge.svg", "../ci.md#status", "dry run.md#n", "faq.md",
+      "./NOTES.md",
+    ]
+}

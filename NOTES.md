@@ -5,7 +5,22 @@
   or a page moves beside another README.md, a link can work and reach the wrong page. It's changed
   only if it's as it was in the earlier copy, its destination clearly went elsewhere, and it now
   reaches what used to be some other page or section. In any lesser doubt it stays.
-- **Which formats are pages?** SPEC.md names none. Here they're Markdown, with GitHub's anchors.
+- **Should those lesser doubts be reported?** Today these links stay with no warning, and may reach
+  the wrong thing. Reporting them would also report many links that are right.
+  - A new page, section or file took the old one's path, with the same title, heading or name. A new
+    chapter 1 does that, and so does a changelog's new "Fixed".
+  - A repeated heading was deleted, and the next one has taken its anchor.
+  - Two pages swapped names, and one page has HTML links to both.
+- **Is a new page from the same template a rename?** If windows.md is deleted and a nearly identical
+  bsd.md is added, the links go to bsd.md. The alternative is to leave links to any page that was
+  both renamed and edited.
+- **Which formats are pages?** SPEC.md names none. Here they're Markdown, with GitHub's anchors, and
+  MDX. Should more of their syntax be read?
+  - These aren't mended or reported: `srcset`, `to=`, a tag with an expression such as `icon={<X />}`,
+    a link out of DOCS that never worked, and `[text][label]` once a split has parted it from its
+    definition.
+  - Math, MDX's `{/* comments */}` and pages whose lines end in a bare CR are read as plain text, so
+    `$f[a](x)$` counts as a link to x.
 
 ## Rules that must always hold
 1. What a reader sees never changes. Nothing but the targets of links is rewritten.

@@ -39,9 +39,9 @@ Mended 2 links in 2 pages. Left 1 link for you to check.
 
 ## What it mends
 - Inline links, images, reference definitions, and `href` and `src` in HTML, but nothing in code,
-  comments or front matter.
+  HTML comments or front matter.
 - Links to pages, headings, HTML anchors and folders, and to other files if their contents are
-  unchanged.
+  unchanged, even when another file has taken their path.
 - The style is kept: a leading `./`, a missing or `.html` extension, a trailing slash, escapes, angle
   brackets, a query and a title.
 
@@ -67,7 +67,8 @@ src/mend_rules.stet and src/main_rules.stet.
 - Each broken relative link is either mended or left, and is reported with its line number, and a
   line for each candidate. Outside a dry run, it's reported as mended only if its page was saved.
 - If the run gets as far as planning, the exit code is 2 if a save failed, or else 1 if a link was
-  left, or else 0. So 0 means that every broken link was mended, or in a dry run would be.
+  left, or else 0. So 0 means that every broken link was mended, or in a dry run would be. It says
+  nothing of links out of DOCS, or of links that still work but now reach something else.
 
 **Checked on every run**, by checks that are proved to be made, and to test what's said here
 - Each new target is read back, and has to be relative and lead to the chosen place, which exists.
@@ -78,7 +79,8 @@ The runtime also allows no writing outside DOCS, so EARLIER can't be changed.
 
 **Only tested**
 - Listing the folders and reading Markdown, on which all of the above rely: what's a link, whether
-  it's relative, which path it names, and which anchors a page has.
+  it's relative, which path it names, and which anchors a page has. A link in syntax that isn't read
+  (see NOTES.md) is neither mended nor reported.
 - The scores, which decide what's a convincing match and what clearly went where, and finding what a
   link meant. So it's only tested that links reach the right section, that a right link stays if
   either of its pages has changed, and that a second run changes nothing.
@@ -92,8 +94,9 @@ Generated reorganizations are run through the whole program and compared with a 
 Their sections are moved, reworded, copied, split or deleted. Their links are to headings and whole
 pages, in Markdown and HTML and in many styles, with repeated labels and link-like text among them.
 The model allows more than one outcome for a link to a page whose sections had different fates, and
-for some links that work only by accident. Pictures and other files, links out of DOCS, nested
-headings and HTML anchors have only fixed examples.
+for some links that work only by accident. Smaller generated tests cover renumbered folders with their
+pictures, subheadings that come and go, look-alike pages, and links and code nested in lists,
+footnotes and MDX components. Links out of DOCS and HTML anchors have only fixed examples.
 
 It takes about 2 seconds and 150 MB to plan the repairs for 9 MB of pages, and 18 seconds and 1.3 GB
 for 90 MB. Saving adds about a millisecond for each page.

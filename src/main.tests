@@ -167,3 +167,67 @@ test "the pages, the report and the exit code are the model's" (topics: Topics) 
     expect read_all("old", case.before) == case.before
   })
 }
+
+const download = "Download the archive, unpack it anywhere, and add its folder to your path.\n"
+const invoices = "Invoices go out monthly, and can be paid by card or transfer.\n"
+const password = "To reset a password, follow the link that we send by mail.\n"
+const backups = "Backups run every night and are kept for thirty days in cold storage.\n"
+
+// Expects a run to print `report` and to change just the `mended` pages, and a second run to change
+// nothing.
+fn check_run(before: Files, after: Files, mended: Files, exit_code: u8, report: Str) {
+  changes = Map.of_pairs(mended)
+  expected: Files = after.map(((path, text)) => (path, changes.get(path) else text))
+  scenarios.run(main, autostart: false, () => {
+    for (path, text) in before { write_file("old/{path}", text) }
+    for (path, text) in after { write_file("docs/{path}", text) }
+    expect run_command("old docs") == CommandResult { exit_code, stdout: report }
+    expect read_all("docs", after) == expected
+
+    again = run_command("old docs")
+    expect again.exit_code == exit_code and again.stdout.contains("Mended 0 links in 0 pages.")
+    expect read_all("docs", after) == expected
+  })
+}
+
+test "a link whose address was taken by new writing is reported" with scenarios {
+  links = """
+    [Installing](g.md#step-1)
+    [Paying](g.md#step-2)
+    [The backup fix](log.md#fixed)
+    [First chapter](ch1.md)
+
+    """
+  chapter = """
+    Plugins are loaded in alphabetical order each time the server starts.
+    Every request is logged with its duration and the name of its caller.
+
+    """
+  focus = "The search box no longer loses focus while results load.\n"
+  welcome = "Welcome aboard! This book assumes no earlier experience with databases.\n"
+  before: Files = [
+    ("i.md", links),
+    ("g.md", "# Guide\n## Step 1\n{download}## Step 2\n{invoices}"),
+    ("log.md", "# Changes\n## 1.0\n### Fixed\n{backups}"),
+    ("ch1.md", "# Chapter 1\n{chapter}"),
+  ]
+  after: Files = [
+    ("i.md", links),
+    ("g.md", "# Guide\n## Step 1\n{password}## Step 2\n{download}## Step 3\n{invoices}"),
+    ("log.md", "# Changes\n## 1.1\n### Fixed\n{focus}## 1.0\n### Fixed\n{backups}"),
+    ("ch1.md", "# Chapter 1\n{welcome}"),
+    ("ch2.md", "# Chapter 2\n{chapter}"),
+  ]
+  expected = """
+    docs/i.md:1: g.md#step-1 is left: it works, but its old destination seems to have moved
+        maybe g.md#step-2
+    docs/i.md:2: g.md#step-2 -> g.md#step-3
+    docs/i.md:3: log.md#fixed is left: it works, but its old destination seems to have moved
+        maybe log.md#fixed-1
+    docs/i.md:4: ch1.md is left: it works, but its old destination seems to have moved
+        maybe ch2.md
+    Mended 1 link in 1 page. Left 3 links for you to check.
+
+    """
+  check_run(before, after, [("i.md", links.replace("step-2", "step-3"))], 1, expected)
+}

@@ -1,0 +1,109 @@
+// Reorders generated steps, changelog entries or chapters, and adds new ones. Their addresses go by
+// position, so the old links still work, but reach other text.
+import ./helpers { Files, mend_all }
+
+type Series = steps | changelog | chapters
+
+// Where an item's wording is: right under its heading, or mostly or all under a subheading.
+type Shape = plain | with_intro | nested
+type Fate = kept | added
+
+// The items' new order is that of their ranks.
+data Item { rank: u8, fate: Fate, words: Words, shape: Shape }
+type Words = Int where 2 <= it <= 30
+type Items = List<Item> where 1 <= it.size <= 6
+
+// If `has_moved`, all the pages went to another folder together.
+data Book { series: Series, items: Items, has_moved: Bool }
+
+fn Series.address(self, position: Int) -> Text {
+  match self {
+    :steps => "g.md#step-{position}"
+    :changelog => if position == 0 { "g.md#fixed" } else { "g.md#fixed-{position}" }
+    :chapters => "ch{position}.md"
+  }
+}
+
+fn Book.text(self, item: Int) -> Text {
+  // A page's wording includes its title, which mustn't be a fifth of it.
+  count = @items[item].words + if @series is :chapters { 12 } else { 0 }
+  words = List.filled_by(count, at => "t{item}w{at}").join(" ")
+  match @items[item].shape {
+    :plain => "{words}\n"
+    :with_intro => "About t{item}:\n### Part t{item}\n{words}\n"
+    :nested => "### Part t{item}\n{words}\n"
+  }
+}
+
+fn Book.earlier_order(self) -> List<Int> {
+  List.filled_by(@items.size, at => at).filter(at => @items[at].fate is not :added)
+}
+
+fn Book.current_order(self) -> List<Int> {
+  List.filled_by(@items.size, at => at).sorted_by(at => @items[at].rank)
+}
+
+// Returns an index page with these links, and then the pages that have the items in this order.
+fn Book.files(self, folder: Str, links: [Text], order: [Int]) -> Files {
+  var files: Files = [("{folder}i.md", "# Contents\n{links.join("\n")}\n")], page = "# Guide\n"
+  for position, item in order {
+    match @series {
+      :steps => page.add("## Step {position}\n{@text(item)}")
+      :changelog => page.add("## Fixed\n{@text(item)}")
+      :chapters => files.push(("{folder}ch{position}.md", "# Chapter {position}\n{@text(item)}"))
+    }
+  }
+
+  if @series is not :chapters { files.push(("{folder}g.md", page)) }
+  files
+}
+
+fn Book.folder(self) -> Str {
+  if @has_moved { "new/" } else { "" }
+}
+
+fn Book.after(self, links: [Text]) -> Files { @files(@folder(), links, @current_order()) }
+
+// Returns a link to each earlier item, at the address that it has in `order`.
+fn Book.links(self, order: [Int], has_one_label: Bool) -> List<Text> {
+  @earlier_order().map(item => {
+    label = if has_one_label { "here" } else { "see{item}" }
+    "[{label}]({@series.address(order.find(item) else panic("no item is removed"))})"
+  })
+}
+
+// Runs the program with `links` on the current index. Returns its links afterward, and the report.
+fn Book.run(self, earlier_links: [Text], links: [Text]) -> (List<Text>, List<Text>) {
+  (mended, report) = mend_all(@files("", earlier_links, @earlier_order()), @after(links))
+  (mended[0].1.lines()[1..].map(line => "{line}"), report)
+}
+
+test "a link to text that has shifted is mended, or reported with its new address" (book: Book) {
+  links = book.links(book.earlier_order(), has_one_label: false)
+  if links.is_empty() { return }
+  right = book.links(book.current_order(), has_one_label: false)
+  (found, report) = book.run(links, links)
+  var expected = List<Text>()
+  for at, item in book.earlier_order() {
+    was = book.series.address(at)
+    now = book.series.address(book.current_order().find(item) else panic("no item is removed"))
+    start = "docs/{book.folder()}i.md:{at + 2}: {was}"
+    if found[at] != links[at] {
+      expect found[at] == right[at]
+      expected.push("{start} -> {now}")
+    } else if was != now {
+      expected.push("{start} is left: it works, but its old destination seems to have moved")
+      expected.push("    maybe {now}")
+    }
+  }
+
+  expect report == expected
+  expect book.run(links, found).0 == found
+}
+
+test "a corrected link is neither changed nor reported" (book: Book, has_one_label: Bool) {
+  links = book.links(book.earlier_order(), has_one_label)
+  if links.is_empty() { return }
+  right = book.links(book.current_order(), has_one_label)
+  expect book.run(links, right) == (right, [])
+}

@@ -30,6 +30,7 @@
 5. A link that's already right stays untouched, so a second run changes nothing.
 6. No writing is lost: the earlier copy is never changed, a dry run changes nothing, and a page is
    never left half written.
+7. A link that's reported for having drifted is never changed, nor reported again once it's corrected.
 
 ## Other rules
 - Pages end in .md, .markdown or .mdx. A link to a folder means its index, README or _index page.
@@ -53,7 +54,7 @@
 - Wording that more than 32 earlier sections or pages share is no evidence. Nor is wording that a
   candidate had anyway, so a deleted page isn't mended to a look-alike that was there before.
 - A page that's still at its address, with its title or a fifth of its wording, hasn't moved, whatever
-  was split off. guide.md and guide/index.md are one address.
+  was split off, though a link to it may have drifted. guide.md and guide/index.md are one address.
 - A section that lost its heading is followed to the heading that its wording is now under, or to the
   top of that page. A link to a deleted section is left, and doesn't fall back to its page.
 - A heading that's kept keeps its links when its text is put under new subheadings.
@@ -65,6 +66,11 @@
   has then moved if another's took its place. Otherwise both places count, and only a name decides.
 - A link that reaches a file with the contents that it led to is right. If a moved page's link reaches
   another folder than it did, or another file while the old one has changed, it's only reported.
+- A link that works and is as it was, words and target, has drifted if at least four fifths of the
+  wording that it led to is in another section, or page, and under a fifth is where it leads. Unless
+  it can be mended, it's left and reported, with each such place. A "Moved" signpost counts too.
+- For drift, a section's wording is both its opening and all of it with its subsections, and text
+  under new subheadings is still where the link leads. A page's wording includes its headings.
 - A link that works stays if any link with its label on that page rightly leads there. An HTML link's
   label is just its tag's name.
 - A link that was broken in the earlier copy too is reported, and counts toward exit code 1.

@@ -1,6 +1,7 @@
 // Plans the repair of a whole folder.
 part mend_rules, proofs/mend
 
+import ./corrections
 import ./inlines { Link }
 import ./link_syntax { Site }
 import ./moves { Moves }
@@ -25,7 +26,15 @@ pub fn plan(earlier: Tree, current: Tree) -> List<Repair> {
   found_moves = moves.find(earlier, current)
   found_origins = origins.trace_links(earlier, found_moves)
   unchanged = unchanged_pages(earlier, current)
-  survey = Survey { earlier, current, unchanged, moves: found_moves, origins: found_origins }
+  survey = Survey {
+    earlier,
+    current,
+    unchanged,
+    moves: found_moves,
+    origins: found_origins,
+    corrections: corrections.find(found_origins.watchlist, current),
+  }
+
   var repairs = List<Repair>()
   for path, found in current.pages {
     invariant every each in repairs { is_repair_for(earlier, current, found_moves, each) }

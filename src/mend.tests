@@ -132,11 +132,11 @@ test "a link to a page that's been replaced by new writing is only reported" {
   expect mended("from.md", before, after) == "[x](x.md) <doubtful y.md>"
 }
 
-test "a link to a page or a heading that was left as a signpost is right" {
+test "a link to a page or a heading that was left as a signpost is only reported" {
   links = "[x](x.md) [part](x.md#part)"
   before: Files = [("from.md", links), ("x.md", "# X\n## Part\n{a}")]
   after: Files = [("from.md", links), ("x.md", "# X\n## Part\nMoved."), ("y.md", "# Part\n{a}")]
-  expect mended("from.md", before, after) == links
+  expect mended("from.md", before, after) == "{links} <doubtful y.md> <doubtful y.md>"
 }
 
 test "a page that moved up has links that now leave the folder" {
@@ -242,4 +242,87 @@ test "a heading that's written in HTML has an anchor too" {
 test "code that runs across a mistyped table is still code" {
   text = "`one\n-|-\n[a](x.md)`"
   expect after_split(text) == text
+}
+
+// Mends a link to x.md#use, on a page that stayed as it was, after x.md and y.md were given this
+// text.
+fn after_edit(was: Str, x: Str, y: Str = "") -> Text {
+  link = "[use](x.md#use)"
+  mended(
+    "from.md",
+    [("from.md", link), ("x.md", was)],
+    [("from.md", link), ("x.md", x), ("y.md", y)],
+  )
+    .trim_prefix(link)
+    .trim()
+}
+
+test "a link has drifted if four fifths of its wording are elsewhere, and under a fifth is left" {
+  // No two of these words stay together, so each is a 99th of the wording, as is each pair.
+  words = List.filled_by(50, at => "w{at}")
+  was = "# X\n{a}## Use\n{words.join(" ")}"
+  (kept, moved, is_reported) = each((0, 41, true), (0, 40, false), (10, 50, true), (11, 50, false))
+  x = "# X\n{a}## Use\n{b}{words[..kept].join(" ")}"
+  expect after_edit(was, x, "# Y\n{words[..moved].join(" ")}")
+    == if is_reported { "<doubtful y.md>" } else { "" }
+}
+
+test "wording that was split, or is still under its heading, hasn't drifted" {
+  was = "# X\n{a}## Use\n{b}{c}"
+  expect after_edit(was, "# X\n{a}## Use\n{d}", "# One\n{b}# Two\n{c}") == ""
+  expect after_edit(was, "# X\n{a}## Use\n{each("", d)}### Details\n{b}{c}") == ""
+  expect after_edit(was, was, "# Use\n{b}{c}") == ""
+}
+
+test "a section that kept its opening or its subsections hasn't drifted" {
+  (start, part) = ("# X\n{a}## Use\n", "### Part\n{c}{d}{prose("e")}{prose("f")}{prose("g")}")
+  expect after_edit(start + b + part, start + b, "# Y\n## Other\n{part}") == ""
+  expect after_edit(start + b + part, start + part, "# Y\n{b}") == ""
+  expect after_edit(start + part, "{start}See below.\n{part.replace("###", "##")}") == ""
+}
+
+test "a section has drifted if its subsections have, whatever became of its opening" {
+  (start, part) = ("# X\n{a}## Use\n", "### Part\n{b}{c}")
+  expect after_edit("{start}First:\n{part}", "{start}{d}## Tips\nThen:\n{part}")
+    == "<doubtful x.md>"
+}
+
+test "a section isn't said to have moved to one that had its wording anyway" {
+  (start, rest) = ("# X\n{a}## Use\n", "## Plans\nComing soon.")
+  expect after_edit("{start}Coming soon.\n{rest}", start + b + rest) == ""
+}
+
+test "a new link is taken at its word, even if an old one to the same address has drifted" {
+  before: Files = [("from.md", "[old](1.md)"), ("1.md", "# One\n{a}")]
+  text = "[old](1.md) [new](1.md)"
+  after: Files = [("from.md", text), ("1.md", "# One\n{b}"), ("2.md", "# Two\n{a}")]
+  expect mended("from.md", before, after) == "{text} <doubtful 2.md>"
+}
+
+// Mends d/from.md, whose links had one label, after a new first chapter pushed the others along.
+// A preface was merged into the old one, so a link that now reaches that can be mended.
+fn after_new_chapter(text: Str) -> Text {
+  before: Files = [
+    ("d/from.md", "[x](1.md) [x](2.md)"),
+    ("d/1.md", "# One\n{a}"),
+    ("d/2.md", "# Two\n{b}"),
+    ("d/preface.md", d),
+    ("top.md", "[x](d/1.md)"),
+  ]
+  after: Files = [
+    ("d/from.md", text),
+    ("d/1.md", "# One\n{c}"),
+    ("d/2.md", "# Two\n{d}{a}"),
+    ("d/3.md", "# Three\n{b}"),
+  ]
+  mended("d/from.md", before, after)
+}
+
+test "a correction stays, although it looks like another link that was mended" {
+  expect after_new_chapter("[x](1.md) [x](2.md)") == "[x](1.md) [x](3.md) <doubtful d/2.md>"
+  expect after_new_chapter("[x](2.md) [x](3.md)") == "[x](2.md) [x](3.md)"
+}
+
+test "no link is mended into a corrected one's old target, which the next run would go by" {
+  expect after_new_chapter("[x](2.md) [x](d/1.md)") == "[x](2.md) [x](d/1.md) <unconvincing d/1.md>"
 }

@@ -268,9 +268,22 @@ fn Model.actions(self, here: Placement, link: Link, target: Target) -> List<Acti
     .flat_map(topic => topic.links())
     .any(other => share_label(link, other) and @homes(other).has(reached))
 
-  is_certain = @sure_home(link) is not none and @topics[here.topic].fate is :moved(_) | :reworded(_)
-  if is_certain and not is_mistakable and not link.is_to_page { return repairs }
-  repairs.filter(action => action != :mend(reached)) + [:keep, :leave(:unknown)]
+  is_traced = @topics[here.topic].fate is :moved(_) | :reworded(_) and not is_mistakable
+  if is_traced and @sure_home(link) is not none and not link.is_to_page { return repairs }
+  mends = repairs.filter(action => action is :mend(to) and to != reached)
+  if is_traced and @new_home(link) is some(home) and home != reached {
+    return mends + [:leave(:exactly([home.seen_from(here.path)]))]
+  }
+
+  mends + [:keep, :leave(:unknown)]
+}
+
+// Returns the one place that has all of the wording that the link led to, if there is one.
+fn Model.new_home(self, link: Link) -> Address? {
+  topics = @topics_meant(link)
+  homes = Set.of(@after.filter(each => topics.has(each.topic)).map(each => link.aim_at(each)))
+  is_whole = topics.all(topic => @topics[topic].fate is :moved(_))
+  if is_whole and homes.size == 1 { homes.keys()[0] } else { none }
 }
 
 // Returns what may be done about the link if it's broken. That's just one thing, unless it's to a

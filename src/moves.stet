@@ -1,12 +1,17 @@
 // Works out where each place in the earlier copy went.
 import ./choice { Candidate }
+import ./drift { Trail }
 import ./file_moves
 import ./page_moves { PageMove }
 import ./section_moves
 import ./tree { Place, Tree }
 import ./wording { Passage, Phrasebook }
 
-pub type Moves { candidates: Map<Place, List<Candidate>>, inherited: Set<Place> }
+pub type Moves {
+  candidates: Map<Place, List<Candidate>>,
+  inherited: Set<Place>,
+  trails: Map<Place, Trail>,  // for pages and headings
+}
 
 // A tree's wording, page by page and section by section. Only a page's includes its headings, since
 // a section's heading is weighed separately.
@@ -19,10 +24,12 @@ pub fn find(earlier: Tree, current: Tree) -> Moves {
   pages = page_moves.find(earlier, current, book.compare(take before.pages, take after.pages))
   sections = book.compare(take before.sections, take after.sections)
 
-  var candidates = section_moves.find(earlier, current, pages, sections)
+  headings = section_moves.find(earlier, current, pages, sections)
+  var candidates = take headings.candidates, trails = take headings.trails
   paths = current.pages.keys()
   for at, path in earlier.pages.keys() {
     candidates[:page(path)] = page_candidates(pages[at], paths)
+    trails[:page(path)] = pages[at].trail
   }
 
   for place, found in file_moves.find_files(earlier, current) { candidates[place] = found }
@@ -36,7 +43,7 @@ pub fn find(earlier: Tree, current: Tree) -> Moves {
     )
   }
 
-  Moves { candidates, inherited }
+  Moves { candidates, inherited, trails }
 }
 
 // Returns the places that are known to have what `was` had. Each copy of a file's contents does.
@@ -53,6 +60,14 @@ pub fn Moves.winner_for(self, place: Place) -> Place? { choice.winner(@candidate
 
 // Returns true if some place in the earlier copy clearly became this current one.
 pub fn Moves.is_inherited(self, place: Place) -> Bool { @inherited.has(place) }
+
+// Returns the current places that have nearly all of an earlier one's wording.
+pub fn Moves.new_homes(self, was: Place) -> [Place] { @trails.get(was)?.new_homes else [] }
+
+// Returns true if a link that led to `was`, and reaches `here`, has been parted from its wording.
+pub fn Moves.has_drifted(self, was: Place, here: Place) -> Bool {
+  @trails.get(was) is some(trail) and trail.has_left(here)
+}
 
 fn read_passages(edit book: Phrasebook, docs: Tree) -> Passages {
   var passages = Passages {}

@@ -3,6 +3,7 @@
 part proofs/origins
 
 import ./choice
+import ./corrections { Watchlist }
 import ./inlines { Link }
 import ./moves { Moves }
 import ./page { Page }
@@ -17,6 +18,11 @@ pub data Meaning { place: Place, form: Form }
 // What can be recognized of a link after it has been carried elsewhere.
 pub data Mark { label: Text, url: List<u8> }
 
+// How well a current place stands for what an earlier link led to.
+pub type Fit =
+  | plausible(Place)  // It's a match, if only by its heading, so a link to it isn't changed.
+  | faithful(Place)   // The wording is there, or hasn't drifted off, so there's nothing to report.
+
 pub type Origins {
   earlier: read Tree,
   moves: read Moves,
@@ -24,12 +30,13 @@ pub type Origins {
   // The list is empty for one that was already broken.
   carried: Map<Place, Map<Mark, List<Meaning>>> = Map(),
   // For each current page, where the links that were carried to it may rightly lead, by label.
-  fitting: Map<Text, Map<Text, Set<Place>>> = Map(),
+  fitting: Map<Text, Map<Text, Set<Fit>>> = Map(),
   // What they meant wherever they were, or none if they disagree.
   anywhere: Map<Mark, Meaning?> = Map(),
   // The earlier pages that each current page has wording from, and the targets on those.
   sources: Map<Text, Set<Text>> = Map(),
   urls: Map<Text, Set<List<u8>>> = Map(),
+  pub readonly watchlist: Watchlist = Watchlist(),
 }
 
 pub fn trace_links(earlier: Tree, moves: Moves) -> Origins {
@@ -67,7 +74,7 @@ pub fn trace_links(earlier: Tree, moves: Moves) -> Origins {
 
 // True if each earlier link is known wherever it clearly went, and no other link is known at all.
 pub spec fn Origins.is_true_to(self, earlier: Tree, moves: Moves) -> Bool {
-  @invents_nothing(earlier) and every from: Text, label: Text, here: Place {
+  @invents_nothing(earlier) and every from: Text, label: Text, here: Fit {
     if rules.was_meant(earlier, moves, from, label, here) { @fits(from, label, here) }
   }
 }
@@ -107,22 +114,31 @@ fn Origins.add_links(edit self, path: Str, found: Page, section: Int, homes: Set
       if meaning is some(known) { meanings.push_unique(known) }
     }
 
-    if meaning is some(known) { @add_fitting(homes, mark.label, @successors(known.place)) }
+    known = meaning else continue
+    @add_fitting(homes, mark.label, @successors(known.place))
+    @watchlist.add(homes, mark, @unlikely_homes(known.place))
   }
 }
 
 // Returns where a link that led to `was` may rightly lead now.
-fn Origins.successors(self, was: Place) -> List<Place> {
-  claim every now: Place {
+fn Origins.successors(self, was: Place) -> List<Fit> {
+  claim every now: Fit {
     if rules.became(@moves, was, now) { result.has(now) }
   }
 
   var places = choice.plausible(@moves.candidates_for(was))
   if was is :unseen(_) { places.push(was) }
-  places
+  faithful = places.filter(place => not @moves.has_drifted(was, place)) + @moves.new_homes(was)
+  places.map(place => Fit.plausible(place)) + faithful.map(place => Fit.faithful(place))
 }
 
-fn Origins.add_fitting(edit self, homes: Set<Place>, label: Str, places: [Place]) {
+// Returns where the wording of `was` has gone, if the scores favor what's left in its place.
+fn Origins.unlikely_homes(self, was: Place) -> List<Place> {
+  likely = Set.of(choice.plausible(@moves.candidates_for(was)))
+  @moves.new_homes(was).filter(home => not likely.has(home))
+}
+
+fn Origins.add_fitting(edit self, homes: Set<Place>, label: Str, places: [Fit]) {
   claim @extends(old self)
   claim every home in homes {
     every here in places { @fits(home.path(), label, here) }
@@ -144,7 +160,7 @@ pub fn Origins.carried_meanings(self, section: Place, mark: Mark) -> List<Meanin
 }
 
 // Returns true if a link with this label was carried to the page, and may have meant `place`.
-pub fn Origins.fits(self, path: Str, label: Str, place: Place) -> Bool {
+pub fn Origins.fits(self, path: Str, label: Str, place: Fit) -> Bool {
   @fitting.get(path)?.get(label) is some(places) and places.has(place)
 }
 

@@ -1,12 +1,13 @@
 // Works out where each page of the earlier copy went. Pages are known by their positions in a tree.
+import ./drift { Sighting, Trail }
 import ./leads { Lead, notable_share }
 import ./names
 import ./page { Page }
 import ./tree { Tree }
-import ./wording { Comparison, max_repeats }
+import ./wording { Comparison, Span, max_repeats }
 
 // `stays` is the page that still stands for the earlier one at its address, whatever was split off.
-pub data PageMove { leads: List<Lead>, stays: Int? }
+pub data PageMove { leads: List<Lead>, stays: Int?, trail: Trail }
 
 // A title and a name together can decide between a split page's parts, but neither can alone.
 const title_bonus = 20
@@ -39,7 +40,8 @@ pub fn find(earlier: Tree, current: Tree, compared: Comparison) -> List<PageMove
   owners = leads.find_owners(all_leads)
   List.filled_by(before.size, from => {
     kept = leads.discount(all_leads[from], from, owners, compared)
-    PageMove { stays: find_stay(before[from], kept, after), leads: kept }
+    trail = trail_of(from, kept, after, compared)
+    PageMove { stays: find_stay(before[from], kept, after), leads: kept, trail }
   })
 }
 
@@ -64,4 +66,13 @@ fn find_stay(before: Identity, found: [Lead], after: [Identity]) -> Int? {
   is_rewritten =
     after[lead.to].path == before.path and not found.any(other => other.is_convincing())
   if is_recognized or is_rewritten { lead.to } else { none }
+}
+
+fn trail_of(from: Int, found: [Lead], after: [Identity], compared: Comparison) -> Trail {
+  phrases = compared.earlier_wording(Span { start: from, end: from + 1 })
+  suspects = found.filter(lead => not lead.is_taken).sorted_by(lead => lead.to)
+  drift.follow(suspects.filter_map(lead => {
+    whole = try compared.portion(phrases, Span { start: lead.to, end: lead.to + 1 })
+    Sighting { place: :page(after[lead.to].path), own: whole, whole }
+  }))
 }

@@ -2,6 +2,7 @@
 // is only for claims. It calls nothing in `origins` or `verdict`, since those are what it judges.
 import ./inlines { Link }
 import ./moves { Moves }
+import ./origins { Fit }
 import ./page { Page }
 import ./spelling { Written }
 import ./target { Target }
@@ -20,8 +21,11 @@ pub spec fn allows(
   opaque
   match decided {
     :untouched => not is_broken(current, written)
-    :left(_, _) => not is_right(earlier, current, moves, written, label)
-    :mended(place, text) => not is_right(earlier, current, moves, written, label)
+    // A plausible link is reported only if it's as it was, and only for having drifted.
+    :left(reason, _) => not is_right(earlier, current, moves, written, label)
+      and (not is_plausible(earlier, current, moves, written, label)
+        or (reason is :doubtful and is_old(earlier, label, written.url())))
+    :mended(place, text) => not is_plausible(earlier, current, moves, written, label)
       and (is_broken(current, written) or is_old(earlier, label, written.url()))
       and (any was: Place { moves.winner_for(was) == place })
       and reaches(current, Written { ..written, text }, place)
@@ -51,9 +55,26 @@ pub spec fn is_right(
   opaque
   link = target.parse(written.url()) else return true
   here = current.resolve(written.from, link) else return false
+  is_plausible(earlier, current, moves, written, label)
+    and (is_to_own_top(link)
+      or is_undisturbed(earlier, current, written.from, link, here)
+      or was_meant(earlier, moves, written.from, label, :faithful(here)))
+}
+
+// Like `is_right`, but a match will do even if the wording has drifted away from it.
+pub spec fn is_plausible(
+  earlier: Tree,
+  current: Tree,
+  moves: Moves,
+  written: Written,
+  label: Str,
+) -> Bool {
+  opaque
+  link = target.parse(written.url()) else return true
+  here = current.resolve(written.from, link) else return false
   is_to_own_top(link)
     or is_undisturbed(earlier, current, written.from, link, here)
-    or was_meant(earlier, moves, written.from, label, here)
+    or was_meant(earlier, moves, written.from, label, :plausible(here))
 }
 
 // Such a link means the top of whichever page it's on, so no move can make it wrong.
@@ -85,7 +106,7 @@ pub spec fn is_unchanged(earlier: Tree, current: Tree, path: Str) -> Bool {
 
 // True if an earlier link with this label came to the page at `from`, and led to what's now `here`.
 // That's so whether its destination stayed, or moved and the link has since been put right.
-pub spec fn was_meant(earlier: Tree, moves: Moves, from: Str, label: Str, here: Place) -> Bool {
+pub spec fn was_meant(earlier: Tree, moves: Moves, from: Str, label: Str, here: Fit) -> Bool {
   any path, found in earlier.pages {
     any at in 0..found.sections.size {
       went_to(moves, path, found, at, from) and any link in found.sections[at].links {
@@ -108,16 +129,24 @@ pub spec fn led_to(
   path: Str,
   found: Page,
   link: Link,
-  here: Place,
+  here: Fit,
 ) -> Bool {
   target.parse(found.url(link)) is some(parsed)
     and earlier.resolve(path, parsed) is some(was)
     and became(moves, was, here)
 }
 
+pub spec fn became(moves: Moves, was: Place, fit: Fit) -> Bool {
+  match fit {
+    :plausible(now) => is_match(moves, was, now)
+    :faithful(now) => moves.new_homes(was).has(now)
+      or (is_match(moves, was, now) and not moves.has_drifted(was, now))
+  }
+}
+
 // A convincing candidate is enough, even if it has rivals. What wasn't read is taken to have
 // stayed.
-pub spec fn became(moves: Moves, was: Place, now: Place) -> Bool {
+spec fn is_match(moves: Moves, was: Place, now: Place) -> Bool {
   (was is :unseen(_) and now == was) or any candidate in moves.candidates_for(was) {
     candidate.is_convincing and candidate.place == now
   }

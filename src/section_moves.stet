@@ -1,9 +1,10 @@
 // Works out where each section of the earlier copy went.
 import ./choice { Candidate }
+import ./drift { Sighting, Trail }
 import ./leads { Lead, Owners, convincing_share, notable_share }
 import ./page_moves { PageMove }
 import ./tree { Place, Tree }
-import ./wording { Comparison, Percent, max_repeats }
+import ./wording { Comparison, Percent, Span, max_repeats }
 
 // The points for the same heading, and the most for being where the rest of the page went.
 const heading_bonus = 35
@@ -20,7 +21,8 @@ type Outline {
   by_page_and_title: Map<(Int, Text), List<Int>> = Map(),
 }
 
-type Entry { place: Place, page: Int, title: Text, parent: Int?, has_body: Bool }
+// A section's subsections, at any depth, come between it and `end`.
+type Entry { place: Place, page: Int, title: Text, parent: Int?, end: Int, has_body: Bool }
 
 // Where an earlier page went. `twin` is the page that it became, if that has the very same
 // headings.
@@ -31,13 +33,10 @@ type Subsections { count: Int = 0, winners: List<Lead> = [] }
 
 type Matcher { before: Outline, after: Outline, homes: List<Home> }
 
-// Returns the candidates for each earlier heading.
-pub fn find(
-  earlier: Tree,
-  current: Tree,
-  pages: [PageMove],
-  compared: Comparison,
-) -> Map<Place, List<Candidate>> {
+// What's found for each earlier heading.
+pub data SectionMoves { candidates: Map<Place, List<Candidate>>, trails: Map<Place, Trail> }
+
+pub fn find(earlier: Tree, current: Tree, pages: [PageMove], compared: Comparison) -> SectionMoves {
   before = outline_of(earlier)
   after = outline_of(current)
   homes = List.filled_by(pages.size, page => home_of(page, pages[page], before, after))
@@ -50,7 +49,7 @@ pub fn find(
   })
 
   owners = leads.find_owners(all_leads)
-  var found = Map<Place, List<Candidate>>()
+  var found = SectionMoves { candidates: Map(), trails: Map() }
 
   // Going backward settles a section's subsections before the section itself.
   var subsections = List.filled(all_leads.size, Subsections {})
@@ -67,7 +66,9 @@ pub fn find(
     }
 
     if entry.place is :heading(_, _) {
-      found[entry.place] = if kept.is_empty() {
+      suspects = matcher.suspects(own, kept, subsections[from])
+      found.trails[entry.place] = matcher.trail_of(from, suspects, compared)
+      found.candidates[entry.place] = if kept.is_empty() {
         matcher.scattered(subsections[from])
       } else {
         candidates
@@ -89,6 +90,7 @@ fn outline_of(docs: Tree) -> Outline {
         page,
         title: section.title,
         parent: section.parent.map(parent => start + parent),
+        end: start + at + 1,
         has_body: not section.body.is_blank(),
       })
 
@@ -100,7 +102,16 @@ fn outline_of(docs: Tree) -> Outline {
     outline.page_starts.push(outline.entries.size)
   }
 
+  for at in reverse 0..outline.entries.size {
+    parent = outline.entries[at].parent else continue
+    outline.entries[parent].end = max(outline.entries[parent].end, outline.entries[at].end)
+  }
+
   outline
+}
+
+fn Outline.with_subsections(self, section: Int) -> Span {
+  Span { start: section, end: @entries[section].end }
 }
 
 fn Outline.titles(self, page: Int) -> List<Text> {
@@ -239,4 +250,43 @@ fn Matcher.stays(self, from: Int, lead: Lead) -> Bool {
     and before.place == after.place
     and lead.share >= convincing_share
     and not lead.is_taken
+}
+
+// Returns the leads to where a section's wording may be. The heading that its subsections are now
+// under is one, even if an earlier namesake has the better claim to that.
+fn Matcher.suspects(self, own: [Lead], kept: [Lead], subsections: Subsections) -> List<Lead> {
+  parents = Set.of(subsections.winners.filter_map(winner => @after.entries[winner.to].parent))
+  var found = kept.filter(lead => not lead.is_taken) + own.filter(lead => parents.has(lead.to))
+  found.sort_by(lead => lead.to)
+  found.dedup_by(lead => lead.to)
+  found
+}
+
+fn Matcher.trail_of(self, from: Int, suspects: [Lead], compared: Comparison) -> Trail {
+  span = @before.with_subsections(from)
+  phrases = compared.earlier_wording(span)
+  own_phrases = compared.earlier_wording(Span { start: from, end: from + 1 })
+
+  // A section that has the heading itself among its subsections isn't another place.
+  var enclosing = Set<Int>()
+  for lead in suspects {
+    if lead.has_same_heading { enclosing.extend(@after.all_above(lead.to)) }
+  }
+
+  drift.follow(suspects.filter_map(lead => {
+    to = @after.with_subsections(lead.to)
+    whole = try compared.portion(phrases, to)
+    own = if span.end == from + 1 { whole } else { compared.portion(own_phrases, to) else whole }
+    Sighting {
+      place: @after.entries[lead.to].place,
+      own,
+      whole,
+      may_be_home: not enclosing.has(lead.to),
+    }
+  }))
+}
+
+fn Outline.all_above(self, section: Int) -> List<Int> {
+  parent = @entries[section].parent else return []
+  @all_above(parent) + [parent]
 }

@@ -1,5 +1,6 @@
 // Decides what to do about one link.
 import ./choice
+import ./corrections { Corrections }
 import ./moves { Moves }
 import ./origins { Mark, Meaning, Origins }
 import ./rules
@@ -31,6 +32,7 @@ pub data Survey {
   unchanged: Set<Text>,
   moves: read Moves,
   origins: read Origins,
+  corrections: Corrections,
 }
 
 pub spec fn Survey.is_sound(self) -> Bool {
@@ -41,6 +43,8 @@ pub spec fn Survey.is_sound(self) -> Bool {
 
 // A link on a current page.
 pub data Occurrence { written: Written, label: Str, section: Place }
+
+fn Occurrence.mark(self) -> Mark { Mark { label: @label, url: @written.url() } }
 
 // How a link stands before anything is done about it.
 type Standing =
@@ -61,6 +65,26 @@ pub fn judge(survey: Survey, occurrence: Occurrence) -> Verdict {
   ) {
     result is :untouched
   }
+
+  // Drift is only ever reported. It's no reason to change a link, nor to leave one that's mendable.
+  claim if result is :mended(_, _) { result == try_to_mend(survey, occurrence) }
+  claim is_correction(survey, occurrence)
+    or try_to_mend(survey, occurrence) is not :mended(_, _)
+    or result is :mended(_, _)
+
+  if is_correction(survey, occurrence) { return :untouched }
+  decided = try_to_mend(survey, occurrence)
+  if decided is :mended(_, _) { return decided }
+  homes = find_drift(survey, occurrence) else return decided
+  :left(:doubtful, homes)
+}
+
+fn try_to_mend(survey: Survey, occurrence: Occurrence) -> Verdict {
+  proved require survey.is_sound()
+
+  claim rules.allows(
+    survey.earlier, survey.current, survey.moves, occurrence.written, occurrence.label, result,
+  )
 
   // The harm: a link that someone has written or edited since is changed only if it's broken.
   claim if result is :mended(_, _) {
@@ -101,12 +125,52 @@ pub fn judge(survey: Survey, occurrence: Occurrence) -> Verdict {
   // The next run mustn't take the new target for another link's old one, and move it again.
   :mended(place, text) = decided else return decided
   mended = Occurrence { ..occurrence, written: Written { ..occurrence.written, text } }
-  if assess(survey, mended) is :right { decided } else { :left(:unconvincing, [place]) }
+  is_settled = assess(survey, mended) is :right
+    and not survey.corrections.is_undone_by(mended.written.from, mended.mark())
+  if is_settled { decided } else { :left(:unconvincing, [place]) }
+}
+
+fn is_correction(survey: Survey, occurrence: Occurrence) -> Bool {
+  Occurrence { written, label, .. } = occurrence
+  target.parse(written.url()) is some(link)
+    and survey.current.resolve(written.from, link) is some(here)
+    and survey.corrections.leads_to(written.from, label, here)
+}
+
+// If the link works and is as it was, but has been parted from its wording, returns where that is.
+fn find_drift(survey: Survey, occurrence: Occurrence) -> List<Place>? {
+  proved require survey.is_sound()
+  claim if result is not none {
+    rules.is_old(survey.earlier, occurrence.label, occurrence.written.url())
+      and not rules.is_right(
+        survey.earlier, survey.current, survey.moves, occurrence.written, occurrence.label,
+      )
+  }
+
+  Occurrence { written, label, section } = occurrence
+  mark = occurrence.mark()
+  link = try target.parse(mark.url)
+  here = try survey.current.resolve(written.from, link)
+  if here is :unseen(_)
+      or survey.is_beyond_doubt(written.from, link, here)
+      or survey.origins.fits(written.from, label, :faithful(here))
+      or not survey.origins.has_seen(mark) {
+    return none
+  }
+
+  meanings = try survey.origins.carried_meanings(section, mark)
+  if meanings.is_empty() or not meanings.all(each => survey.moves.has_drifted(each.place, here)) {
+    return none
+  }
+
+  var homes = Set<Place>()
+  for meaning in meanings { homes.extend(survey.moves.new_homes(meaning.place)) }
+  homes.keys()
 }
 
 fn assess(survey: Survey, occurrence: Occurrence) -> Standing {
   proved require survey.is_sound()
-  claim if rules.is_right(
+  claim if rules.is_plausible(
     survey.earlier, survey.current, survey.moves, occurrence.written, occurrence.label,
   ) {
     result is :right
@@ -118,14 +182,13 @@ fn assess(survey: Survey, occurrence: Occurrence) -> Standing {
   }
 
   Occurrence { written, label, section } = occurrence
-  mark = Mark { label, url: written.url() }
+  mark = occurrence.mark()
   link = target.parse(mark.url) else return :right
   here = survey.current.resolve(written.from, link)
     else return :wrong(survey.origins.meanings(survey.current, section, mark, link))
 
-  if link.is_back_to_top()
-      or survey.is_undisturbed(written.from, link, here)
-      or survey.origins.fits(written.from, label, here) {
+  if survey.is_beyond_doubt(written.from, link, here)
+      or survey.origins.fits(written.from, label, :plausible(here)) {
     return :right
   }
 
@@ -169,7 +232,8 @@ fn Survey.may_have_come_along(self, was: Place, here: Place) -> Bool {
 }
 
 // This holds whatever the scores say, so no change to those can upset pages that nobody touched.
-fn Survey.is_undisturbed(self, from: Str, link: Target, here: Place) -> Bool {
+fn Survey.is_beyond_doubt(self, from: Str, link: Target, here: Place) -> Bool {
+  if link.is_back_to_top() { return true }
   is_same = match here {
     :page(path) | :heading(path, _) => @unchanged.has(path)
     :file(_) => @has_same_contents(here, here)

@@ -17,13 +17,16 @@ pub type Comparison {
   earlier: List<Passage>,
   current: List<Passage>,
   weights: List<u32>,  // for each phrase
-  // The current passages that have phrase p are holders[starts[p]..starts[p + 1]].
+  // The current passages that have phrase p are holders[starts[p]..starts[p + 1]], last first.
   starts: List<u32>,
   holders: List<u32>,
 }
 
 // How much of an earlier passage is in the current one at `to`.
 pub data Overlap { to: Int, weight: Int, share: Percent }
+
+// The passages from `start` up to `end`.
+pub data Span { start: Int, end: Int }
 
 // What more passages than this have in common says nothing about where one of them went. Leaving
 // it out also keeps the work in proportion to the size of the documentation.
@@ -136,6 +139,27 @@ pub fn Comparison.distinct_share(self, from: Int, rival: Int, to: Int) -> Percen
   }
 
   share_of(shared, total)
+}
+
+pub fn Comparison.earlier_wording(self, from: Span) -> Passage {
+  union(@earlier[from.start..from.end])
+}
+
+// Returns how much of some earlier wording is anywhere in `to`, or none if none of it is evidence.
+// Unlike a share, this leaves nothing to doubt, so all of a short passage is 100.
+pub fn Comparison.portion(self, phrases: Passage, to: Span) -> Percent? {
+  var shared = 0, total = 0
+  for phrase in phrases {
+    weight = @weights[phrase]
+    if weight == 0 { continue }
+    total += weight
+    holders = @holders[@starts[phrase]..@starts[phrase + 1]]
+    if holders.get(holders.partition_point(at => at >= to.end)) is some(at) and at >= to.start {
+      shared += weight
+    }
+  }
+
+  if total == 0 { none } else { 100 * shared / total }
 }
 
 pub fn Comparison.is_blank(self, from: Int) -> Bool { @earlier[from].is_empty() }

@@ -3,7 +3,7 @@ part of origins
 
 // True if the links of one earlier section are known wherever that clearly went.
 spec fn Origins.knows(self, earlier: Tree, moves: Moves, path: Str, found: Page, at: Int) -> Bool {
-  every from: Text, here: Place {
+  every from: Text, here: Fit {
     every link in found.sections[at].links {
       if rules.went_to(moves, path, found, at, from)
           and rules.led_to(earlier, moves, path, found, link, here) {
@@ -15,7 +15,7 @@ spec fn Origins.knows(self, earlier: Tree, moves: Moves, path: Str, found: Page,
 
 // True if one earlier link is known in each of `homes`.
 spec fn Origins.fits_in(self, homes: Set<Place>, path: Str, found: Page, link: Link) -> Bool {
-  every here: Place {
+  every here: Fit {
     if rules.led_to(@earlier, @moves, path, found, link, here) {
       every home in homes { @fits(home.path(), link.label, here) }
     }
@@ -24,7 +24,7 @@ spec fn Origins.fits_in(self, homes: Set<Place>, path: Str, found: Page, link: L
 
 // True if nothing that fitted before has been forgotten.
 spec fn Origins.extends(self, before: Origins) -> Bool {
-  every from: Text, label: Text, here: Place {
+  every from: Text, label: Text, here: Fit {
     if before.fits(from, label, here) { @fits(from, label, here) }
   }
 }

@@ -231,3 +231,17 @@ test "a link whose address was taken by new writing is reported" with scenarios 
     """
   check_run(before, after, [("i.md", links.replace("step-2", "step-3"))], 1, expected)
 }
+
+test "a link whose anchor was taken by another section is reported" with scenarios {
+  links = ("i.md", "[An install example](g.md#example)\n[Backups](g.md#backups)\n")
+  kept = "## Billing\n### Example\n{invoices}## Backups\n"
+  rewritten = "We snapshot each disk hourly, so you can restore any recent state.\n"
+  before: Files = [links, ("g.md", "# Guide\n## Install\n### Example\n{download}{kept}{backups}")]
+  after: Files = [links, ("g.md", "# Guide\n{kept}{rewritten}")]
+  expected = """
+    docs/i.md:1: g.md#example is left: it led to something that's gone
+    Mended 0 links in 0 pages. Left 1 link for you to check.
+
+    """
+  check_run(before, after, [], 1, expected)
+}

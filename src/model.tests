@@ -275,7 +275,18 @@ fn Model.actions(self, here: Placement, link: Link, target: Target) -> List<Acti
     return mends + [:leave(:exactly([home.seen_from(here.path)]))]
   }
 
+  is_gone = @topics_meant(link).all(topic => @topics[topic].fate is :deleted)
+  if is_traced and is_gone and @is_taken_over(link, reached) { return mends + [:leave(:exactly([]))] }
   mends + [:keep, :leave(:unknown)]
+}
+
+// Returns true if `reached` is just what some other place of the link's kind used to be.
+fn Model.is_taken_over(self, link: Link, reached: Address) -> Bool {
+  now = @after.filter(each => link.aim_at(each) == reached).map(each => each.topic)
+  @before.any(was => {
+    other = Link { ..link, to: u8(was.topic) }
+    @topics_meant(other) == now and @new_home(other) == reached and @sure_home(other) == reached
+  })
 }
 
 // Returns the one place that has all of the wording that the link led to, if there is one.

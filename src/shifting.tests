@@ -1,5 +1,5 @@
-// Reorders generated steps, changelog entries or chapters, and adds new ones. Their addresses go by
-// position, so the old links still work, but reach other text.
+// Reorders generated steps, changelog entries or chapters, and adds or deletes some. Their
+// addresses go by position, so the old links still work, but reach other text.
 import ./helpers { Files, mend_all }
 
 type Series = steps | changelog | chapters
@@ -106,4 +106,28 @@ test "a corrected link is neither changed nor reported" (book: Book, has_one_lab
   if links.is_empty() { return }
   right = book.links(book.current_order(), has_one_label)
   expect book.run(links, right) == (right, [])
+}
+
+test "a link to a deleted item is reported, whichever other has its address" (book: Book, at: u8) {
+  order = book.earlier_order()
+  if order.size < 2 { return }
+  position = Int(at) % (order.size - 1)
+  address = book.series.address(position)
+  links: List<Text> = ["[see]({address})"]
+  rest = book.current_order().filter(item => order.has(item) and item != order[position])
+  after = book.files(book.folder(), links, rest)
+  (mended, report) = mend_all(book.files("", links, order), after)
+  expect mended == after
+  expect report
+    == ["docs/{book.folder()}i.md:2: {address} is left: it led to something that's gone"]
+}
+
+test "an item that's rewritten in place isn't reported" (book: Book, at: u8) {
+  order = book.earlier_order()
+  if order.is_empty() { return }
+  item = order[Int(at) % order.size]
+  links = book.links(order, has_one_label: false)
+  before = book.files("", links, order)
+  after: Files = before.map(((path, text)) => (path, text.replace("t{item}", "new")))
+  expect mend_all(before, after) == (after, [])
 }

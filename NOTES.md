@@ -69,6 +69,9 @@
 - A link that works and is as it was, words and target, has drifted if at least four fifths of the
   wording that it led to is in another section, or page, and under a fifth is where it leads. Unless
   it can be mended, it's left and reported, with each such place. A "Moved" signpost counts too.
+- Such a link has also drifted if its section or page is gone, and it reaches what was clearly
+  another. It's reported with no candidates. One that was rewritten in place isn't gone, even if it
+  took in a subsection, or a neighbor that makes up less than half of it.
 - For drift, a section's wording is both its opening and all of it with its subsections, and text
   under new subheadings is still where the link leads. A page's wording includes its headings.
 - A link that works stays if any link with its label on that page rightly leads there. An HTML link's

@@ -118,3 +118,8 @@ fn has_better_claim(owner: Lead, lead: Lead, is_blank: Bool) -> Bool {
   if lead.has_same_heading and not owner.has_same_heading and is_supported { return false }
   owner.weight > lead.weight or owner.bonus >= lead.bonus + rival_bonus
 }
+
+// Returns true if the destination stands for the earlier passage, and didn't just take it in.
+pub fn Lead.is_version(self, from: Int, compared: Comparison) -> Bool {
+  @has_same_heading or compared.makes_up(from, @to)
+}

@@ -326,3 +326,25 @@ test "a correction stays, although it looks like another link that was mended" {
 test "no link is mended into a corrected one's old target, which the next run would go by" {
   expect after_new_chapter("[x](2.md) [x](d/1.md)") == "[x](2.md) [x](d/1.md) <unconvincing d/1.md>"
 }
+
+test "a deleted section is gone, even if the one that has its anchor shares its template" {
+  (one, two) = ("## Use\n{b}{c}first\n", "## Use\n{b}{c}second\n")
+  expect after_edit("# X\n{a}{one}{two}", "# X\n{a}{two}") == "<gone>"
+}
+
+test "a deleted section is gone if another was given its heading" {
+  expect after_edit("# X\n{a}## Use\n{b}## Tips\n{c}", "# X\n{a}## Use\n{c}") == "<gone>"
+}
+
+test "a section that was rewritten isn't gone, even if it took in another" {
+  start = "# X\n{a}## Use\n"
+  expect after_edit("{start}{b}### Part\n{c}", start + c) == ""
+  expect after_edit("{start}{b}## Tips\n{c}", "{start}{d}{prose("e")}{c}") == ""
+  expect after_edit("{start}{b}## Tips\n{c}", "{start}{c}## Tips\n{c}") == ""
+  expect after_edit("{start}## Tips\n{c}", start + c) == ""
+}
+
+test "a deleted section's link isn't sent to a third that has its heading" {
+  rest = "## Use\n{c}## Use\n### Part\n{d}"
+  expect after_edit("# X\n{a}## Use\n{b}{rest}", "# X\n{a}{rest}") == "<gone>"
+}

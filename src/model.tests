@@ -276,7 +276,10 @@ fn Model.actions(self, here: Placement, link: Link, target: Target) -> List<Acti
   }
 
   is_gone = @topics_meant(link).all(topic => @topics[topic].fate is :deleted)
-  if is_traced and is_gone and @is_taken_over(link, reached) { return mends + [:leave(:exactly([]))] }
+  if is_traced and is_gone and @is_taken_over(link, reached) {
+    return mends + [:leave(:exactly([]))]
+  }
+
   mends + [:keep, :leave(:unknown)]
 }
 

@@ -11,6 +11,7 @@ pub type Moves {
   candidates: Map<Place, List<Candidate>>,
   inherited: Set<Place>,
   trails: Map<Place, Trail>,  // for pages and headings
+  successors: Set<Place>,
 }
 
 // A tree's wording, page by page and section by section. Only a page's includes its headings, since
@@ -43,7 +44,9 @@ pub fn find(earlier: Tree, current: Tree) -> Moves {
     )
   }
 
-  Moves { candidates, inherited, trails }
+  successors =
+    trails.filter_map((was, trail) => trail.successor(choice.winner(candidates.get(was) else [])))
+  Moves { candidates, inherited, trails, successors: Set.of(successors) }
 }
 
 // Returns the places that are known to have what `was` had. Each copy of a file's contents does.
@@ -61,12 +64,17 @@ pub fn Moves.winner_for(self, place: Place) -> Place? { choice.winner(@candidate
 // Returns true if some place in the earlier copy clearly became this current one.
 pub fn Moves.is_inherited(self, place: Place) -> Bool { @inherited.has(place) }
 
+// Returns true if this current page or section is clearly an earlier one, by its wording.
+pub fn Moves.is_successor(self, place: Place) -> Bool { @successors.has(place) }
+
 // Returns the current places that have nearly all of an earlier one's wording.
 pub fn Moves.new_homes(self, was: Place) -> [Place] { @trails.get(was)?.new_homes else [] }
 
 // Returns true if a link that led to `was`, and reaches `here`, has been parted from its wording.
+// That has either moved, or is gone and another's has taken its place.
 pub fn Moves.has_drifted(self, was: Place, here: Place) -> Bool {
-  @trails.get(was) is some(trail) and trail.has_left(here)
+  @trails.get(was) is some(trail)
+    and (trail.has_left(here) or (trail.is_gone() and @is_successor(here)))
 }
 
 fn read_passages(edit book: Phrasebook, docs: Tree) -> Passages {

@@ -71,8 +71,19 @@ fn find_stay(before: Identity, found: [Lead], after: [Identity]) -> Int? {
 fn trail_of(from: Int, found: [Lead], after: [Identity], compared: Comparison) -> Trail {
   phrases = compared.earlier_wording(Span { start: from, end: from + 1 })
   suspects = found.filter(lead => not lead.is_taken).sorted_by(lead => lead.to)
-  drift.follow(suspects.filter_map(lead => {
+  sightings = suspects.filter_map(lead => {
     whole = try compared.portion(phrases, Span { start: lead.to, end: lead.to + 1 })
-    Sighting { place: :page(after[lead.to].path), own: whole, whole }
-  }))
+    Sighting {
+      place: :page(after[lead.to].path),
+      own: whole,
+      whole,
+      is_version: lead.is_version(from, compared),
+    }
+  })
+
+  // A page whose wording is all boilerplate has no sightings, and goes by its score.
+  drift.follow(
+    sightings,
+    lives_on: sightings.is_empty() and suspects.any(lead => lead.is_convincing()),
+  )
 }

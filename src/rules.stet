@@ -24,7 +24,7 @@ pub spec fn allows(
     // A plausible link is reported only if it's as it was, and only for having drifted.
     :left(reason, _) => not is_right(earlier, current, moves, written, label)
       and (not is_plausible(earlier, current, moves, written, label)
-        or (reason is :doubtful and is_old(earlier, label, written.url())))
+        or (reason is :doubtful | :gone and is_old(earlier, label, written.url())))
     :mended(place, text) => not is_plausible(earlier, current, moves, written, label)
       and (is_broken(current, written) or is_old(earlier, label, written.url()))
       and (any was: Place { moves.winner_for(was) == place })

@@ -67,7 +67,7 @@ pub fn find(earlier: Tree, current: Tree, pages: [PageMove], compared: Compariso
 
     if entry.place is :heading(_, _) {
       suspects = matcher.suspects(own, kept, subsections[from])
-      found.trails[entry.place] = matcher.trail_of(from, suspects, compared)
+      found.trails[entry.place] = matcher.trail_of(from, suspects, subsections[from], compared)
       found.candidates[entry.place] = if kept.is_empty() {
         matcher.scattered(subsections[from])
       } else {
@@ -262,7 +262,13 @@ fn Matcher.suspects(self, own: [Lead], kept: [Lead], subsections: Subsections) -
   found
 }
 
-fn Matcher.trail_of(self, from: Int, suspects: [Lead], compared: Comparison) -> Trail {
+fn Matcher.trail_of(
+  self,
+  from: Int,
+  suspects: [Lead],
+  subsections: Subsections,
+  compared: Comparison,
+) -> Trail {
   span = @before.with_subsections(from)
   phrases = compared.earlier_wording(span)
   own_phrases = compared.earlier_wording(Span { start: from, end: from + 1 })
@@ -273,7 +279,7 @@ fn Matcher.trail_of(self, from: Int, suspects: [Lead], compared: Comparison) -> 
     if lead.has_same_heading { enclosing.extend(@after.all_above(lead.to)) }
   }
 
-  drift.follow(suspects.filter_map(lead => {
+  sightings = suspects.filter_map(lead => {
     to = @after.with_subsections(lead.to)
     whole = try compared.portion(phrases, to)
     own = if span.end == from + 1 { whole } else { compared.portion(own_phrases, to) else whole }
@@ -281,9 +287,14 @@ fn Matcher.trail_of(self, from: Int, suspects: [Lead], compared: Comparison) -> 
       place: @after.entries[lead.to].place,
       own,
       whole,
+      is_version: lead.is_version(from, compared),
       may_be_home: not enclosing.has(lead.to),
     }
-  }))
+  })
+
+  // A section whose wording is all boilerplate has no sightings, and goes by its score.
+  is_matched = sightings.is_empty() and suspects.any(lead => lead.is_convincing())
+  drift.follow(sightings, lives_on: is_matched or not subsections.winners.is_empty())
 }
 
 fn Outline.all_above(self, section: Int) -> List<Int> {

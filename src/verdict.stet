@@ -66,17 +66,23 @@ pub fn judge(survey: Survey, occurrence: Occurrence) -> Verdict {
     result is :untouched
   }
 
-  // Drift is only ever reported. It's no reason to change a link, nor to leave one that's mendable.
+  // Drift is no reason to change a link, and wording that moved is no reason not to mend one.
   claim if result is :mended(_, _) { result == try_to_mend(survey, occurrence) }
-  claim is_correction(survey, occurrence)
-    or try_to_mend(survey, occurrence) is not :mended(_, _)
-    or result is :mended(_, _)
+  claim if try_to_mend(survey, occurrence) is :mended(_, _) {
+    result is :mended(_, _) | :left(:gone, _) or is_correction(survey, occurrence)
+  }
 
   if is_correction(survey, occurrence) { return :untouched }
   decided = try_to_mend(survey, occurrence)
-  if decided is :mended(_, _) { return decided }
   homes = find_drift(survey, occurrence) else return decided
-  :left(:doubtful, homes)
+  is_gone = homes.is_empty()
+
+  // A deleted section's heading may match a third one, which is no more it than this one is.
+  if decided is :mended(place, _) and not (is_gone and survey.moves.is_successor(place)) {
+    return decided
+  }
+
+  :left(if is_gone { :gone } else { :doubtful }, homes)
 }
 
 fn try_to_mend(survey: Survey, occurrence: Occurrence) -> Verdict {
@@ -137,7 +143,8 @@ fn is_correction(survey: Survey, occurrence: Occurrence) -> Bool {
     and survey.corrections.leads_to(written.from, label, here)
 }
 
-// If the link works and is as it was, but has been parted from its wording, returns where that is.
+// If the link works and is as it was, but has been parted from its wording, returns where that is,
+// which is nowhere if it was deleted.
 fn find_drift(survey: Survey, occurrence: Occurrence) -> List<Place>? {
   proved require survey.is_sound()
   claim if result is not none {

@@ -162,6 +162,12 @@ pub fn Comparison.portion(self, phrases: Passage, to: Span) -> Percent? {
   if total == 0 { none } else { 100 * shared / total }
 }
 
+// Returns true if at least half of the current passage's phrases are from the earlier one.
+pub fn Comparison.makes_up(self, from: Int, to: Int) -> Bool {
+  shared = @earlier[from].count(phrase => has_phrase(@current[to], phrase))
+  2 * shared >= @current[to].size
+}
+
 pub fn Comparison.is_blank(self, from: Int) -> Bool { @earlier[from].is_empty() }
 
 pub fn Comparison.is_identical(self, from: Int, to: Int) -> Bool {

@@ -72,6 +72,8 @@
 - Such a link has also drifted if its section or page is gone, and it reaches what was clearly
   another. It's reported with no candidates. One that was rewritten in place isn't gone, even if it
   took in a subsection, or a neighbor that makes up less than half of it.
+- Once a drifted link has been edited, a link with its words on that page is taken for the correction
+  if it reaches a candidate, or stands in its position among them in its section.
 - For drift, a section's wording is both its opening and all of it with its subsections, and text
   under new subheadings is still where the link leads. A page's wording includes its headings.
 - A link that works stays if any link with its label on that page rightly leads there. An HTML link's

@@ -1,65 +1,98 @@
-// Recognizes a reported link once someone has corrected it. That takes care, because it may then
-// look just like another earlier link on its page, whose own destination has moved on.
-import ./origins { Mark }
+// Recognizes a link that had drifted, once someone has corrected it. That takes care, because it
+// may then look just like another earlier link on its page, whose own destination has moved on.
+import ./origins { Mark, Origins, Placed }
 import ./page { Page }
+import ./target
 import ./tree { Place, Tree }
 
-// The earlier links that may be reported with candidates where they wouldn't otherwise fit, by the
-// page that they were carried to.
-pub type Watchlist { pages: Map<Text, Map<Mark, Watched>> = Map() }
+// The corrections on each page that has any.
+pub type Corrections { pages: Map<Text, Corrected> = Map() }
 
-type Watched { copies: Int = 0, candidates: Set<Place> = Set() }
-
-// The watched links that a page has fewer of than it had, and their labels with their candidates.
-pub type Corrections {
-  replaced: Set<(Text, Mark)> = Set(),
-  destinations: Set<(Text, Text, Place)> = Set(),
+type Corrected {
+  replaced: Set<Mark> = Set(),               // the drifted links that the page now has fewer of
+  destinations: Set<(Text, Place)> = Set(),  // their labels, with where they may lead now
 }
 
-pub fn Watchlist.new() -> Watchlist { Watchlist {} }
-
-pub fn Watchlist.add(edit self, homes: Set<Place>, mark: Mark, candidates: [Place]) {
-  if candidates.is_empty() { return }
-  for home in homes {
-    :page(path) = home else continue
-    edit watched = @pages.get_or_insert(path, Map()).get_or_insert(mark, Watched {})
-    watched.copies += 1
-    watched.candidates.extend(candidates)
-  }
-}
-
-pub fn find(watchlist: Watchlist, current: Tree) -> Corrections {
+pub fn find(current: Tree, origins: Origins) -> Corrections {
   var corrections = Corrections {}
-  for path, links in watchlist.pages {
-    copies = count_links(current.pages.get(path) else panic("a link is carried to a current page"))
-    for mark, watched in links {
-      if (copies.get(mark) else 0) >= watched.copies { continue }
-      corrections.replaced.add((path, mark))
-      for place in watched.candidates { corrections.destinations.add((path, mark.label, place)) }
+  for path, found in current.pages {
+    before = origins.arrivals_at(path)
+    var drifted = Map<Mark, List<Place>>()
+    for link in before {
+      here = reached(current, path, link.mark) else continue
+      drifted[link.mark] = origins.find_drift(path, link.section, link.mark, here) else continue
     }
+
+    if drifted.is_empty() { continue }
+    after = links_on(path, found, Set.of(before.map(link => link.section)))
+    corrections.pages[path] = compare(current, path, before, after, drifted)
   }
 
   corrections
 }
 
-fn count_links(found: Page) -> Map<Mark, Int> {
-  var copies = Map<Mark, Int>()
-  for section in found.sections {
-    for link in section.links {
-      copies.increment(Mark { label: link.label, url: found.url(link) })
+// A link counts as just on the page, unless it's in one of `sections`.
+fn links_on(path: Str, found: Page, sections: Set<Place>) -> List<Placed> {
+  var links = List<Placed>()
+  for at, each in found.sections {
+    place = tree.place_of(path, found, at)
+    section: Place = if sections.has(place) { place } else { :page(path) }
+    for link in each.links {
+      links.push(Placed { section, mark: Mark { label: link.label, url: found.url(link) } })
     }
   }
 
-  copies
+  links
 }
 
-// Returns true if a link with this label on the page at `from` may have been corrected to `here`.
-pub fn Corrections.leads_to(self, from: Str, label: Str, here: Place) -> Bool {
-  @destinations.has((from, label, here))
+// `drifted` has the candidates of the links in `before` that would have drifted if left as they
+// were.
+fn compare(
+  current: Tree,
+  path: Str,
+  before: [Placed],
+  after: [Placed],
+  drifted: Map<Mark, List<Place>>,
+) -> Corrected {
+  var corrected = Corrected {}, losses = Map<Mark, Int>()
+  for link in before { losses.increment(link.mark) }
+  for link in after { losses.get_or_insert(link.mark, 0) -= 1 }
+  for mark, candidates in drifted {
+    if losses.get(mark) is some(count) and count > 0 {
+      corrected.replaced.add(mark)
+      for place in candidates { corrected.destinations.add((mark.label, place)) }
+    }
+  }
+
+  // A correction to some other place is known by its position among its section's links with its
+  // label.
+  groups = after.group_by(link => (link.section, link.mark.label))
+  for key, was in before.group_by(link => (link.section, link.mark.label)) {
+    now = groups.get(key) else continue
+    if now.size != was.size { continue }
+    for at, link in was {
+      if not drifted.has(link.mark) or now[at] == link { continue }
+      here = reached(current, path, now[at].mark) else continue
+      corrected.destinations.add((link.mark.label, here))
+    }
+  }
+
+  corrected
+}
+
+fn reached(current: Tree, from: Str, mark: Mark) -> Place? {
+  current.resolve(from, try target.parse(mark.url))
+}
+
+// Returns true if this link on the page at `from` may be a correction.
+pub fn Corrections.includes(self, current: Tree, from: Str, mark: Mark) -> Bool {
+  @pages.get(from) is some(corrected)
+    and reached(current, from, mark) is some(here)
+    and corrected.destinations.has((copy mark.label, here))
 }
 
 // Returns true if writing this link on the page at `from` would hide a correction from the next
 // run.
 pub fn Corrections.is_undone_by(self, from: Str, mark: Mark) -> Bool {
-  @replaced.has((from, copy mark))
+  @pages.get(from) is some(corrected) and corrected.replaced.has(mark)
 }

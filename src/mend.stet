@@ -32,7 +32,7 @@ pub fn plan(earlier: Tree, current: Tree) -> List<Repair> {
     unchanged,
     moves: found_moves,
     origins: found_origins,
-    corrections: corrections.find(found_origins.watchlist, current),
+    corrections: corrections.find(current, found_origins),
   }
 
   var repairs = List<Repair>()

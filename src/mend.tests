@@ -348,3 +348,16 @@ test "a deleted section's link isn't sent to a third that has its heading" {
   rest = "## Use\n{c}## Use\n### Part\n{d}"
   expect after_edit("# X\n{a}## Use\n{b}{rest}", "# X\n{a}{rest}") == "<gone>"
 }
+
+test "corrections may just exchange two links' targets" {
+  before: Files = [
+    ("from.md", "[x](2.md) [x](1.md)"),
+    ("1.md", "# One\n{a}"),
+    ("2.md", "# Two\n{b}"),
+  ]
+  pages: Files = [("1.md", "# One\n{c}"), ("2.md", "# Two\n{a}"), ("3.md", "# Three\n{b}")]
+  expect mended("from.md", before, pages + [before[0]])
+    == "[x](2.md) [x](1.md) <doubtful 3.md> <doubtful 2.md>"
+  expect mended("from.md", before, pages + [("from.md", "[x](1.md) [x](2.md)")])
+    == "[x](1.md) [x](2.md)"
+}

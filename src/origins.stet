@@ -3,7 +3,6 @@
 part proofs/origins
 
 import ./choice
-import ./corrections { Watchlist }
 import ./inlines { Link }
 import ./moves { Moves }
 import ./page { Page }
@@ -17,6 +16,9 @@ pub data Meaning { place: Place, form: Form }
 
 // What can be recognized of a link after it has been carried elsewhere.
 pub data Mark { label: Text, url: List<u8> }
+
+// A link in a section of a current page, or just on the page if it's not known where.
+pub data Placed { section: Place, mark: Mark }
 
 // How well a current place stands for what an earlier link led to.
 pub type Fit =
@@ -36,7 +38,8 @@ pub type Origins {
   // The earlier pages that each current page has wording from, and the targets on those.
   sources: Map<Text, Set<Text>> = Map(),
   urls: Map<Text, Set<List<u8>>> = Map(),
-  pub readonly watchlist: Watchlist = Watchlist(),
+  // The links that were carried to each current page, in their earlier order.
+  arrivals: Map<Text, List<Placed>> = Map(),
 }
 
 pub fn trace_links(earlier: Tree, moves: Moves) -> Origins {
@@ -105,6 +108,7 @@ fn Origins.add_links(edit self, path: Str, found: Page, section: Int, homes: Set
     }
 
     mark = Mark { label: link.label, url: found.url(link) }
+    @add_arrival(homes, mark)
     meaning = @meaning_from(path, target.parse(mark.url) else continue)
     @urls.get_or_insert(path, Set()).add(mark.url)
     edit agreed = @anywhere.get_or_insert(mark, meaning)
@@ -114,9 +118,15 @@ fn Origins.add_links(edit self, path: Str, found: Page, section: Int, homes: Set
       if meaning is some(known) { meanings.push_unique(known) }
     }
 
-    known = meaning else continue
-    @add_fitting(homes, mark.label, @successors(known.place))
-    @watchlist.add(homes, mark, @unlikely_homes(known.place))
+    if meaning is some(known) { @add_fitting(homes, mark.label, @successors(known.place)) }
+  }
+}
+
+fn Origins.add_arrival(edit self, homes: Set<Place>, mark: Mark) {
+  for home in homes {
+    :page(path) = home else continue
+    section = homes.keys().first_where(each => each is :heading(on, _) and on == path) else home
+    @arrivals.get_or_insert(path, []).push(Placed { section, mark })
   }
 }
 
@@ -130,12 +140,6 @@ fn Origins.successors(self, was: Place) -> List<Fit> {
   if was is :unseen(_) { places.push(was) }
   faithful = places.filter(place => not @moves.has_drifted(was, place)) + @moves.new_homes(was)
   places.map(place => Fit.plausible(place)) + faithful.map(place => Fit.faithful(place))
-}
-
-// Returns where the wording of `was` has gone, if the scores favor what's left in its place.
-fn Origins.unlikely_homes(self, was: Place) -> List<Place> {
-  likely = Set.of(choice.plausible(@moves.candidates_for(was)))
-  @moves.new_homes(was).filter(home => not likely.has(home))
 }
 
 fn Origins.add_fitting(edit self, homes: Set<Place>, label: Str, places: [Fit]) {
@@ -162,6 +166,36 @@ pub fn Origins.carried_meanings(self, section: Place, mark: Mark) -> List<Meanin
 // Returns true if a link with this label was carried to the page, and may have meant `place`.
 pub fn Origins.fits(self, path: Str, label: Str, place: Fit) -> Bool {
   @fitting.get(path)?.get(label) is some(places) and places.has(place)
+}
+
+pub fn Origins.arrivals_at(self, path: Str) -> [Placed] { @arrivals.get(path) else [] }
+
+// If a link in `section` is as it was, but reaches `here` and not its wording, returns where that
+// is, which is nowhere if it was deleted.
+pub fn Origins.find_drift(
+  self,
+  from: Str,
+  section: Place,
+  mark: Mark,
+  here: Place,
+) -> List<Place>? {
+  claim if result is not none {
+    @has_seen(mark)
+      and not (@fits(from, mark.label, :plausible(here))
+        and @fits(from, mark.label, :faithful(here)))
+  }
+
+  is_right = @fits(from, mark.label, :plausible(here)) and @fits(from, mark.label, :faithful(here))
+  if is_right or here is :unseen(_) or not @has_seen(mark) { return none }
+
+  meanings = try @carried_meanings(section, mark)
+  if meanings.is_empty() or not meanings.all(each => @moves.has_drifted(each.place, here)) {
+    return none
+  }
+
+  var homes = Set<Place>()
+  for meaning in meanings { homes.extend(@moves.new_homes(meaning.place)) }
+  homes.keys()
 }
 
 // Returns true if some earlier link had this label and this target.

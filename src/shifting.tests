@@ -140,19 +140,18 @@ test "a reported link may be corrected to any address, even another link's old o
 ) {
   order = book.earlier_order()
   if order.size < 2 { return }
-  rest = book.current_order().filter(item => item != order[Int(deleted) % order.size])
-  links = [linked.0, linked.1].map(at => "[here]({book.series.address(Int(at) % order.size)})")
+  (gone, first) = (Int(deleted) % order.size, Int(linked.0) % order.size)
+  rest = book.current_order().filter(item => item != order[gone])
+  links = [first, Int(linked.1) % order.size].map(at => "[here]({book.series.address(at)})")
+  corrected = "[here]({book.series.address(Int(chosen) % rest.size)})"
+  if first >= rest.size or corrected == links[0] { return }
+
   before = book.files("", links, order)
   (mended, report) = mend_all(before, book.files("", links, rest))
-  corrected = "[here]({book.series.address(Int(chosen) % rest.size)})"
-  is_drift = report.first() is some(line)
-    and line.starts_with("docs/i.md:2:")
-    and (line.ends_with("gone") or line.ends_with("moved"))
-  address = links[0].trim_prefix("[here](").trim_suffix(")")
-  is_working = List.filled_by(rest.size, at => book.series.address(at)).has(address)
-  if not is_drift or not is_working or corrected == links[0] { return }
+  line = report.first_where(each => each.starts_with("docs/i.md:2:")) else return
+  if not line.ends_with(if first == gone { "gone" } else { "moved" }) { return }
 
   (again, said) = mend_all(before, book.files("", [corrected, mended[0].1.lines()[2]], rest))
   expect again[0].1.lines()[1] == corrected
-  expect not said.any(line => line.starts_with("docs/i.md:2:"))
+  expect not said.any(each => each.starts_with("docs/i.md:2:"))
 }

@@ -137,14 +137,10 @@ fn try_to_mend(survey: Survey, occurrence: Occurrence) -> Verdict {
 }
 
 fn is_correction(survey: Survey, occurrence: Occurrence) -> Bool {
-  Occurrence { written, label, .. } = occurrence
-  target.parse(written.url()) is some(link)
-    and survey.current.resolve(written.from, link) is some(here)
-    and survey.corrections.leads_to(written.from, label, here)
+  survey.corrections.includes(survey.current, occurrence.written.from, occurrence.mark())
 }
 
-// If the link works and is as it was, but has been parted from its wording, returns where that is,
-// which is nowhere if it was deleted.
+// Returns the candidates for a link that works, but has drifted.
 fn find_drift(survey: Survey, occurrence: Occurrence) -> List<Place>? {
   proved require survey.is_sound()
   claim if result is not none {
@@ -154,25 +150,12 @@ fn find_drift(survey: Survey, occurrence: Occurrence) -> List<Place>? {
       )
   }
 
-  Occurrence { written, label, section } = occurrence
+  from = occurrence.written.from
   mark = occurrence.mark()
   link = try target.parse(mark.url)
-  here = try survey.current.resolve(written.from, link)
-  if here is :unseen(_)
-      or survey.is_beyond_doubt(written.from, link, here)
-      or survey.origins.fits(written.from, label, :faithful(here))
-      or not survey.origins.has_seen(mark) {
-    return none
-  }
-
-  meanings = try survey.origins.carried_meanings(section, mark)
-  if meanings.is_empty() or not meanings.all(each => survey.moves.has_drifted(each.place, here)) {
-    return none
-  }
-
-  var homes = Set<Place>()
-  for meaning in meanings { homes.extend(survey.moves.new_homes(meaning.place)) }
-  homes.keys()
+  here = try survey.current.resolve(from, link)
+  if survey.is_beyond_doubt(from, link, here) { return none }
+  survey.origins.find_drift(from, occurrence.section, mark, here)
 }
 
 fn assess(survey: Survey, occurrence: Occurrence) -> Standing {

@@ -245,3 +245,16 @@ test "a link whose anchor was taken by another section is reported" with scenari
     """
   check_run(before, after, [], 1, expected)
 }
+
+test "HTML links to pages that swapped names are mended" with scenarios {
+  links = "<a href=\"a.md\">Install</a>\n<a href=\"b.md\">Billing</a>\n"
+  swapped = "<a href=\"b.md\">Install</a>\n<a href=\"a.md\">Billing</a>\n"
+  (one, other) = ("# Install\n{download}", "# Billing\n{invoices}")
+  check_run(
+    [("i.md", links), ("a.md", one), ("b.md", other)],
+    [("i.md", links), ("b.md", one), ("a.md", other)],
+    [("i.md", swapped)],
+    0,
+    "docs/i.md:1: a.md -> b.md\ndocs/i.md:2: b.md -> a.md\nMended 2 links in 1 page.\n",
+  )
+}

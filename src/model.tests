@@ -266,7 +266,7 @@ fn Model.actions(self, here: Placement, link: Link, target: Target) -> List<Acti
   // if another link with its label rightly leads there.
   is_mistakable = @topics
     .flat_map(topic => topic.links())
-    .any(other => share_label(link, other) and @homes(other).has(reached))
+    .any(other => link.is_common and other.is_common and @homes(other).has(reached))
 
   is_traced = @topics[here.topic].fate is :moved(_) | :reworded(_) and not is_mistakable
   if is_traced and @sure_home(link) is not none and not link.is_to_page { return repairs }
@@ -313,11 +313,4 @@ fn Model.repairs(self, from: Str, link: Link) -> List<Action> {
   }
 
   homes.map(home => Action.mend(home)) + [:leave(:unknown)]
-}
-
-// HTML links are all alike, since the wording between their tags isn't taken for a label.
-fn share_label(one: Link, other: Link) -> Bool {
-  is_html = one.style.syntax is :html | :bare_html
-  is_html == (other.style.syntax is :html | :bare_html)
-    and (is_html or (one.is_common and other.is_common))
 }

@@ -77,7 +77,8 @@
 - For drift, a section's wording is both its opening and all of it with its subsections, and text
   under new subheadings is still where the link leads. A page's wording includes its headings.
 - A link that works stays if any link with its label on that page rightly leads there. An HTML link's
-  label is just its tag's name.
+  label is the words between its tags, or else its tag's name. An image's `alt` counts as words, also
+  for a link around it.
 - A link that was broken in the earlier copy too is reported, and counts toward exit code 1.
 - If a page's new targets would change how it reads, none of them is written.
 - If a page can't be saved, or someone edits it during the run, its links are reported as left, the

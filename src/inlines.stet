@@ -1,13 +1,21 @@
 // Separates a block's wording from its links.
 import ./blocks { run_size }
 import ./link_syntax { Site, is_escape }
-import ./tags
+import ./tags { Tag }
 
 // `label` is the wording that the link is attached to.
 pub data Link { site: Site, label: Text }
 
 // An id that an HTML tag gives to the place at `wording_at` in the wording.
 pub data Anchor { id: Text, wording_at: Int }
+
+// Something at `wording_at` in the wording that bears on a link's words, but isn't among them.
+pub data Cue { wording_at: Int, kind: CueKind }
+
+pub type CueKind =
+  | opening(name: Text, sites: List<Int>)  // a tag with links, and where their targets begin
+  | closing(name: Text)
+  | image(description: Text)
 
 // How much wording, and how many anchors, come before some point in a block.
 pub data Position { wording: Int = 0, anchors: Int = 0 }
@@ -21,6 +29,7 @@ pub data Inlines {
   links: List<Link> = [],
   anchors: List<Anchor> = [],
   headings: List<Heading> = [],
+  cues: List<Cue> = [],
 }
 
 pub fn Inlines.end(self) -> Position { Position { wording: @wording.size, anchors: @anchors.size } }
@@ -36,8 +45,8 @@ pub fn Inlines.excerpt(self, start: Position, end: Position) -> Inlines {
 }
 
 // A `[` or `![` that hasn't been closed. Its label begins at `at`, and at `wording_at` in the
-// wording.
-type Opener { at: Int, wording_at: Int, is_image: Bool }
+// wording, after `cues` of the cues.
+type Opener { at: Int, wording_at: Int, cues: Int, is_image: Bool }
 
 type Scanner {
   text: [u8],
@@ -134,17 +143,38 @@ fn Scanner.read_angle_bracket(edit self) {
     return
   }
 
+  @add_tag(tag)
+  @at = tag.end
+}
+
+// A link's label is its tag's `alt`, or else its name, unless `labels` finds words inside it.
+fn Scanner.add_tag(edit self, tag: Tag) {
+  alt = tag.attributes.first_where(attribute => attribute.name == "alt")
+  description = alt.map(attribute => link_syntax.label_key(@value_at(attribute.value))) else ""
+  label = if description.is_empty() { "<{tag.name}>" } else { description }
+  var sites = List<Int>()
   for attribute in tag.attributes {
     site = attribute.value
     if attribute.name is "href" | "src" {
-      @found.links.push(Link { site, label: "<{tag.name}>" })
+      @found.links.push(Link { site, label })
+      if attribute.name == "href" { sites.push(site.start) }
     } else if attribute.name == "id" or (attribute.name == "name" and tag.name == "a") {
-      id = link_syntax.unescape(@text[site.start..site.end], site.wrapping).utf8_lossy()
+      id = @value_at(site).utf8_lossy()
       @found.anchors.push(Anchor { id, wording_at: @found.wording.size })
     }
   }
 
-  @at = tag.end
+  if not description.is_empty() { @add_cue(:image(description)) }
+  if tag.role is :opening and not sites.is_empty() { @add_cue(:opening(tag.name, sites)) }
+  if tag.role is :closing { @add_cue(:closing(tag.name)) }
+}
+
+fn Scanner.value_at(self, site: Site) -> List<u8> {
+  link_syntax.unescape(@text[site.start..site.end], site.wrapping)
+}
+
+fn Scanner.add_cue(edit self, kind: CueKind) {
+  @found.cues.push(Cue { wording_at: @found.wording.size, kind })
 }
 
 // A URL in angle brackets is shown whole, whatever brackets it has in it.
@@ -183,7 +213,12 @@ fn is_in_word(c: u8) -> Bool { c.is_letter() or c.is_digit() or c > 127 }
 
 fn Scanner.open_bracket(edit self, is_image: Bool) {
   @keep(if is_image { 2 } else { 1 })
-  @openers.push(Opener { at: @at, wording_at: @found.wording.size, is_image })
+  @openers.push(Opener {
+    at: @at,
+    wording_at: @found.wording.size,
+    cues: @found.cues.size,
+    is_image,
+  })
 }
 
 fn Scanner.close_bracket(edit self, defined: Set<Text>) {
@@ -193,8 +228,7 @@ fn Scanner.close_bracket(edit self, defined: Set<Text>) {
   if not opener.is_image and opener.at < @last_link_at { return }
 
   if link_syntax.inline_target(@text, @at) is some((site, end)) {
-    label = @found.wording[opener.wording_at..@found.wording.size - 1]
-    @found.links.push(Link { site, label: link_syntax.label_key(label) })
+    @found.links.push(Link { site, label: @label_from(opener) })
     @at = end
   } else {
     @at = reference_end(@text, opener.at, close, defined) else return
@@ -202,12 +236,25 @@ fn Scanner.close_bracket(edit self, defined: Set<Text>) {
 
   if opener.is_image {
     // An image's description isn't shown, so it isn't part of a heading's anchor.
+    description = @label_from(opener)
     @found.wording.truncate(opener.wording_at)
+    @found.cues.truncate(opener.cues)
+    @add_cue(:image(description))
     while @underscores.last() is some(at) and at >= opener.wording_at { _ = @underscores.pop() }
     @found.anchors.retain(anchor => anchor.wording_at < opener.wording_at)
   } else {
     @last_link_at = opener.at
   }
+}
+
+// Returns the words between the brackets that have just closed. A link's include its images'.
+fn Scanner.label_from(self, opener: Opener) -> Text {
+  var words = copy @found.wording[opener.wording_at..@found.wording.size - 1]
+  for cue in @found.cues[opener.cues..] {
+    if not opener.is_image and cue.kind is :image(description) { words.extend(" {description}") }
+  }
+
+  link_syntax.label_key(words)
 }
 
 // If the brackets around `start..close` begin `[text][label]`, `[label][]` or `[label]`, and the

@@ -7,7 +7,7 @@ fn links(text: Str) -> Text {
 
 test "links and images" {
   expect links("See [The\n`a]` Guide](a.md 'x') and ![b](b.png).") == "the a] guide=a.md b=b.png"
-  expect links("[![badge](b.svg)](a.md)") == "badge=b.svg ![=a.md"
+  expect links("[![badge](b.svg)](a.md)") == "badge=b.svg ![ badge=a.md"
   expect links("[a [b] c](d)") == "a [b] c=d"
 }
 
@@ -31,7 +31,7 @@ test "the wording leaves out targets and the descriptions of images" {
 
 test "HTML has links and anchors too" {
   expect links(`<A class=x HREF = "a.md">a</A> <img alt='[b](c)' src=d.png />`)
-    == "<a>=a.md <img>=d.png"
+    == "<a>=a.md [b](c)=d.png"
   expect read(`a <a name="b"></a>c<p id='d' name=e>`).anchors
     == [Anchor { id: "b", wording_at: 2 }, Anchor { id: "d", wording_at: 3 }]
   expect wording("<b>a</b> < c <!-- d -->") == "a < c "

@@ -2,6 +2,7 @@
 import unicode
 import ./blocks { Block }
 import ./inlines { Inlines, Link, Position }
+import ./labels
 import ./link_syntax
 import ./names { Dialect }
 
@@ -27,7 +28,11 @@ pub data Page {
 
 const anchor_level = 7
 
-type Builder { sections: List<Section> = [Section {}], slug_uses: Map<Text, Int> = Map() }
+type Builder {
+  sections: List<Section> = [Section {}],
+  slug_uses: Map<Text, Int> = Map(),
+  labels: labels.Reader = labels.Reader(),
+}
 
 pub fn parse(take bytes: List<u8>, dialect: Dialect) -> Page {
   claim result.bytes == old bytes
@@ -42,6 +47,7 @@ pub fn parse(take bytes: List<u8>, dialect: Dialect) -> Page {
   for block in layout.blocks { builder.add_block(block, layout.text[..block.end], defined) }
 
   var sections = take builder.sections
+  set_labels(edit sections, builder.labels)
   set_parents(edit sections)
   anchors = index_anchors(edit sections)
   Page { bytes, dialect, sections, anchors }
@@ -60,10 +66,17 @@ pub fn Page.url(self, link: Link) -> List<u8> {
 }
 
 fn Builder.add_block(edit self, block: Block, text: [u8], defined: Set<Text>) {
+  found = match block.kind {
+    :heading(_) | :paragraph => inlines.scan(text, block.start, defined)
+    :html => inlines.scan_html(text, block.start)
+    :code | :definition(_) => Inlines {}
+  }
+
+  @labels.add(found)
   match block.kind {
-    :heading(level) => @add_heading(level, inlines.scan(text, block.start, defined))
-    :paragraph => @add_text(inlines.scan(text, block.start, defined))
-    :html => @add_html(inlines.scan_html(text, block.start))
+    :heading(level) => @add_heading(level, found)
+    :paragraph => @add_text(found)
+    :html => @add_html(found)
     :code => @add_wording(text[block.start..])
     :definition(definition) => @add_links([Link { site: definition.site, label: definition.label }])
   }
@@ -153,6 +166,12 @@ fn Builder.numbered(edit self, title: Str) -> Text {
 
   @slug_uses[anchor] = 0
   anchor
+}
+
+fn set_labels(edit sections: List<Section>, found: labels.Reader) {
+  for edit section in sections {
+    for edit link in section.links { link.label = found.label_at(link.site.start) else continue }
+  }
 }
 
 fn set_parents(edit sections: List<Section>) {

@@ -55,6 +55,8 @@ table Piece  | text: Str {
   underscore | "_"
   backslash  | "\\"
   anchor     | "<a id=c href=d>"
+  anchor_end | "</a>"
+  picture    | "<img alt=e src=f>"
   comment    | "<!--"
   html_start | "<h2>"
   html_end   | "</h2>"
@@ -133,4 +135,23 @@ test "a page as people write them" {
       "img/logo.svg", "https://example.com/badge.svg", "../ci.md#status", "dry run.md#n", "faq.md",
       "./NOTES.md",
     ]
+}
+
+test "an HTML link has the label of a Markdown link with its words" {
+  page = read(
+    each(
+      "[Q & A](a.md)",
+      "<a href=a.md>Q &amp;\n<i>a</i></a>",
+      "<img alt='Q &amp; A' src=a.md>",
+      "<link href=b.css><a href=a.md><img src=c.png alt=Q> & A</a> more</a>",
+    )
+  )
+
+  links = page.sections[0].links.filter(link => page.url(link) == "a.md")
+  expect links.map(link => link.label) == ["q & a"]
+}
+
+test "an HTML link with no words goes by its tag's name" {
+  page = read("<a href=a></a> <img alt='' src=b> <Card href=c /> <Card>d</Card> <a href=e>f")
+  expect page.sections[0].links.map(link => link.label) == ["<a>", "<img>", "<card>", "<a>"]
 }

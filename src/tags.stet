@@ -5,7 +5,9 @@ import ./names { Dialect }
 pub data Attribute { name: Text, value: Site }
 
 // A comment or a declaration counts as a tag with no name. A script's tag runs to the script's end.
-pub data Tag { name: Text = "", attributes: List<Attribute> = [], end: Int }
+pub data Tag { name: Text = "", role: Role = :whole, attributes: List<Attribute> = [], end: Int }
+
+pub type Role = opening | closing | whole
 
 // An HTML block ends at a blank line, or else with the line that holds a certain text. In MDX, a
 // tag is a block by itself, and ends with the line that ends in `>`.
@@ -60,15 +62,16 @@ pub fn read(text: [u8], start: Int) -> Tag? {
   closer = opaque_end(text[start..]) else return read_element(text, start)
   end = start + try find_end(text[start..], closer)
   opening = read_element(text[..end], start) else return Tag { end }
-  Tag { ..opening, end }
+  Tag { ..opening, role: :whole, end }
 }
 
 fn read_element(text: [u8], start: Int) -> Tag? {
   (name, name_end) = try read_name(text, start)
+  role: Role = if text[start + 1] == '/' { :closing } else { :opening }
   var attributes = List<Attribute>(), at = name_end
   loop {
     next = text.skip(at, spaces)
-    if text[next..].starts_with(">") { return Tag { name, attributes, end: next + 1 } }
+    if text[next..].starts_with(">") { return Tag { name, role, attributes, end: next + 1 } }
     if text[next..].starts_with("/>") { return Tag { name, attributes, end: next + 2 } }
     if next == at { return none }
 

@@ -258,3 +258,31 @@ test "HTML links to pages that swapped names are mended" with scenarios {
     "docs/i.md:1: a.md -> b.md\ndocs/i.md:2: b.md -> a.md\nMended 2 links in 1 page.\n",
   )
 }
+
+test "each address in a srcset is mended" with scenarios {
+  text = """
+    # Logo
+    {download}
+    <picture>
+    <source media="(prefers-color-scheme: dark)" srcset="img/dark.svg">
+    <img alt="Logo" src="img/light.svg" srcset="img/light.svg 1x, img/big.svg 2x">
+    </picture>
+
+    """
+  pictures: Files = [("img/dark.svg", "<svg>dark</svg>"), ("img/light.svg", "<svg>light</svg>")]
+  expected = """
+    docs/s/a.md:5: img/dark.svg -> ../img/dark.svg
+    docs/s/a.md:6: img/light.svg -> ../img/light.svg
+    docs/s/a.md:6: img/light.svg -> ../img/light.svg
+    docs/s/a.md:6: img/big.svg -> ../img/big%20one.svg
+    Mended 4 links in 1 page.
+
+    """
+  check_run(
+    pictures + [("a.md", text), ("img/big.svg", "<svg>big</svg>")],
+    pictures + [("s/a.md", text), ("img/big one.svg", "<svg>big</svg>")],
+    [("s/a.md", text.replace("img/", "../img/").replace("big", "big%20one"))],
+    0,
+    expected,
+  )
+}

@@ -41,7 +41,8 @@
   inside. With a new label it's only reported. It stays if a link with its label always led there.
 - `#` and `#top` mean the top of whichever page they're on, even if a heading called Top has moved.
 - A target with a scheme, a leading `/` or a `{` isn't relative.
-- Wiki links, `srcset`, and Markdown inside an HTML block aren't links. The indented text of a MkDocs
+- Each address in a `srcset` is a link. A space or a comma in its new target is escaped.
+- Wiki links and Markdown inside an HTML block aren't links. The indented text of a MkDocs
   note or tab, or of a footnote, isn't code.
 - In an .mdx page, the text between tags is Markdown, and indented text isn't code.
 - A heading's anchor is GitHub's, or the one in a trailing `{#id}`. A fragment may be in any case if

@@ -158,6 +158,10 @@ fn Scanner.add_tag(edit self, tag: Tag) {
     if attribute.name is "href" | "src" {
       @found.links.push(Link { site, label })
       if attribute.name == "href" { sites.push(site.start) }
+    } else if attribute.name == "srcset" {
+      for address in tags.srcset_addresses(@text, site) {
+        @found.links.push(Link { site: address, label })
+      }
     } else if attribute.name == "id" or (attribute.name == "name" and tag.name == "a") {
       id = @value_at(site).utf8_lossy()
       @found.anchors.push(Anchor { id, wording_at: @found.wording.size })

@@ -3,7 +3,7 @@ import html
 import unicode
 
 // What a target is written inside, which decides the characters that it may hold as they are.
-pub type Wrapping = bare | angle_brackets | quoted_attribute | bare_attribute
+pub type Wrapping = bare | angle_brackets | quoted_attribute | bare_attribute | srcset
 
 // Where a link's target is in its page, without the brackets or quotes around it.
 pub data Site { start: Int, end: Int, wrapping: Wrapping }

@@ -145,7 +145,8 @@ fn escape(url: [u8], written: Written) -> List<u8> {
 fn would_end_target(c: u8, url: [u8], written: Written) -> Bool {
   match c {
     '(' | ')' => written.wrapping is :bare and not is_balanced(url)
-    ' ' => written.wrapping is :bare | :bare_attribute
+    ' ' => written.wrapping is :bare | :bare_attribute | :srcset
+    ',' => written.wrapping is :srcset
     '"' | '\'' | '=' | '`' | '|' => not written.text.has(c)
     else => c < ' ' or c is '<' | '>' | '\\'
   }

@@ -19,6 +19,7 @@ const attribute_characters =
   ascii_set_where(c => c > ' ' and c is not '"' | '\'' | '<' | '>' | '=' | '/' | '(' | '[' | '`')
 
 const value_ends = ascii_set(" \t\r\n\"'=<>`")
+const srcset_separators = ascii_set(" \t\r\n,")
 
 // Each of these begins something whose contents aren't markup, and is followed by what ends it.
 const opaque: List<(Text, Text)> = [
@@ -130,4 +131,30 @@ fn read_value(text: [u8], start: Int) -> (Site, Int)? {
 
   end = start + text[start..].find_in_or_end(value_ends)
   if end > start { (Site { start, end, wrapping: :bare_attribute }, end) } else { none }
+}
+
+// Returns the addresses in a value such as `a.png, b.png 2x`. As in a browser, a comma is part of
+// an address unless it's at its end.
+pub fn srcset_addresses(text: [u8], value: Site) -> List<Site> {
+  list = text[..value.end]
+  var addresses = List<Site>(), start = list.skip(value.start, srcset_separators)
+  while start < list.size {
+    word = list[start..start + list[start..].find_in_or_end(spaces)]
+    end = start + word.trim_end_chars(",").size
+    addresses.push(Site { start, end, wrapping: :srcset })
+    start = list.skip(descriptor_end(list, start, end), srcset_separators)
+  }
+
+  addresses
+}
+
+// Returns the first comma after an address that isn't inside a template's placeholder.
+fn descriptor_end(list: [u8], start: Int, address_end: Int) -> Int {
+  var depth = 0
+  for at in start..list.size {
+    if list[at] == '{' { depth += 1 } else if list[at] == '}' { depth -= 1 }
+    if list[at] == ',' and at >= address_end and depth <= 0 { return at }
+  }
+
+  list.size
 }

@@ -286,3 +286,35 @@ test "each address in a srcset is mended" with scenarios {
     expected,
   )
 }
+
+// Checks a run after a.md was moved to s/a.md, with a page at `path` that stayed as it was.
+fn check_move(path: Str, text: Str, mended: Str, report: Str) {
+  moved = "# Install\n{download}"
+  check_run(
+    [(path, text), ("a.md", moved)],
+    [(path, text), ("s/a.md", moved)],
+    [(path, mended)],
+    0,
+    report,
+  )
+}
+
+const components = """
+  # Start
+  {password}
+  <Card icon=\{<X />} href="a.md">Go</Card>
+
+  <Link to="a.md">Install</Link>
+
+  """
+
+const components_report = """
+  docs/m.mdx:4: a.md -> s/a.md
+  docs/m.mdx:6: a.md -> s/a.md
+  Mended 2 links in 1 page.
+
+  """
+
+test "the links of MDX components are mended" with scenarios {
+  check_move("m.mdx", components, components.replace("a.md", "s/a.md"), components_report)
+}

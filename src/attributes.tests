@@ -38,3 +38,53 @@ test "every address in a srcset is mended, and keeps its size" (
   expect mend_all(before + [linking], after + [linking]).0
     == after + [(page, "{start}=' {now}' />")]
 }
+
+// An attribute of an MDX component. URL is a link, and CODE only looks like one.
+table Attribute | text: Str {
+  href          | `href="URL"`
+  to            | `to='URL'`
+  flag          | `open`
+  title         | `title="a > b={"`
+  element       | `icon={<X />}`
+  picture       | `icon={<Y a={<img src="URL" />} src='URL' />}`
+  object        | `style={{ a: "}", b: '>' }}`
+  function      | `onClick={() => a > b}`
+  spread        | `{...{ a: 1 }}`
+  computed      | `src={"CODE"}`
+  prose         | `label={<b>Don't</b>}`
+  comment       | `note={/* ' <a href="CODE"> */ 1}`
+  sample        | "code=\{`<a href='CODE'>}`}"
+  lines         | "footer=\{\n  <X />\n\n}"
+}
+
+table Layout   | between: Str | after: Str {
+  one_line     | " "          | ">Go</NAME>"
+  several      | "\n  "       | "\n>\n  Go\n</NAME>"
+  self_closing | "\n  "       | " />"
+}
+
+data Component { attributes: Attributes, layout: Layout, is_dotted: Bool, is_quoted: Bool }
+type Attributes = List<Attribute> where it.size <= 4
+
+fn Component.text(self) -> Text {
+  var tag = "<NAME"
+  for at, attribute in @attributes {
+    tag.add("{if at == 0 { " " } else { @layout.between }}{attribute.text}")
+  }
+
+  text = "{tag}{@layout.after}\n\n[Next](URL)".replace("NAME", if @is_dotted { "A.B" } else { "A" })
+  if @is_quoted { "> " + text.replace("\n", "\n> ") } else { text }
+}
+
+test "a component's quoted links are mended, whatever else it has" (component: Component) {
+  text = component.text().replace("CODE", "a.png")
+  linking = ("i.mdx", text.replace("URL", "a.png"))
+  expect mend_all([linking, ("a.png", "1")], [linking, ("b.png", "1")]).0[0].1
+    == text.replace("URL", "b.png")
+}
+
+test "outside MDX, `to` isn't a link" {
+  linking = ("i.md", "<Link to='a.png'>Go</Link>")
+  after: Files = [linking, ("b.png", "1")]
+  expect mend_all([linking, ("a.png", "1")], after) == (after, [])
+}

@@ -1,5 +1,6 @@
 // Splits a Markdown page into blocks, by CommonMark's rules and GitHub's for tables and footnotes.
 // This decides which text can hold links, and which is code that only looks as if it did.
+import ./expressions
 import ./link_syntax { Definition, spaces }
 import ./names { Dialect }
 import ./tags
@@ -27,6 +28,7 @@ type Parser {
   blocks: List<Block> = [],
   containers: List<Container> = [],
   open: Open = :nothing,
+  expression_end: Int = 0,  // of the latest expression in an MDX tag
 }
 
 // The unread part of a line. `column` is that of `at`, and `margin` is where its container begins.
@@ -258,7 +260,11 @@ fn Parser.continue_html(edit self, line: Line, ending: tags.BlockEnd) {
   @blocks[@blocks.size - 1].end = line.end
   is_last = match ending {
     :blank_line => line.is_blank()
-    :bracket => line.is_blank() or @text[line.end - 1] == '>'
+    :bracket => {
+      start = max(line.at, @expression_end)
+      if expressions.last_end(@text, start, line.end) is some(end) { @expression_end = end }
+      line.end >= @expression_end and (line.is_blank() or @text[line.end - 1] == '>')
+    }
     :text(closer) => tags.find_end(@text[line.at..line.end], closer) is not none
   }
 

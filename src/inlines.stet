@@ -1,6 +1,7 @@
 // Separates a block's wording from its links.
 import ./blocks { run_size }
 import ./link_syntax { Site, is_escape }
+import ./names { Dialect }
 import ./tags { Tag }
 
 // `label` is the wording that the link is attached to.
@@ -51,6 +52,7 @@ type Opener { at: Int, wording_at: Int, cues: Int, is_image: Bool }
 type Scanner {
   text: [u8],
   at: Int,
+  dialect: Dialect,
   found: Inlines = Inlines {},
   openers: List<Opener> = [],
   last_link_at: Int = 0,        // Links don't nest, so no `[` before this can begin one.
@@ -59,8 +61,8 @@ type Scanner {
 }
 
 // Reads `text` from `start` to its end. `defined` has the keys of the page's definitions.
-pub fn scan(text: [u8], start: Int, defined: Set<Text>) -> Inlines {
-  var scanner = Scanner { text, at: start }
+pub fn scan(text: [u8], start: Int, dialect: Dialect, defined: Set<Text>) -> Inlines {
+  var scanner = Scanner { text, at: start, dialect }
   while scanner.at < text.size {
     match text[scanner.at] {
       '\\' if is_escape(text, scanner.at) => {
@@ -82,8 +84,8 @@ pub fn scan(text: [u8], start: Int, defined: Set<Text>) -> Inlines {
 }
 
 // Reads an HTML block, in which Markdown's syntax is shown as it's written.
-pub fn scan_html(text: [u8], start: Int) -> Inlines {
-  var scanner = Scanner { text, at: start }, heading_start: Position? = none
+pub fn scan_html(text: [u8], start: Int, dialect: Dialect) -> Inlines {
+  var scanner = Scanner { text, at: start, dialect }, heading_start: Position? = none
   while scanner.at < text.size {
     if tags.heading_level(text, scanner.at) is some(level) {
       here = scanner.found.end()
@@ -137,27 +139,41 @@ fn Scanner.is_left_open(edit self) -> Bool {
 }
 
 fn Scanner.read_angle_bracket(edit self) {
-  found = if @is_left_open() { none } else { tags.read(@text, @at) }
+  found = if @is_left_open() { none } else { tags.read(@text, @at, @dialect) }
   tag = found else {
     @keep(autolink_size(@text[@at..]) else 1)
     return
   }
 
-  @add_tag(tag)
+  first_link = @found.links.size
+  @add_attributes(tag)
+  if not tag.nested.is_empty() { @add_nested(tag, first_link) }
+  @add_cues(tag)
   @at = tag.end
 }
 
+// Puts the links in a tag's expressions in order among its own, which begin at `first_link`.
+fn Scanner.add_nested(edit self, tag: Tag, first_link: Int) {
+  for at in tag.nested {
+    @add_attributes(tags.read_element(@text[..tag.end], at, @dialect) else continue)
+  }
+
+  // An unfinished tag can seem to have the attributes of the one that it's in.
+  var end = 0
+  for link in @found.links.split_off(first_link).sorted_by(link => link.site.start) {
+    if link.site.start < end { continue }
+    end = link.site.end + 1
+    @found.links.push(link)
+  }
+}
+
 // A link's label is its tag's `alt`, or else its name, unless `labels` finds words inside it.
-fn Scanner.add_tag(edit self, tag: Tag) {
-  alt = tag.attributes.first_where(attribute => attribute.name == "alt")
-  description = alt.map(attribute => link_syntax.label_key(@value_at(attribute.value))) else ""
-  label = if description.is_empty() { "<{tag.name}>" } else { description }
-  var sites = List<Int>()
+fn Scanner.add_attributes(edit self, tag: Tag) {
+  label = @description(tag) else "<{tag.name}>"
   for attribute in tag.attributes {
     site = attribute.value
-    if attribute.name is "href" | "src" {
+    if attribute.name == "src" or @is_destination(attribute.name) {
       @found.links.push(Link { site, label })
-      if attribute.name == "href" { sites.push(site.start) }
     } else if attribute.name == "srcset" {
       for address in tags.srcset_addresses(@text, site) {
         @found.links.push(Link { site: address, label })
@@ -167,10 +183,24 @@ fn Scanner.add_tag(edit self, tag: Tag) {
       @found.anchors.push(Anchor { id, wording_at: @found.wording.size })
     }
   }
+}
 
-  if not description.is_empty() { @add_cue(:image(description)) }
+fn Scanner.add_cues(edit self, tag: Tag) {
+  if @description(tag) is some(words) { @add_cue(:image(words)) }
+  sites = tag.attributes.filter(each => @is_destination(each.name)).map(each => each.value.start)
   if tag.role is :opening and not sites.is_empty() { @add_cue(:opening(tag.name, sites)) }
   if tag.role is :closing { @add_cue(:closing(tag.name)) }
+}
+
+// Returns true if the attribute says where the words inside its element lead.
+fn Scanner.is_destination(self, attribute: Str) -> Bool {
+  attribute == "href" or (attribute == "to" and @dialect is :mdx)
+}
+
+fn Scanner.description(self, tag: Tag) -> Text? {
+  alt = try tag.attributes.first_where(attribute => attribute.name == "alt")
+  words = link_syntax.label_key(@value_at(alt.value))
+  if words.is_empty() { none } else { words }
 }
 
 fn Scanner.value_at(self, site: Site) -> List<u8> {

@@ -1,4 +1,4 @@
-fn read(text: Str) -> Inlines { scan(text, 0, Set.of(["ref"])) }
+fn read(text: Str) -> Inlines { scan(text, 0, :markdown, Set.of(["ref"])) }
 fn wording(text: Str) -> Text { read(text).wording.utf8_lossy() }
 
 fn links(text: Str) -> Text {
@@ -42,6 +42,6 @@ test "comments, scripts and autolinks hold no links" {
 }
 
 test "Markdown in an HTML block is only wording" {
-  found = scan_html("<div>[a](b) <a href=c> <!-- <a href=d>", 0)
+  found = scan_html("<div>[a](b) <a href=c> <!-- <a href=d>", 0, :markdown)
   expect found.wording == "[a](b)  ".bytes and found.links.size == 1
 }

@@ -29,6 +29,7 @@ pub data Page {
 const anchor_level = 7
 
 type Builder {
+  dialect: Dialect,
   sections: List<Section> = [Section {}],
   slug_uses: Map<Text, Int> = Map(),
   labels: labels.Reader = labels.Reader(),
@@ -43,7 +44,7 @@ pub fn parse(take bytes: List<u8>, dialect: Dialect) -> Page {
     if block.kind is :definition(definition) { defined.add(definition.label) }
   }
 
-  var builder = Builder {}
+  var builder = Builder { dialect }
   for block in layout.blocks { builder.add_block(block, layout.text[..block.end], defined) }
 
   var sections = take builder.sections
@@ -67,8 +68,8 @@ pub fn Page.url(self, link: Link) -> List<u8> {
 
 fn Builder.add_block(edit self, block: Block, text: [u8], defined: Set<Text>) {
   found = match block.kind {
-    :heading(_) | :paragraph => inlines.scan(text, block.start, defined)
-    :html => inlines.scan_html(text, block.start)
+    :heading(_) | :paragraph => inlines.scan(text, block.start, @dialect, defined)
+    :html => inlines.scan_html(text, block.start, @dialect)
     :code | :definition(_) => Inlines {}
   }
 

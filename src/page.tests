@@ -57,6 +57,10 @@ table Piece  | text: Str {
   anchor     | "<a id=c href=d>"
   anchor_end | "</a>"
   picture    | "<img alt=e src=f>"
+  unfinished | "<A to='g' h=\{"
+  brace      | "}"
+  tag_end    | " src=i>"
+  apostrophe | "'"
   comment    | "<!--"
   html_start | "<h2>"
   html_end   | "</h2>"
@@ -154,4 +158,9 @@ test "an HTML link has the label of a Markdown link with its words" {
 test "an HTML link with no words goes by its tag's name" {
   page = read("<a href=a></a> <img alt='' src=b> <Card href=c /> <Card>d</Card> <a href=e>f")
   expect page.sections[0].links.map(link => link.label) == ["<a>", "<img>", "<card>", "<a>"]
+}
+
+test "an unfinished tag inside an expression doesn't repeat a link" {
+  page = parse("<A b=\{<C d=\{} } src=e>", :mdx)
+  expect page.sections[0].links.size == 1
 }

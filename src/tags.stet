@@ -1,19 +1,28 @@
 // Reads the HTML that Markdown may contain.
+import ./expressions
 import ./link_syntax { Site, spaces }
 import ./names { Dialect }
 
 pub data Attribute { name: Text, value: Site }
 
 // A comment or a declaration counts as a tag with no name. A script's tag runs to the script's end.
-pub data Tag { name: Text = "", role: Role = :whole, attributes: List<Attribute> = [], end: Int }
+pub data Tag {
+  name: Text = "",
+  role: Role = :whole,
+  attributes: List<Attribute> = [],
+  nested: List<Int> = [],  // where other tags may begin, inside this one's expressions
+  end: Int,
+}
 
 pub type Role = opening | closing | whole
 
 // An HTML block ends at a blank line, or else with the line that holds a certain text. In MDX, a
-// tag is a block by itself, and ends with the line that ends in `>`.
+// tag is a block by itself, and ends with the line that ends in `>` outside any expression.
 pub type BlockEnd = blank_line | text(Text) | bracket
 
 const name_characters = ascii_set_where(c => c is 'a'..='z' | 'A'..='Z' | '0'..='9' | '-')
+
+const component_characters = ascii_set_where(c => name_characters.has(c) or c == '.')
 
 const attribute_characters =
   ascii_set_where(c => c > ' ' and c is not '"' | '\'' | '<' | '>' | '=' | '/' | '(' | '[' | '`')
@@ -47,50 +56,71 @@ const block_names = Set.of(
 pub fn block_end(line: [u8], dialect: Dialect, interrupts_paragraph: Bool) -> BlockEnd? {
   if not line.starts_with("<") { return none }
   if opaque_end(line) is some(closer) { return :text(closer) }
-  (name, name_end) = try read_name(line, 0)
+  (name, name_end) = try read_name(line, 0, dialect)
   if line.get(name_end) is some(next) and next is not ' ' | '\t' | '>' | '/' { return none }
   if name == "pre" and line[1] != '/' { return :text("</pre>") }
   if dialect is :mdx {
-    return if line.ends_with(">") or not line.has('>') { :bracket } else { none }
+    return if line.ends_with(">") or read(line, 0, dialect) is none { :bracket } else { none }
   }
 
-  is_alone = read(line, 0)?.end == line.size
+  is_alone = read(line, 0, dialect)?.end == line.size
   if block_names.has(name) or (is_alone and not interrupts_paragraph) { :blank_line } else { none }
 }
 
 // Reads the tag whose `<` is at `start`.
-pub fn read(text: [u8], start: Int) -> Tag? {
-  closer = opaque_end(text[start..]) else return read_element(text, start)
+pub fn read(text: [u8], start: Int, dialect: Dialect) -> Tag? {
+  closer = opaque_end(text[start..]) else return read_element(text, start, dialect)
   end = start + try find_end(text[start..], closer)
-  opening = read_element(text[..end], start) else return Tag { end }
+  opening = read_element(text[..end], start, dialect) else return Tag { end }
   Tag { ..opening, role: :whole, end }
 }
 
-fn read_element(text: [u8], start: Int) -> Tag? {
-  (name, name_end) = try read_name(text, start)
+// Like `read`, but not for a comment, and a script's tag ends where any other would.
+pub fn read_element(text: [u8], start: Int, dialect: Dialect) -> Tag? {
+  (name, name_end) = try read_name(text, start, dialect)
   role: Role = if text[start + 1] == '/' { :closing } else { :opening }
-  var attributes = List<Attribute>(), at = name_end
+  var attributes = List<Attribute>(), nested = List<Int>(), at = name_end
   loop {
     next = text.skip(at, spaces)
-    if text[next..].starts_with(">") { return Tag { name, role, attributes, end: next + 1 } }
-    if text[next..].starts_with("/>") { return Tag { name, attributes, end: next + 2 } }
+    if text[next..].starts_with(">") {
+      return Tag { name, role, attributes, nested, end: next + 1 }
+    }
+
+    if text[next..].starts_with("/>") { return Tag { name, attributes, nested, end: next + 2 } }
     if next == at { return none }
+
+    if pass_expression(text, next, dialect, edit nested) is some(end) {
+      at = end
+      continue
+    }
 
     at = text.skip(next, attribute_characters)
     if at == next { return none }
     equals = text.skip(at, spaces)
-    if text.get(equals) == '=' {
-      (value, end) = try read_value(text, text.skip(equals + 1, spaces))
+    if text.get(equals) != '=' { continue }
+    value_at = text.skip(equals + 1, spaces)
+    if pass_expression(text, value_at, dialect, edit nested) is some(end) {
+      at = end
+    } else {
+      (value, end) = try read_value(text, value_at)
       attributes.push(Attribute { name: text[next..at].lower_ascii().utf8_lossy(), value })
       at = end
     }
   }
 }
 
+// If an expression begins at `start`, adds its tags to `nested`, and returns where it ends.
+fn pass_expression(text: [u8], start: Int, dialect: Dialect, edit nested: List<Int>) -> Int? {
+  if dialect is not :mdx or text.get(start) != '{' { return none }
+  found = try expressions.read(text, start)
+  nested.extend(found.tags)
+  found.end
+}
+
 // If a tag such as `<h2>` or `</h2>` begins at `start`, returns its level.
 pub fn heading_level(text: [u8], start: Int) -> Int? {
   if text[start] != '<' { return none }
-  (name, _) = try read_name(text, start)
+  (name, _) = try read_name(text, start, :markdown)
   if name is "h1" | "h2" | "h3" | "h4" | "h5" | "h6" { name[1..].to_int() } else { none }
 }
 
@@ -115,10 +145,10 @@ pub fn opaque_end(text: [u8]) -> Text? {
   none
 }
 
-fn read_name(text: [u8], start: Int) -> (Text, Int)? {
+fn read_name(text: [u8], start: Int, dialect: Dialect) -> (Text, Int)? {
   at = start + if text.get(start + 1) == '/' { 2 } else { 1 }
   if not (try text.get(at)).is_letter() { return none }
-  end = text.skip(at, name_characters)
+  end = text.skip(at, if dialect is :mdx { component_characters } else { name_characters })
   (text[at..end].lower_ascii().utf8_lossy(), end)
 }
 

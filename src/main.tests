@@ -318,3 +318,32 @@ const components_report = """
 test "the links of MDX components are mended" with scenarios {
   check_move("m.mdx", components, components.replace("a.md", "s/a.md"), components_report)
 }
+
+test "an MDX comment isn't rewritten" with scenarios {
+  comment = "\n\{/* [old](a.md) */}\n"
+  mended = components.replace("a.md", "s/a.md")
+  check_move("m.mdx", components + comment, mended + comment, components_report)
+}
+
+test "math isn't rewritten, but links among other dollars are" with scenarios {
+  text = """
+    # Sums
+    The value $f[n](x)$ is given by
+
+    $$
+    E[X](t) = g[k](a)
+    $$
+
+    It costs $5, or [with setup](a.md) $10.
+    Set [$HOME](a.md) and [$PATH](a.md#install).
+
+    """
+  expected = """
+    docs/m.md:8: a.md -> s/a.md
+    docs/m.md:9: a.md -> s/a.md
+    docs/m.md:9: a.md#install -> s/a.md#install
+    Mended 3 links in 1 page.
+
+    """
+  check_move("m.md", text, text.replace("a.md", "s/a.md"), expected)
+}

@@ -23,7 +23,8 @@
     `$f[a](x)$` counts as a link to x.
 
 ## Rules that must always hold
-1. What a reader sees never changes. Nothing but the targets of links is rewritten.
+1. What a reader sees never changes. Nothing but the targets of links is rewritten, so math and
+   comments never are.
 2. A link is changed only when one destination clearly wins. Otherwise it's left and reported.
 3. Every changed link leads to a page and a heading that exist.
 4. Relative links stay relative, and keep their style. Other links are never touched.
@@ -42,6 +43,12 @@
 - `#` and `#top` mean the top of whichever page they're on, even if a heading called Top has moved.
 - A target with a scheme, a leading `/` or a `{` isn't relative.
 - Each address in a `srcset` is a link. A space or a comma in its new target is escaped.
+- Math is between `$$` and `$$` in one paragraph, or between single dollars on one line. The opening
+  single dollar starts the line or follows a space or `(`, and has no space after it. The closing one
+  has no space before it, and no letter or digit after it. A dollar that's escaped or in code is
+  neither. A table's cell counts as a paragraph and a line, and an HTML block has no math.
+- Between `$$` on lines of their own, a line that begins with `+`, `-` or `>` doesn't end the paragraph.
+- Math and MDX comments give a page the same anchors as they would as plain text.
 - Wiki links and Markdown inside an HTML block aren't links. The indented text of a MkDocs
   note or tab, or of a footnote, isn't code.
 - In an .mdx page, the text between tags is Markdown, and indented text isn't code. `to=` is a link

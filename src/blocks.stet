@@ -214,8 +214,7 @@ fn ends_paragraph(text: [u8], line: Line) -> Bool {
   rest = text[line.at..line.end]
   if line.is_code() { return false }
   is_rule(rest)
-    or heading_level(rest) is not none
-    or opening_fence(rest) is not none
+    or is_heading_or_fence(rest)
     or tags.block_end(rest, line.dialect, interrupts_paragraph: true) is not none
 }
 
@@ -355,6 +354,10 @@ fn is_rule(rest: [u8]) -> Bool {
     and rest.count(c => c == marker) >= 3
 }
 
+pub fn is_heading_or_fence(rest: [u8]) -> Bool {
+  not rest.is_empty() and (heading_level(rest) is not none or opening_fence(rest) is not none)
+}
+
 fn opening_fence(rest: [u8]) -> Open? {
   marker = rest[0]
   if marker is not '`' | '~' { return none }
@@ -371,6 +374,19 @@ fn heading_level(rest: [u8]) -> Int? {
 fn without_closing_hashes(title: [u8]) -> [u8] {
   kept = title.trim_end_chars("#")
   if kept.last() is some(last) and not blanks.has(last) { title } else { kept.trim_end() }
+}
+
+// Returns the offset after the code span whose backticks begin at `start`, if they're closed.
+pub fn code_span_end(text: [u8], start: Int) -> Int? {
+  ticks = run_size(text[start..], '`')
+  var at = start + ticks
+  while text[at..].find('`') is some(gap) {
+    close = at + gap
+    at = close + run_size(text[close..], '`')
+    if at - close == ticks { return at }
+  }
+
+  none
 }
 
 // Returns how many times `c` is repeated at the start of `text`.

@@ -1,5 +1,5 @@
 // Finds the ends of MDX's JavaScript expressions, such as the braces in `icon={<X />}`.
-import ./link_syntax { is_escape }
+import ./link_syntax { is_escape, spaces }
 
 // `tags` has where each tag inside it may begin, at any depth.
 pub data Expression { end: Int, tags: List<Int> }
@@ -45,6 +45,24 @@ pub fn last_end(text: [u8], start: Int, end: Int) -> Int? {
   }
 
   found
+}
+
+// Returns the offset after each `*/}` in the page, so that no comment has to search for its end.
+pub fn comment_ends(page: [u8]) -> List<Int> {
+  var ends = List<Int>(), at = 0
+  while page[at..].find_bytes("*/") is some(gap) {
+    at = page.skip(at + gap + 2, spaces)
+    if page.get(at) == '}' { ends.push(at + 1) }
+  }
+
+  ends
+}
+
+// If a `{/* comment */}` begins with the brace at `start`, returns which of `ends` is its own.
+pub fn comment_end(page: [u8], start: Int, ends: [Int]) -> Int? {
+  at = page.skip(start + 1, spaces)
+  if not page[at..].starts_with("/*") { return none }
+  ends.get(ends.partition_point(end => end <= at))
 }
 
 // Returns the offset after the string, the escape or the byte at `start`.

@@ -1,6 +1,8 @@
 // Separates a block's wording from its links.
 import ./blocks { run_size }
+import ./expressions
 import ./link_syntax { Site, is_escape }
+import ./math
 import ./names { Dialect }
 import ./tags { Tag }
 
@@ -31,6 +33,7 @@ pub data Inlines {
   anchors: List<Anchor> = [],
   headings: List<Heading> = [],
   cues: List<Cue> = [],
+  linkless_end: Int = 0,  // of the latest math or comment, which may run on into later blocks
 }
 
 pub fn Inlines.end(self) -> Position { Position { wording: @wording.size, anchors: @anchors.size } }
@@ -49,34 +52,35 @@ pub fn Inlines.excerpt(self, start: Position, end: Position) -> Inlines {
 // wording, after `cues` of the cues.
 type Opener { at: Int, wording_at: Int, cues: Int, is_image: Bool }
 
+// What a block's reader has to know of the whole page.
+pub data Context {
+  page: [u8],
+  dialect: Dialect,
+  defined: Set<Text>,       // the keys of its definitions
+  comment_ends: List<Int>,  // only in MDX
+}
+
 type Scanner {
   text: [u8],
   at: Int,
-  dialect: Dialect,
+  context: read Context,
   found: Inlines = Inlines {},
   openers: List<Opener> = [],
   last_link_at: Int = 0,        // Links don't nest, so no `[` before this can begin one.
   underscores: List<Int> = [],  // Where in the wording an emphasis may have begun.
   missing: Set<Text> = Set(),   // The closers, such as `-->`, that the rest of the text lacks.
+  mathless_end: Int = 0,        // No single dollar before this is closed on its line.
 }
 
-// Reads `text` from `start` to its end. `defined` has the keys of the page's definitions.
-pub fn scan(text: [u8], start: Int, dialect: Dialect, defined: Set<Text>) -> Inlines {
-  var scanner = Scanner { text, at: start, dialect }
+// Reads `text` from `start` to its end. `linkless_end` is the earlier blocks'.
+pub fn scan(text: [u8], start: Int, context: Context, linkless_end: Int) -> Inlines {
+  var scanner = Scanner { text, at: start, context }
+  scanner.read_linkless(linkless_end)
   while scanner.at < text.size {
     match text[scanner.at] {
-      '\\' if is_escape(text, scanner.at) => {
-        scanner.at += 1
-        scanner.keep(1)
-      }
-      '`' => scanner.read_code_span()
-      '<' => scanner.read_angle_bracket()
-      '&' => scanner.read_reference()
-      '_' => scanner.read_underscores()
-      '[' => scanner.open_bracket(is_image: false)
-      '!' if text.get(scanner.at + 1) == '[' => scanner.open_bracket(is_image: true)
-      ']' => scanner.close_bracket(defined)
-      else => scanner.keep(1)
+      '$' => scanner.read_dollars(start)
+      '{' if scanner.comment_end() is some(end) => scanner.read_linkless(end)
+      else => scanner.read_markdown()
     }
   }
 
@@ -84,8 +88,9 @@ pub fn scan(text: [u8], start: Int, dialect: Dialect, defined: Set<Text>) -> Inl
 }
 
 // Reads an HTML block, in which Markdown's syntax is shown as it's written.
-pub fn scan_html(text: [u8], start: Int, dialect: Dialect) -> Inlines {
-  var scanner = Scanner { text, at: start, dialect }, heading_start: Position? = none
+pub fn scan_html(text: [u8], start: Int, context: Context, linkless_end: Int) -> Inlines {
+  var scanner = Scanner { text, at: start, context, found: Inlines { linkless_end } }
+  var heading_start: Position? = none
   while scanner.at < text.size {
     if tags.heading_level(text, scanner.at) is some(level) {
       here = scanner.found.end()
@@ -96,15 +101,78 @@ pub fn scan_html(text: [u8], start: Int, dialect: Dialect) -> Inlines {
       }
     }
 
+    links = scanner.found.links.size
+    is_linkless = scanner.at < scanner.found.linkless_end
     match text[scanner.at] {
       '<' if scanner.is_left_open() => break
       '<' => scanner.read_angle_bracket()
       '&' => scanner.read_reference()
+      '{' if scanner.comment_end() is some(end) => {
+        scanner.found.linkless_end = end
+        scanner.keep(1)
+      }
       else => scanner.keep(1)
     }
+
+    if is_linkless { scanner.found.links.truncate(links) }
   }
 
   scanner.found
+}
+
+fn Scanner.read_markdown(edit self) {
+  match @text[@at] {
+    '\\' if is_escape(@text, @at) => {
+      @at += 1
+      @keep(1)
+    }
+    '`' => @read_code_span()
+    '<' => @read_angle_bracket()
+    '&' => @read_reference()
+    '_' => @read_underscores()
+    '[' => @open_bracket(is_image: false)
+    '!' if @text.get(@at + 1) == '[' => @open_bracket(is_image: true)
+    ']' => @close_bracket()
+    else => @keep(1)
+  }
+}
+
+fn Scanner.comment_end(self) -> Int? {
+  expressions.comment_end(@context.page, @at, @context.comment_ends)
+}
+
+fn Scanner.read_dollars(edit self, block_start: Int) {
+  size = run_size(@text[@at..], '$')
+  var end: Int? = none
+  if size > 1 {
+    end = math.display_end(@text, @context.page, @at)
+  } else if @at >= @mathless_end and math.is_opener(@text, block_start, @at) {
+    end = math.inline_end(@text, @at)
+    if end is none { @mathless_end = @at + @text[@at..].find_or_end('\n') }
+  }
+
+  if end is some(after) { @read_linkless(after) } else { @keep(size) }
+}
+
+// Reads math or a comment, which stops at `end`. It has no links, and its brackets pair with none
+// outside it. Otherwise it's read like other text, since anchors are made from that wording.
+fn Scanner.read_linkless(edit self, end: Int) {
+  (links, cues) = (@found.links.size, @found.cues.size)
+  var inner = Scanner {
+    text: @text[..min(end, @text.size)],
+    at: @at,
+    context: @context,
+    found: replace(edit @found, Inlines {}),
+    underscores: replace(edit @underscores, []),
+  }
+
+  while inner.at < inner.text.size { inner.read_markdown() }
+  @at = inner.at
+  @underscores = take inner.underscores
+  @found = take inner.found
+  @found.links.truncate(links)
+  @found.cues.truncate(cues)
+  @found.linkless_end = end
 }
 
 fn Scanner.keep(edit self, size: Int) {
@@ -114,18 +182,12 @@ fn Scanner.keep(edit self, size: Int) {
 
 fn Scanner.read_code_span(edit self) {
   ticks = run_size(@text[@at..], '`')
-  var at = @at + ticks
-  while @text[at..].find('`') is some(gap) {
-    close = at + gap
-    at = close + run_size(@text[close..], '`')
-    if at - close == ticks {
-      @found.wording.extend(@text[@at + ticks..close].trim())
-      @at = at
-      return
-    }
+  if blocks.code_span_end(@text, @at) is some(end) {
+    @found.wording.extend(@text[@at + ticks..end - ticks].trim())
+    @at = end
+  } else {
+    @keep(ticks)
   }
-
-  @keep(ticks)
 }
 
 // Returns true if a comment, a script or the like begins here and never ends.
@@ -139,7 +201,7 @@ fn Scanner.is_left_open(edit self) -> Bool {
 }
 
 fn Scanner.read_angle_bracket(edit self) {
-  found = if @is_left_open() { none } else { tags.read(@text, @at, @dialect) }
+  found = if @is_left_open() { none } else { tags.read(@text, @at, @context.dialect) }
   tag = found else {
     @keep(autolink_size(@text[@at..]) else 1)
     return
@@ -155,7 +217,7 @@ fn Scanner.read_angle_bracket(edit self) {
 // Puts the links in a tag's expressions in order among its own, which begin at `first_link`.
 fn Scanner.add_nested(edit self, tag: Tag, first_link: Int) {
   for at in tag.nested {
-    @add_attributes(tags.read_element(@text[..tag.end], at, @dialect) else continue)
+    @add_attributes(tags.read_element(@text[..tag.end], at, @context.dialect) else continue)
   }
 
   // An unfinished tag can seem to have the attributes of the one that it's in.
@@ -194,7 +256,7 @@ fn Scanner.add_cues(edit self, tag: Tag) {
 
 // Returns true if the attribute says where the words inside its element lead.
 fn Scanner.is_destination(self, attribute: Str) -> Bool {
-  attribute == "href" or (attribute == "to" and @dialect is :mdx)
+  attribute == "href" or (attribute == "to" and @context.dialect is :mdx)
 }
 
 fn Scanner.description(self, tag: Tag) -> Text? {
@@ -255,7 +317,7 @@ fn Scanner.open_bracket(edit self, is_image: Bool) {
   })
 }
 
-fn Scanner.close_bracket(edit self, defined: Set<Text>) {
+fn Scanner.close_bracket(edit self) {
   close = @at
   @keep(1)
   opener = @openers.pop() else return
@@ -265,7 +327,7 @@ fn Scanner.close_bracket(edit self, defined: Set<Text>) {
     @found.links.push(Link { site, label: @label_from(opener) })
     @at = end
   } else {
-    @at = reference_end(@text, opener.at, close, defined) else return
+    @at = reference_end(@text, opener.at, close, @context.defined) else return
   }
 
   if opener.is_image {

@@ -1,4 +1,8 @@
-fn read(text: Str) -> Inlines { scan(text, 0, :markdown, Set.of(["ref"])) }
+fn context_of(page: Str) -> Context {
+  Context { page, dialect: :markdown, defined: Set.of(["ref"]), comment_ends: [] }
+}
+
+fn read(text: Str) -> Inlines { scan(text, 0, context_of(text), 0) }
 fn wording(text: Str) -> Text { read(text).wording.utf8_lossy() }
 
 fn links(text: Str) -> Text {
@@ -42,6 +46,7 @@ test "comments, scripts and autolinks hold no links" {
 }
 
 test "Markdown in an HTML block is only wording" {
-  found = scan_html("<div>[a](b) <a href=c> <!-- <a href=d>", 0, :markdown)
+  text = "<div>[a](b) <a href=c> <!-- <a href=d>"
+  found = scan_html(text, 0, context_of(text), 0)
   expect found.wording == "[a](b)  ".bytes and found.links.size == 1
 }

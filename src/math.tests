@@ -65,3 +65,10 @@ test "math and comments leave anchors as they are" {
   expect anchors("# The ${title}$ case") == anchors("# The {title.replace("$", "")} case")
   expect anchors("\{/*\n# The {title} case\n*/}") == anchors("# The {title} case")
 }
+
+test "a comment hides the tags in an HTML block, whichever is inside the other" {
+  text = each("<pre>\{/* <a href='a.png'> */}</pre>", "\{ /*\n<pre><a href='a.png'></pre>\n*/ }")
+  linking = ("i.mdx", "{text}\n\n[a](a.png)")
+  expect mend_all([linking, ("a.png", "1")], [linking, ("b.png", "1")]).0[0].1
+    == "{text}\n\n[a](b.png)"
+}

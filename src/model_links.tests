@@ -108,7 +108,7 @@ fn folder_of(path: Str) -> Str { path[..(path.find_last('/') else -1) + 1] }
 fn folder_above(folder: Str) -> Str { folder_of(folder.trim_suffix("/")) }
 
 // Text that has a target in it, but isn't a relative link.
-pub type Decoy = code_span | fence | indented | comment | escaped | other_site | site_root
+pub type Decoy = code_span | fence | indented | comment | math | escaped | other_site | site_root
 
 pub fn Decoy.text(self, target: Str) -> Text {
   match self {
@@ -116,6 +116,7 @@ pub fn Decoy.text(self, target: Str) -> Text {
     :fence => "~~~\n\n[1]: {target}\n~~~"
     :indented => "***\n    <a href='{target}'>"
     :comment => "<!--\n\n[1]({target})\n-->"
+    :math => "$f[1](<{target}>)$"
     :escaped => "\\[1]({target})"
     :other_site => "[1](<https://example.com/{target}>)"
     :site_root => "[1](</{target}>)"

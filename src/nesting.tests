@@ -11,6 +11,7 @@ table Content | text: Str                               | is_link: Bool {
   script      | "<script src='URL'>\n\n[a](b)</script>" | true
   code_span   | "`<a href='URL'>`"                      | false
   fence       | "~~~\n<a href='URL'>\n\n[a](URL)\n~~~"  | false
+  math        | "$$\na\n+ b[c](URL)\n$$"                | false
   comment     | "<!--\n\n[a](URL)\n-->"                 | false
 }
 

@@ -1,7 +1,8 @@
 // A page as the rest of the program sees it: sections, with their wording, anchors and links.
 import unicode
 import ./blocks { Block }
-import ./inlines { Inlines, Link, Position }
+import ./expressions
+import ./inlines { Context, Inlines, Link, Position }
 import ./labels
 import ./link_syntax
 import ./names { Dialect }
@@ -29,10 +30,10 @@ pub data Page {
 const anchor_level = 7
 
 type Builder {
-  dialect: Dialect,
   sections: List<Section> = [Section {}],
   slug_uses: Map<Text, Int> = Map(),
   labels: labels.Reader = labels.Reader(),
+  linkless_end: Int = 0,
 }
 
 pub fn parse(take bytes: List<u8>, dialect: Dialect) -> Page {
@@ -44,8 +45,10 @@ pub fn parse(take bytes: List<u8>, dialect: Dialect) -> Page {
     if block.kind is :definition(definition) { defined.add(definition.label) }
   }
 
-  var builder = Builder { dialect }
-  for block in layout.blocks { builder.add_block(block, layout.text[..block.end], defined) }
+  comment_ends: List<Int> = if dialect is :mdx { expressions.comment_ends(bytes) } else { [] }
+  context = Context { page: bytes, dialect, defined, comment_ends }
+  var builder = Builder {}
+  for block in layout.blocks { builder.add_block(block, layout.text[..block.end], context) }
 
   var sections = take builder.sections
   set_labels(edit sections, builder.labels)
@@ -66,19 +69,21 @@ pub fn Page.url(self, link: Link) -> List<u8> {
   link_syntax.unescape(@written(link), link.site.wrapping)
 }
 
-fn Builder.add_block(edit self, block: Block, text: [u8], defined: Set<Text>) {
+fn Builder.add_block(edit self, block: Block, text: [u8], context: Context) {
   found = match block.kind {
-    :heading(_) | :paragraph => inlines.scan(text, block.start, @dialect, defined)
-    :html => inlines.scan_html(text, block.start, @dialect)
-    :code | :definition(_) => Inlines {}
+    :heading(_) | :paragraph => inlines.scan(text, block.start, context, @linkless_end)
+    :html => inlines.scan_html(text, block.start, context, @linkless_end)
+    :code | :definition(_) => Inlines { linkless_end: @linkless_end }
   }
 
+  @linkless_end = found.linkless_end
   @labels.add(found)
   match block.kind {
     :heading(level) => @add_heading(level, found)
     :paragraph => @add_text(found)
     :html => @add_html(found)
     :code => @add_wording(text[block.start..])
+    :definition(_) if block.start < @linkless_end => {}
     :definition(definition) => @add_links([Link { site: definition.site, label: definition.label }])
   }
 }

@@ -61,6 +61,10 @@ table Piece  | text: Str {
   brace      | "}"
   tag_end    | " src=i>"
   apostrophe | "'"
+  dollar     | "$"
+  dollars    | "$$"
+  mdx_start  | "\{/*"
+  mdx_end    | "*/}"
   comment    | "<!--"
   html_start | "<h2>"
   html_end   | "</h2>"

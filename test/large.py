@@ -63,11 +63,13 @@ def check_awkward_pages():
     """Each of these would take minutes if reading or matching it took quadratic time."""
     pieces = ["[", "](", "[a](<", "[a](b '", "_a ", "<a ", "<a b='", "a <!-- ", "> ", "- ", "[a]: b\n"]
     pieces += ["## Same\ntext\n", "[a](#same) ", "<a id='x'></a>\n", "a|b\n", "[a](b (", "a\n-|-\n"]
-    pieces += ["<h2>a</h2>", "[^a]: "]
-    for number, piece in enumerate(pieces):
+    pieces += ["<h2>a</h2>", "[^a]: ", "$a ", "$a$ ", "$$\n\n", "- $$\n", "<a href=#>a", "[![a](#)"]
+    mdx_pieces = ["{/* ", "{/*\n\n", "{/* a */}", "<a b={", "<a b={\n", "<a b={/*", "<a b={<c />} />"]
+    pages = [(piece, "md") for piece in pieces] + [(piece, "mdx") for piece in mdx_pieces]
+    for number, (piece, extension) in enumerate(pages):
         text = piece * 200_000 + "x\n\n# Same\n"
-        write(f"odd-old/{number}.md", text)
-        write(f"odd/{number}.md", text)
+        write(f"odd-old/{number}.{extension}", text)
+        write(f"odd/{number}.{extension}", text)
 
     assert mend("odd-old", "odd", 1).startswith("Mended 0 links")
 

@@ -1,0 +1,85 @@
+// Finds the end of the math that begins at a dollar sign.
+import unicode
+import ./blocks { run_size }
+import ./link_syntax { is_escape }
+
+const margin_characters = ascii_set(" \t\r>")
+
+// Returns true if the single dollar at `at` may begin math, in a block that begins at `start`.
+pub fn is_opener(text: [u8], start: Int, at: Int) -> Bool {
+  (at == start or text[at - 1].is_space() or text[at - 1] == '(')
+    and text.get(at + 1) is some(next)
+    and not next.is_space()
+}
+
+// Returns the offset after the single dollar that closes the one at `start`, on the same line.
+pub fn inline_end(text: [u8], start: Int) -> Int? {
+  var at = start + 1
+  while at < text.size and text[at] != '\n' {
+    next = step(text, at)
+    if text[at..next].has('\n') { return none }
+    if text[at..next] == "$" and not text[at - 1].is_space() and not starts_word(text, next) {
+      return next
+    }
+
+    at = next
+  }
+
+  none
+}
+
+fn starts_word(text: [u8], at: Int) -> Bool {
+  text.decode_char(at) is some((c, _)) and (unicode.is_letter(c) or unicode.is_digit(c))
+}
+
+// Returns the offset after the `$$` that closes the one at `start`. `text` is as far as the end of
+// its block, and `page` is the whole page as it's written.
+pub fn display_end(text: [u8], page: [u8], start: Int) -> Int? {
+  var at = start + 2
+  while at < text.size {
+    if text[at..].starts_with("$$") { return at + 2 }
+    at = step(text, at)
+  }
+
+  set_off_end(text, page, start)
+}
+
+// A formula's lines may begin with `+` or be just `=`, which Markdown takes for a new block.
+// They're still its paragraph if the dollars set them off, and no blank line, heading or next item
+// ends it.
+fn set_off_end(text: [u8], page: [u8], start: Int) -> Int? {
+  close = start + 2 + try page[start + 2..].find_bytes("$$")
+  (rest, some(below)) = page[start + 2..close].cut('\n') else return none
+  line_start = (text[..start].find_last('\n') else -1) + 1
+  text_start = text.skip(line_start, margin_characters)
+
+  // Only `page` has the marker of a list item that begins on this line.
+  marker_at = page.skip(line_start, margin_characters)
+  indent = if marker_at < text_start { marker_at - line_start + 1 } else { 0 }
+
+  lines = below.split('\n').list()
+  for at, line in lines {
+    if at < lines.size - 1 and is_margin(line) { return none }
+    if not is_margin(line.first_items(indent)) { return none }
+    if blocks.is_heading_or_fence(line[line.skip(0, margin_characters)..]) { return none }
+  }
+
+  starts_line = text_start == start
+  ends_line = is_margin(page[close + 2..].cut('\n').0)
+  is_set_off = (starts_line and (is_margin(rest) or ends_line))
+    or (ends_line and is_margin(lines[lines.size - 1]))
+  if is_set_off { close + 2 } else { none }
+}
+
+fn is_margin(text: [u8]) -> Bool { text.all(c => margin_characters.has(c)) }
+
+// Returns the offset after the escape, the code span, the run of dollars or the byte at `at`. A
+// dollar in code closes nothing, or what followed it would no longer be read as code.
+fn step(text: [u8], at: Int) -> Int {
+  match text[at] {
+    '\\' if is_escape(text, at) => at + 2
+    '`' => blocks.code_span_end(text, at) else (at + run_size(text[at..], '`'))
+    '$' => at + run_size(text[at..], '$')
+    else => at + 1
+  }
+}

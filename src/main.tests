@@ -347,3 +347,20 @@ test "math isn't rewritten, but links among other dollars are" with scenarios {
     """
   check_move("m.md", text, text.replace("a.md", "s/a.md"), expected)
 }
+
+test "a link isn't pulled away from a new section with the same heading" with scenarios {
+  kept: Files = [("i.md", "[Install](g.md#install)\n[Samples](data/)\n"), ("data/a.csv", "1,2\n")]
+  guide = "# Guide\n{backups}## Install\n{download}"
+  added: Files = [
+    ("v1/data/a.csv", "1,2\n"),
+    ("g.md", "# Plugins\n{invoices}## Install\n{password}"),
+    ("setup.md", guide),
+  ]
+  expected = """
+    docs/i.md:1: g.md#install is left: it works, but its old destination seems to have moved
+        maybe setup.md#install
+    Mended 0 links in 0 pages. Left 1 link for you to check.
+
+    """
+  check_run(kept + [("g.md", guide)], kept + added, [], 1, expected)
+}

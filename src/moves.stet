@@ -13,6 +13,26 @@ pub type Moves {
   trails: Map<Place, Trail>,  // for pages and headings
   successors: Set<Place>,
 }
+  claim every place in @inherited { has_forebear(@candidates, place) }
+
+// True if some earlier place clearly became `place`, or it's a copy of an earlier file or folder.
+// Anything else is new writing, and so is an index page that only its folder leads to.
+spec fn has_forebear(candidates: Map<Place, List<Candidate>>, place: Place) -> Bool {
+  any was, found in candidates { is_heir(was, found, place) }
+}
+
+spec fn is_heir(was: Place, found: [Candidate], place: Place) -> Bool {
+  is_copy = any each in found { each.is_convincing and each.place == place }
+  match was {
+    :file(_) => is_copy
+    :folder(_) => is_copy and place is :folder(_)
+    else => choice.winner(found) == place
+  }
+}
+
+pub spec fn Moves.is_new_writing(self, place: Place) -> Bool {
+  not has_forebear(@candidates, place)
+}
 
 // A tree's wording, page by page and section by section. Only a page's includes its headings, since
 // a section's heading is weighed separately.
@@ -62,7 +82,11 @@ pub fn Moves.candidates_for(self, place: Place) -> [Candidate] { @candidates.get
 pub fn Moves.winner_for(self, place: Place) -> Place? { choice.winner(@candidates_for(place)) }
 
 // Returns true if some place in the earlier copy clearly became this current one.
-pub fn Moves.is_inherited(self, place: Place) -> Bool { @inherited.has(place) }
+pub fn Moves.is_inherited(self, place: Place) -> Bool {
+  claim if result { not @is_new_writing(place) }
+
+  @inherited.has(place)
+}
 
 // Returns true if this current page or section is clearly an earlier one, by its wording.
 pub fn Moves.is_successor(self, place: Place) -> Bool { @successors.has(place) }

@@ -14,12 +14,15 @@ test "a link that reaches new writing is reported, and never changed" (
   from: File,
   to: File,
   style: Style,
+  is_to_heading: Bool,
 ) {
   if from == to { return }
-  target = style.text(style.target(from.path, Address { path: to.path, anchor: none }))
+  anchor: Text? = if is_to_heading { "use" } else { none }
+  target = style.text(style.target(from.path, Address { path: to.path, anchor }))
   linking = (from.path, style.line("here", target))
-  moved = "# Manual\n{prose("old")}"
-  after: Files = [linking, (to.path, "# Hello\n{prose("new")}"), ("manual.md", moved)]
+  moved = "# Manual\n{prose("old")}## Use\n{prose("olduse")}"
+  written = "# Hello\n{prose("new")}## Use\n{prose("newuse")}"
+  after: Files = [linking, (to.path, written), ("manual.md", moved)]
   (mended, lines) = mend_all([linking, (to.path, moved)], after)
   expect mended == after
   expect lines.first() is some(line) and line.contains("{target} is left: it works, but")

@@ -118,7 +118,7 @@ fn try_to_mend(survey: Survey, occurrence: Occurrence) -> Verdict {
       none => result is not :untouched
       some(:unseen(_)) => true
       // The harm: a link that works is never pulled away from new writing.
-      some(here) => result is not :mended(_, _) or survey.moves.is_inherited(here)
+      some(here) => result is not :mended(_, _) or not survey.moves.is_new_writing(here)
     }
   }
 

@@ -1,6 +1,7 @@
 // Plans the repair of a whole folder.
 part mend_rules, proofs/mend
 
+import ./changes
 import ./corrections
 import ./inlines { Link }
 import ./link_syntax { Site }
@@ -25,11 +26,12 @@ pub fn plan(earlier: Tree, current: Tree) -> List<Repair> {
 
   found_moves = moves.find(earlier, current)
   found_origins = origins.trace_links(earlier, found_moves)
-  unchanged = unchanged_pages(earlier, current)
+  unchanged = changes.unchanged_pages(earlier, current)
   survey = Survey {
     earlier,
     current,
     unchanged,
+    changed_folders: changes.changed_folders(earlier, current),
     moves: found_moves,
     origins: found_origins,
     corrections: corrections.find(current, found_origins),
@@ -55,19 +57,6 @@ pub fn plan(earlier: Tree, current: Tree) -> List<Repair> {
   }
 
   repairs
-}
-
-fn unchanged_pages(earlier: Tree, current: Tree) -> Set<Text> {
-  claim every path: Text {
-    result.has(path) == rules.is_unchanged(earlier, current, path)
-  }
-
-  var unchanged = Set<Text>()
-  for path, found in current.pages {
-    if earlier.pages.get(path) is some(was) and was.bytes == found.bytes { unchanged.add(path) }
-  }
-
-  unchanged
 }
 
 fn examine(survey: Survey, path: Str, found: Page) -> List<Finding> {

@@ -93,7 +93,7 @@ pub spec fn is_undisturbed(
   is_unchanged(earlier, current, from) and earlier.resolve(from, link) == here and match here {
     :page(path) | :heading(path, _) => is_unchanged(earlier, current, path)
     :file(path) => earlier.files.get(path) == current.files.get(path)
-    :folder(_) => false  // Its path may now hold another folder's files.
+    :folder(path) => is_all_unchanged(earlier, current, path)
     :unseen(_) => true
   }
 }
@@ -102,6 +102,25 @@ pub spec fn is_unchanged(earlier: Tree, current: Tree, path: Str) -> Bool {
   earlier.pages.get(path) is some(was)
     and current.pages.get(path) is some(now)
     and was.bytes == now.bytes
+}
+
+// True if the same pages, files and folders are under `folder` in both copies, with the same
+// contents.
+pub spec fn is_all_unchanged(earlier: Tree, current: Tree, folder: Str) -> Bool {
+  every path: Text {
+    if is_under(path, folder) { is_same_entry(earlier, current, path) }
+  }
+}
+
+pub spec fn is_under(path: Str, folder: Str) -> Bool {
+  folder.is_empty() or (path.starts_with(folder) and path.get(folder.size) == '/')
+}
+
+pub spec fn is_same_entry(earlier: Tree, current: Tree, path: Str) -> Bool {
+  (is_unchanged(earlier, current, path) or not (earlier.pages.has(path) or current.pages.has(path)))
+    and earlier.files.get(path) == current.files.get(path)
+    and earlier.folders.has(path) == current.folders.has(path)
+    and earlier.unseen.has(path) == current.unseen.has(path)
 }
 
 // True if an earlier link with this label came to the page at `from`, and led to what's now `here`.

@@ -25,11 +25,13 @@ pub table Reason | message: Str {
   unsaved        | "is on a page that couldn't be saved"
 }
 
-// All that's known about the two copies. `unchanged` has the pages that are the same in both.
+// All that's known about the two copies. `unchanged` has the pages that are the same in both, and
+// `changed_folders` the folders with any difference under them.
 pub data Survey {
   earlier: read Tree,
   current: read Tree,
   unchanged: Set<Text>,
+  changed_folders: Set<Text>,
   moves: read Moves,
   origins: read Origins,
   corrections: Corrections,
@@ -38,6 +40,7 @@ pub data Survey {
 pub spec fn Survey.is_sound(self) -> Bool {
   @origins.is_true_to(@earlier, @moves) and every path: Text {
     @unchanged.has(path) == rules.is_unchanged(@earlier, @current, path)
+      and @changed_folders.has(path) != rules.is_all_unchanged(@earlier, @current, path)
   }
 }
 
@@ -227,7 +230,7 @@ fn Survey.is_beyond_doubt(self, from: Str, link: Target, here: Place) -> Bool {
   is_same = match here {
     :page(path) | :heading(path, _) => @unchanged.has(path)
     :file(_) => @has_same_contents(here, here)
-    :folder(_) => false
+    :folder(path) => not @changed_folders.has(path)
     :unseen(_) => true
   }
 

@@ -5,7 +5,7 @@ import ./wording { Percent }
 
 // The portions of the old wording that have to be in a place for it to have moved or remained
 // there.
-const moved_portion = 80
+pub const moved_portion = 80
 const remaining_portion = 20
 
 // How much of an earlier page's or section's wording is in a current place. `own` leaves out the

@@ -60,6 +60,9 @@ pub data Context {
   comment_ends: List<Int>,  // only in MDX
 }
 
+// Every character that may begin something other than plain text.
+const markup = ascii_set("\\`<&_[]!$\{")
+
 type Scanner {
   text: [u8],
   at: Int,
@@ -133,7 +136,7 @@ fn Scanner.read_markdown(edit self) {
     '[' => @open_bracket(is_image: false)
     '!' if @text.get(@at + 1) == '[' => @open_bracket(is_image: true)
     ']' => @close_bracket()
-    else => @keep(1)
+    else => @keep(1 + @text[@at + 1..].find_in_or_end(markup))
   }
 }
 

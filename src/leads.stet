@@ -9,6 +9,7 @@ pub data Lead {
   to: Int,
   weight: Int = 0,  // of the wording that they share
   share: Percent = 0,
+  portion: Percent? = none,  // of their Overlap, if they have one
   has_same_heading: Bool = false,
   is_at_home: Bool = false,         // it's a section on the page where its own page went
   holds_subsections: Bool = false,  // its text has that of the earlier section's subsections
@@ -46,8 +47,8 @@ pub fn Lead.candidate(self, place: Place) -> Candidate {
 pub fn gather(compared: Comparison, from: Int, related: [Int]) -> List<Lead> {
   var found = Map.of(related, to => (to, Lead { to }))
   for overlap in compared.overlaps(from) {
-    Overlap { to, weight, share } = overlap
-    if share >= notable_share or found.has(to) { found[to] = Lead { to, weight, share } }
+    Overlap { to, weight, share, portion } = overlap
+    if share >= notable_share or found.has(to) { found[to] = Lead { to, weight, share, portion } }
   }
 
   found.values()

@@ -4,7 +4,7 @@ import ./leads { Lead, notable_share }
 import ./names
 import ./page { Page }
 import ./tree { Tree }
-import ./wording { Comparison, Span, max_repeats }
+import ./wording { Comparison, max_repeats }
 
 // `stays` is the page that still stands for the earlier one at its address, whatever was split off.
 pub data PageMove { leads: List<Lead>, stays: Int?, trail: Trail }
@@ -69,10 +69,9 @@ fn find_stay(before: Identity, found: [Lead], after: [Identity]) -> Int? {
 }
 
 fn trail_of(from: Int, found: [Lead], after: [Identity], compared: Comparison) -> Trail {
-  phrases = compared.earlier_wording(Span { start: from, end: from + 1 })
   suspects = found.filter(lead => not lead.is_taken).sorted_by(lead => lead.to)
   sightings = suspects.filter_map(lead => {
-    whole = try compared.portion(phrases, Span { start: lead.to, end: lead.to + 1 })
+    whole = try lead.portion
     Sighting {
       place: :page(after[lead.to].path),
       own: whole,

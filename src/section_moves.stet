@@ -269,7 +269,15 @@ fn Matcher.trail_of(
   subsections: Subsections,
   compared: Comparison,
 ) -> Trail {
+  // This is the usual case, and measuring the subsections wouldn't change it.
+  if suspects is [lead] and lead.portion is some(own) and own >= drift.moved_portion {
+    place = @after.entries[lead.to].place
+    sighting = Sighting { place, own, whole: own, is_version: lead.is_version(from, compared) }
+    return drift.follow([sighting], lives_on: true)
+  }
+
   span = @before.with_subsections(from)
+  is_leaf = span.end == from + 1
   phrases = compared.earlier_wording(span)
   own_phrases = compared.earlier_wording(Span { start: from, end: from + 1 })
 
@@ -281,8 +289,9 @@ fn Matcher.trail_of(
 
   sightings = suspects.filter_map(lead => {
     to = @after.with_subsections(lead.to)
-    whole = try compared.portion(phrases, to)
-    own = if span.end == from + 1 { whole } else { compared.portion(own_phrases, to) else whole }
+    measured = if is_leaf and to.end == lead.to + 1 { lead.portion } else { none }
+    whole = try (measured else compared.portion(phrases, to))
+    own = if is_leaf { whole } else { compared.portion(own_phrases, to) else whole }
     Sighting {
       place: @after.entries[lead.to].place,
       own,

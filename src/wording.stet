@@ -22,8 +22,9 @@ pub type Comparison {
   holders: List<u32>,
 }
 
-// How much of an earlier passage is in the current one at `to`.
-pub data Overlap { to: Int, weight: Int, share: Percent }
+// How much of an earlier passage is in the current one at `to`. Unlike a share, a portion
+// leaves nothing to doubt, so all of a short passage is 100.
+pub data Overlap { to: Int, weight: Int, share: Percent, portion: Percent }
 
 // The passages from `start` up to `end`.
 pub data Span { start: Int, end: Int }
@@ -126,7 +127,12 @@ pub fn Comparison.overlaps(self, from: Int) -> List<Overlap> {
     }
   }
 
-  shared.map((to, weight) => Overlap { to, weight, share: share_of(weight, total) })
+  shared.map((to, weight) => Overlap {
+    to,
+    weight,
+    share: share_of(weight, total),
+    portion: 100 * weight / total,
+  })
 }
 
 // Like an Overlap's share, but only of the wording that the earlier passage `rival` doesn't have.
@@ -145,8 +151,7 @@ pub fn Comparison.earlier_wording(self, from: Span) -> Passage {
   union(@earlier[from.start..from.end])
 }
 
-// Returns how much of some earlier wording is anywhere in `to`, or none if none of it is evidence.
-// Unlike a share, this leaves nothing to doubt, so all of a short passage is 100.
+// Returns the portion of some earlier wording that's anywhere in `to`, or none if it's no evidence.
 pub fn Comparison.portion(self, phrases: Passage, to: Span) -> Percent? {
   var shared = 0, total = 0
   for phrase in phrases {

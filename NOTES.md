@@ -1,26 +1,10 @@
 # Notes
 
 ## Open questions
-- **Is a link that still works always "already right"?** Here it isn't. After two pages swap names,
-  or a page moves beside another README.md, a link can work and reach the wrong page. It's changed
-  only if it's as it was in the earlier copy, its destination clearly went elsewhere, and it now
-  reaches what used to be some other page or section. In any lesser doubt it stays.
-- **Should those lesser doubts be reported?** Today these links stay with no warning, and may reach
-  the wrong thing. Reporting them would also report many links that are right.
-  - A new page, section or file took the old one's path, with the same title, heading or name. A new
-    chapter 1 does that, and so does a changelog's new "Fixed".
-  - A repeated heading was deleted, and the next one has taken its anchor.
-  - Two pages swapped names, and one page has HTML links to both.
-- **Is a new page from the same template a rename?** If windows.md is deleted and a nearly identical
-  bsd.md is added, the links go to bsd.md. The alternative is to leave links to any page that was
-  both renamed and edited.
-- **Which formats are pages?** SPEC.md names none. Here they're Markdown, with GitHub's anchors, and
-  MDX. Should more of their syntax be read?
-  - These aren't mended or reported: `srcset`, `to=`, a tag with an expression such as `icon={<X />}`,
-    a link out of DOCS that never worked, and `[text][label]` once a split has parted it from its
-    definition.
-  - Math, MDX's `{/* comments */}` and pages whose lines end in a bare CR are read as plain text, so
-    `$f[a](x)$` counts as a link to x.
+- **Should a broken link be mended to an address that new writing took?** If a page moves to another
+  folder just as a new chapter 1 is added, its link to the old chapter 1 is mended to the new one,
+  with no warning. Likewise, a deleted "Example" can be followed to a newly written one on its page.
+  The ticket kept every mend, so these stay. The alternative is to report them as drifted.
 
 ## Rules that must always hold
 1. What a reader sees never changes. Nothing but the targets of links is rewritten, so math and
@@ -31,10 +15,12 @@
 5. A link that's already right stays untouched, so a second run changes nothing.
 6. No writing is lost: the earlier copy is never changed, a dry run changes nothing, and a page is
    never left half written.
-7. A link that's reported for having drifted is never changed, nor reported again once it's corrected.
+7. A link that's reported for having drifted is never changed, nor reported again once it's
+   corrected.
 
 ## Other rules
-- Pages end in .md, .markdown or .mdx. A link to a folder means its index, README or _index page.
+- Pages are Markdown or MDX, and end in .md, .markdown or .mdx.
+- A link to a folder means its index, README or _index page.
   If it has none, a link to a heading in it is broken.
 - Hidden files and folders, node_modules and symbolic links aren't read. They count as outside DOCS.
 - A link that leaves DOCS and comes back in by its name counts as outside too.
@@ -47,7 +33,8 @@
   single dollar starts the line or follows a space or `(`, and has no space after it. The closing one
   has no space before it, and no letter or digit after it. A dollar that's escaped or in code is
   neither. A table's cell counts as a paragraph and a line, and an HTML block has no math.
-- Between `$$` on lines of their own, a line that begins with `+`, `-` or `>` doesn't end the paragraph.
+- Between `$$` on lines of their own, a line that begins with `+`, `-` or `>` doesn't end the
+  paragraph.
 - Math and MDX comments give a page the same anchors as they would as plain text.
 - Wiki links and Markdown inside an HTML block aren't links. The indented text of a MkDocs
   note or tab, or of a footnote, isn't code.
@@ -61,9 +48,11 @@
 - A section is also convincing if it's where its page went, and kept its heading or all its words.
   The heading isn't enough if it's now above half or more of another section's wording.
 - Wording that more than 32 earlier sections or pages share is no evidence. Nor is wording that a
-  candidate had anyway, so a deleted page isn't mended to a look-alike that was there before.
-- A page that's still at its address, with its title or a fifth of its wording, hasn't moved, whatever
-  was split off, though a link to it may have drifted. guide.md and guide/index.md are one address.
+  candidate had anyway, so a deleted page isn't mended to a look-alike that was there before, and a
+  section that's rewritten hasn't drifted to one.
+- A page that's still at its address, with its title or a fifth of its wording, hasn't moved,
+  whatever was split off, though a link to it may have drifted. guide.md and guide/index.md are one
+  address.
 - A section that lost its heading is followed to the heading that its wording is now under, or to the
   top of that page. A link to a deleted section is left, and doesn't fall back to its page.
 - A heading that's kept keeps its links when its text is put under new subheadings.
@@ -73,14 +62,18 @@
   only suggested, unless more than 32 have its name. Of many equal copies, the first 32 are listed.
 - A file or a folder whose path is still in use has stayed, unless its contents are now elsewhere. It
   has then moved if another's took its place. Otherwise both places count, and only a name decides.
-- A link that reaches a file with the contents that it led to is right. If a moved page's link reaches
-  another folder than it did, or another file while the old one has changed, it's only reported.
+- A link that reaches a file with the contents that it led to is right. If a moved page's link
+  reaches another folder than it did, or another file while the old one has changed, it's only
+  reported.
+- A link that works only by accident is mended if it's as it was, its destination clearly went
+  elsewhere, and it now reaches what used to be some other page or section.
 - A link that works and is as it was, words and target, has drifted if at least four fifths of the
   wording that it led to is in another section, or page, and under a fifth is where it leads. Unless
   it can be mended, it's left and reported, with each such place. A "Moved" signpost counts too.
 - Such a link has also drifted if its section or page is gone, and it reaches what was clearly
-  another. It's reported with no candidates. One that was rewritten in place isn't gone, even if it
-  took in a subsection, or a neighbor that makes up less than half of it.
+  another. It's reported with no candidates, and never mended to a third earlier section. One that
+  was rewritten in place isn't gone, even if it took in a subsection, or a neighbor that makes up
+  less than half of it.
 - Once a drifted link has been edited, a link with its words on that page is taken for the correction
   if it reaches a candidate, or stands in its position among them in its section.
 - For drift, a section's wording is both its opening and all of it with its subsections, and text
@@ -91,5 +84,6 @@
 - A link that was broken in the earlier copy too is reported, and counts toward exit code 1.
 - If a page's new targets would change how it reads, none of them is written.
 - If a page can't be saved, or someone edits it during the run, its links are reported as left, the
-  other pages are still mended, and the exit code is 2. If any file can't be read, nothing is changed.
+  other pages are still mended, and the exit code is 2. If any file can't be read, nothing is
+  changed.
 - EARLIER and DOCS can't be the same folder, or one inside the other.

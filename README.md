@@ -1,9 +1,11 @@
 # mend-links
 
-Repairs the relative links in a folder of Markdown pages after pages have moved or split. It compares
-the folder with an earlier copy, works out from their shared wording where each page and headed
-section went, and rewrites the links' targets in place. A link with no clear destination is left as
-it is, and reported with its candidates.
+Repairs the relative links in a folder of Markdown pages after pages have moved or split. It
+compares the folder with an earlier copy, works out from their shared wording where each page and
+headed section went, and rewrites the links' targets in place. A link with no clear destination is
+left as it is, and reported with its candidates. So is a link that still works but has drifted: its
+wording has moved on, as it does after a new "Step 1", or was deleted and another section took its
+anchor.
 
 Build it with `stet release -o out/mend-links`, and put out/ on your PATH.
 
@@ -38,8 +40,8 @@ Mended 2 links in 2 pages. Left 1 link for you to check.
 ```
 
 ## What it mends
-- Inline links, images, reference definitions, and `href` and `src` in HTML, but nothing in code,
-  HTML comments or front matter.
+- Inline links, images, reference definitions, `href`, `src` and `srcset` in HTML, and `to` in MDX,
+  but nothing in code, math, comments or front matter.
 - Links to pages, headings, HTML anchors and folders, and to other files if their contents are
   unchanged, even when another file has taken their path.
 - The style is kept: a leading `./`, a missing or `.html` extension, a trailing slash, escapes, angle
@@ -49,16 +51,28 @@ Only the two folders are read, so a link that leaves DOCS can't be checked. It's
 page's move upset it. To mend those too, compare two copies of the whole repository.
 [NOTES.md](NOTES.md) has the finer rules.
 
+## Limits
+- A near copy of a deleted page counts as its rename.
+- Links with the same words on one page can hide each other's drift.
+- A file that's replaced under its own name is usually taken for a new version.
+- A bare CR doesn't end a line.
+- A link out of DOCS that never worked, and a reference that's been parted from its definition, go
+  unreported.
+
 ## How far it can be trusted
 **Proved**, for runs that don't crash. The rules are written out in src/rules.stet,
 src/mend_rules.stet and src/main_rules.stet.
 - A link is neither changed nor marked as left if any of these is so:
   - It isn't relative, or it's just `#` or `#top`.
-  - Its page and the page or file that it reaches are as they were, and it led to the same place in
-    the earlier copy. No score has a say in this.
+  - Its page is as it was, so is the page or file that it reaches, or everything under the folder,
+    and it led to the same place in the earlier copy. No score has a say in this.
   - An earlier link with its label clearly came to its page, and it reaches a convincing match for
-    what that one led to. This covers a destination that stayed, and a link that's been put right.
+    what that one led to, from which the wording wasn't found to have drifted. This covers a
+    destination that stayed, and most links that have been put right. If the wording has drifted, the
+    link may be reported, but still isn't changed.
 - A link that isn't broken is changed only if some earlier link had both its label and its target.
+  If it reaches something in DOCS, that has to be the clear winner for an earlier page or section,
+  or a convincing match for an earlier file or folder. So it's never pulled away from new writing.
 - A link is changed only to a convincing candidate that scores at least 30 points above every other,
   and only if that's so for everything the link was found to mean.
 - Wherever a relative link is resolved to a page or a heading, that page or anchor was found in DOCS.
@@ -68,7 +82,7 @@ src/mend_rules.stet and src/main_rules.stet.
   line for each candidate. Outside a dry run, it's reported as mended only if its page was saved.
 - If the run gets as far as planning, the exit code is 2 if a save failed, or else 1 if a link was
   left, or else 0. So 0 means that every broken link was mended, or in a dry run would be. It says
-  nothing of links out of DOCS, or of links that still work but now reach something else.
+  nothing of links out of DOCS, and it's only tested that drift is found.
 
 **Checked on every run**, by checks that are proved to be made, and to test what's said here
 - Each new target is read back, and has to be relative and lead to the chosen place, which exists.
@@ -84,6 +98,8 @@ The runtime also allows no writing outside DOCS, so EARLIER can't be changed.
 - The scores, which decide what's a convincing match and what clearly went where, and finding what a
   link meant. So it's only tested that links reach the right section, that a right link stays if
   either of its pages has changed, and that a second run changes nothing.
+- That a link which has drifted is reported, and that its correction is then left alone.
+- That math and comments are never rewritten, which is a matter of reading Markdown.
 - That a link which can be mended is. The proofs would allow it to be left and reported.
 - Keeping a link's style, which candidates are listed, the report's wording, order and totals, and
   that it says nothing else.
@@ -94,8 +110,9 @@ Generated reorganizations are run through the whole program and compared with a 
 Their sections are moved, reworded, copied, split or deleted. Their links are to headings and whole
 pages, in Markdown and HTML and in many styles, with repeated labels and link-like text among them.
 The model allows more than one outcome for a link to a page whose sections had different fates, and
-for some links that work only by accident. Smaller generated tests cover renumbered folders with their
-pictures, subheadings that come and go, look-alike pages, and links and code nested in lists,
+for some links that work only by accident. Smaller generated tests cover renumbered folders with
+their pictures, steps and chapters that shift, pages that trade names, subheadings that come and go,
+look-alike pages, the attributes of tags, math and comments, and links and code nested in lists,
 footnotes and MDX components. Links out of DOCS and HTML anchors have only fixed examples.
 
 It takes about 2 seconds and 150 MB to plan the repairs for 9 MB of pages, and 18 seconds and 1.3 GB

@@ -1,22 +1,23 @@
 # Notes
 
 ## Open questions
-- **Should a broken link be mended to an address that new writing took?** If a page moves to another
-  folder just as a new chapter 1 is added, its link to the old chapter 1 is mended to the new one,
-  with no warning. Likewise, a deleted "Example" can be followed to a newly written one on its page.
-  The ticket kept every mend, so these stay. The alternative is to report them as drifted.
+None.
 
 ## Rules that must always hold
-1. What a reader sees never changes. Nothing but the targets of links is rewritten, so math and
-   comments never are.
+1. The wording that a reader sees never changes. Nothing but the targets of links is rewritten, so
+   math and comments never are. With `--restore`, the only other change is the added definitions.
 2. A link is changed only when one destination clearly wins. Otherwise it's left and reported.
 3. Every changed link leads to a page and a heading that exist.
 4. Relative links stay relative, and keep their style. Other links are never touched.
-5. A link that's already right stays untouched, so a second run changes nothing.
+5. A link that's already right stays untouched, so a second run changes nothing. Nor does it report
+   what was restored.
 6. No writing is lost: the earlier copy is never changed, a dry run changes nothing, and a page is
    never left half written.
 7. A link that's reported for having drifted is never changed, nor reported again once it's
    corrected.
+8. No link is mended to a place that its wording has left, by the four-fifths rule for drift.
+9. Restoring makes links only of what were links in the earlier copy, and each leads to its own
+   destination.
 
 ## Other rules
 - Pages are Markdown or MDX, and end in .md, .markdown or .mdx.
@@ -81,6 +82,20 @@
 - A link that works stays if any link with its label on that page rightly leads there. An HTML link's
   label is the words between its tags, or else its tag's name. An image's `alt` counts as words, also
   for a link around it.
+- A broken link that would be mended to a place that its wording has left "could mean several
+  places": where the wording went, and then that place. One that works is reported as drifted.
+- A reference is `[text][label]`, `[label][]` or `[label]`, or such an image, wherever a link would
+  be read. It's parted if its page doesn't define its label, but it was a link in the earlier text
+  that it came from. Its destination is the earlier definition's, judged as an inline link's would
+  be if that had moved with the text.
+- A label is reported once on each page, at its first parted use, and counts as one link. It's
+  spelled as in the earlier definition. If its uses have different destinations, each is listed.
+- A restored definition has its earlier label, title and style, on one line. Definitions go at the
+  end of the page, after a blank line, in order of first use, with the page's line endings.
+- A definition isn't added if it would make a link of any other text, change an anchor or have no
+  effect. The page's other repairs go ahead. One that nothing uses any more stays, and is mended.
+- A reference that now uses another page's definition, which leads somewhere other than its own
+  destination, is only reported. A definition that's been edited isn't.
 - A link that was broken in the earlier copy too is reported, and counts toward exit code 1.
 - If a page's new targets would change how it reads, none of them is written.
 - If a page can't be saved, or someone edits it during the run, its links are reported as left, the

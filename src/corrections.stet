@@ -2,7 +2,6 @@
 // may then look just like another earlier link on its page, whose own destination has moved on.
 import ./origins { Mark, Origins, Placed }
 import ./page { Page }
-import ./target
 import ./tree { Place, Tree }
 
 // The corrections on each page that has any.
@@ -19,7 +18,7 @@ pub fn find(current: Tree, origins: Origins) -> Corrections {
     before = origins.arrivals_at(path)
     var drifted = Map<Mark, List<Place>>()
     for link in before {
-      here = reached(current, path, link.mark) else continue
+      here = current.reached(path, link.mark.url) else continue
       drifted[link.mark] = origins.find_drift(path, link.section, link.mark, here) else continue
     }
 
@@ -72,7 +71,7 @@ fn compare(
     if now.size != was.size { continue }
     for at, link in was {
       if not drifted.has(link.mark) or now[at] == link { continue }
-      here = reached(current, path, now[at].mark) else continue
+      here = current.reached(path, now[at].mark.url) else continue
       corrected.destinations.add((link.mark.label, here))
     }
   }
@@ -80,14 +79,10 @@ fn compare(
   corrected
 }
 
-fn reached(current: Tree, from: Str, mark: Mark) -> Place? {
-  current.resolve(from, try target.parse(mark.url))
-}
-
 // Returns true if this link on the page at `from` may be a correction.
 pub fn Corrections.includes(self, current: Tree, from: Str, mark: Mark) -> Bool {
   @pages.get(from) is some(corrected)
-    and reached(current, from, mark) is some(here)
+    and current.reached(from, mark.url) is some(here)
     and corrected.destinations.has((copy mark.label, here))
 }
 

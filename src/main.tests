@@ -364,3 +364,27 @@ test "a link isn't pulled away from a new section with the same heading" with sc
     """
   check_run(kept + [("g.md", guide)], kept + added, [], 1, expected)
 }
+
+test "a broken link isn't mended to an address that its wording has left" with scenarios {
+  toc = "# Contents\n\nRead these in order: [installing](ch1.md), and then [paying](ch2.md).\n"
+  before: Files = [
+    ("toc.md", toc),
+    ("ch1.md", "# Chapter 1\n\n{download}"),
+    ("ch2.md", "# Chapter 2\n\n{invoices}"),
+  ]
+  after: Files = [
+    ("front/toc.md", toc),
+    ("ch1.md", "# Chapter 1\n\nCheck first that your machine has four gigabytes of free memory.\n"),
+    ("ch2.md", "# Chapter 2\n\n{download}"),
+    ("ch3.md", "# Chapter 3\n\n{invoices}"),
+  ]
+  expected = """
+    docs/front/toc.md:3: ch1.md is left: it could mean several places
+        maybe ../ch2.md
+        maybe ../ch1.md
+    docs/front/toc.md:3: ch2.md -> ../ch3.md
+    Mended 1 link in 1 page. Left 1 link for you to check.
+
+    """
+  check_run(before, after, [("front/toc.md", toc.replace("ch2.md", "../ch3.md"))], 1, expected)
+}

@@ -307,6 +307,7 @@ fn after_new_chapter(text: Str) -> Text {
     ("d/1.md", "# One\n{a}"),
     ("d/2.md", "# Two\n{b}"),
     ("d/preface.md", d),
+    ("d/1/index.md", "# One\n{prose("e")}"),
     ("top.md", "[x](d/1.md)"),
   ]
   after: Files = [
@@ -324,7 +325,10 @@ test "a correction stays, although it looks like another link that was mended" {
 }
 
 test "no link is mended into a corrected one's old target, which the next run would go by" {
-  expect after_new_chapter("[x](2.md) [x](d/1.md)") == "[x](2.md) [x](d/1.md) <unconvincing d/1.md>"
+  expect after_new_chapter("[x](2.md) [x](1/index.md)")
+    == "[x](2.md) [x](1/index.md) <unconvincing d/1.md>"
+  expect after_new_chapter("[x](2.md) [x](d/1.md)")
+    == "[x](2.md) [x](d/1.md) <ambiguous d/2.md d/1.md>"
 }
 
 test "a deleted section is gone, even if the one that has its anchor shares its template" {
@@ -360,4 +364,28 @@ test "corrections may just exchange two links' targets" {
     == "[x](2.md) [x](1.md) <doubtful 3.md> <doubtful 2.md>"
   expect mended("from.md", before, pages + [("from.md", "[x](1.md) [x](2.md)")])
     == "[x](1.md) [x](2.md)"
+}
+
+test "a moved page's link isn't mended to a signpost, whether it's broken or works by accident" {
+  text = "{c}[x](x.md)"
+  before: Files = [("from.md", text), ("x.md", "# X\n{a}")]
+  after: Files = [("d/from.md", text), ("x.md", "# X\nMoved."), ("y.md", "# Y\n{a}")]
+  expect mended("d/from.md", before, after) == "{text} <ambiguous y.md x.md>"
+
+  other: Files = [("d/x.md", b)]
+  expect mended("d/from.md", before + other, after + other) == "{text} <doubtful y.md>"
+}
+
+test "a link that reaches its wording isn't pulled back to a signpost" {
+  text = "{c}[x](x.md)"
+  before: Files = [("from.md", text), ("x.md", "# X\n{a}"), ("d/x.md", b)]
+  after: Files = [("d/from.md", text), ("x.md", "# X\nMoved."), ("d/x.md", b + a)]
+  expect mended("d/from.md", before, after) == text
+}
+
+test "a deleted section may be taken for a newly written one with its heading" {
+  link = "[x](x.md#example)"
+  before: Files = [("from.md", link), ("x.md", "# X\n{a}{b}## Example\n{c}")]
+  after: Files = [("from.md", link), ("y.md", "# X\n{a}{b}## Example\n{d}")]
+  expect mended("from.md", before, after) == "[x](y.md#example)"
 }

@@ -94,6 +94,11 @@ pub fn Moves.is_successor(self, place: Place) -> Bool { @successors.has(place) }
 // Returns the current places that have nearly all of an earlier one's wording.
 pub fn Moves.new_homes(self, was: Place) -> [Place] { @trails.get(was)?.new_homes else [] }
 
+// Returns true if nearly all of the wording of `was` is somewhere else than `here`.
+pub fn Moves.has_left(self, was: Place, here: Place) -> Bool {
+  @trails.get(was) is some(trail) and trail.has_left(here)
+}
+
 // Returns true if a link that led to `was`, and reaches `here`, has been parted from its wording.
 // That has either moved, or is gone and another's has taken its place.
 pub fn Moves.has_drifted(self, was: Place, here: Place) -> Bool {

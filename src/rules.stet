@@ -27,7 +27,9 @@ pub spec fn allows(
         or (reason is :doubtful | :gone and is_old(earlier, label, written.url())))
     :mended(place, text) => not is_plausible(earlier, current, moves, written, label)
       and (is_broken(current, written) or is_old(earlier, label, written.url()))
-      and (any was: Place { moves.winner_for(was) == place })
+      and (any was: Place {
+        moves.winner_for(was) == place and not moves.has_left(was, place)
+      })
       and reaches(current, Written { ..written, text }, place)
   }
 }

@@ -101,6 +101,25 @@ test "a link to text that has shifted is mended, or reported with its new addres
   expect book.run(links, found).0 == found
 }
 
+test "a broken link to text that has shifted is mended to that text, or reported with it" (
+  book: Book,
+) {
+  links = book.links(book.earlier_order(), has_one_label: false)
+  if links.is_empty() { return }
+  var after = book.files("", links, book.current_order())
+  after[0].0 = "front/i.md"
+  (mended, report) = mend_all(book.files("", links, book.earlier_order()), after)
+  for at, item in book.earlier_order() {
+    was = book.series.address(at)
+    now = book.series.address(book.current_order().find(item) else panic("no item is removed"))
+    start = "docs/front/i.md:{at + 2}: {was}"
+    if report.has("{start} -> ../{now}") { continue }
+    line = report.find("{start} is left: it could mean several places") else panic("{report}")
+    expect report[line + 1..].first_items(2).has("    maybe ../{now}")
+    expect mended[0].1.lines()[at + 1] == links[at]
+  }
+}
+
 test "a corrected link is neither changed nor reported" (book: Book, has_one_label: Bool) {
   links = book.links(book.earlier_order(), has_one_label)
   if links.is_empty() { return }

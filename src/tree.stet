@@ -55,6 +55,9 @@ pub fn Tree.resolve(self, from: Str, link: Target) -> Place? {
   }
 }
 
+// Like `resolve`, but for any URL. One that isn't relative reaches nothing.
+pub fn Tree.reached(self, from: Str, url: [u8]) -> Place? { @resolve(from, try target.parse(url)) }
+
 // Like `resolve`, but pays no attention to the fragment.
 pub fn Tree.locate(self, from: Str, link: Target) -> Place? {
   if link.path.is_empty() {

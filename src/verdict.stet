@@ -69,7 +69,7 @@ pub fn judge(survey: Survey, occurrence: Occurrence) -> Verdict {
     result is :untouched
   }
 
-  // Drift is no reason to change a link, and wording that moved is no reason not to mend one.
+  // Drift is no reason to change a link, nor to leave one that can be mended to its wording.
   claim if result is :mended(_, _) { result == try_to_mend(survey, occurrence) }
   claim if try_to_mend(survey, occurrence) is :mended(_, _) {
     result is :mended(_, _) | :left(:gone, _) or is_correction(survey, occurrence)
@@ -101,11 +101,15 @@ fn try_to_mend(survey: Survey, occurrence: Occurrence) -> Verdict {
       or rules.is_old(survey.earlier, occurrence.label, occurrence.written.url())
   }
 
-  // A link is changed only to the clear winner for all that it may mean.
+  // A link is changed only to the clear winner for all that it may mean, if the wording hasn't
+  // left.
   claim if result is :mended(place, _) {
     assess(survey, occurrence) is :wrong(meanings)
       and not meanings.is_empty()
-      and every meaning in meanings { survey.moves.winner_for(meaning.place) == place }
+      and every meaning in meanings {
+        survey.moves.winner_for(meaning.place) == place
+          and not survey.moves.has_left(meaning.place, place)
+      }
   }
 
   // The new target is relative, and leads to that place, which exists.
@@ -245,9 +249,25 @@ fn follow(survey: Survey, written: Written, meanings: [Meaning]) -> Verdict {
     return undecided(survey.moves, meanings)
   }
 
+  if meanings.any(meaning => survey.moves.has_left(meaning.place, place)) {
+    return left_behind(survey, written, meanings, place)
+  }
+
   text = spelling.respell(survey.current, written, first.form, place)
     else return :left(:unwritable, [place])
   :mended(place, text)
+}
+
+// Decides about a link whose winner is `place`, although the wording that it led to has left that.
+fn left_behind(survey: Survey, written: Written, meanings: [Meaning], place: Place) -> Verdict {
+  var homes = Set<Place>()
+  for meaning in meanings { homes.extend(survey.moves.new_homes(meaning.place)) }
+  if survey.current.reached(written.from, written.url()) is some(here) and here is not :unseen(_) {
+    return if homes.has(here) { :untouched } else { :left(:doubtful, homes.keys()) }
+  }
+
+  homes.add(place)
+  :left(:ambiguous, homes.keys())
 }
 
 fn undecided(moves: Moves, meanings: [Meaning]) -> Verdict {

@@ -4,6 +4,7 @@ import ./expressions
 import ./link_syntax { Site, is_escape }
 import ./math
 import ./names { Dialect }
+import ./references { Reference }
 import ./tags { Tag }
 
 // `label` is the wording that the link is attached to.
@@ -26,10 +27,12 @@ pub data Position { wording: Int = 0, anchors: Int = 0 }
 // An element from `<h1>` to `<h6>`.
 pub data Heading { level: Int, start: Position, end: Position }
 
-// `wording` keeps some markup, but only as punctuation that no anchor or word would include.
+// `wording` keeps some markup, but only as punctuation that no anchor or word would include. It
+// has each reference as if it were a link, so that losing or restoring a definition moves no score.
 pub data Inlines {
   wording: List<u8> = [],
   links: List<Link> = [],
+  references: List<Reference> = [],
   anchors: List<Anchor> = [],
   headings: List<Heading> = [],
   cues: List<Cue> = [],
@@ -67,17 +70,26 @@ type Scanner {
   text: [u8],
   at: Int,
   context: read Context,
+  is_literal: Bool = false,
   found: Inlines = Inlines {},
   openers: List<Opener> = [],
   last_link_at: Int = 0,        // Links don't nest, so no `[` before this can begin one.
+  loose_label_at: Int? = none,  // The label of the latest reference, if that has no definition.
   underscores: List<Int> = [],  // Where in the wording an emphasis may have begun.
   missing: Set<Text> = Set(),   // The closers, such as `-->`, that the rest of the text lacks.
   mathless_end: Int = 0,        // No single dollar before this is closed on its line.
 }
 
-// Reads `text` from `start` to its end. `linkless_end` is the earlier blocks'.
-pub fn scan(text: [u8], start: Int, context: Context, linkless_end: Int) -> Inlines {
-  var scanner = Scanner { text, at: start, context }
+// Reads `text` from `start` to its end. `linkless_end` is the earlier blocks'. If `is_literal`, the
+// wording has a reference with no definition as a reader sees it.
+pub fn scan(
+  text: [u8],
+  start: Int,
+  context: Context,
+  linkless_end: Int,
+  is_literal: Bool = false,
+) -> Inlines {
+  var scanner = Scanner { text, at: start, context, is_literal }
   scanner.read_linkless(linkless_end)
   while scanner.at < text.size {
     match text[scanner.at] {
@@ -160,11 +172,12 @@ fn Scanner.read_dollars(edit self, block_start: Int) {
 // Reads math or a comment, which stops at `end`. It has no links, and its brackets pair with none
 // outside it. Otherwise it's read like other text, since anchors are made from that wording.
 fn Scanner.read_linkless(edit self, end: Int) {
-  (links, cues) = (@found.links.size, @found.cues.size)
+  (links, cues, mentioned) = (@found.links.size, @found.cues.size, @found.references.size)
   var inner = Scanner {
     text: @text[..min(end, @text.size)],
     at: @at,
     context: @context,
+    is_literal: @is_literal,
     found: replace(edit @found, Inlines {}),
     underscores: replace(edit @underscores, []),
   }
@@ -175,6 +188,7 @@ fn Scanner.read_linkless(edit self, end: Int) {
   @found = take inner.found
   @found.links.truncate(links)
   @found.cues.truncate(cues)
+  @found.references.truncate(mentioned)
   @found.linkless_end = end
 }
 
@@ -329,20 +343,61 @@ fn Scanner.close_bracket(edit self) {
   if link_syntax.inline_target(@text, @at) is some((site, end)) {
     @found.links.push(Link { site, label: @label_from(opener) })
     @at = end
-  } else {
-    @at = reference_end(@text, opener.at, close, @context.defined) else return
+    if opener.is_image { @hide_description(opener) } else { @last_link_at = opener.at }
+    return
   }
 
-  if opener.is_image {
-    // An image's description isn't shown, so it isn't part of a heading's anchor.
-    description = @label_from(opener)
-    @found.wording.truncate(opener.wording_at)
-    @found.cues.truncate(opener.cues)
-    @add_cue(:image(description))
-    while @underscores.last() is some(at) and at >= opener.wording_at { _ = @underscores.pop() }
-    @found.anchors.retain(anchor => anchor.wording_at < opener.wording_at)
-  } else {
-    @last_link_at = opener.at
+  label = label_of(@text, opener.at, close)
+  if label is some(found) and @context.defined.has(found.key) {
+    @add_reference(opener, found, is_hidden: opener.is_image)
+    @at = found.end
+    if not opener.is_image { @last_link_at = opener.at }
+  } else if opener.at == @loose_label_at {
+    // A link would have skipped this, but it had to be read, since it might have begun another.
+    if @may_hide(opener) { @hide_from(opener.wording_at - 1, opener.cues) }
+  } else if label is some(found) {
+    @add_reference(opener, found, is_hidden: opener.is_image and @may_hide(opener))
+    if found.end > @at { @loose_label_at = @at + 1 }
+  }
+}
+
+fn Scanner.add_reference(edit self, opener: Opener, label: Label, is_hidden: Bool) {
+  inside = @found.wording[opener.wording_at..@found.wording.size - 1]
+  words = copy inside.first_items(references.reach)
+  if is_hidden { @hide_description(opener) }
+  @found.references.push(Reference {
+    label: label.key,
+    at: label.at,
+    words,
+    is_full: label.at != opener.at,
+    is_image: opener.is_image,
+    start: opener.wording_at - if opener.is_image { 2 } else { 1 },
+    end: @found.wording.size,
+  })
+}
+
+// An anchor inside a reference with no definition is a real one, so its place has to be kept.
+fn Scanner.may_hide(self, opener: Opener) -> Bool {
+  not @is_literal and (@found.anchors.last()?.wording_at else 0) < opener.wording_at
+}
+
+// An image's description isn't shown, so it isn't part of a heading's anchor.
+fn Scanner.hide_description(edit self, opener: Opener) {
+  description = @label_from(opener)
+  @hide_from(opener.wording_at, opener.cues)
+  @add_cue(:image(description))
+  while @found.anchors.last() is some(last) and last.wording_at >= opener.wording_at {
+    _ = @found.anchors.pop()
+  }
+}
+
+// Drops the wording from `start` on, and all but the first `cues` of the cues.
+fn Scanner.hide_from(edit self, start: Int, cues: Int) {
+  @found.wording.truncate(start)
+  @found.cues.truncate(cues)
+  while @underscores.last() is some(at) and at >= start { _ = @underscores.pop() }
+  while @found.references.last() is some(last) and last.start >= start {
+    _ = @found.references.pop()
   }
 }
 
@@ -356,11 +411,16 @@ fn Scanner.label_from(self, opener: Opener) -> Text {
   link_syntax.label_key(words)
 }
 
-// If the brackets around `start..close` begin `[text][label]`, `[label][]` or `[label]`, and the
-// label is defined, returns where that ends.
-fn reference_end(text: [u8], start: Int, close: Int, defined: Set<Text>) -> Int? {
+// A reference's label, which begins at `at`. The reference stops at `end`.
+type Label { key: Text, at: Int, end: Int }
+
+// Reads the `[text][label]`, `[label][]` or `[label]` whose first brackets are around
+// `start..close`, unless nothing could define its label.
+fn label_of(text: [u8], start: Int, close: Int) -> Label? {
   end = link_syntax.label_end(text, close + 1) else (close + 1)
-  label = if end > close + 3 { text[close + 2..end - 1] } else { text[start..close] }
-  if label.size > link_syntax.max_label_size { return none }
-  if defined.has(link_syntax.label_key(label)) { end } else { none }
+  (at, label_close) = if end > close + 3 { (close + 2, end - 1) } else { (start, close) }
+  if label_close - at > link_syntax.max_label_size { return none }
+  if link_syntax.label_end(text[..label_close + 1], at - 1) != label_close + 1 { return none }
+  key = link_syntax.label_key(text[at..label_close])
+  if link_syntax.is_definable(key) { Label { key, at, end } } else { none }
 }

@@ -45,8 +45,7 @@ pub fn inline_target(text: [u8], at: Int) -> (Site, Int)? {
 pub fn definition(text: [u8], at: Int) -> Definition? {
   close = try label_end(text, at)
   label = label_key(text[at + 1..close - 1])
-  is_footnote = label.starts_with("^")
-  if label.is_empty() or is_footnote or text.get(close) != ':' { return none }
+  if not is_definable(label) or text.get(close) != ':' { return none }
 
   start = text.skip(close + 1, spaces)
   (site, target_end) = try read_target(text, start)
@@ -54,6 +53,9 @@ pub fn definition(text: [u8], at: Int) -> Definition? {
   end = if title_end(text, target_end) is some(after) { line_end(text, after) } else { none }
   Definition { label, site, end: try (end else line_end(text, target_end)) }
 }
+
+// A label that begins with `^` is a footnote's.
+pub fn is_definable(key: Str) -> Bool { not key.is_empty() and not key.starts_with("^") }
 
 // Returns where the `[label]` at `at` ends.
 pub fn label_end(text: [u8], at: Int) -> Int? {

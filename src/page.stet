@@ -6,6 +6,7 @@ import ./inlines { Context, Inlines, Link, Position }
 import ./labels
 import ./link_syntax
 import ./names { Dialect }
+import ./references { Definition, Paragraph }
 
 // A heading and the text up to the next one. An HTML anchor in the text begins a section too, below
 // every level of heading. A page's first section is whatever comes before any of those.
@@ -25,6 +26,8 @@ pub data Page {
   dialect: Dialect,
   sections: List<Section>,
   anchors: Map<Text, Int>,
+  paragraphs: List<Paragraph>,         // only those with references
+  definitions: Map<Text, Definition>,  // the first for each label, which is the one that counts
 }
 
 const anchor_level = 7
@@ -34,6 +37,8 @@ type Builder {
   slug_uses: Map<Text, Int> = Map(),
   labels: labels.Reader = labels.Reader(),
   linkless_end: Int = 0,
+  paragraphs: List<Paragraph> = [],
+  definitions: Map<Text, Definition> = Map(),
 }
 
 pub fn parse(take bytes: List<u8>, dialect: Dialect) -> Page {
@@ -54,7 +59,14 @@ pub fn parse(take bytes: List<u8>, dialect: Dialect) -> Page {
   set_labels(edit sections, builder.labels)
   set_parents(edit sections)
   anchors = index_anchors(edit sections)
-  Page { bytes, dialect, sections, anchors }
+  Page {
+    bytes,
+    dialect,
+    sections,
+    anchors,
+    paragraphs: take builder.paragraphs,
+    definitions: take builder.definitions,
+  }
 }
 
 // The page's first heading, in the form of an anchor.
@@ -76,15 +88,42 @@ fn Builder.add_block(edit self, block: Block, text: [u8], context: Context) {
     :code | :definition(_) => Inlines { linkless_end: @linkless_end }
   }
 
-  @linkless_end = found.linkless_end
   @labels.add(found)
   match block.kind {
-    :heading(level) => @add_heading(level, found)
-    :paragraph => @add_text(found)
+    :heading(level) => {
+      shown = inlines.scan(text, block.start, context, @linkless_end, is_literal: true)
+      @add_heading(level, found, shown.wording)
+      @add_references(found, "")
+    }
+    :paragraph => {
+      above: Text = @sections[@sections.size - 1].body.last_bytes(references.reach)
+      @add_text(found)
+      @add_references(found, above)
+    }
     :html => @add_html(found)
     :code => @add_wording(text[block.start..])
     :definition(_) if block.start < @linkless_end => {}
-    :definition(definition) => @add_links([Link { site: definition.site, label: definition.label }])
+    :definition(definition) => @add_definition(Definition(text, block.start, definition))
+  }
+
+  @linkless_end = found.linkless_end
+}
+
+fn Builder.add_references(edit self, found: Inlines, above: Str) {
+  if found.references.is_empty() { return }
+  section = @sections.size - 1
+  @paragraphs.push(Paragraph {
+    section,
+    above,
+    wording: found.wording,
+    references: found.references,
+  })
+}
+
+fn Builder.add_definition(edit self, take definition: Definition) {
+  @add_links([definition.link])
+  if not @definitions.has(definition.link.label) {
+    @definitions[definition.link.label] = definition
   }
 }
 
@@ -111,7 +150,8 @@ fn Builder.add_html(edit self, found: Inlines) {
   var at = Position {}
   for heading in found.headings {
     @add_text(found.excerpt(at, heading.start))
-    @add_heading(heading.level, found.excerpt(heading.start, heading.end))
+    inside = found.excerpt(heading.start, heading.end)
+    @add_heading(heading.level, inside, inside.wording)
     at = heading.end
   }
 
@@ -119,10 +159,11 @@ fn Builder.add_html(edit self, found: Inlines) {
   @add_links(found.links)
 }
 
-fn Builder.add_heading(edit self, level: Int, found: Inlines) {
+// The anchor is made from `shown`, which is the wording as a reader sees it.
+fn Builder.add_heading(edit self, level: Int, found: Inlines, shown: [u8]) {
   wording = found.wording.utf8_lossy()
   (heading, custom_id) = split_custom_id(wording)
-  title = if custom_id is some(id) { "{id}" } else { slug(heading) }
+  title = if custom_id is some(id) { "{id}" } else { slug(shown.utf8_lossy()) }
   var anchors: List<Text> = [if custom_id is none { @numbered(title) } else { title }]
   anchors.extend(found.anchors.map(anchor => anchor.id))
 

@@ -51,6 +51,7 @@ table Piece  | text: Str {
   image      | "!["
   close      | "]"
   target     | "](b)"
+  label      | "][a]"
   definition | "[a]: b"
   underscore | "_"
   backslash  | "\\"
@@ -167,4 +168,59 @@ test "an HTML link with no words goes by its tag's name" {
 test "an unfinished tag inside an expression doesn't repeat a link" {
   page = parse("<A b=\{<C d=\{} } src=e>", :mdx)
   expect page.sections[0].links.size == 1
+}
+
+// Shows each reference as its words and its label.
+fn references_on(page: Page) -> Text {
+  page.paragraphs
+    .flat_map(each => each.references)
+    .map(each => "{each.words.utf8_lossy()}={each.label}")
+    .join(" ")
+}
+
+test "references are read in the same way with their definitions and without" {
+  text =
+    "# [A] heading\n[The _FAQ_][F  Q], [a][] ![b][f q] [![a]][a] ![c [a]](d) args[a] [x][a][a]\n"
+  (parted, whole) = (read(text), read("{text}\n[a]: a.md\n[f q]: b.md"))
+  expect references_on(parted) == "A=a The *FAQ*=f q a=a b=f q a=a ![=a a=a x=a a=a"
+  expect parted.paragraphs == whole.paragraphs
+  expect parted.sections.map(each => each.body) == whole.sections.map(each => each.body)
+}
+
+test "there are no references where no link is read, and a footnote isn't one" {
+  text = each(
+    "`[a]` $[a]$ \\[a] <b title='[a]'> <!-- [a] -->",
+    "```\n[a]\n```\n    [a]\n\n<div>[a]</div>",
+    "[a](b) [] [ ] a[^1][^2]\n\n[^1]: b",
+  )
+
+  expect references_on(read(text)) == ""
+}
+
+test "a reference with no definition shows in an anchor, and keeps any that's inside it" {
+  expect anchors("# [1.0][v1]\n# ![logo] A") == "10v1 logo-a"
+  expect anchors("![a <a id=x>] [b][<a id=y>] c") == "x y"
+}
+
+test "a page keeps the first definition of each label, on one line" {
+  page = read(
+    "> [The\r\n> FAQ]:\r\n>   <a b.md>\r\n> 'One\r\n> two' \r\n\r\n[the faq]: c\n  [d]:\te  (f)"
+  )
+  lines = page.definitions.map((_, each) => concat([each.head, "*", each.tail]).utf8_lossy())
+  expect lines == ["[The FAQ]: <*> 'One two'", "[d]:\t*  (f)"]
+  expect page.definitions.get("the faq")?.name() == "[The FAQ]".bytes
+}
+
+test "a definition in an MDX comment defines nothing" {
+  expect parse("\{/*\n\n[a]: b\n\n*/}", :mdx).definitions.is_empty()
+}
+
+test "any page's references are inside their paragraphs" (pieces: List<Piece>, dialect: Dialect) {
+  page = parse(pieces.map(piece => piece.text).join("").into_bytes(), dialect)
+  for paragraph in page.paragraphs {
+    expect paragraph.section < page.sections.size
+    for each in paragraph.references {
+      expect 0 <= each.start < each.end <= paragraph.wording.size and page.bytes[each.at - 1] == '['
+    }
+  }
 }

@@ -69,7 +69,7 @@ pub fn union(passages: [Passage]) -> Passage {
 }
 
 // Chinese and Japanese have no spaces, so each of their characters counts as a word.
-fn split_words(text: Str) -> List<Str> {
+pub fn split_words(text: Str) -> List<Str> {
   var words = List<Str>(), start = 0
   for (at, c) in unicode.char_indices(text) {
     is_word_part = unicode.is_letter(c) or unicode.is_digit(c)

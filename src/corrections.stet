@@ -12,6 +12,8 @@ type Corrected {
   destinations: Set<(Text, Place)> = Set(),  // their labels, with where they may lead now
 }
 
+pub fn Corrections.new() -> Corrections { Corrections {} }
+
 pub fn find(current: Tree, origins: Origins) -> Corrections {
   var corrections = Corrections {}
   for path, found in current.pages {

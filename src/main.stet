@@ -115,7 +115,7 @@ fn mend_folder(options: Options, earlier: Tree, current: Tree) -> u8 {
     found = current.pages.get(planned.path) else panic("a repair is for a current page")
     is_done = options.dry_run or save(options.docs.path(), found, planned)
     if not is_done { has_unsaved = true }
-    repair = if is_done { planned } else { mend.give_up(planned.path, planned.findings, :unsaved) }
+    repair = if is_done { planned } else { mend.give_up(planned, :unsaved) }
     print_findings(repair, found, options.shown_name(repair.path))
     totals.add(repair)
   }

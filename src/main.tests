@@ -388,3 +388,59 @@ test "a broken link isn't mended to an address that its wording has left" with s
     """
   check_run(before, after, [("front/toc.md", toc.replace("ch2.md", "../ch3.md"))], 1, expected)
 }
+
+const faq = "# FAQ\n\n{password}"
+
+const billing_text = """
+  {invoices}Ask [the FAQ][FAQ] or [Stripe][], or go back to the [guide].
+  ![A sample invoice][invoice] shows totals[0], as [the FAQ][faq] explains.
+  You can also [write to us](faq.md).
+
+  """
+
+// Runs a test's commands on a machine where the guide's Billing has left its definitions behind.
+fn with_split_guide(scene: fn()) {
+  opening = "# Guide\n\n{download.trim()} See [the FAQ][faq].\n\n"
+  definitions = """
+    [invoice]: <img/invoice.png>
+    [faq]: ./faq.md "Questions"
+    [Stripe]: https://example.com/stripe
+    [guide]: #guide
+
+    """
+  scenarios.run(main, autostart: false, () => {
+    write_file("old/guide.md", "{opening}## Billing\n\n{billing_text}\n{definitions}")
+    write_file("docs/guide.md", opening + definitions)
+    write_file("docs/pay/billing.md", "# Billing\n\n{billing_text}")
+    for folder in ["old", "docs"] {
+      write_file("{folder}/faq.md", faq)
+      write_file("{folder}/img/invoice.png", "picture")
+    }
+
+    scene()
+    expect read_file("docs/guide.md") == opening + definitions
+  })
+}
+
+test "references that lost their definitions are reported" with scenarios {
+  expected = """
+    docs/pay/billing.md:4: [faq] is left: it lost its definition
+        maybe ../faq.md
+    docs/pay/billing.md:4: [Stripe] is left: it lost its definition
+        maybe https://example.com/stripe
+    docs/pay/billing.md:4: [guide] is left: it lost its definition
+        maybe ../guide.md#guide
+    docs/pay/billing.md:5: [invoice] is left: it lost its definition
+        maybe ../img/invoice.png
+    docs/pay/billing.md:6: faq.md -> ../faq.md
+    Would mend 1 link in 1 page. Left 4 links for you to check.
+
+    """
+  with_split_guide(() => {
+    expect run_command("old docs --dry-run") == CommandResult { exit_code: 1, stdout: expected }
+    expect run_command("old docs")
+      == CommandResult { exit_code: 1, stdout: expected.replace("Would mend", "Mended") }
+    expect read_file("docs/pay/billing.md")
+      == "# Billing\n\n{billing_text.replace("faq.md", "../faq.md")}"
+  })
+}

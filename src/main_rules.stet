@@ -2,7 +2,8 @@
 part of main
 
 spec fn has_left(repair: Repair) -> Bool {
-  any finding in repair.findings { finding.verdict is :left(_, _) }
+  (any finding in repair.findings { finding.verdict is :left(_, _) })
+    or any parting in repair.partings { parting.outcome is :left(_, _) }
 }
 
 // True if the repair was saved and reported, or a save failed and its links were reported as left.
@@ -10,8 +11,7 @@ spec fn is_carried_out(options: Options, current: Tree, repair: Repair) -> Bool 
   name = options.shown_name(repair.path)
   current.pages.get(repair.path) is some(found)
     and (((options.dry_run or is_saved(repair)) and is_printed(repair, found, name))
-      or (disk.save_page failed _
-        and is_printed(mend.give_up(repair.path, repair.findings, :unsaved), found, name)))
+      or (disk.save_page failed _ and is_printed(mend.give_up(repair, :unsaved), found, name)))
 }
 
 spec fn is_saved(repair: Repair) -> Bool {

@@ -8,6 +8,8 @@ import ./link_syntax { Site }
 import ./moves { Moves }
 import ./origins
 import ./page { Page }
+import ./partings { Parting }
+import ./provenance
 import ./rewrite { Edit }
 import ./rules
 import ./spelling { Written }
@@ -18,9 +20,14 @@ import ./verdict { Occurrence, Reason, Survey, Verdict }
 pub data Finding { site: Site, verdict: Verdict }
 
 // `bytes` are the page's new contents, if any of its links was mended.
-pub data Repair { path: Text, findings: List<Finding>, bytes: List<u8>? }
+pub data Repair {
+  path: Text,
+  findings: List<Finding>,
+  partings: List<Parting> = [],
+  bytes: List<u8>?,
+}
 
-// Returns a repair for each current page that has any findings.
+// Returns a repair for each current page that has any findings or partings.
 pub fn plan(earlier: Tree, current: Tree) -> List<Repair> {
   claim is_plan_for(earlier, current, moves.find(earlier, current), result)
 
@@ -37,6 +44,7 @@ pub fn plan(earlier: Tree, current: Tree) -> List<Repair> {
     corrections: corrections.find(current, found_origins),
   }
 
+  sources = provenance.find(earlier, current, survey.unchanged, found_moves)
   var repairs = List<Repair>()
   for path, found in current.pages {
     invariant every each in repairs { is_repair_for(earlier, current, found_moves, each) }
@@ -47,8 +55,9 @@ pub fn plan(earlier: Tree, current: Tree) -> List<Repair> {
     }
 
     findings = examine(survey, path, found)
-    if findings.is_empty() { continue }
-    planned = repair(path, found, findings)
+    parted = partings.find(survey, sources, path, found)
+    if findings.is_empty() and parted.is_empty() { continue }
+    planned = Repair { ..repair(path, found, findings), partings: parted }
     proof giving_up_keeps_the_rules(survey, path, found, findings, planned.findings)
     prove are_allowed(survey, path, found, planned.findings)
     prove current.pages.get(planned.path) is some(same) and identical(same, found)
@@ -103,22 +112,22 @@ fn repair(path: Str, found: Page, findings: [Finding]) -> Repair {
     return Repair { path, findings, bytes: after.bytes }
   }
 
-  give_up(path, findings, :unwritable)
+  give_up(Repair { path, findings, bytes: none }, :unwritable)
 }
 
 // Returns a repair that changes nothing, in which the links that were to be mended are left.
-pub fn give_up(path: Str, findings: [Finding], reason: Reason) -> Repair {
-  claim result.path == path
+pub fn give_up(planned: Repair, reason: Reason) -> Repair {
+  claim result.path == planned.path
     and result.bytes is none
-    and differ_only_by_giving_up(findings, result.findings)
+    and differ_only_by_giving_up(planned.findings, result.findings)
   claim every finding in result.findings { finding.verdict is not :mended(_, _) }
 
-  left = findings.map(finding => {
+  left = planned.findings.map(finding => {
     :mended(place, _) = finding.verdict else return finding
     Finding { ..finding, verdict: :left(reason, [place]) }
   })
 
-  Repair { path, findings: left, bytes: none }
+  Repair { path: planned.path, findings: left, partings: planned.partings, bytes: none }
 }
 
 fn edits_for(findings: [Finding]) -> List<Edit> {

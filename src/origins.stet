@@ -75,6 +75,14 @@ pub fn trace_links(earlier: Tree, moves: Moves) -> Origins {
   origins
 }
 
+// Knows of just one link, as if it had been carried from the earlier page `source` to `home`.
+pub fn trace_one(earlier: Tree, moves: Moves, source: Str, link: Link, home: Place) -> Origins {
+  found = earlier.pages.get(source) else panic("the link is from there")
+  var origins = Origins { earlier, moves }
+  origins.add_link(source, found, link, Set.of([home]))
+  origins
+}
+
 // True if each earlier link is known wherever it clearly went, and no other link is known at all.
 pub spec fn Origins.is_true_to(self, earlier: Tree, moves: Moves) -> Bool {
   @invents_nothing(earlier) and every from: Text, label: Text, here: Fit {
@@ -107,19 +115,23 @@ fn Origins.add_links(edit self, path: Str, found: Page, section: Int, homes: Set
       @fits_in(homes, path, found, found.sections[section].links[done])
     }
 
-    mark = Mark { label: link.label, url: found.url(link) }
-    @add_arrival(homes, mark)
-    meaning = @meaning_from(path, target.parse(mark.url) else continue)
-    @urls.get_or_insert(path, Set()).add(mark.url)
-    edit agreed = @anywhere.get_or_insert(mark, meaning)
-    if agreed != meaning { agreed = none }
-    for home in homes {
-      edit meanings = @carried.get_or_insert(home, Map()).get_or_insert(mark, [])
-      if meaning is some(known) { meanings.push_unique(known) }
-    }
-
-    if meaning is some(known) { @add_fitting(homes, mark.label, @successors(known.place)) }
+    @add_link(path, found, link, homes)
   }
+}
+
+fn Origins.add_link(edit self, path: Str, found: Page, link: Link, homes: Set<Place>) {
+  mark = Mark { label: link.label, url: found.url(link) }
+  @add_arrival(homes, mark)
+  meaning = @meaning_from(path, target.parse(mark.url) else return)
+  @urls.get_or_insert(path, Set()).add(mark.url)
+  edit agreed = @anywhere.get_or_insert(mark, meaning)
+  if agreed != meaning { agreed = none }
+  for home in homes {
+    edit meanings = @carried.get_or_insert(home, Map()).get_or_insert(mark, [])
+    if meaning is some(known) { meanings.push_unique(known) }
+  }
+
+  if meaning is some(known) { @add_fitting(homes, mark.label, @successors(known.place)) }
 }
 
 fn Origins.add_arrival(edit self, homes: Set<Place>, mark: Mark) {

@@ -114,7 +114,7 @@ fn Matcher.follow(edit self, clue: Clue) {
     if was.is_found and clue.scope is not :copied { continue }
     print = was.around.print(clue.likeness, 0) else continue
     for home in @homes(clue.scope, was.section) {
-      if edit groups.get((home, was.label, print)) is some(group) { group.before.push(at) }
+      if edit groups.get((home, was.label, copy print)) is some(group) { group.before.push(at) }
     }
   }
 

@@ -3,13 +3,16 @@ import printf
 import ./mend { Finding, Repair }
 import ./names
 import ./page { Page }
+import ./partings { Destination, Parting }
 import ./tree { Place }
+import ./verdict { Reason }
 
 pub data Totals { mended: Int = 0, pages: Int = 0, left: Int = 0 }
 
 pub fn Totals.add(edit self, repair: Repair) {
   @mended += repair.findings.count(finding => finding.verdict is :mended(_, _))
   @left += repair.findings.count(finding => finding.verdict is :left(_, _))
+  @left += repair.partings.count(parting => parting.outcome is :left(_, _))
   if repair.bytes is not none { @pages += 1 }
 }
 
@@ -23,30 +26,47 @@ pub fn Totals.summary(self, is_dry_run: Bool) -> Text {
   }
 }
 
+// Something that the report tells of.
+pub type Item = link(Finding) | label(Parting)
+
+fn Item.at(self) -> Int {
+  match self {
+    :link(finding) => finding.site.start
+    :label(parting) => parting.at
+  }
+}
+
 // Returns the lines about one page, which is shown as `name`.
 pub fn describe(repair: Repair, found: Page, name: Str) -> List<Text> {
-  claim every finding in repair.findings { tells_of(result, finding, repair.path, found, name) }
+  claim every finding in repair.findings {
+    tells_of(result, :link(finding), repair.path, found, name)
+  }
 
+  claim every parting in repair.partings {
+    tells_of(result, :label(parting), repair.path, found, name)
+  }
+
+  items = (
+    repair.findings.map(each => Item.link(each)) + repair.partings.map(each => Item.label(each))
+  ).sorted_by(item => item.at())
   var lines = List<Text>(), line_number = 1, counted = 0
-  for at, finding in repair.findings {
+  for at, item in items {
     invariant 0 <= counted <= found.bytes.size and line_number == line_at(found.bytes, counted)
-    invariant every done in 0..at {
-      tells_of(lines, repair.findings[done], repair.path, found, name)
-    }
+    invariant every done in 0..at { tells_of(lines, items[done], repair.path, found, name) }
 
-    proof lines_add_up(found.bytes, counted, finding.site.start)
-    line_number += found.bytes[counted..finding.site.start].count(c => c == '\n')
-    counted = finding.site.start
-    lines.append(lines_about(finding, repair.path, found, name, line_number))
+    proof lines_add_up(found.bytes, counted, item.at())
+    line_number += found.bytes[counted..item.at()].count(c => c == '\n')
+    counted = item.at()
+    lines.append(lines_about(item, repair.path, found, name, line_number))
   }
 
   lines
 }
 
-// True if `lines` have all that there is to say about the finding, with the right line number.
-pub spec fn tells_of(lines: [Text], finding: Finding, path: Str, found: Page, name: Str) -> Bool {
-  number = Int.of(line_at(found.bytes, finding.site.start)) else return false
-  every line in lines_about(finding, path, found, name, number) { lines.has(line) }
+// True if `lines` have all that there is to say about the item, with the right line number.
+pub spec fn tells_of(lines: [Text], item: Item, path: Str, found: Page, name: Str) -> Bool {
+  number = Int.of(line_at(found.bytes, item.at())) else return false
+  every line in lines_about(item, path, found, name, number) { lines.has(line) }
 }
 
 spec fn line_at(bytes: [u8], at: Int) -> Int {
@@ -59,32 +79,52 @@ proof fn lines_add_up(bytes: [u8], from: Int, to: Int) {
   }
 }
 
-fn lines_about(
-  finding: Finding,
-  path: Str,
-  found: Page,
-  name: Str,
-  line_number: Int,
-) -> List<Text> {
+fn lines_about(item: Item, path: Str, found: Page, name: Str, line_number: Int) -> List<Text> {
   // A link that's left has a line, and so does each of its candidates.
-  claim result.size == match finding.verdict {
-    :untouched => 0
-    :mended(_, _) => 1
-    :left(_, candidates) => 1 + candidates.size
+  claim result.size == match item {
+    :link(finding) => match finding.verdict {
+      :untouched => 0
+      :mended(_, _) => 1
+      :left(_, candidates) => 1 + candidates.size
+    }
+    :label(parting) => match parting.outcome {
+      :left(_, candidates) => 1 + candidates.size
+    }
   }
 
-  link = "{name}:{line_number}: {found.bytes[finding.site.start..finding.site.end].utf8_lossy()}"
-  var lines = List<Text>()
-  match finding.verdict {
-    :untouched => {}
-    :mended(_, text) => lines.push("{link} -> {text.utf8_lossy()}")
-    :left(reason, candidates) => {
-      lines.push("{link} is left: it {reason.message}")
-      for place in candidates { lines.push("    maybe {seen_from(path, place)}") }
+  start = "{name}:{line_number}:"
+  lines: List<Text> = match item {
+    :link(finding) => {
+      link = "{start} {found.bytes[finding.site.start..finding.site.end].utf8_lossy()}"
+      match finding.verdict {
+        :untouched => []
+        :mended(_, text) => ["{link} -> {text.utf8_lossy()}"]
+        :left(reason, places) => left_lines(link, reason, places.map(each => seen_from(path, each)))
+      }
+    }
+    :label(parting) => {
+      label = "{start} {parting.name.utf8_lossy()}"
+      match parting.outcome {
+        :left(reason, places) => left_lines(label, reason, places.map(each => shown(path, each)))
+      }
     }
   }
 
   lines.map(line => printf.replace_control_chars(line))
+}
+
+fn left_lines(subject: Str, reason: Reason, candidates: [Text]) -> List<Text> {
+  var lines: List<Text> = ["{subject} is left: it {reason.message}"]
+  lines.append(candidates.map(each => "    maybe {each}"))
+  lines
+}
+
+fn shown(path: Str, destination: Destination) -> Text {
+  match destination {
+    :place(place) => seen_from(path, place)
+    :part(place, fragment) => "{seen_from(path, place)}#{fragment.utf8_lossy()}"
+    :url(written) => written.utf8_lossy()
+  }
 }
 
 // Candidates are shown as the page would link to them.

@@ -1,6 +1,7 @@
 // Decides what to do about one link.
 import ./choice
 import ./corrections { Corrections }
+import ./inlines { Link }
 import ./moves { Moves }
 import ./origins { Mark, Meaning, Origins }
 import ./rules
@@ -21,6 +22,7 @@ pub table Reason | message: Str {
   doubtful       | "works, but its old destination seems to have moved"
   unseen         | "led to something outside what was read"
   unchecked      | "leads outside what was read, but may have been written for another folder"
+  parted         | "lost its definition"
   unwritable     | "can't be rewritten without changing the page"
   unsaved        | "is on a page that couldn't be saved"
 }
@@ -56,16 +58,17 @@ type Standing =
   | wrong(meanings: List<Meaning>)
 
 pub fn judge(survey: Survey, occurrence: Occurrence) -> Verdict {
-  proved require survey.is_sound()
-
-  claim rules.allows(
-    survey.earlier, survey.current, survey.moves, occurrence.written, occurrence.label, result,
-  )
+  claim if survey.is_sound() {
+    rules.allows(
+      survey.earlier, survey.current, survey.moves, occurrence.written, occurrence.label, result,
+    )
+  }
 
   // A link that's already right stays untouched, and isn't reported either.
-  claim if rules.is_right(
-    survey.earlier, survey.current, survey.moves, occurrence.written, occurrence.label,
-  ) {
+  claim if survey.is_sound()
+      and rules.is_right(
+        survey.earlier, survey.current, survey.moves, occurrence.written, occurrence.label,
+      ) {
     result is :untouched
   }
 
@@ -88,15 +91,33 @@ pub fn judge(survey: Survey, occurrence: Occurrence) -> Verdict {
   :left(if is_gone { :gone } else { :doubtful }, homes)
 }
 
-fn try_to_mend(survey: Survey, occurrence: Occurrence) -> Verdict {
-  proved require survey.is_sound()
+// Judges a link from the earlier page `source` as if it had been carried to `written.from`, where
+// it isn't. That's certain, so no other link has a say, and nothing is known to be undisturbed.
+pub fn judge_carried(survey: Survey, source: Str, link: Link, written: Written) -> Verdict {
+  home: Place = :page(written.from)
+  traced = origins.trace_one(survey.earlier, survey.moves, source, link, home)
+  alone = Survey {
+    earlier: survey.earlier,
+    current: survey.current,
+    unchanged: Set(),
+    changed_folders: Set(),
+    moves: survey.moves,
+    origins: traced,
+    corrections: Corrections(),
+  }
 
-  claim rules.allows(
-    survey.earlier, survey.current, survey.moves, occurrence.written, occurrence.label, result,
-  )
+  judge(alone, Occurrence { written, label: link.label, section: home })
+}
+
+fn try_to_mend(survey: Survey, occurrence: Occurrence) -> Verdict {
+  claim if survey.is_sound() {
+    rules.allows(
+      survey.earlier, survey.current, survey.moves, occurrence.written, occurrence.label, result,
+    )
+  }
 
   // The harm: a link that someone has written or edited since is changed only if it's broken.
-  claim if result is :mended(_, _) {
+  claim if survey.is_sound() and result is :mended(_, _) {
     rules.is_broken(survey.current, occurrence.written)
       or rules.is_old(survey.earlier, occurrence.label, occurrence.written.url())
   }
@@ -149,8 +170,7 @@ fn is_correction(survey: Survey, occurrence: Occurrence) -> Bool {
 
 // Returns the candidates for a link that works, but has drifted.
 fn find_drift(survey: Survey, occurrence: Occurrence) -> List<Place>? {
-  proved require survey.is_sound()
-  claim if result is not none {
+  claim if survey.is_sound() and result is not none {
     rules.is_old(survey.earlier, occurrence.label, occurrence.written.url())
       and not rules.is_right(
         survey.earlier, survey.current, survey.moves, occurrence.written, occurrence.label,
@@ -166,14 +186,14 @@ fn find_drift(survey: Survey, occurrence: Occurrence) -> List<Place>? {
 }
 
 fn assess(survey: Survey, occurrence: Occurrence) -> Standing {
-  proved require survey.is_sound()
-  claim if rules.is_plausible(
-    survey.earlier, survey.current, survey.moves, occurrence.written, occurrence.label,
-  ) {
+  claim if survey.is_sound()
+      and rules.is_plausible(
+        survey.earlier, survey.current, survey.moves, occurrence.written, occurrence.label,
+      ) {
     result is :right
   }
 
-  claim if result is :wrong(_) {
+  claim if survey.is_sound() and result is :wrong(_) {
     rules.is_broken(survey.current, occurrence.written)
       or rules.is_old(survey.earlier, occurrence.label, occurrence.written.url())
   }

@@ -6,7 +6,7 @@ import ./inlines { Context, Inlines, Link, Position }
 import ./labels
 import ./link_syntax
 import ./names { Dialect }
-import ./references { Definition, Paragraph }
+import ./references { Definition, Paragraph, Reference }
 
 // A heading and the text up to the next one. An HTML anchor in the text begins a section too, below
 // every level of heading. A page's first section is whatever comes before any of those.
@@ -73,6 +73,10 @@ pub fn parse(take bytes: List<u8>, dialect: Dialect) -> Page {
 pub fn Page.title(self) -> Str {
   @sections.first_where(section => 0 < section.level < anchor_level)?.title else ""
 }
+
+pub fn Page.links(self) -> List<Link> { @sections.flat_map(section => section.links) }
+
+pub fn Page.references(self) -> List<Reference> { @paragraphs.flat_map(each => each.references) }
 
 // Returns the target of one of this page's links, as it's written.
 pub fn Page.written(self, link: Link) -> [u8] { @bytes[link.site.start..link.site.end] }

@@ -172,10 +172,7 @@ test "an unfinished tag inside an expression doesn't repeat a link" {
 
 // Shows each reference as its words and its label.
 fn references_on(page: Page) -> Text {
-  page.paragraphs
-    .flat_map(each => each.references)
-    .map(each => "{each.words.utf8_lossy()}={each.label}")
-    .join(" ")
+  page.references().map(each => "{each.words.utf8_lossy()}={each.label}").join(" ")
 }
 
 test "references are read in the same way with their definitions and without" {

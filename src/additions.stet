@@ -20,7 +20,7 @@ pub fn applicable(before: Page, additions: [Addition]) -> List<Addition> {
 // Trying them by halves takes few readings of the page, since it's rare for one to be refused.
 fn sift(before: Page, kept: [Addition], others: [Addition]) -> List<Addition> {
   if apply(before, kept + others) is not none { return kept + others }
-  if others.size <= 1 { return kept }
+  if others.size <= 1 { return copy kept }
   half = others.size / 2
   sift(before, sift(before, kept, others[..half]), others[half..])
 }

@@ -15,10 +15,11 @@ data Options {
   earlier: cli.File,
   docs: cli.File,
   dry_run: Bool,  // report what would be mended, and change nothing
+  restore: Bool,  // add the definitions that references have lost
 }
 
 Options is cli.Cli {
-  earlier as "EARLIER", docs as "DOCS", dry_run as "-n --dry-run"
+  earlier as "EARLIER", docs as "DOCS", dry_run as "-n --dry-run", restore as "--restore"
 }
 
 const all_right: u8 = 0
@@ -69,13 +70,15 @@ fn mend_folder(options: Options, earlier: Tree, current: Tree) -> u8 {
     root == options.docs.path()
       and current.pages.get(path) is some(found)
       and seen == found.bytes
-      and any repair in mend.plan(earlier, current) {
+      and any repair in mend.plan(earlier, current, options.restore) {
         repair.path == path and repair.bytes == bytes and mend.has_just_new_targets(found, repair)
       }
   }
 
   // Each repair is saved and reported, or else its links are reported as left.
-  claim every repair in mend.plan(earlier, current) { is_carried_out(options, current, repair) }
+  claim every repair in mend.plan(earlier, current, options.restore) {
+    is_carried_out(options, current, repair)
+  }
 
   // The harm: nobody is told that a link was mended when its page wasn't saved.
   claim before print_findings(repair, _, _) {
@@ -88,7 +91,7 @@ fn mend_folder(options: Options, earlier: Tree, current: Tree) -> u8 {
   claim result
     == if disk.save_page failed _ {
       2
-    } else if any repair in mend.plan(earlier, current) { has_left(repair) } {
+    } else if any repair in mend.plan(earlier, current, options.restore) { has_left(repair) } {
       1
     } else {
       0
@@ -97,15 +100,16 @@ fn mend_folder(options: Options, earlier: Tree, current: Tree) -> u8 {
   // The harm: it never exits with 0 and leaves a broken link behind.
   claim if result == 0 {
     every path, found in current.pages {
-      mend.misses_nothing(current, path, found, []) or any repair in mend.plan(earlier, current) {
-        repair.path == path
-          and mend.misses_nothing(current, path, found, repair.findings)
-          and every finding in repair.findings { finding.verdict is :mended(_, _) }
-      }
+      mend.misses_nothing(current, path, found, [])
+        or any repair in mend.plan(earlier, current, options.restore) {
+          repair.path == path
+            and mend.misses_nothing(current, path, found, repair.findings)
+            and every finding in repair.findings { finding.verdict is :mended(_, _) }
+        }
     }
   }
 
-  repairs = mend.plan(earlier, current)
+  repairs = mend.plan(earlier, current, options.restore)
   var totals = Totals {}, has_unsaved = false
   for at, planned in repairs {
     invariant has_unsaved == (disk.save_page failed _)

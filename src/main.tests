@@ -173,18 +173,29 @@ const invoices = "Invoices go out monthly, and can be paid by card or transfer.\
 const password = "To reset a password, follow the link that we send by mail.\n"
 const backups = "Backups run every night and are kept for thirty days in cold storage.\n"
 
-// Expects a run to print `report` and to change just the `mended` pages, and a second run to change
-// nothing.
-fn check_run(before: Files, after: Files, mended: Files, exit_code: u8, report: Str) {
+// Expects a run to print `report` and to change just the `mended` pages, and a dry run and a second
+// run to change nothing.
+fn check_run(
+  before: Files,
+  after: Files,
+  mended: Files,
+  exit_code: u8,
+  report: Str,
+  command: Str = "old docs",
+) {
   changes = Map.of_pairs(mended)
   expected: Files = after.map(((path, text)) => (path, changes.get(path) else text))
   scenarios.run(main, autostart: false, () => {
     for (path, text) in before { write_file("old/{path}", text) }
     for (path, text) in after { write_file("docs/{path}", text) }
-    expect run_command("old docs") == CommandResult { exit_code, stdout: report }
+    expect run_command("{command} --dry-run")
+      == CommandResult { exit_code, stdout: report.replace("Mended", "Would mend") }
+    expect read_all("docs", after) == after
+
+    expect run_command(command) == CommandResult { exit_code, stdout: report }
     expect read_all("docs", after) == expected
 
-    again = run_command("old docs")
+    again = run_command(command)
     expect again.exit_code == exit_code and again.stdout.contains("Mended 0 links in 0 pages.")
     expect read_all("docs", after) == expected
   })
@@ -443,4 +454,133 @@ test "references that lost their definitions are reported" with scenarios {
     expect read_file("docs/pay/billing.md")
       == "# Billing\n\n{billing_text.replace("faq.md", "../faq.md")}"
   })
+}
+
+const restore = "old docs --restore"
+
+test "definitions are restored, and a second run has nothing to do" with scenarios {
+  expected = """
+    docs/pay/billing.md:4: [faq] -> ../faq.md
+    docs/pay/billing.md:4: [Stripe] -> https://example.com/stripe
+    docs/pay/billing.md:4: [guide] -> ../guide.md#guide
+    docs/pay/billing.md:5: [invoice] -> ../img/invoice.png
+    docs/pay/billing.md:6: faq.md -> ../faq.md
+    Mended 5 links in 1 page.
+
+    """
+  restored = """
+    # Billing
+
+    {billing_text.replace("faq.md", "../faq.md")}
+    [faq]: ../faq.md "Questions"
+    [Stripe]: https://example.com/stripe
+    [guide]: ../guide.md#guide
+    [invoice]: <../img/invoice.png>
+
+    """
+  with_split_guide(() => {
+    expect run_command(restore) == CommandResult { stdout: expected }
+    expect run_command(restore) == CommandResult { stdout: "Mended 0 links in 0 pages.\n" }
+    expect read_file("docs/pay/billing.md") == restored
+  })
+}
+
+test "a definition that can't be saved is reported as left" with scenarios {
+  with_split_guide(() => {
+    main_host().run_function(() => file_details.chmod("docs/pay/billing.md", 0o444))
+    outcome = run_command(restore)
+    expect outcome.exit_code == 2
+    expect outcome.stdout.starts_with(
+      "docs/pay/billing.md:4: [faq] is left: it is on a page that couldn't be saved\n    maybe ../faq.md\n"
+    )
+    expect outcome.stdout.ends_with("Mended 0 links in 0 pages. Left 5 links for you to check.\n")
+  })
+}
+
+test "restored definitions have the page's line endings, and unused ones are still mended"
+    with scenarios {
+  opening = "# Guide\n\n{download}Then read about [paying][pay] and the [FAQ].\nType `[keys]` to list them.".replace(
+    "\n",
+    "\r\n",
+  )
+  rest = "{invoices.trim()} See [keys].\n\n[pay]: #billing\n[faq]: faq\n[keys]: https://example.com/keys\n".replace(
+    "\n",
+    "\r\n",
+  )
+  expected = """
+    docs/guide.md:4: [pay] -> pay.md#paying
+    docs/guide.md:4: [faq] -> faq
+    docs/pay.md:5: #billing -> #paying
+    Mended 3 links in 2 pages.
+
+    """
+  check_run(
+    [("guide.md", "{opening}\r\n\r\n## Billing\r\n\r\n{rest}"), ("faq.md", faq)],
+    [("guide.md", opening), ("pay.md", "# Paying\r\n\r\n{rest}"), ("faq.md", faq)],
+    [
+      ("guide.md", "{opening}\r\n\r\n[pay]: pay.md#paying\r\n[faq]: faq\r\n"),
+      ("pay.md", "# Paying\r\n\r\n{rest.replace("#billing", "#paying")}"),
+    ],
+    0,
+    expected,
+    restore,
+  )
+}
+
+const setup = "# Setup\n\n{download}"
+const nightly = "Backups run every night at two, and are kept for thirty days. See [the plan][1]"
+const guests = "Each team may invite as many guests as it has paid seats. See [the terms][1]"
+const logs = "# Logs\n\nLogs are rotated weekly, and older ones get compressed to save room."
+const plan = "[1]: https://example.com/plan\n"
+const terms = "[1]: https://example.com/terms\n"
+
+test "no definition is added for a destination that isn't clear" with scenarios {
+  needs = "# Needs\n\nCheck first that your machine has four gigabytes of free memory.\n"
+  (one, other) = ("## Backups\n\n{nightly} and [help].\n", "## Guests\n\n{guests} and [logs].\n")
+  before: Files = [
+    ("a.md", "{setup}\n{one}\n{plan}[help]: help.md\n"),
+    ("b.md", "{needs}\n{other}\n{terms}[logs]: logs.md\n"),
+    ("help.md", "{invoices}\n{password}"),
+    ("logs.md", "{logs}\n"),
+  ]
+  after: Files = [
+    ("a.md", setup),
+    ("b.md", needs),
+    ("c.md", "# Admin\n\n{one}\n{other}"),
+    ("billing.md", invoices),
+    ("accounts.md", password),
+  ]
+  expected = """
+    docs/c.md:5: [1] is left: it lost its definition
+        maybe https://example.com/plan
+        maybe https://example.com/terms
+    docs/c.md:5: [help] is left: it lost its definition
+        maybe billing.md
+        maybe accounts.md
+    docs/c.md:9: [logs] is left: it lost its definition
+    Mended 0 links in 0 pages. Left 3 links for you to check.
+
+    """
+  check_run(before, after, [], 1, expected, each(restore, "old docs"))
+}
+
+test "no definition is added that would make a link of other text" with scenarios {
+  section = "# Backups\n\n{nightly} and the [FAQ].\n"
+  definitions = "\n{plan}[FAQ]: faq.md\n"
+  text = "{section}\n## Scripts\n\nA script finds its second argument in args[1] when started.\n"
+  expected = """
+    docs/b.md:3: [1] is left: it can't be rewritten without changing the page
+        maybe https://example.com/plan
+    docs/b.md:3: [FAQ] -> faq.md
+    Mended 1 link in 1 page. Left 1 link for you to check.
+
+    """
+  check_run(
+    [("a.md", "{setup}\n#{section}{definitions}"), ("faq.md", faq)],
+    [("a.md", setup + definitions), ("b.md", text), ("faq.md", faq)],
+    [("b.md", "{text}\n[FAQ]: faq.md\n")],
+    1,
+    expected,
+    restore,
+  )
 }

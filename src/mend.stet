@@ -1,6 +1,7 @@
 // Plans the repair of a whole folder.
 part mend_rules, proofs/mend
 
+import ./additions { Addition }
 import ./changes
 import ./corrections
 import ./inlines { Link }
@@ -19,7 +20,7 @@ import ./verdict { Occurrence, Reason, Survey, Verdict }
 // A link that was mended, or needs a person.
 pub data Finding { site: Site, verdict: Verdict }
 
-// `bytes` are the page's new contents, if any of its links was mended.
+// `bytes` are the page's new contents, if a link was mended or a definition restored.
 pub data Repair {
   path: Text,
   findings: List<Finding>,
@@ -27,8 +28,9 @@ pub data Repair {
   bytes: List<u8>?,
 }
 
-// Returns a repair for each current page that has any findings or partings.
-pub fn plan(earlier: Tree, current: Tree) -> List<Repair> {
+// Returns a repair for each current page that has any findings or partings. It adds definitions
+// only if it `restores`.
+pub fn plan(earlier: Tree, current: Tree, restores: Bool = false) -> List<Repair> {
   claim is_plan_for(earlier, current, moves.find(earlier, current), result)
 
   found_moves = moves.find(earlier, current)
@@ -55,9 +57,9 @@ pub fn plan(earlier: Tree, current: Tree) -> List<Repair> {
     }
 
     findings = examine(survey, path, found)
-    parted = partings.find(survey, sources, path, found)
+    parted = partings.find(survey, sources, path, found, restores)
     if findings.is_empty() and parted.is_empty() { continue }
-    planned = Repair { ..repair(path, found, findings), partings: parted }
+    planned = restore(found, retarget(path, found, findings), parted)
     proof giving_up_keeps_the_rules(survey, path, found, findings, planned.findings)
     prove are_allowed(survey, path, found, planned.findings)
     prove current.pages.get(planned.path) is some(same) and identical(same, found)
@@ -102,7 +104,7 @@ fn examine(survey: Survey, path: Str, found: Page) -> List<Finding> {
   findings
 }
 
-fn repair(path: Str, found: Page, findings: [Finding]) -> Repair {
+fn retarget(path: Str, found: Page, findings: [Finding]) -> Repair {
   claim result.path == path and has_just_new_targets(found, result)
   claim differ_only_by_giving_up(findings, result.findings)
 
@@ -115,7 +117,32 @@ fn repair(path: Str, found: Page, findings: [Finding]) -> Repair {
   give_up(Repair { path, findings, bytes: none }, :unwritable)
 }
 
-// Returns a repair that changes nothing, in which the links that were to be mended are left.
+// Adds the partings to a repair that has only new targets, with each definition that the page can
+// take.
+fn restore(found: Page, retargeted: Repair, parted: [Parting]) -> Repair {
+  wanted = additions_for(parted)
+  if wanted.is_empty() { return Repair { ..retargeted, partings: parted } }
+  before = page.parse(retargeted.bytes else found.bytes, found.dialect)
+  labels = Set.of(additions.applicable(before, wanted).map(each => each.label))
+  settled = parted.map(parting => {
+    is_kept = parting.outcome is :restored(_, addition) and labels.has(addition.label)
+    if is_kept { parting } else { parting.given_up(:unwritable) }
+  })
+
+  if labels.is_empty() { return Repair { ..retargeted, partings: settled } }
+  after = additions.apply(before, additions_for(settled)) else panic("they're applicable")
+  Repair { ..retargeted, partings: settled, bytes: after.bytes }
+}
+
+fn additions_for(parted: [Parting]) -> List<Addition> {
+  parted.filter_map(parting => if parting.outcome is :restored(_, addition) {
+    addition
+  } else {
+    none
+  })
+}
+
+// Returns a repair that changes nothing, in which whatever was to be mended or restored is left.
 pub fn give_up(planned: Repair, reason: Reason) -> Repair {
   claim result.path == planned.path
     and result.bytes is none
@@ -127,7 +154,8 @@ pub fn give_up(planned: Repair, reason: Reason) -> Repair {
     Finding { ..finding, verdict: :left(reason, [place]) }
   })
 
-  Repair { path: planned.path, findings: left, partings: planned.partings, bytes: none }
+  parted = planned.partings.map(parting => parting.given_up(reason))
+  Repair { path: planned.path, findings: left, partings: parted, bytes: none }
 }
 
 fn edits_for(findings: [Finding]) -> List<Edit> {

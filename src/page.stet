@@ -97,12 +97,16 @@ fn Builder.add_block(edit self, block: Block, text: [u8], context: Context) {
     :heading(level) => {
       shown = inlines.scan(text, block.start, context, @linkless_end, is_literal: true)
       @add_heading(level, found, shown.wording)
-      @add_references(found, "")
+      @add_references(
+        found,
+        "",
+        makes_anchor: split_custom_id(found.wording.utf8_lossy()).1 is none,
+      )
     }
     :paragraph => {
       above: Text = @sections[@sections.size - 1].body.last_bytes(references.reach)
       @add_text(found)
-      @add_references(found, above)
+      @add_references(found, above, makes_anchor: false)
     }
     :html => @add_html(found)
     :code => @add_wording(text[block.start..])
@@ -113,7 +117,7 @@ fn Builder.add_block(edit self, block: Block, text: [u8], context: Context) {
   @linkless_end = found.linkless_end
 }
 
-fn Builder.add_references(edit self, found: Inlines, above: Str) {
+fn Builder.add_references(edit self, found: Inlines, above: Str, makes_anchor: Bool) {
   if found.references.is_empty() { return }
   section = @sections.size - 1
   @paragraphs.push(Paragraph {
@@ -121,6 +125,7 @@ fn Builder.add_references(edit self, found: Inlines, above: Str) {
     above,
     wording: found.wording,
     references: found.references,
+    makes_anchor,
   })
 }
 

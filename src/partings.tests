@@ -65,3 +65,76 @@ test "labels are reported in order among the other links" {
       "5: x.md -> ../x.md",
     ]
 }
+
+// Returns what's added to d/y.md after such a split, and then the report. A second run has to
+// change nothing, and report just what was left.
+fn restored(text: Str, definitions: Str, others: Files = []) -> (Text, Text) {
+  before: Files = others + [("x.md", "{a}{b}{text}\n\n{definitions}")]
+  (mended, report) = mend_all(before, others + [("x.md", a), ("d/y.md", b + text)], restores: true)
+  expect mend_all(before, mended, restores: true)
+    == (mended, report.filter(line => not line.contains(" -> ")))
+  added = mended[mended.size - 1].1.strip_prefix(b + text) else panic("the text is as it was")
+  (added, report.join("\n"))
+}
+
+test "a definition is restored with its label, title and style" {
+  (was, now) = each(
+    ("[To]: ./x.md 'Title'", "[To]: ../x.md 'Title'"),
+    ("   [TO]:<x#a>\t(Title)  ", "[TO]:<../x#a>\t(Title)"),
+    ("> [to]:\n> #a\n> 'Two\n> lines'", "[to]: ../x.md#a 'Two lines'"),
+    ("[to]: #b\n[to]: #a", "[to]: #b"),
+    ("[to]: #top", "[to]: #top"),
+    ("[to]: /a&amp;b", "[to]: /a&amp;b"),
+    ("[to]: m.pdf#page=2", "[to]: ../m.pdf#page=2"),
+  )
+
+  expect restored("[to]\n", was, [("m.pdf", "1")]).0 == "\n{now}\n"
+}
+
+test "a target that works by accident is mended as it's restored" {
+  others: Files = [("t.md", c), ("d/t.md", prose("d"))]
+  expect restored("[to]\n", "[to]: t.md", others).0 == "\n[to]: ../t.md\n"
+}
+
+test "nothing is added for a destination that isn't clear" {
+  expect restored("[to]", "[To]: never.md") == ("", lost)
+  expect restored("[to]", "[To]: ../out.c") == ("", "{lost}\n    maybe ../../out.c")
+}
+
+const refused = "[to] is left: it can't be rewritten without changing the page\n    maybe /to"
+
+test "a definition that would change an anchor isn't added, but the others are" {
+  expect restored("## [More][to] on [it]\n", "[to]: /to\n[it]: /it")
+    == ("\n[it]: /it\n", "docs/d/y.md:4: {refused}\ndocs/d/y.md:4: [it] -> /it")
+  expect restored("## [More][to] \{#more}\n", "[to]: /to").0 == "\n[to]: /to\n"
+}
+
+test "a definition that would have no effect isn't added, but targets are still mended" {
+  text = "{b}[to] [x](x.md)\n"
+  (mended, report) = mend_all(
+    [("x.md", "{a}{text}\n[to]: /to")],
+    [("x.md", a), ("d/y.md", "{text}```\n")],
+    restores: true,
+  )
+
+  expect mended[1].1 == "{b}[to] [x](../x.md)\n```\n"
+  expect report.join("\n") == "docs/d/y.md:4: {refused}\ndocs/d/y.md:4: x.md -> ../x.md"
+}
+
+test "brackets that were plain text on another page aren't made a link" {
+  before: Files = [("x.md", "{a}See [to].\n\n[to]: /to"), ("y.md", "{b}See [to].")]
+  after: Files = [("z.md", "{b}See [to].\n{a}See [to].")]
+  (mended, report) = mend_all(before, after, restores: true)
+  expect mended == after and report.join("\n") == "docs/z.md:8: {refused}"
+}
+
+test "references from two pages share a definition only if they have one destination" {
+  (other, added) = each(("./m.pdf#page=1", "\n[1]: m.pdf#page=1\n"), ("m.pdf#page=2", ""))
+  before: Files = [
+    ("m.pdf", "1"),
+    ("x.md", "{a}[1]\n\n[1]: m.pdf#page=1"),
+    ("y.md", "{b}[1]\n\n[1]: {other}"),
+  ]
+  text = "{a}[1]\n{b}[1]\n"
+  expect mend_all(before, [("m.pdf", "1"), ("z.md", text)], restores: true).0[1].1 == text + added
+}

@@ -13,8 +13,14 @@ pub data Reference {
   end: Int,
 }
 
-// A block that has references in it. `above` is the end of the wording before it in its section.
-pub data Paragraph { section: Int, above: Text, wording: List<u8>, references: List<Reference> }
+// A block that has references in it.
+pub data Paragraph {
+  section: Int,
+  above: Text,  // the end of the wording before it in its section
+  wording: List<u8>,
+  references: List<Reference>,
+  makes_anchor: Bool,  // it's a heading, with no id of its own
+}
 
 // How many bytes of a reference's words, and of the wording on each side, it's recognized by.
 pub const reach = 120

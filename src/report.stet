@@ -11,6 +11,7 @@ pub data Totals { mended: Int = 0, pages: Int = 0, left: Int = 0 }
 
 pub fn Totals.add(edit self, repair: Repair) {
   @mended += repair.findings.count(finding => finding.verdict is :mended(_, _))
+  @mended += repair.partings.count(parting => parting.outcome is :restored(_, _))
   @left += repair.findings.count(finding => finding.verdict is :left(_, _))
   @left += repair.partings.count(parting => parting.outcome is :left(_, _))
   if repair.bytes is not none { @pages += 1 }
@@ -88,6 +89,7 @@ fn lines_about(item: Item, path: Str, found: Page, name: Str, line_number: Int) 
       :left(_, candidates) => 1 + candidates.size
     }
     :label(parting) => match parting.outcome {
+      :restored(_, _) => 1
       :left(_, candidates) => 1 + candidates.size
     }
   }
@@ -105,6 +107,7 @@ fn lines_about(item: Item, path: Str, found: Page, name: Str, line_number: Int) 
     :label(parting) => {
       label = "{start} {parting.name.utf8_lossy()}"
       match parting.outcome {
+        :restored(_, addition) => ["{label} -> {addition.target.utf8_lossy()}"]
         :left(reason, places) => left_lines(label, reason, places.map(each => shown(path, each)))
       }
     }

@@ -109,6 +109,12 @@ pub fn judge_carried(survey: Survey, source: Str, link: Link, written: Written) 
   judge(alone, Occurrence { written, label: link.label, section: home })
 }
 
+// Returns true if the next run would pass over this link, were it added to its page.
+pub fn would_stay(survey: Survey, added: Occurrence) -> Bool {
+  judge(survey, added) is :untouched
+    and not survey.corrections.is_undone_by(added.written.from, added.mark())
+}
+
 fn try_to_mend(survey: Survey, occurrence: Occurrence) -> Verdict {
   claim if survey.is_sound() {
     rules.allows(

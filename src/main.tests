@@ -584,3 +584,23 @@ test "no definition is added that would make a link of other text" with scenario
     restore,
   )
 }
+
+test "a reference that picked up another page's definition is only reported" with scenarios {
+  one = "# Backups\n\n{nightly} and the [FAQ].\n\n{plan}[FAQ]: faq.md\n"
+  other = "# Guests\n\n{guests} and the [FAQ].\n\n{terms}[FAQ]: ./faq.md\n"
+  edited = "{logs} See [the format][1].\n\n[1]: https://example.com/v"
+  expected = """
+    docs/a.md:10: [1] is left: it now uses another definition
+        maybe https://example.com/terms
+    Mended 0 links in 0 pages. Left 1 link for you to check.
+
+    """
+  check_run(
+    [("a.md", one), ("b.md", other), ("logs.md", "{edited}1\n"), ("faq.md", faq)],
+    [("a.md", "{one}\n#{other}"), ("logs.md", "{edited}2\n"), ("faq.md", faq)],
+    [],
+    1,
+    expected,
+    each(restore, "old docs"),
+  )
+}

@@ -6,6 +6,7 @@ import ./changes
 import ./corrections
 import ./inlines { Link }
 import ./link_syntax { Site }
+import ./mixups
 import ./moves { Moves }
 import ./origins
 import ./page { Page }
@@ -58,6 +59,7 @@ pub fn plan(earlier: Tree, current: Tree, restores: Bool = false) -> List<Repair
 
     findings = examine(survey, path, found)
     parted = partings.find(survey, sources, path, found, restores)
+      + mixups.find(survey, sources, path, found, rewrite.by_start(edits_for(findings)))
     if findings.is_empty() and parted.is_empty() { continue }
     planned = restore(found, retarget(path, found, findings), parted)
     proof giving_up_keeps_the_rules(survey, path, found, findings, planned.findings)

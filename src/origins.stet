@@ -253,7 +253,8 @@ pub fn Origins.meanings(
   meanings
 }
 
-fn Origins.sources_of(self, path: Str) -> List<Text> { @sources.get(path)?.keys() else [] }
+// Returns the earlier pages that a current page has wording from.
+pub fn Origins.sources_of(self, path: Str) -> List<Text> { @sources.get(path)?.keys() else [] }
 
 fn Origins.meanings_from(self, paths: [Text], link: Target) -> List<Meaning> {
   Set.of(paths.filter_map(path => @meaning_from(path, link))).keys()

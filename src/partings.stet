@@ -1,20 +1,15 @@
 // Finds the references that have been parted from their definitions, and what would restore them.
 import ./additions { Addition }
+import ./aims { Destination }
 import ./page { Page }
 import ./provenance { Provenance }
 import ./references { Definition, Paragraph, Reference }
 import ./spelling { Written }
-import ./target
-import ./tree { Place, Tree }
+import ./tree { Tree }
 import ./verdict { Occurrence, Reason, Survey }
 
-pub type Destination =
-  | place(Place)
-  | part(Place, fragment: List<u8>)  // of something that isn't a page, as in manual.pdf#page=2
-  | url(List<u8>)                    // as it's written, since it isn't relative
-
-// A label that its page no longer defines. `at` is its first parted use, and `name` is how its
-// earlier definition spelled it.
+// A label whose references no longer have their own definition. `at` is the first of them, and
+// `name` is how that definition spelled it.
 pub data Parting { at: Int, name: List<u8>, outcome: Outcome }
 
 pub type Outcome =
@@ -26,9 +21,6 @@ pub fn Parting.given_up(self, reason: Reason) -> Parting {
   :restored(destination, _) = @outcome else return self
   Parting { ..self, outcome: :left(reason, [destination]) }
 }
-
-// Where an earlier definition should lead from a current page, and the target that does.
-type Aim = clear(Destination, target: List<u8>) | unclear(candidates: List<Destination>)
 
 // The references on a page that have one label.
 type Uses {
@@ -83,13 +75,13 @@ fn would_change_anchor(paragraph: Paragraph, reference: Reference) -> Bool {
 }
 
 fn decide(survey: Survey, path: Str, found: Page, uses: Uses, restores: Bool) -> Outcome {
-  aims = uses.lost.map((source, definition) => aim(survey, path, source, definition))
-  candidates = candidates_of(aims)
-  is_clear = candidates.size == 1 and aims.all(each => each is :clear(_, _))
+  judged = uses.lost.map((source, definition) => aims.find(survey, path, source, definition))
+  candidates = aims.candidates_of(judged)
+  is_clear = candidates.size == 1 and judged.all(each => each is :clear(_, _))
   if not restores or not is_clear { return :left(:parted, candidates) }
   if not uses.may_all_be_links { return :left(:unwritable, candidates) }
 
-  :clear(destination, text) = aims[0] else panic("they're all clear")
+  :clear(destination, text) = judged[0] else panic("they're all clear")
   Definition { link, head, tail } = uses.lost.values()[0]
   added = Occurrence {
     written: Written { from: path, text, wrapping: link.site.wrapping },
@@ -104,43 +96,4 @@ fn decide(survey: Survey, path: Str, found: Page, uses: Uses, restores: Bool) ->
     target: text,
     line: concat([head, text, tail]),
   })
-}
-
-// Judges a definition from the earlier page `source`, as if it were a link that had come to `path`.
-fn aim(survey: Survey, path: Str, source: Str, definition: Definition) -> Aim {
-  was = survey.earlier.pages.get(source) else panic("the definition is from there")
-  (text, wrapping) = (was.written(definition.link), definition.link.site.wrapping)
-  written = Written { from: path, text, wrapping }
-  new_text: List<u8> = match verdict.judge_carried(survey, source, definition.link, written) {
-    :untouched => text
-    :mended(_, mended) => mended
-    :left(_, places) => return :unclear(places.map(place => Destination.place(place)))
-  }
-
-  destination = destination_of(survey.current, Written { ..written, text: new_text })
-    else panic("a broken link is mended or left")
-  :clear(destination, new_text)
-}
-
-// Returns none if the link is broken.
-fn destination_of(docs: Tree, written: Written) -> Destination? {
-  link = target.parse(written.url()) else return :url(written.text)
-  place = try docs.resolve(written.from, link)
-  if place is :file(_) | :unseen(_) and link.fragment is some(fragment) {
-    return :part(place, fragment)
-  }
-
-  :place(place)
-}
-
-fn candidates_of(aims: [Aim]) -> List<Destination> {
-  var candidates = Set<Destination>()
-  for each in aims {
-    match each {
-      :clear(destination, _) => candidates.add(destination)
-      :unclear(places) => candidates.extend(places)
-    }
-  }
-
-  candidates.keys()
 }

@@ -1,9 +1,10 @@
 // Words what was done, and what's left for a person.
 import printf
+import ./aims { Destination }
 import ./mend { Finding, Repair }
 import ./names
 import ./page { Page }
-import ./partings { Destination, Parting }
+import ./partings { Parting }
 import ./tree { Place }
 import ./verdict { Reason }
 

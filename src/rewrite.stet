@@ -75,7 +75,7 @@ fn reads_the_same(before: Page, after: Page, edits: [Edit]) -> Bool {
   true
 }
 
-fn by_start(edits: [Edit]) -> Map<Int, List<u8>> {
+pub fn by_start(edits: [Edit]) -> Map<Int, List<u8>> {
   claim every start: Int { result.get(start) == text_at(edits, start) }
 
   var texts = Map<Int, List<u8>>()

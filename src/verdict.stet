@@ -23,6 +23,7 @@ pub table Reason | message: Str {
   unseen         | "led to something outside what was read"
   unchecked      | "leads outside what was read, but may have been written for another folder"
   parted         | "lost its definition"
+  redefined      | "now uses another definition"
   unwritable     | "can't be rewritten without changing the page"
   unsaved        | "is on a page that couldn't be saved"
 }

@@ -18,8 +18,8 @@ def write(path, text):
         file.write(text)
 
 
-def mend(earlier, docs, exit_code):
-    command = [os.environ["PROGRAM"], earlier, docs]
+def mend(earlier, docs, exit_code, *options):
+    command = [os.environ["PROGRAM"], earlier, docs, *options]
     result = subprocess.run(command, capture_output=True, text=True, timeout=120)
     assert result.returncode == exit_code, (result.returncode, result.stdout[-500:], result.stderr)
     return result.stdout.splitlines()[-1]
@@ -59,11 +59,64 @@ def check_reorganization():
             assert file.read() == text, path
 
 
+def check_references():
+    """Every page numbers its references from 0, and loses all its definitions as it's split."""
+    expected = {}
+    for page in range(PAGES):
+        words = rng.choices(VOCABULARY, FREQUENCIES, k=100 * SECTIONS)
+        old_text, old_definitions, new_texts, new_definitions = "", "", {}, {}
+        for section in range(SECTIONS):
+            to_page, to_section = rng.randrange(PAGES), rng.randrange(SECTIONS)
+            path = new_page(page, section)
+            route = os.path.relpath(new_page(to_page, to_section), os.path.dirname(path))
+            wording = words[100 * section : 100 * (section + 1)]
+            wording[55] = f"[see][{section}]"
+            old_text += f"## Part {section}\n{' '.join(wording)}\n\n"
+            old_definitions += f"[{section}]: p{to_page}.md#part-{to_section}\n"
+
+            wording[::10] = ["new"] * 10
+            new_texts[path] = new_texts.get(path, "") + f"## Step {section}\n{' '.join(wording)}\n\n"
+            definition = f"[{section}]: {route}#step-{to_section}\n"
+            new_definitions[path] = new_definitions.get(path, "") + definition
+
+        write(f"parted-old/p{page}.md", old_text + old_definitions)
+        for path, text in new_texts.items():
+            write(f"parted/{path}", text)
+            expected[path] = text + new_definitions[path]
+
+    summary = mend("parted-old", "parted", 0, "--restore")
+    assert summary == f"Mended {PAGES * SECTIONS:,} links in {2 * PAGES:,} pages."
+    assert mend("parted-old", "parted", 0, "--restore") == "Mended 0 links in 0 pages."
+    for path, text in expected.items():
+        with open(f"parted/{path}") as file:
+            assert file.read() == text, path
+
+
+def check_awkward_references():
+    """Reading a page again for each label, or comparing each use with every other, would take minutes."""
+    count = 10_000
+    pages = {
+        "restored": ("See [it][r{}].\n\n", ""),
+        "headings": ("## [Version][r{}]\n", ""),
+        "fenced": ("See [it][r{}].\n\n", "```\n"),
+        "repeated": ("[r0] " * 10, ""),
+    }
+    for name, (piece, end) in pages.items():
+        text = "".join(piece.format(n) for n in range(count)).replace("[r", f"[{name}")
+        definitions = "".join(f"[{name}{n}]: /{n}\n" for n in range(count))
+        write(f"labels-old/{name}.md", f"{text}\n\n{definitions}")
+        write(f"labels/{name}.md", text + end)
+
+    summary = mend("labels-old", "labels", 1, "--restore")
+    assert summary == f"Mended {count + 1:,} links in 2 pages. Left {2 * count:,} links for you to check."
+
+
 def check_awkward_pages():
     """Each of these would take minutes if reading or matching it took quadratic time."""
     pieces = ["[", "](", "[a](<", "[a](b '", "_a ", "<a ", "<a b='", "a <!-- ", "> ", "- ", "[a]: b\n"]
     pieces += ["## Same\ntext\n", "[a](#same) ", "<a id='x'></a>\n", "a|b\n", "[a](b (", "a\n-|-\n"]
     pieces += ["<h2>a</h2>", "[^a]: ", "$a ", "$a$ ", "$$\n\n", "- $$\n", "<a href=#>a", "[![a](#)"]
+    pieces += ["[a]", "[[a][b]", "![a]"]
     mdx_pieces = ["{/* ", "{/*\n\n", "{/* a */}", "<a b={", "<a b={\n", "<a b={/*", "<a b={<c />} />"]
     pages = [(piece, "md") for piece in pieces] + [(piece, "mdx") for piece in mdx_pieces]
     for number, (piece, extension) in enumerate(pages):
@@ -86,5 +139,7 @@ def check_common_files():
 
 
 check_reorganization()
+check_references()
+check_awkward_references()
 check_common_files()
 check_awkward_pages()

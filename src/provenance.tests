@@ -7,8 +7,7 @@ fn came_from(before: Files, after: Files) -> Text {
   unchanged = changes.unchanged_pages(earlier, current)
   found = find(earlier, current, unchanged, moves.find(earlier, current))
   page = current.pages.get("z.md") else panic("each test has this page")
-  page.paragraphs
-    .flat_map(each => each.references)
+  page.references()
     .map(reference => {
       sources = found.sources("z.md", reference)
       if sources.is_empty() { "new" } else { sources.join("|") }
@@ -56,6 +55,11 @@ test "new brackets aren't taken for a reference that's still there" {
 test "nor for one that was deleted" {
   was = each("See [1].", "See [the plan][1].", "As shown[1] before.")
   expect after_edit(was, each("Use args[1] here.", "Press [1] to go on.", "Read [these terms][1]."))
+    == "new"
+}
+
+test "a checkbox isn't taken for a deleted reference" {
+  expect came_from([("x.md", "{one}See [x].\n\n[x]: to.md")], [("z.md", "{one}- [x] Done")])
     == "new"
 }
 

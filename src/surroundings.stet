@@ -11,7 +11,7 @@ pub type Surroundings {
   own: List<Word>,
   is_attached: Bool,  // to what's before it, as in `args[1]`
   is_full: Bool,
-  is_number: Bool,
+  is_symbol: Bool,  // its label is a number or one letter
   before: Side,
   after: Side,
 }
@@ -37,7 +37,7 @@ pub fn Surroundings.new(paragraph: Paragraph, reference: Reference) -> Surroundi
     own: words_of(reference.words.utf8_lossy()),
     is_attached: left.bytes.last() is some(c) and (c.is_letter() or c.is_digit() or c is ']' | ')'),
     is_full: reference.is_full,
-    is_number: reference.label.bytes.all(c => c.is_digit()),
+    is_symbol: reference.label.size == 1 or reference.label.bytes.all(c => c.is_digit()),
     before: side(
       words_of(left[start..]).reversed(),
       words_of("{paragraph.above} {left[..start]}").reversed(),
@@ -83,8 +83,8 @@ pub fn Surroundings.print(self, likeness: Likeness, least: Int) -> Print? {
     after: @after.words.first_items(after),
   }
 
-  // `[1]` says nothing by itself, and `[the plan][1]` says more than `[plan]` does.
-  own = if @is_full { 2 } else if @is_number { 0 } else { 1 }
+  // `[1]` or `[x]` says nothing by itself, and `[the plan][1]` says more than `[plan]` does.
+  own = if @is_full { 2 } else if @is_symbol { 0 } else { 1 }
   if own + found.before.size + found.after.size >= least { found } else { none }
 }
 

@@ -1,7 +1,7 @@
 import ./names { Dialect }
 
 fn defining(label: Str) -> Addition {
-  Addition { label, target: "x.md", line: concat(["[{label}]: x.md"]) }
+  Addition { label, target: "x.md", wrapping: :bare, line: concat(["[{label}]: x.md"]) }
 }
 
 // Returns what's added to a page to define the label a.

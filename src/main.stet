@@ -65,13 +65,13 @@ fn run(options: Options) -> u8 {
 
 // Saves the mended pages, prints the report, and returns the exit code.
 fn mend_folder(options: Options, earlier: Tree, current: Tree) -> u8 {
-  // What's saved is the page that was read, with just its mended targets put in.
+  // What's saved is the page that was read, with just its mended targets and restored definitions.
   claim before disk.save_page(root, path, seen, bytes) {
     root == options.docs.path()
       and current.pages.get(path) is some(found)
       and seen == found.bytes
       and any repair in mend.plan(earlier, current, options.restore) {
-        repair.path == path and repair.bytes == bytes and mend.has_just_new_targets(found, repair)
+        repair.path == path and repair.bytes == bytes and mend.has_just_its_changes(found, repair)
       }
   }
 
@@ -84,7 +84,8 @@ fn mend_folder(options: Options, earlier: Tree, current: Tree) -> u8 {
   claim before print_findings(repair, _, _) {
     options.dry_run
       or (repair.bytes is not none and is_saved(repair))
-      or every finding in repair.findings { finding.verdict is not :mended(_, _) }
+      or ((every finding in repair.findings { finding.verdict is not :mended(_, _) })
+        and every parting in repair.partings { parting.outcome is not :restored(_, _) })
   }
 
   // The exit code is 2 if a save failed, and otherwise says whether any link was left.

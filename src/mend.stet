@@ -11,7 +11,7 @@ import ./moves { Moves }
 import ./origins
 import ./page { Page }
 import ./partings { Parting }
-import ./provenance
+import ./provenance { Provenance }
 import ./rewrite { Edit }
 import ./rules
 import ./spelling { Written }
@@ -33,6 +33,20 @@ pub data Repair {
 // only if it `restores`.
 pub fn plan(earlier: Tree, current: Tree, restores: Bool = false) -> List<Repair> {
   claim is_plan_for(earlier, current, moves.find(earlier, current), result)
+  claim every each in result {
+    restores_rightly(
+      earlier,
+      current,
+      provenance.find(
+        earlier,
+        current,
+        changes.unchanged_pages(earlier, current),
+        moves.find(earlier, current),
+      ),
+      restores,
+      each,
+    )
+  }
 
   found_moves = moves.find(earlier, current)
   found_origins = origins.trace_links(earlier, found_moves)
@@ -51,6 +65,7 @@ pub fn plan(earlier: Tree, current: Tree, restores: Bool = false) -> List<Repair
   var repairs = List<Repair>()
   for path, found in current.pages {
     invariant every each in repairs { is_repair_for(earlier, current, found_moves, each) }
+    invariant every each in repairs { restores_rightly(earlier, current, sources, restores, each) }
     invariant every done, page in current.pages {
       _rest.has(done)
         or misses_nothing(current, done, page, [])
@@ -122,6 +137,11 @@ fn retarget(path: Str, found: Page, findings: [Finding]) -> Repair {
 // Adds the partings to a repair that has only new targets, with each definition that the page can
 // take.
 fn restore(found: Page, retargeted: Repair, parted: [Parting]) -> Repair {
+  proved require has_just_new_targets(found, retargeted)
+  claim result.path == retargeted.path and identical(result.findings, retargeted.findings)
+  claim has_just_its_changes(found, result)
+  claim every parting in result.partings { parting.outcome is :left(_, _) or parted.has(parting) }
+
   wanted = additions_for(parted)
   if wanted.is_empty() { return Repair { ..retargeted, partings: parted } }
   before = page.parse(retargeted.bytes else found.bytes, found.dialect)
@@ -131,16 +151,21 @@ fn restore(found: Page, retargeted: Repair, parted: [Parting]) -> Repair {
     if is_kept { parting } else { parting.given_up(:unwritable) }
   })
 
-  if labels.is_empty() { return Repair { ..retargeted, partings: settled } }
-  after = additions.apply(before, additions_for(settled)) else panic("they're applicable")
+  kept = additions_for(settled)
+  if kept.is_empty() { return Repair { ..retargeted, partings: settled } }
+  after = additions.apply(before, kept) else panic("they're applicable")
   Repair { ..retargeted, partings: settled, bytes: after.bytes }
 }
 
 fn additions_for(parted: [Parting]) -> List<Addition> {
-  parted.filter_map(parting => if parting.outcome is :restored(_, addition) {
+  claim result == new_definitions(parted)
+  claim if result.is_empty() {
+    every parting in parted { parting.outcome is not :restored(_, _) }
+  }
+
+  parted.filter_map(parting => {
+    :restored(_, addition) = parting.outcome else return none
     addition
-  } else {
-    none
   })
 }
 
@@ -150,6 +175,8 @@ pub fn give_up(planned: Repair, reason: Reason) -> Repair {
     and result.bytes is none
     and differ_only_by_giving_up(planned.findings, result.findings)
   claim every finding in result.findings { finding.verdict is not :mended(_, _) }
+  claim result.partings.size == planned.partings.size
+    and every parting in result.partings { parting.outcome is not :restored(_, _) }
 
   left = planned.findings.map(finding => {
     :mended(place, _) = finding.verdict else return finding

@@ -25,7 +25,22 @@ pub spec fn is_repair_for(
     and (every finding in planned.findings {
       is_allowed(earlier, current, found_moves, planned.path, found, finding)
     })
-    and has_just_new_targets(found, planned)
+    and has_just_its_changes(found, planned)
+}
+
+// True if each definition that the repair adds is asked for, and within the rules.
+pub spec fn restores_rightly(
+  earlier: Tree,
+  current: Tree,
+  sources: Provenance,
+  restores: Bool,
+  planned: Repair,
+) -> Bool {
+  current.pages.get(planned.path) is some(found) and every parting in planned.partings {
+    if parting.outcome is :restored(_, addition) {
+      restores and rules.may_restore(earlier, current, sources, planned.path, found, addition)
+    }
+  }
 }
 
 // True if each broken link on the page has a finding.
@@ -65,8 +80,36 @@ spec fn is_allowed(
   }
 }
 
+// True if the new bytes are the page with the mended targets put in, and then the restored
+// definitions added, and otherwise read the same.
+pub spec fn has_just_its_changes(found: Page, planned: Repair) -> Bool {
+  opaque
+  added = new_definitions(planned.partings)
+  if added.is_empty() {
+    return has_just_new_targets(found, planned)
+      and every parting in planned.partings { parting.outcome is not :restored(_, _) }
+  }
+
+  planned.bytes is some(bytes) and any retargeted: Repair {
+    retargeted.findings == planned.findings
+      and has_just_new_targets(found, retargeted)
+      and additions.is_extended(
+        page.parse(retargeted.bytes else found.bytes, found.dialect),
+        page.parse(bytes, found.dialect),
+        added,
+      )
+  }
+}
+
+spec fn new_definitions(parted: [Parting]) -> [Addition] {
+  last = parted.last() else return []
+  others = new_definitions(parted[..parted.size - 1])
+  :restored(_, addition) = last.outcome else return others
+  others + [addition]
+}
+
 // True if the new bytes are the page with the mended targets put in, and otherwise read the same.
-pub spec fn has_just_new_targets(found: Page, planned: Repair) -> Bool {
+spec fn has_just_new_targets(found: Page, planned: Repair) -> Bool {
   edits = new_targets(planned.findings)
   bytes = planned.bytes
     else return every finding in planned.findings { finding.verdict is not :mended(_, _) }

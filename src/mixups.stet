@@ -24,14 +24,17 @@ pub fn find(
   found: Page,
   new_targets: Map<Int, List<u8>>,
 ) -> List<Parting> {
+  // Nothing is changed for them.
+  claim every mixup in result { mixup.outcome is :left(:redefined, _) }
+
   if survey.unchanged.has(path) or found.definitions.is_empty() { return [] }
   contributors = survey.origins.sources_of(path) + [path]
   var mixups = List<Parting>()
   for label, uses in found.references().group_by(reference => reference.label) {
     link = found.definitions.get(label)?.link else continue
     users = Set.of(uses.flat_map(each => copy provenance.sources(path, each)))
-    var definers = Set.of(contributors.filter(source => defines(survey, source, label)))
-    definers.add_all(users.filter(source => defines(survey, source, label)))
+    var definers = Set.of(contributors.filter(source => survey.earlier.defines(source, label)))
+    definers.add_all(users.filter(source => survey.earlier.defines(source, label)))
     if definers.size < 2 { continue }
 
     versions = Map.of(definers.keys(), source => (source, version_on(survey, source, label, path)))
@@ -41,10 +44,6 @@ pub fn find(
   }
 
   mixups
-}
-
-fn defines(survey: Survey, source: Str, label: Str) -> Bool {
-  survey.earlier.pages.get(source) is some(was) and was.definitions.has(label)
 }
 
 fn version_on(survey: Survey, source: Str, label: Str, path: Str) -> Version {

@@ -3,8 +3,8 @@ import ./additions { Addition }
 import ./aims { Destination }
 import ./page { Page }
 import ./provenance { Provenance }
-import ./references { Definition, Paragraph, Reference }
-import ./spelling { Written }
+import ./references { Definition, Reference }
+import ./rules
 import ./tree { Tree }
 import ./verdict { Occurrence, Reason, Survey }
 
@@ -22,12 +22,8 @@ pub fn Parting.given_up(self, reason: Reason) -> Parting {
   Parting { ..self, outcome: :left(reason, [destination]) }
 }
 
-// The references on a page that have one label.
-type Uses {
-  lost: Map<Text, Definition> = Map(),  // the definitions that they had, by earlier page
-  first_parted: Int? = none,
-  may_all_be_links: Bool = true,
-}
+// A definition that some of a page's references had, on the earlier page `source`.
+type Loss { source: Text, definition: Definition }
 
 // Returns the page's partings, in order. Unless it `restores`, they're all left.
 pub fn find(
@@ -37,63 +33,128 @@ pub fn find(
   found: Page,
   restores: Bool,
 ) -> List<Parting> {
+  claim every parting in result {
+    keeps_rules(parting, survey, provenance, path, found, restores)
+  }
+
   if survey.unchanged.has(path) { return [] }
-  var labels = Map<Text, Uses>()
+  in_anchors = labels_in_anchors(found)
+  mentioned = found.references()
+  var parted = List<Parting>()
+  for label, uses in mentioned.group_by(reference => reference.label) {
+    invariant every parting in parted {
+      keeps_rules(parting, survey, provenance, path, found, restores)
+    }
+
+    if found.definitions.has(label) { continue }
+    parting = parting_of(survey, provenance, path, found, label, uses) else continue
+    if not restores {
+      parted.push(parting.given_up(:parted))
+    } else if in_anchors.has(label) or not were_links(survey.earlier, provenance, path, uses) {
+      parted.push(parting.given_up(:unwritable))
+    } else {
+      prove every reference in mentioned { reference.label != label or uses.has(reference) }
+      prove keeps_rules(parting, survey, provenance, path, found, restores)
+      parted.push(parting)
+    }
+  }
+
+  parted.sorted_by(parting => parting.at)
+}
+
+pub spec fn keeps_rules(
+  parting: Parting,
+  survey: Survey,
+  provenance: Provenance,
+  path: Str,
+  found: Page,
+  restores: Bool,
+) -> Bool {
+  :restored(_, addition) = parting.outcome else return true
+  restores and rules.may_restore(survey.earlier, survey.current, provenance, path, found, addition)
+}
+
+// Returns none unless one of the label's uses was a link.
+fn parting_of(
+  survey: Survey,
+  provenance: Provenance,
+  path: Str,
+  found: Page,
+  label: Str,
+  uses: [Reference],
+) -> Parting? {
+  claim if result is some(parting) and parting.outcome is :restored(_, addition) {
+    addition.label == label and not rules.is_broken(survey.current, addition.written_on(path))
+  }
+
+  first = try uses.first_where(each => {
+    provenance.sources(path, each).any(source => survey.earlier.defines(source, label))
+  })
+
+  sources = uses.flat_map(each => copy provenance.sources(path, each))
+  losses = find_losses(survey.earlier, label, sources)
+  outcome = follow(survey, path, found, label, losses)
+  Parting { at: first.at, name: losses[0].definition.name(), outcome }
+}
+
+fn were_links(earlier: Tree, provenance: Provenance, path: Str, uses: [Reference]) -> Bool {
+  claim result == every reference in uses { rules.was_link(earlier, provenance, path, reference) }
+
+  uses.all(reference => {
+    sources = provenance.sources(path, reference)
+    not sources.is_empty() and sources.all(source => earlier.defines(source, reference.label))
+  })
+}
+
+// Returns the labels that show in a heading's anchor for as long as they have no definition.
+// `additions` would refuse them too, but only by reading the page again for each.
+fn labels_in_anchors(found: Page) -> Set<Text> {
+  var labels = Set<Text>()
   for paragraph in found.paragraphs {
     for reference in paragraph.references {
-      if found.definitions.has(reference.label) { continue }
-      edit uses = labels.get_or_insert(reference.label, Uses {})
-      uses.add(survey.earlier, provenance.sources(path, reference), reference)
-      if would_change_anchor(paragraph, reference) { uses.may_all_be_links = false }
+      if paragraph.makes_anchor and (reference.is_full or reference.is_image) {
+        labels.add(reference.label)
+      }
     }
   }
 
   labels
-    .filter_map((_, uses) => Parting {
-      at: try uses.first_parted,
-      name: uses.lost.values()[0].name(),
-      outcome: decide(survey, path, found, uses, restores),
-    })
-    .sorted_by(parting => parting.at)
 }
 
-fn Uses.add(edit self, earlier: Tree, sources: [Text], reference: Reference) {
-  if sources.is_empty() { @may_all_be_links = false }
-  for source in sources {
-    if earlier.pages.get(source)?.definitions.get(reference.label) is some(definition) {
-      @lost[source] = definition
-      @first_parted = @first_parted else reference.at
-    } else {
-      @may_all_be_links = false
-    }
+fn find_losses(earlier: Tree, label: Str, sources: [Text]) -> List<Loss> {
+  Set.of(sources).keys().filter_map(source => Loss {
+    source,
+    definition: try earlier.pages.get(source)?.definitions.get(label),
+  })
+}
+
+// Restores the first of the lost definitions, if they all clearly have the same destination.
+fn follow(survey: Survey, path: Str, found: Page, label: Str, losses: [Loss]) -> Outcome {
+  claim if result is :restored(_, addition) {
+    addition.label == label and not rules.is_broken(survey.current, addition.written_on(path))
   }
-}
 
-// `additions` would find this too, but only by reading the page again for each such label.
-fn would_change_anchor(paragraph: Paragraph, reference: Reference) -> Bool {
-  paragraph.makes_anchor and (reference.is_full or reference.is_image)
-}
-
-fn decide(survey: Survey, path: Str, found: Page, uses: Uses, restores: Bool) -> Outcome {
-  judged = uses.lost.map((source, definition) => aims.find(survey, path, source, definition))
+  judged = losses.map(loss => aims.find(survey, path, loss.source, loss.definition))
   candidates = aims.candidates_of(judged)
-  is_clear = candidates.size == 1 and judged.all(each => each is :clear(_, _))
-  if not restores or not is_clear { return :left(:parted, candidates) }
-  if not uses.may_all_be_links { return :left(:unwritable, candidates) }
+  if candidates.size != 1 or judged.any(each => each is :unclear(_)) {
+    return :left(:parted, candidates)
+  }
 
   :clear(destination, text) = judged[0] else panic("they're all clear")
-  Definition { link, head, tail } = uses.lost.values()[0]
-  added = Occurrence {
-    written: Written { from: path, text, wrapping: link.site.wrapping },
-    label: link.label,
-    section: tree.place_of(path, found, found.sections.size - 1),
+  Definition { link, head, tail } = losses[0].definition
+  addition = Addition {
+    label,
+    target: text,
+    wrapping: link.site.wrapping,
+    line: concat([head, text, tail]),
   }
 
   // The next run mustn't take the definition for another link's old one.
-  if not verdict.would_stay(survey, added) { return :left(:parted, candidates) }
-  :restored(destination, Addition {
-    label: link.label,
-    target: text,
-    line: concat([head, text, tail]),
-  })
+  section = tree.place_of(path, found, found.sections.size - 1)
+  added = Occurrence { written: addition.written_on(path), label, section }
+  if verdict.would_stay(survey, added) {
+    :restored(destination, addition)
+  } else {
+    :left(:parted, candidates)
+  }
 }

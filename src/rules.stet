@@ -1,9 +1,12 @@
 // What may be done about one link, stated in terms of the two copies and of what moved where. This
 // is only for claims. It calls nothing in `origins` or `verdict`, since those are what it judges.
+import ./additions { Addition }
 import ./inlines { Link }
 import ./moves { Moves }
 import ./origins { Fit }
 import ./page { Page }
+import ./provenance { Provenance }
+import ./references { Reference }
 import ./spelling { Written }
 import ./target { Target }
 import ./tree { Place, Tree }
@@ -31,6 +34,37 @@ pub spec fn allows(
         moves.winner_for(was) == place and not moves.has_left(was, place)
       })
       and reaches(current, Written { ..written, text }, place)
+  }
+}
+
+// True if the definition isn't broken, and all that it would make links of were links.
+pub spec fn may_restore(
+  earlier: Tree,
+  current: Tree,
+  provenance: Provenance,
+  path: Str,
+  found: Page,
+  addition: Addition,
+) -> Bool {
+  opaque
+  not found.definitions.has(addition.label)
+    and not is_broken(current, addition.written_on(path))
+    and every reference in found.references() {
+      reference.label != addition.label or was_link(earlier, provenance, path, reference)
+    }
+}
+
+// True if the reference was traced to the earlier copy, and each page that it may be from defined
+// it.
+pub spec fn was_link(
+  earlier: Tree,
+  provenance: Provenance,
+  path: Str,
+  reference: Reference,
+) -> Bool {
+  sources = provenance.sources(path, reference)
+  sources.size > 0 and every source in sources {
+    earlier.pages.get(source) is some(was) and was.definitions.has(reference.label)
   }
 }
 

@@ -77,6 +77,11 @@ pub fn Tree.locate(self, from: Str, link: Target) -> Place? {
   if @folders.has(path) { @folder_place(path) } else { none }
 }
 
+// Returns true if there's a page at `path`, and it has a definition of the label.
+pub fn Tree.defines(self, path: Str, label: Str) -> Bool {
+  @pages.get(path) is some(found) and found.definitions.has(label)
+}
+
 // A link to a folder leads to its index page, if it has one.
 pub fn Tree.folder_place(self, path: Str) -> Place {
   for name in names.index_names {

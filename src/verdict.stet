@@ -1,4 +1,6 @@
 // Decides what to do about one link.
+part proofs/verdict
+
 import ./choice
 import ./corrections { Corrections }
 import ./inlines { Link }
@@ -73,6 +75,9 @@ pub fn judge(survey: Survey, occurrence: Occurrence) -> Verdict {
     result is :untouched
   }
 
+  // No broken link is passed over in silence.
+  claim if result is :untouched { not rules.is_broken(survey.current, occurrence.written) }
+
   // Drift is no reason to change a link, nor to leave one that can be mended to its wording.
   claim if result is :mended(_, _) { result == try_to_mend(survey, occurrence) }
   claim if try_to_mend(survey, occurrence) is :mended(_, _) {
@@ -112,6 +117,8 @@ pub fn judge_carried(survey: Survey, source: Str, link: Link, written: Written) 
 
 // Returns true if the next run would pass over this link, were it added to its page.
 pub fn would_stay(survey: Survey, added: Occurrence) -> Bool {
+  claim if result { not rules.is_broken(survey.current, added.written) }
+
   judge(survey, added) is :untouched
     and not survey.corrections.is_undone_by(added.written.from, added.mark())
 }
@@ -189,6 +196,7 @@ fn find_drift(survey: Survey, occurrence: Occurrence) -> List<Place>? {
   link = try target.parse(mark.url)
   here = try survey.current.resolve(from, link)
   if survey.is_beyond_doubt(from, link, here) { return none }
+  proof right_link_fits(survey, occurrence.written, occurrence.label, link, here)
   survey.origins.find_drift(from, occurrence.section, mark, here)
 }
 

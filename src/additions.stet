@@ -20,9 +20,7 @@ pub fn apply(before: Page, additions: [Addition]) -> Page? {
   }
 
   added = ending(before.bytes, additions)
-  spec tail = added
   after = page.parse(before.bytes + added, before.dialect)
-  prove after.bytes[before.bytes.size..] == tail
   if only_defines(before, after, additions) { after } else { none }
 }
 

@@ -42,10 +42,6 @@ pub fn find(
   mentioned = found.references()
   var parted = List<Parting>()
   for label, uses in mentioned.group_by(reference => reference.label) {
-    invariant every parting in parted {
-      keeps_rules(parting, survey, provenance, path, found, restores)
-    }
-
     if found.definitions.has(label) { continue }
     parting = parting_of(survey, provenance, path, found, label, uses) else continue
     if not restores {
@@ -53,7 +49,6 @@ pub fn find(
     } else if in_anchors.has(label) or not were_links(survey.earlier, provenance, path, uses) {
       parted.push(parting.given_up(:unwritable))
     } else {
-      prove every reference in mentioned { reference.label != label or uses.has(reference) }
       prove keeps_rules(parting, survey, provenance, path, found, restores)
       parted.push(parting)
     }

@@ -485,6 +485,14 @@ test "definitions are restored, and a second run has nothing to do" with scenari
   })
 }
 
+test "whatever fails, a page has all of its restored definitions or none" with scenarios {
+  with_split_guide(() => check_all_or_nothing(restore, second_run_lasts: false))
+}
+
+test "two runs at once restore a definition only once" with scenarios {
+  with_split_guide(() => check_concurrent(restore, each(restore, "old docs")))
+}
+
 test "a definition that can't be saved is reported as left" with scenarios {
   with_split_guide(() => {
     main_host().run_function(() => file_details.chmod("docs/pay/billing.md", 0o444))

@@ -138,3 +138,21 @@ test "references from two pages share a definition only if they have one destina
   text = "{a}[1]\n{b}[1]\n"
   expect mend_all(before, [("m.pdf", "1"), ("z.md", text)], restores: true).0[1].1 == text + added
 }
+
+test "no definition is added that the next run would take for an old one, and move" {
+  (one, other) = ("{a}[to]\n\n[to]: 1.md\n", "# Two\n{prose("d")}")
+  before: Files = [
+    ("x.md", "{one}{b}"),
+    ("y.md", "# Y\n{prose("e")}[to]: 2.md"),
+    ("1.md", c),
+    ("2.md", other),
+  ]
+  after: Files = [
+    ("x.md", a + b),
+    ("y.md", "# Y\n{prose("e")}[to]\n"),
+    ("2.md", c),
+    ("3.md", other),
+  ]
+  expect mend_all(before, after, restores: true)
+    == (after, ["docs/y.md:4: [to] is left: it lost its definition", "    maybe 2.md"])
+}

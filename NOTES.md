@@ -1,7 +1,10 @@
 # Notes
 
 ## Open questions
-None.
+- **Should a newly written use of a lost label stop its definition from being restored?** If a moved
+  section gains a second `[the FAQ][faq]`, that wasn't a link in the earlier copy, so by rule 9 the
+  label "can't be rewritten without changing the page". The alternative is to allow it when it has
+  the same words as a parted one.
 
 ## Rules that must always hold
 1. The wording that a reader sees never changes. Nothing but the targets of links is rewritten, so
@@ -83,19 +86,33 @@ None.
   label is the words between its tags, or else its tag's name. An image's `alt` counts as words, also
   for a link around it.
 - A broken link that would be mended to a place that its wording has left "could mean several
-  places": where the wording went, and then that place. One that works is reported as drifted.
+  places": where the wording went, and then that place. One that works is reported as drifted,
+  unless it reaches the wording.
 - A reference is `[text][label]`, `[label][]` or `[label]`, or such an image, wherever a link would
   be read. It's parted if its page doesn't define its label, but it was a link in the earlier text
   that it came from. Its destination is the earlier definition's, judged as an inline link's would
   be if that had moved with the text.
+- A reference is traced by its label, its words and up to six words on each side. In its section,
+  its own words are enough, or half of its sentence. A bare number or letter such as `[1]` needs
+  some of its sentence, and `args[1]` is never taken for `see [1]`. Elsewhere it needs its sentence,
+  or the words on one side. A copy of text that's still in place needs about five words. What's left
+  over is new writing, and isn't reported.
+- A reference that may be from several pages has all their destinations.
+- A page's wording is scored as if all its references were links. Its anchors aren't.
 - A label is reported once on each page, at its first parted use, and counts as one link. It's
-  spelled as in the earlier definition. If its uses have different destinations, each is listed.
+  spelled as in the earlier definition. If its uses have different destinations, each is listed. A
+  reference is where its label is, as an inline link is where its target is.
+- Two definitions have one destination if they lead to the same page or heading, or the same file
+  and fragment, or have the same URL as it's written.
 - A restored definition has its earlier label, title and style, on one line. Definitions go at the
-  end of the page, after a blank line, in order of first use, with the page's line endings.
+  end of the page, after a blank line, in order of first use, with the page's last line ending.
+- A definition that the next run would take for an old link, and move, isn't added. Its label is
+  reported as it would be without `--restore`.
 - A definition isn't added if it would make a link of any other text, change an anchor or have no
   effect. The page's other repairs go ahead. One that nothing uses any more stays, and is mended.
 - A reference that now uses another page's definition, which leads somewhere other than its own
-  destination, is only reported. A definition that's been edited isn't.
+  destination, is only reported. A definition that's been edited isn't, except for a reference that
+  came to its page from one with another destination, while the page's own references still use it.
 - A link that was broken in the earlier copy too is reported, and counts toward exit code 1.
 - If a page's new targets would change how it reads, none of them is written.
 - If a page can't be saved, or someone edits it during the run, its links are reported as left, the

@@ -11,6 +11,7 @@ Build it with `stet release -o out/mend-links`, and put out/ on your PATH.
 
     mend-links EARLIER DOCS              # mends the links in DOCS
     mend-links EARLIER DOCS --dry-run    # only reports
+    mend-links EARLIER DOCS --restore    # also adds the definitions that references have lost
 
 It exits with 0 if no link is left to check, 1 if some are, and 2 if it couldn't read or save a file.
 
@@ -51,13 +52,30 @@ Only the two folders are read, so a link that leaves DOCS can't be checked. It's
 page's move upset it. To mend those too, compare two copies of the whole repository.
 [NOTES.md](NOTES.md) has the finer rules.
 
+## References that lose their definitions
+When a page is split, its definitions (`[faq]: faq.md`) stay with one half, and on the other
+`[the FAQ][faq]` is no longer a link. Each such label is reported once for each page, with where it
+should lead:
+
+    docs/s/b.md:3: [faq] is left: it lost its definition
+        maybe ../faq.md
+
+With `--restore`, the earlier definition is added to the end of the page instead, with its target
+mended. It isn't added if its destination is unclear, or if it would make a link of other text such
+as `args[1]`, change an anchor or have no effect.
+
+A reference that has picked up another page's definition, as when two merged pages each had a `[1]`,
+is reported as one that "now uses another definition". Nothing is changed for it.
+
 ## Limits
 - A near copy of a deleted page counts as its rename.
 - Links with the same words on one page can hide each other's drift.
 - A file that's replaced under its own name is usually taken for a new version.
 - A bare CR doesn't end a line.
-- A link out of DOCS that never worked, and a reference that's been parted from its definition, go
-  unreported.
+- A link out of DOCS that never worked goes unreported.
+- A deleted section may be taken for a newly written one with its heading.
+- Footnotes aren't restored.
+- Definitions come from the earlier copy, even if you've since edited one.
 
 ## How far it can be trusted
 **Proved**, for runs that don't crash. The rules are written out in src/rules.stet,
@@ -74,20 +92,28 @@ src/mend_rules.stet and src/main_rules.stet.
   If it reaches something in DOCS, that has to be the clear winner for an earlier page or section,
   or a convincing match for an earlier file or folder. So it's never pulled away from new writing.
 - A link is changed only to a convincing candidate that scores at least 30 points above every other,
-  and only if that's so for everything the link was found to mean.
+  and only if that's so for everything the link was found to mean. It's never changed to a place
+  that its wording was found to have left.
+- A definition is added only with `--restore`, and only if its target isn't broken, and each
+  reference with its label on that page was traced to earlier pages that all defined the label. The
+  tracing is only tested.
 - Wherever a relative link is resolved to a page or a heading, that page or anchor was found in DOCS.
 - What's saved is the page that was read, with the mended targets put in and every other byte kept.
-  Just before it's saved, the page is read again and has to be unchanged. A dry run saves nothing.
+  After it come only the restored definitions' lines, and at most two line ends before them. Just
+  before it's saved, the page is read again and has to be unchanged. A dry run saves nothing.
 - Each broken relative link is either mended or left, and is reported with its line number, and a
-  line for each candidate. Outside a dry run, it's reported as mended only if its page was saved.
-- If the run gets as far as planning, the exit code is 2 if a save failed, or else 1 if a link was
-  left, or else 0. So 0 means that every broken link was mended, or in a dry run would be. It says
-  nothing of links out of DOCS, and it's only tested that drift is found.
+  line for each candidate. Outside a dry run, a link or a restored label is reported as mended only
+  if its page was saved.
+- If the run gets as far as planning, the exit code is 2 if a save failed, or else 1 if a link or
+  a label was left, or else 0. So 0 means that every broken link was mended, or in a dry run would
+  be. It says nothing of links out of DOCS, and it's only tested that drift and parted references
+  are found.
 
 **Checked on every run**, by checks that are proved to be made, and to test what's said here
 - Each new target is read back, and has to be relative and lead to the chosen place, which exists.
 - Each mended page is parsed again before it's saved, and has to have the same headings, wording,
-  anchors, labels and other links.
+  anchors, labels and other links. With definitions added, it has to have the same references too,
+  and each definition has to be in force.
 
 The runtime also allows no writing outside DOCS, so EARLIER can't be changed.
 
@@ -99,6 +125,9 @@ The runtime also allows no writing outside DOCS, so EARLIER can't be changed.
   link meant. So it's only tested that links reach the right section, that a right link stays if
   either of its pages has changed, and that a second run changes nothing.
 - That a link which has drifted is reported, and that its correction is then left alone.
+- Which earlier page a reference came from. So it's only tested that a parted reference, or one that
+  uses another page's definition, is reported, and that a restored definition has its own
+  destination, title and style.
 - That math and comments are never rewritten, which is a matter of reading Markdown.
 - That a link which can be mended is. The proofs would allow it to be left and reported.
 - Keeping a link's style, which candidates are listed, the report's wording, order and totals, and
@@ -113,7 +142,9 @@ The model allows more than one outcome for a link to a page whose sections had d
 for some links that work only by accident. Smaller generated tests cover renumbered folders with
 their pictures, steps and chapters that shift, pages that trade names, subheadings that come and go,
 look-alike pages, the attributes of tags, math and comments, and links and code nested in lists,
-footnotes and MDX components. Links out of DOCS and HTML anchors have only fixed examples.
+footnotes and MDX components. Links out of DOCS and HTML anchors have only fixed examples. Pages
+with references are split and merged against a model of their own, with and without `--restore`.
 
 It takes about 2 seconds and 150 MB to plan the repairs for 9 MB of pages, and 18 seconds and 1.3 GB
-for 90 MB. Saving adds about a millisecond for each page.
+for 90 MB. Restoring 120,000 definitions in those adds about a quarter to the time and a fifth to
+the memory. Saving adds about a millisecond for each page.

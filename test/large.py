@@ -75,7 +75,8 @@ def check_references():
             old_definitions += f"[{section}]: p{to_page}.md#part-{to_section}\n"
 
             wording[::10] = ["new"] * 10
-            new_texts[path] = new_texts.get(path, "") + f"## Step {section}\n{' '.join(wording)}\n\n"
+            text = f"## Step {section}\n{' '.join(wording)}\n\n"
+            new_texts[path] = new_texts.get(path, "") + text
             definition = f"[{section}]: {route}#step-{to_section}\n"
             new_definitions[path] = new_definitions.get(path, "") + definition
 
@@ -93,7 +94,7 @@ def check_references():
 
 
 def check_awkward_references():
-    """Reading a page again for each label, or comparing each use with every other, would take minutes."""
+    """Reading a page again for each label, or pairing up all its uses, would take minutes."""
     count = 10_000
     pages = {
         "restored": ("See [it][r{}].\n\n", ""),
@@ -108,7 +109,8 @@ def check_awkward_references():
         write(f"labels/{name}.md", text + end)
 
     summary = mend("labels-old", "labels", 1, "--restore")
-    assert summary == f"Mended {count + 1:,} links in 2 pages. Left {2 * count:,} links for you to check."
+    left = f"Left {2 * count:,} links for you to check."
+    assert summary == f"Mended {count + 1:,} links in 2 pages. {left}"
 
 
 def check_awkward_pages():

@@ -1,14 +1,14 @@
 # Notes
 
 ## Open questions
-- **Should a newly written use of a lost label stop its definition from being restored?** If a moved
-  section gains a second `[the FAQ][faq]`, that wasn't a link in the earlier copy, so by rule 9 the
-  label "can't be rewritten without changing the page". The alternative is to allow it when it has
-  the same words as a parted one.
+- **Should `--prune` keep a definition that's used only in Markdown inside an HTML block?** That
+  isn't read as a reference, and GitHub shows it as plain text, so the definition is removed. But
+  MkDocs and Jekyll do make a link of it inside `<div markdown>`.
 
 ## Rules that must always hold
 1. The wording that a reader sees never changes. Nothing but the targets of links is rewritten, so
-   math and comments never are. With `--restore`, the only other change is the added definitions.
+   math and comments never are. The only other changes are the definitions that `--restore` adds,
+   and those that `--prune` removes, with their blank lines.
 2. A link is changed only when one destination clearly wins. Otherwise it's left and reported.
 3. Every changed link leads to a page and a heading that exist.
 4. Relative links stay relative, and keep their style. Other links are never touched.
@@ -21,6 +21,9 @@
 8. No link is mended to a place that its wording has left, by the four-fifths rule for drift.
 9. Restoring makes links only of what were links in the earlier copy, and each leads to its own
    destination.
+10. A definition whose label is used on its page is never removed.
+11. Every removal is reported.
+12. Without `--prune`, nothing is removed, and an unused definition is a link like any other.
 
 ## Other rules
 - Pages are Markdown or MDX, and end in .md, .markdown or .mdx.
@@ -109,7 +112,16 @@
 - A definition that the next run would take for an old link, and move, isn't added. Its label is
   reported as it would be without `--restore`.
 - A definition isn't added if it would make a link of any other text, change an anchor or have no
-  effect. The page's other repairs go ahead. One that nothing uses any more stays, and is mended.
+  effect. The page's other repairs go ahead.
+- For `--prune`, a label is also used in an image's description, and in `[label][^1]` or
+  `[label][ ]`. It isn't used in code, math, a comment or another definition's title. If it's used,
+  all of its definitions stay.
+- Where removed definitions had blank lines on both sides, the longest run of those stays. At the
+  page's start or end they all go, but a byte order mark stays. A line with just `>` isn't blank.
+- An unused definition "can't be rewritten without changing the page" if its line begins a list item
+  or a footnote, or if without it other text would be read differently: as code, as part of a list,
+  under another number or with another anchor. The page's other removals and repairs go ahead.
+- An unused definition that's left has no candidates, and its target isn't mended.
 - A reference that now uses another page's definition, which leads somewhere other than its own
   destination, is only reported. A definition that's been edited isn't, except for a reference that
   came to its page from one with another destination, while the page's own references still use it.

@@ -76,6 +76,8 @@ is reported as one that "now uses another definition". Nothing is changed for it
 - A deleted section may be taken for a newly written one with its heading.
 - Footnotes aren't restored.
 - Definitions come from the earlier copy, even if you've since edited one.
+- A newly written use of a lost label stops its definition from being restored.
+- A reference in a wholly rewritten sentence may go unreported.
 
 ## How far it can be trusted
 **Proved**, for runs that don't crash. The rules are written out in src/rules.stet,

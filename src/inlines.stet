@@ -33,6 +33,7 @@ pub data Inlines {
   wording: List<u8> = [],
   links: List<Link> = [],
   references: List<Reference> = [],
+  other_labels: List<Text> = [],  // in use, but not by any of `references`
   anchors: List<Anchor> = [],
   headings: List<Heading> = [],
   cues: List<Cue> = [],
@@ -173,6 +174,7 @@ fn Scanner.read_dollars(edit self, block_start: Int) {
 // outside it. Otherwise it's read like other text, since anchors are made from that wording.
 fn Scanner.read_linkless(edit self, end: Int) {
   (links, cues, mentioned) = (@found.links.size, @found.cues.size, @found.references.size)
+  other_labels = @found.other_labels.size
   var inner = Scanner {
     text: @text[..min(end, @text.size)],
     at: @at,
@@ -189,6 +191,7 @@ fn Scanner.read_linkless(edit self, end: Int) {
   @found.links.truncate(links)
   @found.cues.truncate(cues)
   @found.references.truncate(mentioned)
+  @found.other_labels.truncate(other_labels)
   @found.linkless_end = end
 }
 
@@ -358,6 +361,9 @@ fn Scanner.close_bracket(edit self) {
   } else if label is some(found) {
     @add_reference(opener, found, is_hidden: opener.is_image and @may_hide(opener))
     if found.end > @at { @loose_label_at = @at + 1 }
+  } else if label_of(@text[..@at], opener.at, close) is some(own) {
+    // The brackets that follow aren't a label, as in `[a][^1]`, so some sites make a link of this.
+    @found.other_labels.push(own.key)
   }
 }
 
@@ -397,6 +403,7 @@ fn Scanner.hide_from(edit self, start: Int, cues: Int) {
   @found.cues.truncate(cues)
   while @underscores.last() is some(at) and at >= start { _ = @underscores.pop() }
   while @found.references.last() is some(last) and last.start >= start {
+    @found.other_labels.push(last.label)
     _ = @found.references.pop()
   }
 }

@@ -28,6 +28,8 @@ pub data Page {
   anchors: Map<Text, Int>,
   paragraphs: List<Paragraph>,         // only those with references
   definitions: Map<Text, Definition>,  // the first for each label, which is the one that counts
+  repeats: List<Definition>,           // the later ones
+  other_labels: List<Text>,            // used outside `paragraphs`, as in an image's description
 }
 
 const anchor_level = 7
@@ -39,6 +41,8 @@ type Builder {
   linkless_end: Int = 0,
   paragraphs: List<Paragraph> = [],
   definitions: Map<Text, Definition> = Map(),
+  repeats: List<Definition> = [],
+  other_labels: List<Text> = [],
 }
 
 pub fn parse(take bytes: List<u8>, dialect: Dialect) -> Page {
@@ -66,6 +70,8 @@ pub fn parse(take bytes: List<u8>, dialect: Dialect) -> Page {
     anchors,
     paragraphs: take builder.paragraphs,
     definitions: take builder.definitions,
+    repeats: take builder.repeats,
+    other_labels: take builder.other_labels,
   }
 }
 
@@ -77,6 +83,15 @@ pub fn Page.title(self) -> Str {
 pub fn Page.links(self) -> List<Link> { @sections.flat_map(section => section.links) }
 
 pub fn Page.references(self) -> List<Reference> { @paragraphs.flat_map(each => each.references) }
+
+pub fn Page.used_labels(self) -> Set<Text> {
+  Set.of(@references().map(each => each.label) + @other_labels)
+}
+
+// Returns the definitions in order, even those that repeat a label.
+pub fn Page.all_definitions(self) -> List<Definition> {
+  (@definitions.values() + @repeats).sorted_by(each => each.start)
+}
 
 // Returns the target of one of this page's links, as it's written.
 pub fn Page.written(self, link: Link) -> [u8] { @bytes[link.site.start..link.site.end] }
@@ -93,6 +108,7 @@ fn Builder.add_block(edit self, block: Block, text: [u8], context: Context) {
   }
 
   @labels.add(found)
+  @other_labels.extend(found.other_labels)
   match block.kind {
     :heading(level) => {
       shown = inlines.scan(text, block.start, context, @linkless_end, is_literal: true)
@@ -131,7 +147,9 @@ fn Builder.add_references(edit self, found: Inlines, above: Str, makes_anchor: B
 
 fn Builder.add_definition(edit self, take definition: Definition) {
   @add_links([definition.link])
-  if not @definitions.has(definition.link.label) {
+  if @definitions.has(definition.link.label) {
+    @repeats.push(definition)
+  } else {
     @definitions[definition.link.label] = definition
   }
 }

@@ -221,3 +221,45 @@ test "any page's references are inside their paragraphs" (pieces: List<Piece>, d
     }
   }
 }
+
+test "every definition is found, in order, with where it is" {
+  found = read("[b]: 1\n> [a]: <2>\n> 'Title'\n\n[B]: 3\n[c]: 4\n\n[^1]: 5\n```\n[d]: 6")
+  expect found.all_definitions().map(each => found.bytes[each.start..each.end].utf8_lossy())
+    == ["[b]: 1", "[a]: <2>\n> 'Title'", "[B]: 3", "[c]: 4"]
+}
+
+test "a label is used by a reference, even in a description or before a footnote" {
+  text = each(
+    "[A]",
+    "[a][]",
+    "[b][a]",
+    "![b][a]",
+    "# [a]",
+    "[^1]: [a]",
+    "b|[a]\n-|-",
+    "[![b][a]](c)",
+    "![b [a]](c)",
+    "![b [a]][c]",
+    "![![b][a]](c)",
+    "[a][^1]",
+    "[a][ ]",
+  )
+  expect read("{text}\n\n[a]: x").used_labels().has("a")
+}
+
+test "a label isn't used by what only looks like a reference" {
+  text = each(
+    "`[a]`",
+    "    [a]",
+    "\\[a]",
+    "[a](b)",
+    "[a][b]",
+    "<!-- [a] -->",
+    "<div>\n[a]",
+    "[b]: c '[a]'",
+    "$b[a]$",
+    "$![[a]](b)$",
+    "$[a][^1]$",
+  )
+  expect not read("{text}\n\n[a]: x").used_labels().has("a")
+}

@@ -136,7 +136,7 @@ fn follow(survey: Survey, path: Str, found: Page, label: Str, losses: [Loss]) ->
   }
 
   :clear(destination, text) = judged[0] else panic("they're all clear")
-  Definition { link, head, tail } = losses[0].definition
+  Definition { link, head, tail, .. } = losses[0].definition
   addition = Addition {
     label,
     target: text,

@@ -25,8 +25,9 @@ pub data Paragraph {
 // How many bytes of a reference's words, and of the wording on each side, it's recognized by.
 pub const reach = 120
 
-// A definition as it would be written on one line, with `head` and `tail` around its target.
-pub data Definition { link: Link, head: List<u8>, tail: List<u8> }
+// A definition as it would be written on one line, with `head` and `tail` around its target. On
+// its page it runs from `start` to `end`.
+pub data Definition { link: Link, head: List<u8>, tail: List<u8>, start: Int, end: Int }
 
 // `text` has the markers of quotes and lists blanked out, and the definition begins at `start`.
 pub fn Definition.new(text: [u8], start: Int, found: link_syntax.Definition) -> Definition {
@@ -34,6 +35,8 @@ pub fn Definition.new(text: [u8], start: Int, found: link_syntax.Definition) -> 
     link: Link { site: found.site, label: found.label },
     head: on_one_line(text[start..found.site.start]),
     tail: on_one_line(text[found.site.end..found.end].trim_end()),
+    start,
+    end: found.end,
   }
 }
 

@@ -6,13 +6,19 @@ import ./names { Dialect }
 import ./tags
 
 pub type Kind = paragraph | heading(level: Int) | code | html | definition(Definition)
-pub data Block { kind: Kind, start: Int, end: Int }
+
+// `depth` is how many quotes and list items the block is inside.
+pub data Block { kind: Kind, start: Int, end: Int, depth: Int }
 
 // `text` is the page with its quote and list markers blanked out. So a block that spans several
-// lines is one slice of it, and every offset is also an offset in the page.
-pub data Layout { text: List<u8>, blocks: List<Block> }
+// lines is one slice of it, and every offset is also an offset in the page. `numbers` are those
+// that a reader sees on the items of ordered lists.
+pub data Layout { text: List<u8>, blocks: List<Block>, numbers: List<Int> }
 
-type Container = quote | item(width: Int)
+// All that a page shows, before its inline markup is read: each block's kind, depth and text.
+pub data Shape { blocks: List<(Kind, Int, List<u8>)>, numbers: List<Int> }
+
+type Container = quote | item(width: Int, number: Int?)
 
 // What the next line may continue.
 type Open =
@@ -26,6 +32,7 @@ type Open =
 type Parser {
   text: List<u8>,
   blocks: List<Block> = [],
+  numbers: List<Int> = [],
   containers: List<Container> = [],
   open: Open = :nothing,
   expression_end: Int = 0,  // of the latest expression in an MDX tag
@@ -53,7 +60,17 @@ pub fn parse(page: [u8], dialect: Dialect = :markdown) -> Layout {
   }
 
   parser.close_paragraph()
-  Layout { text: parser.text, blocks: parser.blocks }
+  Layout { text: parser.text, blocks: parser.blocks, numbers: parser.numbers }
+}
+
+pub fn shape_of(page: [u8], dialect: Dialect) -> Shape {
+  layout = parse(page, dialect)
+  shown = layout.blocks.filter_map(block => {
+    if block.kind is :definition(_) { return none }
+    (block.kind, block.depth, copy layout.text[block.start..block.end].trim_end())
+  })
+
+  Shape { blocks: shown, numbers: layout.numbers }
 }
 
 fn front_matter_size(page: [u8]) -> Int? {
@@ -90,7 +107,7 @@ fn Line.skip_marker(edit self, edit text: List<u8>, size: Int) {
 }
 
 fn Parser.add(edit self, kind: Kind, start: Int, end: Int) {
-  @blocks.push(Block { kind, start, end })
+  @blocks.push(Block { kind, start, end, depth: @containers.size })
 }
 
 fn Parser.read_line(edit self, whole: Line) {
@@ -110,7 +127,7 @@ fn Parser.read_line(edit self, whole: Line) {
 
   if is_inside and @open is :paragraph and @underline_paragraph(line) { return }
 
-  opened = @open_containers(edit line, interrupts: is_inside and @open is :paragraph)
+  opened = @open_containers(edit line, depth, interrupts: is_inside and @open is :paragraph)
   if opened.is_empty() and @open is :paragraph and not ends_paragraph(@text, line) {
     // This holds even if the line leaves out its containers' markers.
     @blocks[@blocks.size - 1].end = line.end
@@ -124,7 +141,7 @@ fn Parser.read_line(edit self, whole: Line) {
   if is_row {
     @add_cells(line.at, line.end)
   } else if line.is_blank() {
-    @open = if opened.last() is some(:item(_)) { :empty_item } else { :nothing }
+    @open = if opened.last() is some(:item(_, _)) { :empty_item } else { :nothing }
   } else {
     @begin_block(line)
   }
@@ -138,10 +155,10 @@ fn Parser.continue_containers(edit self, edit line: Line) -> Int {
         if line.is_blank() or line.is_code() or @text[line.at] != '>' { return depth }
         line.skip_marker(edit @text, 1)
       }
-      :item(_) if line.is_blank() => {
+      :item(_, _) if line.is_blank() => {
         if @open is :empty_item and depth == @containers.size - 1 { return depth }
       }
-      :item(width) => {
+      :item(width, _) => {
         if line.indent() < width { return depth }
         line.margin += width
       }
@@ -151,7 +168,13 @@ fn Parser.continue_containers(edit self, edit line: Line) -> Int {
   @containers.size
 }
 
-fn Parser.open_containers(edit self, edit line: Line, interrupts: Bool) -> List<Container> {
+// The line stays in `depth` of the open containers.
+fn Parser.open_containers(
+  edit self,
+  edit line: Line,
+  depth: Int,
+  interrupts: Bool,
+) -> List<Container> {
   var opened = List<Container>(), previous: u8? = none
   while not line.is_blank() and not line.is_code() {
     // If `- - - a` isn't a rule then nor is `- - a`, so a long line is only tested once.
@@ -167,20 +190,30 @@ fn Parser.open_containers(edit self, edit line: Line, interrupts: Bool) -> List<
     if footnote_marker_size(@text[line.at..line.end]) is some(length) {
       line.skip_marker(edit @text, length)
       line.margin = line.column
-      opened.push(:item(code_indent))
+      opened.push(:item(code_indent, none))
       continue
     }
 
     size = list_marker_size(@text[line.at..line.end], interrupts and opened.is_empty()) else break
+    above = if opened.is_empty() { @containers.get(depth) } else { none }
+    number = item_number(@text[line.at..line.at + size - 1], above)
+    if number is some(shown) { @numbers.push(shown) }
+
     outer_margin = line.margin
     marker_end = line.column + size
     line.skip_marker(edit @text, size)
     is_padded = not line.is_blank() and not line.is_code()
     line.margin = if is_padded { line.column } else { marker_end + 1 }
-    opened.push(:item(line.margin - outer_margin))
+    opened.push(:item(line.margin - outer_margin, number))
   }
 
   opened
+}
+
+// A list counts on from its first item, whatever is written on the others. A bullet has no number.
+fn item_number(written: [u8], above: Container?) -> Int? {
+  own = try written.to_int()
+  if above is some(:item(_, some(previous))) { previous + 1 } else { own }
 }
 
 // Reads `[^name]:`. The footnote's later paragraphs are indented as code would be.
@@ -237,7 +270,7 @@ fn Parser.begin_block(edit self, line: Line) {
   } else if is_callout(rest) {
     @open = :nothing
     @add(:paragraph, line.at, line.end)
-    @containers.push(:item(code_indent))
+    @containers.push(:item(code_indent, none))
   } else if is_rule(rest) {
     @open = :nothing
   } else {
@@ -280,7 +313,7 @@ fn Parser.underline_paragraph(edit self, line: Line) -> Bool {
 
   @close_paragraph()
   last = @blocks.size - 1
-  Block { kind: :paragraph, start, end } = @blocks[last] else return false
+  Block { kind: :paragraph, start, end, .. } = @blocks[last] else return false
   if is_underline {
     @blocks[last].kind = :heading(if marker == '=' { 1 } else { 2 })
   } else {

@@ -93,3 +93,21 @@ test "a table's header and rule have the same number of cells" (header: Row, rul
   is_table = header.cells == rule.cells and rule.text(":-").has('|')
   expect outline(page).ends_with("p(x) p(y)") == is_table
 }
+
+test "a list counts on from its first item" {
+  expect parse("3. a\n1. b\n   1. c\n   1. d\n\n9. e\n- f\n7. g").numbers == [3, 4, 1, 2, 5, 7]
+  expect parse("1. a\n\n[b]: c\n\n1. d").numbers == [1, 1]
+}
+
+fn has_shape_of(page: Str, other: Str) -> Bool {
+  shape_of(page, :markdown) == shape_of(other, :markdown)
+}
+
+test "a page's shape leaves out its definitions and blank lines" {
+  expect has_shape_of("[a]: b\n# c\n\n\n> [d]: e\n> f\n\n<div>\n\n[g]: h", "# c\n> f\n\n<div>\n")
+}
+
+test "a page's shape has each block's text, kind and depth, and each item's number" {
+  other = each("2. a\n\nc", "2. a\n# b", "2. a\n\n   b", "1. a\n\nb", "2. a\nb")
+  expect not has_shape_of("2. a\n\nb", other)
+}

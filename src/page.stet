@@ -96,6 +96,11 @@ pub fn Page.all_definitions(self) -> List<Definition> {
 // Returns the target of one of this page's links, as it's written.
 pub fn Page.written(self, link: Link) -> [u8] { @bytes[link.site.start..link.site.end] }
 
+// Returns one of this page's definitions, as it would be written on one line.
+pub fn Page.line_of(self, definition: Definition) -> List<u8> {
+  concat([definition.head, @written(definition.link), definition.tail])
+}
+
 pub fn Page.url(self, link: Link) -> List<u8> {
   link_syntax.unescape(@written(link), link.site.wrapping)
 }

@@ -1,0 +1,103 @@
+// Removes the definitions that nothing on their page uses.
+import ./blocks
+import ./cuts
+import ./page { Page }
+import ./references { Definition }
+import ./verdict { Reason }
+
+// An unused definition. Its `position` among its page's definitions stays the same when targets are
+// mended and definitions restored.
+pub data Removal { position: Int, definition: Definition, outcome: Outcome = :removed }
+
+pub type Outcome = removed | left(Reason)
+
+const margin_characters = ascii_set(" \t>")
+
+// Returns the removal as it's reported if it isn't made after all.
+pub fn Removal.given_up(self, reason: Reason) -> Removal {
+  if @outcome is :removed { Removal { ..self, outcome: :left(reason) } } else { self }
+}
+
+// Returns the page's unused definitions, in order, apart from its remarks.
+pub fn find(found: Page) -> List<Removal> {
+  used = found.used_labels()
+  var unused = List<Removal>()
+  for position, definition in found.all_definitions() {
+    url = found.url(definition.link)
+    is_remark = url.is_empty() or url == "#"
+    if not is_remark and not used.has(definition.link.label) {
+      unused.push(Removal { position, definition })
+    }
+  }
+
+  unused
+}
+
+// Returns the page without the definitions, or none if it would lose or change anything else.
+pub fn apply(before: Page, removals: [Removal]) -> Page? {
+  positions = Set.of(removals.map(each => each.position))
+  var lines = List<cuts.Span>()
+  for position, definition in before.all_definitions() {
+    if positions.has(position) {
+      lines.push(cuts.lines_around(before.bytes, definition.start, definition.end))
+    }
+  }
+
+  after = page.parse(cuts.without(before.bytes, lines), before.dialect)
+  if reads_the_same(before, after) and loses_just(before, after, removals) { after } else { none }
+}
+
+// Returns as many of the removals that were `found` as can be made together in `before`, which is
+// that page once it's mended.
+pub fn applicable(found: Page, before: Page, removals: [Removal]) -> List<Removal> {
+  var made = List<Removal>()
+  var others = removals.filter(each => has_own_lines(found, each.definition))
+
+  // One removal can clear the way for another, which mustn't be left for the next run.
+  while not others.is_empty() {
+    more = sift(before, made, others)
+    if more.size == made.size { break }
+    made = more
+    positions = Set.of(made.map(each => each.position))
+    others.retain(each => not positions.has(each.position))
+  }
+
+  made
+}
+
+// Trying them by halves takes few readings of the page, since it's rare for one to be refused.
+fn sift(before: Page, made: [Removal], others: [Removal]) -> List<Removal> {
+  if apply(before, made + others) is not none { return made + others }
+  if others.size <= 1 { return copy made }
+  half = others.size / 2
+  sift(before, sift(before, made, others[..half]), others[half..])
+}
+
+// Returns false if the definition's first line also begins a list item or a footnote.
+fn has_own_lines(found: Page, definition: Definition) -> Bool {
+  lines = cuts.lines_around(found.bytes, definition.start, definition.end)
+  found.bytes.skip(lines.start, margin_characters) == definition.start
+}
+
+fn reads_the_same(before: Page, after: Page) -> Bool {
+  blocks.shape_of(after.bytes, before.dialect) == blocks.shape_of(before.bytes, before.dialect)
+    and after.anchors == before.anchors
+    and after.used_labels() == before.used_labels()
+}
+
+fn loses_just(before: Page, after: Page, removals: [Removal]) -> Bool {
+  positions = Set.of(removals.map(each => each.position))
+  definitions = before.all_definitions()
+  used = before.used_labels()
+  var kept = List<List<u8>>()
+  for position, definition in definitions {
+    if not positions.has(position) { kept.push(before.line_of(definition)) }
+  }
+
+  after.links().size == before.links().size - removals.size
+    and after.all_definitions().map(each => after.line_of(each)) == kept
+    and removals.all(each => {
+      label = each.definition.link.label
+      definitions.get(each.position)?.link.label == label and not used.has(label)
+    })
+}

@@ -31,10 +31,15 @@ pub fn tree_of(files: [(Text, Text)]) -> Tree {
 pub fn prose(topic: Str) -> Text { List.filled_by(30, at => "{topic}w{at}").join(" ") + "\n\n" }
 
 // Returns the mended pages, and the lines about them.
-pub fn mend_all(before: Files, after: Files, restores: Bool = false) -> (Files, List<Text>) {
+pub fn mend_all(
+  before: Files,
+  after: Files,
+  restores: Bool = false,
+  prunes: Bool = false,
+) -> (Files, List<Text>) {
   current = tree_of(after)
   var pages = Map.of_pairs(after), lines = List<Text>()
-  for repair in mend.plan(tree_of(before), current, restores) {
+  for repair in mend.plan(tree_of(before), current, restores, prunes) {
     if repair.bytes is some(bytes) { pages[repair.path] = bytes.utf8_lossy() }
     found = current.pages.get(repair.path) else panic("a repair is for a current page")
     lines.append(report.describe(repair, found, "docs/{repair.path}"))

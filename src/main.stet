@@ -16,10 +16,15 @@ data Options {
   docs: cli.File,
   dry_run: Bool,  // report what would be mended, and change nothing
   restore: Bool,  // add the definitions that references have lost
+  prune: Bool,    // remove the definitions that nothing on their page uses
 }
 
 Options is cli.Cli {
-  earlier as "EARLIER", docs as "DOCS", dry_run as "-n --dry-run", restore as "--restore"
+  earlier as "EARLIER",
+  docs as "DOCS",
+  dry_run as "-n --dry-run",
+  restore as "--restore",
+  prune as "--prune"
 }
 
 const all_right: u8 = 0
@@ -70,13 +75,13 @@ fn mend_folder(options: Options, earlier: Tree, current: Tree) -> u8 {
     root == options.docs.path()
       and current.pages.get(path) is some(found)
       and seen == found.bytes
-      and any repair in mend.plan(earlier, current, options.restore) {
+      and any repair in mend.plan(earlier, current, options.restore, options.prune) {
         repair.path == path and repair.bytes == bytes and mend.has_just_its_changes(found, repair)
       }
   }
 
   // Each repair is saved and reported, or else its links are reported as left.
-  claim every repair in mend.plan(earlier, current, options.restore) {
+  claim every repair in mend.plan(earlier, current, options.restore, options.prune) {
     is_carried_out(options, current, repair)
   }
 
@@ -92,7 +97,9 @@ fn mend_folder(options: Options, earlier: Tree, current: Tree) -> u8 {
   claim result
     == if disk.save_page failed _ {
       2
-    } else if any repair in mend.plan(earlier, current, options.restore) { has_left(repair) } {
+    } else if any repair in mend.plan(earlier, current, options.restore, options.prune) {
+      has_left(repair)
+    } {
       1
     } else {
       0
@@ -102,7 +109,7 @@ fn mend_folder(options: Options, earlier: Tree, current: Tree) -> u8 {
   claim if result == 0 {
     every path, found in current.pages {
       mend.misses_nothing(current, path, found, [])
-        or any repair in mend.plan(earlier, current, options.restore) {
+        or any repair in mend.plan(earlier, current, options.restore, options.prune) {
           repair.path == path
             and mend.misses_nothing(current, path, found, repair.findings)
             and every finding in repair.findings { finding.verdict is :mended(_, _) }
@@ -110,7 +117,7 @@ fn mend_folder(options: Options, earlier: Tree, current: Tree) -> u8 {
     }
   }
 
-  repairs = mend.plan(earlier, current, options.restore)
+  repairs = mend.plan(earlier, current, options.restore, options.prune)
   var totals = Totals {}, has_unsaved = false
   for at, planned in repairs {
     invariant has_unsaved == (disk.save_page failed _)

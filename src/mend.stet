@@ -12,6 +12,7 @@ import ./origins
 import ./page { Page }
 import ./partings { Parting }
 import ./provenance { Provenance }
+import ./removals { Removal }
 import ./rewrite { Edit }
 import ./rules
 import ./spelling { Written }
@@ -21,17 +22,23 @@ import ./verdict { Occurrence, Reason, Survey, Verdict }
 // A link that was mended, or needs a person.
 pub data Finding { site: Site, verdict: Verdict }
 
-// `bytes` are the page's new contents, if a link was mended or a definition restored.
+// `bytes` are the page's new contents, if a link was mended or a definition restored or removed.
 pub data Repair {
   path: Text,
   findings: List<Finding>,
   partings: List<Parting> = [],
+  removals: List<Removal> = [],
   bytes: List<u8>?,
 }
 
-// Returns a repair for each current page that has any findings or partings. It adds definitions
-// only if it `restores`.
-pub fn plan(earlier: Tree, current: Tree, restores: Bool = false) -> List<Repair> {
+// Returns a repair for each current page that has any findings, partings or removals. It adds
+// definitions only if it `restores`, and removes them only if it `prunes`.
+pub fn plan(
+  earlier: Tree,
+  current: Tree,
+  restores: Bool = false,
+  prunes: Bool = false,
+) -> List<Repair> {
   claim is_plan_for(earlier, current, moves.find(earlier, current), result)
   claim every each in result {
     restores_rightly(
@@ -72,11 +79,12 @@ pub fn plan(earlier: Tree, current: Tree, restores: Bool = false) -> List<Repair
         or any each in repairs { each.path == done }
     }
 
-    findings = examine(survey, path, found)
+    unused: List<Removal> = if prunes { removals.find(found) } else { [] }
+    findings = examine(survey, path, found, unused)
     parted = partings.find(survey, sources, path, found, restores)
       + mixups.find(survey, sources, path, found, rewrite.by_start(edits_for(findings)))
-    if findings.is_empty() and parted.is_empty() { continue }
-    planned = restore(found, retarget(path, found, findings), parted)
+    if findings.is_empty() and parted.is_empty() and unused.is_empty() { continue }
+    planned = prune(found, restore(found, retarget(path, found, findings), parted), unused)
     proof giving_up_keeps_the_rules(survey, path, found, findings, planned.findings)
     prove are_allowed(survey, path, found, planned.findings)
     prove current.pages.get(planned.path) is some(same) and identical(same, found)
@@ -87,11 +95,13 @@ pub fn plan(earlier: Tree, current: Tree, restores: Bool = false) -> List<Repair
   repairs
 }
 
-fn examine(survey: Survey, path: Str, found: Page) -> List<Finding> {
+// Judges each link on the page, apart from the `unused` definitions.
+fn examine(survey: Survey, path: Str, found: Page, unused: [Removal]) -> List<Finding> {
   proved require survey.is_sound()
   claim misses_nothing(survey.current, path, found, result)
   claim are_allowed(survey, path, found, result)
 
+  skipped = Set.of(unused.map(each => each.definition.link.site))
   var findings = List<Finding>()
   for at, section in found.sections {
     spec before = findings
@@ -101,6 +111,7 @@ fn examine(survey: Survey, path: Str, found: Page) -> List<Finding> {
         is_covered(survey.current, path, found, section.links[done], findings)
       }
 
+      if skipped.has(link.site) { continue }
       written = Written { from: path, text: found.written(link), wrapping: link.site.wrapping }
       occurrence = Occurrence {
         written,
@@ -169,7 +180,21 @@ fn additions_for(parted: [Parting]) -> List<Addition> {
   })
 }
 
-// Returns a repair that changes nothing, in which whatever was to be mended or restored is left.
+// Adds the removals to a repair that has none, and makes each that the page can do without.
+fn prune(found: Page, mended: Repair, unused: [Removal]) -> Repair {
+  if unused.is_empty() { return mended }
+  before = page.parse(mended.bytes else found.bytes, found.dialect)
+  positions = Set.of(removals.applicable(found, before, unused).map(each => each.position))
+  settled =
+    unused.map(each => if positions.has(each.position) { each } else { each.given_up(:unwritable) })
+
+  made = settled.filter(each => each.outcome is :removed)
+  if made.is_empty() { return Repair { ..mended, removals: settled } }
+  after = removals.apply(before, made) else panic("they're applicable")
+  Repair { ..mended, removals: settled, bytes: after.bytes }
+}
+
+// Returns a repair that changes nothing, in which whatever was to be changed is left.
 pub fn give_up(planned: Repair, reason: Reason) -> Repair {
   claim result.path == planned.path
     and result.bytes is none
@@ -184,7 +209,8 @@ pub fn give_up(planned: Repair, reason: Reason) -> Repair {
   })
 
   parted = planned.partings.map(parting => parting.given_up(reason))
-  Repair { path: planned.path, findings: left, partings: parted, bytes: none }
+  unused = planned.removals.map(removal => removal.given_up(reason))
+  Repair { path: planned.path, findings: left, partings: parted, removals: unused, bytes: none }
 }
 
 fn edits_for(findings: [Finding]) -> List<Edit> {

@@ -5,36 +5,50 @@ import ./mend { Finding, Repair }
 import ./names
 import ./page { Page }
 import ./partings { Parting }
+import ./removals { Removal }
 import ./tree { Place }
 import ./verdict { Reason }
 
-pub data Totals { mended: Int = 0, pages: Int = 0, left: Int = 0 }
+pub data Totals { mended: Int = 0, pages: Int = 0, removed: Int = 0, left: Int = 0 }
 
 pub fn Totals.add(edit self, repair: Repair) {
-  @mended += repair.findings.count(finding => finding.verdict is :mended(_, _))
-  @mended += repair.partings.count(parting => parting.outcome is :restored(_, _))
+  mended = repair.findings.count(finding => finding.verdict is :mended(_, _))
+    + repair.partings.count(parting => parting.outcome is :restored(_, _))
+  @mended += mended
+  if mended > 0 { @pages += 1 }
+  @removed += repair.removals.count(removal => removal.outcome is :removed)
   @left += repair.findings.count(finding => finding.verdict is :left(_, _))
   @left += repair.partings.count(parting => parting.outcome is :left(_, _))
-  if repair.bytes is not none { @pages += 1 }
+  @left += repair.removals.count(removal => removal.outcome is :left(_))
 }
 
 pub fn Totals.summary(self, is_dry_run: Bool) -> Text {
-  verb = if is_dry_run { "Would mend" } else { "Mended" }
-  done = "{verb} {@mended.with_noun("link", "links")} in {@pages.with_noun("page", "pages")}."
-  if @left == 0 {
-    done
+  (mended, removed) = if is_dry_run {
+    ("Would mend", "Would remove")
   } else {
-    "{done} Left {@left.with_noun("link", "links")} for you to check."
+    ("Mended", "Removed")
   }
+
+  var text = "{mended} {@mended.with_noun("link", "links")} in {@pages.with_noun("page", "pages")}."
+  if @removed > 0 {
+    text.add(" {removed} {@removed.with_noun("definition", "definitions")}.")
+  }
+
+  if @left > 0 {
+    text.add(" Left {@left.with_noun("link", "links")} for you to check.")
+  }
+
+  text
 }
 
 // Something that the report tells of.
-pub type Item = link(Finding) | label(Parting)
+pub type Item = link(Finding) | label(Parting) | unused(Removal)
 
 fn Item.at(self) -> Int {
   match self {
     :link(finding) => finding.site.start
     :label(parting) => parting.at
+    :unused(removal) => removal.definition.start
   }
 }
 
@@ -48,8 +62,14 @@ pub fn describe(repair: Repair, found: Page, name: Str) -> List<Text> {
     tells_of(result, :label(parting), repair.path, found, name)
   }
 
+  claim every removal in repair.removals {
+    tells_of(result, :unused(removal), repair.path, found, name)
+  }
+
   items = (
-    repair.findings.map(each => Item.link(each)) + repair.partings.map(each => Item.label(each))
+    repair.findings.map(each => Item.link(each))
+      + repair.partings.map(each => Item.label(each))
+      + repair.removals.map(each => Item.unused(each))
   ).sorted_by(item => item.at())
   var lines = List<Text>(), line_number = 1, counted = 0
   for at, item in items {
@@ -93,6 +113,7 @@ fn lines_about(item: Item, path: Str, found: Page, name: Str, line_number: Int) 
       :restored(_, _) => 1
       :left(_, candidates) => 1 + candidates.size
     }
+    :unused(_) => 1
   }
 
   start = "{name}:{line_number}:"
@@ -110,6 +131,13 @@ fn lines_about(item: Item, path: Str, found: Page, name: Str, line_number: Int) 
       match parting.outcome {
         :restored(_, addition) => ["{label} -> {addition.target.utf8_lossy()}"]
         :left(reason, places) => left_lines(label, reason, places.map(each => shown(path, each)))
+      }
+    }
+    :unused(Removal { definition, outcome, .. }) => {
+      label = "{start} {definition.name().utf8_lossy()}"
+      match outcome {
+        :removed => ["{label} is removed ({found.written(definition.link).utf8_lossy()})"]
+        :left(reason) => left_lines(label, reason, [])
       }
     }
   }

@@ -754,3 +754,19 @@ test "a definition on a page that can't be saved is left" with scenarios {
     expect read_file("docs/start/spare.md") == "[Spare]: gone.md\n"
   })
 }
+
+// Runs a test's commands on a machine where the index has a link to mend and definitions to remove.
+fn with_unused_definitions(scene: fn()) {
+  with_docs(() => {
+    write_file("docs/index.md", "[a]: guide.md\n\n{index}\n[b]: faq.md\n")
+    scene()
+  })
+}
+
+test "whatever fails, a page has all of its removals or none" with scenarios {
+  with_unused_definitions(() => check_all_or_nothing(prune, second_run_lasts: false))
+}
+
+test "two runs at once remove a definition only once" with scenarios {
+  with_unused_definitions(() => check_concurrent(prune, each(prune, "old docs")))
+}

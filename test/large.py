@@ -93,6 +93,50 @@ def check_references():
             assert file.read() == text, path
 
 
+def check_unused_definitions():
+    """Every page is split, and both halves take all of its definitions."""
+    expected = {}
+    for page in range(PAGES):
+        words = rng.choices(VOCABULARY, FREQUENCIES, k=100 * SECTIONS)
+        definitions = [f"[{section}]: /{page}/{section}\n" for section in range(SECTIONS)]
+        new_texts, kept = {}, {}
+        for section in range(SECTIONS):
+            path = new_page(page, section)
+            wording = " ".join(words[100 * section : 100 * (section + 1)])
+            text = f"## Part {section}\n{wording} [see][{section}]\n\n"
+            new_texts[path] = new_texts.get(path, "") + text
+            kept[path] = kept.get(path, "") + definitions[section]
+
+        write(f"unused-old/p{page}.md", "".join([*new_texts.values(), *definitions]))
+        for path, text in new_texts.items():
+            write(f"unused/{path}", text + "".join(definitions))
+            expected[path] = text + kept[path]
+
+    summary = mend("unused-old", "unused", 0, "--prune")
+    assert summary == f"Mended 0 links in 0 pages. Removed {PAGES * SECTIONS:,} definitions."
+    for path, text in expected.items():
+        with open(f"unused/{path}") as file:
+            assert file.read() == text, path
+
+
+def check_awkward_definitions():
+    """Reading a page again for each of its unused definitions would take minutes."""
+    count = 10_000
+    pages = {
+        "together": ("[r{}]: /a\n", ""),
+        "spaced": ("[r{}]: /a\n\n", ""),
+        "scattered": ("Text.\n\n[r{}]: /a\n\n", "[left]: /a\n    not code\n"),
+        "items": ("- [r{}]: /a\n", ""),
+    }
+    for name, (piece, end) in pages.items():
+        for folder in ("spare-old", "spare"):
+            write(f"{folder}/{name}.md", "".join(piece.format(n) for n in range(count)) + end)
+
+    summary = mend("spare-old", "spare", 1, "--prune")
+    left = f"Left {count + 1:,} links for you to check."
+    assert summary == f"Mended 0 links in 0 pages. Removed {3 * count:,} definitions. {left}"
+
+
 def check_awkward_references():
     """Reading a page again for each label, or pairing up all its uses, would take minutes."""
     count = 10_000
@@ -128,6 +172,10 @@ def check_awkward_pages():
 
     assert mend("odd-old", "odd", 1).startswith("Mended 0 links")
 
+    # The only broken links were the unused definitions.
+    summary = mend("odd-old", "odd", 0, "--prune")
+    assert summary == "Mended 0 links in 0 pages. Removed 200,000 definitions."
+
 
 def check_common_files():
     """Pairing each copy with every other would take gigabytes."""
@@ -142,6 +190,8 @@ def check_common_files():
 
 check_reorganization()
 check_references()
+check_unused_definitions()
+check_awkward_definitions()
 check_awkward_references()
 check_common_files()
 check_awkward_pages()

@@ -2,23 +2,44 @@
 import ./link_syntax { spaces }
 import ./rewrite { Edit }
 
-pub data Span { start: Int, end: Int }
+pub data Span { start: Int, end: Int } where start <= end
 
 // Returns the whole lines that `start..end` is on, with the last one's ending.
 pub fn lines_around(bytes: [u8], start: Int, end: Int) -> Span {
   Span { start: line_start(bytes, start), end: next_line(bytes, end) }
 }
 
-// The spans have to be whole lines, in order.
-pub fn without(bytes: [u8], lines: [Span]) -> List<u8> {
+// Returns the edits that cut the spans, which have to be whole lines, in order.
+pub fn edits_for(bytes: [u8], lines: [Span]) -> List<Edit> {
+  claim cuts_just(bytes, lines, result)
+
   spans = (lines + surplus_blanks(bytes, lines)).sorted_by(span => (span.start, span.end))
-  rewrite.splice(bytes, spans.map(span => Edit { start: span.start, end: span.end, text: [] }))
+  spans.map(span => Edit { start: span.start, end: span.end, text: [] })
+}
+
+// True if the edits add nothing, and each takes out one of the spans, or else only white space.
+pub spec fn cuts_just(bytes: [u8], lines: [Span], edits: [Edit]) -> Bool {
+  every each in edits {
+    each.text.is_empty()
+      and each.start <= each.end
+      and (is_blank(bytes, each.start, each.end)
+        or any span in lines { span.start == each.start and span.end == each.end })
+  }
+}
+
+spec fn is_blank(bytes: [u8], start: Int, end: Int) -> Bool {
+  every at in start..end { bytes.get(at) is some(' ' | '\t' | '\r' | '\n') }
 }
 
 // Of the runs of blank lines that would meet, the longest stays, unless it's at an end of the page.
 fn surplus_blanks(bytes: [u8], lines: [Span]) -> List<Span> {
+  claim every span in result { is_blank(bytes, span.start, span.end) }
+
   var surplus = List<Span>(), runs = List<Span>()
   for at, cut in lines {
+    invariant every span in surplus { is_blank(bytes, span.start, span.end) }
+    invariant every span in runs { is_blank(bytes, span.start, span.end) }
+
     if runs.is_empty() { runs.push(blanks_above(bytes, cut.start)) }
     below = blanks_below(bytes, cut.end)
     runs.push(below)
@@ -36,14 +57,19 @@ fn surplus_blanks(bytes: [u8], lines: [Span]) -> List<Span> {
 }
 
 fn blanks_above(bytes: [u8], end: Int) -> Span {
+  claim is_blank(bytes, result.start, result.end)
+
   top = top_of(bytes)
   last = bytes[top..end].find_last_where(c => not spaces.has(c))
   Span { start: if last is some(at) { next_line(bytes, top + at) } else { top }, end }
 }
 
 fn blanks_below(bytes: [u8], start: Int) -> Span {
+  claim is_blank(bytes, result.start, result.end)
+
   next = bytes.skip(start, spaces)
-  Span { start, end: if next == bytes.size { next } else { line_start(bytes, next) } }
+  if next == bytes.size { return Span { start, end: next } }
+  Span { start, end: start + (bytes[start..next].find_last('\n') else -1) + 1 }
 }
 
 fn line_start(bytes: [u8], at: Int) -> Int {

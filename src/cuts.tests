@@ -1,7 +1,8 @@
 // Cuts each line that has an x.
 fn cut(text: Str) -> Text {
   marks = List.filled_by(text.size, at => at).filter(at => text[at] == 'x')
-  without(text, marks.map(at => lines_around(text, at, at + 1))).utf8_lossy()
+  lines = marks.map(at => lines_around(text, at, at + 1))
+  rewrite.splice(text, edits_for(text, lines)).utf8_lossy()
 }
 
 test "a line goes with its indentation and its ending" {

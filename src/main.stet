@@ -70,7 +70,7 @@ fn run(options: Options) -> u8 {
 
 // Saves the mended pages, prints the report, and returns the exit code.
 fn mend_folder(options: Options, earlier: Tree, current: Tree) -> u8 {
-  // What's saved is the page that was read, with just its mended targets and restored definitions.
+  // What's saved is the page that was read, with just its reported changes.
   claim before disk.save_page(root, path, seen, bytes) {
     root == options.docs.path()
       and current.pages.get(path) is some(found)
@@ -85,12 +85,13 @@ fn mend_folder(options: Options, earlier: Tree, current: Tree) -> u8 {
     is_carried_out(options, current, repair)
   }
 
-  // The harm: nobody is told that a link was mended when its page wasn't saved.
+  // The harm: nobody is told that a link was mended or removed when its page wasn't saved.
   claim before print_findings(repair, _, _) {
     options.dry_run
       or (repair.bytes is not none and is_saved(repair))
       or ((every finding in repair.findings { finding.verdict is not :mended(_, _) })
-        and every parting in repair.partings { parting.outcome is not :restored(_, _) })
+        and (every parting in repair.partings { parting.outcome is not :restored(_, _) })
+        and every removal in repair.removals { removal.outcome is not :removed })
   }
 
   // The exit code is 2 if a save failed, and otherwise says whether any link was left.
@@ -108,11 +109,12 @@ fn mend_folder(options: Options, earlier: Tree, current: Tree) -> u8 {
   // The harm: it never exits with 0 and leaves a broken link behind.
   claim if result == 0 {
     every path, found in current.pages {
-      mend.misses_nothing(current, path, found, [])
+      mend.misses_nothing(current, path, found, [], [])
         or any repair in mend.plan(earlier, current, options.restore, options.prune) {
           repair.path == path
-            and mend.misses_nothing(current, path, found, repair.findings)
-            and every finding in repair.findings { finding.verdict is :mended(_, _) }
+            and mend.misses_nothing(current, path, found, repair.findings, repair.removals)
+            and (every finding in repair.findings { finding.verdict is :mended(_, _) })
+            and every removal in repair.removals { removal.outcome is :removed }
         }
     }
   }
@@ -130,6 +132,21 @@ fn mend_folder(options: Options, earlier: Tree, current: Tree) -> u8 {
     repair = if is_done { planned } else { mend.give_up(planned, :unsaved) }
     print_findings(repair, found, options.shown_name(repair.path))
     totals.add(repair)
+  }
+
+  prove has_unsaved or totals.left > 0 or every repair in repairs { not has_left(repair) }
+
+  prove has_unsaved or totals.left > 0 or every repair in repairs {
+    every removal in repair.removals { removal.outcome is :removed }
+  }
+
+  prove has_unsaved or totals.left > 0 or every repair in repairs {
+    every finding in repair.findings { finding.verdict is :mended(_, _) }
+  }
+
+  prove every repair in repairs {
+    current.pages.get(repair.path) is some(found)
+      and mend.misses_nothing(current, repair.path, found, repair.findings, repair.removals)
   }
 
   Console.print(totals.summary(options.dry_run))

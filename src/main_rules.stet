@@ -3,7 +3,8 @@ part of main
 
 spec fn has_left(repair: Repair) -> Bool {
   (any finding in repair.findings { finding.verdict is :left(_, _) })
-    or any parting in repair.partings { parting.outcome is :left(_, _) }
+    or (any parting in repair.partings { parting.outcome is :left(_, _) })
+    or any removal in repair.removals { removal.outcome is :left(_) }
 }
 
 // True if the repair was saved and reported, or a save failed and its links were reported as left.

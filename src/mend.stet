@@ -55,6 +55,11 @@ pub fn plan(
     )
   }
 
+  claim every each in result { prunes_rightly(current, prunes, each) }
+  claim every path, found in current.pages {
+    not prunes or removals.covers_unused(found, []) or any each in result { each.path == path }
+  }
+
   found_moves = moves.find(earlier, current)
   found_origins = origins.trace_links(earlier, found_moves)
   unchanged = changes.unchanged_pages(earlier, current)
@@ -73,9 +78,17 @@ pub fn plan(
   for path, found in current.pages {
     invariant every each in repairs { is_repair_for(earlier, current, found_moves, each) }
     invariant every each in repairs { restores_rightly(earlier, current, sources, restores, each) }
+    invariant every each in repairs { prunes_rightly(current, prunes, each) }
     invariant every done, page in current.pages {
       _rest.has(done)
-        or misses_nothing(current, done, page, [])
+        or not prunes
+        or removals.covers_unused(page, [])
+        or any each in repairs { each.path == done }
+    }
+
+    invariant every done, page in current.pages {
+      _rest.has(done)
+        or misses_nothing(current, done, page, [], [])
         or any each in repairs { each.path == done }
     }
 
@@ -85,10 +98,15 @@ pub fn plan(
       + mixups.find(survey, sources, path, found, rewrite.by_start(edits_for(findings)))
     if findings.is_empty() and parted.is_empty() and unused.is_empty() { continue }
     planned = prune(found, restore(found, retarget(path, found, findings), parted), unused)
-    proof giving_up_keeps_the_rules(survey, path, found, findings, planned.findings)
+    proof giving_up_keeps_the_rules(
+      survey, path, found, findings, planned.findings, unused, planned.removals,
+    )
     prove are_allowed(survey, path, found, planned.findings)
     prove current.pages.get(planned.path) is some(same) and identical(same, found)
+    prove has_just_its_changes(found, planned)
+    prove misses_nothing(current, path, found, planned.findings, planned.removals)
     prove is_repair_for(earlier, current, found_moves, planned)
+    prove prunes_rightly(current, prunes, planned)
     repairs.push(planned)
   }
 
@@ -98,7 +116,7 @@ pub fn plan(
 // Judges each link on the page, apart from the `unused` definitions.
 fn examine(survey: Survey, path: Str, found: Page, unused: [Removal]) -> List<Finding> {
   proved require survey.is_sound()
-  claim misses_nothing(survey.current, path, found, result)
+  claim misses_nothing(survey.current, path, found, result, unused)
   claim are_allowed(survey, path, found, result)
 
   skipped = Set.of(unused.map(each => each.definition.link.site))
@@ -108,7 +126,7 @@ fn examine(survey: Survey, path: Str, found: Page, unused: [Removal]) -> List<Fi
     for position, link in section.links {
       invariant are_allowed(survey, path, found, findings) and before.is_prefix_of(findings)
       invariant every done in 0..position {
-        is_covered(survey.current, path, found, section.links[done], findings)
+        is_covered(survey.current, path, found, section.links[done], findings, unused)
       }
 
       if skipped.has(link.site) { continue }
@@ -133,7 +151,7 @@ fn examine(survey: Survey, path: Str, found: Page, unused: [Removal]) -> List<Fi
 }
 
 fn retarget(path: Str, found: Page, findings: [Finding]) -> Repair {
-  claim result.path == path and has_just_new_targets(found, result)
+  claim result.path == path and has_just_new_targets(found, result.findings, result.bytes)
   claim differ_only_by_giving_up(findings, result.findings)
 
   edits = edits_for(findings)
@@ -148,9 +166,9 @@ fn retarget(path: Str, found: Page, findings: [Finding]) -> Repair {
 // Adds the partings to a repair that has only new targets, with each definition that the page can
 // take.
 fn restore(found: Page, retargeted: Repair, parted: [Parting]) -> Repair {
-  proved require has_just_new_targets(found, retargeted)
+  proved require has_just_new_targets(found, retargeted.findings, retargeted.bytes)
   claim result.path == retargeted.path and identical(result.findings, retargeted.findings)
-  claim has_just_its_changes(found, result)
+  claim is_mended(found, result.findings, result.partings, result.bytes)
   claim every parting in result.partings { parting.outcome is :left(_, _) or parted.has(parting) }
 
   wanted = additions_for(parted)
@@ -182,13 +200,21 @@ fn additions_for(parted: [Parting]) -> List<Addition> {
 
 // Adds the removals to a repair that has none, and makes each that the page can do without.
 fn prune(found: Page, mended: Repair, unused: [Removal]) -> Repair {
-  if unused.is_empty() { return mended }
+  proved require is_mended(found, mended.findings, mended.partings, mended.bytes)
+  claim result.path == mended.path
+    and identical(result.findings, mended.findings)
+    and identical(result.partings, mended.partings)
+  claim has_just_its_changes(found, result)
+  claim are_of_same_definitions(unused, result.removals)
+
+  if unused.is_empty() { return Repair { ..mended, removals: [] } }
   before = page.parse(mended.bytes else found.bytes, found.dialect)
   positions = Set.of(removals.applicable(found, before, unused).map(each => each.position))
   settled =
     unused.map(each => if positions.has(each.position) { each } else { each.given_up(:unwritable) })
 
   made = settled.filter(each => each.outcome is :removed)
+  prove identical(made, removals_made(settled))
   if made.is_empty() { return Repair { ..mended, removals: settled } }
   after = removals.apply(before, made) else panic("they're applicable")
   Repair { ..mended, removals: settled, bytes: after.bytes }
@@ -202,6 +228,8 @@ pub fn give_up(planned: Repair, reason: Reason) -> Repair {
   claim every finding in result.findings { finding.verdict is not :mended(_, _) }
   claim result.partings.size == planned.partings.size
     and every parting in result.partings { parting.outcome is not :restored(_, _) }
+  claim are_of_same_definitions(planned.removals, result.removals)
+    and every removal in result.removals { removal.outcome is :left(_) }
 
   left = planned.findings.map(finding => {
     :mended(place, _) = finding.verdict else return finding

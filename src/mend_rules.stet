@@ -10,7 +10,7 @@ pub spec fn is_plan_for(
 ) -> Bool {
   (every each in repairs { is_repair_for(earlier, current, found_moves, each) })
     and every path, found in current.pages {
-      misses_nothing(current, path, found, []) or any each in repairs { each.path == path }
+      misses_nothing(current, path, found, [], []) or any each in repairs { each.path == path }
     }
 }
 
@@ -21,7 +21,7 @@ pub spec fn is_repair_for(
   planned: Repair,
 ) -> Bool {
   current.pages.get(planned.path) is some(found)
-    and misses_nothing(current, planned.path, found, planned.findings)
+    and misses_nothing(current, planned.path, found, planned.findings, planned.removals)
     and (every finding in planned.findings {
       is_allowed(earlier, current, found_moves, planned.path, found, finding)
     })
@@ -43,16 +43,44 @@ pub spec fn restores_rightly(
   }
 }
 
-// True if each broken link on the page has a finding.
-pub spec fn misses_nothing(current: Tree, path: Str, found: Page, findings: [Finding]) -> Bool {
+// True if the repair has removals only if they're asked for, and then for just the unused
+// definitions.
+pub spec fn prunes_rightly(current: Tree, prunes: Bool, planned: Repair) -> Bool {
+  opaque
+  current.pages.get(planned.path) is some(found)
+    and if prunes {
+      removals.are_all_unused(found, planned.removals)
+        and removals.covers_unused(found, planned.removals)
+    } else {
+      planned.removals.is_empty()
+    }
+}
+
+// True if each broken link on the page has a finding, or is an unused definition.
+pub spec fn misses_nothing(
+  current: Tree,
+  path: Str,
+  found: Page,
+  findings: [Finding],
+  unused: [Removal],
+) -> Bool {
+  opaque
   every section in found.sections {
-    every link in section.links { is_covered(current, path, found, link, findings) }
+    every link in section.links { is_covered(current, path, found, link, findings, unused) }
   }
 }
 
-spec fn is_covered(current: Tree, path: Str, found: Page, link: Link, findings: [Finding]) -> Bool {
+spec fn is_covered(
+  current: Tree,
+  path: Str,
+  found: Page,
+  link: Link,
+  findings: [Finding],
+  unused: [Removal],
+) -> Bool {
   not rules.is_broken(current, written_on(path, found, link))
-    or any finding in findings { finding.site == link.site }
+    or (any finding in findings { finding.site == link.site })
+    or any removal in unused { removal.definition.link.site == link.site }
 }
 
 // True if the finding is about one of the page's links, and mends or leaves that within the rules.
@@ -80,25 +108,48 @@ spec fn is_allowed(
   }
 }
 
-// True if the new bytes are the page with the mended targets put in, and then the restored
-// definitions added, and otherwise read the same.
+// True if the new bytes are the mended page, less just the definitions that are said to be removed.
+// `removals.apply` claims what that means.
 pub spec fn has_just_its_changes(found: Page, planned: Repair) -> Bool {
   opaque
-  added = new_definitions(planned.partings)
-  if added.is_empty() {
-    return has_just_new_targets(found, planned)
-      and every parting in planned.partings { parting.outcome is not :restored(_, _) }
+  made = removals_made(planned.removals)
+  if made.is_empty() {
+    return is_mended(found, planned.findings, planned.partings, planned.bytes)
   }
 
-  planned.bytes is some(bytes) and any retargeted: Repair {
-    retargeted.findings == planned.findings
-      and has_just_new_targets(found, retargeted)
+  planned.bytes is some(bytes) and any mended: List<u8>? {
+    is_mended(found, planned.findings, planned.partings, mended)
+      and removals.apply(page.parse(mended else found.bytes, found.dialect), made)?.bytes == bytes
+  }
+}
+
+// True if the new bytes are the page with the mended targets put in, and then the restored
+// definitions added, and otherwise read the same.
+spec fn is_mended(
+  found: Page,
+  findings: [Finding],
+  parted: [Parting],
+  new_bytes: List<u8>?,
+) -> Bool {
+  opaque
+  added = new_definitions(parted)
+  if added.is_empty() {
+    return has_just_new_targets(found, findings, new_bytes)
+      and every parting in parted { parting.outcome is not :restored(_, _) }
+  }
+
+  new_bytes is some(bytes) and any retargeted: List<u8>? {
+    has_just_new_targets(found, findings, retargeted)
       and additions.is_extended(
-        page.parse(retargeted.bytes else found.bytes, found.dialect),
+        page.parse(retargeted else found.bytes, found.dialect),
         page.parse(bytes, found.dialect),
         added,
       )
   }
+}
+
+spec fn removals_made(unused: [Removal]) -> [Removal] {
+  unused.filter(each => each.outcome is :removed)
 }
 
 spec fn new_definitions(parted: [Parting]) -> [Addition] {
@@ -109,10 +160,9 @@ spec fn new_definitions(parted: [Parting]) -> [Addition] {
 }
 
 // True if the new bytes are the page with the mended targets put in, and otherwise read the same.
-spec fn has_just_new_targets(found: Page, planned: Repair) -> Bool {
-  edits = new_targets(planned.findings)
-  bytes = planned.bytes
-    else return every finding in planned.findings { finding.verdict is not :mended(_, _) }
+spec fn has_just_new_targets(found: Page, findings: [Finding], new_bytes: List<u8>?) -> Bool {
+  edits = new_targets(findings)
+  bytes = new_bytes else return every finding in findings { finding.verdict is not :mended(_, _) }
   bytes == rewrite.edited(found.bytes, edits)
     and rewrite.is_retargeted(found, page.parse(bytes, found.dialect), edits)
 }

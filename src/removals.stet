@@ -1,8 +1,11 @@
 // Removes the definitions that nothing on their page uses.
+part removal_rules
+
 import ./blocks
 import ./cuts
 import ./page { Page }
 import ./references { Definition }
+import ./rewrite
 import ./verdict { Reason }
 
 // An unused definition. Its `position` among its page's definitions stays the same when targets are
@@ -20,9 +23,16 @@ pub fn Removal.given_up(self, reason: Reason) -> Removal {
 
 // Returns the page's unused definitions, in order, apart from its remarks.
 pub fn find(found: Page) -> List<Removal> {
+  claim are_all_unused(found, result) and covers_unused(found, result)
+
   used = found.used_labels()
   var unused = List<Removal>()
   for position, definition in found.all_definitions() {
+    invariant are_all_unused(found, unused)
+    invariant every done in found.all_definitions()[..position] {
+      not is_unused(found, done) or any each in unused { each.definition == done }
+    }
+
     url = found.url(definition.link)
     is_remark = url.is_empty() or url == "#"
     if not is_remark and not used.has(definition.link.label) {
@@ -35,16 +45,29 @@ pub fn find(found: Page) -> List<Removal> {
 
 // Returns the page without the definitions, or none if it would lose or change anything else.
 pub fn apply(before: Page, removals: [Removal]) -> Page? {
+  claim if result is some(after) {
+    identical(after, page.parse(after.bytes, before.dialect)) and is_pruned(before, after, removals)
+  }
+
+  edits = cuts.edits_for(before.bytes, lines_of(before, removals))
+  after = page.parse(rewrite.splice(before.bytes, edits), before.dialect)
+  if reads_the_same(before, after) and loses_just(before, after, removals) { after } else { none }
+}
+
+fn lines_of(before: Page, removals: [Removal]) -> List<cuts.Span> {
+  claim are_lines_of(before, removals, result)
+
   positions = Set.of(removals.map(each => each.position))
   var lines = List<cuts.Span>()
   for position, definition in before.all_definitions() {
+    invariant are_lines_of(before, removals, lines)
+
     if positions.has(position) {
       lines.push(cuts.lines_around(before.bytes, definition.start, definition.end))
     }
   }
 
-  after = page.parse(cuts.without(before.bytes, lines), before.dialect)
-  if reads_the_same(before, after) and loses_just(before, after, removals) { after } else { none }
+  lines
 }
 
 // Returns as many of the removals that were `found` as can be made together in `before`, which is
@@ -86,11 +109,15 @@ fn reads_the_same(before: Page, after: Page) -> Bool {
 }
 
 fn loses_just(before: Page, after: Page, removals: [Removal]) -> Bool {
+  claim if result { has_lost_just(before, after, removals) }
+
   positions = Set.of(removals.map(each => each.position))
   definitions = before.all_definitions()
   used = before.used_labels()
   var kept = List<List<u8>>()
   for position, definition in definitions {
+    invariant kept == other_lines(before, definitions[..position], removals)
+
     if not positions.has(position) { kept.push(before.line_of(definition)) }
   }
 

@@ -85,7 +85,7 @@ pub fn by_start(edits: [Edit]) -> Map<Int, List<u8>> {
 
 // The edits have to be in order, and mustn't overlap.
 pub fn splice(bytes: [u8], edits: [Edit]) -> List<u8> {
-  claim result == edited(bytes, edits)
+  claim result == edited(bytes, edits) and is_in_order(edits)
   claim if edits.is_empty() { result == bytes }
 
   var spliced = List<u8>(), done = 0
@@ -102,6 +102,10 @@ pub fn splice(bytes: [u8], edits: [Edit]) -> List<u8> {
 // Every byte outside the edits is kept, in order, and nothing is added but the edits' text.
 pub spec fn edited(bytes: [u8], edits: [Edit]) -> [u8] {
   edited_part(bytes, edits) + (bytes.slice(end_of(edits), bytes.size) else [])
+}
+
+pub spec fn is_in_order(edits: [Edit]) -> Bool {
+  every at in 1..edits.size { edits[at - 1].end <= edits[at].start }
 }
 
 spec fn end_of(edits: [Edit]) -> Int { edits.last()?.end else 0 }

@@ -16,6 +16,12 @@ spec fn differ_only_by_giving_up(before: [Finding], after: [Finding]) -> Bool {
   }
 }
 
+spec fn are_of_same_definitions(before: [Removal], after: [Removal]) -> Bool {
+  after.size == before.size and every at, was in before {
+    after[at].position == was.position and identical(after[at].definition, was.definition)
+  }
+}
+
 // A link that may be mended may also be left.
 proof fn giving_up_keeps_the_rules(
   survey: Survey,
@@ -23,10 +29,12 @@ proof fn giving_up_keeps_the_rules(
   found: Page,
   before: [Finding],
   after: [Finding],
+  unused: [Removal],
+  settled: [Removal],
 ) {
   require are_allowed(survey, path, found, before),
-    misses_nothing(survey.current, path, found, before)
-  require differ_only_by_giving_up(before, after)
+    misses_nothing(survey.current, path, found, before, unused)
+  require differ_only_by_giving_up(before, after), are_of_same_definitions(unused, settled)
   claim are_allowed(survey, path, found, after)
-    and misses_nothing(survey.current, path, found, after)
+    and misses_nothing(survey.current, path, found, after, settled)
 }

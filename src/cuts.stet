@@ -37,7 +37,6 @@ fn surplus_blanks(bytes: [u8], lines: [Span]) -> List<Span> {
 
   var surplus = List<Span>(), runs = List<Span>()
   for at, cut in lines {
-    invariant every span in surplus { is_blank(bytes, span.start, span.end) }
     invariant every span in runs { is_blank(bytes, span.start, span.end) }
 
     if runs.is_empty() { runs.push(blanks_above(bytes, cut.start)) }

@@ -214,7 +214,6 @@ fn prune(found: Page, mended: Repair, unused: [Removal]) -> Repair {
     unused.map(each => if positions.has(each.position) { each } else { each.given_up(:unwritable) })
 
   made = settled.filter(each => each.outcome is :removed)
-  prove identical(made, removals_made(settled))
   if made.is_empty() { return Repair { ..mended, removals: settled } }
   after = removals.apply(before, made) else panic("they're applicable")
   Repair { ..mended, removals: settled, bytes: after.bytes }

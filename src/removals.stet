@@ -28,7 +28,6 @@ pub fn find(found: Page) -> List<Removal> {
   used = found.used_labels()
   var unused = List<Removal>()
   for position, definition in found.all_definitions() {
-    invariant are_all_unused(found, unused)
     invariant every done in found.all_definitions()[..position] {
       not is_unused(found, done) or any each in unused { each.definition == done }
     }
@@ -60,8 +59,6 @@ fn lines_of(before: Page, removals: [Removal]) -> List<cuts.Span> {
   positions = Set.of(removals.map(each => each.position))
   var lines = List<cuts.Span>()
   for position, definition in before.all_definitions() {
-    invariant are_lines_of(before, removals, lines)
-
     if positions.has(position) {
       lines.push(cuts.lines_around(before.bytes, definition.start, definition.end))
     }

@@ -132,3 +132,12 @@ test "pruning every page changes no other repair, then or in the next run" (topi
     .filter(line => line.contains(" -> ") and not removed.has(place_in(line)))
   expect mend_all(before, pruned, prunes: true).0 == pruned
 }
+
+// A pruned page is no longer the same in both copies, so the scores decide about its links.
+test "if nothing has moved, pruning gives the next run nothing new to say" (topics: Topics) {
+  bare: Files = [("links.md", ""), ("links-user.md", "[Links](links.md)\n")]
+  files = model.reorganize(topics).after() + bare
+  pages: Files = files.map(((path, text)) => (path, "[spare]: x.md\n{text}"))
+  (pruned, _) = mend_all(pages, pages, restores: true, prunes: true)
+  expect mend_all(pages, pruned, restores: true, prunes: true) == mend_all(pruned, pruned)
+}

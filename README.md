@@ -12,6 +12,7 @@ Build it with `stet release -o out/mend-links`, and put out/ on your PATH.
     mend-links EARLIER DOCS              # mends the links in DOCS
     mend-links EARLIER DOCS --dry-run    # only reports
     mend-links EARLIER DOCS --restore    # also adds the definitions that references have lost
+    mend-links EARLIER DOCS --prune      # also removes the definitions that nothing uses
 
 It exits with 0 if no link is left to check, 1 if some are, and 2 if it couldn't read or save a file.
 
@@ -67,6 +68,18 @@ as `args[1]`, change an anchor or have no effect.
 A reference that has picked up another page's definition, as when two merged pages each had a `[1]`,
 is reported as one that "now uses another definition". Nothing is changed for it.
 
+## Definitions that nothing uses
+With `--prune`, each definition whose label no reference on its page uses is removed, even if it was
+unused before. It works with or without `--restore`.
+
+    docs/g.md:5: [faq] is removed (faq.md)
+    Mended 0 links in 0 pages. Removed 1 definition.
+
+Its lines go, and so does a blank line that this leaves doubled, or at the page's start or end.
+Footnotes stay, and so do remarks such as `[//]: # (a remark)`, whose target is `#` or empty. A
+definition that can't be removed is reported as left, as when two numbered lists would become one
+without it.
+
 ## Limits
 - A near copy of a deleted page counts as its rename.
 - Links with the same words on one page can hide each other's drift.
@@ -78,11 +91,16 @@ is reported as one that "now uses another definition". Nothing is changed for it
 - Definitions come from the earlier copy, even if you've since edited one.
 - A newly written use of a lost label stops its definition from being restored.
 - A reference in a wholly rewritten sentence may go unreported.
+- `--prune` sees no use inside an HTML block, even `<div markdown>`, or on a page that includes this
+  one. So it empties a page that only holds definitions for others.
+- `--prune` is slow on a page where a great many removals would each change how other text reads:
+  5 seconds for 1,000 of them, and 23 for 2,000.
 
 ## How far it can be trusted
 **Proved**, for runs that don't crash. The rules are written out in src/rules.stet,
-src/mend_rules.stet and src/main_rules.stet.
-- A link is neither changed nor marked as left if any of these is so:
+src/removal_rules.stet, src/mend_rules.stet and src/main_rules.stet.
+- Unless it's an unused definition under `--prune`, a link is neither changed nor marked as left if
+  any of these is so:
   - It isn't relative, or it's just `#` or `#top`.
   - Its page is as it was, so is the page or file that it reaches, or everything under the folder,
     and it led to the same place in the earlier copy. No score has a say in this.
@@ -99,23 +117,29 @@ src/mend_rules.stet and src/main_rules.stet.
 - A definition is added only with `--restore`, and only if its target isn't broken, and each
   reference with its label on that page was traced to earlier pages that all defined the label. The
   tracing is only tested.
+- A definition is removed only with `--prune`, and only if no use of its label was found on its page
+  and its target isn't `#` or empty. With `--prune`, each such definition is either removed or left,
+  and has its line in the report. Finding the uses is only tested.
 - Wherever a relative link is resolved to a page or a heading, that page or anchor was found in DOCS.
 - What's saved is the page that was read, with the mended targets put in and every other byte kept.
-  After it come only the restored definitions' lines, and at most two line ends before them. Just
-  before it's saved, the page is read again and has to be unchanged. A dry run saves nothing.
-- Each broken relative link is either mended or left, and is reported with its line number, and a
-  line for each candidate. Outside a dry run, a link or a restored label is reported as mended only
-  if its page was saved.
+  After it come only the restored definitions' lines, and at most two line ends before them. Then
+  only white space and the removed definitions' lines are taken out. Just before it's saved, the
+  page is read again and has to be unchanged. A dry run saves nothing.
+- Each broken relative link is mended, removed or left, and is reported with its line number, and a
+  line for each candidate. Outside a dry run, nothing is reported as mended, restored or removed
+  unless its page was saved.
 - If the run gets as far as planning, the exit code is 2 if a save failed, or else 1 if a link or
-  a label was left, or else 0. So 0 means that every broken link was mended, or in a dry run would
-  be. It says nothing of links out of DOCS, and it's only tested that drift and parted references
-  are found.
+  a label was left, or else 0. So 0 means that every broken link was mended or removed, or in a dry
+  run would be. It says nothing of links out of DOCS, and it's only tested that drift and parted
+  references are found.
 
 **Checked on every run**, by checks that are proved to be made, and to test what's said here
 - Each new target is read back, and has to be relative and lead to the chosen place, which exists.
 - Each mended page is parsed again before it's saved, and has to have the same headings, wording,
   anchors, labels and other links. With definitions added, it has to have the same references too,
   and each definition has to be in force.
+- A pruned page is parsed again too. It has to have the same blocks of text, list numbers, anchors
+  and labels in use, and every definition that isn't reported as removed.
 
 The runtime also allows no writing outside DOCS, so EARLIER can't be changed.
 
@@ -130,6 +154,8 @@ The runtime also allows no writing outside DOCS, so EARLIER can't be changed.
 - Which earlier page a reference came from. So it's only tested that a parted reference, or one that
   uses another page's definition, is reported, and that a restored definition has its own
   destination, title and style.
+- That an unused definition which can be removed is, and isn't mended as well. Also where its lines
+  begin and end, and which blank lines go with them.
 - That math and comments are never rewritten, which is a matter of reading Markdown.
 - That a link which can be mended is. The proofs would allow it to be left and reported.
 - Keeping a link's style, which candidates are listed, the report's wording, order and totals, and
@@ -146,7 +172,9 @@ their pictures, steps and chapters that shift, pages that trade names, subheadin
 look-alike pages, the attributes of tags, math and comments, and links and code nested in lists,
 footnotes and MDX components. Links out of DOCS and HTML anchors have only fixed examples. Pages
 with references are split and merged against a model of their own, with and without `--restore`.
+Another model covers pruning, and a third the blank lines that it takes.
 
 It takes about 2 seconds and 150 MB to plan the repairs for 9 MB of pages, and 18 seconds and 1.3 GB
 for 90 MB. Restoring 120,000 definitions in those adds about a quarter to the time and a fifth to
-the memory. Saving adds about a millisecond for each page.
+the memory, and removing as many adds next to nothing. Saving adds about a millisecond for each
+page.

@@ -97,56 +97,60 @@ without it.
   5 seconds for 1,000 of them, and 23 for 2,000.
 
 ## How far it can be trusted
+All of these rules are about what the program reads as a link, a definition or a heading, and that
+reading is only tested. Text that it misreads has no protection: a link there may be missed, code may
+be changed, and `--prune` may remove a definition that's in use. [REVIEWS.md](REVIEWS.md) has the
+known cases.
+
 **Proved**, for runs that don't crash. The rules are written out in src/rules.stet,
 src/removal_rules.stet, src/mend_rules.stet and src/main_rules.stet.
-- Unless it's an unused definition under `--prune`, a link is neither changed nor marked as left if
-  any of these is so:
-  - It isn't relative, or it's just `#` or `#top`.
-  - Its page is as it was, so is the page or file that it reaches, or everything under the folder,
-    and it led to the same place in the earlier copy. No score has a say in this.
-  - An earlier link with its label clearly came to its page, and it reaches a convincing match for
-    what that one led to, from which the wording wasn't found to have drifted. This covers a
-    destination that stayed, and most links that have been put right. If the wording has drifted, the
-    link may be reported, but still isn't changed.
+- These links are neither changed nor reported, apart from unused definitions under `--prune`:
+  - One that isn't relative, or is just `#` or `#top`.
+  - One that leads where it did in the earlier copy, if neither its page nor the page, file or folder
+    that it reaches has changed at all. No score has a say in this.
+  - One that reaches a convincing match for its old destination, which is where an earlier link with
+    its label led. That earlier link has to have clearly come to this page. If the destination's
+    wording has drifted, the link may be reported, but still isn't changed.
 - A link that isn't broken is changed only if some earlier link had both its label and its target.
-  If it reaches something in DOCS, that has to be the clear winner for an earlier page or section,
-  or a convincing match for an earlier file or folder. So it's never pulled away from new writing.
-- A link is changed only to a convincing candidate that scores at least 30 points above every other,
-  and only if that's so for everything the link was found to mean. It's never changed to a place
-  that its wording was found to have left.
-- A definition is added only with `--restore`, and only if its target isn't broken, and each
-  reference with its label on that page was traced to earlier pages that all defined the label. The
-  tracing is only tested.
+  It's never pulled away from new writing, which is anything in DOCS that wasn't matched to an
+  earlier page, section, file or folder.
+- A link is changed only to a convincing candidate that scores at least 30 points above every other.
+  If the link could mean several things, they all have to have that winner. It's never changed to a
+  place that its wording was found to have left.
+- A link counts as reaching a page or a heading only if that page or anchor was found in DOCS.
+- A definition is added only with `--restore`, and only if its target isn't broken. Every reference
+  on the page that would use it has to have been traced to earlier pages that all defined its label.
 - A definition is removed only with `--prune`, and only if no use of its label was found on its page
-  and its target isn't `#` or empty. With `--prune`, each such definition is either removed or left,
-  and has its line in the report. Finding the uses is only tested.
-- Wherever a relative link is resolved to a page or a heading, that page or anchor was found in DOCS.
-- What's saved is the page that was read, with the mended targets put in and every other byte kept.
-  After it come only the restored definitions' lines, and at most two line ends before them. Then
-  only white space and the removed definitions' lines are taken out. Just before it's saved, the
-  page is read again and has to be unchanged. A dry run saves nothing.
-- Each broken relative link is mended, removed or left, and is reported with its line number, and a
-  line for each candidate. Outside a dry run, nothing is reported as mended, restored or removed
-  unless its page was saved.
-- If the run gets as far as planning, the exit code is 2 if a save failed, or else 1 if a link or
-  a label was left, or else 0. So 0 means that every broken link was mended or removed, or in a dry
-  run would be. It says nothing of links out of DOCS, and it's only tested that drift and parted
-  references are found.
+  and its target isn't `#` or empty. With `--prune`, each such definition is either removed or left.
+- Each broken relative link is mended, removed or left.
+- Whatever is mended, restored, removed or left gets a line in the report, and so does each
+  candidate. What those lines say, including their line numbers, is only tested. If the report can't
+  be written out, the pages are still changed.
+- A saved page differs from the one that was read in just three ways. Mended targets are put in.
+  Restored definitions are added at the end, after at most two line ends. Removed definitions' lines
+  are taken out, with nothing else but white space.
+- A page is saved only if it's still as it was when it was read. If it isn't saved, its changes are
+  reported as left. A dry run saves nothing, and reports what it would do.
+- Once both folders have been read, the exit code is 2 if a save failed, or else 1 if anything was
+  left, or else 0. So 0 means that every broken link was mended or removed, or in a dry run would be.
+  It doesn't vouch for links out of DOCS, links that work but reach the wrong thing, or references
+  that lost their definitions.
 
-**Checked on every run**, by checks that are proved to be made, and to test what's said here
+**Checked on every run**. It's proved that these checks are made.
 - Each new target is read back, and has to be relative and lead to the chosen place, which exists.
 - Each mended page is parsed again before it's saved, and has to have the same headings, wording,
   anchors, labels and other links. With definitions added, it has to have the same references too,
   and each definition has to be in force.
-- A pruned page is parsed again too. It has to have the same blocks of text, list numbers, anchors
-  and labels in use, and every definition that isn't reported as removed.
+- A pruned page is parsed again too. It has to have the same text, nesting, list numbers, anchors and
+  labels in use, and every definition that isn't reported as removed. Two bullet lists, quotes or
+  code blocks that had only a definition between them may still become one.
 
 The runtime also allows no writing outside DOCS, so EARLIER can't be changed.
 
 **Only tested**
-- Listing the folders and reading Markdown, on which all of the above rely: what's a link, whether
-  it's relative, which path it names, and which anchors a page has. A link in syntax that isn't read
-  (see NOTES.md) is neither mended nor reported.
+- Listing the folders and reading Markdown: what's a link or a definition, whether it's relative,
+  which path it names, which labels a page uses, and which blocks and anchors it has. NOTES.md says
+  which syntax is read.
 - The scores, which decide what's a convincing match and what clearly went where, and finding what a
   link meant. So it's only tested that links reach the right section, that a right link stays if
   either of its pages has changed, and that a second run changes nothing.

@@ -770,3 +770,45 @@ test "whatever fails, a page has all of its removals or none" with scenarios {
 test "two runs at once remove a definition only once" with scenarios {
   with_unused_definitions(() => check_concurrent(prune, each(prune, "old docs")))
 }
+
+// Checks a run with `--prune` after g.md was moved to s/g.md, with a page at `path` that stayed.
+fn check_pruning(path: Str, text: Str, pruned: Str, report: Str) {
+  moved = "# Install\n\n{download}"
+  check_run(
+    [(path, text), ("g.md", moved)],
+    [(path, text), ("s/g.md", moved)],
+    [(path, pruned)],
+    0,
+    report,
+    prune,
+  )
+}
+
+test "the text after a component that's named like a script is read" with scenarios {
+  text = """
+    # Form
+
+    [faq]: https://example.com/faq
+
+    <Textarea placeholder="Message" />
+
+    See [the FAQ][faq] and [Install](g.md).
+
+    <Script src="https://example.com/a.js" />
+
+    Then [set it up](g.md#install).
+
+    <Style.Box>Hello</Style.Box>
+
+    Or [start over](./g.md).
+
+    """
+  expected = """
+    docs/i.mdx:7: g.md -> s/g.md
+    docs/i.mdx:11: g.md#install -> s/g.md#install
+    docs/i.mdx:15: ./g.md -> ./s/g.md
+    Mended 3 links in 1 page.
+
+    """
+  check_pruning("i.mdx", text, text.replace("g.md", "s/g.md"), expected)
+}

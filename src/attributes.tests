@@ -83,6 +83,38 @@ test "a component's quoted links are mended, whatever else it has" (component: C
     == text.replace("URL", "b.png")
 }
 
+// The elements that hide their text in HTML, and one that doesn't.
+type Element = script | style | textarea | pre | card
+type Spelling = plain | capitalized | upper_case | dotted | longer
+
+fn Spelling.of_name(self, name: Str) -> Text {
+  match self {
+    :plain => "{name}"
+    :capitalized => name[..1].upper_ascii() + name[1..]
+    :upper_case => name.upper_ascii()
+    :dotted => "{name}.Box"
+    :longer => "{name}-box"
+  }
+}
+
+test "in MDX, only an HTML script or the like hides text, and only up to its end" (
+  element: Element,
+  spelling: Spelling,
+  is_inline: Bool,
+) {
+  name = spelling.of_name(element.name)
+  is_hidden = spelling is :plain and element is not :card and (element is not :pre or not is_inline)
+  inside = if is_hidden { "[Go](CODE)" } else { "[Go](URL)" }
+  attributes = each("", " a='/>'", "\n  b=\{() => <X />}\n  c")
+  ending = each(" />", ">{inside}</{name}>")
+  tag = "<{name}{attributes}{ending}"
+  first = if is_inline { "See {tag} [On](URL) <{name}></{name}>" } else { tag }
+  text = "{first}\n\n[Next](URL)\n\n<{name}></{name}>".replace("CODE", "a.png")
+  linking = ("i.mdx", text.replace("URL", "a.png"))
+  expect mend_all([linking, ("a.png", "1")], [linking, ("b.png", "1")]).0[0].1
+    == text.replace("URL", "b.png")
+}
+
 test "outside MDX, `to` isn't a link" {
   linking = ("i.md", "<Link to='a.png'>Go</Link>")
   after: Files = [linking, ("b.png", "1")]

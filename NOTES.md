@@ -47,6 +47,8 @@
   note or tab, or of a footnote, isn't code.
 - In an .mdx page, the text between tags is Markdown, and indented text isn't code. `to=` is a link
   there. A tag may have expressions, whose own tags are read too, but `href={"a.md"}` isn't a link.
+  Only `<script>`, `<style>`, `<textarea>` and `<pre>` hide their text there, in lower case, and not
+  if they end in `/>`.
 - A heading's anchor is GitHub's, or the one in a trailing `{#id}`. A fragment may be in any case if
   the anchor is in lower case. Paths are case-sensitive.
 - `<h1>` to `<h6>` in an HTML block are headings too, except in an .mdx page.

@@ -91,6 +91,10 @@ fn Line.indent(self) -> Int { @column - @margin }
 fn Line.is_blank(self) -> Bool { @at == @end }
 fn Line.is_code(self) -> Bool { @dialect is :markdown and @indent() >= code_indent }
 
+fn Line.html_end(self, text: [u8], interrupts_paragraph: Bool) -> tags.BlockEnd? {
+  tags.block_end(text, @at, @end, @dialect, interrupts_paragraph)
+}
+
 fn Line.skip_blanks(edit self, text: [u8]) {
   while @at < @end and blanks.has(text[@at]) {
     @column += if text[@at] == '\t' { 4 - @column % 4 } else { 1 }
@@ -248,7 +252,7 @@ fn ends_paragraph(text: [u8], line: Line) -> Bool {
   if line.is_code() { return false }
   is_rule(rest)
     or is_heading_or_fence(rest)
-    or tags.block_end(rest, line.dialect, interrupts_paragraph: true) is not none
+    or line.html_end(text, interrupts_paragraph: true) is not none
 }
 
 fn Parser.begin_block(edit self, line: Line) {
@@ -263,7 +267,7 @@ fn Parser.begin_block(edit self, line: Line) {
     end = start + without_closing_hashes(@text[start..line.end]).size
     @open = :nothing
     @add(:heading(level), start, end)
-  } else if tags.block_end(rest, line.dialect, interrupts_paragraph: false) is some(ending) {
+  } else if line.html_end(@text, interrupts_paragraph: false) is some(ending) {
     @open = :html(ending)
     @add(if ending is :bracket { :paragraph } else { :html }, line.at, line.end)
     @continue_html(line, ending)

@@ -212,7 +212,7 @@ fn Scanner.read_code_span(edit self) {
 
 // Returns true if a comment, a script or the like begins here and never ends.
 fn Scanner.is_left_open(edit self) -> Bool {
-  closer = tags.opaque_end(@text[@at..]) else return false
+  closer = tags.opaque_end(@text, @at, @context.dialect) else return false
   if not @missing.has(closer) and tags.find_end(@text[@at..], closer) is none {
     @missing.add(closer)
   }

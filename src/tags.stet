@@ -52,13 +52,20 @@ const block_names = Set.of(
     .map(name => "{name}")
 )
 
-// If this line begins an HTML block, returns what will end it.
-pub fn block_end(line: [u8], dialect: Dialect, interrupts_paragraph: Bool) -> BlockEnd? {
+// If the line from `start` to `end` begins an HTML block, returns what will end it.
+pub fn block_end(
+  text: [u8],
+  start: Int,
+  end: Int,
+  dialect: Dialect,
+  interrupts_paragraph: Bool,
+) -> BlockEnd? {
+  line = text[start..end]
   if not line.starts_with("<") { return none }
-  if opaque_end(line) is some(closer) { return :text(closer) }
+  if opaque_end(text, start, dialect) is some(closer) { return :text(closer) }
   (name, name_end) = try read_name(line, 0, dialect)
   if line.get(name_end) is some(next) and next is not ' ' | '\t' | '>' | '/' { return none }
-  if name == "pre" and line[1] != '/' { return :text("</pre>") }
+  if opens(text, start, "pre", dialect) { return :text("</pre>") }
   if dialect is :mdx {
     return if line.ends_with(">") or read(line, 0, dialect) is none { :bracket } else { none }
   }
@@ -69,7 +76,7 @@ pub fn block_end(line: [u8], dialect: Dialect, interrupts_paragraph: Bool) -> Bl
 
 // Reads the tag whose `<` is at `start`.
 pub fn read(text: [u8], start: Int, dialect: Dialect) -> Tag? {
-  closer = opaque_end(text[start..]) else return read_element(text, start, dialect)
+  closer = opaque_end(text, start, dialect) else return read_element(text, start, dialect)
   end = start + try find_end(text[start..], closer)
   opening = read_element(text[..end], start, dialect) else return Tag { end }
   Tag { ..opening, role: :whole, end }
@@ -133,16 +140,22 @@ pub fn find_end(text: [u8], closer: Str) -> Int? {
   none
 }
 
-// If `text` begins a comment, a script or the like, returns what will end that.
-pub fn opaque_end(text: [u8]) -> Text? {
+// If a comment, a script or the like begins at `start`, returns what will end that.
+pub fn opaque_end(text: [u8], start: Int, dialect: Dialect) -> Text? {
   for (opener, closer) in opaque {
-    if not text.starts_with_no_case_ascii(opener) { continue }
-    is_longer_name =
-      opener[1].is_letter() and text.get(opener.size) is some(next) and name_characters.has(next)
-    if not is_longer_name { return closer }
+    if not text[start..].starts_with_no_case_ascii(opener) { continue }
+    if not opener[1].is_letter() or opens(text, start, opener[1..], dialect) { return closer }
   }
 
   none
+}
+
+// Returns true if the tag at `start` begins the contents of this HTML element. In MDX, a name with
+// a capital is a component's, and a tag that ends in `/>` has no contents.
+fn opens(text: [u8], start: Int, name: Str, dialect: Dialect) -> Bool {
+  if text.get(start + 1) == '/' or read_name(text, start, dialect)?.0 != name { return false }
+  dialect is :markdown
+    or (text[start + 1..].starts_with(name) and read_element(text, start, dialect)?.role != :whole)
 }
 
 fn read_name(text: [u8], start: Int, dialect: Dialect) -> (Text, Int)? {

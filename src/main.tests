@@ -812,3 +812,37 @@ test "the text after a component that's named like a script is read" with scenar
     """
   check_pruning("i.mdx", text, text.replace("g.md", "s/g.md"), expected)
 }
+
+test "a definition stays, and is mended, if its label is in text that isn't read" with scenarios {
+  kept = """
+    # Notes
+
+    <figure markdown="span">
+      ![Image][pic]
+    </figure>
+
+    ===+ "Linux"
+
+        See [the guide][Guide].
+
+    Plans cost $5 ([terms][t]) or 4$ abroad. Type `[web]`.
+
+    ```
+    [spare]
+    ```
+
+    [pic]: https://example.com/a.png
+    [guide]: g.md
+    [t]: https://example.com/terms
+
+    """
+  text = "{kept}[web]: https://example.com/\n[spare]: https://example.com/spare\n"
+  expected = """
+    docs/i.md:18: g.md -> s/g.md
+    docs/i.md:20: [web] is removed (https://example.com/)
+    docs/i.md:21: [spare] is removed (https://example.com/spare)
+    Mended 1 link in 1 page. Removed 2 definitions.
+
+    """
+  check_pruning("i.md", text, kept.replace("g.md", "s/g.md"), expected)
+}

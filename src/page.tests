@@ -247,19 +247,35 @@ test "a label is used by a reference, even in a description or before a footnote
   expect read("{text}\n\n[a]: x").used_labels().has("a")
 }
 
+test "a label is used by any brackets around it in text that isn't read" {
+  text = each(
+    "    [a b]",
+    "    see [A\n    b](c)",
+    "    ```\n    \\[a b]",
+    "---\nkey: [a b]\n---",
+    "<!-- [a b] -->",
+    "c <!-- `[a b]` -->",
+    "# c <script>d[[a b]]</script>",
+    "> <div>\n> [a\n> b]",
+    "<img alt='[a b]'>",
+    "$c[a b]$",
+    "$![[a b]](c)$",
+    "$[a b][^1]$",
+    "$$\nc\n- [a b]: d\n$$",
+  )
+  expect read("{text}\n\n[a b]: x").used_labels().has("a b")
+}
+
 test "a label isn't used by what only looks like a reference" {
   text = each(
     "`[a]`",
-    "    [a]",
+    "`$[a]$ <!-- [a] -->`",
+    "```\n    [a]\n<div>[a]\n```",
     "\\[a]",
     "[a](b)",
     "[a][b]",
-    "<!-- [a] -->",
-    "<div>\n[a]",
     "[b]: c '[a]'",
-    "$b[a]$",
-    "$![[a]](b)$",
-    "$[a][^1]$",
+    "$b$ [a](c) <!-- d -->",
   )
   expect not read("{text}\n\n[a]: x").used_labels().has("a")
 }

@@ -16,9 +16,12 @@ table Mention | text: Str        | is_use: Bool {
   image       | "- ![This][@]"   | true
   described   | "![A [@]](/p)"   | true
   footnote    | "[^n]: See [@]." | true
+  math        | "So $a[@]$."     | true
+  comment     | "<!-- [@] -->"   | true
+  html        | "<div>\n`[@]`"   | true
+  indented    | "    [@](b.md)"  | true
   code        | "Type `[@]`."    | false
-  math        | "So $a[@]$."     | false
-  comment     | "<!-- [@] -->"   | false
+  fence       | "~~~\n[@]\n~~~"  | false
   inline_link | "See [@](/p)."   | false
 }
 
@@ -115,6 +118,45 @@ test "whatever the text, only what's reported goes, and a second run changes not
 
   (again, left) = mend_all(pages, pruned, prunes: true)
   expect again == pruned and left.size == report.size - removed
+}
+
+// Whatever begins or ends some kind of text, apart from code spans and fences.
+table Delimiter | text: Str {
+  newline       | "\n"
+  blank         | "\n\n"
+  indent        | "\n\n    "
+  quote         | "\n> "
+  item          | "\n- "
+  rule          | "---\n"
+  heading       | "\n# "
+  block         | "\n<div>"
+  script        | "<script>"
+  script_end    | "</script>"
+  comment       | "<!--"
+  comment_end   | "-->"
+  dollar        | " $x"
+  dollar_end    | "x$ "
+  dollars       | "$$"
+  brace         | "\{"
+  brace_end     | "}"
+  mdx_comment   | "\{/*"
+  mdx_end       | "*/}"
+  export        | "\n\nexport "
+}
+
+test "a label in brackets keeps its definition, whatever kind of text it's in" (
+  above: List<Delimiter>,
+  below: List<Delimiter>,
+  is_mdx: Bool,
+) {
+  definition = "\n\n[Big FAQ]: /faq\n\n"
+  start = above.map(each => each.text).join("")
+  end = below.map(each => each.text).join("")
+  text = "{start}see [big faq] here{end}"
+  pages: Files = [
+    (if is_mdx { "x.mdx" } else { "x.md" }, each(definition + text, text + definition)),
+  ]
+  expect mend_all(pages, pages, prunes: true) == (pages, [])
 }
 
 // Returns the page and the line number that a line of the report begins with.

@@ -1,9 +1,7 @@
 # Notes
 
 ## Open questions
-- **Should `--prune` keep a definition that's used only in Markdown inside an HTML block?** That
-  isn't read as a reference, and GitHub shows it as plain text, so the definition is removed. But
-  MkDocs and Jekyll do make a link of it inside `<div markdown>`.
+None.
 
 ## Rules that must always hold
 1. The wording that a reader sees never changes. Nothing but the targets of links is rewritten, so
@@ -116,8 +114,9 @@
 - A definition isn't added if it would make a link of any other text, change an anchor or have no
   effect. The page's other repairs go ahead.
 - For `--prune`, a label is also used in an image's description, and in `[label][^1]` or
-  `[label][ ]`. It isn't used in code, math, a comment or another definition's title. If it's used,
-  all of its definitions stay.
+  `[label][ ]`. So is any label in brackets in an HTML block, indented code, math, a comment, front
+  matter or JavaScript, though that text has no links to mend or restore. It isn't used in a Markdown
+  code span or fence, or another definition's title. If it's used, all of its definitions stay.
 - Where removed definitions had blank lines on both sides, the longest run of those stays. At the
   page's start or end they all go, but a byte order mark stays. A line with just `>` isn't blank.
 - An unused definition "can't be rewritten without changing the page" if its line begins a list item

@@ -5,7 +5,13 @@ import ./link_syntax { Definition, spaces }
 import ./names { Dialect }
 import ./tags
 
-pub type Kind = paragraph | heading(level: Int) | code | html | definition(Definition)
+pub type Kind =
+  | paragraph
+  | heading(level: Int)
+  | code    // an indented line, or front matter
+  | fenced  // a line inside a fence
+  | html
+  | definition(Definition)
 
 // `depth` is how many quotes and list items the block is inside.
 pub data Block { kind: Kind, start: Int, end: Int, depth: Int }
@@ -288,7 +294,7 @@ fn Parser.continue_fence(edit self, line: Line, marker: u8, length: Int) {
   if not line.is_code() and rest.size >= length and run_size(rest, marker) == rest.size {
     @open = :nothing
   } else {
-    @add(:code, line.at, line.end)
+    @add(:fenced, line.at, line.end)
   }
 }
 

@@ -7,7 +7,7 @@ fn outline(page: Str) -> Text {
     kind = match block.kind {
       :paragraph => "p"
       :heading(level) => "h{level}"
-      :code => "code"
+      :code | :fenced => "code"
       :html => "html"
       :definition(_) => "def"
     }

@@ -64,6 +64,21 @@ pub data Context {
   comment_ends: List<Int>,  // only in MDX
 }
 
+// Returns each defined label that's in brackets which open from `start` up to `end`. This is for
+// text that isn't read, since some site may still make a link of such a label.
+pub fn Context.labels_in(self, text: [u8], start: Int, end: Int) -> List<Text> {
+  var labels = List<Text>()
+  for at in start..end {
+    if text[at] != '[' { continue }
+    rest = text[at..].first_items(link_syntax.max_label_size + 2)
+    size = link_syntax.label_end(rest, 0) else continue
+    key = link_syntax.label_key(rest[1..size - 1])
+    if @defined.has(key) { labels.push(key) }
+  }
+
+  labels
+}
+
 // Every character that may begin something other than plain text.
 const markup = ascii_set("\\`<&_[]!$\{")
 
@@ -185,7 +200,6 @@ fn Scanner.read_linkless(edit self, end: Int) {
   }
 
   while inner.at < inner.text.size { inner.read_markdown() }
-  @at = inner.at
   @underscores = take inner.underscores
   @found = take inner.found
   @found.links.truncate(links)
@@ -193,6 +207,12 @@ fn Scanner.read_linkless(edit self, end: Int) {
   @found.references.truncate(mentioned)
   @found.other_labels.truncate(other_labels)
   @found.linkless_end = end
+  @add_unread_labels(inner.at)
+  @at = inner.at
+}
+
+fn Scanner.add_unread_labels(edit self, end: Int) {
+  @found.other_labels.extend(@context.labels_in(@text, @at, end))
 }
 
 fn Scanner.keep(edit self, size: Int) {
@@ -231,6 +251,7 @@ fn Scanner.read_angle_bracket(edit self) {
   @add_attributes(tag)
   if not tag.nested.is_empty() { @add_nested(tag, first_link) }
   @add_cues(tag)
+  if tag.is_opaque { @add_unread_labels(tag.end) }
   @at = tag.end
 }
 

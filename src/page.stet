@@ -29,7 +29,7 @@ pub data Page {
   paragraphs: List<Paragraph>,         // only those with references
   definitions: Map<Text, Definition>,  // the first for each label, which is the one that counts
   repeats: List<Definition>,           // the later ones
-  other_labels: List<Text>,            // used outside `paragraphs`, as in an image's description
+  other_labels: List<Text>,            // used outside `paragraphs`, as in text that isn't read
 }
 
 const anchor_level = 7
@@ -57,7 +57,7 @@ pub fn parse(take bytes: List<u8>, dialect: Dialect) -> Page {
   comment_ends: List<Int> = if dialect is :mdx { expressions.comment_ends(bytes) } else { [] }
   context = Context { page: bytes, dialect, defined, comment_ends }
   var builder = Builder {}
-  for block in layout.blocks { builder.add_block(block, layout.text[..block.end], context) }
+  for block in layout.blocks { builder.add_block(block, layout.text, context) }
 
   var sections = take builder.sections
   set_labels(edit sections, builder.labels)
@@ -105,15 +105,21 @@ pub fn Page.url(self, link: Link) -> List<u8> {
   link_syntax.unescape(@written(link), link.site.wrapping)
 }
 
-fn Builder.add_block(edit self, block: Block, text: [u8], context: Context) {
+fn Builder.add_block(edit self, block: Block, whole: [u8], context: Context) {
+  text = whole[..block.end]
   found = match block.kind {
     :heading(_) | :paragraph => inlines.scan(text, block.start, context, @linkless_end)
     :html => inlines.scan_html(text, block.start, context, @linkless_end)
-    :code | :definition(_) => Inlines { linkless_end: @linkless_end }
+    :code | :fenced | :definition(_) => Inlines { linkless_end: @linkless_end }
   }
 
   @labels.add(found)
   @other_labels.extend(found.other_labels)
+  if block.kind is :code | :html
+      or (block.kind is :fenced | :definition(_) and block.start < @linkless_end) {
+    @other_labels.extend(context.labels_in(whole, block.start, block.end))
+  }
+
   match block.kind {
     :heading(level) => {
       shown = inlines.scan(text, block.start, context, @linkless_end, is_literal: true)
@@ -130,7 +136,7 @@ fn Builder.add_block(edit self, block: Block, text: [u8], context: Context) {
       @add_references(found, above, makes_anchor: false)
     }
     :html => @add_html(found)
-    :code => @add_wording(text[block.start..])
+    :code | :fenced => @add_wording(text[block.start..])
     :definition(_) if block.start < @linkless_end => {}
     :definition(definition) => @add_definition(Definition(text, block.start, definition))
   }

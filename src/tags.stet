@@ -9,6 +9,7 @@ pub data Attribute { name: Text, value: Site }
 pub data Tag {
   name: Text = "",
   role: Role = :whole,
+  is_opaque: Bool = false,  // it's a comment, a script or the like
   attributes: List<Attribute> = [],
   nested: List<Int> = [],  // where other tags may begin, inside this one's expressions
   end: Int,
@@ -78,8 +79,8 @@ pub fn block_end(
 pub fn read(text: [u8], start: Int, dialect: Dialect) -> Tag? {
   closer = opaque_end(text, start, dialect) else return read_element(text, start, dialect)
   end = start + try find_end(text[start..], closer)
-  opening = read_element(text[..end], start, dialect) else return Tag { end }
-  Tag { ..opening, role: :whole, end }
+  opening = read_element(text[..end], start, dialect) else Tag { end }
+  Tag { ..opening, role: :whole, is_opaque: true, end }
 }
 
 // Like `read`, but not for a comment, and a script's tag ends where any other would.

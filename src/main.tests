@@ -846,3 +846,39 @@ test "a definition stays, and is mended, if its label is in text that isn't read
     """
   check_pruning("i.md", text, kept.replace("g.md", "s/g.md"), expected)
 }
+
+test "JavaScript in MDX has no links or definitions, apart from its tags" with scenarios {
+  code = """
+    export const names = \{
+      a: 1,
+
+      [Kind.Big]: "big",
+    };
+
+    <CodeBlock language="md">\{`# Sample
+
+    See [Install](g.md) or <a href="g.md">this</a>.
+
+    [docs]: https://example.com
+
+    The end`}</CodeBlock>
+
+
+    """
+  rest = """
+    The total is \{items[0](g)}, as [the guide](g.md) says.
+
+    \{ready && <a href="g.md">Go</a>}
+
+    A lone \{ hides [nothing](g.md).
+
+    """
+  expected = """
+    docs/i.mdx:15: g.md -> s/g.md
+    docs/i.mdx:17: g.md -> s/g.md
+    docs/i.mdx:19: g.md -> s/g.md
+    Mended 3 links in 1 page.
+
+    """
+  check_pruning("i.mdx", code + rest, code + rest.replace("g.md", "s/g.md"), expected)
+}

@@ -22,6 +22,7 @@ None.
 10. A definition whose label is used on its page is never removed.
 11. Every removal is reported.
 12. Without `--prune`, nothing is removed, and an unused definition is a link like any other.
+13. In an .mdx page, JavaScript never changes, apart from its tags' link targets.
 
 ## Other rules
 - Pages are Markdown or MDX, and end in .md, .markdown or .mdx.
@@ -47,6 +48,12 @@ None.
   there. A tag may have expressions, whose own tags are read too, but `href={"a.md"}` isn't a link.
   Only `<script>`, `<style>`, `<textarea>` and `<pre>` hide their text there, in lower case, and not
   if they end in `/>`.
+- In an .mdx page, an expression in braces is JavaScript, blank lines and all, unless its brace is
+  escaped, never closed, or in code, math, a comment, a link's target or an attribute's quotes. So is
+  an unindented `import` or `export` that begins a block, up to the first blank line outside its
+  brackets, strings and comments. If one of those is never closed, it's up to the first blank line.
+- JavaScript has no Markdown links, definitions or headings. Its tags are read, unless they're in a
+  string or a comment. For `--prune`, all of an MDX tag counts as JavaScript.
 - A heading's anchor is GitHub's, or the one in a trailing `{#id}`. A fragment may be in any case if
   the anchor is in lower case. Paths are case-sensitive.
 - `<h1>` to `<h6>` in an HTML block are headings too, except in an .mdx page.

@@ -1,9 +1,9 @@
 // Splits a Markdown page into blocks, by CommonMark's rules and GitHub's for tables and footnotes.
 // This decides which text can hold links, and which is code that only looks as if it did.
-import ./expressions
 import ./link_syntax { Definition, spaces }
 import ./names { Dialect }
-import ./tags
+import ./scripts { Script }
+import ./tags { Syntax }
 
 pub type Kind =
   | paragraph
@@ -19,7 +19,7 @@ pub data Block { kind: Kind, start: Int, end: Int, depth: Int }
 // `text` is the page with its quote and list markers blanked out. So a block that spans several
 // lines is one slice of it, and every offset is also an offset in the page. `numbers` are those
 // that a reader sees on the items of ordered lists.
-pub data Layout { text: List<u8>, blocks: List<Block>, numbers: List<Int> }
+pub data Layout { text: List<u8>, blocks: List<Block>, numbers: List<Int>, syntax: Syntax }
 
 // All that a page shows, before its inline markup is read: each block's kind, depth and text.
 pub data Shape { blocks: List<(Kind, Int, List<u8>)>, numbers: List<Int> }
@@ -37,22 +37,23 @@ type Open =
 
 type Parser {
   text: List<u8>,
+  syntax: Syntax,
   blocks: List<Block> = [],
   numbers: List<Int> = [],
   containers: List<Container> = [],
   open: Open = :nothing,
-  expression_end: Int = 0,  // of the latest expression in an MDX tag
 }
 
 // The unread part of a line. `column` is that of `at`, and `margin` is where its container begins.
 type Line { at: Int, end: Int, dialect: Dialect, column: Int = 0, margin: Int = 0 }
 
 const blanks = ascii_set(" \t")
+const margin_characters = ascii_set(" \t>")
 const digits = ascii_set("0123456789")
 const code_indent = 4
 
 pub fn parse(page: [u8], dialect: Dialect = :markdown) -> Layout {
-  var parser = Parser { text: copy page }
+  var parser = Parser { text: copy page, syntax: Syntax { dialect } }
   var at = if page.starts_with("\u{feff}") { 3 } else { 0 }
   if front_matter_size(page[at..]) is some(size) {
     parser.add(:code, at, at + size)
@@ -66,7 +67,12 @@ pub fn parse(page: [u8], dialect: Dialect = :markdown) -> Layout {
   }
 
   parser.close_paragraph()
-  Layout { text: parser.text, blocks: parser.blocks, numbers: parser.numbers }
+  Layout {
+    text: parser.text,
+    blocks: parser.blocks,
+    numbers: parser.numbers,
+    syntax: parser.syntax,
+  }
 }
 
 pub fn shape_of(page: [u8], dialect: Dialect) -> Shape {
@@ -97,10 +103,6 @@ fn Line.indent(self) -> Int { @column - @margin }
 fn Line.is_blank(self) -> Bool { @at == @end }
 fn Line.is_code(self) -> Bool { @dialect is :markdown and @indent() >= code_indent }
 
-fn Line.html_end(self, text: [u8], interrupts_paragraph: Bool) -> tags.BlockEnd? {
-  tags.block_end(text, @at, @end, @dialect, interrupts_paragraph)
-}
-
 fn Line.skip_blanks(edit self, text: [u8]) {
   while @at < @end and blanks.has(text[@at]) {
     @column += if text[@at] == '\t' { 4 - @column % 4 } else { 1 }
@@ -125,6 +127,15 @@ fn Parser.read_line(edit self, whole: Line) {
   line.skip_blanks(@text)
   depth = @continue_containers(edit line)
   is_inside = depth == @containers.size
+  if @syntax.scripts.around(whole.at - 1) is some(script) {
+    if not script.is_comment {
+      @continue_script(line)
+      return
+    }
+
+    if script.end <= line.end { @end_comment(script) }
+  }
+
   if is_inside and @open is :fence(marker, length) {
     @continue_fence(line, marker, length)
     return
@@ -138,14 +149,15 @@ fn Parser.read_line(edit self, whole: Line) {
   if is_inside and @open is :paragraph and @underline_paragraph(line) { return }
 
   opened = @open_containers(edit line, depth, interrupts: is_inside and @open is :paragraph)
-  if opened.is_empty() and @open is :paragraph and not ends_paragraph(@text, line) {
+  if line.dialect is :mdx and not line.is_blank() { @find_scripts(line) }
+  if opened.is_empty() and @open is :paragraph and not @ends_paragraph(line) {
     // This holds even if the line leaves out its containers' markers.
     @blocks[@blocks.size - 1].end = line.end
     return
   }
 
   @close_paragraph()
-  is_row = is_inside and opened.is_empty() and @open is :table and not ends_paragraph(@text, line)
+  is_row = is_inside and opened.is_empty() and @open is :table and not @ends_paragraph(line)
   @containers.truncate(depth)
   @containers.extend(opened)
   if is_row {
@@ -252,13 +264,76 @@ fn list_marker_size(rest: [u8], interrupts: Bool) -> Int? {
   count + 1
 }
 
-fn ends_paragraph(text: [u8], line: Line) -> Bool {
+fn Parser.ends_paragraph(self, line: Line) -> Bool {
   if line.is_blank() { return true }
-  rest = text[line.at..line.end]
+  rest = @text[line.at..line.end]
   if line.is_code() { return false }
   is_rule(rest)
     or is_heading_or_fence(rest)
-    or line.html_end(text, interrupts_paragraph: true) is not none
+    or @html_end(line, interrupts_paragraph: true) is not none
+}
+
+fn Parser.html_end(self, line: Line, interrupts_paragraph: Bool) -> tags.BlockEnd? {
+  tags.block_end(@text, line.at, line.end, @syntax, interrupts_paragraph)
+}
+
+// Looks ahead from `start` for the end of its paragraph, which no code span or math can outlast.
+pub fn paragraph_end(text: [u8], start: Int) -> Int {
+  var end = start + text[start..].find_or_end('\n')
+  while end < text.size {
+    line = text[end + 1..].cut('\n').0
+    rest = line[line.skip(0, margin_characters)..].trim_end()
+    is_new_block = rest.is_empty()
+      or is_heading_or_fence(rest)
+      or is_table_rule(rest)
+      or list_marker_size(rest, interrupts: false) is not none
+      or footnote_marker_size(rest) is not none
+      or (rest.starts_with("<") and rest.ends_with(">"))
+    if is_new_block { break }
+    end += 1 + line.size
+  }
+
+  end
+}
+
+// An import or an export isn't indented, and doesn't interrupt a paragraph.
+fn Parser.find_scripts(edit self, line: Line) {
+  if opening_fence(@text[line.at..line.end]) is not none { return }
+  if line.column == 0 and (@open is not :paragraph | :table or @is_after_lone_expression()) {
+    @syntax.scripts.find_statement(@text, line.at)
+  }
+
+  @find_expressions(line)
+}
+
+fn Parser.is_after_lone_expression(self) -> Bool {
+  @syntax.scripts.around(@blocks[@blocks.size - 1].end - 1) is some(script)
+    and @text.get(script.start - 1) is none | some('\n')
+}
+
+fn Parser.find_expressions(edit self, line: Line) {
+  if line.dialect is not :mdx or line.is_blank() { return }
+  is_alone = @open is :table or heading_level(@text[line.at..line.end]) is not none
+  @syntax.scripts.find_expressions(@text, line.at, line.end, is_alone)
+}
+
+// Whatever a line of JavaScript looks like, it's part of the block that the script began in.
+fn Parser.continue_script(edit self, line: Line) {
+  if @open is :html(ending) {
+    @continue_html(line, copy ending)
+  } else {
+    @find_expressions(line)
+    @blocks[@blocks.size - 1].end = line.end
+  }
+}
+
+// A comment's lines are split like any others, since their headings give anchors. But a fence or
+// HTML that was opened among them mustn't hide the rest of the page.
+fn Parser.end_comment(edit self, comment: Script) {
+  if @open is :fence(_, _)
+      or (@open is :html(_) and @blocks[@blocks.size - 1].start > comment.start) {
+    @open = :nothing
+  }
 }
 
 fn Parser.begin_block(edit self, line: Line) {
@@ -273,7 +348,7 @@ fn Parser.begin_block(edit self, line: Line) {
     end = start + without_closing_hashes(@text[start..line.end]).size
     @open = :nothing
     @add(:heading(level), start, end)
-  } else if line.html_end(@text, interrupts_paragraph: false) is some(ending) {
+  } else if @html_end(line, interrupts_paragraph: false) is some(ending) {
     @open = :html(ending)
     @add(if ending is :bracket { :paragraph } else { :html }, line.at, line.end)
     @continue_html(line, ending)
@@ -299,14 +374,13 @@ fn Parser.continue_fence(edit self, line: Line, marker: u8, length: Int) {
 }
 
 fn Parser.continue_html(edit self, line: Line, ending: tags.BlockEnd) {
+  @find_expressions(line)
   @blocks[@blocks.size - 1].end = line.end
+  start = @blocks[@blocks.size - 1].start
+  if @syntax.scripts.around(line.end) is some(script) and script.start >= start { return }
   is_last = match ending {
     :blank_line => line.is_blank()
-    :bracket => {
-      start = max(line.at, @expression_end)
-      if expressions.last_end(@text, start, line.end) is some(end) { @expression_end = end }
-      line.end >= @expression_end and (line.is_blank() or @text[line.end - 1] == '>')
-    }
+    :bracket => line.is_blank() or @text[line.end - 1] == '>'
     :text(closer) => tags.find_end(@text[line.at..line.end], closer) is not none
   }
 

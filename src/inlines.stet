@@ -1,11 +1,9 @@
 // Separates a block's wording from its links.
 import ./blocks { run_size }
-import ./expressions
 import ./link_syntax { Site, is_escape }
 import ./math
-import ./names { Dialect }
 import ./references { Reference }
-import ./tags { Tag }
+import ./tags { Syntax, Tag }
 
 // `label` is the wording that the link is attached to.
 pub data Link { site: Site, label: Text }
@@ -59,9 +57,8 @@ type Opener { at: Int, wording_at: Int, cues: Int, is_image: Bool }
 // What a block's reader has to know of the whole page.
 pub data Context {
   page: [u8],
-  dialect: Dialect,
-  defined: Set<Text>,       // the keys of its definitions
-  comment_ends: List<Int>,  // only in MDX
+  syntax: Syntax,
+  defined: Set<Text>,  // the keys of its definitions
 }
 
 // Returns each defined label that's in brackets which open from `start` up to `end`. This is for
@@ -93,7 +90,7 @@ type Scanner {
   loose_label_at: Int? = none,  // The label of the latest reference, if that has no definition.
   underscores: List<Int> = [],  // Where in the wording an emphasis may have begun.
   missing: Set<Text> = Set(),   // The closers, such as `-->`, that the rest of the text lacks.
-  mathless_end: Int = 0,        // No single dollar before this is closed on its line.
+  math: math.Finder = math.Finder(),
 }
 
 // Reads `text` from `start` to its end. `linkless_end` is the earlier blocks'. If `is_literal`, the
@@ -108,10 +105,11 @@ pub fn scan(
   var scanner = Scanner { text, at: start, context, is_literal }
   scanner.read_linkless(linkless_end)
   while scanner.at < text.size {
-    match text[scanner.at] {
-      '$' => scanner.read_dollars(start)
-      '{' if scanner.comment_end() is some(end) => scanner.read_linkless(end)
-      else => scanner.read_markdown()
+    match context.syntax.scripts.around(scanner.at) {
+      some(script) if script.is_comment => scanner.read_linkless(script.end)
+      some(script) => scanner.read_script(script.end)
+      none if text[scanner.at] == '$' => scanner.read_dollars(start)
+      none => scanner.read_markdown()
     }
   }
 
@@ -123,6 +121,15 @@ pub fn scan_html(text: [u8], start: Int, context: Context, linkless_end: Int) ->
   var scanner = Scanner { text, at: start, context, found: Inlines { linkless_end } }
   var heading_start: Position? = none
   while scanner.at < text.size {
+    if context.syntax.scripts.around(scanner.at) is some(script) {
+      if not script.is_comment {
+        scanner.read_script(script.end)
+        continue
+      }
+
+      scanner.found.linkless_end = script.end
+    }
+
     if tags.heading_level(text, scanner.at) is some(level) {
       here = scanner.found.end()
       if text[scanner.at + 1] != '/' {
@@ -138,10 +145,6 @@ pub fn scan_html(text: [u8], start: Int, context: Context, linkless_end: Int) ->
       '<' if scanner.is_left_open() => break
       '<' => scanner.read_angle_bracket()
       '&' => scanner.read_reference()
-      '{' if scanner.comment_end() is some(end) => {
-        scanner.found.linkless_end = end
-        scanner.keep(1)
-      }
       else => scanner.keep(1)
     }
 
@@ -168,21 +171,25 @@ fn Scanner.read_markdown(edit self) {
   }
 }
 
-fn Scanner.comment_end(self) -> Int? {
-  expressions.comment_end(@context.page, @at, @context.comment_ends)
+// Reads JavaScript, which stops at `end`. Apart from its tags, it's only wording.
+fn Scanner.read_script(edit self, end: Int) {
+  code = @text[..min(end, @text.size)]
+  @add_unread_labels(code.size)
+  for at in copy @context.syntax.scripts.tags_in(@at, code.size) {
+    if at < @at { continue }
+    @keep(at - @at)
+    @add_tag(tags.read_element(code, at, @context.syntax) else continue)
+  }
+
+  @keep(code.size - @at)
 }
 
 fn Scanner.read_dollars(edit self, block_start: Int) {
-  size = run_size(@text[@at..], '$')
-  var end: Int? = none
-  if size > 1 {
-    end = math.display_end(@text, @context.page, @at)
-  } else if @at >= @mathless_end and math.is_opener(@text, block_start, @at) {
-    end = math.inline_end(@text, @at)
-    if end is none { @mathless_end = @at + @text[@at..].find_or_end('\n') }
+  if @math.end(@text, @context.page, block_start, @at) is some(end) {
+    @read_linkless(end)
+  } else {
+    @keep(run_size(@text[@at..], '$'))
   }
-
-  if end is some(after) { @read_linkless(after) } else { @keep(size) }
 }
 
 // Reads math or a comment, which stops at `end`. It has no links, and its brackets pair with none
@@ -232,7 +239,7 @@ fn Scanner.read_code_span(edit self) {
 
 // Returns true if a comment, a script or the like begins here and never ends.
 fn Scanner.is_left_open(edit self) -> Bool {
-  closer = tags.opaque_end(@text, @at, @context.dialect) else return false
+  closer = tags.opaque_end(@text, @at, @context.syntax) else return false
   if not @missing.has(closer) and tags.find_end(@text[@at..], closer) is none {
     @missing.add(closer)
   }
@@ -241,24 +248,31 @@ fn Scanner.is_left_open(edit self) -> Bool {
 }
 
 fn Scanner.read_angle_bracket(edit self) {
-  found = if @is_left_open() { none } else { tags.read(@text, @at, @context.dialect) }
+  found = if @is_left_open() { none } else { tags.read(@text, @at, @context.syntax) }
   tag = found else {
     @keep(autolink_size(@text[@at..]) else 1)
     return
   }
 
+  // In MDX, a tag is JavaScript too.
+  if tag.is_opaque or @context.syntax.dialect is :mdx { @add_unread_labels(tag.end) }
+  @add_tag(tag)
+}
+
+fn Scanner.add_tag(edit self, tag: Tag) {
   first_link = @found.links.size
   @add_attributes(tag)
-  if not tag.nested.is_empty() { @add_nested(tag, first_link) }
+  if not tag.is_opaque { @add_nested(tag, first_link) }
   @add_cues(tag)
-  if tag.is_opaque { @add_unread_labels(tag.end) }
   @at = tag.end
 }
 
 // Puts the links in a tag's expressions in order among its own, which begin at `first_link`.
 fn Scanner.add_nested(edit self, tag: Tag, first_link: Int) {
-  for at in tag.nested {
-    @add_attributes(tags.read_element(@text[..tag.end], at, @context.dialect) else continue)
+  nested = @context.syntax.scripts.tags_in(@at + 1, tag.end)
+  if nested.is_empty() { return }
+  for at in nested {
+    @add_attributes(tags.read_element(@text[..tag.end], at, @context.syntax) else continue)
   }
 
   // An unfinished tag can seem to have the attributes of the one that it's in.
@@ -297,7 +311,7 @@ fn Scanner.add_cues(edit self, tag: Tag) {
 
 // Returns true if the attribute says where the words inside its element lead.
 fn Scanner.is_destination(self, attribute: Str) -> Bool {
-  attribute == "href" or (attribute == "to" and @context.dialect is :mdx)
+  attribute == "href" or (attribute == "to" and @context.syntax.dialect is :mdx)
 }
 
 fn Scanner.description(self, tag: Tag) -> Text? {

@@ -1,5 +1,5 @@
 fn context_of(page: Str) -> Context {
-  Context { page, dialect: :markdown, defined: Set.of(["ref"]), comment_ends: [] }
+  Context { page, syntax: Syntax { dialect: :markdown }, defined: Set.of(["ref"]) }
 }
 
 fn read(text: Str) -> Inlines { scan(text, 0, context_of(text), 0) }

@@ -11,7 +11,7 @@ table Value | text: Str {
   sample    | "`A\n\n# Sample\n\n[a](FAKE) <a href='FAKE'> } \\`\n\n[b]: FAKE\n\n`"
   openers   | "`\n</pre>\n\n~~~\n<!--\n<script>\n- a\n> b\n\n`"
   comment   | "/* } ` <a href='FAKE'>\n\n[b]: FAKE\n\n*/ 1"
-  remark    | "1 // it's } ` <a href='FAKE'>\n"
+  remark    | "// it's } ` <a href='FAKE'>\n1"
   pattern   | "/['`}]/.test(a[0](FAKE))"
   quotient  | `a[0](FAKE) / 2 + b("/")`
   compared  | `a<b ? src="FAKE" : c>d`
@@ -37,7 +37,7 @@ table Setting | text: Str                              | margin: Str {
   sentence    | "So `a` [is \{@}](URL) [a](URL)"       | ""
   item        | "- a\n- \{@} [a](URL)\n- [a](URL)"     | ""
   quote       | "> \{@}\n>\n> [a](URL)"                | "> "
-  cell        | "a | b\n-|-\n` | c\n[a](URL) | \{@}"   | ""
+  cell        | "a | b\n-|-\n[a](URL) | \{@}"          | ""
   child       | "<Code>\{@}</Code>"                    | ""
   attribute   | "<A\n  b=\{@}\n  href='URL'\n/>"       | ""
   inline_tag  | "See <A b=\{@} href='URL' />."         | ""
@@ -53,6 +53,7 @@ table Decoy | text: Str {
   spans     | "`\{` [a](URL) `}`"
   long_span | "`a\n\{` [a](URL) `}`"
   fences    | "~~~\n\{\n~~~\n\n[a](URL)\n\n~~~\n}\n~~~"
+  rows      | "a | b\n-|-\n` | c\n`\{` | [a](URL) `}`"
   escaped   | "\\\{ [a](URL) \\}"
   math      | "$a\{$ [a](URL)\n\n$}b$"
   attribute | "<A b='\{' />\n\n[a](URL)\n\n<A b=\"}\" />"

@@ -5,15 +5,30 @@ import ./link_syntax { is_escape }
 
 const margin_characters = ascii_set(" \t\r>")
 
+// No single dollar before `mathless_end` is closed on its line.
+pub type Finder { mathless_end: Int = 0 }
+
+pub fn Finder.new() -> Finder { Finder {} }
+
+// Returns the offset after the math whose dollars begin at `at`, if they begin any. Its block runs
+// from `start` to the end of `text`, and `page` is the whole page as it's written.
+pub fn Finder.end(edit self, text: [u8], page: [u8], start: Int, at: Int) -> Int? {
+  if text.get(at + 1) == '$' { return display_end(text, page, at) }
+  if at < @mathless_end or not is_opener(text, start, at) { return none }
+  end = inline_end(text, at)
+  if end is none { @mathless_end = at + text[at..].find_or_end('\n') }
+  end
+}
+
 // Returns true if the single dollar at `at` may begin math, in a block that begins at `start`.
-pub fn is_opener(text: [u8], start: Int, at: Int) -> Bool {
+fn is_opener(text: [u8], start: Int, at: Int) -> Bool {
   (at == start or text[at - 1].is_space() or text[at - 1] == '(')
     and text.get(at + 1) is some(next)
     and not next.is_space()
 }
 
 // Returns the offset after the single dollar that closes the one at `start`, on the same line.
-pub fn inline_end(text: [u8], start: Int) -> Int? {
+fn inline_end(text: [u8], start: Int) -> Int? {
   var at = start + 1
   while at < text.size and text[at] != '\n' {
     next = step(text, at)
@@ -32,9 +47,8 @@ fn starts_word(text: [u8], at: Int) -> Bool {
   text.decode_char(at) is some((c, _)) and (unicode.is_letter(c) or unicode.is_digit(c))
 }
 
-// Returns the offset after the `$$` that closes the one at `start`. `text` is as far as the end of
-// its block, and `page` is the whole page as it's written.
-pub fn display_end(text: [u8], page: [u8], start: Int) -> Int? {
+// Returns the offset after the `$$` that closes the one at `start`.
+fn display_end(text: [u8], page: [u8], start: Int) -> Int? {
   var at = start + 2
   while at < text.size {
     if text[at..].starts_with("$$") { return at + 2 }

@@ -1,7 +1,6 @@
 // A page as the rest of the program sees it: sections, with their wording, anchors and links.
 import unicode
 import ./blocks { Block }
-import ./expressions
 import ./inlines { Context, Inlines, Link, Position }
 import ./labels
 import ./link_syntax
@@ -54,8 +53,7 @@ pub fn parse(take bytes: List<u8>, dialect: Dialect) -> Page {
     if block.kind is :definition(definition) { defined.add(definition.label) }
   }
 
-  comment_ends: List<Int> = if dialect is :mdx { expressions.comment_ends(bytes) } else { [] }
-  context = Context { page: bytes, dialect, defined, comment_ends }
+  context = Context { page: bytes, syntax: take layout.syntax, defined }
   var builder = Builder {}
   for block in layout.blocks { builder.add_block(block, layout.text, context) }
 

@@ -59,7 +59,9 @@ table Piece  | text: Str {
   anchor_end | "</a>"
   picture    | "<img alt=e src=f>"
   unfinished | "<A to='g' h=\{"
+  expression | "\{"
   brace      | "}"
+  export     | "\nexport "
   tag_end    | " src=i>"
   apostrophe | "'"
   dollar     | "$"

@@ -1,7 +1,7 @@
 // Reads the HTML that Markdown may contain.
-import ./expressions
 import ./link_syntax { Site, spaces }
 import ./names { Dialect }
+import ./scripts { Scripts }
 
 pub data Attribute { name: Text, value: Site }
 
@@ -11,9 +11,11 @@ pub data Tag {
   role: Role = :whole,
   is_opaque: Bool = false,  // it's a comment, a script or the like
   attributes: List<Attribute> = [],
-  nested: List<Int> = [],  // where other tags may begin, inside this one's expressions
   end: Int,
 }
+
+// How a page's tags are read. Only in MDX does it have any scripts.
+pub data Syntax { dialect: Dialect, scripts: Scripts = Scripts() }
 
 pub type Role = opening | closing | whole
 
@@ -58,46 +60,45 @@ pub fn block_end(
   text: [u8],
   start: Int,
   end: Int,
-  dialect: Dialect,
+  syntax: Syntax,
   interrupts_paragraph: Bool,
 ) -> BlockEnd? {
   line = text[start..end]
   if not line.starts_with("<") { return none }
-  if opaque_end(text, start, dialect) is some(closer) { return :text(closer) }
-  (name, name_end) = try read_name(line, 0, dialect)
+  if opaque_end(text, start, syntax) is some(closer) { return :text(closer) }
+  (name, name_end) = try read_name(line, 0, syntax.dialect)
   if line.get(name_end) is some(next) and next is not ' ' | '\t' | '>' | '/' { return none }
-  if opens(text, start, "pre", dialect) { return :text("</pre>") }
-  if dialect is :mdx {
-    return if line.ends_with(">") or read(line, 0, dialect) is none { :bracket } else { none }
+  if opens(text, start, "pre", syntax) { return :text("</pre>") }
+  tag_end = read(text[..end], start, syntax)?.end
+  if syntax.dialect is :mdx {
+    return if line.ends_with(">") or tag_end is none { :bracket } else { none }
   }
 
-  is_alone = read(line, 0, dialect)?.end == line.size
+  is_alone = tag_end == end
   if block_names.has(name) or (is_alone and not interrupts_paragraph) { :blank_line } else { none }
 }
 
 // Reads the tag whose `<` is at `start`.
-pub fn read(text: [u8], start: Int, dialect: Dialect) -> Tag? {
-  closer = opaque_end(text, start, dialect) else return read_element(text, start, dialect)
+pub fn read(text: [u8], start: Int, syntax: Syntax) -> Tag? {
+  closer = opaque_end(text, start, syntax) else return read_element(text, start, syntax)
   end = start + try find_end(text[start..], closer)
-  opening = read_element(text[..end], start, dialect) else Tag { end }
+  opening = read_element(text[..end], start, syntax) else Tag { end }
   Tag { ..opening, role: :whole, is_opaque: true, end }
 }
 
 // Like `read`, but not for a comment, and a script's tag ends where any other would.
-pub fn read_element(text: [u8], start: Int, dialect: Dialect) -> Tag? {
-  (name, name_end) = try read_name(text, start, dialect)
+pub fn read_element(text: [u8], start: Int, syntax: Syntax) -> Tag? {
+  (name, name_end) = try read_name(text, start, syntax.dialect)
   role: Role = if text[start + 1] == '/' { :closing } else { :opening }
-  var attributes = List<Attribute>(), nested = List<Int>(), at = name_end
+  var attributes = List<Attribute>(), at = name_end
   loop {
     next = text.skip(at, spaces)
-    if text[next..].starts_with(">") {
-      return Tag { name, role, attributes, nested, end: next + 1 }
-    }
+    if text[next..].starts_with(">") { return Tag { name, role, attributes, end: next + 1 } }
 
-    if text[next..].starts_with("/>") { return Tag { name, attributes, nested, end: next + 2 } }
+    if text[next..].starts_with("/>") { return Tag { name, attributes, end: next + 2 } }
     if next == at { return none }
 
-    if pass_expression(text, next, dialect, edit nested) is some(end) {
+    if expression_end(text, next, syntax) is some(end) {
       at = end
       continue
     }
@@ -107,7 +108,7 @@ pub fn read_element(text: [u8], start: Int, dialect: Dialect) -> Tag? {
     equals = text.skip(at, spaces)
     if text.get(equals) != '=' { continue }
     value_at = text.skip(equals + 1, spaces)
-    if pass_expression(text, value_at, dialect, edit nested) is some(end) {
+    if expression_end(text, value_at, syntax) is some(end) {
       at = end
     } else {
       (value, end) = try read_value(text, value_at)
@@ -117,12 +118,11 @@ pub fn read_element(text: [u8], start: Int, dialect: Dialect) -> Tag? {
   }
 }
 
-// If an expression begins at `start`, adds its tags to `nested`, and returns where it ends.
-fn pass_expression(text: [u8], start: Int, dialect: Dialect, edit nested: List<Int>) -> Int? {
-  if dialect is not :mdx or text.get(start) != '{' { return none }
-  found = try expressions.read(text, start)
-  nested.extend(found.tags)
-  found.end
+// If an expression begins at `start`, and ends within `text`, returns where.
+fn expression_end(text: [u8], start: Int, syntax: Syntax) -> Int? {
+  if text.get(start) != '{' { return none }
+  end = try syntax.scripts.braces_end(start)
+  if end <= text.size { end } else { none }
 }
 
 // If a tag such as `<h2>` or `</h2>` begins at `start`, returns its level.
@@ -142,10 +142,10 @@ pub fn find_end(text: [u8], closer: Str) -> Int? {
 }
 
 // If a comment, a script or the like begins at `start`, returns what will end that.
-pub fn opaque_end(text: [u8], start: Int, dialect: Dialect) -> Text? {
+pub fn opaque_end(text: [u8], start: Int, syntax: Syntax) -> Text? {
   for (opener, closer) in opaque {
     if not text[start..].starts_with_no_case_ascii(opener) { continue }
-    if not opener[1].is_letter() or opens(text, start, opener[1..], dialect) { return closer }
+    if not opener[1].is_letter() or opens(text, start, opener[1..], syntax) { return closer }
   }
 
   none
@@ -153,10 +153,11 @@ pub fn opaque_end(text: [u8], start: Int, dialect: Dialect) -> Text? {
 
 // Returns true if the tag at `start` begins the contents of this HTML element. In MDX, a name with
 // a capital is a component's, and a tag that ends in `/>` has no contents.
-fn opens(text: [u8], start: Int, name: Str, dialect: Dialect) -> Bool {
+fn opens(text: [u8], start: Int, name: Str, syntax: Syntax) -> Bool {
+  dialect = syntax.dialect
   if text.get(start + 1) == '/' or read_name(text, start, dialect)?.0 != name { return false }
   dialect is :markdown
-    or (text[start + 1..].starts_with(name) and read_element(text, start, dialect)?.role != :whole)
+    or (text[start + 1..].starts_with(name) and read_element(text, start, syntax)?.role != :whole)
 }
 
 fn read_name(text: [u8], start: Int, dialect: Dialect) -> (Text, Int)? {

@@ -164,6 +164,8 @@ def check_awkward_pages():
     pieces += ["<h2>a</h2>", "[^a]: ", "$a ", "$a$ ", "$$\n\n", "- $$\n", "<a href=#>a", "[![a](#)"]
     pieces += ["[a]", "[[a][b]", "![a]"]
     mdx_pieces = ["{/* ", "{/*\n\n", "{/* a */}", "<a b={", "<a b={\n", "<a b={/*", "<a b={<c />} />"]
+    mdx_pieces += ["{", "{a}", "{`", "{//", "// {\n", '"{"\n', "{<a>", "a <!-- {", "<script a='"]
+    mdx_pieces += ["export (\n\n", "export /*\n\n", "{a}\nimport b\n\n", "` a\n", "<a>\\["]
     pages = [(piece, "md") for piece in pieces] + [(piece, "mdx") for piece in mdx_pieces]
     for number, (piece, extension) in enumerate(pages):
         text = piece * 200_000 + "x\n\n# Same\n"

@@ -882,3 +882,24 @@ test "JavaScript in MDX has no links or definitions, apart from its tags" with s
     """
   check_pruning("i.mdx", code + rest, code + rest.replace("g.md", "s/g.md"), expected)
 }
+
+test "a heading keeps its links if it keeps its id, as MkDocs writes that" with scenarios {
+  links = "[Install](g.md#install)\n[Billing](g.md#billing)\n[Accounts](g.md#accounts)\n"
+  check_run(
+    [
+      ("i.md", links),
+      ("g.md", "# Install\n\n{download}\n## Billing\n\n{invoices}\n## Accounts\n\n{password}"),
+    ],
+    [
+      ("i.md", links),
+      (
+        "g.md",
+        "# Setting up \{ #install }\n\n{download}\n## Paying \{: #billing .wide }\n\n{invoices}",
+      ),
+      ("a.md", "# Passwords \{ #reset }\n\n{password}"),
+    ],
+    [("i.md", links.replace("g.md#accounts", "a.md#reset"))],
+    0,
+    "docs/i.md:3: g.md#accounts -> a.md#reset\nMended 1 link in 1 page.\n",
+  )
+}

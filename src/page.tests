@@ -25,6 +25,33 @@ test "anchors that are written out" {
   expect anchors("# A\ntext <a id='a'></a> more") == "a "
 }
 
+// Something else that may be in a heading's braces.
+table Attribute | text: Str {
+  class         | ".wide"
+  pair          | "lang=en"
+  quoted        | `title="Issue #1, of 2"`
+  single        | "data-a='b #c'"
+  flag          | "data-search-exclude"
+}
+
+test "trailing braces give a heading their id, whatever else is in them" (
+  before: List<Attribute>,
+  after: List<Attribute>,
+  dialect: Dialect,
+) {
+  inside = (before.map(each => each.text) + ["#my_id"] + after.map(each => each.text)).join(" ")
+  braces = "\{{each("", " ", ":", ": ")}{inside}{each("", " ")}}"
+  text = each("# A \{b} {braces}", "## A \{b}{braces} ##", "A \{b} {braces}\n===")
+  page = parse(copy text.bytes, dialect)
+  expect page.anchors.keys() == ["my_id"] and page.sections[1].heading.trim() == "A \{b}"
+}
+
+test "other braces are part of a heading's words" {
+  expect anchors("# GET /\{id}\n# A \{ #b } c\n# D `\{ #e }`") == "get-id a--b--c d--e-"
+  expect anchors("# A \{ color: #fff }\n# \{# b c #}\n# D \{ e='f #g' }")
+    == "a--color-fff- -b-c- d--ef-g-"
+}
+
 test "sections have their own wording, links and parents" {
   page = read("top\n# A\none [b](<b c.md>)\n### B\n```\n[c](c)\n```\n## C\n[d]: d\\_.md\n# D")
   expect page.title() == "a"

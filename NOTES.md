@@ -54,8 +54,10 @@ None.
   brackets, strings and comments. If one of those is never closed, it's up to the first blank line.
 - JavaScript has no Markdown links, definitions or headings. Its tags are read, unless they're in a
   string or a comment. For `--prune`, all of an MDX tag counts as JavaScript.
-- A heading's anchor is GitHub's, or the one in a trailing `{#id}`. A fragment may be in any case if
-  the anchor is in lower case. Paths are case-sensitive.
+- A heading's anchor is GitHub's, or the id in its trailing braces, as in `{#id}`, `{ #id }` or
+  `{: #id .wide key="a b" }`. Braces in code, with no `#id` or several, or with anything in them but
+  attributes, are part of its words.
+- A fragment may be in any case if the anchor is in lower case. Paths are case-sensitive.
 - `<h1>` to `<h6>` in an HTML block are headings too, except in an .mdx page.
 - A candidate scores the percentage of the old wording that it has, plus points for the same heading,
   name or page. It's convincing with half of the wording, or a quarter under the same heading.

@@ -1,6 +1,7 @@
 // A page as the rest of the program sees it: sections, with their wording, anchors and links.
 import unicode
 import ./blocks { Block }
+import ./heading_ids
 import ./inlines { Context, Inlines, Link, Position }
 import ./labels
 import ./link_syntax
@@ -121,12 +122,8 @@ fn Builder.add_block(edit self, block: Block, whole: [u8], context: Context) {
   match block.kind {
     :heading(level) => {
       shown = inlines.scan(text, block.start, context, @linkless_end, is_literal: true)
-      @add_heading(level, found, shown.wording)
-      @add_references(
-        found,
-        "",
-        makes_anchor: split_custom_id(found.wording.utf8_lossy()).1 is none,
-      )
+      has_id = @add_heading(level, found, shown.wording, ends_in_code: text.ends_with("`"))
+      @add_references(found, "", makes_anchor: not has_id)
     }
     :paragraph => {
       above: Text = @sections[@sections.size - 1].body.last_bytes(references.reach)
@@ -187,7 +184,7 @@ fn Builder.add_html(edit self, found: Inlines) {
   for heading in found.headings {
     @add_text(found.excerpt(at, heading.start))
     inside = found.excerpt(heading.start, heading.end)
-    @add_heading(heading.level, inside, inside.wording)
+    _ = @add_heading(heading.level, inside, inside.wording, ends_in_code: false)
     at = heading.end
   }
 
@@ -195,12 +192,20 @@ fn Builder.add_html(edit self, found: Inlines) {
   @add_links(found.links)
 }
 
-// The anchor is made from `shown`, which is the wording as a reader sees it.
-fn Builder.add_heading(edit self, level: Int, found: Inlines, shown: [u8]) {
+// The anchor is made from `shown`, which is the wording as a reader sees it. Returns true if the
+// heading has an id of its own instead.
+fn Builder.add_heading(
+  edit self,
+  level: Int,
+  found: Inlines,
+  shown: [u8],
+  ends_in_code: Bool,
+) -> Bool {
   wording = found.wording.utf8_lossy()
-  (heading, custom_id) = split_custom_id(wording)
-  title = if custom_id is some(id) { "{id}" } else { slug(shown.utf8_lossy()) }
-  var anchors: List<Text> = [if custom_id is none { @numbered(title) } else { title }]
+  custom = if ends_in_code { none } else { heading_ids.split(wording) }
+  heading: Str = custom?.0 else wording
+  title = if custom is some((_, id)) { "{id}" } else { slug(shown.utf8_lossy()) }
+  var anchors: List<Text> = [if custom is none { @numbered(title) } else { title }]
   anchors.extend(found.anchors.map(anchor => anchor.id))
 
   // An HTML anchor just above a heading is another name for it.
@@ -210,17 +215,11 @@ fn Builder.add_heading(edit self, level: Int, found: Inlines, shown: [u8]) {
   }
 
   @sections.push(Section { level, title, anchors, heading, links: found.links })
+  custom is not none
 }
 
 fn Section.is_bare_anchor(self) -> Bool {
   @level == anchor_level and @body.is_blank() and @links.is_empty()
-}
-
-// Splits a heading such as `Setting up {#setup}`.
-fn split_custom_id(wording: Str) -> (Str, Str?) {
-  (heading, some(rest)) = wording.cut_last_text("\{#") else return (wording, none)
-  id = rest.strip_suffix("}")?.trim() else return (wording, none)
-  if id.words().count() == 1 { (heading, id) } else { (wording, none) }
 }
 
 // Returns the anchor that GitHub gives to a heading.

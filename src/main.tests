@@ -903,3 +903,54 @@ test "a heading keeps its links if it keeps its id, as MkDocs writes that" with 
     "docs/i.md:3: g.md#accounts -> a.md#reset\nMended 1 link in 1 page.\n",
   )
 }
+
+fn figure(number: Int, caption: Str) -> Text {
+  picture = "<img src=\"https://example.com/{number}.png\">"
+  "<figure id=\"fig-{number}\">\n{picture}\n<figcaption>{caption}</figcaption>\n</figure>\n"
+}
+
+test "a link to an HTML anchor goes with the item or the figure that holds it" with scenarios {
+  links = """
+    [Installer](g.md#install)
+    [Invoices](g.md#billing)
+    [Figure 1](h.md#fig-1)
+    [Figure 2](h.md#fig-2)
+
+    """
+  first = "# Terms\n\n- {download.trim()} <a id=\"install\"></a>\n"
+  moved = "- {invoices.trim()} <a id=\"billing\"></a>\n"
+  last = "- {password.trim()} <a id=\"accounts\"></a>\n"
+  one = figure(1, "How the parts of one server fit together")
+  two = figure(2, "Where a request waits before it gets its answer")
+  rotation = "Logs are rotated weekly, and older ones get compressed to save room.\n"
+  seats = "Each team may invite as many guests as it has paid seats.\n"
+  before: Files = [
+    ("i.md", links),
+    ("g.md", first + moved + last),
+    ("h.md", "# Guide\n\n{backups}\n{one}\n{rotation}\n{two}\n{seats}"),
+  ]
+  after: Files = [
+    ("i.md", links),
+    ("g.md", first + last),
+    ("b.md", "# Money\n\n{moved}"),
+    ("h.md", "# Guide\n\n{backups}\n{rotation}\n{seats}"),
+    ("f.md", "# Figures\n\n{one}"),
+  ]
+  mended =
+    ("i.md", links.replace("g.md#billing", "b.md#billing").replace("h.md#fig-1", "f.md#fig-1"))
+  expected = """
+    docs/i.md:2: g.md#billing -> b.md#billing
+    docs/i.md:3: h.md#fig-1 -> f.md#fig-1
+    docs/i.md:4: h.md#fig-2 is left: it led to something that's gone
+    Mended 2 links in 1 page. Left 1 link for you to check.
+
+    """
+  check_run(before, after, [mended], 1, expected)
+
+  again = """
+    docs/i.md:4: h.md#fig-2 is left: it led to something that's gone
+    Mended 0 links in 0 pages. Left 1 link for you to check.
+
+    """
+  check_run(before, after[1..] + [mended], [], 1, again)
+}

@@ -1,0 +1,82 @@
+// Keeps, moves and deletes generated things that hold HTML anchors, and compares the report with
+// what's known to have become of each.
+import ./helpers { Files, mend_all, prose }
+
+// How a run of them is written. WORDS and ID are each one's own, and `@` is its anchor.
+table Form   | head: Str      | text: Str                                       | tail: Str {
+  opening    | ""             | "@WORDS\n\n"                                    | ""
+  closing    | ""             | "WORDS @\n\n"                                   | ""
+  middle     | ""             | "See @ WORDS\n\n"                               | ""
+  above      | ""             | "@\n\nWORDS\n\n"                                | ""
+  above_code | ""             | "@\n\n~~~\n---\nWORDS\n~~~\n\n***\n\nSo.\n\n"   | ""
+  shared     | ""             | "<a id='ID-a'></a>WORDS @<a id='ID-b'></a>\n\n" | ""
+  heading    | ""             | "## WORDS @\n"                                  | ""
+  item       | ""             | "- WORDS @\n"                                   | ""
+  long_item  | ""             | "1. WORDS\n\n   @\n"                            | ""
+  row        | "a | b\n-|-\n" | "WORDS | @\n"                                   | ""
+  picture    | ""             | "![](/ID.png) @\n\n"                            | ""
+  figure     | ""             | "<figure id='ID'>\n<figcaption>WORDS</figcaption>\n</figure>\n\n" | ""
+  image      | ""             | "<figure id='ID'>\n<img src='/ID.png'>\n</figure>\n\n" | ""
+  block      | ""             | "<div>\n<p>WORDS</p>\n@\n</div>\n\n"            | ""
+  html_item  | "<ul>\n"       | "<li>WORDS @</li>\n"                            | "</ul>\n"
+  html_row   | "<table>\n"    | "<tr><td><p>WORDS</p></td><td>@</td></tr>\n"    | "</table>\n"
+}
+
+type Fate = stays | moves | deleted
+
+// The new order is that of the ranks. If it `has_prose`, a paragraph that stays comes after it.
+data Thing { fate: Fate, rank: u8, words: Words, has_prose: Bool }
+type Words = Int where 1 <= it <= 12
+type Things = List<Thing> where 1 <= it.size <= 6
+
+// Returns a page with the things at these positions, and the prose of all those at `others`.
+fn page_of(form: Form, things: [Thing], order: [Int], shown: [Int]) -> Text {
+  var text = "{form.head}"
+  for at in order {
+    words = List.filled_by(things[at].words, word => "t{at}w{word}").join(" ")
+    own = form.text.replace("@", "<a id='ID'></a>").replace("ID", "id{at}").replace("WORDS", words)
+    if shown.has(at) { text.add(own) }
+    if things[at].has_prose { text.add("{form.tail}\n{prose("p{at}")}{form.head}") }
+  }
+
+  text + form.tail
+}
+
+test "a link stays, follows or is left, as its anchor and what holds that do" (
+  form: Form,
+  things: Things,
+  is_page_moved: Bool,
+) {
+  // The text below a heading is its own, and would go with it.
+  all: List<Thing> =
+    things.map(each => Thing { ..each, has_prose: each.has_prose and form is not :heading })
+  earlier_order = List.filled_by(all.size, at => at)
+  order = earlier_order.sorted_by(at => all[at].rank)
+  start = "# Terms\n\n{prose("a")}{prose("b")}{prose("c")}{prose("d")}{prose("e")}"
+  links = ("i.md", earlier_order.map(at => "[l{at}](g.md#id{at})\n").join(""))
+  home = if is_page_moved { "h.md" } else { "g.md" }
+  alone: List<Thing> = all.map(each => Thing { ..each, has_prose: false })
+  before: Files = [links, ("g.md", start + page_of(form, all, earlier_order, earlier_order))]
+  after: Files = [
+    links,
+    (home, start + page_of(form, all, order, order.filter(at => all[at].fate is :stays))),
+    (
+      "b.md",
+      "# Money\n\n" + page_of(form, alone, order, order.filter(at => all[at].fate is :moves)),
+    ),
+  ]
+
+  var expected = List<Text>()
+  for at, thing in all {
+    line = "docs/i.md:{at + 1}: g.md#id{at}"
+    match thing.fate {
+      :stays => if is_page_moved { expected.push("{line} -> h.md#id{at}") }
+      :moves => expected.push("{line} -> b.md#id{at}")
+      :deleted => expected.push("{line} is left: it led to something that's gone")
+    }
+  }
+
+  (mended, report) = mend_all(before, after)
+  expect report == expected
+  expect mend_all(before, mended) == (mended, expected.filter(line => line.ends_with("gone")))
+}

@@ -59,6 +59,15 @@ None.
   attributes, are part of its words.
 - A fragment may be in any case if the anchor is in lower case. Paths are case-sensitive.
 - `<h1>` to `<h6>` in an HTML block are headings too, except in an .mdx page.
+- An HTML anchor belongs to the heading, paragraph, list item, table row or HTML block that holds it.
+  That's the innermost one with words or a picture, and in an HTML block it may be an `<li>`, `<dt>`,
+  `<tr>`, `<figure>` or `<p>`. If there's none, it belongs to the next such thing, or block of code.
+  One that belongs to a heading is another name for that, and goes with its section.
+- A link to an HTML anchor goes where that id is still with its holder, however short: four fifths of
+  the earlier holder's wording is in the current one, or the other way around. A holder that's only
+  a picture is known by the file's name. Otherwise the holder's wording is followed like a section's,
+  but not to another earlier anchor's holder. If both were deleted, it's left as gone.
+- A heading that's replaced by an HTML anchor with its id keeps its links, and so does the reverse.
 - A candidate scores the percentage of the old wording that it has, plus points for the same heading,
   name or page. It's convincing with half of the wording, or a quarter under the same heading.
 - A section is also convincing if it's where its page went, and kept its heading or all its words.

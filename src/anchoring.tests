@@ -80,3 +80,72 @@ test "a link stays, follows or is left, as its anchor and what holds that do" (
   expect report == expected
   expect mend_all(before, mended) == (mended, expected.filter(line => line.ends_with("gone")))
 }
+
+const a = prose("a")
+const b = prose("b")
+const c = prose("c")
+const anchor = "<a id='x'></a>"
+
+// Returns what's said of a link to g.md#x, and of any other on these pages.
+fn report_on(before: Files, after: Files) -> Text {
+  link: Files = [("i.md", "[It](g.md#x)")]
+  mend_all(link + before, link + after).1.join("\n").trim_prefix("docs/i.md:1: g.md#x ")
+}
+
+test "a link stays with its anchor, even if the paragraph was split around that" {
+  (one, other) = (a.trim(), b.trim() + " " + c.trim())
+  before: Files = [("g.md", "# G\n{one} <a id='w'></a>{anchor} {other}")]
+  kept = each("{one} {anchor}", "{one} <a id='w'></a>\n\n{anchor} bw0 bw1")
+  expect report_on(before, [("g.md", "# G\n{kept}"), ("h.md", "# H\n{other}")]) == ""
+}
+
+test "an anchor isn't taken for one that another page had all along" {
+  holder = each("{anchor}Overview\n\n", "{anchor}![](/a.png)\n\n", anchor + c)
+  other = ("h.md", "# H\n{b}{b.replace("w", "v")}{holder}")
+  rest = "# G\n{a}{a.replace("w", "v")}"
+  expect report_on([("g.md", rest + holder), other], [("g.md", rest), other])
+    == "is left: it led to something that's gone"
+}
+
+test "an anchor that was dropped or renamed is followed by its holder's wording" {
+  before: Files = [("g.md", "# G\n{a}- {b.trim()} {anchor}\n\n{c}")]
+  expect report_on(before, [("g.md", "# G\n{a}{c}"), ("h.md", "# H\n{b}")]) == "-> h.md#h"
+  expect report_on(before, [("g.md", before[0].1.replace("'x'", "'y'"))]) == "-> g.md#y"
+}
+
+test "a heading and an anchor with its id can stand in for each other" {
+  heading = each("## X\n", "## Title {anchor}\n")
+  held = each("{anchor}**Title**\n\n", "{anchor}\n\nFirst, this.\n\n")
+  (one, other) = ("# G\nHello.\n\n{heading}{b}{c}", "# G\nHello.\n\n{held}{b}{c}")
+  (was, now) = each((one, other), (other, one))
+  expect report_on([("g.md", was)], [("g.md", now)]) == ""
+  expect report_on([("g.md", was)], [("h.md", now)]) == "-> h.md#x"
+}
+
+test "a renamed heading is followed, though anchors hold most of its text" {
+  text = "Terms:\n\n- {b.trim()} <a id='b'></a>\n- {c.trim()} <a id='c'></a>\n"
+  rest = "# G\n{a}{a.replace("w", "v")}{a.replace("w", "u")}"
+  expect report_on([("g.md", "{rest}## X\n{text}")], [("g.md", rest), ("h.md", "# H\n{text}")])
+    == "-> h.md#h"
+}
+
+test "the links in a holder go with it, and those around it with their own section" {
+  pictures: Files = [("a.png", "1"), ("d/a.png", "2")]
+  (holder, rest) = ("{b.trim()} ![In](a.png) {anchor}\n\n", "{c}![After](a.png)\n")
+  before: Files = pictures + [("g.md", "# G\n{a}{holder}{rest}")]
+  moved = mend_all(before, pictures + [("g.md", "# G\n{a}{rest}"), ("d/h.md", holder)])
+  expect moved.1 == ["docs/d/h.md:1: a.png -> ../a.png"]
+
+  whole = before[2].1
+  expect mend_all(before, pictures + [("d/g.md", whole)]).0[2].1
+    == whole.replace("a.png", "../a.png")
+}
+
+test "more anchors in one block than may share its wording are each followed" {
+  spans = List.filled_by(40, at => "<span id='s{at}'>w{at} v{at}</span>\n").join("")
+  moved = "<span id='x'>It moves.</span>\n"
+  before: Files = [("g.md", "# G\n{a}<div>\n{spans}{moved}")]
+  rest = ("g.md", "# G\n{a}<div>\n{spans}")
+  expect report_on(before, [rest, ("h.md", moved)]) == "-> h.md#x"
+  expect report_on(before, [rest]) == "is left: it led to something that's gone"
+}

@@ -13,8 +13,19 @@ pub type Kind =
   | html
   | definition(Definition)
 
-// `depth` is how many quotes and list items the block is inside.
-pub data Block { kind: Kind, start: Int, end: Int, depth: Int }
+pub data Block {
+  kind: Kind,
+  start: Int,
+  end: Int,
+  depth: Int,                   // how many quotes and list items it's inside
+  item: Int?,                   // where the list item that it's right inside begins
+  is_later_cell: Bool = false,  // it's in the same table row as the block before it
+}
+
+// Returns true if the block is more of the table row or the code that's just above it.
+pub fn Block.continues(self, above: Block?) -> Bool {
+  @is_later_cell or (@kind is :code | :fenced and above?.kind == @kind)
+}
 
 // `text` is the page with its quote and list markers blanked out. So a block that spans several
 // lines is one slice of it, and every offset is also an offset in the page. `numbers` are those
@@ -24,7 +35,7 @@ pub data Layout { text: List<u8>, blocks: List<Block>, numbers: List<Int>, synta
 // All that a page shows, before its inline markup is read: each block's kind, depth and text.
 pub data Shape { blocks: List<(Kind, Int, List<u8>)>, numbers: List<Int> }
 
-type Container = quote | item(width: Int, number: Int?)
+type Container = quote | item(width: Int, number: Int?, start: Int)
 
 // What the next line may continue.
 type Open =
@@ -119,7 +130,8 @@ fn Line.skip_marker(edit self, edit text: List<u8>, size: Int) {
 }
 
 fn Parser.add(edit self, kind: Kind, start: Int, end: Int) {
-  @blocks.push(Block { kind, start, end, depth: @containers.size })
+  item = if @containers.last() is some(:item(_, _, at)) { some(at) } else { none }
+  @blocks.push(Block { kind, start, end, depth: @containers.size, item })
 }
 
 fn Parser.read_line(edit self, whole: Line) {
@@ -163,7 +175,7 @@ fn Parser.read_line(edit self, whole: Line) {
   if is_row {
     @add_cells(line.at, line.end)
   } else if line.is_blank() {
-    @open = if opened.last() is some(:item(_, _)) { :empty_item } else { :nothing }
+    @open = if opened.last() is some(:item(_, _, _)) { :empty_item } else { :nothing }
   } else {
     @begin_block(line)
   }
@@ -177,10 +189,10 @@ fn Parser.continue_containers(edit self, edit line: Line) -> Int {
         if line.is_blank() or line.is_code() or @text[line.at] != '>' { return depth }
         line.skip_marker(edit @text, 1)
       }
-      :item(_, _) if line.is_blank() => {
+      :item(_, _, _) if line.is_blank() => {
         if @open is :empty_item and depth == @containers.size - 1 { return depth }
       }
-      :item(width, _) => {
+      :item(width, _, _) => {
         if line.indent() < width { return depth }
         line.margin += width
       }
@@ -212,7 +224,7 @@ fn Parser.open_containers(
     if footnote_marker_size(@text[line.at..line.end]) is some(length) {
       line.skip_marker(edit @text, length)
       line.margin = line.column
-      opened.push(:item(code_indent, none))
+      opened.push(:item(code_indent, none, line.at))
       continue
     }
 
@@ -226,7 +238,7 @@ fn Parser.open_containers(
     line.skip_marker(edit @text, size)
     is_padded = not line.is_blank() and not line.is_code()
     line.margin = if is_padded { line.column } else { marker_end + 1 }
-    opened.push(:item(line.margin - outer_margin, number))
+    opened.push(:item(line.margin - outer_margin, number, line.at))
   }
 
   opened
@@ -235,7 +247,7 @@ fn Parser.open_containers(
 // A list counts on from its first item, whatever is written on the others. A bullet has no number.
 fn item_number(written: [u8], above: Container?) -> Int? {
   own = try written.to_int()
-  if above is some(:item(_, some(previous))) { previous + 1 } else { own }
+  if above is some(:item(_, some(previous), _)) { previous + 1 } else { own }
 }
 
 // Reads `[^name]:`. The footnote's later paragraphs are indented as code would be.
@@ -355,7 +367,7 @@ fn Parser.begin_block(edit self, line: Line) {
   } else if is_callout(rest) {
     @open = :nothing
     @add(:paragraph, line.at, line.end)
-    @containers.push(:item(code_indent, none))
+    @containers.push(:item(code_indent, none, line.at))
   } else if is_rule(rest) {
     @open = :nothing
   } else {
@@ -444,6 +456,7 @@ fn Parser.close_paragraph(edit self) {
 
 // Each cell is a paragraph, so that a stray backtick or bracket doesn't reach into the next.
 fn Parser.add_cells(edit self, start: Int, end: Int) {
+  first = @blocks.size
   var cell_start = start
   for at in start..end {
     if is_bar(@text, at) {
@@ -453,6 +466,7 @@ fn Parser.add_cells(edit self, start: Int, end: Int) {
   }
 
   @add(:paragraph, cell_start, end)
+  for edit cell in @blocks[first + 1..] { cell.is_later_cell = true }
 }
 
 // MkDocs indents the text of its notes and tabs, which CommonMark would take for code.

@@ -19,11 +19,12 @@ pub type CueKind =
   | closing(name: Text)
   | image(description: Text)
 
-// How much wording, and how many anchors, come before some point in a block.
-pub data Position { wording: Int = 0, anchors: Int = 0 }
+// How much of each of these comes before some point in a block.
+pub data Position { wording: Int = 0, anchors: Int = 0, links: Int = 0, pictures: Int = 0 }
 
-// An element from `<h1>` to `<h6>`.
-pub data Heading { level: Int, start: Position, end: Position }
+// A stretch of an HTML block, such as a list item or a row, which stops at `end`. It has a `level`
+// if it's an element from `<h1>` to `<h6>`.
+pub data Part { end: Position, level: Int? = none }
 
 // `wording` keeps some markup, but only as punctuation that no anchor or word would include. It
 // has each reference as if it were a link, so that losing or restoring a definition moves no score.
@@ -33,21 +34,34 @@ pub data Inlines {
   references: List<Reference> = [],
   other_labels: List<Text> = [],  // in use, but not by any of `references`
   anchors: List<Anchor> = [],
-  headings: List<Heading> = [],
+  pictures: Int = 0,
+  parts: List<Part> = [],  // only in an HTML block
   cues: List<Cue> = [],
   linkless_end: Int = 0,  // of the latest math or comment, which may run on into later blocks
 }
 
-pub fn Inlines.end(self) -> Position { Position { wording: @wording.size, anchors: @anchors.size } }
+pub fn Inlines.end(self) -> Position {
+  Position {
+    wording: @wording.size,
+    anchors: @anchors.size,
+    links: @links.size,
+    pictures: @pictures,
+  }
+}
 
-// Returns the wording and the anchors between two points.
+// Returns the wording, the anchors, the links and the pictures between two points.
 pub fn Inlines.excerpt(self, start: Position, end: Position) -> Inlines {
   anchors = @anchors[start.anchors..end.anchors].map(anchor => Anchor {
     ..anchor,
     wording_at: anchor.wording_at - start.wording,
   })
 
-  Inlines { wording: @wording[start.wording..end.wording], anchors }
+  Inlines {
+    wording: @wording[start.wording..end.wording],
+    anchors,
+    links: @links[start.links..end.links],
+    pictures: end.pictures - start.pictures,
+  }
 }
 
 // A `[` or `![` that hasn't been closed. Its label begins at `at`, and at `wording_at` in the
@@ -119,7 +133,7 @@ pub fn scan(
 // Reads an HTML block, in which Markdown's syntax is shown as it's written.
 pub fn scan_html(text: [u8], start: Int, context: Context, linkless_end: Int) -> Inlines {
   var scanner = Scanner { text, at: start, context, found: Inlines { linkless_end } }
-  var heading_start: Position? = none
+  var divider = Divider {}
   while scanner.at < text.size {
     if context.syntax.scripts.around(scanner.at) is some(script) {
       if not script.is_comment {
@@ -130,13 +144,8 @@ pub fn scan_html(text: [u8], start: Int, context: Context, linkless_end: Int) ->
       scanner.found.linkless_end = script.end
     }
 
-    if tags.heading_level(text, scanner.at) is some(level) {
-      here = scanner.found.end()
-      if text[scanner.at + 1] != '/' {
-        heading_start = here
-      } else if heading_start.take() is some(opened) {
-        scanner.found.headings.push(Heading { level, start: opened, end: here })
-      }
+    if tags.name_at(text, scanner.at) is some(name) {
+      divider.pass_tag(name, is_closing: text[scanner.at + 1] == '/', scanner.found.end())
     }
 
     links = scanner.found.links.size
@@ -151,7 +160,28 @@ pub fn scan_html(text: [u8], start: Int, context: Context, linkless_end: Int) ->
     if is_linkless { scanner.found.links.truncate(links) }
   }
 
+  scanner.found.parts = divider.parts + [Part { end: scanner.found.end() }]
   scanner.found
+}
+
+// Divides an HTML block into its parts. `depth` is how many items, rows and figures are open.
+type Divider { parts: List<Part> = [], heading_start: Position? = none, depth: Int = 0 }
+
+fn Divider.pass_tag(edit self, name: Str, is_closing: Bool, here: Position) {
+  if tags.heading_level(name) is some(level) {
+    if not is_closing {
+      @heading_start = here
+    } else if @heading_start.take() is some(start) {
+      @parts.extend([Part { end: start }, Part { end: here, level }])
+    }
+  } else if @heading_start is none {
+    is_whole = name is "li" | "dt" | "tr" | "figure"
+    if is_whole {
+      @depth += if is_closing { -1 } else { 1 }
+    }
+
+    if is_whole or (name == "p" and @depth <= 0) { @parts.push(Part { end: here }) }
+  }
 }
 
 fn Scanner.read_markdown(edit self) {
@@ -264,7 +294,14 @@ fn Scanner.add_tag(edit self, tag: Tag) {
   @add_attributes(tag)
   if not tag.is_opaque { @add_nested(tag, first_link) }
   @add_cues(tag)
+  if is_picture(tag) { @found.pictures += 1 }
   @at = tag.end
+}
+
+fn is_picture(tag: Tag) -> Bool {
+  tag.role is not :closing
+    and not tag.is_opaque
+    and (tag.name is "img" | "image" | "svg" or tag.attributes.any(each => each.name == "src"))
 }
 
 // Puts the links in a tag's expressions in order among its own, which begin at `first_link`.
@@ -427,6 +464,7 @@ fn Scanner.hide_description(edit self, opener: Opener) {
   description = @label_from(opener)
   @hide_from(opener.wording_at, opener.cues)
   @add_cue(:image(description))
+  @found.pictures += 1
   while @found.anchors.last() is some(last) and last.wording_at >= opener.wording_at {
     _ = @found.anchors.pop()
   }

@@ -13,6 +13,7 @@ pub data Lead {
   has_same_heading: Bool = false,
   is_at_home: Bool = false,         // it's a section on the page where its own page went
   holds_subsections: Bool = false,  // its text has that of the earlier section's subsections
+  is_together: Bool = false,        // it has the same HTML anchor, with what held that
   bonus: Int = 0,                   // the points for all but wording
   is_taken: Bool = false,           // another earlier passage accounts for whatever they share
 }

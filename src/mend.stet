@@ -113,7 +113,7 @@ pub fn plan(
   repairs
 }
 
-// Judges each link on the page, apart from the `unused` definitions.
+// Judges each link on the page, apart from the `unused` definitions. The findings are in order.
 fn examine(survey: Survey, path: Str, found: Page, unused: [Removal]) -> List<Finding> {
   proved require survey.is_sound()
   claim misses_nothing(survey.current, path, found, result, unused)
@@ -147,7 +147,7 @@ fn examine(survey: Survey, path: Str, found: Page, unused: [Removal]) -> List<Fi
     }
   }
 
-  findings
+  findings.sorted_by(finding => finding.site.start)
 }
 
 fn retarget(path: Str, found: Page, findings: [Finding]) -> Repair {

@@ -2,6 +2,8 @@
 import ./choice { Candidate }
 import ./drift { Trail }
 import ./file_moves
+import ./names
+import ./page { Page, Section, anchor_level }
 import ./page_moves { PageMove }
 import ./section_moves
 import ./tree { Place, Tree }
@@ -108,14 +110,27 @@ pub fn Moves.has_drifted(self, was: Place, here: Place) -> Bool {
 
 fn read_passages(edit book: Phrasebook, docs: Tree) -> Passages {
   var passages = Passages {}
-  for _, page in docs.pages {
-    bodies = page.sections.map(section => book.read(section.body))
-    headings = page.sections.map(section => book.read(section.heading))
+  for _, found in docs.pages {
+    var bodies = found.sections.map(section => book.read(section.body))
+    headings = found.sections.map(section => book.read(section.heading))
     passages.pages.push(wording.union(headings + bodies))
+    for at, section in found.sections {
+      if section.level == anchor_level and bodies[at].is_empty() {
+        bodies[at] = book.read(file_names(found, section))
+      }
+    }
+
     passages.sections.append(bodies)
   }
 
   passages
+}
+
+// An anchor's holder that's only a picture is known by that file's name, as if it were one word.
+fn file_names(found: Page, section: Section) -> Text {
+  section.links
+    .map(link => wording.split_words(names.name_of(found.url(link).utf8_lossy())).join(""))
+    .join(" ")
 }
 
 fn page_candidates(move: PageMove, paths: [Text]) -> List<Candidate> {

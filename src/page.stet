@@ -2,18 +2,21 @@
 import unicode
 import ./blocks { Block }
 import ./heading_ids
+import ./holders { Extent, Holder }
 import ./inlines { Context, Inlines, Link, Position }
 import ./labels
 import ./link_syntax
 import ./names { Dialect }
 import ./references { Definition, Paragraph, Reference }
+import ./wording { has_words }
 
-// A heading and the text up to the next one. An HTML anchor in the text begins a section too, below
-// every level of heading. A page's first section is whatever comes before any of those.
+// A heading and the text up to the next one. An HTML anchor in the text, with what holds it, is a
+// section too, below every level of heading. A page's first section is whatever comes before those.
 pub data Section {
   level: Int = 0,
   title: Text = "",          // the heading, in the form of an anchor
   anchors: List<Text> = [],  // the one to use in a new link comes first
+  ids: List<Text> = [],      // those of its anchors that are written in HTML
   parent: Int? = none,
   heading: Text = "",
   body: Text = "",
@@ -32,10 +35,12 @@ pub data Page {
   other_labels: List<Text>,            // used outside `paragraphs`, as in text that isn't read
 }
 
-const anchor_level = 7
+pub const anchor_level = 7
 
 type Builder {
-  sections: List<Section> = [Section {}],
+  sections: List<Section> = [],
+  section: Section = Section {},  // the one that's being read
+  holders: List<Holder> = [],     // in that, beginning with its heading
   slug_uses: Map<Text, Int> = Map(),
   labels: labels.Reader = labels.Reader(),
   linkless_end: Int = 0,
@@ -56,8 +61,12 @@ pub fn parse(take bytes: List<u8>, dialect: Dialect) -> Page {
 
   context = Context { page: bytes, syntax: take layout.syntax, defined }
   var builder = Builder {}
-  for block in layout.blocks { builder.add_block(block, layout.text, context) }
+  for at, block in layout.blocks {
+    if not block.continues(layout.blocks.get(at - 1)) { builder.begin_holder(block) }
+    builder.add_block(block, layout.text, context)
+  }
 
+  _ = builder.end_section()
   var sections = take builder.sections
   set_labels(edit sections, builder.labels)
   set_parents(edit sections)
@@ -79,7 +88,10 @@ pub fn Page.title(self) -> Str {
   @sections.first_where(section => 0 < section.level < anchor_level)?.title else ""
 }
 
-pub fn Page.links(self) -> List<Link> { @sections.flat_map(section => section.links) }
+// Returns the links in the page's order, which isn't its sections' if any is an HTML anchor's.
+pub fn Page.links(self) -> List<Link> {
+  @sections.flat_map(section => section.links).sorted_by(link => link.site.start)
+}
 
 pub fn Page.references(self) -> List<Reference> { @paragraphs.flat_map(each => each.references) }
 
@@ -126,11 +138,11 @@ fn Builder.add_block(edit self, block: Block, whole: [u8], context: Context) {
       @add_references(found, "", makes_anchor: not has_id)
     }
     :paragraph => {
-      above: Text = @sections[@sections.size - 1].body.last_bytes(references.reach)
+      above: Text = @section.body.last_bytes(references.reach)
       @add_text(found)
       @add_references(found, above, makes_anchor: false)
     }
-    :html => @add_html(found)
+    :html => @add_html(block, found)
     :code | :fenced => @add_wording(text[block.start..])
     :definition(_) if block.start < @linkless_end => {}
     :definition(definition) => @add_definition(Definition(text, block.start, definition))
@@ -141,9 +153,8 @@ fn Builder.add_block(edit self, block: Block, whole: [u8], context: Context) {
 
 fn Builder.add_references(edit self, found: Inlines, above: Str, makes_anchor: Bool) {
   if found.references.is_empty() { return }
-  section = @sections.size - 1
   @paragraphs.push(Paragraph {
-    section,
+    section: @sections.size,
     above,
     wording: found.wording,
     references: found.references,
@@ -152,7 +163,7 @@ fn Builder.add_references(edit self, found: Inlines, above: Str, makes_anchor: B
 }
 
 fn Builder.add_definition(edit self, take definition: Definition) {
-  @add_links([definition.link])
+  @section.links.push(definition.link)
   if @definitions.has(definition.link.label) {
     @repeats.push(definition)
   } else {
@@ -160,36 +171,62 @@ fn Builder.add_definition(edit self, take definition: Definition) {
   }
 }
 
-fn Builder.add_wording(edit self, wording: [u8]) {
-  @sections[@sections.size - 1].body.add("{wording.utf8_lossy()}\n")
+fn Builder.begin_holder(edit self, block: Block) {
+  start = Extent {
+    body: @section.body.size,
+    links: @section.links.size,
+    paragraphs: @paragraphs.size,
+  }
+
+  @holders.push(Holder { start, group: block.item else block.start })
 }
 
-fn Builder.add_links(edit self, links: [Link]) { @sections[@sections.size - 1].links.extend(links) }
+fn Builder.add_wording(edit self, wording: [u8]) {
+  text = wording.utf8_lossy()
+  @section.body.add("{text}\n")
+  edit holder = @holders[@holders.size - 1]
+  holder.has_content = holder.has_content or has_words(text)
+}
 
 fn Builder.add_text(edit self, found: Inlines) {
-  var at = 0
-  for anchor in found.anchors {
-    @add_wording(found.wording[at..anchor.wording_at])
-    @sections.push(Section { level: anchor_level, title: anchor.id, anchors: [anchor.id] })
-    at = anchor.wording_at
-  }
-
-  @add_wording(found.wording[at..])
-  @add_links(found.links)
+  @add_wording(found.wording)
+  @section.links.extend(found.links)
+  edit holder = @holders[@holders.size - 1]
+  holder.has_content = holder.has_content or found.pictures > 0
+  holder.ids.extend(found.anchors.map(anchor => anchor.id))
 }
 
-// An HTML block may have headings in it. Its links all count as part of the last section.
-fn Builder.add_html(edit self, found: Inlines) {
+fn Builder.add_html(edit self, block: Block, found: Inlines) {
   var at = Position {}
-  for heading in found.headings {
-    @add_text(found.excerpt(at, heading.start))
-    inside = found.excerpt(heading.start, heading.end)
-    _ = @add_heading(heading.level, inside, inside.wording, ends_in_code: false)
-    at = heading.end
+  for each in found.parts {
+    inside = found.excerpt(at, each.end)
+    @begin_holder(block)
+    if each.level is some(level) {
+      _ = @add_heading(level, inside, inside.wording, ends_in_code: false)
+    } else {
+      @add_text(inside)
+    }
+
+    at = each.end
+  }
+}
+
+// Ends the section that's being read. If a heading comes next, `below` is its holder, and this
+// returns the HTML anchors above it that are other names for it.
+fn Builder.end_section(edit self, below: Holder? = none) -> List<Text> {
+  var held = replace(edit @holders, [])
+  if below is some(heading) { held.push(heading) }
+  holders.pass_on_bare_anchors(edit held)
+  ids: List<Text> = if below is not none and held.pop() is some(heading) { heading.ids } else { [] }
+
+  var section = replace(edit @section, Section {})
+  if section.level > 0 {
+    section.ids.append(replace(edit held[0].ids, []))
+    section.anchors.extend(section.ids)
   }
 
-  @add_text(found.excerpt(at, found.end()))
-  @add_links(found.links)
+  @sections.append(holders.split_off(section, held, edit @paragraphs))
+  ids
 }
 
 // The anchor is made from `shown`, which is the wording as a reader sees it. Returns true if the
@@ -205,21 +242,15 @@ fn Builder.add_heading(
   custom = if ends_in_code { none } else { heading_ids.split(wording) }
   heading: Str = custom?.0 else wording
   title = if custom is some((_, id)) { "{id}" } else { slug(shown.utf8_lossy()) }
-  var anchors: List<Text> = [if custom is none { @numbered(title) } else { title }]
-  anchors.extend(found.anchors.map(anchor => anchor.id))
+  anchors: List<Text> = [if custom is none { @numbered(title) } else { title }]
 
-  // An HTML anchor just above a heading is another name for it.
-  while @sections[@sections.size - 1].is_bare_anchor() {
-    anchors.extend(@sections[@sections.size - 1].anchors)
-    @sections.truncate(@sections.size - 1)
-  }
-
-  @sections.push(Section { level, title, anchors, heading, links: found.links })
+  own = @holders.pop() else panic("each block begins a holder")
+  above = @end_section(Holder { ..own, has_content: true })
+  ids = found.anchors.map(anchor => anchor.id) + above
+  @section = Section { level, title, anchors, ids, heading, links: found.links }
+  start = Extent { paragraphs: @paragraphs.size }
+  @holders = [Holder { start, group: own.group, has_content: true }]
   custom is not none
-}
-
-fn Section.is_bare_anchor(self) -> Bool {
-  @level == anchor_level and @body.is_blank() and @links.is_empty()
 }
 
 // Returns the anchor that GitHub gives to a heading.

@@ -25,6 +25,26 @@ test "anchors that are written out" {
   expect anchors("# A\ntext <a id='a'></a> more") == "a "
 }
 
+// Shows the wording of each HTML anchor's section.
+fn held(text: Str) -> Text {
+  sections = read(text.replace("@", "<a id=x></a>")).sections.filter(each => each.level == 7)
+  sections.map(each => each.body.words().list().join(" ")).join("; ")
+}
+
+test held {
+  "a\n\nb @ c\n\nd"                     => "b c"
+  "a\n\n@\n\n* * *\n\nb\n\nc"           => "b"
+  "a\n\n@\n\n    b\n    c\n\nd"         => "b c"
+  "a|b\n-|-\nc|@\nd|e"                  => "c"
+  "- a\n- @\n- b"                       => "b"
+  "- a\n  - b\n\n  @\n- c"              => "b"
+  "- a\n\n  @\n\n  b\n- c"              => "b"
+  "![a](b) @\n\nc"                      => "!["
+  "<div>a<img src=b>\n@</div>\n\nc"     => "a"
+  "<dl><dt>a@</dt><dt id=y>b</dt></dl>" => "a; b"
+  "<p>a</p>@<h2>b</h2>@\n\nc"           => ""
+}
+
 // Something else that may be in a heading's braces.
 table Attribute | text: Str {
   class         | ".wide"
@@ -106,7 +126,7 @@ test "any page is read, and its links are in order and apart" (
 ) {
   page = parse(pieces.map(piece => piece.text).join("").into_bytes(), dialect)
   var end = 0
-  for link in page.sections.flat_map(section => section.links) {
+  for link in page.links() {
     expect end <= link.site.start <= link.site.end <= page.bytes.size
     end = link.site.end
   }

@@ -1,10 +1,13 @@
 // Works out where each section of the earlier copy went.
+part anchor_moves
+
 import ./choice { Candidate }
 import ./drift { Sighting, Trail }
 import ./leads { Lead, Owners, convincing_share, notable_share }
+import ./page { Section, anchor_level }
 import ./page_moves { PageMove }
 import ./tree { Place, Tree }
-import ./wording { Comparison, Percent, Span, max_repeats }
+import ./wording { Comparison, Percent, Span, has_phrase, max_repeats }
 
 // The points for the same heading, and the most for being where the rest of the page went.
 const heading_bonus = 35
@@ -19,10 +22,20 @@ type Outline {
   page_starts: List<Int> = [0],
   by_title: Map<Text, List<Int>> = Map(),
   by_page_and_title: Map<(Int, Text), List<Int>> = Map(),
+  by_id: Map<Text, List<Int>> = Map(),
 }
 
 // A section's subsections, at any depth, come between it and `end`.
-type Entry { place: Place, page: Int, title: Text, parent: Int?, end: Int, has_body: Bool }
+type Entry {
+  place: Place,
+  page: Int,
+  title: Text,
+  ids: List<Text>,
+  parent: Int?,
+  end: Int,
+  has_body: Bool,
+  is_held: Bool,  // it's an HTML anchor and what holds it
+}
 
 // Where an earlier page went. `twin` is the page that it became, if that has the very same
 // headings.
@@ -43,8 +56,10 @@ pub fn find(earlier: Tree, current: Tree, pages: [PageMove], compared: Compariso
   matcher = Matcher { before, after, homes }
 
   all_leads = List.filled_by(matcher.before.entries.size, from => {
-    leads.gather(compared, from, matcher.namesakes(from)).map(lead => {
-      matcher.weigh(from, matcher.credit_unchanged(from, lead, compared))
+    bearers = matcher.id_bearers(from).filter(to => matcher.is_together(from, to, compared))
+    leads.gather(compared, from, matcher.namesakes(from) + bearers).map(lead => {
+      weighed = matcher.weigh(from, matcher.credit_unchanged(from, lead, compared))
+      matcher.credit_anchor(from, weighed, compared)
     })
   })
 
@@ -89,11 +104,14 @@ fn outline_of(docs: Tree) -> Outline {
         place: tree.place_of(path, found, at),
         page,
         title: section.title,
+        ids: section.ids,
         parent: section.parent.map(parent => start + parent),
         end: start + at + 1,
-        has_body: not section.body.is_blank(),
+        has_body: has_body(found.sections[at..]),
+        is_held: section.level == anchor_level,
       })
 
+      for id in section.ids { outline.by_id.get_or_insert(id, []).push(start + at) }
       if section.title.is_empty() { continue }
       outline.by_title.get_or_insert(section.title, []).push(start + at)
       outline.by_page_and_title.get_or_insert((page, section.title), []).push(start + at)
@@ -108,6 +126,17 @@ fn outline_of(docs: Tree) -> Outline {
   }
 
   outline
+}
+
+// Returns false if the first section has no text, or most of that is held by HTML anchors.
+fn has_body(sections: [Section]) -> Bool {
+  var held = 0
+  for below in sections[1..] {
+    if sections[0].level == anchor_level or below.level != anchor_level { break }
+    held += below.body.trim().size
+  }
+
+  sections[0].body.trim().size > held
 }
 
 fn Outline.with_subsections(self, section: Int) -> Span {
@@ -238,7 +267,8 @@ fn Matcher.candidate(self, lead: Lead) -> Candidate {
 }
 
 fn Matcher.narrow(self, from: Int, take found: List<Lead>) -> List<Lead> {
-  if found.first_where(lead => @stays(from, lead)) is some(lead) { [lead] } else { found }
+  if found.first_where(lead => @stays(from, lead)) is some(lead) { return [lead] }
+  if @before.entries[from].is_held { narrow_anchor(found) } else { found }
 }
 
 // A section that's still at its address with most of its wording hasn't moved, even if it was

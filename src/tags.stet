@@ -125,10 +125,13 @@ fn expression_end(text: [u8], start: Int, syntax: Syntax) -> Int? {
   if end <= text.size { end } else { none }
 }
 
-// If a tag such as `<h2>` or `</h2>` begins at `start`, returns its level.
-pub fn heading_level(text: [u8], start: Int) -> Int? {
-  if text[start] != '<' { return none }
-  (name, _) = try read_name(text, start, :markdown)
+// Returns the name of the opening or closing tag that may begin at `start`.
+pub fn name_at(text: [u8], start: Int) -> Text? {
+  if text[start] == '<' { read_name(text, start, :markdown)?.0 } else { none }
+}
+
+// Returns the level of an element such as `h2`.
+pub fn heading_level(name: Str) -> Int? {
   if name is "h1" | "h2" | "h3" | "h4" | "h5" | "h6" { name[1..].to_int() } else { none }
 }
 

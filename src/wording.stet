@@ -68,11 +68,15 @@ pub fn union(passages: [Passage]) -> Passage {
   phrases
 }
 
+pub fn has_words(text: Str) -> Bool { text.chars.any(c => is_in_word(c)) }
+
+fn is_in_word(c: Char) -> Bool { unicode.is_letter(c) or unicode.is_digit(c) }
+
 // Chinese and Japanese have no spaces, so each of their characters counts as a word.
 pub fn split_words(text: Str) -> List<Str> {
   var words = List<Str>(), start = 0
   for (at, c) in unicode.char_indices(text) {
-    is_word_part = unicode.is_letter(c) or unicode.is_digit(c)
+    is_word_part = is_in_word(c)
     if is_word_part and unicode.char_width(c) < 2 { continue }
     if start < at { words.push(text[start..at]) }
     start = at + c.utf8_size()
@@ -173,13 +177,16 @@ pub fn Comparison.makes_up(self, from: Int, to: Int) -> Bool {
   2 * shared >= @current[to].size
 }
 
+pub fn Comparison.earlier_at(self, from: Int) -> [u32] { @earlier[from] }
+pub fn Comparison.current_at(self, to: Int) -> [u32] { @current[to] }
+
 pub fn Comparison.is_blank(self, from: Int) -> Bool { @earlier[from].is_empty() }
 
 pub fn Comparison.is_identical(self, from: Int, to: Int) -> Bool {
   not @is_blank(from) and @earlier[from] == @current[to]
 }
 
-fn has_phrase(passage: Passage, phrase: u32) -> Bool {
+pub fn has_phrase(passage: [u32], phrase: u32) -> Bool {
   passage.get(passage.partition_point(other => other < phrase)) == phrase
 }
 

@@ -1,0 +1,79 @@
+// An HTML anchor's id is written by hand. So where that's found again with what held it, it settles
+// where the anchor went, however few words those are.
+part of section_moves
+
+// Returns the current sections that have one of the earlier one's names as an HTML id.
+fn Matcher.id_bearers(self, from: Int) -> List<Int> {
+  entry = @before.entries[from]
+  var found = List<Int>()
+  if @after.by_id.is_empty() { return found }
+  for name in entry.ids + [entry.title] {
+    if @after.by_id.get(name) is some(bearers) and bearers.size <= max_repeats {
+      found.extend(bearers)
+    }
+  }
+
+  found
+}
+
+// Returns true if the two have the same anchor, and it's still with its wording. A heading that was
+// replaced by an HTML anchor, or the other way around, has most of that around the anchor's holder.
+fn Matcher.is_together(self, from: Int, to: Int, compared: Comparison) -> Bool {
+  (before, after) = (@before.entries[from], @after.entries[to])
+  if not (before.is_held and after.is_called(before.title))
+      and not (after.is_held and before.is_called(after.title)) {
+    return false
+  }
+
+  (was, now) = (compared.earlier_at(from), compared.current_at(to))
+  if not before.is_held {
+    return is_mostly_in(was, now, compared.current_at(@after.enclosing(to)))
+  }
+
+  if not after.is_held {
+    return is_mostly_in(now, was, compared.earlier_at(@before.enclosing(from)))
+  }
+
+  was.is_empty() or is_mostly_in(was, now) or is_mostly_in(now, was)
+}
+
+fn is_mostly_in(phrases: [u32], one: [u32], other: [u32] = []) -> Bool {
+  found = phrases.count(phrase => has_phrase(one, phrase) or has_phrase(other, phrase))
+  found > 0 and 100 * found >= drift.moved_portion * phrases.size
+}
+
+fn Entry.is_called(self, name: Str) -> Bool { @title == name or @ids.has(name) }
+
+// Returns the section whose text an anchor's holder is among.
+fn Outline.enclosing(self, section: Int) -> Int {
+  @entries[section].parent else @page_starts[@entries[section].page]
+}
+
+fn Matcher.credit_anchor(self, from: Int, lead: Lead, compared: Comparison) -> Lead {
+  (before, after) = (@before.entries[from], @after.entries[lead.to])
+  if @is_together(from, lead.to, compared) {
+    bonus = lead.bonus + if lead.has_same_heading { 0 } else { heading_bonus }
+    return Lead {
+      ..lead,
+      share: 100,
+      portion: 100,
+      has_same_heading: true,
+      is_together: true,
+      bonus,
+    }
+  }
+
+  // A heading that went to another page with its HTML anchor needs no wording, if it's unchanged.
+  is_carried = lead.has_same_heading
+    and not lead.is_at_home
+    and before.ids.any(id => after.ids.has(id))
+    and compared.earlier_at(from) == compared.current_at(lead.to)
+  if is_carried { Lead { ..lead, share: max(lead.share, convincing_share) } } else { lead }
+}
+
+// An anchor goes where it's still with its holder. Failing that it follows the holder's wording,
+// but not to a look-alike, even as a suggestion.
+fn narrow_anchor(found: [Lead]) -> List<Lead> {
+  own = found.filter(lead => not lead.is_taken)
+  if own.any(lead => lead.is_together) { own.filter(lead => lead.is_together) } else { own }
+}

@@ -954,3 +954,35 @@ test "a link to an HTML anchor goes with the item or the figure that holds it" w
     """
   check_run(before, after[1..] + [mended], [], 1, again)
 }
+
+const client = "# Client\n## Methods\n### connect\n{download}"
+const listen = "### listen\n{invoices}"
+const methods = "[Client methods](api.md#methods)\n[Server methods](api.md#methods-1)\n"
+
+test "a link to a deleted section isn't sent to a namesake that was there all along"
+    with scenarios {
+  links = ("i.md", "{methods}[What a backup returns](cli.md#returns-1)\n")
+  reset = "# Reset\n{password}## Returns\nNothing.\n"
+  before: Files = [
+    links,
+    ("api.md", "{client}# Server\n## Methods\n{listen}"),
+    ("cli.md", "{reset}# Backup\n{backups}## Returns\nNothing.\n"),
+  ]
+  expected = """
+    docs/i.md:2: api.md#methods-1 is left: it led to something that's gone
+    docs/i.md:3: cli.md#returns-1 is left: it led to something that's gone
+    Mended 0 links in 0 pages. Left 2 links for you to check.
+
+    """
+  check_run(before, [links, ("api.md", client), ("cli.md", reset)], [], 1, expected)
+}
+
+test "but it is if its subsections were moved under that" with scenarios {
+  check_run(
+    [("i.md", methods), ("api.md", "{client}# Server\n## Methods\n{listen}")],
+    [("i.md", methods), ("api.md", client + listen)],
+    [("i.md", methods.replace("methods-1", "methods"))],
+    0,
+    "docs/i.md:2: api.md#methods-1 -> api.md#methods\nMended 1 link in 1 page.\n",
+  )
+}

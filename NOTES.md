@@ -80,6 +80,10 @@ None.
   address.
 - A section that lost its heading is followed to the heading that its wording is now under, or to the
   top of that page. A link to a deleted section is left, and doesn't fall back to its page.
+- If several earlier sections had a current one's heading, it's the one that has most in common with
+  it: first the headings above it, then subsections, the very same text, the section before it and
+  last its anchor. Another is followed there only if its subsections, or wording that only it had,
+  went there too. Otherwise that one is gone, unless it's found elsewhere.
 - A heading that's kept keeps its links when its text is put under new subheadings.
 - A heading with no text of its own goes where its subsections went. If it was renamed, and they were
   renamed or folded in too, its links may be left.

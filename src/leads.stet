@@ -13,6 +13,7 @@ pub data Lead {
   has_same_heading: Bool = false,
   is_at_home: Bool = false,         // it's a section on the page where its own page went
   holds_subsections: Bool = false,  // its text has that of the earlier section's subsections
+  has_subsections: Bool = false,    // those went there, as its text or as its own subsections
   is_together: Bool = false,        // it has the same HTML anchor, with what held that
   bonus: Int = 0,                   // the points for all but wording
   is_taken: Bool = false,           // another earlier passage accounts for whatever they share
@@ -92,7 +93,8 @@ pub fn discount(
   compared: Comparison,
 ) -> List<Lead> {
   kept = leads.map(lead => {
-    if lead.holds_subsections { return lead }
+    is_merged = lead.has_subsections and lead.has_same_heading and compared.is_blank(from)
+    if lead.holds_subsections or is_merged { return lead }
     Owners { best, heaviest } = owners.get(lead.to) else return lead
     is_contested = best.from == from and lead.bonus < heaviest.lead.bonus + rival_bonus
     owner = if is_contested { heaviest } else { best }

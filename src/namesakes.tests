@@ -59,3 +59,30 @@ test "a link to a repeated heading follows its own chapter, or is left if that's
   expect report == expected
   expect mend_all(before, mended) == (mended, expected.filter(line => line.ends_with("gone")))
 }
+
+test "a section whose subsections went under its namesake is mended, and they keep their links" {
+  links = ("i.md", "[Server](api.md#methods-1) [Close](api.md#close-1)")
+  client = "# Client\n## Methods\n{each("", prose("i"))}### open\n{prose("a")}### close\nDone.\n"
+  moved = "### listen\n{prose("b")}### close\nDone.\n"
+  before: Files = [links, ("api.md", "{client}# Server\n## Methods\n{moved}")]
+  expect mend_all(before, [links, ("api.md", client + moved)]).1
+    == ["docs/i.md:1: api.md#methods-1 -> api.md#methods"]
+}
+
+test "a deleted section is gone even if most of its page is" {
+  links = ("i.md", "[Server](api.md#methods-1)")
+  client = "# Client\n## Methods\n### open\n{prose("a")}"
+  server = "# Server\n## Methods\n### listen\n{prose("b")}{prose("c")}"
+  expect mend_all([links, ("api.md", client + server)], [links, ("new.md", client)]).1
+    == ["docs/i.md:1: api.md#methods-1 is left: it led to something that's gone"]
+}
+
+test "namesakes under one heading are told apart by what little wording they have" {
+  links = ("i.md", "[One](api.md#returns) [Two](api.md#returns-1)")
+  (start, empty, short) = ("# API\n{prose("a")}", "## Returns\n", "## Returns\nNothing.\n")
+  other = "## Other\n"
+  before: Files = [links, ("api.md", start + short + empty)]
+  expect mend_all(before, [links, ("api.md", start + other + short + empty)]).1.is_empty()
+  expect mend_all(before, [links, ("api.md", start + other + short)]).1
+    == ["docs/i.md:1: api.md#returns-1 is left: it led to something that's gone"]
+}

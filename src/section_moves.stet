@@ -1,5 +1,5 @@
 // Works out where each section of the earlier copy went.
-part anchor_moves
+part anchor_moves, incumbents
 
 import ./choice { Candidate }
 import ./drift { Sighting, Trail }
@@ -44,6 +44,13 @@ type Home { shares: Map<Int, Percent>, stays: Int?, twin: Int? }
 // A section's direct subsections, and the leads of those that have a clear destination.
 type Subsections { count: Int = 0, winners: List<Lead> = [] }
 
+// An earlier section's leads, before and after its destinations' other owners are allowed for.
+type Settled {
+  own: List<Lead> = [],
+  distinct: List<Lead> = [],
+  subsections: Subsections = Subsections {},
+}
+
 type Matcher { before: Outline, after: Outline, homes: List<Home> }
 
 // What's found for each earlier heading.
@@ -55,7 +62,7 @@ pub fn find(earlier: Tree, current: Tree, pages: [PageMove], compared: Compariso
   homes = List.filled_by(pages.size, page => home_of(page, pages[page], before, after))
   matcher = Matcher { before, after, homes }
 
-  all_leads = List.filled_by(matcher.before.entries.size, from => {
+  var all_leads = List.filled_by(matcher.before.entries.size, from => {
     bearers = matcher.id_bearers(from).filter(to => matcher.is_together(from, to, compared))
     leads.gather(compared, from, matcher.namesakes(from) + bearers).map(lead => {
       weighed = matcher.weigh(from, matcher.credit_unchanged(from, lead, compared))
@@ -63,35 +70,52 @@ pub fn find(earlier: Tree, current: Tree, pages: [PageMove], compared: Compariso
     })
   })
 
-  owners = leads.find_owners(all_leads)
+  // Once subsections have been told from their namesakes, so can the headings one level up.
+  var settled = matcher.settle(all_leads, compared)
+  for _ in 0..anchor_level {
+    if not matcher.drop_leads_to_namesakes(edit all_leads, settled, compared) { break }
+    settled = matcher.settle(all_leads, compared)
+  }
+
   var found = SectionMoves { candidates: Map(), trails: Map() }
-
-  // Going backward settles a section's subsections before the section itself.
-  var subsections = List.filled(all_leads.size, Subsections {})
   for from, entry in reverse matcher.before.entries {
-    own = matcher.with_subsections(from, all_leads[from], subsections[from])
-    distinct = leads.discount(own, from, owners, compared)
-    kept = matcher.narrow(from, matcher.join_parts(from, distinct, owners))
-    candidates = kept.map(lead => matcher.candidate(lead))
-    if entry.parent is some(parent) {
-      subsections[parent].count += 1
-      if choice.winner(candidates) is not none {
-        subsections[parent].winners.push(kept.max_by(lead => lead.score()) else panic("one won"))
-      }
-    }
-
-    if entry.place is :heading(_, _) {
-      suspects = matcher.suspects(own, kept, subsections[from])
-      found.trails[entry.place] = matcher.trail_of(from, suspects, subsections[from], compared)
-      found.candidates[entry.place] = if kept.is_empty() {
-        matcher.scattered(subsections[from])
-      } else {
-        candidates
-      }
+    if entry.place is not :heading(_, _) { continue }
+    Settled { own, distinct, subsections } = settled[from]
+    kept = matcher.narrow(from, distinct)
+    suspects = matcher.suspects(own, kept, subsections)
+    found.trails[entry.place] = matcher.trail_of(from, suspects, subsections, compared)
+    found.candidates[entry.place] = if kept.is_empty() {
+      matcher.scattered(subsections)
+    } else {
+      kept.map(lead => matcher.candidate(lead))
     }
   }
 
   found
+}
+
+fn Matcher.settle(self, all_leads: [List<Lead>], compared: Comparison) -> List<Settled> {
+  owners = leads.find_owners(all_leads)
+
+  // Going backward settles a section's subsections before the section itself.
+  var settled = List.filled(all_leads.size, Settled {})
+  for from, entry in reverse @before.entries {
+    own = @with_subsections(from, all_leads[from], settled[from].subsections)
+    distinct = @join_parts(from, leads.discount(own, from, owners, compared), owners)
+    if entry.parent is some(parent) {
+      kept = @narrow(from, distinct)
+      edit siblings = settled[parent].subsections
+      siblings.count += 1
+      if choice.winner(kept.map(lead => @candidate(lead))) is not none {
+        siblings.winners.push(kept.max_by(lead => lead.score()) else panic("one won"))
+      }
+    }
+
+    settled[from].own = own
+    settled[from].distinct = distinct
+  }
+
+  settled
 }
 
 fn outline_of(docs: Tree) -> Outline {
@@ -226,6 +250,7 @@ fn Matcher.with_subsections(self, from: Int, own: [Lead], subsections: Subsectio
     if share < notable_share { continue }
     edit lead = found.get_or_insert(to, @weigh(from, Lead { to }))
     lead.share = max(lead.share, share)
+    lead.has_subsections = true
     lead.holds_subsections = holders.has(to)
   }
 

@@ -1,0 +1,83 @@
+// Several earlier sections may have a current one's heading, and no wording that tells them apart.
+// What's around them then says which one it is. The others can't have become it, since it was there
+// all along.
+part of section_moves
+
+// What a current section has that an earlier one had, from the strongest sign to the weakest: how
+// many of the headings above it, some of its subsections, just its wording, the section before it,
+// and its anchor.
+type Standing = (Int, Bool, Bool, Bool, Bool)
+
+type Incumbent { from: Int, standing: Standing }
+
+// Takes out each lead to a section that's some other earlier one, unless wording or subsections
+// went there too. Returns true if there were any.
+fn Matcher.drop_leads_to_namesakes(
+  self,
+  edit all_leads: List<List<Lead>>,
+  settled: [Settled],
+  compared: Comparison,
+) -> Bool {
+  incumbents = @find_incumbents(settled, compared)
+  var is_changed = false
+  for from, each in settled {
+    for lead in each.distinct {
+      if not lead.has_same_heading or lead.is_taken or lead.has_subsections { continue }
+      incumbent = incumbents.get(lead.to) else continue
+      if incumbent.from != from
+          and incumbent.standing > @standing(from, lead, settled, compared)
+          and compared.distinct_share(from, incumbent.from, lead.to) < notable_share {
+        all_leads[from].retain(other => other.to != lead.to)
+        is_changed = true
+      }
+    }
+  }
+
+  is_changed
+}
+
+// An earlier section is only taken to be the namesake with which it has its best standing.
+fn Matcher.find_incumbents(self, settled: [Settled], compared: Comparison) -> Map<Int, Incumbent> {
+  var incumbents = Map<Int, Incumbent>()
+  for from, each in settled {
+    standings = each.own
+      .filter(lead => lead.has_same_heading and lead.is_convincing())
+      .map(lead => (@standing(from, lead, settled, compared), lead.to))
+    best = standings.max()?.0 else continue
+    for (standing, to) in standings {
+      if standing < best { continue }
+      edit known = incumbents.get_or_insert(to, Incumbent { from, standing })
+      if standing > known.standing { known = Incumbent { from, standing } }
+    }
+  }
+
+  incumbents
+}
+
+fn Matcher.standing(
+  self,
+  from: Int,
+  lead: Lead,
+  settled: [Settled],
+  compared: Comparison,
+) -> Standing {
+  (
+    @shared_ancestors(from, lead.to, settled),
+    lead.has_subsections,
+    compared.earlier_at(from) == compared.current_at(lead.to),
+    // A page's first section has no heading, so neither of these is that.
+    settled[from - 1].may_be(lead.to - 1),
+    @before.entries[from].place is :heading(_, was)
+      and @after.entries[lead.to].place is :heading(_, now)
+      and was == now,
+  )
+}
+
+fn Matcher.shared_ancestors(self, from: Int, to: Int, settled: [Settled]) -> Int {
+  (some(was), some(now)) = (@before.entries[from].parent, @after.entries[to].parent) else return 0
+  if settled[was].may_be(now) { 1 + @shared_ancestors(was, now, settled) } else { 0 }
+}
+
+fn Settled.may_be(self, to: Int) -> Bool {
+  @distinct.any(lead => lead.to == to and lead.is_convincing())
+}

@@ -207,9 +207,15 @@ fn Lexer.string_end(self) -> Int? {
     else => false
   }
 
-  var at = @at + 1
+  var at = @at + 1, is_in_class = false
   while is_opener and at < @text.size and @text[at] != '\n' {
-    if @text[at] == quote { return at + 1 }
+    if @text[at] == quote and not is_in_class { return at + 1 }
+
+    // A second `[` ends a class too, or a line of unclosed ones would take quadratic time.
+    if quote == '/' and @text[at] is '[' | ']' {
+      is_in_class = @text[at] == '[' and not is_in_class
+    }
+
     at += if is_escape(@text, at) { 2 } else { 1 }
   }
 

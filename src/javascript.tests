@@ -13,6 +13,7 @@ table Value | text: Str {
   comment   | "/* } ` <a href='FAKE'>\n\n[b]: FAKE\n\n*/ 1"
   remark    | "// it's } ` <a href='FAKE'>\n1"
   pattern   | "/['`}]/.test(a[0](FAKE))"
+  class     | "/[^/\{(]+/.test(a[0](FAKE))"
   quotient  | `a[0](FAKE) / 2 + b("/")`
   compared  | `a<b ? src="FAKE" : c>d`
   element   | `<a href="URL">Go</a>`

@@ -1,28 +1,16 @@
 #!/usr/bin/env python3
-"""Runs the built program, $PROGRAM, on a large reorganization and on some awkward pages."""
+"""Runs the built program, $PROGRAM, on large reorganizations."""
 import os
 import random
-import subprocess
 import sys
+
+from support import mend, write
 
 PAGES = int(sys.argv[1]) if len(sys.argv) > 1 else 2000
 SECTIONS = 6
 VOCABULARY = [f"word{n}" for n in range(20000)]
 FREQUENCIES = [1 / (n + 1) for n in range(len(VOCABULARY))]
 rng = random.Random(1)
-
-
-def write(path, text):
-    os.makedirs(os.path.dirname(path), exist_ok=True)
-    with open(path, "w") as file:
-        file.write(text)
-
-
-def mend(earlier, docs, exit_code, *options):
-    command = [os.environ["PROGRAM"], earlier, docs, *options]
-    result = subprocess.run(command, capture_output=True, text=True, timeout=120)
-    assert result.returncode == exit_code, (result.returncode, result.stdout[-500:], result.stderr)
-    return result.stdout.splitlines()[-1]
 
 
 def new_page(page, section):
@@ -157,26 +145,25 @@ def check_awkward_references():
     assert summary == f"Mended {count + 1:,} links in 2 pages. {left}"
 
 
-def check_awkward_pages():
-    """Each of these would take minutes if reading or matching it took quadratic time."""
-    pieces = ["[", "](", "[a](<", "[a](b '", "_a ", "<a ", "<a b='", "a <!-- ", "> ", "- ", "[a]: b\n"]
-    pieces += ["## Same\ntext\n", "[a](#same) ", "<a id='x'></a>\n", "a|b\n", "[a](b (", "a\n-|-\n"]
-    pieces += ["<h2>a</h2>", "[^a]: ", "$a ", "$a$ ", "$$\n\n", "- $$\n", "<a href=#>a", "[![a](#)"]
-    pieces += ["[a]", "[[a][b]", "![a]"]
-    mdx_pieces = ["{/* ", "{/*\n\n", "{/* a */}", "<a b={", "<a b={\n", "<a b={/*", "<a b={<c />} />"]
-    mdx_pieces += ["{", "{a}", "{`", "{//", "// {\n", '"{"\n', "{<a>", "a <!-- {", "<script a='"]
-    mdx_pieces += ["export (\n\n", "export /*\n\n", "{a}\nimport b\n\n", "` a\n", "<a>\\["]
-    pages = [(piece, "md") for piece in pieces] + [(piece, "mdx") for piece in mdx_pieces]
-    for number, (piece, extension) in enumerate(pages):
-        text = piece * 200_000 + "x\n\n# Same\n"
-        write(f"odd-old/{number}.{extension}", text)
-        write(f"odd/{number}.{extension}", text)
+def check_anchors_and_namesakes():
+    """Half of a long list moves, and the last of many chapters that are alike is deleted."""
+    count = 20_000
+    items = [f"- item{n} <a id='i{n}'></a>\n" for n in range(count)]
+    links = "".join(f"[{n}](list.md#i{n})\n" for n in range(count))
+    write("held-old/list.md", "".join(items))
+    write("held/list.md", "".join(items[::2]))
+    write("held/other.md", "".join(items[1::2]))
+    for page in range(200):
+        chapters = [f"# P{page} C{n}\np{page}c{n}\n## Returns\nNothing.\n" for n in range(30)]
+        write(f"held-old/{page}.md", "".join(chapters))
+        write(f"held/{page}.md", "".join(chapters[:-1]))
+        links += f"[last]({page}.md#returns-29)\n"
 
-    assert mend("odd-old", "odd", 1).startswith("Mended 0 links")
+    for folder in ("held-old", "held"):
+        write(f"{folder}/index.md", links)
 
-    # The only broken links were the unused definitions.
-    summary = mend("odd-old", "odd", 0, "--prune")
-    assert summary == "Mended 0 links in 0 pages. Removed 200,000 definitions."
+    left = "Left 200 links for you to check."
+    assert mend("held-old", "held", 1) == f"Mended {count // 2:,} links in 1 page. {left}"
 
 
 def check_common_files():
@@ -195,5 +182,5 @@ check_references()
 check_unused_definitions()
 check_awkward_definitions()
 check_awkward_references()
+check_anchors_and_namesakes()
 check_common_files()
-check_awkward_pages()

@@ -1,7 +1,9 @@
 # Notes
 
 ## Open questions
-None.
+- **Should `# Install { .wide }` have the anchor `install`?** MkDocs gives it that, but on GitHub the
+  braces are part of the heading's words, as they are in `# GET /{id}`. For now braces count as
+  attributes only if they have an `#id`.
 
 ## Rules that must always hold
 1. The wording that a reader sees never changes. Nothing but the targets of links is rewritten, so

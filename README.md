@@ -43,9 +43,11 @@ Mended 2 links in 2 pages. Left 1 link for you to check.
 
 ## What it mends
 - Inline links, images, reference definitions, `href`, `src` and `srcset` in HTML, and `to` in MDX,
-  but nothing in code, math, comments or front matter.
+  but nothing in code, math, comments or front matter. In MDX's JavaScript, only tags have links.
 - Links to pages, headings, HTML anchors and folders, and to other files if their contents are
   unchanged, even when another file has taken their path.
+- A link to an HTML anchor goes with the heading, paragraph, list item, table row or HTML block that
+  holds it. A heading may have its own id, as `{#id}` or `{: #id .wide }`.
 - The style is kept: a leading `./`, a missing or `.html` extension, a trailing slash, escapes, angle
   brackets, a query and a title.
 
@@ -75,32 +77,61 @@ unused before. It works with or without `--restore`.
     docs/g.md:5: [faq] is removed (faq.md)
     Mended 0 links in 0 pages. Removed 1 definition.
 
-Its lines go, and so does a blank line that this leaves doubled, or at the page's start or end.
-Footnotes stay, and so do remarks such as `[//]: # (a remark)`, whose target is `#` or empty. A
-definition that can't be removed is reported as left, as when two numbered lists would become one
-without it.
+A label in brackets also counts as used in an HTML block, indented code, math, a comment, front
+matter or JavaScript, but not in a code span or a fence.
+
+A removed definition's lines go, and so does a blank line that this leaves doubled, or at the page's
+start or end. Footnotes stay, and so do remarks such as `[//]: # (a remark)`, whose target is `#` or
+empty. A definition that can't be removed is reported as left, as when two numbered lists would
+become one without it.
 
 ## Limits
-- A near copy of a deleted page counts as its rename.
+Most of these come with no warning.
+
+A definition can be lost:
+- `--prune` sees no use on a page that includes this one, in a fence that the site shows as Markdown,
+  such as MyST's `{note}`, or in a table if the label has an escaped bar.
+- It removes a definition whose reference was split off and not recognized. That happens if the
+  sentence was wholly rewritten, or more than 32 pages had it.
+- Restored definitions come from the earlier copy, so `--restore --prune` undoes an edit to one.
+- Footnotes aren't restored, and a newly written use of a lost label stops its definition from being
+  restored.
+
+Text can be changed:
+- Code in Jekyll's `{% highlight %}` is read as Markdown, so it may be rewritten or lose lines. So may
+  code on a page whose lines end in a bare CR.
+- `to=` is taken for a link on any MDX component.
+- Two bullet lists, quotes or code blocks become one if the definition between them is removed.
+- If the report can't be written, or the run is killed, changes may go unreported.
+
+A link can be left wrong, or be sent to the wrong place:
+- These aren't read as links: MDX's `import` and `require`, `<video poster>`, `<object data>`,
+  `![a](v.png =100x)`, a tag with a slip in it, and all of a UTF-16 page. Nor is Markdown that's taken
+  for something else: code, as under MkDocs's `===+` or in a definition list, math, as between some
+  dollars, or front matter, as after a rule at the top of a page.
+- A near copy of a deleted page counts as its rename, and a new archive copy can take the links of a
+  page that was renamed. So can a new copy of a file that was moved and edited.
+- A deleted section may be taken for a newly written one with its heading. Sections with one heading
+  and next to no wording can take each other's anchors unnoticed.
+- A link that's right by position, such as `[Next](2.md)` or one to `{#latest}`, follows the old text.
+- A heading whose braces have no id, such as `{ .wide }`, gets GitHub's anchor for all of its words.
+- A file that's replaced under its own name is usually taken for a new version. So a moved page may
+  show another's picture of the same name, if its own is gone.
+- When pages are merged, or a paragraph moves without its heading, a link may reach the other page's
+  picture or section of the same name.
+- A definition that moves with its references isn't checked if it happens to work.
+- A new page's broken link may be pointed at what the same link on another page leads to.
 - Links with the same words on one page can hide each other's drift.
-- A file that's replaced under its own name is usually taken for a new version.
-- A bare CR doesn't end a line.
 - A link out of DOCS that never worked goes unreported.
-- A deleted section may be taken for a newly written one with its heading.
-- Footnotes aren't restored.
-- Definitions come from the earlier copy, even if you've since edited one.
-- A newly written use of a lost label stops its definition from being restored.
-- A reference in a wholly rewritten sentence may go unreported.
-- `--prune` sees no use inside an HTML block, even `<div markdown>`, or on a page that includes this
-  one. So it empties a page that only holds definitions for others.
-- `--prune` is slow on a page where a great many removals would each change how other text reads:
-  5 seconds for 1,000 of them, and 23 for 2,000.
+
+`--prune` is also slow on a page where a great many removals would each change how other text reads:
+5 seconds for 1,000 of them, and 23 for 2,000.
 
 ## How far it can be trusted
 All of these rules are about what the program reads as a link, a definition or a heading, and that
 reading is only tested. Text that it misreads has no protection: a link there may be missed, code may
-be changed, and `--prune` may remove a definition that's in use. [REVIEWS.md](REVIEWS.md) has the
-known cases.
+be changed, and `--prune` may remove a definition that's in use. The known cases are among the
+limits above.
 
 **Proved**, for runs that don't crash. The rules are written out in src/rules.stet,
 src/removal_rules.stet, src/mend_rules.stet and src/main_rules.stet.
@@ -160,7 +191,8 @@ The runtime also allows no writing outside DOCS, so EARLIER can't be changed.
   destination, title and style.
 - That an unused definition which can be removed is, and isn't mended as well. Also where its lines
   begin and end, and which blank lines go with them.
-- That math and comments are never rewritten, which is a matter of reading Markdown.
+- That math, comments and MDX's JavaScript are never rewritten, apart from the targets of the
+  JavaScript's tags, and that a label in them counts as used. That's a matter of reading Markdown.
 - That a link which can be mended is. The proofs would allow it to be left and reported.
 - Keeping a link's style, which candidates are listed, the report's wording, order and totals, and
   that it says nothing else.
@@ -173,10 +205,11 @@ pages, in Markdown and HTML and in many styles, with repeated labels and link-li
 The model allows more than one outcome for a link to a page whose sections had different fates, and
 for some links that work only by accident. Smaller generated tests cover renumbered folders with
 their pictures, steps and chapters that shift, pages that trade names, subheadings that come and go,
-look-alike pages, the attributes of tags, math and comments, and links and code nested in lists,
-footnotes and MDX components. Links out of DOCS and HTML anchors have only fixed examples. Pages
-with references are split and merged against a model of their own, with and without `--restore`.
-Another model covers pruning, and a third the blank lines that it takes.
+look-alike pages, repeated headings, HTML anchors and what holds them, the attributes of tags and
+headings, math, comments and JavaScript, and links and code nested in lists, footnotes and MDX
+components. Links out of DOCS have only fixed examples. Pages with references are split and merged
+against a model of their own, with and without `--restore`. Another model covers pruning, and a
+third the blank lines that it takes.
 
 It takes about 2 seconds and 150 MB to plan the repairs for 9 MB of pages, and 18 seconds and 1.3 GB
 for 90 MB. Restoring 120,000 definitions in those adds about a quarter to the time and a fifth to

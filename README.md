@@ -14,7 +14,11 @@ Build it with `stet release -o out/mend-links`, and put out/ on your PATH.
     mend-links EARLIER DOCS --restore    # also adds the definitions that references have lost
     mend-links EARLIER DOCS --prune      # also removes the definitions that nothing uses
 
+Pages are the files that end in .md, .markdown or .mdx. EARLIER and DOCS can't be the same folder,
+or one inside the other.
+
 It exits with 0 if no link is left to check, 1 if some are, and 2 if it couldn't read or save a file.
+A link that was broken in the earlier copy too is among those left to check.
 
 ## An example
 In an empty folder:
@@ -113,6 +117,8 @@ A link can be left wrong, or be sent to the wrong place:
   page that was renamed. So can a new copy of a file that was moved and edited.
 - A deleted section may be taken for a newly written one with its heading. Sections with one heading
   and next to no wording can take each other's anchors unnoticed.
+- If logo.svg becomes logo-old.svg, and logo-new.svg becomes logo.svg, working links are sent to
+  logo-old.svg.
 - A link that's right by position, such as `[Next](2.md)` or one to `{#latest}`, follows the old text.
 - A heading whose braces have no id, such as `{ .wide }`, gets GitHub's anchor for all of its words.
 - A file that's replaced under its own name is usually taken for a new version. So a moved page may
@@ -124,8 +130,13 @@ A link can be left wrong, or be sent to the wrong place:
 - Links with the same words on one page can hide each other's drift.
 - A link out of DOCS that never worked goes unreported.
 
-`--prune` is also slow on a page where a great many removals would each change how other text reads:
-5 seconds for 1,000 of them, and 23 for 2,000.
+Some folders are slow, or get little mended:
+- `--prune` is slow on a page where a great many removals would each change how other text reads:
+  5 seconds for 1,000 of them, and 23 for 2,000.
+- Every candidate for a page or a section is listed, so a page that's replaced by thousands of copies
+  gives a huge report, and takes gigabytes of memory.
+- If a manual keeps many equal versions side by side, and the same pages move in each, their links
+  are left for you to check.
 
 ## How far it can be trusted
 All of these rules are about what the program reads as a link, a definition or a heading, and that

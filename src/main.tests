@@ -4,6 +4,9 @@ import server/scenarios {
   CommandResult, check_all_or_nothing, check_concurrent, main_host, read_file, run_command,
   write_file,
 }
+import ./end_to_end/runs {
+  backups, check_move, check_run, download, faq, invoices, password, prune, read_all, restore,
+}
 import ./helpers { Files, prose }
 import ./model { Topics }
 
@@ -12,6 +15,15 @@ const billing = prose("b")
 const accounts = prose("a")
 const index = "# Home\n\nFirst [install](guide.md#install).\n"
 const mended_index = "# Home\n\nFirst [install](start/setup.md#setting-up).\n"
+
+// Runs a test's commands on a machine that has the earlier copy in old/, and the current in docs/.
+pub fn with_copies(before: Files, after: Files, scene: fn()) {
+  scenarios.run(main, autostart: false, () => {
+    for (path, text) in before { write_file("old/{path}", text) }
+    for (path, text) in after { write_file("docs/{path}", text) }
+    scene()
+  })
+}
 
 // Runs a test's commands on a machine where the guide has moved, and the FAQ has been split.
 fn with_docs(scene: fn()) {
@@ -127,10 +139,6 @@ test "an edit that's saved after the pages were read isn't overwritten" with sce
   })
 }
 
-fn read_all(folder: Str, files: Files) -> Files {
-  files.map(((path, _)) => (path, read_file("{folder}/{path}") else panic("no page is removed")))
-}
-
 // Returns the last line that a report with these lines should have, after its first word or two.
 fn totals_of(lines: [Text]) -> Text {
   changes = lines.filter(line => line.contains(" -> "))
@@ -147,11 +155,10 @@ fn totals_of(lines: [Text]) -> Text {
 test "the pages, the report and the exit code are the model's" (topics: Topics) with scenarios {
   case = model.reorganize(topics)
   after = case.after()
-  scenarios.run(main, autostart: false, () => {
-    for folder in ["old", "docs"] { write_file("{folder}/.keep", "") }
-    for (path, text) in case.before { write_file("old/{path}", text) }
-    for (path, text) in after { write_file("docs/{path}", text) }
 
+  // With no pages, the folders still have to be there.
+  keep: Files = [(".keep", "")]
+  with_copies(keep + case.before, keep + after, () => {
     dry_run = run_command("old docs --dry-run")
     expect read_all("docs", after) == after
 
@@ -165,40 +172,6 @@ test "the pages, the report and the exit code are the model's" (topics: Topics) 
     expect dry_run
       == CommandResult { ..outcome, stdout: outcome.stdout.replace("Mended", "Would mend") }
     expect read_all("old", case.before) == case.before
-  })
-}
-
-const download = "Download the archive, unpack it anywhere, and add its folder to your path.\n"
-const invoices = "Invoices go out monthly, and can be paid by card or transfer.\n"
-const password = "To reset a password, follow the link that we send by mail.\n"
-const backups = "Backups run every night and are kept for thirty days in cold storage.\n"
-
-// Expects a run to print `report` and to change just the `mended` pages, and a dry run and a second
-// run to change nothing.
-fn check_run(
-  before: Files,
-  after: Files,
-  mended: Files,
-  exit_code: u8,
-  report: Str,
-  command: Str = "old docs",
-) {
-  changes = Map.of_pairs(mended)
-  expected: Files = after.map(((path, text)) => (path, changes.get(path) else text))
-  dry_report = report.replace("Mended", "Would mend").replace("Removed", "Would remove")
-  scenarios.run(main, autostart: false, () => {
-    for (path, text) in before { write_file("old/{path}", text) }
-    for (path, text) in after { write_file("docs/{path}", text) }
-    expect run_command("{command} --dry-run") == CommandResult { exit_code, stdout: dry_report }
-    expect read_all("docs", after) == after
-
-    expect run_command(command) == CommandResult { exit_code, stdout: report }
-    expect read_all("docs", after) == expected
-
-    again = run_command(command)
-    expect again.exit_code == exit_code and again.stdout.contains("Mended 0 links in 0 pages.")
-    expect not again.stdout.lower_ascii().contains("removed")
-    expect read_all("docs", after) == expected
   })
 }
 
@@ -299,41 +272,29 @@ test "each address in a srcset is mended" with scenarios {
   )
 }
 
-// Checks a run after a.md was moved to s/a.md, with a page at `path` that stayed as it was.
-fn check_move(path: Str, text: Str, mended: Str, report: Str) {
-  moved = "# Install\n{download}"
-  check_run(
-    [(path, text), ("a.md", moved)],
-    [(path, text), ("s/a.md", moved)],
-    [(path, mended)],
-    0,
-    report,
-  )
-}
-
 const components = """
   # Start
   {password}
-  <Card icon=\{<X />} href="a.md">Go</Card>
+  <Card icon=\{<X />} href="g.md">Go</Card>
 
-  <Link to="a.md">Install</Link>
+  <Link to="g.md">Install</Link>
 
   """
 
 const components_report = """
-  docs/m.mdx:4: a.md -> s/a.md
-  docs/m.mdx:6: a.md -> s/a.md
+  docs/m.mdx:4: g.md -> s/g.md
+  docs/m.mdx:6: g.md -> s/g.md
   Mended 2 links in 1 page.
 
   """
 
 test "the links of MDX components are mended" with scenarios {
-  check_move("m.mdx", components, components.replace("a.md", "s/a.md"), components_report)
+  check_move("m.mdx", components, components.replace("g.md", "s/g.md"), components_report)
 }
 
 test "an MDX comment isn't rewritten" with scenarios {
-  comment = "\n\{/* [old](a.md) */}\n"
-  mended = components.replace("a.md", "s/a.md")
+  comment = "\n\{/* [old](g.md) */}\n"
+  mended = components.replace("g.md", "s/g.md")
   check_move("m.mdx", components + comment, mended + comment, components_report)
 }
 
@@ -343,21 +304,21 @@ test "math isn't rewritten, but links among other dollars are" with scenarios {
     The value $f[n](x)$ is given by
 
     $$
-    E[X](t) = g[k](a)
+    E[X](t) = h[k](g)
     $$
 
-    It costs $5, or [with setup](a.md) $10.
-    Set [$HOME](a.md) and [$PATH](a.md#install).
+    It costs $5, or [with setup](g.md) $10.
+    Set [$HOME](g.md) and [$PATH](g.md#install).
 
     """
   expected = """
-    docs/m.md:8: a.md -> s/a.md
-    docs/m.md:9: a.md -> s/a.md
-    docs/m.md:9: a.md#install -> s/a.md#install
+    docs/m.md:8: g.md -> s/g.md
+    docs/m.md:9: g.md -> s/g.md
+    docs/m.md:9: g.md#install -> s/g.md#install
     Mended 3 links in 1 page.
 
     """
-  check_move("m.md", text, text.replace("a.md", "s/a.md"), expected)
+  check_move("m.md", text, text.replace("g.md", "s/g.md"), expected)
 }
 
 test "a link isn't pulled away from a new section with the same heading" with scenarios {
@@ -401,8 +362,6 @@ test "a broken link isn't mended to an address that its wording has left" with s
   check_run(before, after, [("front/toc.md", toc.replace("ch2.md", "../ch3.md"))], 1, expected)
 }
 
-const faq = "# FAQ\n\n{password}"
-
 const billing_text = """
   {invoices}Ask [the FAQ][FAQ] or [Stripe][], or go back to the [guide].
   ![A sample invoice][invoice] shows totals[0], as [the FAQ][faq] explains.
@@ -420,15 +379,13 @@ fn with_split_guide(scene: fn()) {
     [guide]: #guide
 
     """
-  scenarios.run(main, autostart: false, () => {
-    write_file("old/guide.md", "{opening}## Billing\n\n{billing_text}\n{definitions}")
-    write_file("docs/guide.md", opening + definitions)
-    write_file("docs/pay/billing.md", "# Billing\n\n{billing_text}")
-    for folder in ["old", "docs"] {
-      write_file("{folder}/faq.md", faq)
-      write_file("{folder}/img/invoice.png", "picture")
-    }
-
+  kept: Files = [("faq.md", faq), ("img/invoice.png", "picture")]
+  before: Files = [("guide.md", "{opening}## Billing\n\n{billing_text}\n{definitions}")]
+  after: Files = [
+    ("guide.md", opening + definitions),
+    ("pay/billing.md", "# Billing\n\n{billing_text}"),
+  ]
+  with_copies(kept + before, kept + after, () => {
     scene()
     expect read_file("docs/guide.md") == opening + definitions
   })
@@ -456,8 +413,6 @@ test "references that lost their definitions are reported" with scenarios {
       == "# Billing\n\n{billing_text.replace("faq.md", "../faq.md")}"
   })
 }
-
-const restore = "old docs --restore"
 
 test "definitions are restored, and a second run has nothing to do" with scenarios {
   expected = """
@@ -614,7 +569,6 @@ test "a reference that picked up another page's definition is only reported" wit
   )
 }
 
-const prune = "old docs --prune"
 const guide_start = "# Guide\n\n{download.trim()}"
 
 test "a definition is removed from one half of a page, and restored to the other" with scenarios {
@@ -771,19 +725,6 @@ test "two runs at once remove a definition only once" with scenarios {
   with_unused_definitions(() => check_concurrent(prune, each(prune, "old docs")))
 }
 
-// Checks a run with `--prune` after g.md was moved to s/g.md, with a page at `path` that stayed.
-fn check_pruning(path: Str, text: Str, pruned: Str, report: Str) {
-  moved = "# Install\n\n{download}"
-  check_run(
-    [(path, text), ("g.md", moved)],
-    [(path, text), ("s/g.md", moved)],
-    [(path, pruned)],
-    0,
-    report,
-    prune,
-  )
-}
-
 test "the text after a component that's named like a script is read" with scenarios {
   text = """
     # Form
@@ -810,7 +751,7 @@ test "the text after a component that's named like a script is read" with scenar
     Mended 3 links in 1 page.
 
     """
-  check_pruning("i.mdx", text, text.replace("g.md", "s/g.md"), expected)
+  check_move("i.mdx", text, text.replace("g.md", "s/g.md"), expected, prune)
 }
 
 test "a definition stays, and is mended, if its label is in text that isn't read" with scenarios {
@@ -844,7 +785,7 @@ test "a definition stays, and is mended, if its label is in text that isn't read
     Mended 1 link in 1 page. Removed 2 definitions.
 
     """
-  check_pruning("i.md", text, kept.replace("g.md", "s/g.md"), expected)
+  check_move("i.md", text, kept.replace("g.md", "s/g.md"), expected, prune)
 }
 
 test "JavaScript in MDX has no links or definitions, apart from its tags" with scenarios {
@@ -880,7 +821,7 @@ test "JavaScript in MDX has no links or definitions, apart from its tags" with s
     Mended 3 links in 1 page.
 
     """
-  check_pruning("i.mdx", code + rest, code + rest.replace("g.md", "s/g.md"), expected)
+  check_move("i.mdx", code + rest, code + rest.replace("g.md", "s/g.md"), expected, prune)
 }
 
 test "a heading keeps its links if it keeps its id, as MkDocs writes that" with scenarios {

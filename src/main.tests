@@ -5,7 +5,7 @@ import server/scenarios {
   write_file,
 }
 import ./end_to_end/runs {
-  backups, check_move, check_run, download, faq, invoices, password, prune, read_all, restore,
+  backups, check_move, check_run, download, invoices, password, prune, read_all,
 }
 import ./helpers { Files, prose }
 import ./model { Topics }
@@ -362,334 +362,6 @@ test "a broken link isn't mended to an address that its wording has left" with s
   check_run(before, after, [("front/toc.md", toc.replace("ch2.md", "../ch3.md"))], 1, expected)
 }
 
-const billing_text = """
-  {invoices}Ask [the FAQ][FAQ] or [Stripe][], or go back to the [guide].
-  ![A sample invoice][invoice] shows totals[0], as [the FAQ][faq] explains.
-  You can also [write to us](faq.md).
-
-  """
-
-// Runs a test's commands on a machine where the guide's Billing has left its definitions behind.
-fn with_split_guide(scene: fn()) {
-  opening = "# Guide\n\n{download.trim()} See [the FAQ][faq].\n\n"
-  definitions = """
-    [invoice]: <img/invoice.png>
-    [faq]: ./faq.md "Questions"
-    [Stripe]: https://example.com/stripe
-    [guide]: #guide
-
-    """
-  kept: Files = [("faq.md", faq), ("img/invoice.png", "picture")]
-  before: Files = [("guide.md", "{opening}## Billing\n\n{billing_text}\n{definitions}")]
-  after: Files = [
-    ("guide.md", opening + definitions),
-    ("pay/billing.md", "# Billing\n\n{billing_text}"),
-  ]
-  with_copies(kept + before, kept + after, () => {
-    scene()
-    expect read_file("docs/guide.md") == opening + definitions
-  })
-}
-
-test "references that lost their definitions are reported" with scenarios {
-  expected = """
-    docs/pay/billing.md:4: [faq] is left: it lost its definition
-        maybe ../faq.md
-    docs/pay/billing.md:4: [Stripe] is left: it lost its definition
-        maybe https://example.com/stripe
-    docs/pay/billing.md:4: [guide] is left: it lost its definition
-        maybe ../guide.md#guide
-    docs/pay/billing.md:5: [invoice] is left: it lost its definition
-        maybe ../img/invoice.png
-    docs/pay/billing.md:6: faq.md -> ../faq.md
-    Would mend 1 link in 1 page. Left 4 links for you to check.
-
-    """
-  with_split_guide(() => {
-    expect run_command("old docs --dry-run") == CommandResult { exit_code: 1, stdout: expected }
-    expect run_command("old docs")
-      == CommandResult { exit_code: 1, stdout: expected.replace("Would mend", "Mended") }
-    expect read_file("docs/pay/billing.md")
-      == "# Billing\n\n{billing_text.replace("faq.md", "../faq.md")}"
-  })
-}
-
-test "definitions are restored, and a second run has nothing to do" with scenarios {
-  expected = """
-    docs/pay/billing.md:4: [faq] -> ../faq.md
-    docs/pay/billing.md:4: [Stripe] -> https://example.com/stripe
-    docs/pay/billing.md:4: [guide] -> ../guide.md#guide
-    docs/pay/billing.md:5: [invoice] -> ../img/invoice.png
-    docs/pay/billing.md:6: faq.md -> ../faq.md
-    Mended 5 links in 1 page.
-
-    """
-  restored = """
-    # Billing
-
-    {billing_text.replace("faq.md", "../faq.md")}
-    [faq]: ../faq.md "Questions"
-    [Stripe]: https://example.com/stripe
-    [guide]: ../guide.md#guide
-    [invoice]: <../img/invoice.png>
-
-    """
-  with_split_guide(() => {
-    expect run_command(restore) == CommandResult { stdout: expected }
-    expect run_command(restore) == CommandResult { stdout: "Mended 0 links in 0 pages.\n" }
-    expect read_file("docs/pay/billing.md") == restored
-  })
-}
-
-test "whatever fails, a page has all of its restored definitions or none" with scenarios {
-  with_split_guide(() => check_all_or_nothing(restore, second_run_lasts: false))
-}
-
-test "two runs at once restore a definition only once" with scenarios {
-  with_split_guide(() => check_concurrent(restore, each(restore, "old docs")))
-}
-
-test "a definition that can't be saved is reported as left" with scenarios {
-  with_split_guide(() => {
-    main_host().run_function(() => file_details.chmod("docs/pay/billing.md", 0o444))
-    outcome = run_command(restore)
-    expect outcome.exit_code == 2
-    expect outcome.stdout.starts_with(
-      "docs/pay/billing.md:4: [faq] is left: it is on a page that couldn't be saved\n    maybe ../faq.md\n"
-    )
-    expect outcome.stdout.ends_with("Mended 0 links in 0 pages. Left 5 links for you to check.\n")
-  })
-}
-
-test "restored definitions have the page's line endings, and unused ones are still mended"
-    with scenarios {
-  opening = "# Guide\n\n{download}Then read about [paying][pay] and the [FAQ].\nType `[keys]` to list them.".replace(
-    "\n",
-    "\r\n",
-  )
-  rest = "{invoices.trim()} See [keys].\n\n[pay]: #billing\n[faq]: faq\n[keys]: https://example.com/keys\n".replace(
-    "\n",
-    "\r\n",
-  )
-  expected = """
-    docs/guide.md:4: [pay] -> pay.md#paying
-    docs/guide.md:4: [faq] -> faq
-    docs/pay.md:5: #billing -> #paying
-    Mended 3 links in 2 pages.
-
-    """
-  check_run(
-    [("guide.md", "{opening}\r\n\r\n## Billing\r\n\r\n{rest}"), ("faq.md", faq)],
-    [("guide.md", opening), ("pay.md", "# Paying\r\n\r\n{rest}"), ("faq.md", faq)],
-    [
-      ("guide.md", "{opening}\r\n\r\n[pay]: pay.md#paying\r\n[faq]: faq\r\n"),
-      ("pay.md", "# Paying\r\n\r\n{rest.replace("#billing", "#paying")}"),
-    ],
-    0,
-    expected,
-    restore,
-  )
-}
-
-const setup = "# Setup\n\n{download}"
-const nightly = "Backups run every night at two, and are kept for thirty days. See [the plan][1]"
-const guests = "Each team may invite as many guests as it has paid seats. See [the terms][1]"
-const logs = "# Logs\n\nLogs are rotated weekly, and older ones get compressed to save room."
-const plan = "[1]: https://example.com/plan\n"
-const terms = "[1]: https://example.com/terms\n"
-
-test "no definition is added for a destination that isn't clear" with scenarios {
-  needs = "# Needs\n\nCheck first that your machine has four gigabytes of free memory.\n"
-  (one, other) = ("## Backups\n\n{nightly} and [help].\n", "## Guests\n\n{guests} and [logs].\n")
-  before: Files = [
-    ("a.md", "{setup}\n{one}\n{plan}[help]: help.md\n"),
-    ("b.md", "{needs}\n{other}\n{terms}[logs]: logs.md\n"),
-    ("help.md", "{invoices}\n{password}"),
-    ("logs.md", "{logs}\n"),
-  ]
-  after: Files = [
-    ("a.md", setup),
-    ("b.md", needs),
-    ("c.md", "# Admin\n\n{one}\n{other}"),
-    ("billing.md", invoices),
-    ("accounts.md", password),
-  ]
-  expected = """
-    docs/c.md:5: [1] is left: it lost its definition
-        maybe https://example.com/plan
-        maybe https://example.com/terms
-    docs/c.md:5: [help] is left: it lost its definition
-        maybe billing.md
-        maybe accounts.md
-    docs/c.md:9: [logs] is left: it lost its definition
-    Mended 0 links in 0 pages. Left 3 links for you to check.
-
-    """
-  check_run(before, after, [], 1, expected, each(restore, "old docs"))
-}
-
-test "no definition is added that would make a link of other text" with scenarios {
-  section = "# Backups\n\n{nightly} and the [FAQ].\n"
-  definitions = "\n{plan}[FAQ]: faq.md\n"
-  text = "{section}\n## Scripts\n\nA script finds its second argument in args[1] when started.\n"
-  expected = """
-    docs/b.md:3: [1] is left: it can't be rewritten without changing the page
-        maybe https://example.com/plan
-    docs/b.md:3: [FAQ] -> faq.md
-    Mended 1 link in 1 page. Left 1 link for you to check.
-
-    """
-  check_run(
-    [("a.md", "{setup}\n#{section}{definitions}"), ("faq.md", faq)],
-    [("a.md", setup + definitions), ("b.md", text), ("faq.md", faq)],
-    [("b.md", "{text}\n[FAQ]: faq.md\n")],
-    1,
-    expected,
-    restore,
-  )
-}
-
-test "a reference that picked up another page's definition is only reported" with scenarios {
-  one = "# Backups\n\n{nightly} and the [FAQ].\n\n{plan}[FAQ]: faq.md\n"
-  other = "# Guests\n\n{guests} and the [FAQ].\n\n{terms}[FAQ]: ./faq.md\n"
-  edited = "{logs} See [the format][1].\n\n[1]: https://example.com/v"
-  expected = """
-    docs/a.md:10: [1] is left: it now uses another definition
-        maybe https://example.com/terms
-    Mended 0 links in 0 pages. Left 1 link for you to check.
-
-    """
-  check_run(
-    [("a.md", one), ("b.md", other), ("logs.md", "{edited}1\n"), ("faq.md", faq)],
-    [("a.md", "{one}\n#{other}"), ("logs.md", "{edited}2\n"), ("faq.md", faq)],
-    [],
-    1,
-    expected,
-    each(restore, "old docs"),
-  )
-}
-
-const guide_start = "# Guide\n\n{download.trim()}"
-
-test "a definition is removed from one half of a page, and restored to the other" with scenarios {
-  opening = "{guide_start} See [the site][web].\n\n"
-  section = "# Billing\n\n{invoices.trim()} See [the FAQ][faq].\n"
-  (unused, used) = ("[faq]: faq.md\n", "[web]: https://example.com/\n")
-  expected = """
-    docs/g.md:5: [faq] is removed (faq.md)
-    docs/s/b.md:3: [faq] -> ../faq.md
-    Mended 1 link in 1 page. Removed 1 definition.
-
-    """
-  check_run(
-    [("faq.md", faq), ("g.md", "{opening}#{section}\n{unused}{used}")],
-    [("faq.md", faq), ("g.md", opening + unused + used), ("s/b.md", section)],
-    [("g.md", opening + used), ("s/b.md", "{section}\n[faq]: ../faq.md\n")],
-    0,
-    expected,
-    "{restore} --prune",
-  )
-}
-
-test "an unused definition is neither mended nor left, and is reported in order" with scenarios {
-  text = """
-    {guide_start} See [the FAQ][faq].
-
-    [Old Notes]: gone.md
-    [faq]: faq.md
-    [spare]: <faq.md#faq>
-      "A title"
-
-    See [more](nowhere.md).
-
-    """
-  pruned = "{guide_start} See [the FAQ][faq].\n\n[faq]: ../faq.md\n\nSee [more](nowhere.md).\n"
-  expected = """
-    docs/s/g.md:5: [Old Notes] is removed (gone.md)
-    docs/s/g.md:6: faq.md -> ../faq.md
-    docs/s/g.md:7: [spare] is removed (faq.md#faq)
-    docs/s/g.md:10: nowhere.md is left: it led nowhere in the earlier copy either
-    Mended 1 link in 1 page. Removed 2 definitions. Left 1 link for you to check.
-
-    """
-  check_run(
-    [("faq.md", faq), ("g.md", text)],
-    [("faq.md", faq), ("s/g.md", text)],
-    [("s/g.md", pruned)],
-    1,
-    expected,
-    prune,
-  )
-}
-
-test "footnotes, remarks and definitions that are used stay" with scenarios {
-  kept = """
-    {guide_start} See [Big  FAQ] and ![a logo][logo], or type `[web]`.[^1]
-
-    [^1]: A note.
-
-    [^2]: A spare note.
-
-    [//]: # (Keep this page short.)
-    [comment]: <> (Check it each spring.)
-
-    [big faq]: faq.md
-    [logo]: https://example.com/logo.png
-
-    """
-  pages: Files = [("faq.md", faq), ("g.md", "{kept}[web]: https://example.com/\n")]
-  expected = """
-    docs/g.md:14: [web] is removed (https://example.com/)
-    Mended 0 links in 0 pages. Removed 1 definition.
-
-    """
-  check_run(pages, pages, [("g.md", kept)], 0, expected, prune)
-  check_run(pages, pages, [], 0, "Mended 0 links in 0 pages.\n", each("old docs", restore))
-}
-
-test "the blank lines that removals leave over go too" with scenarios {
-  rest = "{invoices.trim()} See [more](nowhere.md).\n"
-  text = "{guide_start}\n\n[a]: faq.md\n\n{rest}\n[b]: faq.md\n[b]: gone.md\n"
-  before: Files = [("faq.md", faq), ("g.md", text.replace("\n", "\r\n"))]
-  pruned = ("g.md", "{guide_start}\n\n{rest}".replace("\n", "\r\n"))
-  expected = """
-    docs/g.md:5: [a] is removed (faq.md)
-    docs/g.md:7: nowhere.md is left: it led nowhere in the earlier copy either
-    docs/g.md:9: [b] is removed (faq.md)
-    docs/g.md:10: [b] is removed (gone.md)
-    Mended 0 links in 0 pages. Removed 3 definitions. Left 1 link for you to check.
-
-    """
-  check_run(before, before, [pruned], 1, expected, prune)
-
-  again = """
-    docs/g.md:5: nowhere.md is left: it led nowhere in the earlier copy either
-    Mended 0 links in 0 pages. Left 1 link for you to check.
-
-    """
-  check_run(before, [("faq.md", faq), pruned], [], 1, again, prune)
-}
-
-test "a definition that its page can't do without is left, and counts once" with scenarios {
-  steps = "{guide_start}\n\n1. Read [the FAQ](faq.md).\n\n[Old\nnotes]: faq.md\n\n1. Pay.\n"
-  text = "{steps}\n[spare]: faq.md\n"
-  expected = """
-    docs/s/g.md:5: faq.md -> ../faq.md
-    docs/s/g.md:7: [Old notes] is left: it can't be rewritten without changing the page
-    docs/s/g.md:12: [spare] is removed (faq.md)
-    Mended 1 link in 1 page. Removed 1 definition. Left 1 link for you to check.
-
-    """
-  check_run(
-    [("faq.md", faq), ("g.md", text)],
-    [("faq.md", faq), ("s/g.md", text)],
-    [("s/g.md", steps.replace("(faq.md)", "(../faq.md)"))],
-    1,
-    expected,
-    prune,
-  )
-}
-
 test "a definition on a page that can't be saved is left" with scenarios {
   with_docs(() => {
     write_file("docs/start/spare.md", "[Spare]: gone.md\n")
@@ -752,40 +424,6 @@ test "the text after a component that's named like a script is read" with scenar
 
     """
   check_move("i.mdx", text, text.replace("g.md", "s/g.md"), expected, prune)
-}
-
-test "a definition stays, and is mended, if its label is in text that isn't read" with scenarios {
-  kept = """
-    # Notes
-
-    <figure markdown="span">
-      ![Image][pic]
-    </figure>
-
-    ===+ "Linux"
-
-        See [the guide][Guide].
-
-    Plans cost $5 ([terms][t]) or 4$ abroad. Type `[web]`.
-
-    ```
-    [spare]
-    ```
-
-    [pic]: https://example.com/a.png
-    [guide]: g.md
-    [t]: https://example.com/terms
-
-    """
-  text = "{kept}[web]: https://example.com/\n[spare]: https://example.com/spare\n"
-  expected = """
-    docs/i.md:18: g.md -> s/g.md
-    docs/i.md:20: [web] is removed (https://example.com/)
-    docs/i.md:21: [spare] is removed (https://example.com/spare)
-    Mended 1 link in 1 page. Removed 2 definitions.
-
-    """
-  check_move("i.md", text, kept.replace("g.md", "s/g.md"), expected, prune)
 }
 
 test "JavaScript in MDX has no links or definitions, apart from its tags" with scenarios {

@@ -94,6 +94,19 @@ test "folders that are missing or overlap are refused" with scenarios {
   })
 }
 
+test "an earlier copy inside DOCS is refused, with the reason" with scenarios {
+  with_copies(
+    [],
+    [("old/g.md", install), ("s/g.md", install), ("i.md", "[Install](g.md)\n")],
+    () => {
+      expect run_command("docs/old docs") == CommandResult {
+        exit_code: 2,
+        stderr: "mend-links: EARLIER and DOCS have to be apart, with neither inside the other\n",
+      }
+    },
+  )
+}
+
 // Failures, and others at work on the same pages
 
 test "a page that can't be saved has its links reported as left, and the others are mended"

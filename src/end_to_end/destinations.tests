@@ -1,4 +1,4 @@
-// Where links are sent: after drift, to HTML anchors, and among sections with the same heading.
+// Where links are sent, and when they're left.
 import server/scenarios
 import /src/helpers { Files }
 import ./runs { backups, check_run, download, invoices, password }
@@ -10,6 +10,29 @@ const methods = "[Client methods](api.md#methods)\n[Server methods](api.md#metho
 fn figure(number: Int, caption: Str) -> Text {
   picture = "<img src=\"https://example.com/{number}.png\">"
   "<figure id=\"fig-{number}\">\n{picture}\n<figcaption>{caption}</figcaption>\n</figure>\n"
+}
+
+// Files
+
+test "a link out of DOCS or to a redrawn picture is left, and hidden pages aren't read"
+    with scenarios {
+  text = "# Install\n\n{download}\nSee [the code](../main.c) and ![the window](shot.png).\n"
+  unread = "[Install](../g.md)\n"
+  after: Files = [
+    ("s/g.md", text),
+    ("img/shot.png", "redrawn"),
+    (".drafts/d.md", unread),
+    ("node_modules/n.md", unread),
+  ]
+  expected = """
+    docs/s/g.md:5: ../main.c is left: it led to something outside what was read
+        maybe ../../main.c
+    docs/s/g.md:5: shot.png is left: it has no convincing match
+        maybe ../img/shot.png
+    Mended 0 links in 0 pages. Left 2 links for you to check.
+
+    """
+  check_run([("g.md", text), ("shot.png", "first")], after, [], 1, expected)
 }
 
 // Drift
@@ -134,6 +157,24 @@ test "a heading keeps its links if it keeps its id, as MkDocs writes that" with 
   )
 }
 
+test "braces with no id are part of a heading's anchor" with scenarios {
+  links = "[One user](g.md#get-usersid)\n[Install](g.md#install--wide-)\n"
+  text = "# GET /users/\{id}\n\n{password}\n## Install \{ .wide }\n\n{download}"
+  expected = """
+    docs/i.md:1: g.md#get-usersid -> s/g.md#get-usersid
+    docs/i.md:2: g.md#install--wide- -> s/g.md#install--wide-
+    Mended 2 links in 1 page.
+
+    """
+  check_run(
+    [("i.md", links), ("g.md", text)],
+    [("i.md", links), ("s/g.md", text)],
+    [("i.md", links.replace("g.md", "s/g.md"))],
+    0,
+    expected,
+  )
+}
+
 test "a link to an HTML anchor goes with the item or the figure that holds it" with scenarios {
   links = """
     [Installer](g.md#install)
@@ -178,6 +219,31 @@ test "a link to an HTML anchor goes with the item or the figure that holds it" w
 
     """
   check_run(before, after[1..] + [mended], [], 1, again)
+}
+
+test "each figure in one HTML block holds its own anchor" with scenarios {
+  links = "[Figure 1](g.md#fig-1)\n[Figure 2](g.md#fig-2)\n[Figure 3](g.md#fig-3)\n"
+  start = "# Guide\n\n{download}\n<div>\n{figure(1, "How the parts of one server fit together")}"
+  two = figure(2, "Where a request waits before it gets its answer")
+  three = figure(3, "Which disks hold each nightly backup")
+  after: Files = [
+    ("i.md", links),
+    ("g.md", "{start}</div>\n"),
+    ("f.md", "# Figures\n\n{two.replace("fig-2", "queue")}"),
+  ]
+  expected = """
+    docs/i.md:2: g.md#fig-2 -> f.md#queue
+    docs/i.md:3: g.md#fig-3 is left: it led to something that's gone
+    Mended 1 link in 1 page. Left 1 link for you to check.
+
+    """
+  check_run(
+    [("i.md", links), ("g.md", "{start}{two}{three}</div>\n")],
+    after,
+    [("i.md", links.replace("g.md#fig-2", "f.md#queue"))],
+    1,
+    expected,
+  )
 }
 
 // Namesakes

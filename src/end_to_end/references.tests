@@ -173,6 +173,22 @@ test "no definition is added for a destination that isn't clear" with scenarios 
   check_run(before, after, [], 1, expected, each(restore, "old docs"))
 }
 
+test "no definition is added if one of a label's destinations is gone" with scenarios {
+  (one, other) = ("# Backups\n\n{nightly}.\n", "# Guests\n\n{guests}.\n")
+  before: Files = [
+    ("a.md", "{one}\n{plan}"),
+    ("b.md", "{other}\n[1]: terms.md\n"),
+    ("terms.md", "# Terms\n\n{invoices}"),
+  ]
+  expected = """
+    docs/c.md:3: [1] is left: it lost its definition
+        maybe https://example.com/plan
+    Mended 0 links in 0 pages. Left 1 link for you to check.
+
+    """
+  check_run(before, [("c.md", "{one}\n{other}")], [], 1, expected, restore)
+}
+
 test "no definition is added that would make a link of other text" with scenarios {
   section = "# Backups\n\n{nightly} and the [FAQ].\n"
   definitions = "\n{plan}[FAQ]: faq.md\n"

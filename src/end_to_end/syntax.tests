@@ -1,4 +1,4 @@
-// What's a link in HTML and MDX, and what only looks like one.
+// The ways to write a link in Markdown, HTML and MDX, and what only looks like one.
 import server/scenarios
 import /src/helpers { Files }
 import ./runs { check_move, check_run, download, invoices, password, prune }
@@ -18,6 +18,49 @@ const components_report = """
   Mended 2 links in 1 page.
 
   """
+
+test "each style of link is kept, and so is its title" with scenarios {
+  links = """
+    [One](./g.md "A title")
+    [Two](g#install)
+    [Three](g.html?print=1#install)
+    [Four](<g.md>)
+    [Five](pay/)
+    [Six](data/)
+    [Seven](/g.md)
+    [Eight](https://example.com/g.md)
+
+    """
+  mended = """
+    [One](./s/set%20up.md "A title")
+    [Two](s/set%20up#install)
+    [Three](s/set%20up.html?print=1#install)
+    [Four](<s/set up.md>)
+    [Five](money/)
+    [Six](samples/)
+    [Seven](/g.md)
+    [Eight](https://example.com/g.md)
+
+    """
+  expected = """
+    docs/i.md:1: ./g.md -> ./s/set%20up.md
+    docs/i.md:2: g#install -> s/set%20up#install
+    docs/i.md:3: g.html?print=1#install -> s/set%20up.html?print=1#install
+    docs/i.md:4: g.md -> s/set up.md
+    docs/i.md:5: pay/ -> money/
+    docs/i.md:6: data/ -> samples/
+    Mended 6 links in 1 page.
+
+    """
+  (guide, billing, rows) = ("# Install\n\n{download}", "# Billing\n\n{invoices}", "1,2\n")
+  check_run(
+    [("i.md", links), ("g.md", guide), ("pay/index.md", billing), ("data/a.csv", rows)],
+    [("i.md", links), ("s/set up.md", guide), ("money/index.md", billing), ("samples/a.csv", rows)],
+    [("i.md", mended)],
+    0,
+    expected,
+  )
+}
 
 test "HTML links to pages that swapped names are mended" with scenarios {
   links = "<a href=\"a.md\">Install</a>\n<a href=\"b.md\">Billing</a>\n"

@@ -138,6 +138,22 @@ test "a definition stays, and is mended, if its label is in text that isn't read
   check_move("i.md", text, kept.replace("g.md", "s/g.md"), expected, prune)
 }
 
+test "a label is used before a footnote's mark, and in a fence inside an MDX comment"
+    with scenarios {
+  start = "# See [the FAQ][^1]\n\n[the faq]: https://example.com/faq\n"
+  end = "\n[^1]: A note.\n"
+  pages: Files = [
+    ("a.md", "{start}[spare]: https://example.com/spare\n{end}"),
+    ("b.mdx", "# Notes\n\n\{/*\n```\n[faq]\n```\n*/}\n\n[faq]: https://example.com/faq\n"),
+  ]
+  expected = """
+    docs/a.md:4: [spare] is removed (https://example.com/spare)
+    Mended 0 links in 0 pages. Removed 1 definition.
+
+    """
+  check_run(pages, pages, [("a.md", start + end)], 0, expected, prune)
+}
+
 test "a definition that its page can't do without is left, and counts once" with scenarios {
   steps = "{guide_start}\n\n1. Read [the FAQ](faq.md).\n\n[Old\nnotes]: faq.md\n\n1. Pay.\n"
   text = "{steps}\n[spare]: faq.md\n"
@@ -156,4 +172,14 @@ test "a definition that its page can't do without is left, and counts once" with
     expected,
     prune,
   )
+}
+
+test "a definition is left if the text below it would join a deeper list item" with scenarios {
+  text = "- Install\n  - On Linux\n\n  [spare]: https://example.com/spare\n\n    Then restart.\n"
+  expected = """
+    docs/a.md:4: [spare] is left: it can't be rewritten without changing the page
+    Mended 0 links in 0 pages. Left 1 link for you to check.
+
+    """
+  check_run([("a.md", text)], [("a.md", text)], [], 1, expected, prune)
 }

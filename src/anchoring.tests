@@ -1,6 +1,6 @@
 // Keeps, moves and deletes generated things that hold HTML anchors, and compares the report with
 // what's known to have become of each.
-import ./helpers { Files, mend_all, prose }
+import ./helpers { Files, mend_all, mend_twice, prose }
 
 // How a run of them is written. WORDS and ID are each one's own, and `@` is its anchor.
 table Form   | head: Str      | text: Str                                       | tail: Str {
@@ -76,9 +76,7 @@ test "a link stays, follows or is left, as its anchor and what holds that do" (
     }
   }
 
-  (mended, report) = mend_all(before, after)
-  expect report == expected
-  expect mend_all(before, mended) == (mended, expected.filter(line => line.ends_with("gone")))
+  expect mend_twice(before, after).1 == expected
 }
 
 const a = prose("a")

@@ -1,6 +1,6 @@
 // Moves the files that a generated tag links to. Each of its links has to be mended, and nothing
 // else in it changed.
-import ./helpers { Files, mend_all }
+import ./helpers { Files, check_links, mend_all }
 
 table Name | was: Str  | now: Str  | written: Str {
   plain    | "a.png"   | "a.png"   | "a.png"
@@ -39,7 +39,7 @@ test "every address in a srcset is mended, and keeps its size" (
     == after + [(page, "{start}=' {now}' />")]
 }
 
-// An attribute of an MDX component. URL is a link, and CODE only looks like one.
+// An attribute of an MDX component. URL is a link, and FAKE only looks like one.
 table Attribute | text: Str {
   href          | `href="URL"`
   to            | `to='URL'`
@@ -50,10 +50,10 @@ table Attribute | text: Str {
   object        | `style={{ a: "}", b: '>' }}`
   function      | `onClick={() => a > b}`
   spread        | `{...{ a: 1 }}`
-  computed      | `src={"CODE"}`
+  computed      | `src={"FAKE"}`
   prose         | `label={<b>Don't</b>}`
-  comment       | `note={/* ' <a href="CODE"> */ 1}`
-  sample        | "code=\{`<a href='CODE'>}`}"
+  comment       | `note={/* ' <a href="FAKE"> */ 1}`
+  sample        | "code=\{`<a href='FAKE'>}`}"
   lines         | "footer=\{\n  <X />\n\n}"
 }
 
@@ -77,10 +77,7 @@ fn Component.text(self) -> Text {
 }
 
 test "a component's quoted links are mended, whatever else it has" (component: Component) {
-  text = component.text().replace("CODE", "a.png")
-  linking = ("i.mdx", text.replace("URL", "a.png"))
-  expect mend_all([linking, ("a.png", "1")], [linking, ("b.png", "1")]).0[0].1
-    == text.replace("URL", "b.png")
+  check_links("i.mdx", component.text())
 }
 
 // The elements that hide their text in HTML, and one that doesn't.
@@ -104,19 +101,12 @@ test "in MDX, only an HTML script or the like hides text, and only up to its end
 ) {
   name = spelling.of_name(element.name)
   is_hidden = spelling is :plain and element is not :card and (element is not :pre or not is_inline)
-  inside = if is_hidden { "[Go](CODE)" } else { "[Go](URL)" }
+  inside = if is_hidden { "[Go](FAKE)" } else { "[Go](URL)" }
   attributes = each("", " a='/>'", "\n  b=\{() => <X />}\n  c")
   ending = each(" />", ">{inside}</{name}>")
   tag = "<{name}{attributes}{ending}"
   first = if is_inline { "See {tag} [On](URL) <{name}></{name}>" } else { tag }
-  text = "{first}\n\n[Next](URL)\n\n<{name}></{name}>".replace("CODE", "a.png")
-  linking = ("i.mdx", text.replace("URL", "a.png"))
-  expect mend_all([linking, ("a.png", "1")], [linking, ("b.png", "1")]).0[0].1
-    == text.replace("URL", "b.png")
+  check_links("i.mdx", "{first}\n\n[Next](URL)\n\n<{name}></{name}>")
 }
 
-test "outside MDX, `to` isn't a link" {
-  linking = ("i.md", "<Link to='a.png'>Go</Link>")
-  after: Files = [linking, ("b.png", "1")]
-  expect mend_all([linking, ("a.png", "1")], after) == (after, [])
-}
+test "outside MDX, `to` isn't a link" { check_links("i.md", "<Link to='FAKE'>Go</Link>") }

@@ -1,6 +1,6 @@
 // Builds JavaScript from its parts, and puts it in each place where an MDX page may have it, among
 // braces that aren't JavaScript. Just the real links may be mended, and nothing may be removed.
-import ./helpers { mend_all, tree_of }
+import ./helpers { check_links, tree_of }
 
 // URL is a link, and FAKE only looks like one.
 table Value | text: Str {
@@ -65,7 +65,9 @@ table Decoy | text: Str {
 }
 
 type Wrappers = List<Wrapper> where it.size <= 3
+
 data Script { value: Value, wrappers: Wrappers, setting: Setting }
+
 type Part = script(Script) | decoy(Decoy)
 type Parts = List<Part> where it.size <= 4
 
@@ -82,32 +84,26 @@ fn Part.text(self) -> Text {
   }
 }
 
-// Moves what the page links to, and expects just its real links to change.
-fn check_links(page: Str) {
-  text = page.replace("FAKE", "a.png")
-  linking = ("i.mdx", text.replace("URL", "a.png"))
-  (mended, report) = mend_all([linking, ("a.png", "1")], [linking, ("b.png", "1")], prunes: true)
-  expect mended[0].1 == text.replace("URL", "b.png")
-  expect report.size == text.count("URL")
-}
+// With `--prune`, so that a line of JavaScript that's taken for a definition would go.
+fn check_page(page: Str) { check_links("i.mdx", page, prunes: true) }
 
 test "JavaScript never changes, apart from its tags' targets, and hides nothing" (parts: Parts) {
   page = "{parts.map(part => part.text()).join("\n\n")}\n\n[Last](URL)\n"
-  check_links(page.replace("\n", each("\n", "\r\n")))
+  check_page(page.replace("\n", each("\n", "\r\n")))
 }
 
 test "a brace that's never closed is plain text" (script: Script) {
   start = each("A \{ [a](URL)", "\{\{\n\n[a](URL)", "export const a = \{\n\n[a](URL)")
-  check_links("{start}\n\n{script.text(script.value.text)}\n\n[a](URL) \{ [a](URL)")
+  check_page("{start}\n\n{script.text(script.value.text)}\n\n[a](URL) \{ [a](URL)")
 }
 
 test "braces may nest to any depth" {
-  check_links("\{ a[0](FAKE) ".repeat(100) + "}".repeat(100) + " [a](URL)")
+  check_page("\{ a[0](FAKE) ".repeat(100) + "}".repeat(100) + " [a](URL)")
 }
 
 test "a label in JavaScript keeps its definition" (script: Script) {
   value = each("a[faq]", "`[FAQ]`", "'[faq]'", "/* [faq] */")
-  check_links("{script.text(value)}\n\n[faq]: URL\n")
+  check_page("{script.text(value)}\n\n[faq]: URL\n")
 }
 
 test "a code sample has no headings" (script: Script) {
@@ -116,6 +112,5 @@ test "a code sample has no headings" (script: Script) {
 }
 
 test "outside MDX, braces and exports are Markdown" {
-  linking = ("i.md", "export [a](a.png) \{ [a](a.png) }")
-  expect mend_all([linking, ("a.png", "1")], [linking, ("b.png", "1")]).1.size == 2
+  check_links("i.md", "export [a](URL) \{ [a](URL) }")
 }

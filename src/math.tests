@@ -1,7 +1,7 @@
 // Mixes math and MDX comments with real links, and with dollars that aren't math. Just the real
 // links may be mended, and the anchors have to be those that the page would have without the
 // delimiters.
-import ./helpers { mend_all, tree_of }
+import ./helpers { check_links, tree_of }
 
 // URL is a link, and FAKE only looks like one. Each of these can share a line with any other.
 table Phrase  | text: Str {
@@ -51,11 +51,8 @@ fn Part.text(self, is_mdx: Bool) -> Text {
 }
 
 test "only the links outside math and comments are mended" (parts: Parts, is_mdx: Bool) {
-  text = parts.map(part => part.text(is_mdx)).join("\n\n").replace("FAKE", "a.png")
-  linking = (if is_mdx { "i.mdx" } else { "i.md" }, text.replace("URL", "a.png"))
-  (mended, report) = mend_all([linking, ("a.png", "1")], [linking, ("b.png", "1")])
-  expect mended[0].1 == text.replace("URL", "b.png")
-  expect report.size == text.count("URL")
+  text = parts.map(part => part.text(is_mdx)).join("\n\n")
+  check_links(if is_mdx { "i.mdx" } else { "i.md" }, text)
 }
 
 fn anchors(text: Str) -> List<Text> { tree_of([("a.mdx", text)]).pages.values()[0].anchors.keys() }
@@ -67,8 +64,6 @@ test "math and comments leave anchors as they are" {
 }
 
 test "a comment hides the tags in an HTML block, whichever is inside the other" {
-  text = each("<pre>\{/* <a href='a.png'> */}</pre>", "\{ /*\n<pre><a href='a.png'></pre>\n*/ }")
-  linking = ("i.mdx", "{text}\n\n[a](a.png)")
-  expect mend_all([linking, ("a.png", "1")], [linking, ("b.png", "1")]).0[0].1
-    == "{text}\n\n[a](b.png)"
+  text = each("<pre>\{/* <a href='FAKE'> */}</pre>", "\{ /*\n<pre><a href='FAKE'></pre>\n*/ }")
+  check_links("i.mdx", "{text}\n\n[a](URL)")
 }

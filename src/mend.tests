@@ -1,13 +1,11 @@
-import ./helpers { Files, prose, tree_of }
+import ./helpers { Files, Mending, prose, text_at }
 
 // Returns the page at `path` once it's mended, and then why each link was left, with its
 // candidates.
 fn mended(path: Str, before: Files, after: Files) -> Text {
-  current = tree_of(after)
-  unchanged = current.pages.get(path)?.bytes else panic("the page is there")
-  repairs = plan(tree_of(before), current)
-  found = repairs.first_where(each => each.path == path) else return unchanged.utf8_lossy()
-  var shown = (found.bytes else unchanged).utf8_lossy()
+  done = Mending(before, after)
+  var shown = text_at(done.pages, path)
+  found = done.repairs.first_where(each => each.path == path) else return shown
   for finding in found.findings {
     if finding.verdict is :left(reason, candidates) {
       shown.add(" <{reason.name}{candidates.map(place => " {place.path()}").join("")}>")

@@ -1,4 +1,4 @@
-import ./helpers { Files, mend_all, prose }
+import ./helpers { Files, mend_all, mend_twice, prose }
 
 const a = "# A\n{prose("a")}See [it][1].\n"
 const b = "# B\n{prose("b")}See [it][1].\n"
@@ -6,15 +6,12 @@ const c = "# C\n{prose("c")}"
 const d = "# D\n{prose("d")}"
 
 // Returns the report after d/y.md, whose `[1]` led to `other`, was merged into x.md, whose `[1]`
-// led to `own`. The merged page defines it as `kept`. A second run has to report the same links as
-// left.
+// led to `own`. The merged page defines it as `kept`.
 fn after_merge(own: Str, other: Str, kept: Str) -> Text {
   pages: Files = [("t.md", c), ("d/t.md", d)]
   before: Files = pages + [("x.md", "{a}\n[1]: {own}"), ("d/y.md", "{b}\n[1]: {other}")]
-  (mended, report) = mend_all(before, pages + [("x.md", "{a}{b}\n[1]: {kept}")], restores: true)
+  (mended, report) = mend_twice(before, pages + [("x.md", "{a}{b}\n[1]: {kept}")], restores: true)
   expect mended[2].1.count("[1]:") == 1
-  expect mend_all(before, mended, restores: true)
-    == (mended, report.filter(line => not line.contains(" -> ")))
   report.join("\n")
 }
 

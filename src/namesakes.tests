@@ -1,6 +1,6 @@
 // Deletes some of a page's generated chapters, which each have a section with the same heading and
 // little or nothing else to tell it by. A link to that may only ever reach its own chapter's.
-import ./helpers { Files, mend_all, prose }
+import ./helpers { Files, mend_all, mend_twice, prose }
 
 // What's under the repeated heading. N is its chapter's number, and TEXT is wording of its own.
 table Contents | text: Str {
@@ -55,9 +55,7 @@ test "a link to a repeated heading follows its own chapter, or is left if that's
   }
 
   before: Files = [("i.md", links), ("api.md", was)]
-  (mended, report) = mend_all(before, [("i.md", links), (home, now)])
-  expect report == expected
-  expect mend_all(before, mended) == (mended, expected.filter(line => line.ends_with("gone")))
+  expect mend_twice(before, [("i.md", links), (home, now)]).1 == expected
 }
 
 test "a section whose subsections went under its namesake is mended, and they keep their links" {

@@ -1,4 +1,4 @@
-import ./helpers { Files, mend_all, prose }
+import ./helpers { Files, mend_all, mend_twice, prose }
 
 const a = "# A\n{prose("a")}"
 const b = "# B\n{prose("b")}"
@@ -66,13 +66,11 @@ test "labels are reported in order among the other links" {
     ]
 }
 
-// Returns what's added to d/y.md after such a split, and then the report. A second run has to
-// change nothing, and report just what was left.
+// Returns what's added to d/y.md after such a split, and then the report.
 fn restored(text: Str, definitions: Str, others: Files = []) -> (Text, Text) {
   before: Files = others + [("x.md", "{a}{b}{text}\n\n{definitions}")]
-  (mended, report) = mend_all(before, others + [("x.md", a), ("d/y.md", b + text)], restores: true)
-  expect mend_all(before, mended, restores: true)
-    == (mended, report.filter(line => not line.contains(" -> ")))
+  (mended, report) =
+    mend_twice(before, others + [("x.md", a), ("d/y.md", b + text)], restores: true)
   added = mended[mended.size - 1].1.strip_prefix(b + text) else panic("the text is as it was")
   (added, report.join("\n"))
 }

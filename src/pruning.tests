@@ -1,6 +1,6 @@
 // Prunes generated pages, and compares them with what the rules call for. The model shares no code
 // with the program.
-import ./helpers { Files, mend_all, prose }
+import ./helpers { Files, check_second_run, mend_all, prose }
 import ./model { Topics }
 
 table Label | defined_as: Str | used_as: Str {
@@ -73,7 +73,7 @@ test "just the unused definitions go, among other repairs" (parts: List<Part>, i
   after: Files = [("s/a.md", tidy(text).replace("\n", ending)), other]
   pruned: Files = [("s/a.md", "{tidy(expected)}\n[lost]: /lost\n".replace("\n", ending)), other]
   expect mend_all(before, after, restores: true, prunes: true) == (pruned, report)
-  expect mend_all(before, pruned, restores: true, prunes: true) == (pruned, [])
+  expect check_second_run(before, pruned, restores: true, prunes: true) == []
 }
 
 table Piece | text: Str {
@@ -115,9 +115,7 @@ test "whatever the text, only what's reported goes, and a second run changes not
   removed = report.count(line => line.contains(": [spare] is removed (/s"))
   expect pruned[0].1.count("[spare]") == text.count("[spare]") - removed
   expect other_lines(pruned[0].1) == other_lines(text)
-
-  (again, left) = mend_all(pages, pruned, prunes: true)
-  expect again == pruned and left.size == report.size - removed
+  expect check_second_run(pages, pruned, prunes: true).size == report.size - removed
 }
 
 // Whatever begins or ends some kind of text, apart from code spans and fences.
@@ -172,7 +170,7 @@ test "pruning every page changes no other repair, then or in the next run" (topi
   expect after.all(((path, _)) => removed.has("docs/{path}:1"))
   expect report.filter(line => line.contains(" -> ")) == mend_all(before, after).1
     .filter(line => line.contains(" -> ") and not removed.has(place_in(line)))
-  expect mend_all(before, pruned, prunes: true).0 == pruned
+  _ = check_second_run(before, pruned, prunes: true)
 }
 
 // A pruned page is no longer the same in both copies, so the scores decide about its links.

@@ -1,5 +1,5 @@
 // Compares the repairs of generated documentation with the model's.
-import ./helpers { Files, mend_all, prose }
+import ./helpers { Files, check_second_run, mend_all, prose }
 import ./model { Topics }
 import ./model_links { Address, File, Style }
 
@@ -7,7 +7,7 @@ test "every link follows its section in its own style, or is reported" (topics: 
   case = model.reorganize(topics)
   (mended, lines) = mend_all(case.before, case.after())
   case.check(mended, lines)
-  expect mend_all(case.before, mended).0 == mended
+  _ = check_second_run(case.before, mended)
 }
 
 test "a link that reaches new writing is reported, and never changed" (

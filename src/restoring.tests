@@ -1,6 +1,6 @@
 // Splits and merges generated pages whose sections have references, and compares the repairs with
 // what the rules call for. The model shares no code with the program.
-import ./helpers { Files, mend_all, prose }
+import ./helpers { Files, mend_twice, prose }
 import ./model_links { Address, File, Style }
 
 type Label = one | faq
@@ -154,9 +154,7 @@ test "each reference gets its own destination, or is reported" (topics: Topics, 
     report.append(said)
   }
 
-  expect mend_all(model.before(), after, restores) == (expected, report)
-  expect mend_all(model.before(), expected, restores)
-    == (expected, report.filter(line => not line.contains(" -> ")))
+  expect mend_twice(model.before(), after, restores) == (expected, report)
 }
 
 table Piece  | text: Str {
@@ -191,9 +189,7 @@ test "whatever the text, restoring only adds its definitions, and a second run c
   text = "{prose("a")}{text_of(kept)}"
   before: Files = [(path, "[a]: /a\n[b]: /b\n\n{text}")]
   after = text + text_of(written)
-  (mended, report) = mend_all(before, [(path, after)], restores: true)
+  (mended, _) = mend_twice(before, [(path, after)], restores: true)
   added = mended[0].1.strip_prefix(after) else panic("the text has changed")
   expect ["", "[a]: /a", "[b]: /b", "[a]: /a\n[b]: /b", "[b]: /b\n[a]: /a"].has(added.trim())
-  expect mend_all(before, mended, restores: true)
-    == (mended, report.filter(line => not line.contains(" -> ")))
 }

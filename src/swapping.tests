@@ -1,6 +1,6 @@
 // Has pages trade names, and links to each in a generated syntax. Links with different words
 // mustn't vouch for each other, wherever those words are written.
-import ./helpers { Files, mend_all, prose }
+import ./helpers { Files, check_second_run, mend_all, prose }
 
 table Syntax      | text: Str {
   markdown        | "[WORDS](URL)"
@@ -36,5 +36,5 @@ test "links to pages that traded names are mended in any syntax" (
 
   mended = after + [(index, now)]
   expect mend_all(before + [(index, was)], after + [(index, was)]).0 == mended
-  expect mend_all(before + [(index, was)], mended) == (mended, [])
+  expect check_second_run(before + [(index, was)], mended) == []
 }

@@ -1,5 +1,10 @@
 import ./helpers { Files, Mending, prose, text_at }
 
+const a = prose("a")
+const b = prose("b")
+const c = prose("c")
+const d = prose("d")
+
 // Returns the page at `path` once it's mended, and then why each link was left, with its
 // candidates.
 fn mended(path: Str, before: Files, after: Files) -> Text {
@@ -15,11 +20,6 @@ fn mended(path: Str, before: Files, after: Files) -> Text {
   shown
 }
 
-const a = prose("a")
-const b = prose("b")
-const c = prose("c")
-const d = prose("d")
-
 // Mends a page that stayed where it was, after x.md moved and its second section was split off.
 fn after_split(text: Str) -> Text {
   before: Files = [("from.md", text), ("x.md", "# X\n{a}{c}## Part\n{b}"), ("x.png", "1")]
@@ -31,6 +31,41 @@ fn after_split(text: Str) -> Text {
   ]
   mended("from.md", before, after)
 }
+
+// Mends a link to x.md#use, on a page that stayed as it was, after x.md and y.md were given this
+// text.
+fn after_edit(was: Str, x: Str, y: Str = "") -> Text {
+  link = "[use](x.md#use)"
+  mended(
+    "from.md",
+    [("from.md", link), ("x.md", was)],
+    [("from.md", link), ("x.md", x), ("y.md", y)],
+  )
+    .trim_prefix(link)
+    .trim()
+}
+
+// Mends d/from.md, whose links had one label, after a new first chapter pushed the others along.
+// A preface was merged into the old one, so a link that now reaches that can be mended.
+fn after_new_chapter(text: Str) -> Text {
+  before: Files = [
+    ("d/from.md", "[x](1.md) [x](2.md)"),
+    ("d/1.md", "# One\n{a}"),
+    ("d/2.md", "# Two\n{b}"),
+    ("d/preface.md", d),
+    ("d/1/index.md", "# One\n{prose("e")}"),
+    ("top.md", "[x](d/1.md)"),
+  ]
+  after: Files = [
+    ("d/from.md", text),
+    ("d/1.md", "# One\n{c}"),
+    ("d/2.md", "# Two\n{d}{a}"),
+    ("d/3.md", "# Three\n{b}"),
+  ]
+  mended("d/from.md", before, after)
+}
+
+// What's a link
 
 test "every kind of link is mended in its own style" {
   expect after_split("[x.md](x.md 'x.md') ![](<./x.png>)")
@@ -46,6 +81,40 @@ test "code, other sites' links and links that work are untouched" {
     each("`[a](x.md)`", "    [a](x.md)", "[a](/x.md)", "[a](http://a/x.md)", "[a](././from.md#)")
   expect after_split(text) == text
 }
+
+test "a footnote's later paragraphs aren't code" {
+  expect after_split("a[^1]\n\n[^1]: One.\n\n    [Two](x.md)")
+    == "a[^1]\n\n[^1]: One.\n\n    [Two](d/y.md)"
+}
+
+test "a script's source is mended, but not its text" {
+  expect after_split("<script src='x.png'>\n<a href='x.md'>\n</script>")
+    == "<script src='d/x.png'>\n<a href='x.md'>\n</script>"
+}
+
+test "inside an MDX component, links are mended and code isn't" {
+  text =
+    "<Tabs>\n  <Tab>\n    ```\n    <a href='x.md'>\n    ```\n\n    [a](x.md)\n  </Tab>\n</Tabs>"
+  before: Files = [("from.mdx", text), ("x.md", a)]
+  expect mended("from.mdx", before, [("from.mdx", text), ("y.md", a)])
+    == text.replace("(x.md)", "(y.md)")
+}
+
+test "code that runs across a mistyped table is still code" {
+  text = "`one\n-|-\n[a](x.md)`"
+  expect after_split(text) == text
+}
+
+test "a heading that's written in HTML has an anchor too" {
+  link = "[use](x.md#use)"
+  markdown: Files = [("from.md", link), ("x.md", "# X\n{a}## Use\n{b}")]
+  html = "# X\n{a}<h2 align='center'>Use</h2>\n\n{b}"
+  expect mended("from.md", markdown, [("from.md", link), ("x.md", html)]) == link
+  expect mended("from.md", [("from.md", link), ("x.md", html)], [("from.md", link), ("y.md", html)])
+    == "[use](y.md#use)"
+}
+
+// Broken links
 
 test "a moved page's own links are mended" {
   text = "# X\n{a}{d}[b](b.md#b) [top](#x) [self](x.md) [part](#part)\n"
@@ -77,11 +146,6 @@ test "a link with two meanings is left" {
   expect mended("x.md", before, after) == "{a}{b}[to](to.png) <ambiguous a/to.png b/to.png>"
 }
 
-test "a link out of the folder isn't changed, since it can't be checked" {
-  text = "{a}[code](../main.c)"
-  expect mended("d/x.md", [("x.md", text)], [("d/x.md", text)]) == "{text} <unseen ../main.c>"
-}
-
 test "a page is left whole if its new targets would change how it reads" {
   // Without the space, the brackets around the link would become a link of their own.
   text = "[a](x.md) ![b]([c](<x y.md>))"
@@ -89,6 +153,64 @@ test "a page is left whole if its new targets would change how it reads" {
   expect mended("from.md", before, [("from.md", text), ("y.md", a), ("z.md", b)])
     == "{text} <unwritable y.md> <unwritable z.md>"
 }
+
+test "a new link isn't mended into what the next run would take for an old one" {
+  before: Files = [("from.md", "{c}[x](2.md)"), ("1.md", a), ("2.md", b)]
+  after: Files = [("from.md", "{c}[x](2.md) [x](1.md)"), ("2.md", a), ("3.md", b)]
+  expect mended("from.md", before, after) == "{c}[x](3.md) [x](1.md) <unconvincing 2.md>"
+}
+
+test "a link to a heading by way of its folder is broken once the index page has gone" {
+  link = "[use](d/#use)"
+  before: Files = [("from.md", link), ("d/index.md", "# Use\n{a}")]
+  expect mended("from.md", before, [("from.md", link), ("d/x.md", "# Use\n{a}")])
+    == "[use](d/x.md#use)"
+  expect mended("from.md", before, [("from.md", link), ("d/x.png", "1")]) == "{link} <gone>"
+}
+
+test "a link back to the top stays so when its section goes to another page" {
+  section = "## Part\n{c}[Back to top](#top) <a href='#'>Up</a>"
+  other = "# Y\n{b}"
+  before: Files = [("x.md", "# X\n{a}{d}{section}"), ("y.md", other)]
+  after: Files = [("x.md", "# X\n{a}{d}"), ("y.md", other + section)]
+  expect mended("y.md", before, after) == other + section
+}
+
+test "a deleted section may be taken for a newly written one with its heading" {
+  link = "[x](x.md#example)"
+  before: Files = [("from.md", link), ("x.md", "# X\n{a}{b}## Example\n{c}")]
+  after: Files = [("from.md", link), ("y.md", "# X\n{a}{b}## Example\n{d}")]
+  expect mended("from.md", before, after) == "[x](y.md#example)"
+}
+
+// Links out of the folder
+
+test "a link out of the folder isn't changed, since it can't be checked" {
+  text = "{a}[code](../main.c)"
+  expect mended("d/x.md", [("x.md", text)], [("d/x.md", text)]) == "{text} <unseen ../main.c>"
+}
+
+test "a page that moved up has links that now leave the folder" {
+  text = "{a}[b](../b.md) [code](../../main.c)"
+  before: Files = [("d/x.md", text), ("b.md", b)]
+  expect mended("d/x.md", before, before) == text
+  expect mended("x.md", before, [("x.md", text), ("b.md", b)])
+    == "{a}[b](b.md) [code](../../main.c) <unseen ../main.c>"
+}
+
+test "a link out of the folder that was put right isn't taken for one that had its target" {
+  before: Files = [("d/x.md", "{a}[docs](../b.md) [project](../../b.md)"), ("b.md", b)]
+  text = "{a}[docs](b.md) [project](../b.md)"
+  expect mended("x.md", before, [("x.md", text), ("b.md", b)]) == text
+}
+
+test "a new link out of the folder is only reported, even if an old one had its target" {
+  before: Files = [("d/x.md", "{a}[docs](../b.md)"), ("b.md", b)]
+  text = "{a}[docs](b.md) [project](../b.md)"
+  expect mended("x.md", before, [("x.md", text), ("b.md", b)]) == "{text} <unchecked b.md>"
+}
+
+// Links that work by accident
 
 test "links that work by accident are mended, and then stay as they are" {
   before: Files = [("from.md", "[a](1.md) [b](2.md)"), ("1.md", a), ("2.md", b)]
@@ -124,53 +246,6 @@ test "a numbered anchor that now names another section is mended" {
   expect mended("from.md", before, after) == "[c](x.md#use-1)"
 }
 
-test "a link to a page that's been replaced by new writing is only reported" {
-  before: Files = [("from.md", "[x](x.md)"), ("x.md", "# Old\n{a}")]
-  after: Files = [("from.md", "[x](x.md)"), ("x.md", "# New\n{b}"), ("y.md", "# Old\n{a}")]
-  expect mended("from.md", before, after) == "[x](x.md) <doubtful y.md>"
-}
-
-test "a link to a page or a heading that was left as a signpost is only reported" {
-  links = "[x](x.md) [part](x.md#part)"
-  before: Files = [("from.md", links), ("x.md", "# X\n## Part\n{a}")]
-  after: Files = [("from.md", links), ("x.md", "# X\n## Part\nMoved."), ("y.md", "# Part\n{a}")]
-  expect mended("from.md", before, after) == "{links} <doubtful y.md> <doubtful y.md>"
-}
-
-test "a page that moved up has links that now leave the folder" {
-  text = "{a}[b](../b.md) [code](../../main.c)"
-  before: Files = [("d/x.md", text), ("b.md", b)]
-  expect mended("d/x.md", before, before) == text
-  expect mended("x.md", before, [("x.md", text), ("b.md", b)])
-    == "{a}[b](b.md) [code](../../main.c) <unseen ../main.c>"
-}
-
-test "a new link isn't mended into what the next run would take for an old one" {
-  before: Files = [("from.md", "{c}[x](2.md)"), ("1.md", a), ("2.md", b)]
-  after: Files = [("from.md", "{c}[x](2.md) [x](1.md)"), ("2.md", a), ("3.md", b)]
-  expect mended("from.md", before, after) == "{c}[x](3.md) [x](1.md) <unconvincing 2.md>"
-}
-
-test "a link to a heading by way of its folder is broken once the index page has gone" {
-  link = "[use](d/#use)"
-  before: Files = [("from.md", link), ("d/index.md", "# Use\n{a}")]
-  expect mended("from.md", before, [("from.md", link), ("d/x.md", "# Use\n{a}")])
-    == "[use](d/x.md#use)"
-  expect mended("from.md", before, [("from.md", link), ("d/x.png", "1")]) == "{link} <gone>"
-}
-
-test "a link out of the folder that was put right isn't taken for one that had its target" {
-  before: Files = [("d/x.md", "{a}[docs](../b.md) [project](../../b.md)"), ("b.md", b)]
-  text = "{a}[docs](b.md) [project](../b.md)"
-  expect mended("x.md", before, [("x.md", text), ("b.md", b)]) == text
-}
-
-test "a new link out of the folder is only reported, even if an old one had its target" {
-  before: Files = [("d/x.md", "{a}[docs](../b.md)"), ("b.md", b)]
-  text = "{a}[docs](b.md) [project](../b.md)"
-  expect mended("x.md", before, [("x.md", text), ("b.md", b)]) == "{text} <unchecked b.md>"
-}
-
 test "chapters that trade folders keep their own pictures and data" {
   (one, two) = ("{a}![](figure.png) [data](data/)", "{b}![](figure.png) [data](data/)")
   before: Files = [
@@ -195,12 +270,10 @@ test "chapters that trade folders keep their own pictures and data" {
   expect mended("index.md", before + index, after + index) == "![](2/figure.png)"
 }
 
-test "a link back to the top stays so when its section goes to another page" {
-  section = "## Part\n{c}[Back to top](#top) <a href='#'>Up</a>"
-  other = "# Y\n{b}"
-  before: Files = [("x.md", "# X\n{a}{d}{section}"), ("y.md", other)]
-  after: Files = [("x.md", "# X\n{a}{d}"), ("y.md", other + section)]
-  expect mended("y.md", before, after) == other + section
+test "a link to a page that's been replaced by new writing is only reported" {
+  before: Files = [("from.md", "[x](x.md)"), ("x.md", "# Old\n{a}")]
+  after: Files = [("from.md", "[x](x.md)"), ("x.md", "# New\n{b}"), ("y.md", "# Old\n{a}")]
+  expect mended("from.md", before, after) == "[x](x.md) <doubtful y.md>"
 }
 
 test "a link to a new index page is only reported, like one to any other new page" {
@@ -210,50 +283,7 @@ test "a link to a new index page is only reported, like one to any other new pag
   expect mended("from.md", before, after) == "{link} <doubtful y.md>"
 }
 
-test "a footnote's later paragraphs aren't code" {
-  expect after_split("a[^1]\n\n[^1]: One.\n\n    [Two](x.md)")
-    == "a[^1]\n\n[^1]: One.\n\n    [Two](d/y.md)"
-}
-
-test "a script's source is mended, but not its text" {
-  expect after_split("<script src='x.png'>\n<a href='x.md'>\n</script>")
-    == "<script src='d/x.png'>\n<a href='x.md'>\n</script>"
-}
-
-test "inside an MDX component, links are mended and code isn't" {
-  text =
-    "<Tabs>\n  <Tab>\n    ```\n    <a href='x.md'>\n    ```\n\n    [a](x.md)\n  </Tab>\n</Tabs>"
-  before: Files = [("from.mdx", text), ("x.md", a)]
-  expect mended("from.mdx", before, [("from.mdx", text), ("y.md", a)])
-    == text.replace("(x.md)", "(y.md)")
-}
-
-test "a heading that's written in HTML has an anchor too" {
-  link = "[use](x.md#use)"
-  markdown: Files = [("from.md", link), ("x.md", "# X\n{a}## Use\n{b}")]
-  html = "# X\n{a}<h2 align='center'>Use</h2>\n\n{b}"
-  expect mended("from.md", markdown, [("from.md", link), ("x.md", html)]) == link
-  expect mended("from.md", [("from.md", link), ("x.md", html)], [("from.md", link), ("y.md", html)])
-    == "[use](y.md#use)"
-}
-
-test "code that runs across a mistyped table is still code" {
-  text = "`one\n-|-\n[a](x.md)`"
-  expect after_split(text) == text
-}
-
-// Mends a link to x.md#use, on a page that stayed as it was, after x.md and y.md were given this
-// text.
-fn after_edit(was: Str, x: Str, y: Str = "") -> Text {
-  link = "[use](x.md#use)"
-  mended(
-    "from.md",
-    [("from.md", link), ("x.md", was)],
-    [("from.md", link), ("x.md", x), ("y.md", y)],
-  )
-    .trim_prefix(link)
-    .trim()
-}
+// Drift
 
 test "a link has drifted if four fifths of its wording are elsewhere, and under a fifth is left" {
   // No two of these words stay together, so each is a 99th of the wording, as is each pair.
@@ -297,37 +327,31 @@ test "a new link is taken at its word, even if an old one to the same address ha
   expect mended("from.md", before, after) == "{text} <doubtful 2.md>"
 }
 
-// Mends d/from.md, whose links had one label, after a new first chapter pushed the others along.
-// A preface was merged into the old one, so a link that now reaches that can be mended.
-fn after_new_chapter(text: Str) -> Text {
-  before: Files = [
-    ("d/from.md", "[x](1.md) [x](2.md)"),
-    ("d/1.md", "# One\n{a}"),
-    ("d/2.md", "# Two\n{b}"),
-    ("d/preface.md", d),
-    ("d/1/index.md", "# One\n{prose("e")}"),
-    ("top.md", "[x](d/1.md)"),
-  ]
-  after: Files = [
-    ("d/from.md", text),
-    ("d/1.md", "# One\n{c}"),
-    ("d/2.md", "# Two\n{d}{a}"),
-    ("d/3.md", "# Three\n{b}"),
-  ]
-  mended("d/from.md", before, after)
+test "a link to a page or a heading that was left as a signpost is only reported" {
+  links = "[x](x.md) [part](x.md#part)"
+  before: Files = [("from.md", links), ("x.md", "# X\n## Part\n{a}")]
+  after: Files = [("from.md", links), ("x.md", "# X\n## Part\nMoved."), ("y.md", "# Part\n{a}")]
+  expect mended("from.md", before, after) == "{links} <doubtful y.md> <doubtful y.md>"
 }
 
-test "a correction stays, although it looks like another link that was mended" {
-  expect after_new_chapter("[x](1.md) [x](2.md)") == "[x](1.md) [x](3.md) <doubtful d/2.md>"
-  expect after_new_chapter("[x](2.md) [x](3.md)") == "[x](2.md) [x](3.md)"
+test "a moved page's link isn't mended to a signpost, whether it's broken or works by accident" {
+  text = "{c}[x](x.md)"
+  before: Files = [("from.md", text), ("x.md", "# X\n{a}")]
+  after: Files = [("d/from.md", text), ("x.md", "# X\nMoved."), ("y.md", "# Y\n{a}")]
+  expect mended("d/from.md", before, after) == "{text} <ambiguous y.md x.md>"
+
+  other: Files = [("d/x.md", b)]
+  expect mended("d/from.md", before + other, after + other) == "{text} <doubtful y.md>"
 }
 
-test "no link is mended into a corrected one's old target, which the next run would go by" {
-  expect after_new_chapter("[x](2.md) [x](1/index.md)")
-    == "[x](2.md) [x](1/index.md) <unconvincing d/1.md>"
-  expect after_new_chapter("[x](2.md) [x](d/1.md)")
-    == "[x](2.md) [x](d/1.md) <ambiguous d/2.md d/1.md>"
+test "a link that reaches its wording isn't pulled back to a signpost" {
+  text = "{c}[x](x.md)"
+  before: Files = [("from.md", text), ("x.md", "# X\n{a}"), ("d/x.md", b)]
+  after: Files = [("d/from.md", text), ("x.md", "# X\nMoved."), ("d/x.md", b + a)]
+  expect mended("d/from.md", before, after) == text
 }
+
+// A deleted section whose anchor is still in use
 
 test "a deleted section is gone, even if the one that has its anchor shares its template" {
   (one, two) = ("## Use\n{b}{c}first\n", "## Use\n{b}{c}second\n")
@@ -351,6 +375,20 @@ test "a deleted section's link isn't sent to a third that has its heading" {
   expect after_edit("# X\n{a}## Use\n{b}{rest}", "# X\n{a}{rest}") == "<gone>"
 }
 
+// Corrections of links that had drifted
+
+test "a correction stays, although it looks like another link that was mended" {
+  expect after_new_chapter("[x](1.md) [x](2.md)") == "[x](1.md) [x](3.md) <doubtful d/2.md>"
+  expect after_new_chapter("[x](2.md) [x](3.md)") == "[x](2.md) [x](3.md)"
+}
+
+test "no link is mended into a corrected one's old target, which the next run would go by" {
+  expect after_new_chapter("[x](2.md) [x](1/index.md)")
+    == "[x](2.md) [x](1/index.md) <unconvincing d/1.md>"
+  expect after_new_chapter("[x](2.md) [x](d/1.md)")
+    == "[x](2.md) [x](d/1.md) <ambiguous d/2.md d/1.md>"
+}
+
 test "corrections may just exchange two links' targets" {
   before: Files = [
     ("from.md", "[x](2.md) [x](1.md)"),
@@ -362,28 +400,4 @@ test "corrections may just exchange two links' targets" {
     == "[x](2.md) [x](1.md) <doubtful 3.md> <doubtful 2.md>"
   expect mended("from.md", before, pages + [("from.md", "[x](1.md) [x](2.md)")])
     == "[x](1.md) [x](2.md)"
-}
-
-test "a moved page's link isn't mended to a signpost, whether it's broken or works by accident" {
-  text = "{c}[x](x.md)"
-  before: Files = [("from.md", text), ("x.md", "# X\n{a}")]
-  after: Files = [("d/from.md", text), ("x.md", "# X\nMoved."), ("y.md", "# Y\n{a}")]
-  expect mended("d/from.md", before, after) == "{text} <ambiguous y.md x.md>"
-
-  other: Files = [("d/x.md", b)]
-  expect mended("d/from.md", before + other, after + other) == "{text} <doubtful y.md>"
-}
-
-test "a link that reaches its wording isn't pulled back to a signpost" {
-  text = "{c}[x](x.md)"
-  before: Files = [("from.md", text), ("x.md", "# X\n{a}"), ("d/x.md", b)]
-  after: Files = [("d/from.md", text), ("x.md", "# X\nMoved."), ("d/x.md", b + a)]
-  expect mended("d/from.md", before, after) == text
-}
-
-test "a deleted section may be taken for a newly written one with its heading" {
-  link = "[x](x.md#example)"
-  before: Files = [("from.md", link), ("x.md", "# X\n{a}{b}## Example\n{c}")]
-  after: Files = [("from.md", link), ("y.md", "# X\n{a}{b}## Example\n{d}")]
-  expect mended("from.md", before, after) == "[x](y.md#example)"
 }

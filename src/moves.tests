@@ -1,6 +1,13 @@
 import ./helpers { Files, prose, tree_of }
 import ./target
 
+const a = prose("a")
+const b = prose("b")
+const c = prose("c")
+const d = prose("d")
+const guide: Files = [("x.md", "# Guide\n{a}## Install\n{b}## Use\n{c}")]
+const parts: Files = [("x.md", "# X\n{a}## Install\n### Linux\n{b}### Mac\n{c}## Use\n{d}")]
+
 // Shows where a link to `url` from the top of the earlier copy should now lead: to the winner, or
 // else to any of the contenders, which are shown after a question mark.
 fn went(url: Str, before: [(Text, Text)], after: [(Text, Text)]) -> Text {
@@ -17,10 +24,7 @@ fn show(place: Place) -> Text {
   if place is :heading(path, anchor) { "{path}#{anchor}" } else { "{place.path()}" }
 }
 
-const a = prose("a")
-const b = prose("b")
-const c = prose("c")
-const d = prose("d")
+// Pages
 
 test "a page is followed by its wording, and not by its name" {
   expect went("x.md", [("x.md", a), ("y.md", b)], [("new/x.md", b), ("new/z.md", a)]) == "new/z.md"
@@ -55,7 +59,7 @@ test "a deleted page isn't taken for its sibling" {
   expect went("get.md", before, [("new/put.md", "{a} set")]) == "? new/put.md"
 }
 
-test "nor for a sibling that was renamed and edited" {
+test "a deleted page isn't taken for a sibling that was renamed and edited" {
   before: Files = [("win.md", "{a}{b}{c} exe"), ("mac.md", "{a}{b}{c} brew dmg {d}")]
   expect went("win.md", before, [("apple.md", "{a}{b}{c} brew dmg")]) == "? apple.md"
 }
@@ -65,7 +69,7 @@ test "a page's twin in another version doesn't hide where it went" {
     == "v1/y.md"
 }
 
-const guide: Files = [("x.md", "# Guide\n{a}## Install\n{b}## Use\n{c}")]
+// Sections
 
 test "headings are followed when their page is split" {
   after: Files = [
@@ -89,6 +93,14 @@ test "a heading without its wording is enough only where its page went" {
     == "? z.md#use"
 }
 
+test "a few unchanged words are enough only where their page went" {
+  before: Files = [("x.md", "# X\n{a}## Plans\nComing soon.")]
+  expect went("x.md#plans", before, [("y.md", "# X\n{a}## Roadmap\nComing soon.")])
+    == "y.md#roadmap"
+  expect went("x.md#plans", before, [("y.md", "# X\n{a}"), ("z.md", "# Shop\nComing soon.")])
+    == "? z.md#shop"
+}
+
 test "wording counts for more than a stub that was left behind" {
   after: Files = [("y.md", "# Guide\n{a}## Install\n{b}## Use\nMoved."), ("z.md", "# Use\n{c}")]
   expect went("x.md#use", guide, after) == "z.md#use"
@@ -107,6 +119,21 @@ test "a section that was copied has no winner, unless it's also where it was" {
 test "a section that was split evenly has no winner" {
   expect went("x.md#all", [("x.md", "# All\n{a}{b}")], [("y.md", "# One\n{a}# Two\n{b}")])
     == "? y.md#one y.md#two"
+}
+
+test "a section isn't taken for another that has been given its heading" {
+  after: Files = [("x.md", "# Guide\n{a}## Use\n{b}"), ("y.md", "# Daily work\n{c}")]
+  expect went("x.md#use", guide, after) == "y.md#daily-work"
+}
+
+test "a section isn't taken for a reworded one from another page that has been given its heading" {
+  before: Files = guide + [("w.md", "# W\n{prose("w")}{prose("x")}{prose("y")}## Tips\n{d}")]
+  after: Files = [
+    ("x.md", "# Guide\n{a}## Install\n{b}## Use\n{d.replace("5", "v").replace("0", "o")}"),
+    ("w.md", "# W\n{prose("w")}{prose("x")}{prose("y")}"),
+  ]
+  expect went("x.md#use", before, after) == "?"
+  expect went("w.md#tips", before, after) == "x.md#use"
 }
 
 test "repeated headings are told apart" {
@@ -137,7 +164,7 @@ test "an HTML anchor is followed like a heading" {
   expect went("x.md#two", before, after) == "z.md#late"
 }
 
-const parts: Files = [("x.md", "# X\n{a}## Install\n### Linux\n{b}### Mac\n{c}## Use\n{d}")]
+// Sections with subsections
 
 test "a heading with no wording of its own goes where its subsections went" {
   after: Files = [("x.md", "# X\n{a}## Use\n{d}"), ("y.md", "# Setup\n## Linux\n{b}## Mac\n{c}")]
@@ -152,46 +179,6 @@ test "a heading whose subsections went their own ways has no winner" {
 test "a heading that adopted another's subsections is only suggested" {
   adopted: Files = [("x.md", "# X\n{a}## Use\n{d}### Linux\n{b}### Mac\n{c}")]
   expect went("x.md#install", parts, adopted) == "? x.md#use"
-}
-
-test "a picture is followed by its contents" {
-  before: Files = [("x.png", "1"), ("y.png", "2")]
-  expect went("x.png", before, [("new/x.png", "2"), ("new/z.png", "1")]) == "new/z.png"
-  expect went("x.png", before, [("new/x.png", "1"), ("z.png", "1")]) == "new/x.png"
-  expect went("x.png", before, [("w.png", "1"), ("z.png", "1")]) == "? w.png z.png"
-  expect went("x.png", before, [("new/x.png", "redrawn")]) == "? new/x.png"
-  expect went("x.png", before, [("x.png", "redrawn"), ("z.png", "1")]) == "x.png"
-  expect went("empty", [("empty", "")], [("other", "")]) == "?"
-}
-
-test "a folder goes where most of its files went" {
-  before: Files = [("a/b/x.png", "1"), ("a/y.md", a)]
-  expect went("a", before, [("c/b/x.png", "1"), ("c/y.md", a)]) == "c"
-  expect went("a/b", before, [("x.png", "1"), ("README.md", a)]) == "README.md"
-  expect went("a", before, [("c/b/x.png", "1"), ("d/y.md", a)]) == "? c d"
-}
-
-test "a section isn't taken for another that has been given its heading" {
-  after: Files = [("x.md", "# Guide\n{a}## Use\n{b}"), ("y.md", "# Daily work\n{c}")]
-  expect went("x.md#use", guide, after) == "y.md#daily-work"
-}
-
-test "nor for a reworded one from another page" {
-  before: Files = guide + [("w.md", "# W\n{prose("w")}{prose("x")}{prose("y")}## Tips\n{d}")]
-  after: Files = [
-    ("x.md", "# Guide\n{a}## Install\n{b}## Use\n{d.replace("5", "v").replace("0", "o")}"),
-    ("w.md", "# W\n{prose("w")}{prose("x")}{prose("y")}"),
-  ]
-  expect went("x.md#use", before, after) == "?"
-  expect went("w.md#tips", before, after) == "x.md#use"
-}
-
-test "a few unchanged words are enough only where their page went" {
-  before: Files = [("x.md", "# X\n{a}## Plans\nComing soon.")]
-  expect went("x.md#plans", before, [("y.md", "# X\n{a}## Roadmap\nComing soon.")])
-    == "y.md#roadmap"
-  expect went("x.md#plans", before, [("y.md", "# X\n{a}"), ("z.md", "# Shop\nComing soon.")])
-    == "? z.md#shop"
 }
 
 test "subsections vouch for a rewritten section only if it kept its heading" {
@@ -219,13 +206,16 @@ test "a heading that gained subheadings isn't taken for one of them" {
     == "y.md#install"
 }
 
-test "but a renamed heading isn't taken for a namesake above it" {
+test "a renamed heading isn't taken for a namesake above it" {
   before: Files = [("x.md", "# Use\n## Use\n{a}")]
   expect went("x.md#use-1", before, [("y.md", "# Use\n## Steps\n{a}")]) == "y.md#steps"
 }
 
+// Pages and sections that share a template
+
 // A page or a section that has a template's wording, and `words` more of its own.
 data Sibling { words: Words, kept_words: Words }
+
 type Words = Int where 1 <= it <= 60
 
 fn filled_in(topic: Str, words: Int) -> Text {
@@ -249,10 +239,29 @@ test "what's deleted is never followed to another that shared its template" (
   expect found.starts_with("?")
 }
 
+// Other files, and folders
+
+test "a picture is followed by its contents" {
+  before: Files = [("x.png", "1"), ("y.png", "2")]
+  expect went("x.png", before, [("new/x.png", "2"), ("new/z.png", "1")]) == "new/z.png"
+  expect went("x.png", before, [("new/x.png", "1"), ("z.png", "1")]) == "new/x.png"
+  expect went("x.png", before, [("w.png", "1"), ("z.png", "1")]) == "? w.png z.png"
+  expect went("x.png", before, [("new/x.png", "redrawn")]) == "? new/x.png"
+  expect went("x.png", before, [("x.png", "redrawn"), ("z.png", "1")]) == "x.png"
+  expect went("empty", [("empty", "")], [("other", "")]) == "?"
+}
+
 test "a file that every folder has isn't paired with every copy" {
   before: Files = List.filled_by(200, at => ("old/{at}/icon.png", "1"))
   contents = each("1", "redrawn")
   after: Files = List.filled_by(200, at => ("new/{at}/icon.png", contents))
   found = went("old/0/icon.png", before, after)
   expect found.starts_with("?") and found.words().count() < 100
+}
+
+test "a folder goes where most of its files went" {
+  before: Files = [("a/b/x.png", "1"), ("a/y.md", a)]
+  expect went("a", before, [("c/b/x.png", "1"), ("c/y.md", a)]) == "c"
+  expect went("a/b", before, [("x.png", "1"), ("README.md", a)]) == "README.md"
+  expect went("a", before, [("c/b/x.png", "1"), ("d/y.md", a)]) == "? c d"
 }

@@ -28,12 +28,12 @@ test "a definition that would have no effect is refused" {
   expect added_to("[a]\n\n{each("```\nb", "<!-- b", "<script>", "[a]: other.md")}\n") is none
 }
 
-test "so is one that would change an anchor, or another link" {
+test "a definition that would change an anchor, or another link, is refused" {
   expect added_to(each("# [b][a]", "# ![a]", "[b][a](c.md)", "[b [a] c](d.md)")) is none
   expect added_to(each("# [a]", "# [a][]", "# [b][a] \{#c}", "[![b][a]](c.md)")) is not none
 }
 
-test "the others are still applied" {
+test "when some definitions are refused, the others are still added" {
   before = page.parse("[a] [c] [e]\n# [x][b] [y][d]", :markdown)
   all = ["a", "b", "c", "d", "e"].map(label => defining(label))
   expect applicable(before, all).map(each => each.label) == ["a", "c", "e"]

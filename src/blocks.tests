@@ -18,7 +18,7 @@ fn outline(page: Str) -> Text {
   shown.join(" ")
 }
 
-test "headings" {
+test "a heading has hashes or an underline" {
   expect outline("# One\ntext\n### Two ##\n#5 bolts\n\n## C#")
     == "h1(One) p(text) h3(Two) p(#5 bolts) h2(C#)"
   expect outline("One\r\n===\r\n\r\nTwo\nlines\n-\n\n---\nend") == "h1(One) h2(Two lines) p(end)"
@@ -64,7 +64,7 @@ test "definitions can only begin a paragraph" {
   expect outline("[a]: a\nb\n---\n[c]: c\n---") == "def([a]: a) h2(b) def([c]: c)"
 }
 
-test "HTML blocks" {
+test "an HTML block ends at a blank line, or at its own closer" {
   expect outline("a\n<div>\n# b\n\n# c") == "p(a) html(<div> # b) h1(c)"
   expect outline("<!--\n\n# a\n-->\nb") == "html(<!-- # a -->) p(b)"
   expect outline("<PRE>\n\na\n</PRE>\nb") == "html(<PRE> a </PRE>) p(b)"

@@ -9,7 +9,7 @@ fn links(text: Str) -> Text {
   read(text).links.map(link => "{link.label}={text[link.site.start..link.site.end]}").join(" ")
 }
 
-test "links and images" {
+test "links and images are found, with their words" {
   expect links("See [The\n`a]` Guide](a.md 'x') and ![b](b.png).") == "the a] guide=a.md b=b.png"
   expect links("[![badge](b.svg)](a.md)") == "badge=b.svg ![ badge=a.md"
   expect links("[a [b] c](d)") == "a [b] c=d"
@@ -33,7 +33,7 @@ test "the wording leaves out targets and the descriptions of images" {
   expect wording("_a_ snake_case __b__ `__c__` _d") == "*a* snake_case **b** __c__ _d"
 }
 
-test "HTML has links and anchors too" {
+test "HTML tags have links and anchors" {
   expect links(`<A class=x HREF = "a.md">a</A> <img alt='[b](c)' src=d.png />`)
     == "<a>=a.md [b](c)=d.png"
   expect read(`a <a name="b"></a>c<p id='d' name=e>`).anchors

@@ -8,7 +8,7 @@ fn defined(text: Str) -> Text? {
   "{found.label}={text[found.site.start..found.site.end]};{text[found.end..]}"
 }
 
-test "inline targets" {
+test "an inline target is read without its title" {
   expect inline("(a.md) b") == "a.md"
   expect inline("(\n a(1).md\n 'a ) title' )") == "a(1).md"
   expect inline(`(<a b.md> "it \" is")`) == "a b.md"
@@ -17,14 +17,14 @@ test "inline targets" {
   expect inline(each("(a b.md)", "(a(.md)", "(<a\nb>)", " (a)", "(a 'b)", "(<a>'b')")) is none
 }
 
-test "definitions" {
+test "a definition has a label and a target, and ends with its line" {
   expect defined("[The  Guide]: a.md") == "the guide=a.md;"
   expect defined("[a]:\n  <a b.md>\n  'title'\nnext") == "a=a b.md;\nnext"
   expect defined("[a]: a.md\n'not' a title") == "a=a.md;\n'not' a title"
   expect defined(each("[a]: a.md and more", "[a]:", "[]: a", "[^1]: a.md", "[a] : b")) is none
 }
 
-test "escapes" {
+test "a target's escapes and entities are undone" {
   expect unescape(`a\_b\c&amp;d&copy.md`, :bare) == `a_b\c&d&copy.md`.bytes
   expect unescape(`a\_b&#32;c`, :quoted_attribute) == `a\_b c`.bytes
 }

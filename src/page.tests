@@ -5,6 +5,32 @@ fn anchors(text: Str) -> Text {
   read(text).sections[1..].map(section => section.anchors.join(",")).join(" ")
 }
 
+// Shows the wording of each HTML anchor's section.
+fn held(text: Str) -> Text {
+  sections = read(text.replace("@", "<a id=x></a>")).sections.filter(each => each.level == 7)
+  sections.map(each => each.body.words().list().join(" ")).join("; ")
+}
+
+fn outline(page: Page) -> List<(Int, List<Text>, Text)> {
+  page.sections.map(section => (section.level, section.anchors, "{section.body.trim()}"))
+}
+
+// Shows each reference as its words and its label.
+fn references_on(page: Page) -> Text {
+  page.references().map(each => "{each.words.utf8_lossy()}={each.label}").join(" ")
+}
+
+// Sections and anchors
+
+test "sections have their own wording, links and parents" {
+  page = read("top\n# A\none [b](<b c.md>)\n### B\n```\n[c](c)\n```\n## C\n[d]: d\\_.md\n# D")
+  expect page.title() == "a"
+  expect page.sections.map(section => section.body.trim()) == ["top", "one [b]", "[c](c)", "", ""]
+  expect page.sections.map(section => section.parent) == [none, none, 1, 1, none]
+  expect page.sections.flat_map(section => section.links).map(link => page.url(link).utf8_lossy())
+    == ["b c.md", "d_.md"]
+}
+
 test "anchors are made as on GitHub" {
   expect anchors("# What's `new` in v2.0?") == "whats-new-in-v20"
   expect anchors("# Q &amp; A - _really_ snake_case") == "q--a---really-snake_case"
@@ -17,18 +43,12 @@ test "repeated headings are numbered" {
   expect anchors("# A\n# A\n# A 1\n# A") == "a a-1 a-1-1 a-2"
 }
 
-test "anchors that are written out" {
+test "an id in braces or in HTML is an anchor" {
   expect anchors("# Setting up \{#setup}") == "setup"
   expect anchors("# A <a name='y'></a>") == "a-,y"
   expect anchors("<a id='x'></a>\n\n# A<a name='y'></a>\ntext <a id='z'></a> more") == "a,y,x z"
   expect anchors("<h1>A</h1><h2 id='x'>B</h2>") == "a b,x"
   expect anchors("# A\ntext <a id='a'></a> more") == "a "
-}
-
-// Shows the wording of each HTML anchor's section.
-fn held(text: Str) -> Text {
-  sections = read(text.replace("@", "<a id=x></a>")).sections.filter(each => each.level == 7)
-  sections.map(each => each.body.words().list().join(" ")).join("; ")
 }
 
 test held {
@@ -66,70 +86,10 @@ test "trailing braces give a heading their id, whatever else is in them" (
   expect page.anchors.keys() == ["my_id"] and page.sections[1].heading.trim() == "A \{b}"
 }
 
-test "other braces are part of a heading's words" {
+test "braces that give no id are part of a heading's words" {
   expect anchors("# GET /\{id}\n# A \{ #b } c\n# D `\{ #e }`") == "get-id a--b--c d--e-"
   expect anchors("# A \{ color: #fff }\n# \{# b c #}\n# D \{ e='f #g' }")
     == "a--color-fff- -b-c- d--ef-g-"
-}
-
-test "sections have their own wording, links and parents" {
-  page = read("top\n# A\none [b](<b c.md>)\n### B\n```\n[c](c)\n```\n## C\n[d]: d\\_.md\n# D")
-  expect page.title() == "a"
-  expect page.sections.map(section => section.body.trim()) == ["top", "one [b]", "[c](c)", "", ""]
-  expect page.sections.map(section => section.parent) == [none, none, 1, 1, none]
-  expect page.sections.flat_map(section => section.links).map(link => page.url(link).utf8_lossy())
-    == ["b c.md", "d_.md"]
-}
-
-table Piece  | text: Str {
-  newline    | "\n"
-  indent     | "    "
-  word       | "a"
-  accent     | "é"
-  heading    | "# "
-  quote      | "> "
-  item       | "- "
-  underline  | "\n---"
-  table_rule | "\n-|-\n"
-  bar        | "|"
-  fence      | "```"
-  tick       | "`"
-  open       | "["
-  image      | "!["
-  close      | "]"
-  target     | "](b)"
-  label      | "][a]"
-  definition | "[a]: b"
-  underscore | "_"
-  backslash  | "\\"
-  anchor     | "<a id=c href=d>"
-  anchor_end | "</a>"
-  picture    | "<img alt=e src=f>"
-  unfinished | "<A to='g' h=\{"
-  expression | "\{"
-  brace      | "}"
-  export     | "\nexport "
-  tag_end    | " src=i>"
-  apostrophe | "'"
-  dollar     | "$"
-  dollars    | "$$"
-  mdx_start  | "\{/*"
-  mdx_end    | "*/}"
-  comment    | "<!--"
-  html_start | "<h2>"
-  html_end   | "</h2>"
-}
-
-test "any page is read, and its links are in order and apart" (
-  pieces: List<Piece>,
-  dialect: Dialect,
-) {
-  page = parse(pieces.map(piece => piece.text).join("").into_bytes(), dialect)
-  var end = 0
-  for link in page.links() {
-    expect end <= link.site.start <= link.site.end <= page.bytes.size
-    end = link.site.end
-  }
 }
 
 table Title | markdown: Str       | html: Str {
@@ -140,6 +100,7 @@ table Title | markdown: Str       | html: Str {
 }
 
 data Heading { level: Level, title: Title, is_html: Bool, has_text: Bool }
+
 type Level = Int where 1 <= it <= 6
 
 fn Heading.text(self, is_html: Bool) -> Text {
@@ -158,11 +119,9 @@ test "a page has the same outline, however its headings are written" (headings: 
   expect outline(mixed) == outline(plain)
 }
 
-fn outline(page: Page) -> List<(Int, List<Text>, Text)> {
-  page.sections.map(section => (section.level, section.anchors, "{section.body.trim()}"))
-}
+// Links
 
-test "a page as people write them" {
+test "a page as people write them has all of its links" {
   sample = """
     ---
     title: Getting started
@@ -219,10 +178,7 @@ test "an unfinished tag inside an expression doesn't repeat a link" {
   expect page.sections[0].links.size == 1
 }
 
-// Shows each reference as its words and its label.
-fn references_on(page: Page) -> Text {
-  page.references().map(each => "{each.words.utf8_lossy()}={each.label}").join(" ")
-}
+// References and definitions
 
 test "references are read in the same way with their definitions and without" {
   text =
@@ -257,25 +213,17 @@ test "a page keeps the first definition of each label, on one line" {
   expect page.definitions.get("the faq")?.name() == "[The FAQ]".bytes
 }
 
-test "a definition in an MDX comment defines nothing" {
-  expect parse("\{/*\n\n[a]: b\n\n*/}", :mdx).definitions.is_empty()
-}
-
-test "any page's references are inside their paragraphs" (pieces: List<Piece>, dialect: Dialect) {
-  page = parse(pieces.map(piece => piece.text).join("").into_bytes(), dialect)
-  for paragraph in page.paragraphs {
-    expect paragraph.section < page.sections.size
-    for each in paragraph.references {
-      expect 0 <= each.start < each.end <= paragraph.wording.size and page.bytes[each.at - 1] == '['
-    }
-  }
-}
-
 test "every definition is found, in order, with where it is" {
   found = read("[b]: 1\n> [a]: <2>\n> 'Title'\n\n[B]: 3\n[c]: 4\n\n[^1]: 5\n```\n[d]: 6")
   expect found.all_definitions().map(each => found.bytes[each.start..each.end].utf8_lossy())
     == ["[b]: 1", "[a]: <2>\n> 'Title'", "[B]: 3", "[c]: 4"]
 }
+
+test "a definition in an MDX comment defines nothing" {
+  expect parse("\{/*\n\n[a]: b\n\n*/}", :mdx).definitions.is_empty()
+}
+
+// Which labels are in use
 
 test "a label is used by a reference, even in a description or before a footnote" {
   text = each(
@@ -327,4 +275,67 @@ test "a label isn't used by what only looks like a reference" {
     "$b$ [a](c) <!-- d -->",
   )
   expect not read("{text}\n\n[a]: x").used_labels().has("a")
+}
+
+// Any mix of markup
+
+table Piece  | text: Str {
+  newline    | "\n"
+  indent     | "    "
+  word       | "a"
+  accent     | "é"
+  heading    | "# "
+  quote      | "> "
+  item       | "- "
+  underline  | "\n---"
+  table_rule | "\n-|-\n"
+  bar        | "|"
+  fence      | "```"
+  tick       | "`"
+  open       | "["
+  image      | "!["
+  close      | "]"
+  target     | "](b)"
+  label      | "][a]"
+  definition | "[a]: b"
+  underscore | "_"
+  backslash  | "\\"
+  anchor     | "<a id=c href=d>"
+  anchor_end | "</a>"
+  picture    | "<img alt=e src=f>"
+  unfinished | "<A to='g' h=\{"
+  expression | "\{"
+  brace      | "}"
+  export     | "\nexport "
+  tag_end    | " src=i>"
+  apostrophe | "'"
+  dollar     | "$"
+  dollars    | "$$"
+  mdx_start  | "\{/*"
+  mdx_end    | "*/}"
+  comment    | "<!--"
+  html_start | "<h2>"
+  html_end   | "</h2>"
+}
+
+test "any page is read, and its links are in order and apart" (
+  pieces: List<Piece>,
+  dialect: Dialect,
+) {
+  page = parse(pieces.map(piece => piece.text).join("").into_bytes(), dialect)
+  var end = 0
+  for link in page.links() {
+    expect end <= link.site.start <= link.site.end <= page.bytes.size
+    end = link.site.end
+  }
+}
+
+test "any page's references are inside their paragraphs" (pieces: List<Piece>, dialect: Dialect) {
+  page = parse(pieces.map(piece => piece.text).join("").into_bytes(), dialect)
+  for paragraph in page.paragraphs {
+    expect paragraph.section < page.sections.size
+    for each in paragraph.references {
+      expect 0 <= each.start < each.end <= paragraph.wording.size and page.bytes[each.at - 1] == '['
+    }
+  }
 }

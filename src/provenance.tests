@@ -52,7 +52,7 @@ test "new brackets aren't taken for a reference that's still there" {
   expect after_edit("See [1].", "See [1].\n\nSee [1].") == "x.md new"
 }
 
-test "nor for one that was deleted" {
+test "new brackets aren't taken for a reference that was deleted" {
   was = each("See [1].", "See [the plan][1].", "As shown[1] before.")
   expect after_edit(was, each("Use args[1] here.", "Press [1] to go on.", "Read [these terms][1]."))
     == "new"

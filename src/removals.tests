@@ -21,7 +21,7 @@ test "footnotes and remarks aren't unused definitions" {
   expect unused_in("[a]: #b") == ["a"]
 }
 
-test "nor is what only looks like a definition" {
+test "what only looks like a definition isn't an unused one" {
   expect unused_in(each("a\n[b]: c", "    [a]: b", "<!--\n\n[a]: b\n-->", "---\n[a]: b\n---"))
     .is_empty()
   expect find(read("\{/*\n\n[a]: b\n\n*/}", :mdx)).is_empty()
@@ -64,7 +64,7 @@ test "a definition stays if other text would be read differently without it" {
   expect pruned(text) == text
 }
 
-test "the others still go" {
+test "when some definitions have to stay, the others are still removed" {
   expect pruned("[a]: 1\n\n- [b]: 2\n\nc\n\n[d]: 3\n    e\n\n[f]: 4\n")
     == "- [b]: 2\n\nc\n\n[d]: 3\n    e\n"
 }

@@ -5,7 +5,7 @@ fn retarget(text: Str, target: Str) -> Text? {
   apply(before, [Edit { start: site.start, end: site.end, text: target.bytes }])?.bytes.utf8_lossy()
 }
 
-test "only the target changes" {
+test "an edit changes only its link's target" {
   expect retarget("# [a.md](a.md 'a.md')\r\n[b](a.md)", "x/b.md")
     == "# [a.md](x/b.md 'a.md')\r\n[b](a.md)"
 }

@@ -3,6 +3,8 @@
 import os
 import random
 import sys
+from collections import defaultdict
+from dataclasses import dataclass
 
 from support import mend, write
 
@@ -18,93 +20,116 @@ def new_page(page, section):
     return f"{'first' if section < SECTIONS // 2 else 'second'}/{page % 50}/{page}.md"
 
 
-def check_reorganization():
-    expected = {}
+@dataclass
+class Section:
+    """A section of the manual, and a link from it to some other, as it was and as it should be."""
+
+    page: int
+    number: int
+    words: list
+    old_link: str
+    new_link: str
+
+    def old_text(self, ending=""):
+        return f"## Part {self.number}\n{' '.join(self.words)}{ending}\n\n"
+
+    def reworded(self, ending=""):
+        """The heading changes, and so does every tenth word."""
+        words = ["new" if at % 10 == 0 else word for at, word in enumerate(self.words)]
+        return f"## Step {self.number}\n{' '.join(words)}{ending}\n\n"
+
+
+def make_manual():
+    sections = []
     for page in range(PAGES):
         words = rng.choices(VOCABULARY, FREQUENCIES, k=100 * SECTIONS)
-        old_text, new_texts = "", {}
-        for section in range(SECTIONS):
-            to_page, to_section = rng.randrange(PAGES), rng.randrange(SECTIONS)
-            old_link = f"p{to_page}.md#part-{to_section}"
-            path = new_page(page, section)
-            route = os.path.relpath(new_page(to_page, to_section), os.path.dirname(path))
-            wording = words[100 * section : 100 * (section + 1)]
-            old_text += f"## Part {section}\n{' '.join(wording)} [see]({old_link})\n\n"
+        for number in range(SECTIONS):
+            to_page, to_number = rng.randrange(PAGES), rng.randrange(SECTIONS)
+            folder = os.path.dirname(new_page(page, number))
+            route = os.path.relpath(new_page(to_page, to_number), folder)
+            links = f"p{to_page}.md#part-{to_number}", f"{route}#step-{to_number}"
+            sections.append(Section(page, number, words[100 * number : 100 * (number + 1)], *links))
 
-            # Every heading changes, and so does every tenth word.
-            wording[::10] = ["new"] * 10
-            start = f"## Step {section}\n{' '.join(wording)} [see]("
-            new_texts[path] = new_texts.get(path, "") + f"{start}{old_link})\n\n"
-            expected[path] = expected.get(path, "") + f"{start}{route}#step-{to_section})\n\n"
+    return sections
 
-        write(f"old/p{page}.md", old_text)
-        for path, text in new_texts.items():
-            write(f"docs/{path}", text)
+
+def unsplit(section):
+    return f"p{section.page}.md"
+
+
+def split(section):
+    return new_page(section.page, section.number)
+
+
+def pages_of(manual, path_of, text_of, ending_of=lambda section: ""):
+    """Returns the pages by path. Each has its sections' texts, and then their endings."""
+    pages = defaultdict(str)
+    for part_of in (text_of, ending_of):
+        for section in manual:
+            pages[path_of(section)] += part_of(section)
+
+    return pages
+
+
+def write_pages(folder, pages):
+    for path, text in pages.items():
+        write(f"{folder}/{path}", text)
+
+
+def check_pages(folder, expected):
+    for path, text in expected.items():
+        with open(f"{folder}/{path}") as file:
+            assert file.read() == text, path
+
+
+def check_reorganization():
+    """Every section is reworded, and has an inline link."""
+    manual = make_manual()
+    write_pages("old", pages_of(manual, unsplit, lambda s: s.old_text(f" [see]({s.old_link})")))
+    write_pages("docs", pages_of(manual, split, lambda s: s.reworded(f" [see]({s.old_link})")))
 
     assert mend("old", "docs", 0) == f"Mended {PAGES * SECTIONS:,} links in {2 * PAGES:,} pages."
-    for path, text in expected.items():
-        with open(f"docs/{path}") as file:
-            assert file.read() == text, path
+    check_pages("docs", pages_of(manual, split, lambda s: s.reworded(f" [see]({s.new_link})")))
 
 
 def check_references():
     """Every page numbers its references from 0, and loses all its definitions as it's split."""
-    expected = {}
-    for page in range(PAGES):
-        words = rng.choices(VOCABULARY, FREQUENCIES, k=100 * SECTIONS)
-        old_text, old_definitions, new_texts, new_definitions = "", "", {}, {}
-        for section in range(SECTIONS):
-            to_page, to_section = rng.randrange(PAGES), rng.randrange(SECTIONS)
-            path = new_page(page, section)
-            route = os.path.relpath(new_page(to_page, to_section), os.path.dirname(path))
-            wording = words[100 * section : 100 * (section + 1)]
-            wording[55] = f"[see][{section}]"
-            old_text += f"## Part {section}\n{' '.join(wording)}\n\n"
-            old_definitions += f"[{section}]: p{to_page}.md#part-{to_section}\n"
+    manual = make_manual()
+    for section in manual:
+        section.words[55] = f"[see][{section.number}]"
 
-            wording[::10] = ["new"] * 10
-            text = f"## Step {section}\n{' '.join(wording)}\n\n"
-            new_texts[path] = new_texts.get(path, "") + text
-            definition = f"[{section}]: {route}#step-{to_section}\n"
-            new_definitions[path] = new_definitions.get(path, "") + definition
-
-        write(f"parted-old/p{page}.md", old_text + old_definitions)
-        for path, text in new_texts.items():
-            write(f"parted/{path}", text)
-            expected[path] = text + new_definitions[path]
+    before = pages_of(manual, unsplit, Section.old_text, lambda s: f"[{s.number}]: {s.old_link}\n")
+    after = pages_of(manual, split, Section.reworded, lambda s: f"[{s.number}]: {s.new_link}\n")
+    write_pages("parted-old", before)
+    write_pages("parted", pages_of(manual, split, Section.reworded))
 
     summary = mend("parted-old", "parted", 0, "--restore")
     assert summary == f"Mended {PAGES * SECTIONS:,} links in {2 * PAGES:,} pages."
     assert mend("parted-old", "parted", 0, "--restore") == "Mended 0 links in 0 pages."
-    for path, text in expected.items():
-        with open(f"parted/{path}") as file:
-            assert file.read() == text, path
+    check_pages("parted", after)
 
 
 def check_unused_definitions():
     """Every page is split, and both halves take all of its definitions."""
-    expected = {}
-    for page in range(PAGES):
-        words = rng.choices(VOCABULARY, FREQUENCIES, k=100 * SECTIONS)
-        definitions = [f"[{section}]: /{page}/{section}\n" for section in range(SECTIONS)]
-        new_texts, kept = {}, {}
-        for section in range(SECTIONS):
-            path = new_page(page, section)
-            wording = " ".join(words[100 * section : 100 * (section + 1)])
-            text = f"## Part {section}\n{wording} [see][{section}]\n\n"
-            new_texts[path] = new_texts.get(path, "") + text
-            kept[path] = kept.get(path, "") + definitions[section]
 
-        write(f"unused-old/p{page}.md", "".join([*new_texts.values(), *definitions]))
-        for path, text in new_texts.items():
-            write(f"unused/{path}", text + "".join(definitions))
-            expected[path] = text + kept[path]
+    def text_of(section):
+        return section.old_text(f" [see][{section.number}]")
+
+    def definition_of(section):
+        return f"[{section.number}]: /{section.page}/{section.number}\n"
+
+    manual = make_manual()
+    halves = pages_of(manual, split, text_of)
+    for section in manual:
+        for half in (0, SECTIONS - 1):
+            halves[new_page(section.page, half)] += definition_of(section)
+
+    write_pages("unused-old", pages_of(manual, unsplit, text_of, definition_of))
+    write_pages("unused", halves)
 
     summary = mend("unused-old", "unused", 0, "--prune")
     assert summary == f"Mended 0 links in 0 pages. Removed {PAGES * SECTIONS:,} definitions."
-    for path, text in expected.items():
-        with open(f"unused/{path}") as file:
-            assert file.read() == text, path
+    check_pages("unused", pages_of(manual, split, text_of, definition_of))
 
 
 def check_awkward_definitions():

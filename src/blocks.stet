@@ -1,6 +1,8 @@
 // Splits a Markdown page into blocks, by CommonMark's rules and GitHub's for tables and footnotes.
 // This decides which text can hold links, and which is code that only looks as if it did.
-import ./link_syntax { Definition, spaces }
+import ./line_starts { Fence, heading_level, is_rule, opening_fence }
+import ./link_syntax { Definition }
+import ./markup { blanks, run_size, spaces }
 import ./names { Dialect }
 import ./scripts { Script }
 import ./tags { Syntax }
@@ -38,13 +40,7 @@ pub data Shape { blocks: List<(Kind, Int, List<u8>)>, numbers: List<Int> }
 type Container = quote | item(width: Int, number: Int?, start: Int)
 
 // What the next line may continue.
-type Open =
-  | nothing
-  | paragraph
-  | table
-  | empty_item
-  | fence(marker: u8, length: Int)
-  | html(tags.BlockEnd)
+type Open = nothing | paragraph | table | empty_item | fence(Fence) | html(tags.BlockEnd)
 
 type Parser {
   text: List<u8>,
@@ -58,9 +54,6 @@ type Parser {
 // The unread part of a line. `column` is that of `at`, and `margin` is where its container begins.
 type Line { at: Int, end: Int, dialect: Dialect, column: Int = 0, margin: Int = 0 }
 
-const blanks = ascii_set(" \t")
-const margin_characters = ascii_set(" \t>")
-const digits = ascii_set("0123456789")
 const code_indent = 4
 
 pub fn parse(page: [u8], dialect: Dialect = :markdown) -> Layout {
@@ -111,7 +104,9 @@ fn front_matter_size(page: [u8]) -> Int? {
 }
 
 fn Line.indent(self) -> Int { @column - @margin }
+
 fn Line.is_blank(self) -> Bool { @at == @end }
+
 fn Line.is_code(self) -> Bool { @dialect is :markdown and @indent() >= code_indent }
 
 fn Line.skip_blanks(edit self, text: [u8]) {
@@ -148,8 +143,8 @@ fn Parser.read_line(edit self, whole: Line) {
     if script.end <= line.end { @end_comment(script) }
   }
 
-  if is_inside and @open is :fence(marker, length) {
-    @continue_fence(line, marker, length)
+  if is_inside and @open is :fence(fence) {
+    @continue_fence(line, fence)
     return
   }
 
@@ -221,14 +216,15 @@ fn Parser.open_containers(
       continue
     }
 
-    if footnote_marker_size(@text[line.at..line.end]) is some(length) {
+    if line_starts.footnote_marker_size(@text[line.at..line.end]) is some(length) {
       line.skip_marker(edit @text, length)
       line.margin = line.column
       opened.push(:item(code_indent, none, line.at))
       continue
     }
 
-    size = list_marker_size(@text[line.at..line.end], interrupts and opened.is_empty()) else break
+    size = line_starts.list_marker_size(@text[line.at..line.end], interrupts and opened.is_empty())
+      else break
     above = if opened.is_empty() { @containers.get(depth) } else { none }
     number = item_number(@text[line.at..line.at + size - 1], above)
     if number is some(shown) { @numbers.push(shown) }
@@ -250,62 +246,19 @@ fn item_number(written: [u8], above: Container?) -> Int? {
   if above is some(:item(_, some(previous), _)) { previous + 1 } else { own }
 }
 
-// Reads `[^name]:`. The footnote's later paragraphs are indented as code would be.
-fn footnote_marker_size(rest: [u8]) -> Int? {
-  name = try rest.strip_prefix("[^")
-  size = try name.find_where(c => c == ']' or blanks.has(c))
-  if size > 0 and name[size..].starts_with("]:") { size + 4 } else { none }
-}
-
-// Only a list that has some text and counts from 1 can interrupt a paragraph.
-fn list_marker_size(rest: [u8], interrupts: Bool) -> Int? {
-  count = rest.skip(0, digits)
-  marker = try rest.get(count)
-  is_marker = if count == 0 {
-    marker is '-' | '+' | '*'
-  } else {
-    count <= 9 and marker is '.' | ')'
-  }
-
-  if not is_marker { return none }
-  if rest.get(count + 1) is some(next) and not blanks.has(next) { return none }
-  if interrupts and (rest.size == count + 1 or (count > 0 and rest[..count].to_int() != 1)) {
-    return none
-  }
-
-  count + 1
-}
-
+// The line's containers have been read by now, so a new list item, quote or footnote isn't tested
+// for here. `line_starts.guess_paragraph_end` has to do without that, and says how it differs.
 fn Parser.ends_paragraph(self, line: Line) -> Bool {
   if line.is_blank() { return true }
   rest = @text[line.at..line.end]
   if line.is_code() { return false }
   is_rule(rest)
-    or is_heading_or_fence(rest)
+    or line_starts.is_heading_or_fence(rest)
     or @html_end(line, interrupts_paragraph: true) is not none
 }
 
 fn Parser.html_end(self, line: Line, interrupts_paragraph: Bool) -> tags.BlockEnd? {
   tags.block_end(@text, line.at, line.end, @syntax, interrupts_paragraph)
-}
-
-// Looks ahead from `start` for the end of its paragraph, which no code span or math can outlast.
-pub fn paragraph_end(text: [u8], start: Int) -> Int {
-  var end = start + text[start..].find_or_end('\n')
-  while end < text.size {
-    line = text[end + 1..].cut('\n').0
-    rest = line[line.skip(0, margin_characters)..].trim_end()
-    is_new_block = rest.is_empty()
-      or is_heading_or_fence(rest)
-      or is_table_rule(rest)
-      or list_marker_size(rest, interrupts: false) is not none
-      or footnote_marker_size(rest) is not none
-      or (rest.starts_with("<") and rest.ends_with(">"))
-    if is_new_block { break }
-    end += 1 + line.size
-  }
-
-  end
 }
 
 // An import or an export isn't indented, and doesn't interrupt a paragraph.
@@ -342,8 +295,7 @@ fn Parser.continue_script(edit self, line: Line) {
 // A comment's lines are split like any others, since their headings give anchors. But a fence or
 // HTML that was opened among them mustn't hide the rest of the page.
 fn Parser.end_comment(edit self, comment: Script) {
-  if @open is :fence(_, _)
-      or (@open is :html(_) and @blocks[@blocks.size - 1].start > comment.start) {
+  if @open is :fence(_) or (@open is :html(_) and @blocks[@blocks.size - 1].start > comment.start) {
     @open = :nothing
   }
 }
@@ -354,7 +306,7 @@ fn Parser.begin_block(edit self, line: Line) {
     @open = :nothing
     @add(:code, line.at, line.end)
   } else if opening_fence(rest) is some(fence) {
-    @open = fence
+    @open = :fence(fence)
   } else if heading_level(rest) is some(level) {
     start = line.at + rest.skip(level, blanks)
     end = start + without_closing_hashes(@text[start..line.end]).size
@@ -364,7 +316,7 @@ fn Parser.begin_block(edit self, line: Line) {
     @open = :html(ending)
     @add(if ending is :bracket { :paragraph } else { :html }, line.at, line.end)
     @continue_html(line, ending)
-  } else if is_callout(rest) {
+  } else if line_starts.is_callout(rest) {
     @open = :nothing
     @add(:paragraph, line.at, line.end)
     @containers.push(:item(code_indent, none, line.at))
@@ -376,9 +328,11 @@ fn Parser.begin_block(edit self, line: Line) {
   }
 }
 
-fn Parser.continue_fence(edit self, line: Line, marker: u8, length: Int) {
+fn Parser.continue_fence(edit self, line: Line, fence: Fence) {
   rest = @text[line.at..line.end]
-  if not line.is_code() and rest.size >= length and run_size(rest, marker) == rest.size {
+  if not line.is_code()
+      and rest.size >= fence.length
+      and run_size(rest, fence.marker) == rest.size {
     @open = :nothing
   } else {
     @add(:fenced, line.at, line.end)
@@ -405,7 +359,9 @@ fn Parser.underline_paragraph(edit self, line: Line) -> Bool {
   rest = @text[line.at..line.end]
   marker = rest[0]
   is_underline = marker is '=' | '-' and run_size(rest, marker) == rest.size
-  if not is_underline and not (is_table_rule(rest) and @has_header_for(rest)) { return false }
+  if not is_underline and not (line_starts.is_table_rule(rest) and @has_header_for(rest)) {
+    return false
+  }
 
   @close_paragraph()
   last = @blocks.size - 1
@@ -469,56 +425,7 @@ fn Parser.add_cells(edit self, start: Int, end: Int) {
   for edit cell in @blocks[first + 1..] { cell.is_later_cell = true }
 }
 
-// MkDocs indents the text of its notes and tabs, which CommonMark would take for code.
-fn is_callout(rest: [u8]) -> Bool {
-  ["!!! ", "??? ", "???+ ", "=== \""].any(marker => rest.starts_with(marker))
-}
-
-fn is_table_rule(rest: [u8]) -> Bool {
-  rest.all(c => c is '|' | '-' | ':' | ' ' | '\t') and rest.has('|') and rest.has('-')
-}
-
-fn is_rule(rest: [u8]) -> Bool {
-  marker = rest[0]
-  marker is '-' | '*' | '_'
-    and rest.all(c => c == marker or blanks.has(c))
-    and rest.count(c => c == marker) >= 3
-}
-
-pub fn is_heading_or_fence(rest: [u8]) -> Bool {
-  not rest.is_empty() and (heading_level(rest) is not none or opening_fence(rest) is not none)
-}
-
-fn opening_fence(rest: [u8]) -> Open? {
-  marker = rest[0]
-  if marker is not '`' | '~' { return none }
-  length = run_size(rest, marker)
-  if length < 3 or (marker == '`' and rest[length..].has('`')) { return none }
-  :fence(marker, length)
-}
-
-fn heading_level(rest: [u8]) -> Int? {
-  level = run_size(rest, '#')
-  if 1 <= level <= 6 and (level == rest.size or blanks.has(rest[level])) { level } else { none }
-}
-
 fn without_closing_hashes(title: [u8]) -> [u8] {
   kept = title.trim_end_chars("#")
   if kept.last() is some(last) and not blanks.has(last) { title } else { kept.trim_end() }
 }
-
-// Returns the offset after the code span whose backticks begin at `start`, if they're closed.
-pub fn code_span_end(text: [u8], start: Int) -> Int? {
-  ticks = run_size(text[start..], '`')
-  var at = start + ticks
-  while text[at..].find('`') is some(gap) {
-    close = at + gap
-    at = close + run_size(text[close..], '`')
-    if at - close == ticks { return at }
-  }
-
-  none
-}
-
-// Returns how many times `c` is repeated at the start of `text`.
-pub fn run_size(text: [u8], c: u8) -> Int { text.find_where(other => other != c) else text.size }

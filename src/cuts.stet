@@ -1,5 +1,5 @@
 // Cuts whole lines out of a page, along with the blank lines that this leaves over.
-import ./link_syntax { spaces }
+import ./markup { spaces }
 import ./rewrite { Edit }
 
 pub data Span { start: Int, end: Int } where start <= end

@@ -1,5 +1,5 @@
 // Reads just enough JavaScript to find where a piece of it ends, and where its tags begin.
-import ./link_syntax { is_escape, spaces }
+import ./markup { is_escape, line_blanks, spaces }
 
 // `tags` has where each tag inside it begins, at any depth.
 pub data Piece { end: Int, tags: List<Int> }
@@ -32,7 +32,6 @@ type Lexer {
 }
 
 const word_characters = ascii_set_where(c => c.is_letter() or c.is_digit() or c is '_' | '$')
-const line_blanks = ascii_set(" \t\r")
 
 pub fn Reader.new() -> Reader { Reader {} }
 
@@ -57,7 +56,7 @@ pub fn Reader.statement(edit self, text: [u8], start: Int) -> Piece {
   while not lexer.is_at_statement_end() {
     if @advance(edit lexer) { continue }
     var end = start
-    while not ends_paragraph(text, end) { end += 1 }
+    while not is_before_blank_line(text, end) { end += 1 }
     return Piece { end: text[..end].trim_end().size, tags: lexer.tags.filter(at => at < end) }
   }
 
@@ -85,13 +84,15 @@ fn Reader.advance(edit self, edit lexer: Lexer) -> Bool {
 }
 
 // Returns true at the end of the text, and at the end of a line that has a blank one below it.
-fn ends_paragraph(text: [u8], at: Int) -> Bool {
+fn is_before_blank_line(text: [u8], at: Int) -> Bool {
   at == text.size
     or (text[at] == '\n' and text.get(text.skip(at + 1, line_blanks)) is none | some('\n'))
 }
 
 fn Lexer.is_at_statement_end(self) -> Bool {
-  @brackets.is_empty() and @mode is not :template | :block_comment and ends_paragraph(@text, @at)
+  @brackets.is_empty()
+    and @mode is not :template | :block_comment
+    and is_before_blank_line(@text, @at)
 }
 
 fn Lexer.closer(self) -> u8? { @brackets.last()?.closer }

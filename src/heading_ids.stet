@@ -1,6 +1,6 @@
 // Reads the id in a heading such as `Setting up {#setup}` or `Setting up {: #setup .wide }`.
 import ./expressions
-import ./link_syntax { spaces }
+import ./markup { spaces }
 
 const name_ends = ascii_set(" \t\r\n=")
 

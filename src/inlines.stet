@@ -1,6 +1,6 @@
 // Separates a block's wording from its links.
-import ./blocks { run_size }
-import ./link_syntax { Site, is_escape }
+import ./link_syntax { Site }
+import ./markup { code_span_end, is_escape, run_size }
 import ./math
 import ./references { Reference }
 import ./tags { Syntax, Tag }
@@ -91,7 +91,7 @@ pub fn Context.labels_in(self, text: [u8], start: Int, end: Int) -> List<Text> {
 }
 
 // Every character that may begin something other than plain text.
-const markup = ascii_set("\\`<&_[]!$\{")
+const special_characters = ascii_set("\\`<&_[]!$\{")
 
 type Scanner {
   text: [u8],
@@ -197,7 +197,7 @@ fn Scanner.read_markdown(edit self) {
     '[' => @open_bracket(is_image: false)
     '!' if @text.get(@at + 1) == '[' => @open_bracket(is_image: true)
     ']' => @close_bracket()
-    else => @keep(1 + @text[@at + 1..].find_in_or_end(markup))
+    else => @keep(1 + @text[@at + 1..].find_in_or_end(special_characters))
   }
 }
 
@@ -259,7 +259,7 @@ fn Scanner.keep(edit self, size: Int) {
 
 fn Scanner.read_code_span(edit self) {
   ticks = run_size(@text[@at..], '`')
-  if blocks.code_span_end(@text, @at) is some(end) {
+  if code_span_end(@text, @at) is some(end) {
     @found.wording.extend(@text[@at + ticks..end - ticks].trim())
     @at = end
   } else {

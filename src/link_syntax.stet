@@ -1,6 +1,7 @@
 // Reads the parts of a Markdown link: its label, its target and its title.
 import html
 import unicode
+import ./markup { is_escape, line_blanks, spaces }
 
 // What a target is written inside, which decides the characters that it may hold as they are.
 pub type Wrapping = bare | angle_brackets | quoted_attribute | bare_attribute | srcset
@@ -11,21 +12,13 @@ pub data Site { start: Int, end: Int, wrapping: Wrapping }
 // A line such as `[label]: target "title"`, which stops at `end`.
 pub data Definition { label: Text, site: Site, end: Int }
 
-pub const spaces = ascii_set(" \t\r\n")
-const line_blanks = ascii_set(" \t\r")
-
 const scheme_characters =
   ascii_set_where(c => c is 'a'..='z' | 'A'..='Z' | '0'..='9' | '+' | '.' | '-')
 
-const punctuation = ascii_set_where(c => c is '!'..='/' | ':'..='@' | '['..='`' | '{'..='~')
-
 // CommonMark's limit on a label, and the one that GitHub has on parentheses in a target.
 pub const max_label_size = 999
-const max_nesting = 32
 
-pub fn is_escape(text: [u8], at: Int) -> Bool {
-  text[at] == '\\' and text.get(at + 1) is some(next) and punctuation.has(next)
-}
+const max_nesting = 32
 
 // Returns true if the URL begins as `https:` or `mailto:` does.
 pub fn has_scheme(url: [u8]) -> Bool {

@@ -1,9 +1,10 @@
 // Finds the end of the math that begins at a dollar sign.
 import unicode
-import ./blocks { run_size }
-import ./link_syntax { is_escape }
+import ./line_starts
+import ./markup { run_size }
 
-const margin_characters = ascii_set(" \t\r>")
+// A formula's lines are split at each LF, so one that's blank may still have its CR.
+const margin_or_return = ascii_set_where(c => markup.margin_characters.has(c) or c == '\r')
 
 // No single dollar before `mathless_end` is closed on its line.
 pub type Finder { mathless_end: Int = 0 }
@@ -65,17 +66,17 @@ fn set_off_end(text: [u8], page: [u8], start: Int) -> Int? {
   close = start + 2 + try page[start + 2..].find_bytes("$$")
   (rest, some(below)) = page[start + 2..close].cut('\n') else return none
   line_start = (text[..start].find_last('\n') else -1) + 1
-  text_start = text.skip(line_start, margin_characters)
+  text_start = text.skip(line_start, margin_or_return)
 
   // Only `page` has the marker of a list item that begins on this line.
-  marker_at = page.skip(line_start, margin_characters)
+  marker_at = page.skip(line_start, margin_or_return)
   indent = if marker_at < text_start { marker_at - line_start + 1 } else { 0 }
 
   lines = below.split('\n').list()
   for at, line in lines {
     if at < lines.size - 1 and is_margin(line) { return none }
     if not is_margin(line.first_items(indent)) { return none }
-    if blocks.is_heading_or_fence(line[line.skip(0, margin_characters)..]) { return none }
+    if line_starts.is_heading_or_fence(line[line.skip(0, margin_or_return)..]) { return none }
   }
 
   starts_line = text_start == start
@@ -85,15 +86,10 @@ fn set_off_end(text: [u8], page: [u8], start: Int) -> Int? {
   if is_set_off { close + 2 } else { none }
 }
 
-fn is_margin(text: [u8]) -> Bool { text.all(c => margin_characters.has(c)) }
+fn is_margin(text: [u8]) -> Bool { text.all(c => margin_or_return.has(c)) }
 
-// Returns the offset after the escape, the code span, the run of dollars or the byte at `at`. A
-// dollar in code closes nothing, or what followed it would no longer be read as code.
+// Like `markup.step`, but takes a run of dollars whole. A dollar in code closes nothing, or what
+// followed it would no longer be read as code.
 fn step(text: [u8], at: Int) -> Int {
-  match text[at] {
-    '\\' if is_escape(text, at) => at + 2
-    '`' => blocks.code_span_end(text, at) else (at + run_size(text[at..], '`'))
-    '$' => at + run_size(text[at..], '$')
-    else => at + 1
-  }
+  if text[at] == '$' { at + run_size(text[at..], '$') } else { markup.step(text, at) }
 }

@@ -3,6 +3,7 @@ part removal_rules
 
 import ./blocks
 import ./cuts
+import ./markup { margin_characters }
 import ./page { Page }
 import ./references { Definition }
 import ./rewrite
@@ -13,8 +14,6 @@ import ./verdict { Reason }
 pub data Removal { position: Int, definition: Definition, outcome: Outcome = :removed }
 
 pub type Outcome = removed | left(Reason)
-
-const margin_characters = ascii_set(" \t>")
 
 // Returns the removal as it's reported if it isn't made after all.
 pub fn Removal.given_up(self, reason: Reason) -> Removal {

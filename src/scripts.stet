@@ -1,8 +1,9 @@
 // Finds the JavaScript on an MDX page. A piece of it may have blank lines, and lines that look like
 // any block, so it has to be found as the page is split into blocks, before their text is read.
-import ./blocks { run_size }
 import ./expressions { Piece }
-import ./link_syntax { is_escape, spaces }
+import ./line_starts { guess_paragraph_end }
+import ./link_syntax
+import ./markup { run_size, spaces }
 import ./math
 
 // An expression with its braces, an import or an export. A comment is just `{/* this */}`.
@@ -48,7 +49,7 @@ pub fn Scripts.find_statement(edit self, text: [u8], start: Int) {
 pub fn Scripts.find_expressions(edit self, text: [u8], start: Int, line_end: Int, is_alone: Bool) {
   if @searched >= line_end { return }
   var at = max(start, @searched), is_in_tag = false
-  var end = if is_alone { line_end } else { blocks.paragraph_end(text, at) }
+  var end = if is_alone { line_end } else { guess_paragraph_end(text, at) }
   while at < end {
     if text[at] == '>' { is_in_tag = false }
     if text[at] == '<' and text.get(at + 1) is some(next) and next.is_letter() { is_in_tag = true }
@@ -58,10 +59,11 @@ pub fn Scripts.find_expressions(edit self, text: [u8], start: Int, line_end: Int
       '=' if is_in_tag => expressions.quoted_value_end(text[..end], at) else (at + 1)
       '<' => @comment_end(text, at) else (at + 1)
       '$' => @math.end(text[..end], text, start, at) else (at + run_size(text[at..], '$'))
-      else => markdown_end(text[..end], at)
+      ']' => link_syntax.inline_target(text[..end], at + 1)?.1 else (at + 1)
+      else => markup.step(text[..end], at)
     }
 
-    if at > end { end = blocks.paragraph_end(text, at) }
+    if at > end { end = guess_paragraph_end(text, at) }
   }
 
   @searched = end
@@ -80,16 +82,6 @@ fn Scripts.comment_end(edit self, text: [u8], start: Int) -> Int? {
   gap = text[start..].find_bytes("-->")
   @has_comment_end = gap is not none
   start + 3 + try gap
-}
-
-// Returns the offset after the escape, the code span, the link's target or the byte at `at`.
-fn markdown_end(text: [u8], at: Int) -> Int {
-  match text[at] {
-    '\\' if is_escape(text, at) => at + 2
-    '`' => blocks.code_span_end(text, at) else (at + run_size(text[at..], '`'))
-    ']' => link_syntax.inline_target(text, at + 1)?.1 else (at + 1)
-    else => at + 1
-  }
 }
 
 fn is_just_comment(code: [u8]) -> Bool {

@@ -1,6 +1,7 @@
 // Writes a target that leads to a new place, in the style of the one that it replaces.
 import system
 import ./link_syntax { Wrapping }
+import ./markup
 import ./names
 import ./target { Target }
 import ./tree { Place, Tree }
@@ -126,7 +127,7 @@ fn escape(url: [u8], written: Written) -> List<u8> {
   is_markdown = written.wrapping is :bare | :angle_brackets
   var text = List<u8>()
   for at, c in url {
-    if is_markdown and written.text.contains(['\\', c]) and link_syntax.is_escape(['\\', c], 0) {
+    if is_markdown and written.text.contains(['\\', c]) and markup.is_escape(['\\', c], 0) {
       text.extend(['\\', c])
     } else if c == '&'
         and (written.text.contains("&amp;")

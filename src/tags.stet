@@ -1,5 +1,6 @@
 // Reads the HTML that Markdown may contain.
-import ./link_syntax { Site, spaces }
+import ./link_syntax { Site }
+import ./markup { spaces }
 import ./names { Dialect }
 import ./scripts { Scripts }
 

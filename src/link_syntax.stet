@@ -9,6 +9,9 @@ pub type Wrapping = bare | angle_brackets | quoted_attribute | bare_attribute | 
 // Where a link's target is in its page, without the brackets or quotes around it.
 pub data Site { start: Int, end: Int, wrapping: Wrapping }
 
+// `label` is the wording that the link is attached to.
+pub data Link { site: Site, label: Text }
+
 // A line such as `[label]: target "title"`, which stops at `end`.
 pub data Definition { label: Text, site: Site, end: Int }
 

@@ -4,8 +4,7 @@ part mend_rules, proofs/mend
 import ./additions { Addition }
 import ./changes
 import ./corrections
-import ./inlines { Link }
-import ./link_syntax { Site }
+import ./link_syntax { Link, Site }
 import ./mixups
 import ./moves { Moves }
 import ./origins

@@ -1,7 +1,7 @@
 // Finds the references that have picked up another page's definition, as when two pages that each
 // had a `[1]` are merged.
 import ./aims { Destination }
-import ./inlines { Link }
+import ./link_syntax { Link }
 import ./page { Page }
 import ./partings { Parting }
 import ./provenance { Provenance }

@@ -3,7 +3,7 @@
 part proofs/origins
 
 import ./choice
-import ./inlines { Link }
+import ./link_syntax { Link }
 import ./moves { Moves }
 import ./page { Page }
 import ./rules

@@ -3,9 +3,9 @@ import unicode
 import ./blocks { Block }
 import ./heading_ids
 import ./holders { Extent, Holder }
-import ./inlines { Context, Inlines, Link, Position }
+import ./inlines { Context, Inlines, Position }
 import ./labels
-import ./link_syntax
+import ./link_syntax { Link }
 import ./names { Dialect }
 import ./references { Definition, Paragraph, Reference }
 import ./wording { has_words }

@@ -1,6 +1,5 @@
 // References such as `[the FAQ][faq]`, and the definitions that make links of them.
-import ./inlines { Link }
-import ./link_syntax
+import ./link_syntax { Link }
 
 // Bracketed text that's a link if its page defines its label, and otherwise isn't.
 pub data Reference {

@@ -1,5 +1,5 @@
 // Puts new targets into a page.
-import ./inlines { Link }
+import ./link_syntax { Link }
 import ./page { Page, Section }
 
 // Replaces the bytes from `start` to `end`.

@@ -1,7 +1,7 @@
 // What may be done about one link, stated in terms of the two copies and of what moved where. This
 // is only for claims. It calls nothing in `origins` or `verdict`, since those are what it judges.
 import ./additions { Addition }
-import ./inlines { Link }
+import ./link_syntax { Link }
 import ./moves { Moves }
 import ./origins { Fit }
 import ./page { Page }

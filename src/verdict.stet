@@ -3,7 +3,7 @@ part proofs/verdict
 
 import ./choice
 import ./corrections { Corrections }
-import ./inlines { Link }
+import ./link_syntax { Link }
 import ./moves { Moves }
 import ./origins { Mark, Meaning, Origins }
 import ./rules

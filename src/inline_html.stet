@@ -5,37 +5,27 @@ part of inlines
 type Divider { parts: List<Part> = [], heading_start: Position? = none, depth: Int = 0 }
 
 // Reads an HTML block, in which Markdown's syntax is shown as it's written.
-pub fn scan_html(text: [u8], start: Int, context: Context, linkless_end: Int) -> Inlines {
-  var scanner = Scanner { text, at: start, context, found: Inlines { linkless_end } }
+fn Scanner.read_html_block(edit self) {
   var divider = Divider {}
-  while scanner.at < text.size {
-    if context.syntax.scripts.around(scanner.at) is some(script) {
-      if not script.is_comment {
-        scanner.read_script(script.end)
-        continue
-      }
-
-      scanner.found.linkless_end = script.end
+  while @at < @text.size {
+    if @context.syntax.scripts.around(@at) is some(script) {
+      @enter_script(script)
+      if not script.is_comment { continue }
     }
 
-    if tags.name_at(text, scanner.at) is some(name) {
-      divider.pass_tag(name, is_closing: text[scanner.at + 1] == '/', scanner.found.end())
+    if tags.name_at(@text, @at) is some(name) {
+      divider.pass_tag(name, is_closing: @text[@at + 1] == '/', @found.end())
     }
 
-    links = scanner.found.links.size
-    is_linkless = scanner.at < scanner.found.linkless_end
-    match text[scanner.at] {
-      '<' if scanner.is_left_open() => break
-      '<' => scanner.read_angle_bracket()
-      '&' => scanner.read_reference()
-      else => scanner.keep(1)
+    match copy @text[@at] {
+      '<' if @is_left_open() => break
+      '<' => @read_angle_bracket()
+      '&' => @read_reference()
+      else => @keep(1)
     }
-
-    if is_linkless { scanner.found.links.truncate(links) }
   }
 
-  scanner.found.parts = divider.parts + [Part { end: scanner.found.end() }]
-  scanner.found
+  @found.parts = divider.parts + [Part { end: @found.end() }]
 }
 
 fn Divider.pass_tag(edit self, name: Str, is_closing: Bool, here: Position) {
@@ -72,9 +62,7 @@ fn Scanner.read_angle_bracket(edit self) {
     return
   }
 
-  // In MDX, a tag is JavaScript too.
-  if tag.is_opaque or @context.syntax.dialect is :mdx { @add_unread_labels(tag.end) }
-  @add_tag(tag)
+  @read_tag(tag)
 }
 
 // A URL in angle brackets is shown whole, whatever brackets it has in it.
@@ -83,13 +71,14 @@ fn autolink_size(text: [u8]) -> Int? {
   if text[size - 1] == '>' and link_syntax.has_scheme(text[1..size]) { size } else { none }
 }
 
-fn Scanner.add_tag(edit self, tag: Tag) {
-  first_link = @found.links.size
-  @add_attributes(tag)
-  if not tag.is_opaque { @add_nested(tag, first_link) }
+// Moves past the tag, and returns its links.
+fn Scanner.pass_tag(edit self, tag: Tag) -> List<Link> {
+  var links = @read_attributes(tag)
+  if not tag.is_opaque { @add_nested(tag, edit links) }
   @add_cues(tag)
-  if is_picture(tag) { @found.pictures += 1 }
+  if is_picture(tag) { @found.content.pictures += 1 }
   @at = tag.end
+  links
 }
 
 fn is_picture(tag: Tag) -> Bool {
@@ -98,39 +87,44 @@ fn is_picture(tag: Tag) -> Bool {
     and (tag.name is "img" | "image" | "svg" or tag.attributes.any(each => each.name == "src"))
 }
 
-// Puts the links in a tag's expressions in order among its own, which begin at `first_link`.
-fn Scanner.add_nested(edit self, tag: Tag, first_link: Int) {
+// Puts the links in a tag's expressions in order among its own `links`.
+fn Scanner.add_nested(edit self, tag: Tag, edit links: List<Link>) {
   nested = @context.syntax.scripts.tags_in(@at + 1, tag.end)
   if nested.is_empty() { return }
   for at in nested {
-    @add_attributes(tags.read_element(@text[..tag.end], at, @context.syntax) else continue)
+    inner = tags.read_element(@text[..tag.end], at, @context.syntax) else continue
+    links.append(@read_attributes(inner))
   }
 
   // An unfinished tag can seem to have the attributes of the one that it's in.
   var end = 0
-  for link in @found.links.split_off(first_link).sorted_by(link => link.site.start) {
+  for link in replace(edit links, []).sorted_by(link => link.site.start) {
     if link.site.start < end { continue }
     end = link.site.end + 1
-    @found.links.push(link)
+    links.push(link)
   }
 }
 
-// A link's label is its tag's `alt`, or else its name, unless `labels` finds words inside it.
-fn Scanner.add_attributes(edit self, tag: Tag) {
+// Adds the tag's anchors, and returns its links. A link's label is its tag's `alt`, or else its
+// name, unless `labels` finds words inside it.
+fn Scanner.read_attributes(edit self, tag: Tag) -> List<Link> {
+  var links = List<Link>()
   label = @description(tag) else "<{tag.name}>"
   for attribute in tag.attributes {
     site = attribute.value
     if attribute.name == "src" or @is_destination(attribute.name) {
-      @found.links.push(Link { site, label })
+      links.push(Link { site, label })
     } else if attribute.name == "srcset" {
       for address in tags.srcset_addresses(@text, site) {
-        @found.links.push(Link { site: address, label })
+        links.push(Link { site: address, label })
       }
     } else if attribute.name == "id" or (attribute.name == "name" and tag.name == "a") {
       id = @value_at(site).utf8_lossy()
-      @found.anchors.push(Anchor { id, wording_at: @found.wording.size })
+      @found.content.anchors.push(Anchor { id, wording_at: @found.content.wording.size })
     }
   }
+
+  links
 }
 
 fn Scanner.add_cues(edit self, tag: Tag) {

@@ -1,10 +1,12 @@
 // Separates a block's wording from its links.
-part inline_html
+part inline_html, linkless
 
+import ./blocks { Block, Layout }
 import ./link_syntax { Link, Site }
 import ./markup { code_span_end, is_escape, run_size }
 import ./math
-import ./references { Reference }
+import ./references { Definition, Reference }
+import ./scripts { Script }
 import ./tags { Syntax, Tag }
 
 // An id that an HTML tag gives to the place at `wording_at` in the wording.
@@ -25,41 +27,44 @@ pub data Position { wording: Int = 0, anchors: Int = 0, links: Int = 0, pictures
 // if it's an element from `<h1>` to `<h6>`.
 pub data Part { end: Position, level: Int? = none }
 
-// `wording` keeps some markup, but only as punctuation that no anchor or word would include. It
-// has each reference as if it were a link, so that losing or restoring a definition moves no score.
+// What a block has besides its links. `wording` keeps some markup, but only as punctuation that no
+// anchor or word would include. It has each reference as if it were a link, so that losing or
+// restoring a definition moves no score.
+pub data Content { wording: List<u8> = [], anchors: List<Anchor> = [], pictures: Int = 0 }
+
 pub data Inlines {
-  wording: List<u8> = [],
+  content: Content = Content {},
   links: List<Link> = [],
   references: List<Reference> = [],
   other_labels: List<Text> = [],  // in use, but not by any of `references`
-  anchors: List<Anchor> = [],
-  pictures: Int = 0,
-  parts: List<Part> = [],  // only in an HTML block
+  parts: List<Part> = [],         // only in an HTML block
   cues: List<Cue> = [],
-  linkless_end: Int = 0,  // of the latest math or comment, which may run on into later blocks
+  definition: Definition? = none,  // if the block is one, and it counts
 }
 
-pub fn Inlines.end(self) -> Position {
+fn Inlines.end(self) -> Position {
   Position {
-    wording: @wording.size,
-    anchors: @anchors.size,
+    wording: @content.wording.size,
+    anchors: @content.anchors.size,
     links: @links.size,
-    pictures: @pictures,
+    pictures: @content.pictures,
   }
 }
 
-// Returns the wording, the anchors, the links and the pictures between two points.
+// Returns the content and the links between two points.
 pub fn Inlines.excerpt(self, start: Position, end: Position) -> Inlines {
-  anchors = @anchors[start.anchors..end.anchors].map(anchor => Anchor {
+  anchors = @content.anchors[start.anchors..end.anchors].map(anchor => Anchor {
     ..anchor,
     wording_at: anchor.wording_at - start.wording,
   })
 
   Inlines {
-    wording: @wording[start.wording..end.wording],
-    anchors,
+    content: Content {
+      wording: @content.wording[start.wording..end.wording],
+      anchors,
+      pictures: end.pictures - start.pictures,
+    },
     links: @links[start.links..end.links],
-    pictures: end.pictures - start.pictures,
   }
 }
 
@@ -67,35 +72,26 @@ pub fn Inlines.excerpt(self, start: Position, end: Position) -> Inlines {
 // wording, after `cues` of the cues.
 type Opener { at: Int, wording_at: Int, cues: Int, is_image: Bool }
 
-// What a block's reader has to know of the whole page.
-pub data Context {
+// What has to be known of the whole page to read one of its blocks.
+type Context {
   page: [u8],
-  syntax: Syntax,
-  defined: Set<Text>,  // the keys of its definitions
+  text: [u8],  // with the markers of quotes and lists blanked out
+  syntax: read Syntax,
+  defined: Set<Text>,  // the labels of its definitions
 }
 
-// Returns each defined label that's in brackets which open from `start` up to `end`. This is for
-// text that isn't read, since some site may still make a link of such a label.
-pub fn Context.labels_in(self, text: [u8], start: Int, end: Int) -> List<Text> {
-  var labels = List<Text>()
-  for at in start..end {
-    if text[at] != '[' { continue }
-    rest = text[at..].first_items(link_syntax.max_label_size + 2)
-    size = link_syntax.label_end(rest, 0) else continue
-    key = link_syntax.label_key(rest[1..size - 1])
-    if @defined.has(key) { labels.push(key) }
-  }
-
-  labels
-}
+// Reads a page's blocks, in order.
+pub type Reader { context: Context, linkless_end: Int = 0 }
 
 // Every character that may begin something other than plain text.
 const special_characters = ascii_set("\\`<&_[]!$\{")
 
+// Reads one block, which runs to the end of `text`.
 type Scanner {
   text: [u8],
   at: Int,
   context: read Context,
+  linkless_end: Int = 0,
   is_literal: Bool = false,
   found: Inlines = Inlines {},
   openers: List<Opener> = [],
@@ -106,27 +102,62 @@ type Scanner {
   math: math.Finder = math.Finder(),
 }
 
-// Reads `text` from `start` to its end. `linkless_end` is the earlier blocks'. If `is_literal`, the
-// wording has a reference with no definition as a reader sees it.
-pub fn scan(
-  text: [u8],
-  start: Int,
-  context: Context,
-  linkless_end: Int,
-  is_literal: Bool = false,
-) -> Inlines {
-  var scanner = Scanner { text, at: start, context, is_literal }
-  scanner.read_linkless(linkless_end)
-  while scanner.at < text.size {
-    match context.syntax.scripts.around(scanner.at) {
-      some(script) if script.is_comment => scanner.read_linkless(script.end)
-      some(script) => scanner.read_script(script.end)
-      none if text[scanner.at] == '$' => scanner.read_dollars(start)
-      none => scanner.read_markdown()
-    }
+pub fn Reader.new(page: [u8], layout: Layout) -> Reader {
+  var defined = Set<Text>()
+  for block in layout.blocks {
+    if block.kind is :definition(definition) { defined.add(definition.label) }
   }
 
+  Reader { context: Context { page, text: layout.text, syntax: layout.syntax, defined } }
+}
+
+// Reads the next block. Code is shown as it's written, so it isn't given any content here.
+pub fn Reader.read(edit self, block: Block) -> Inlines {
+  var scanner = @scanner_for(block)
+  scanner.add_block_labels(block)
+  match block.kind {
+    :heading(_) | :paragraph => scanner.read_markdown_block()
+    :html => scanner.read_html_block()
+    :definition(parsed) if not scanner.is_linkless() =>
+      scanner.found.definition = Definition(scanner.text, block.start, parsed)
+    :definition(_) | :code | :fenced => {}
+  }
+
+  @linkless_end = scanner.linkless_end
   scanner.found
+}
+
+// Returns the next block's wording as a reader sees it, with any reference that has no definition
+// as it's written. This doesn't move past the block.
+pub fn Reader.literal_wording(self, block: Block) -> List<u8> {
+  var scanner = @scanner_for(block)
+  scanner.is_literal = true
+  scanner.read_markdown_block()
+  scanner.found.content.wording
+}
+
+fn Reader.scanner_for(self, block: Block) -> Scanner {
+  Scanner {
+    text: @context.text[..block.end],
+    at: block.start,
+    context: @context,
+    linkless_end: @linkless_end,
+  }
+}
+
+fn Scanner.read_markdown_block(edit self) {
+  start = @at
+  while @at < @text.size {
+    if @is_linkless() {
+      @read_math_or_comment()
+    } else if @context.syntax.scripts.around(@at) is some(script) {
+      @enter_script(script)
+    } else if @text[@at] == '$' {
+      @enter_math(start)
+    } else {
+      @read_markdown()
+    }
+  }
 }
 
 fn Scanner.read_markdown(edit self) {
@@ -146,66 +177,15 @@ fn Scanner.read_markdown(edit self) {
   }
 }
 
-// Reads JavaScript, which stops at `end`. Apart from its tags, it's only wording.
-fn Scanner.read_script(edit self, end: Int) {
-  code = @text[..min(end, @text.size)]
-  @add_unread_labels(code.size)
-  for at in copy @context.syntax.scripts.tags_in(@at, code.size) {
-    if at < @at { continue }
-    @keep(at - @at)
-    @add_tag(tags.read_element(code, at, @context.syntax) else continue)
-  }
-
-  @keep(code.size - @at)
-}
-
-fn Scanner.read_dollars(edit self, block_start: Int) {
-  if @math.end(@text, @context.page, block_start, @at) is some(end) {
-    @read_linkless(end)
-  } else {
-    @keep(run_size(@text[@at..], '$'))
-  }
-}
-
-// Reads math or a comment, which stops at `end`. It has no links, and its brackets pair with none
-// outside it. Otherwise it's read like other text, since anchors are made from that wording.
-fn Scanner.read_linkless(edit self, end: Int) {
-  (links, cues, mentioned) = (@found.links.size, @found.cues.size, @found.references.size)
-  other_labels = @found.other_labels.size
-  var inner = Scanner {
-    text: @text[..min(end, @text.size)],
-    at: @at,
-    context: @context,
-    is_literal: @is_literal,
-    found: replace(edit @found, Inlines {}),
-    underscores: replace(edit @underscores, []),
-  }
-
-  while inner.at < inner.text.size { inner.read_markdown() }
-  @underscores = take inner.underscores
-  @found = take inner.found
-  @found.links.truncate(links)
-  @found.cues.truncate(cues)
-  @found.references.truncate(mentioned)
-  @found.other_labels.truncate(other_labels)
-  @found.linkless_end = end
-  @add_unread_labels(inner.at)
-  @at = inner.at
-}
-
-fn Scanner.add_unread_labels(edit self, end: Int) {
-  @found.other_labels.extend(@context.labels_in(@text, @at, end))
-}
-
 fn Scanner.keep(edit self, size: Int) {
-  @found.wording.extend(@text[@at..@at + size])
+  @found.content.wording.extend(@text[@at..@at + size])
   @at += size
 }
 
 fn Scanner.read_code_span(edit self) {
   ticks = run_size(@text[@at..], '`')
   if code_span_end(@text, @at) is some(end) {
-    @found.wording.extend(@text[@at + ticks..end - ticks].trim())
+    @found.content.wording.extend(@text[@at + ticks..end - ticks].trim())
     @at = end
   } else {
     @keep(ticks)
@@ -213,12 +193,12 @@ fn Scanner.read_code_span(edit self) {
 }
 
 fn Scanner.add_cue(edit self, kind: CueKind) {
-  @found.cues.push(Cue { wording_at: @found.wording.size, kind })
+  @found.cues.push(Cue { wording_at: @found.content.wording.size, kind })
 }
 
 fn Scanner.read_reference(edit self) {
   if link_syntax.character_reference(@text, @at) is some((character, end)) {
-    @found.wording.extend(character)
+    @found.content.wording.extend(character)
     @at = end
   } else {
     @keep(1)
@@ -231,13 +211,13 @@ fn Scanner.read_underscores(edit self) {
   before = @text.get(@at - 1) else ' '
   after = @text.get(@at + size) else ' '
   for _ in 0..size {
-    here = @found.wording.size
+    here = @found.content.wording.size
     @keep(1)
     if before.is_space() or is_in_word(after) {
       if not is_in_word(before) and not after.is_space() { @underscores.push(here) }
     } else if @underscores.pop() is some(opening) {
-      @found.wording[opening] = '*'
-      @found.wording[here] = '*'
+      @found.content.wording[opening] = '*'
+      @found.content.wording[here] = '*'
     }
   }
 }
@@ -248,7 +228,7 @@ fn Scanner.open_bracket(edit self, is_image: Bool) {
   @keep(if is_image { 2 } else { 1 })
   @openers.push(Opener {
     at: @at,
-    wording_at: @found.wording.size,
+    wording_at: @found.content.wording.size,
     cues: @found.cues.size,
     is_image,
   })
@@ -285,7 +265,7 @@ fn Scanner.close_bracket(edit self) {
 }
 
 fn Scanner.add_reference(edit self, opener: Opener, label: Label, is_hidden: Bool) {
-  inside = @found.wording[opener.wording_at..@found.wording.size - 1]
+  inside = @found.content.wording[opener.wording_at..@found.content.wording.size - 1]
   words = copy inside.first_items(references.reach)
   if is_hidden { @hide_description(opener) }
   @found.references.push(Reference {
@@ -295,13 +275,13 @@ fn Scanner.add_reference(edit self, opener: Opener, label: Label, is_hidden: Boo
     is_full: label.at != opener.at,
     is_image: opener.is_image,
     start: opener.wording_at - if opener.is_image { 2 } else { 1 },
-    end: @found.wording.size,
+    end: @found.content.wording.size,
   })
 }
 
 // An anchor inside a reference with no definition is a real one, so its place has to be kept.
 fn Scanner.may_hide(self, opener: Opener) -> Bool {
-  not @is_literal and (@found.anchors.last()?.wording_at else 0) < opener.wording_at
+  not @is_literal and (@found.content.anchors.last()?.wording_at else 0) < opener.wording_at
 }
 
 // An image's description isn't shown, so it isn't part of a heading's anchor.
@@ -309,15 +289,15 @@ fn Scanner.hide_description(edit self, opener: Opener) {
   description = @label_from(opener)
   @hide_from(opener.wording_at, opener.cues)
   @add_cue(:image(description))
-  @found.pictures += 1
-  while @found.anchors.last() is some(last) and last.wording_at >= opener.wording_at {
-    _ = @found.anchors.pop()
+  @found.content.pictures += 1
+  while @found.content.anchors.last() is some(last) and last.wording_at >= opener.wording_at {
+    _ = @found.content.anchors.pop()
   }
 }
 
 // Drops the wording from `start` on, and all but the first `cues` of the cues.
 fn Scanner.hide_from(edit self, start: Int, cues: Int) {
-  @found.wording.truncate(start)
+  @found.content.wording.truncate(start)
   @found.cues.truncate(cues)
   while @underscores.last() is some(at) and at >= start { _ = @underscores.pop() }
   while @found.references.last() is some(last) and last.start >= start {
@@ -328,7 +308,7 @@ fn Scanner.hide_from(edit self, start: Int, cues: Int) {
 
 // Returns the words between the brackets that have just closed. A link's include its images'.
 fn Scanner.label_from(self, opener: Opener) -> Text {
-  var words = copy @found.wording[opener.wording_at..@found.wording.size - 1]
+  var words = copy @found.content.wording[opener.wording_at..@found.content.wording.size - 1]
   for cue in @found.cues[opener.cues..] {
     if not opener.is_image and cue.kind is :image(description) { words.extend(" {description}") }
   }

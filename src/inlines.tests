@@ -1,9 +1,11 @@
-fn context_of(page: Str) -> Context {
-  Context { page, syntax: Syntax { dialect: :markdown }, defined: Set.of(["ref"]) }
+// Reads all of the text as one block, on a page that also defines the label `ref`.
+fn read(text: Str, kind: blocks.Kind = :paragraph) -> Inlines {
+  syntax = Syntax { dialect: :markdown }
+  var reader = Reader { context: Context { page: text, text, syntax, defined: Set.of(["ref"]) } }
+  reader.read(Block { kind, start: 0, end: text.size, depth: 0, item: none })
 }
 
-fn read(text: Str) -> Inlines { scan(text, 0, context_of(text), 0) }
-fn wording(text: Str) -> Text { read(text).wording.utf8_lossy() }
+fn wording(text: Str) -> Text { read(text).content.wording.utf8_lossy() }
 
 fn links(text: Str) -> Text {
   read(text).links.map(link => "{link.label}={text[link.site.start..link.site.end]}").join(" ")
@@ -36,7 +38,7 @@ test "the wording leaves out targets and the descriptions of images" {
 test "HTML tags have links and anchors" {
   expect links(`<A class=x HREF = "a.md">a</A> <img alt='[b](c)' src=d.png />`)
     == "<a>=a.md [b](c)=d.png"
-  expect read(`a <a name="b"></a>c<p id='d' name=e>`).anchors
+  expect read(`a <a name="b"></a>c<p id='d' name=e>`).content.anchors
     == [Anchor { id: "b", wording_at: 2 }, Anchor { id: "d", wording_at: 3 }]
   expect wording("<b>a</b> < c <!-- d -->") == "a < c "
 }
@@ -47,6 +49,6 @@ test "comments, scripts and autolinks hold no links" {
 
 test "Markdown in an HTML block is only wording" {
   text = "<div>[a](b) <a href=c> <!-- <a href=d>"
-  found = scan_html(text, 0, context_of(text), 0)
-  expect found.wording == "[a](b)  ".bytes and found.links.size == 1
+  found = read(text, :html)
+  expect found.content.wording == "[a](b)  ".bytes and found.links.size == 1
 }

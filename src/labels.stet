@@ -18,7 +18,7 @@ pub fn Reader.new() -> Reader { Reader {} }
 pub fn Reader.add(edit self, found: Inlines) {
   var at = 0
   for cue in found.cues {
-    @add_words(found.wording[at..cue.wording_at])
+    @add_words(found.content.wording[at..cue.wording_at])
     at = cue.wording_at
     match cue.kind {
       :opening(name, sites) => @open[name] = Element { sites, words_at: @words.size }
@@ -27,7 +27,7 @@ pub fn Reader.add(edit self, found: Inlines) {
     }
   }
 
-  @add_words(found.wording[at..])
+  @add_words(found.content.wording[at..])
   @add_words(" ")
 }
 

@@ -3,7 +3,7 @@ import unicode
 import ./blocks { Block }
 import ./heading_ids
 import ./holders { Extent, Holder }
-import ./inlines { Context, Inlines, Position }
+import ./inlines { Inlines, Position }
 import ./labels
 import ./link_syntax { Link }
 import ./names { Dialect }
@@ -43,7 +43,6 @@ type Builder {
   holders: List<Holder> = [],     // in that, beginning with its heading
   slug_uses: Map<Text, Int> = Map(),
   labels: labels.Reader = labels.Reader(),
-  linkless_end: Int = 0,
   paragraphs: List<Paragraph> = [],
   definitions: Map<Text, Definition> = Map(),
   repeats: List<Definition> = [],
@@ -54,16 +53,10 @@ pub fn parse(take bytes: List<u8>, dialect: Dialect) -> Page {
   claim result.bytes == old bytes
 
   layout = blocks.parse(bytes, dialect)
-  var defined = Set<Text>()
-  for block in layout.blocks {
-    if block.kind is :definition(definition) { defined.add(definition.label) }
-  }
-
-  context = Context { page: bytes, syntax: take layout.syntax, defined }
-  var builder = Builder {}
+  var reader = inlines.Reader(bytes, layout), builder = Builder {}
   for at, block in layout.blocks {
     if not block.continues(layout.blocks.get(at - 1)) { builder.begin_holder(block) }
-    builder.add_block(block, layout.text, context)
+    builder.add_block(block, layout.text, edit reader)
   }
 
   _ = builder.end_section()
@@ -116,25 +109,14 @@ pub fn Page.url(self, link: Link) -> List<u8> {
   link_syntax.unescape(@written(link), link.site.wrapping)
 }
 
-fn Builder.add_block(edit self, block: Block, whole: [u8], context: Context) {
-  text = whole[..block.end]
-  found = match block.kind {
-    :heading(_) | :paragraph => inlines.scan(text, block.start, context, @linkless_end)
-    :html => inlines.scan_html(text, block.start, context, @linkless_end)
-    :code | :fenced | :definition(_) => Inlines { linkless_end: @linkless_end }
-  }
-
+fn Builder.add_block(edit self, block: Block, text: [u8], edit reader: inlines.Reader) {
+  shown: List<u8> = if block.kind is :heading(_) { reader.literal_wording(block) } else { [] }
+  found = reader.read(block)
   @labels.add(found)
   @other_labels.extend(found.other_labels)
-  if block.kind is :code | :html
-      or (block.kind is :fenced | :definition(_) and block.start < @linkless_end) {
-    @other_labels.extend(context.labels_in(whole, block.start, block.end))
-  }
-
   match block.kind {
     :heading(level) => {
-      shown = inlines.scan(text, block.start, context, @linkless_end, is_literal: true)
-      has_id = @add_heading(level, found, shown.wording, ends_in_code: text.ends_with("`"))
+      has_id = @add_heading(level, found, shown, ends_in_code: text[..block.end].ends_with("`"))
       @add_references(found, "", makes_anchor: not has_id)
     }
     :paragraph => {
@@ -143,12 +125,9 @@ fn Builder.add_block(edit self, block: Block, whole: [u8], context: Context) {
       @add_references(found, above, makes_anchor: false)
     }
     :html => @add_html(block, found)
-    :code | :fenced => @add_wording(text[block.start..])
-    :definition(_) if block.start < @linkless_end => {}
-    :definition(definition) => @add_definition(Definition(text, block.start, definition))
+    :code | :fenced => @add_wording(text[block.start..block.end])
+    :definition(_) => if take found.definition is some(definition) { @add_definition(definition) }
   }
-
-  @linkless_end = found.linkless_end
 }
 
 fn Builder.add_references(edit self, found: Inlines, above: Str, makes_anchor: Bool) {
@@ -156,7 +135,7 @@ fn Builder.add_references(edit self, found: Inlines, above: Str, makes_anchor: B
   @paragraphs.push(Paragraph {
     section: @sections.size,
     above,
-    wording: found.wording,
+    wording: found.content.wording,
     references: found.references,
     makes_anchor,
   })
@@ -189,11 +168,11 @@ fn Builder.add_wording(edit self, wording: [u8]) {
 }
 
 fn Builder.add_text(edit self, found: Inlines) {
-  @add_wording(found.wording)
+  @add_wording(found.content.wording)
   @section.links.extend(found.links)
   edit holder = @holders[@holders.size - 1]
-  holder.has_content = holder.has_content or found.pictures > 0
-  holder.ids.extend(found.anchors.map(anchor => anchor.id))
+  holder.has_content = holder.has_content or found.content.pictures > 0
+  holder.ids.extend(found.content.anchors.map(anchor => anchor.id))
 }
 
 fn Builder.add_html(edit self, block: Block, found: Inlines) {
@@ -202,7 +181,7 @@ fn Builder.add_html(edit self, block: Block, found: Inlines) {
     inside = found.excerpt(at, each.end)
     @begin_holder(block)
     if each.level is some(level) {
-      _ = @add_heading(level, inside, inside.wording, ends_in_code: false)
+      _ = @add_heading(level, inside, inside.content.wording, ends_in_code: false)
     } else {
       @add_text(inside)
     }
@@ -238,7 +217,7 @@ fn Builder.add_heading(
   shown: [u8],
   ends_in_code: Bool,
 ) -> Bool {
-  wording = found.wording.utf8_lossy()
+  wording = found.content.wording.utf8_lossy()
   custom = if ends_in_code { none } else { heading_ids.split(wording) }
   heading: Str = custom?.0 else wording
   title = if custom is some((_, id)) { "{id}" } else { slug(shown.utf8_lossy()) }
@@ -246,7 +225,7 @@ fn Builder.add_heading(
 
   own = @holders.pop() else panic("each block begins a holder")
   above = @end_section(Holder { ..own, has_content: true })
-  ids = found.anchors.map(anchor => anchor.id) + above
+  ids = found.content.anchors.map(anchor => anchor.id) + above
   @section = Section { level, title, anchors, ids, heading, links: found.links }
   start = Extent { paragraphs: @paragraphs.size }
   @holders = [Holder { start, group: own.group, has_content: true }]

@@ -1,7 +1,8 @@
 // Adds definitions to the end of a page.
 import ./blocks
 import ./link_syntax { Wrapping }
-import ./page { Page, Section }
+import ./page { Page }
+import ./sections { Section }
 import ./spelling { Written }
 
 // A definition's line, without its ending, and the label's key and the target that are in it.
@@ -130,7 +131,7 @@ fn only_defines(before: Page, after: Page, additions: [Addition]) -> Bool {
 
 // The blank line may count as part of the block above it.
 fn has_same_text(was: Section, now: Section) -> Bool {
-  now.level == was.level
+  now.kind == was.kind
     and now.heading == was.heading
     and now.body.trim_end() == was.body.trim_end()
     and now.anchors == was.anchors

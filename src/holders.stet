@@ -1,7 +1,7 @@
 // Gives each HTML anchor the text that holds it: a paragraph, a table row, or the like. A section
 // is first read whole, and then each holder with an anchor is taken out, as a section of its own.
-import ./page { Section, anchor_level }
 import ./references { Paragraph }
+import ./sections { Section }
 import ./wording { max_repeats }
 
 // How much of a section's body and links, and of its page's paragraphs, come before some point.
@@ -54,7 +54,7 @@ pub fn split_off(
       // Wording that so many sections share would be no evidence for any of them.
       is_worded = position == 0 or holder.ids.size <= max_repeats
       sections.push(Section {
-        level: anchor_level,
+        kind: :holder,
         title: id,
         anchors: [id],
         ids: [id],

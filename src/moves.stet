@@ -3,9 +3,10 @@ import ./choice { Candidate }
 import ./drift { Trail }
 import ./file_moves
 import ./names
-import ./page { Page, Section, anchor_level }
+import ./page { Page }
 import ./page_moves { PageMove }
 import ./section_moves
+import ./sections { Section }
 import ./tree { Place, Tree }
 import ./wording { Passage, Phrasebook }
 
@@ -115,7 +116,7 @@ fn read_passages(edit book: Phrasebook, docs: Tree) -> Passages {
     headings = found.sections.map(section => book.read(section.heading))
     passages.pages.push(wording.union(headings + bodies))
     for at, section in found.sections {
-      if section.level == anchor_level and bodies[at].is_empty() {
+      if section.kind is :holder and bodies[at].is_empty() {
         bodies[at] = book.read(file_names(found, section))
       }
     }

@@ -8,20 +8,8 @@ import ./labels
 import ./link_syntax { Link }
 import ./names { Dialect }
 import ./references { Definition, Paragraph, Reference }
+import ./sections { Section, set_parents }
 import ./wording { has_words }
-
-// A heading and the text up to the next one. An HTML anchor in the text, with what holds it, is a
-// section too, below every level of heading. A page's first section is whatever comes before those.
-pub data Section {
-  level: Int = 0,
-  title: Text = "",          // the heading, in the form of an anchor
-  anchors: List<Text> = [],  // the one to use in a new link comes first
-  ids: List<Text> = [],      // those of its anchors that are written in HTML
-  parent: Int? = none,
-  heading: Text = "",
-  body: Text = "",
-  links: List<Link> = [],
-}
 
 // `anchors` gives the position of the section that each anchor leads to.
 pub data Page {
@@ -34,8 +22,6 @@ pub data Page {
   repeats: List<Definition>,           // the later ones
   other_labels: List<Text>,            // used outside `paragraphs`, as in text that isn't read
 }
-
-pub const anchor_level = 7
 
 type Builder {
   sections: List<Section> = [],
@@ -78,7 +64,7 @@ pub fn parse(take bytes: List<u8>, dialect: Dialect) -> Page {
 
 // The page's first heading, in the form of an anchor.
 pub fn Page.title(self) -> Str {
-  @sections.first_where(section => 0 < section.level < anchor_level)?.title else ""
+  @sections.first_where(section => section.kind is :heading(_))?.title else ""
 }
 
 // Returns the links in the page's order, which isn't its sections' if any is an HTML anchor's.
@@ -199,7 +185,7 @@ fn Builder.end_section(edit self, below: Holder? = none) -> List<Text> {
   ids: List<Text> = if below is not none and held.pop() is some(heading) { heading.ids } else { [] }
 
   var section = replace(edit @section, Section {})
-  if section.level > 0 {
+  if section.kind is :heading(_) {
     section.ids.append(replace(edit held[0].ids, []))
     section.anchors.extend(section.ids)
   }
@@ -226,7 +212,7 @@ fn Builder.add_heading(
   own = @holders.pop() else panic("each block begins a holder")
   above = @end_section(Holder { ..own, has_content: true })
   ids = found.content.anchors.map(anchor => anchor.id) + above
-  @section = Section { level, title, anchors, ids, heading, links: found.links }
+  @section = Section { kind: :heading(level), title, anchors, ids, heading, links: found.links }
   start = Extent { paragraphs: @paragraphs.size }
   @holders = [Holder { start, group: own.group, has_content: true }]
   custom is not none
@@ -263,18 +249,6 @@ fn Builder.numbered(edit self, title: Str) -> Text {
 fn set_labels(edit sections: List<Section>, found: labels.Reader) {
   for edit section in sections {
     for edit link in section.links { link.label = found.label_at(link.site.start) else continue }
-  }
-}
-
-fn set_parents(edit sections: List<Section>) {
-  var open = List<Int>()
-  for at in 1..sections.size {
-    while open.last() is some(above) and sections[above].level >= sections[at].level {
-      _ = open.pop()
-    }
-
-    sections[at].parent = open.last()
-    open.push(at)
   }
 }
 

@@ -7,12 +7,12 @@ fn anchors(text: Str) -> Text {
 
 // Shows the wording of each HTML anchor's section.
 fn held(text: Str) -> Text {
-  sections = read(text.replace("@", "<a id=x></a>")).sections.filter(each => each.level == 7)
+  sections = read(text.replace("@", "<a id=x></a>")).sections.filter(each => each.kind is :holder)
   sections.map(each => each.body.words().list().join(" ")).join("; ")
 }
 
-fn outline(page: Page) -> List<(Int, List<Text>, Text)> {
-  page.sections.map(section => (section.level, section.anchors, "{section.body.trim()}"))
+fn outline(page: Page) -> List<(sections.Kind, List<Text>, Text)> {
+  page.sections.map(section => (section.kind, section.anchors, "{section.body.trim()}"))
 }
 
 // Shows each reference as its words and its label.

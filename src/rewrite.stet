@@ -1,6 +1,7 @@
 // Puts new targets into a page.
 import ./link_syntax { Link }
-import ./page { Page, Section }
+import ./page { Page }
+import ./sections { Section }
 
 // Replaces the bytes from `start` to `end`.
 pub data Edit { start: Int, end: Int, text: List<u8> }
@@ -35,7 +36,7 @@ pub spec fn is_retargeted(before: Page, after: Page, edits: [Edit]) -> Bool {
 }
 
 spec fn has_same_text(was: Section, now: Section) -> Bool {
-  now.level == was.level
+  now.kind == was.kind
     and now.heading == was.heading
     and now.body == was.body
     and now.anchors == was.anchors
@@ -62,7 +63,7 @@ fn reads_the_same(before: Page, after: Page, edits: [Edit]) -> Bool {
   new_targets = by_start(edits)
   for at, was in before.sections {
     now = after.sections[at]
-    if was.level != now.level or was.heading != now.heading or was.body != now.body { return false }
+    if was.kind != now.kind or was.heading != now.heading or was.body != now.body { return false }
     if was.anchors != now.anchors or was.links.size != now.links.size { return false }
     for position, link in was.links {
       expected: [u8] = new_targets.get(link.site.start) else before.written(link)

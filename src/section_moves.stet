@@ -4,8 +4,8 @@ part anchor_moves, incumbents
 import ./choice { Candidate }
 import ./drift { Sighting, Trail }
 import ./leads { Lead, Owners, convincing_share, notable_share }
-import ./page { Section, anchor_level }
 import ./page_moves { PageMove }
+import ./sections { Section }
 import ./tree { Place, Tree }
 import ./wording { Comparison, Percent, Span, has_phrase, max_repeats }
 
@@ -15,6 +15,10 @@ const page_bonus = 40
 
 // This is enough under the same heading, but not under another.
 const subsections_share = 40
+
+// Each round of telling namesakes apart can settle one more level of an outline, and there are at
+// most six of headings, and one of holders.
+const max_rounds = 7
 
 // A tree's sections in one list, page after page. They're known by their positions in it.
 type Outline {
@@ -72,7 +76,7 @@ pub fn find(earlier: Tree, current: Tree, pages: [PageMove], compared: Compariso
 
   // Once subsections have been told from their namesakes, so can the headings one level up.
   var settled = matcher.settle(all_leads, compared)
-  for _ in 0..anchor_level {
+  for _ in 0..max_rounds {
     if not matcher.drop_leads_to_namesakes(edit all_leads, settled, compared) { break }
     settled = matcher.settle(all_leads, compared)
   }
@@ -132,7 +136,7 @@ fn outline_of(docs: Tree) -> Outline {
         parent: section.parent.map(parent => start + parent),
         end: start + at + 1,
         has_body: has_body(found.sections[at..]),
-        is_held: section.level == anchor_level,
+        is_held: section.kind is :holder,
       })
 
       for id in section.ids { outline.by_id.get_or_insert(id, []).push(start + at) }
@@ -156,7 +160,7 @@ fn outline_of(docs: Tree) -> Outline {
 fn has_body(sections: [Section]) -> Bool {
   var held = 0
   for below in sections[1..] {
-    if sections[0].level == anchor_level or below.level != anchor_level { break }
+    if sections[0].kind is :holder or below.kind is not :holder { break }
     held += below.body.trim().size
   }
 

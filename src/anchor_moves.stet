@@ -18,20 +18,20 @@ fn Matcher.id_bearers(self, from: Int) -> List<Int> {
 
 // Returns true if the two have the same anchor, and it's still with its wording. A heading that was
 // replaced by an HTML anchor, or the other way around, has most of that around the anchor's holder.
-fn Matcher.is_together(self, from: Int, to: Int, compared: Comparison) -> Bool {
+fn Matcher.is_together(self, from: Int, to: Int) -> Bool {
   (before, after) = (@before.entries[from], @after.entries[to])
-  if not (before.is_held and after.is_called(before.title))
-      and not (after.is_held and before.is_called(after.title)) {
+  if not (before.is_holder and after.is_called(before.title))
+      and not (after.is_holder and before.is_called(after.title)) {
     return false
   }
 
-  (was, now) = (compared.earlier_at(from), compared.current_at(to))
-  if not before.is_held {
-    return is_mostly_in(was, now, compared.current_at(@after.enclosing(to)))
+  (was, now) = (@compared.earlier_at(from), @compared.current_at(to))
+  if not before.is_holder {
+    return is_mostly_in(was, now, @compared.current_at(@after.enclosing(to)))
   }
 
-  if not after.is_held {
-    return is_mostly_in(now, was, compared.earlier_at(@before.enclosing(from)))
+  if not after.is_holder {
+    return is_mostly_in(now, was, @compared.earlier_at(@before.enclosing(from)))
   }
 
   was.is_empty() or is_mostly_in(was, now) or is_mostly_in(now, was)
@@ -42,16 +42,9 @@ fn is_mostly_in(phrases: [u32], one: [u32], other: [u32] = []) -> Bool {
   found > 0 and 100 * found >= drift.moved_portion * phrases.size
 }
 
-fn Entry.is_called(self, name: Str) -> Bool { @title == name or @ids.has(name) }
-
-// Returns the section whose text an anchor's holder is among.
-fn Outline.enclosing(self, section: Int) -> Int {
-  @entries[section].parent else @page_starts[@entries[section].page]
-}
-
-fn Matcher.credit_anchor(self, from: Int, lead: Lead, compared: Comparison) -> Lead {
+fn Matcher.credit_anchor(self, from: Int, lead: Lead) -> Lead {
   (before, after) = (@before.entries[from], @after.entries[lead.to])
-  if @is_together(from, lead.to, compared) {
+  if @is_together(from, lead.to) {
     bonus = lead.bonus + if lead.has_same_heading { 0 } else { heading_bonus }
     return Lead {
       ..lead,
@@ -67,7 +60,7 @@ fn Matcher.credit_anchor(self, from: Int, lead: Lead, compared: Comparison) -> L
   is_carried = lead.has_same_heading
     and not lead.is_at_home
     and before.ids.any(id => after.ids.has(id))
-    and compared.earlier_at(from) == compared.current_at(lead.to)
+    and @compared.earlier_at(from) == @compared.current_at(lead.to)
   if is_carried { Lead { ..lead, share: max(lead.share, convincing_share) } } else { lead }
 }
 

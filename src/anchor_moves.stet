@@ -42,31 +42,18 @@ fn is_mostly_in(phrases: [u32], one: [u32], other: [u32] = []) -> Bool {
   found > 0 and 100 * found >= drift.moved_portion * phrases.size
 }
 
-fn Matcher.credit_anchor(self, from: Int, lead: Lead) -> Lead {
-  (before, after) = (@before.entries[from], @after.entries[lead.to])
-  if @is_together(from, lead.to) {
-    bonus = lead.bonus + if lead.has_same_heading { 0 } else { heading_bonus }
-    return Lead {
-      ..lead,
-      share: 100,
-      portion: 100,
-      has_same_heading: true,
-      is_together: true,
-      bonus,
-    }
-  }
-
-  // A heading that went to another page with its HTML anchor needs no wording, if it's unchanged.
-  is_carried = lead.has_same_heading
-    and not lead.is_at_home
-    and before.ids.any(id => after.ids.has(id))
-    and @compared.earlier_at(from) == @compared.current_at(lead.to)
-  if is_carried { Lead { ..lead, share: max(lead.share, convincing_share) } } else { lead }
+// A heading that went to another page with its HTML anchor needs no wording, if it's unchanged.
+fn Matcher.is_carried(self, from: Int, to: Int) -> Bool {
+  @page_share(from, to) < convincing_share
+    and @before.entries[from].ids.any(id => @after.entries[to].ids.has(id))
+    and @compared.earlier_at(from) == @compared.current_at(to)
 }
 
 // An anchor goes where it's still with its holder. Failing that it follows the holder's wording,
 // but not to a look-alike, even as a suggestion.
-fn narrow_anchor(found: [Lead]) -> List<Lead> {
+fn Matcher.narrow_anchor(self, from: Int, found: [Lead]) -> List<Lead> {
   own = found.filter(lead => not lead.is_taken)
-  if own.any(lead => lead.is_together) { own.filter(lead => lead.is_together) } else { own }
+  if own.size <= 1 { return own }
+  together = own.filter(lead => @is_together(from, lead.to))
+  if together.is_empty() { own } else { together }
 }

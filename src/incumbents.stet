@@ -45,7 +45,7 @@ fn Matcher.drop_leads_to_namesakes(
   var is_changed = false
   for from, each in settled {
     for lead in each.distinct {
-      if not lead.has_same_heading or lead.is_taken or lead.has_subsections { continue }
+      if not lead.is_namesake or lead.is_taken or each.sent_subsections_to(lead.to) { continue }
       incumbent = incumbents.get(lead.to) else continue
       if incumbent.from != from
           and incumbent.standing > @standing(from, lead, settled)
@@ -64,7 +64,7 @@ fn Matcher.find_incumbents(self, settled: [Settled]) -> Map<Int, Incumbent> {
   var incumbents = Map<Int, Incumbent>()
   for from, each in settled {
     standings = each.own
-      .filter(lead => lead.has_same_heading and lead.is_convincing())
+      .filter(lead => lead.is_namesake and lead.is_convincing())
       .map(lead => (@standing(from, lead, settled), lead.to))
     best = standings.max()?.0 else continue
     for (standing, to) in standings {
@@ -80,7 +80,7 @@ fn Matcher.find_incumbents(self, settled: [Settled]) -> Map<Int, Incumbent> {
 fn Matcher.standing(self, from: Int, lead: Lead, settled: [Settled]) -> Standing {
   Standing {
     shared_ancestors: @shared_ancestors(from, lead.to, settled),
-    has_subsections: lead.has_subsections,
+    has_subsections: settled[from].sent_subsections_to(lead.to),
     has_same_wording: @compared.earlier_at(from) == @compared.current_at(lead.to),
     // A page's first section has no heading, so neither of these is that.
     follows_same_section: settled[from - 1].may_be(lead.to - 1),
@@ -98,3 +98,5 @@ fn Matcher.shared_ancestors(self, from: Int, to: Int, settled: [Settled]) -> Int
 fn Settled.may_be(self, to: Int) -> Bool {
   @distinct.any(lead => lead.to == to and lead.is_convincing())
 }
+
+fn Settled.sent_subsections_to(self, to: Int) -> Bool { @intakes.any(intake => intake.to == to) }

@@ -10,18 +10,17 @@ pub data Lead {
   weight: Int = 0,  // of the wording that they share
   share: Percent = 0,
   portion: Percent? = none,  // of their Overlap, if they have one
-  has_same_heading: Bool = false,
-  is_at_home: Bool = false,         // it's a section on the page where its own page went
-  holds_subsections: Bool = false,  // its text has that of the earlier section's subsections
-  has_subsections: Bool = false,    // those went there, as its text or as its own subsections
-  is_together: Bool = false,        // it has the same HTML anchor, with what held that
-  bonus: Int = 0,                   // the points for all but wording
-  is_taken: Bool = false,           // another earlier passage accounts for whatever they share
+  is_namesake: Bool = false,  // they have the same title, heading or HTML id
+  needed_share: Percent = convincing_share,  // to be convincing, given all but their wording
+  bonus: Int = 0,  // the points for all but wording
+  is_taken: Bool = false,  // another earlier passage accounts for whatever they share
 }
 
-// The shares of wording that are worth a mention, enough under the same heading, and enough alone.
+// The shares of wording that are worth a mention, enough for a namesake, and enough alone.
 pub const notable_share = 20
-const supporting_share = 25
+
+pub const supporting_share = 25
+
 pub const convincing_share = 50
 
 // A passage with this many more bonus points has the better claim to wording that both had.
@@ -36,10 +35,7 @@ pub data Owners { best: Owner, heaviest: Owner }
 
 pub fn Lead.score(self) -> Int { @share + @bonus }
 
-pub fn Lead.is_convincing(self) -> Bool {
-  if @is_taken { return false }
-  @share >= convincing_share or (@has_same_heading and (@share >= supporting_share or @is_at_home))
-}
+pub fn Lead.is_convincing(self) -> Bool { not @is_taken and @share >= @needed_share }
 
 pub fn Lead.candidate(self, place: Place) -> Candidate {
   Candidate { place, score: @score(), is_convincing: @is_convincing() }
@@ -58,7 +54,7 @@ pub fn gather(compared: Comparison, from: Int, related: [Int]) -> List<Lead> {
 
 // Given the leads from each earlier passage, returns the owners by their current passages.
 pub fn find_owners(leads: [List<Lead>]) -> Map<Int, Owners> {
-  // A heading alone can't own a passage that has most of another's wording, however well it scores.
+  // A name alone can't own a passage that has most of another's wording, however well it scores.
   var explained = Set<Int>()
   for own in leads {
     for lead in own {
@@ -69,8 +65,8 @@ pub fn find_owners(leads: [List<Lead>]) -> Map<Int, Owners> {
   var owners = Map<Int, Owners>()
   for from, own in leads {
     for lead in own {
-      is_by_heading = lead.is_convincing() and not explained.has(lead.to)
-      if lead.share < notable_share and not is_by_heading { continue }
+      is_by_name = lead.is_convincing() and not explained.has(lead.to)
+      if lead.share < notable_share and not is_by_name { continue }
       owner = Owner { from, lead }
       edit known = owners.get_or_insert(lead.to, Owners { best: owner, heaviest: owner })
       if (lead.score(), lead.weight) > (known.best.lead.score(), known.best.lead.weight) {
@@ -85,16 +81,18 @@ pub fn find_owners(leads: [List<Lead>]) -> Map<Int, Owners> {
 }
 
 // Takes out of each lead the wording that its destination had anyway, from its owner. Otherwise a
-// deleted page would seem to have moved to any sibling that was written from the same template.
+// deleted page would seem to have moved to any sibling that was written from the same template. The
+// leads to `shared` passages are kept whole, since those are known to stand for several earlier
+// ones.
 pub fn discount(
   leads: [Lead],
   from: Int,
   owners: Map<Int, Owners>,
   compared: Comparison,
+  shared: [Int] = [],
 ) -> List<Lead> {
   kept = leads.map(lead => {
-    is_merged = lead.has_subsections and lead.has_same_heading and compared.is_blank(from)
-    if lead.holds_subsections or is_merged { return lead }
+    if shared.has(lead.to) { return lead }
     Owners { best, heaviest } = owners.get(lead.to) else return lead
     is_contested = best.from == from and lead.bonus < heaviest.lead.bonus + rival_bonus
     owner = if is_contested { heaviest } else { best }
@@ -116,14 +114,14 @@ pub fn discount(
   kept.filter(lead => lead.share >= convincing_share)
 }
 
-// A heading that only one of them shares settles it, unless that one's wording is all missing.
+// A name that only one of them shares settles it, unless that one's wording is all missing.
 fn has_better_claim(owner: Lead, lead: Lead, is_blank: Bool) -> Bool {
   is_supported = is_blank or lead.share >= notable_share
-  if lead.has_same_heading and not owner.has_same_heading and is_supported { return false }
+  if lead.is_namesake and not owner.is_namesake and is_supported { return false }
   owner.weight > lead.weight or owner.bonus >= lead.bonus + rival_bonus
 }
 
 // Returns true if the destination stands for the earlier passage, and didn't just take it in.
 pub fn Lead.is_version(self, from: Int, compared: Comparison) -> Bool {
-  @has_same_heading or compared.makes_up(from, @to)
+  @is_namesake or compared.makes_up(from, @to)
 }

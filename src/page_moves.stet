@@ -1,6 +1,6 @@
 // Works out where each page of the earlier copy went. Pages are known by their positions in a tree.
 import ./drift { Sighting, Trail }
-import ./leads { Lead, notable_share }
+import ./leads { Lead, convincing_share, notable_share, supporting_share }
 import ./names
 import ./page { Page }
 import ./tree { Tree }
@@ -28,8 +28,8 @@ pub fn find(earlier: Tree, current: Tree, compared: Comparison) -> List<PageMove
   var all_leads = List<List<Lead>>()
   for from, identity in before {
     var related = copy by_address.get(identity.address) else []
-    if by_name.get(identity.name) is some(namesakes) and namesakes.size <= max_repeats {
-      related.extend(namesakes)
+    if by_name.get(identity.name) is some(same_name) and same_name.size <= max_repeats {
+      related.extend(same_name)
     }
 
     all_leads.push(leads.gather(compared, from, related).map(lead => {
@@ -52,17 +52,23 @@ fn identify(path: Str, found: Page) -> Identity {
 }
 
 fn weigh(lead: Lead, before: Identity, after: Identity, is_identical: Bool) -> Lead {
-  has_same_heading = before.title == after.title and not before.title.is_empty()
-  var bonus = if has_same_heading { title_bonus } else { 0 }
+  is_namesake = before.title == after.title and not before.title.is_empty()
+  var bonus = if is_namesake { title_bonus } else { 0 }
   if before.name == after.name { bonus += name_bonus }
   if before.address == after.address { bonus += address_bonus }
-  Lead { ..lead, share: if is_identical { 100 } else { lead.share }, has_same_heading, bonus }
+  Lead {
+    ..lead,
+    share: if is_identical { 100 } else { lead.share },
+    is_namesake,
+    needed_share: if is_namesake { supporting_share } else { convincing_share },
+    bonus,
+  }
 }
 
 fn find_stay(before: Identity, found: [Lead], after: [Identity]) -> Int? {
   here = found.filter(lead => after[lead.to].address == before.address and not lead.is_taken)
   lead = try (here.first_where(lead => after[lead.to].path == before.path) else here.first())
-  is_recognized = lead.has_same_heading or lead.share >= notable_share
+  is_recognized = lead.is_namesake or lead.share >= notable_share
   is_rewritten =
     after[lead.to].path == before.path and not found.any(other => other.is_convincing())
   if is_recognized or is_rewritten { lead.to } else { none }

@@ -3,14 +3,14 @@ part anchor_moves, incumbents, section_trails
 
 import ./choice { Candidate }
 import ./drift { Sighting, Trail }
-import ./leads { Lead, Owners, convincing_share, notable_share }
+import ./leads { Lead, Owners, convincing_share, notable_share, supporting_share }
 import ./outline { Outline }
 import ./page_moves { PageMove }
 import ./tree { Place, Tree }
 import ./wording { Comparison, Percent, Span, has_phrase, max_repeats }
 
-// The points for the same heading, and the most for being where the rest of the page went.
-const heading_bonus = 35
+// The points for the same heading or id, and the most for being where the rest of the page went.
+const namesake_bonus = 35
 
 const page_bonus = 40
 
@@ -24,11 +24,16 @@ type Home { shares: Map<Int, Percent>, stays: Int?, twin: Int? }
 // A section's direct subsections, and the leads of those that have a clear destination.
 type Subsections { count: Int = 0, winners: List<Lead> = [] }
 
+// A current section that took in a notable share of an earlier one's subsections. They're its own
+// subsections now, unless some were folded into its text.
+type Intake { to: Int, share: Percent, is_folded_in: Bool }
+
 // An earlier section's leads, before and after its destinations' other owners are allowed for.
 type Settled {
   own: List<Lead> = [],
   distinct: List<Lead> = [],
   subsections: Subsections = Subsections {},
+  intakes: List<Intake> = [],
 }
 
 type Matcher { before: Outline, after: Outline, homes: List<Home>, compared: read Comparison }
@@ -48,8 +53,17 @@ pub fn find(earlier: Tree, current: Tree, pages: [PageMove], compared: Compariso
 // Returns an earlier section's leads, weighed without regard to any other earlier section.
 fn Matcher.gather(self, from: Int) -> List<Lead> {
   bearers = @id_bearers(from).filter(to => @is_together(from, to))
-  leads.gather(@compared, from, @namesakes(from) + bearers)
-    .map(lead => @credit_anchor(from, @weigh(from, @credit_unchanged(from, lead))))
+  leads.gather(@compared, from, @namesakes(from) + bearers).map(lead => {
+    if @is_together(from, lead.to) {
+      return @weigh(from, Lead { ..lead, share: 100, portion: 100 }, is_namesake: true)
+    }
+
+    is_namesake = @has_same_title(from, lead.to)
+    is_unchanged =
+      @is_unchanged_near_home(from, lead.to) or (is_namesake and @is_carried(from, lead.to))
+    share = if is_unchanged { max(lead.share, convincing_share) } else { lead.share }
+    @weigh(from, Lead { ..lead, share }, is_namesake)
+  })
 }
 
 // Allows for each earlier section's subsections, and for the other claims on its destinations.
@@ -59,8 +73,11 @@ fn Matcher.settle(self, all_leads: [List<Lead>]) -> List<Settled> {
   // Going backward settles a section's subsections before the section itself.
   var settled = List.filled(all_leads.size, Settled {})
   for from, entry in reverse @before.entries {
-    own = @with_subsections(from, all_leads[from], settled[from].subsections)
-    distinct = @join_parts(from, leads.discount(own, from, owners, @compared), owners)
+    intakes = @intakes(from, settled[from].subsections)
+    own = @credit_intakes(from, all_leads[from], intakes)
+    discounted =
+      leads.discount(own, from, owners, @compared, shared: @merged_into(from, own, intakes))
+    distinct = @join_parts(from, discounted, owners)
     if entry.parent is some(parent) {
       kept = @narrow(from, distinct)
       edit siblings = settled[parent].subsections
@@ -72,6 +89,7 @@ fn Matcher.settle(self, all_leads: [List<Lead>]) -> List<Settled> {
 
     settled[from].own = own
     settled[from].distinct = distinct
+    settled[from].intakes = intakes
   }
 
   settled
@@ -81,7 +99,7 @@ fn Matcher.conclude(self, settled: [Settled]) -> SectionMoves {
   var found = SectionMoves { candidates: Map(), trails: Map() }
   for from, entry in reverse @before.entries {
     if entry.place is not :heading(_, _) { continue }
-    Settled { own, distinct, subsections } = settled[from]
+    Settled { own, distinct, subsections, .. } = settled[from]
     kept = @narrow(from, distinct)
     found.trails[entry.place] = @trail_of(from, @suspects(own, kept, subsections), subsections)
     found.candidates[entry.place] = if kept.is_empty() {
@@ -127,69 +145,90 @@ fn Matcher.namesakes(self, from: Int) -> List<Int> {
   near
 }
 
-// A short or formulaic section has too little wording of its own to be convincing. But it's enough
-// if it's unchanged, and is where its page went.
-fn Matcher.credit_unchanged(self, from: Int, lead: Lead) -> Lead {
-  is_near_home = @homes[@before.entries[from].page].shares.get(@after.entries[lead.to].page)
-      is some(share)
-    and share >= notable_share
-  if not is_near_home or not @compared.is_identical(from, lead.to) { return lead }
-  Lead { ..lead, share: max(lead.share, convincing_share) }
+// Returns how much of an earlier section's page went to the page that a current one is on.
+fn Matcher.page_share(self, from: Int, to: Int) -> Percent {
+  @homes[@before.entries[from].page].shares.get(@after.entries[to].page) else 0
 }
 
-fn Matcher.weigh(self, from: Int, lead: Lead) -> Lead {
-  before = @before.entries[from]
-  after = @after.entries[lead.to]
-  home = @homes[before.page]
+// A short or formulaic section has too little wording of its own to be convincing. But it's enough
+// if it's unchanged, and is where its page went.
+fn Matcher.is_unchanged_near_home(self, from: Int, to: Int) -> Bool {
+  @page_share(from, to) >= notable_share and @compared.is_identical(from, to)
+}
+
+fn Matcher.has_same_title(self, from: Int, to: Int) -> Bool {
+  (before, after) = (@before.entries[from], @after.entries[to])
 
   // If no heading on the page has changed, position tells the repeated ones apart.
-  is_other_repeat = home.twin == after.page and @counterpart(from) != lead.to
-  has_same_heading =
-    before.title == after.title and not before.title.is_empty() and not is_other_repeat
-  page_share = home.shares.get(after.page) else 0
-  bonus = page_bonus * page_share / 100 + if has_same_heading { heading_bonus } else { 0 }
-  Lead { ..lead, has_same_heading, is_at_home: page_share >= convincing_share, bonus }
+  is_other_repeat = @homes[before.page].twin == after.page and @counterpart(from) != to
+  before.title == after.title and not before.title.is_empty() and not is_other_repeat
+}
+
+// A namesake needs less of the wording, and none at all if it's where its page went.
+fn Matcher.weigh(self, from: Int, lead: Lead, is_namesake: Bool) -> Lead {
+  page_share = @page_share(from, lead.to)
+  bonus = page_bonus * page_share / 100
+  if not is_namesake { return Lead { ..lead, bonus } }
+  needed_share = if page_share >= convincing_share { 0 } else { supporting_share }
+  Lead { ..lead, is_namesake, needed_share, bonus: bonus + namesake_bonus }
 }
 
 // A heading that has no wording of its own goes where its subsections went. If it does have some,
 // they can only support its claim.
-fn Matcher.with_subsections(self, from: Int, own: [Lead], subsections: Subsections) -> List<Lead> {
+fn Matcher.intakes(self, from: Int, subsections: Subsections) -> List<Intake> {
   has_body = @before.entries[from].has_body
-  var votes = Map<Int, Int>(), holders = Set<Int>()
+  var votes = Map<Int, Int>(), folded_into = Set<Int>()
   for winner in subsections.winners {
     if @after.entries[winner.to].parent is some(parent) { votes.increment(parent) }
 
     // Under another heading, a subsection may have been renamed, or folded into this section.
-    if not winner.has_same_heading and not has_body {
+    if not winner.is_namesake and not has_body {
       votes.increment(winner.to)
-      holders.add(winner.to)
+      folded_into.add(winner.to)
     }
   }
 
   full_share = if has_body { subsections_share } else { 100 }
-  var found = Map.of(own, lead => (lead.to, lead))
-  for to, count in votes {
+  votes.filter_map((to, count) => {
     share = full_share * count / subsections.count
-    if share < notable_share { continue }
-    edit lead = found.get_or_insert(to, @weigh(from, Lead { to }))
+    if share < notable_share {
+      none
+    } else {
+      Intake { to, share, is_folded_in: folded_into.has(to) }
+    }
+  })
+}
+
+fn Matcher.credit_intakes(self, from: Int, own: [Lead], intakes: [Intake]) -> List<Lead> {
+  var found = Map.of(own, lead => (lead.to, lead))
+  for Intake { to, share, .. } in intakes {
+    edit lead = found.get_or_insert(to, @weigh(from, Lead { to }, @has_same_title(from, to)))
     lead.share = max(lead.share, share)
-    lead.has_subsections = true
-    lead.holds_subsections = holders.has(to)
   }
 
   found.values()
 }
 
+// Returns the sections that an earlier one was merged into, whichever other they also stand for.
+// Such a one has its subsections' text, or else those and its heading, if that was all that it had.
+fn Matcher.merged_into(self, from: Int, own: [Lead], intakes: [Intake]) -> List<Int> {
+  intakes.filter_map(intake => {
+    is_merged = intake.is_folded_in
+      or (@compared.is_blank(from) and own.any(lead => lead.to == intake.to and lead.is_namesake))
+    if is_merged { intake.to } else { none }
+  })
+}
+
 // Wording that's been given subheadings is still under its own heading, so it counts for that.
 fn Matcher.join_parts(self, from: Int, found: [Lead], owners: Map<Int, Owners>) -> List<Lead> {
   own = found.filter(
-    lead => lead.has_same_heading and (owners.get(lead.to)?.best.from else from) == from
+    lead => lead.is_namesake and (owners.get(lead.to)?.best.from else from) == from
   )
   var wholes = Map.of(own, lead => (lead.to, lead))
   var others = List<Lead>()
   for lead in found {
     if wholes.has(lead.to) { continue }
-    if not lead.has_same_heading and @after.nearest_above(lead.to, wholes) is some(above) {
+    if not lead.is_namesake and @after.nearest_above(lead.to, wholes) is some(above) {
       edit whole = wholes.get(above) else panic("it was found there")
       whole.share = min(whole.share + lead.share, 100)
     } else {
@@ -211,7 +250,7 @@ fn Matcher.candidate(self, lead: Lead) -> Candidate {
 
 fn Matcher.narrow(self, from: Int, take found: List<Lead>) -> List<Lead> {
   if found.first_where(lead => @stays(from, lead)) is some(lead) { return [lead] }
-  if @before.entries[from].is_holder { narrow_anchor(found) } else { found }
+  if @before.entries[from].is_holder { @narrow_anchor(from, found) } else { found }
 }
 
 // A section that's still at its address with most of its wording hasn't moved, even if it was

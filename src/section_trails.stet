@@ -27,7 +27,7 @@ fn Matcher.trail_of(self, from: Int, suspects: [Lead], subsections: Subsections)
   // A section that has the heading itself among its subsections isn't another place.
   var enclosing = Set<Int>()
   for lead in suspects {
-    if lead.has_same_heading { enclosing.extend(@after.all_above(lead.to)) }
+    if lead.is_namesake { enclosing.extend(@after.all_above(lead.to)) }
   }
 
   sightings = suspects.filter_map(lead => {

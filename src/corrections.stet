@@ -9,7 +9,7 @@ pub type Corrections { pages: Map<Text, Corrected> = Map() }
 
 type Corrected {
   replaced: Set<Mark> = Set(),               // the drifted links that the page now has fewer of
-  destinations: Set<(Text, Place)> = Set(),  // their labels, with where they may lead now
+  destinations: Set<(Text, Place)> = Set(),  // their words, with where they may lead now
 }
 
 pub fn Corrections.new() -> Corrections { Corrections {} }
@@ -39,7 +39,7 @@ fn links_on(path: Str, found: Page, sections: Set<Place>) -> List<Placed> {
     place = tree.place_of(path, found, at)
     section: Place = if sections.has(place) { place } else { :page(path) }
     for link in each.links {
-      links.push(Placed { section, mark: Mark { label: link.label, url: found.url(link) } })
+      links.push(Placed { section, mark: Mark { words: link.words, url: found.url(link) } })
     }
   }
 
@@ -61,20 +61,20 @@ fn compare(
   for mark, candidates in drifted {
     if losses.get(mark) is some(count) and count > 0 {
       corrected.replaced.add(mark)
-      for place in candidates { corrected.destinations.add((mark.label, place)) }
+      for place in candidates { corrected.destinations.add((mark.words, place)) }
     }
   }
 
   // A correction to some other place is known by its position among its section's links with its
-  // label.
-  groups = after.group_by(link => (link.section, link.mark.label))
-  for key, was in before.group_by(link => (link.section, link.mark.label)) {
+  // words.
+  groups = after.group_by(link => (link.section, link.mark.words))
+  for key, was in before.group_by(link => (link.section, link.mark.words)) {
     now = groups.get(key) else continue
     if now.size != was.size { continue }
     for at, link in was {
       if not drifted.has(link.mark) or now[at] == link { continue }
       here = current.reached(path, now[at].mark.url) else continue
-      corrected.destinations.add((link.mark.label, here))
+      corrected.destinations.add((link.mark.words, here))
     }
   }
 
@@ -85,7 +85,7 @@ fn compare(
 pub fn Corrections.includes(self, current: Tree, from: Str, mark: Mark) -> Bool {
   @pages.get(from) is some(corrected)
     and current.reached(from, mark.url) is some(here)
-    and corrected.destinations.has((copy mark.label, here))
+    and corrected.destinations.has((copy mark.words, here))
 }
 
 // Returns true if writing this link on the page at `from` would hide a correction from the next

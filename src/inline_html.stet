@@ -105,18 +105,18 @@ fn Scanner.add_nested(edit self, tag: Tag, edit links: List<Link>) {
   }
 }
 
-// Adds the tag's anchors, and returns its links. A link's label is its tag's `alt`, or else its
-// name, unless `labels` finds words inside it.
+// Adds the tag's anchors, and returns its links. A link's words are its tag's `alt`, or else its
+// name, unless `link_words` finds some inside it.
 fn Scanner.read_attributes(edit self, tag: Tag) -> List<Link> {
   var links = List<Link>()
-  label = @description(tag) else "<{tag.name}>"
+  words = @description(tag) else "<{tag.name}>"
   for attribute in tag.attributes {
     site = attribute.value
     if attribute.name == "src" or @is_destination(attribute.name) {
-      links.push(Link { site, label })
+      links.push(Link { site, words })
     } else if attribute.name == "srcset" {
       for address in tags.srcset_addresses(@text, site) {
-        links.push(Link { site: address, label })
+        links.push(Link { site: address, words })
       }
     } else if attribute.name == "id" or (attribute.name == "name" and tag.name == "a") {
       id = @value_at(site).utf8_lossy()
@@ -141,7 +141,7 @@ fn Scanner.is_destination(self, attribute: Str) -> Bool {
 
 fn Scanner.description(self, tag: Tag) -> Text? {
   alt = try tag.attributes.first_where(attribute => attribute.name == "alt")
-  words = link_syntax.label_key(@value_at(alt.value))
+  words = link_syntax.key_of(@value_at(alt.value))
   if words.is_empty() { none } else { words }
 }
 

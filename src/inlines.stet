@@ -68,7 +68,7 @@ pub fn Inlines.excerpt(self, start: Position, end: Position) -> Inlines {
   }
 }
 
-// A `[` or `![` that hasn't been closed. Its label begins at `at`, and at `wording_at` in the
+// A `[` or `![` that hasn't been closed. What's inside begins at `at`, and at `wording_at` in the
 // wording, after `cues` of the cues.
 type Opener { at: Int, wording_at: Int, cues: Int, is_image: Bool }
 
@@ -241,7 +241,7 @@ fn Scanner.close_bracket(edit self) {
   if not opener.is_image and opener.at < @last_link_at { return }
 
   if link_syntax.inline_target(@text, @at) is some((site, end)) {
-    @found.links.push(Link { site, label: @label_from(opener) })
+    @found.links.push(Link { site, words: @words_from(opener) })
     @at = end
     if opener.is_image { @hide_description(opener) } else { @last_link_at = opener.at }
     return
@@ -286,7 +286,7 @@ fn Scanner.may_hide(self, opener: Opener) -> Bool {
 
 // An image's description isn't shown, so it isn't part of a heading's anchor.
 fn Scanner.hide_description(edit self, opener: Opener) {
-  description = @label_from(opener)
+  description = @words_from(opener)
   @hide_from(opener.wording_at, opener.cues)
   @add_cue(:image(description))
   @found.content.pictures += 1
@@ -307,13 +307,13 @@ fn Scanner.hide_from(edit self, start: Int, cues: Int) {
 }
 
 // Returns the words between the brackets that have just closed. A link's include its images'.
-fn Scanner.label_from(self, opener: Opener) -> Text {
+fn Scanner.words_from(self, opener: Opener) -> Text {
   var words = copy @found.content.wording[opener.wording_at..@found.content.wording.size - 1]
   for cue in @found.cues[opener.cues..] {
     if not opener.is_image and cue.kind is :image(description) { words.extend(" {description}") }
   }
 
-  link_syntax.label_key(words)
+  link_syntax.key_of(words)
 }
 
 // A reference's label, which begins at `at`. The reference stops at `end`.
@@ -326,6 +326,6 @@ fn label_of(text: [u8], start: Int, close: Int) -> Label? {
   (at, label_close) = if end > close + 3 { (close + 2, end - 1) } else { (start, close) }
   if label_close - at > link_syntax.max_label_size { return none }
   if link_syntax.label_end(text[..label_close + 1], at - 1) != label_close + 1 { return none }
-  key = link_syntax.label_key(text[at..label_close])
+  key = link_syntax.key_of(text[at..label_close])
   if link_syntax.is_definable(key) { Label { key, at, end } } else { none }
 }

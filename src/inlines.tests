@@ -8,7 +8,7 @@ fn read(text: Str, kind: blocks.Kind = :paragraph) -> Inlines {
 fn wording(text: Str) -> Text { read(text).content.wording.utf8_lossy() }
 
 fn links(text: Str) -> Text {
-  read(text).links.map(link => "{link.label}={text[link.site.start..link.site.end]}").join(" ")
+  read(text).links.map(link => "{link.words}={text[link.site.start..link.site.end]}").join(" ")
 }
 
 test "links and images are found, with their words" {

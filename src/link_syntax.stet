@@ -1,4 +1,4 @@
-// Reads the parts of a Markdown link: its label, its target and its title.
+// Reads the parts of a Markdown link: its words or label, its target and its title.
 import html
 import unicode
 import ./markup { is_escape, line_blanks, spaces }
@@ -9,8 +9,9 @@ pub type Wrapping = bare | angle_brackets | quoted_attribute | bare_attribute | 
 // Where a link's target is in its page, without the brackets or quotes around it.
 pub data Site { start: Int, end: Int, wrapping: Wrapping }
 
-// `label` is the wording that the link is attached to.
-pub data Link { site: Site, label: Text }
+// `words` are those that the link is attached to, as a key. A definition has only its label for
+// that.
+pub data Link { site: Site, words: Text }
 
 // A line such as `[label]: target "title"`, which stops at `end`.
 pub data Definition { label: Text, site: Site, end: Int }
@@ -40,7 +41,7 @@ pub fn inline_target(text: [u8], at: Int) -> (Site, Int)? {
 
 pub fn definition(text: [u8], at: Int) -> Definition? {
   close = try label_end(text, at)
-  label = label_key(text[at + 1..close - 1])
+  label = key_of(text[at + 1..close - 1])
   if not is_definable(label) or text.get(close) != ':' { return none }
 
   start = text.skip(close + 1, spaces)
@@ -59,9 +60,9 @@ pub fn label_end(text: [u8], at: Int) -> Int? {
   delimited_end(text, at, ']')
 }
 
-// Labels are the same whatever their case and spacing.
-pub fn label_key(label: [u8]) -> Text {
-  unicode.fold_full(label.utf8_lossy().words().list().join(" "))
+// Labels, and links' words, are the same whatever their case and spacing.
+pub fn key_of(written: [u8]) -> Text {
+  unicode.fold_full(written.utf8_lossy().words().list().join(" "))
 }
 
 // Returns the URL that a target stands for, by undoing its escapes and character references.

@@ -86,7 +86,7 @@ fn Scanner.add_labels(edit self, text: [u8], end: Int) {
     if text[at] != '[' { continue }
     rest = text[at..].first_items(link_syntax.max_label_size + 2)
     size = link_syntax.label_end(rest, 0) else continue
-    label = link_syntax.label_key(rest[1..size - 1])
+    label = link_syntax.key_of(rest[1..size - 1])
     if @context.defined.has(label) { @found.other_labels.push(label) }
   }
 }

@@ -132,7 +132,7 @@ fn examine(survey: Survey, path: Str, found: Page, unused: [Removal]) -> List<Fi
       written = Written { from: path, text: found.written(link), wrapping: link.site.wrapping }
       occurrence = Occurrence {
         written,
-        label: link.label,
+        words: link.words,
         section: tree.place_of(path, found, at),
       }
 

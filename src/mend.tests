@@ -45,8 +45,8 @@ fn after_edit(was: Str, x: Str, y: Str = "") -> Text {
     .trim()
 }
 
-// Mends d/from.md, whose links had one label, after a new first chapter pushed the others along.
-// A preface was merged into the old one, so a link that now reaches that can be mended.
+// Mends d/from.md, whose links had the same words, after a new first chapter pushed the others
+// along. A preface was merged into the old one, so a link that now reaches that can be mended.
 fn after_new_chapter(text: Str) -> Text {
   before: Files = [
     ("d/from.md", "[x](1.md) [x](2.md)"),

@@ -101,7 +101,7 @@ spec fn is_allowed(
           current,
           found_moves,
           written_on(path, found, link),
-          link.label,
+          link.words,
           finding.verdict,
         )
     }

@@ -7,7 +7,7 @@ pub type Title = setup | usage | example
 pub data Spot { file: File, title: Title }
 
 // A link to the section numbered `to`, or to its whole page. Unless it `is_common`, no other link
-// has its label. If it `is_updated`, and its destination is beyond doubt, someone has put it right.
+// has its words. If it `is_updated`, and its destination is beyond doubt, someone has put it right.
 pub data Link { to: u8, is_to_page: Bool, style: Style, is_common: Bool, is_updated: Bool }
 
 // The two parts of a section that's copied or split go to new pages, so neither has a better claim.
@@ -145,12 +145,12 @@ fn Model.write(self, placed: [Placement], is_current: Bool) -> Map<Text, List<Li
     edit lines = pages.get_or_insert(here.path, [])
     lines.extend(fixed("## {here.title}\n{here.wording}"))
     for at, link in topic.links() {
-      label = if link.is_common { "here" } else { "l{here.topic}n{at}" }
+      words = if link.is_common { "here" } else { "l{here.topic}n{at}" }
       if is_current and link.is_updated and @sure_home(link) is some(home) {
         right = link.style.text(link.style.target(here.path, home))
-        lines.extend(fixed(link.style.line(label, right)))
+        lines.extend(fixed(link.style.line(words, right)))
       } else {
-        lines.push(@link_line(here, link, label))
+        lines.push(@link_line(here, link, words))
       }
 
       lines.extend(fixed(""))
@@ -175,16 +175,16 @@ fn fixed(text: Str) -> List<Line> {
     .map(line => Line { text: line, outcomes: [Outcome { text: line, report: :silence }] })
 }
 
-fn Model.link_line(self, here: Placement, link: Link, label: Str) -> Line {
+fn Model.link_line(self, here: Placement, link: Link, words: Str) -> Line {
   target = @target(@topics[here.topic], link)
   was = link.style.text(target)
-  text = link.style.line(label, was)
+  text = link.style.line(words, was)
   outcomes = @actions(here, link, target).map(action => match action {
     :keep => Outcome { text, report: :silence }
     :leave(candidates) => Outcome { text, report: :left(was, candidates) }
     :mend(to) => {
       now = link.style.text(target.mended(here.path, to))
-      Outcome { text: link.style.line(label, now), report: :change("{was} -> {now}") }
+      Outcome { text: link.style.line(words, now), report: :change("{was} -> {now}") }
     }
   })
 
@@ -263,7 +263,7 @@ fn Model.actions(self, here: Placement, link: Link, target: Target) -> List<Acti
   if @sure_home(link) == reached { return [:keep] }
 
   // It may work only by accident. It can still be kept if there's any doubt about that, as there is
-  // if another link with its label rightly leads there.
+  // if another link with its words rightly leads there.
   is_mistakable = @topics
     .flat_map(topic => topic.links())
     .any(other => link.is_common and other.is_common and @homes(other).has(reached))

@@ -33,15 +33,15 @@ pub fn Style.text(self, target: Target) -> Text {
   if target.anchor is some(anchor) { "{path}{query}#{anchor}" } else { "{path}{query}" }
 }
 
-pub fn Style.line(self, label: Str, target: Str) -> Text {
+pub fn Style.line(self, words: Str, target: Str) -> Text {
   match @syntax {
-    :plain => "[{label}]({target})"
-    :titled => "- [{label}]( {target} 'index.md' )"
-    :image => "![{label}]({target})"
-    :angled => "> [{label}](<{target}>)"
-    :definition => "[{label}]: {target} (notes.md)"
-    :html => "<a class='index.md' href=\"{target}\">{label}</a>"
-    :bare_html => "<div><a href={target} >{label}</a></div>"
+    :plain => "[{words}]({target})"
+    :titled => "- [{words}]( {target} 'index.md' )"
+    :image => "![{words}]({target})"
+    :angled => "> [{words}](<{target}>)"
+    :definition => "[{words}]: {target} (notes.md)"
+    :html => "<a class='index.md' href=\"{target}\">{words}</a>"
+    :bare_html => "<div><a href={target} >{words}</a></div>"
   }
 }
 

@@ -15,7 +15,7 @@ import ./tree { Place, Tree }
 pub data Meaning { place: Place, form: Form }
 
 // What can be recognized of a link after it has been carried elsewhere.
-pub data Mark { label: Text, url: List<u8> }
+pub data Mark { words: Text, url: List<u8> }
 
 // A link in a section of a current page, or just on the page if it's not known where.
 pub data Placed { section: Place, mark: Mark }
@@ -31,7 +31,8 @@ pub type Origins {
   // What the earlier links meant, by the section and the page that each was clearly carried to.
   // The list is empty for one that was already broken.
   carried: Map<Place, Map<Mark, List<Meaning>>> = Map(),
-  // For each current page, where the links that were carried to it may rightly lead, by label.
+  // For each current page, where the links that were carried to it may rightly lead, by their
+  // words.
   fitting: Map<Text, Map<Text, Set<Fit>>> = Map(),
   // What they meant wherever they were, or none if they disagree.
   anywhere: Map<Mark, Meaning?> = Map(),
@@ -85,14 +86,14 @@ pub fn trace_one(earlier: Tree, moves: Moves, source: Str, link: Link, home: Pla
 
 // True if each earlier link is known wherever it clearly went, and no other link is known at all.
 pub spec fn Origins.is_true_to(self, earlier: Tree, moves: Moves) -> Bool {
-  @invents_nothing(earlier) and every from: Text, label: Text, here: Fit {
-    if rules.was_meant(earlier, moves, from, label, here) { @fits(from, label, here) }
+  @invents_nothing(earlier) and every from: Text, words: Text, here: Fit {
+    if rules.was_meant(earlier, moves, from, words, here) { @fits(from, words, here) }
   }
 }
 
 spec fn Origins.invents_nothing(self, earlier: Tree) -> Bool {
   every mark: Mark {
-    if @has_seen(mark) { rules.is_old(earlier, mark.label, mark.url) }
+    if @has_seen(mark) { rules.is_old(earlier, mark.words, mark.url) }
   }
 }
 
@@ -105,7 +106,7 @@ fn Origins.add_source(edit self, path: Str, candidates: [choice.Candidate]) {
 fn Origins.add_links(edit self, path: Str, found: Page, section: Int, homes: Set<Place>) {
   claim identical(@earlier, old @earlier) and identical(@moves, old @moves) and @extends(old self)
   claim every mark, _ in @anywhere {
-    (old @anywhere).has(mark) or rules.has_link(found, mark.label, mark.url)
+    (old @anywhere).has(mark) or rules.has_link(found, mark.words, mark.url)
   }
 
   claim every link in found.sections[section].links { @fits_in(homes, path, found, link) }
@@ -120,7 +121,7 @@ fn Origins.add_links(edit self, path: Str, found: Page, section: Int, homes: Set
 }
 
 fn Origins.add_link(edit self, path: Str, found: Page, link: Link, homes: Set<Place>) {
-  mark = Mark { label: link.label, url: found.url(link) }
+  mark = Mark { words: link.words, url: found.url(link) }
   @add_arrival(homes, mark)
   meaning = @meaning_from(path, target.parse(mark.url) else return)
   @urls.get_or_insert(path, Set()).add(mark.url)
@@ -131,7 +132,7 @@ fn Origins.add_link(edit self, path: Str, found: Page, link: Link, homes: Set<Pl
     if meaning is some(known) { meanings.push_unique(known) }
   }
 
-  if meaning is some(known) { @add_fitting(homes, mark.label, @successors(known.place)) }
+  if meaning is some(known) { @add_fitting(homes, mark.words, @successors(known.place)) }
 }
 
 fn Origins.add_arrival(edit self, homes: Set<Place>, mark: Mark) {
@@ -154,14 +155,14 @@ fn Origins.successors(self, was: Place) -> List<Fit> {
   places.map(place => Fit.plausible(place)) + faithful.map(place => Fit.faithful(place))
 }
 
-fn Origins.add_fitting(edit self, homes: Set<Place>, label: Str, places: [Fit]) {
+fn Origins.add_fitting(edit self, homes: Set<Place>, words: Str, places: [Fit]) {
   claim @extends(old self)
   claim every home in homes {
-    every here in places { @fits(home.path(), label, here) }
+    every here in places { @fits(home.path(), words, here) }
   }
 
   for home in homes {
-    @fitting.get_or_insert(home.path(), Map()).get_or_insert(label, Set()).extend(places)
+    @fitting.get_or_insert(home.path(), Map()).get_or_insert(words, Set()).extend(places)
   }
 }
 
@@ -175,9 +176,9 @@ pub fn Origins.carried_meanings(self, section: Place, mark: Mark) -> List<Meanin
   @carried.get(section)?.get(mark) else @carried.get(:page(section.path()))?.get(mark)
 }
 
-// Returns true if a link with this label was carried to the page, and may have meant `place`.
-pub fn Origins.fits(self, path: Str, label: Str, place: Fit) -> Bool {
-  @fitting.get(path)?.get(label) is some(places) and places.has(place)
+// Returns true if a link with these words was carried to the page, and may have meant `place`.
+pub fn Origins.fits(self, path: Str, words: Str, place: Fit) -> Bool {
+  @fitting.get(path)?.get(words) is some(places) and places.has(place)
 }
 
 pub fn Origins.arrivals_at(self, path: Str) -> [Placed] { @arrivals.get(path) else [] }
@@ -193,11 +194,11 @@ pub fn Origins.find_drift(
 ) -> List<Place>? {
   claim if result is not none {
     @has_seen(mark)
-      and not (@fits(from, mark.label, :plausible(here))
-        and @fits(from, mark.label, :faithful(here)))
+      and not (@fits(from, mark.words, :plausible(here))
+        and @fits(from, mark.words, :faithful(here)))
   }
 
-  is_right = @fits(from, mark.label, :plausible(here)) and @fits(from, mark.label, :faithful(here))
+  is_right = @fits(from, mark.words, :plausible(here)) and @fits(from, mark.words, :faithful(here))
   if is_right or here is :unseen(_) or not @has_seen(mark) { return none }
 
   meanings = try @carried_meanings(section, mark)
@@ -210,7 +211,7 @@ pub fn Origins.find_drift(
   homes.keys()
 }
 
-// Returns true if some earlier link had this label and this target.
+// Returns true if some earlier link had these words and this target.
 pub fn Origins.has_seen(self, mark: Mark) -> Bool { @anywhere.has(mark) }
 
 // Like `carried_meanings`, but settles for the same target on a page that this one has wording

@@ -9,7 +9,7 @@ fn meant(before: Files, after: Files) -> List<Text> {
   var shown = List<Text>()
   for at, section in found.sections {
     for each in section.links {
-      mark = Mark { label: each.label, url: found.url(each) }
+      mark = Mark { words: each.words, url: found.url(each) }
       parsed = target.parse(mark.url) else panic("it's relative")
       meanings = origins.meanings(current, tree.place_of("z.md", found, at), mark, parsed)
       shown.push(meanings.map(meaning => meaning.place.path()).join(" or "))
@@ -28,7 +28,7 @@ test "each link is read from the folder that its section came from" {
   expect meant(both, [("z.md", two + link + one + link)]) == ["b/to.md", "a/to.md"]
 }
 
-test "a link is recognized under a new label" {
+test "a link is recognized with new words" {
   expect meant(both, [("z.md", two + "[there](to.md)")]) == ["b/to.md"]
   expect meant(both, [("z.md", one + two + "[there](to.md)")]) == ["a/to.md or b/to.md"]
 }

@@ -4,8 +4,8 @@ import ./blocks { Block }
 import ./heading_ids
 import ./holders { Extent, Holder }
 import ./inlines { Inlines, Position }
-import ./labels
 import ./link_syntax { Link }
+import ./link_words
 import ./names { Dialect }
 import ./references { Definition, Paragraph, Reference }
 import ./sections { Section, set_parents }
@@ -28,7 +28,7 @@ type Builder {
   section: Section = Section {},  // the one that's being read
   holders: List<Holder> = [],     // in that, beginning with its heading
   slug_uses: Map<Text, Int> = Map(),
-  labels: labels.Reader = labels.Reader(),
+  link_words: link_words.Reader = link_words.Reader(),
   paragraphs: List<Paragraph> = [],
   definitions: Map<Text, Definition> = Map(),
   repeats: List<Definition> = [],
@@ -47,7 +47,7 @@ pub fn parse(take bytes: List<u8>, dialect: Dialect) -> Page {
 
   _ = builder.end_section()
   var sections = take builder.sections
-  set_labels(edit sections, builder.labels)
+  set_link_words(edit sections, builder.link_words)
   set_parents(edit sections)
   anchors = index_anchors(edit sections)
   Page {
@@ -98,7 +98,7 @@ pub fn Page.url(self, link: Link) -> List<u8> {
 fn Builder.add_block(edit self, block: Block, text: [u8], edit reader: inlines.Reader) {
   shown: List<u8> = if block.kind is :heading(_) { reader.literal_wording(block) } else { [] }
   found = reader.read(block)
-  @labels.add(found)
+  @link_words.add(found)
   @other_labels.extend(found.other_labels)
   match block.kind {
     :heading(level) => {
@@ -129,10 +129,10 @@ fn Builder.add_references(edit self, found: Inlines, above: Str, makes_anchor: B
 
 fn Builder.add_definition(edit self, take definition: Definition) {
   @section.links.push(definition.link)
-  if @definitions.has(definition.link.label) {
+  if @definitions.has(definition.label()) {
     @repeats.push(definition)
   } else {
-    @definitions[definition.link.label] = definition
+    @definitions[definition.label()] = definition
   }
 }
 
@@ -246,9 +246,9 @@ fn Builder.numbered(edit self, title: Str) -> Text {
   anchor
 }
 
-fn set_labels(edit sections: List<Section>, found: labels.Reader) {
+fn set_link_words(edit sections: List<Section>, found: link_words.Reader) {
   for edit section in sections {
-    for edit link in section.links { link.label = found.label_at(link.site.start) else continue }
+    for edit link in section.links { link.words = found.words_for(link.site.start) else continue }
   }
 }
 

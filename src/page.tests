@@ -154,7 +154,7 @@ test "a page as people write them has all of its links" {
     ]
 }
 
-test "an HTML link has the label of a Markdown link with its words" {
+test "an HTML link has the same words as the Markdown link that looks like it" {
   page = read(
     each(
       "[Q & A](a.md)",
@@ -165,12 +165,12 @@ test "an HTML link has the label of a Markdown link with its words" {
   )
 
   links = page.sections[0].links.filter(link => page.url(link) == "a.md")
-  expect links.map(link => link.label) == ["q & a"]
+  expect links.map(link => link.words) == ["q & a"]
 }
 
 test "an HTML link with no words goes by its tag's name" {
   page = read("<a href=a></a> <img alt='' src=b> <Card href=c /> <Card>d</Card> <a href=e>f")
-  expect page.sections[0].links.map(link => link.label) == ["<a>", "<img>", "<card>", "<a>"]
+  expect page.sections[0].links.map(link => link.words) == ["<a>", "<img>", "<card>", "<a>"]
 }
 
 test "an unfinished tag inside an expression doesn't repeat a link" {

@@ -146,7 +146,7 @@ fn follow(survey: Survey, path: Str, found: Page, label: Str, losses: [Loss]) ->
 
   // The next run mustn't take the definition for another link's old one.
   section = tree.place_of(path, found, found.sections.size - 1)
-  added = Occurrence { written: addition.written_on(path), label, section }
+  added = Occurrence { written: addition.written_on(path), words: label, section }
   if verdict.would_stay(survey, added) {
     :restored(destination, addition)
   } else {

@@ -31,13 +31,16 @@ pub data Definition { link: Link, head: List<u8>, tail: List<u8>, start: Int, en
 // `text` has the markers of quotes and lists blanked out, and the definition begins at `start`.
 pub fn Definition.new(text: [u8], start: Int, found: link_syntax.Definition) -> Definition {
   Definition {
-    link: Link { site: found.site, label: found.label },
+    link: Link { site: found.site, words: found.label },
     head: on_one_line(text[start..found.site.start]),
     tail: on_one_line(text[found.site.end..found.end].trim_end()),
     start,
     end: found.end,
   }
 }
+
+// The label as a key.
+pub fn Definition.label(self) -> Str { @link.words }
 
 // The label as it's spelled here, with its brackets.
 pub fn Definition.name(self) -> [u8] {

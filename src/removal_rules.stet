@@ -8,7 +8,7 @@ pub spec fn is_used(found: Page, label: Str) -> Bool {
 // True if nothing uses the definition's label, and it isn't a remark.
 spec fn is_unused(found: Page, definition: Definition) -> Bool {
   url = found.url(definition.link)
-  not is_used(found, definition.link.label) and url.size > 0 and url != "#"
+  not is_used(found, definition.label()) and url.size > 0 and url != "#"
 }
 
 // True if each removal is of one of the page's unused definitions.
@@ -69,8 +69,8 @@ spec fn has_lost_just(before: Page, after: Page, removals: [Removal]) -> Bool {
       == other_lines(before, definitions, removals)
     and every each in removals {
       definitions.get(each.position) is some(gone)
-        and gone.link.label == each.definition.link.label
-        and not is_used(before, gone.link.label)
+        and gone.label() == each.definition.label()
+        and not is_used(before, gone.label())
     }
 }
 

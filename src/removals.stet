@@ -33,7 +33,7 @@ pub fn find(found: Page) -> List<Removal> {
 
     url = found.url(definition.link)
     is_remark = url.is_empty() or url == "#"
-    if not is_remark and not used.has(definition.link.label) {
+    if not is_remark and not used.has(definition.label()) {
       unused.push(Removal { position, definition })
     }
   }
@@ -120,7 +120,7 @@ fn loses_just(before: Page, after: Page, removals: [Removal]) -> Bool {
   after.links().size == before.links().size - removals.size
     and after.all_definitions().map(each => after.line_of(each)) == kept
     and removals.all(each => {
-      label = each.definition.link.label
-      definitions.get(each.position)?.link.label == label and not used.has(label)
+      label = each.definition.label()
+      definitions.get(each.position)?.label() == label and not used.has(label)
     })
 }

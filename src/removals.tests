@@ -2,7 +2,7 @@ import ./names { Dialect }
 
 fn read(text: Str, dialect: Dialect = :markdown) -> Page { page.parse(copy text.bytes, dialect) }
 
-fn unused_in(text: Str) -> List<Text> { find(read(text)).map(each => each.definition.link.label) }
+fn unused_in(text: Str) -> List<Text> { find(read(text)).map(each => each.definition.label()) }
 
 // Returns the page without as many of its unused definitions as can go.
 fn pruned(text: Str, dialect: Dialect = :markdown) -> Text {

@@ -43,7 +43,7 @@ spec fn has_same_text(was: Section, now: Section) -> Bool {
 }
 
 spec fn is_same_link(before: Page, was: Link, after: Page, now: Link, edits: [Edit]) -> Bool {
-  now.label == was.label
+  now.words == was.words
     and now.site.wrapping == was.site.wrapping
     and after.bytes.slice(now.site.start, now.site.end) == match text_at(edits, was.site.start) {
       some(text) => some(text)
@@ -68,7 +68,7 @@ fn reads_the_same(before: Page, after: Page, edits: [Edit]) -> Bool {
     for position, link in was.links {
       expected: [u8] = new_targets.get(link.site.start) else before.written(link)
       found = now.links[position]
-      if found.label != link.label or found.site.wrapping != link.site.wrapping { return false }
+      if found.words != link.words or found.site.wrapping != link.site.wrapping { return false }
       if after.written(found) != expected { return false }
     }
   }

@@ -18,18 +18,18 @@ pub spec fn allows(
   current: Tree,
   moves: Moves,
   written: Written,
-  label: Str,
+  words: Str,
   decided: Verdict,
 ) -> Bool {
   opaque
   match decided {
     :untouched => not is_broken(current, written)
     // A plausible link is reported only if it's as it was, and only for having drifted.
-    :left(reason, _) => not is_right(earlier, current, moves, written, label)
-      and (not is_plausible(earlier, current, moves, written, label)
-        or (reason is :doubtful | :gone and is_old(earlier, label, written.url())))
-    :mended(place, text) => not is_plausible(earlier, current, moves, written, label)
-      and (is_broken(current, written) or is_old(earlier, label, written.url()))
+    :left(reason, _) => not is_right(earlier, current, moves, written, words)
+      and (not is_plausible(earlier, current, moves, written, words)
+        or (reason is :doubtful | :gone and is_old(earlier, words, written.url())))
+    :mended(place, text) => not is_plausible(earlier, current, moves, written, words)
+      and (is_broken(current, written) or is_old(earlier, words, written.url()))
       and (any was: Place {
         moves.winner_for(was) == place and not moves.has_left(was, place)
       })
@@ -86,15 +86,15 @@ pub spec fn is_right(
   current: Tree,
   moves: Moves,
   written: Written,
-  label: Str,
+  words: Str,
 ) -> Bool {
   opaque
   link = target.parse(written.url()) else return true
   here = current.resolve(written.from, link) else return false
-  is_plausible(earlier, current, moves, written, label)
+  is_plausible(earlier, current, moves, written, words)
     and (is_to_own_top(link)
       or is_undisturbed(earlier, current, written.from, link, here)
-      or was_meant(earlier, moves, written.from, label, :faithful(here)))
+      or was_meant(earlier, moves, written.from, words, :faithful(here)))
 }
 
 // Like `is_right`, but a match will do even if the wording has drifted away from it.
@@ -103,14 +103,14 @@ pub spec fn is_plausible(
   current: Tree,
   moves: Moves,
   written: Written,
-  label: Str,
+  words: Str,
 ) -> Bool {
   opaque
   link = target.parse(written.url()) else return true
   here = current.resolve(written.from, link) else return false
   is_to_own_top(link)
     or is_undisturbed(earlier, current, written.from, link, here)
-    or was_meant(earlier, moves, written.from, label, :plausible(here))
+    or was_meant(earlier, moves, written.from, words, :plausible(here))
 }
 
 // Such a link means the top of whichever page it's on, so no move can make it wrong.
@@ -159,13 +159,13 @@ pub spec fn is_same_entry(earlier: Tree, current: Tree, path: Str) -> Bool {
     and earlier.unseen.has(path) == current.unseen.has(path)
 }
 
-// True if an earlier link with this label came to the page at `from`, and led to what's now `here`.
-// That's so whether its destination stayed, or moved and the link has since been put right.
-pub spec fn was_meant(earlier: Tree, moves: Moves, from: Str, label: Str, here: Fit) -> Bool {
+// True if an earlier link with these words came to the page at `from`, and led to what's now
+// `here`. That's so whether its destination stayed, or moved and the link has since been put right.
+pub spec fn was_meant(earlier: Tree, moves: Moves, from: Str, words: Str, here: Fit) -> Bool {
   any path, found in earlier.pages {
     any at in 0..found.sections.size {
       went_to(moves, path, found, at, from) and any link in found.sections[at].links {
-        link.label == label and led_to(earlier, moves, path, found, link, here)
+        link.words == words and led_to(earlier, moves, path, found, link, here)
       }
     }
   }
@@ -207,13 +207,13 @@ spec fn is_match(moves: Moves, was: Place, now: Place) -> Bool {
   }
 }
 
-// True if some link in the earlier copy had this label and this URL.
-pub spec fn is_old(earlier: Tree, label: Str, url: [u8]) -> Bool {
-  any _, found in earlier.pages { has_link(found, label, url) }
+// True if some link in the earlier copy had these words and this URL.
+pub spec fn is_old(earlier: Tree, words: Str, url: [u8]) -> Bool {
+  any _, found in earlier.pages { has_link(found, words, url) }
 }
 
-pub spec fn has_link(found: Page, label: Str, url: [u8]) -> Bool {
+pub spec fn has_link(found: Page, words: Str, url: [u8]) -> Bool {
   any section in found.sections {
-    any link in section.links { link.label == label and found.url(link) == url }
+    any link in section.links { link.words == words and found.url(link) == url }
   }
 }

@@ -65,10 +65,10 @@ fn Book.folder(self) -> Str {
 fn Book.after(self, links: [Text]) -> Files { @files(@folder(), links, @current_order()) }
 
 // Returns a link to each earlier item, at the address that it has in `order`.
-fn Book.links(self, order: [Int], has_one_label: Bool) -> List<Text> {
+fn Book.links(self, order: [Int], have_same_words: Bool) -> List<Text> {
   @earlier_order().map(item => {
-    label = if has_one_label { "here" } else { "see{item}" }
-    "[{label}]({@series.address(order.find(item) else panic("no item is removed"))})"
+    words = if have_same_words { "here" } else { "see{item}" }
+    "[{words}]({@series.address(order.find(item) else panic("no item is removed"))})"
   })
 }
 
@@ -79,9 +79,9 @@ fn Book.run(self, earlier_links: [Text], links: [Text]) -> (List<Text>, List<Tex
 }
 
 test "a link to text that has shifted is mended, or reported with its new address" (book: Book) {
-  links = book.links(book.earlier_order(), has_one_label: false)
+  links = book.links(book.earlier_order(), have_same_words: false)
   if links.is_empty() { return }
-  right = book.links(book.current_order(), has_one_label: false)
+  right = book.links(book.current_order(), have_same_words: false)
   (found, report) = book.run(links, links)
   var expected = List<Text>()
   for at, item in book.earlier_order() {
@@ -104,7 +104,7 @@ test "a link to text that has shifted is mended, or reported with its new addres
 test "a broken link to text that has shifted is mended to that text, or reported with it" (
   book: Book,
 ) {
-  links = book.links(book.earlier_order(), has_one_label: false)
+  links = book.links(book.earlier_order(), have_same_words: false)
   if links.is_empty() { return }
   var after = book.files("", links, book.current_order())
   after[0].0 = "front/i.md"
@@ -120,10 +120,10 @@ test "a broken link to text that has shifted is mended to that text, or reported
   }
 }
 
-test "a corrected link is neither changed nor reported" (book: Book, has_one_label: Bool) {
-  links = book.links(book.earlier_order(), has_one_label)
+test "a corrected link is neither changed nor reported" (book: Book, have_same_words: Bool) {
+  links = book.links(book.earlier_order(), have_same_words)
   if links.is_empty() { return }
-  right = book.links(book.current_order(), has_one_label)
+  right = book.links(book.current_order(), have_same_words)
   expect book.run(links, right) == (right, [])
 }
 
@@ -145,7 +145,7 @@ test "an item that's rewritten in place isn't reported" (book: Book, at: u8) {
   order = book.earlier_order()
   if order.is_empty() { return }
   item = order[Int(at) % order.size]
-  links = book.links(order, has_one_label: false)
+  links = book.links(order, have_same_words: false)
   before = book.files("", links, order)
   after: Files = before.map(((path, text)) => (path, text.replace("t{item}", "new")))
   expect mend_all(before, after) == (after, [])

@@ -50,9 +50,9 @@ pub spec fn Survey.is_sound(self) -> Bool {
 }
 
 // A link on a current page.
-pub data Occurrence { written: Written, label: Str, section: Place }
+pub data Occurrence { written: Written, words: Str, section: Place }
 
-fn Occurrence.mark(self) -> Mark { Mark { label: @label, url: @written.url() } }
+fn Occurrence.mark(self) -> Mark { Mark { words: @words, url: @written.url() } }
 
 // How a link stands before anything is done about it.
 type Standing =
@@ -63,14 +63,14 @@ type Standing =
 pub fn judge(survey: Survey, occurrence: Occurrence) -> Verdict {
   claim if survey.is_sound() {
     rules.allows(
-      survey.earlier, survey.current, survey.moves, occurrence.written, occurrence.label, result,
+      survey.earlier, survey.current, survey.moves, occurrence.written, occurrence.words, result,
     )
   }
 
   // A link that's already right stays untouched, and isn't reported either.
   claim if survey.is_sound()
       and rules.is_right(
-        survey.earlier, survey.current, survey.moves, occurrence.written, occurrence.label,
+        survey.earlier, survey.current, survey.moves, occurrence.written, occurrence.words,
       ) {
     result is :untouched
   }
@@ -112,7 +112,7 @@ pub fn judge_carried(survey: Survey, source: Str, link: Link, written: Written) 
     corrections: Corrections(),
   }
 
-  judge(alone, Occurrence { written, label: link.label, section: home })
+  judge(alone, Occurrence { written, words: link.words, section: home })
 }
 
 // Returns true if the next run would pass over this link, were it added to its page.
@@ -126,14 +126,14 @@ pub fn would_stay(survey: Survey, added: Occurrence) -> Bool {
 fn try_to_mend(survey: Survey, occurrence: Occurrence) -> Verdict {
   claim if survey.is_sound() {
     rules.allows(
-      survey.earlier, survey.current, survey.moves, occurrence.written, occurrence.label, result,
+      survey.earlier, survey.current, survey.moves, occurrence.written, occurrence.words, result,
     )
   }
 
   // The harm: a link that someone has written or edited since is changed only if it's broken.
   claim if survey.is_sound() and result is :mended(_, _) {
     rules.is_broken(survey.current, occurrence.written)
-      or rules.is_old(survey.earlier, occurrence.label, occurrence.written.url())
+      or rules.is_old(survey.earlier, occurrence.words, occurrence.written.url())
   }
 
   // A link is changed only to the clear winner for all that it may mean, if the wording hasn't
@@ -185,9 +185,9 @@ fn is_correction(survey: Survey, occurrence: Occurrence) -> Bool {
 // Returns the candidates for a link that works, but has drifted.
 fn find_drift(survey: Survey, occurrence: Occurrence) -> List<Place>? {
   claim if survey.is_sound() and result is not none {
-    rules.is_old(survey.earlier, occurrence.label, occurrence.written.url())
+    rules.is_old(survey.earlier, occurrence.words, occurrence.written.url())
       and not rules.is_right(
-        survey.earlier, survey.current, survey.moves, occurrence.written, occurrence.label,
+        survey.earlier, survey.current, survey.moves, occurrence.written, occurrence.words,
       )
   }
 
@@ -196,36 +196,36 @@ fn find_drift(survey: Survey, occurrence: Occurrence) -> List<Place>? {
   link = try target.parse(mark.url)
   here = try survey.current.resolve(from, link)
   if survey.is_beyond_doubt(from, link, here) { return none }
-  proof right_link_fits(survey, occurrence.written, occurrence.label, link, here)
+  proof right_link_fits(survey, occurrence.written, occurrence.words, link, here)
   survey.origins.find_drift(from, occurrence.section, mark, here)
 }
 
 fn assess(survey: Survey, occurrence: Occurrence) -> Standing {
   claim if survey.is_sound()
       and rules.is_plausible(
-        survey.earlier, survey.current, survey.moves, occurrence.written, occurrence.label,
+        survey.earlier, survey.current, survey.moves, occurrence.written, occurrence.words,
       ) {
     result is :right
   }
 
   claim if survey.is_sound() and result is :wrong(_) {
     rules.is_broken(survey.current, occurrence.written)
-      or rules.is_old(survey.earlier, occurrence.label, occurrence.written.url())
+      or rules.is_old(survey.earlier, occurrence.words, occurrence.written.url())
   }
 
-  Occurrence { written, label, section } = occurrence
+  Occurrence { written, words, section } = occurrence
   mark = occurrence.mark()
   link = target.parse(mark.url) else return :right
   here = survey.current.resolve(written.from, link)
     else return :wrong(survey.origins.meanings(survey.current, section, mark, link))
 
   if survey.is_beyond_doubt(written.from, link, here)
-      or survey.origins.fits(written.from, label, :plausible(here)) {
+      or survey.origins.fits(written.from, words, :plausible(here)) {
     return :right
   }
 
   // Nothing says that this works, so it's wrong if it was written for some other path. But if its
-  // label is new, someone may have meant what it says.
+  // words are new, someone may have meant what it says.
   if here is :unseen(path) {
     meanings = survey.origins.inherited_meanings(section, mark, link) else return :right
     is_same = meanings.is_empty() or meanings.any(meaning => meaning.place.path() == path)

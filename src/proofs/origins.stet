@@ -7,7 +7,7 @@ spec fn Origins.knows(self, earlier: Tree, moves: Moves, path: Str, found: Page,
     every link in found.sections[at].links {
       if rules.went_to(moves, path, found, at, from)
           and rules.led_to(earlier, moves, path, found, link, here) {
-        @fits(from, link.label, here)
+        @fits(from, link.words, here)
       }
     }
   }
@@ -17,14 +17,14 @@ spec fn Origins.knows(self, earlier: Tree, moves: Moves, path: Str, found: Page,
 spec fn Origins.fits_in(self, homes: Set<Place>, path: Str, found: Page, link: Link) -> Bool {
   every here: Fit {
     if rules.led_to(@earlier, @moves, path, found, link, here) {
-      every home in homes { @fits(home.path(), link.label, here) }
+      every home in homes { @fits(home.path(), link.words, here) }
     }
   }
 }
 
 // True if nothing that fitted before has been forgotten.
 spec fn Origins.extends(self, before: Origins) -> Bool {
-  every from: Text, label: Text, here: Fit {
-    if before.fits(from, label, here) { @fits(from, label, here) }
+  every from: Text, words: Text, here: Fit {
+    if before.fits(from, words, here) { @fits(from, words, here) }
   }
 }

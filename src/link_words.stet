@@ -1,5 +1,5 @@
 // Finds the words of each link in HTML. They're between its two tags, which may be in different
-// blocks.
+// blocks of the page.
 import ./inlines { Inlines }
 import ./link_syntax
 
@@ -9,7 +9,7 @@ type Element { sites: List<Int>, words_at: Int }
 pub type Reader {
   words: List<u8> = [],
   open: Map<Text, Element> = Map(),  // by name
-  labels: Map<Int, Text> = Map(),    // by where the link's target begins
+  by_site: Map<Int, Text> = Map(),   // each link's words, by where its target begins
 }
 
 pub fn Reader.new() -> Reader { Reader {} }
@@ -41,10 +41,10 @@ fn Reader.close(edit self, name: Str) {
 
   // If the tags are wrongly nested, another element has taken this one's words.
   if element.words_at > @words.size { return }
-  label = link_syntax.label_key(@words.split_off(element.words_at))
-  if label.is_empty() { return }
-  for site in element.sites { @labels[site] = label }
+  words = link_syntax.key_of(@words.split_off(element.words_at))
+  if words.is_empty() { return }
+  for site in element.sites { @by_site[site] = words }
 }
 
 // Returns the words of the link whose target begins at `site`, if it has any between its tags.
-pub fn Reader.label_at(self, site: Int) -> Text? { @labels.get(site) }
+pub fn Reader.words_for(self, site: Int) -> Text? { @by_site.get(site) }

@@ -1,7 +1,7 @@
 // Splits a Markdown page into blocks, by CommonMark's rules and GitHub's for tables and footnotes.
 // This decides which text can hold links, and which is code that only looks as if it did.
 import ./line_starts { Fence, heading_level, is_rule, opening_fence }
-import ./link_syntax { Definition }
+import ./link_syntax { ParsedDefinition }
 import ./markup { blanks, run_size, spaces }
 import ./names { Dialect }
 import ./scripts { Script }
@@ -13,7 +13,7 @@ pub type Kind =
   | code    // an indented line, or front matter
   | fenced  // a line inside a fence
   | html
-  | definition(Definition)
+  | definition(ParsedDefinition)
 
 pub data Block {
   kind: Kind,

@@ -20,7 +20,7 @@ fn Scanner.read_html_block(edit self) {
     match copy @text[@at] {
       '<' if @is_left_open() => break
       '<' => @read_angle_bracket()
-      '&' => @read_reference()
+      '&' => @read_entity()
       else => @keep(1)
     }
   }

@@ -168,7 +168,7 @@ fn Scanner.read_markdown(edit self) {
     }
     '`' => @read_code_span()
     '<' => @read_angle_bracket()
-    '&' => @read_reference()
+    '&' => @read_entity()
     '_' => @read_underscores()
     '[' => @open_bracket(is_image: false)
     '!' if @text.get(@at + 1) == '[' => @open_bracket(is_image: true)
@@ -196,8 +196,8 @@ fn Scanner.add_cue(edit self, kind: CueKind) {
   @found.cues.push(Cue { wording_at: @found.content.wording.size, kind })
 }
 
-fn Scanner.read_reference(edit self) {
-  if link_syntax.character_reference(@text, @at) is some((character, end)) {
+fn Scanner.read_entity(edit self) {
+  if link_syntax.entity(@text, @at) is some((character, end)) {
     @found.content.wording.extend(character)
     @at = end
   } else {

@@ -14,7 +14,7 @@ pub data Site { start: Int, end: Int, wrapping: Wrapping }
 pub data Link { site: Site, words: Text }
 
 // A line such as `[label]: target "title"`, which stops at `end`.
-pub data Definition { label: Text, site: Site, end: Int }
+pub data ParsedDefinition { label: Text, site: Site, end: Int }
 
 const scheme_characters =
   ascii_set_where(c => c is 'a'..='z' | 'A'..='Z' | '0'..='9' | '+' | '.' | '-')
@@ -39,7 +39,7 @@ pub fn inline_target(text: [u8], at: Int) -> (Site, Int)? {
   if text.get(close) == ')' { (site, close + 1) } else { none }
 }
 
-pub fn definition(text: [u8], at: Int) -> Definition? {
+pub fn definition(text: [u8], at: Int) -> ParsedDefinition? {
   close = try label_end(text, at)
   label = key_of(text[at + 1..close - 1])
   if not is_definable(label) or text.get(close) != ':' { return none }
@@ -48,7 +48,7 @@ pub fn definition(text: [u8], at: Int) -> Definition? {
   (site, target_end) = try read_target(text, start)
   if target_end == start { return none }
   end = if title_end(text, target_end) is some(after) { line_end(text, after) } else { none }
-  Definition { label, site, end: try (end else line_end(text, target_end)) }
+  ParsedDefinition { label, site, end: try (end else line_end(text, target_end)) }
 }
 
 // A label that begins with `^` is a footnote's.
@@ -65,7 +65,7 @@ pub fn key_of(written: [u8]) -> Text {
   unicode.fold_full(written.utf8_lossy().words().list().join(" "))
 }
 
-// Returns the URL that a target stands for, by undoing its escapes and character references.
+// Returns the URL that a target stands for, by undoing its escapes and entities.
 pub fn unescape(written: [u8], wrapping: Wrapping) -> List<u8> {
   in_markdown = wrapping is :bare | :angle_brackets
   var url = List<u8>(), at = 0
@@ -73,7 +73,7 @@ pub fn unescape(written: [u8], wrapping: Wrapping) -> List<u8> {
     if in_markdown and is_escape(written, at) {
       url.push(written[at + 1])
       at += 2
-    } else if character_reference(written, at) is some((character, end)) {
+    } else if entity(written, at) is some((character, end)) {
       url.extend(character)
       at = end
     } else {
@@ -85,8 +85,8 @@ pub fn unescape(written: [u8], wrapping: Wrapping) -> List<u8> {
   url
 }
 
-// Reads a reference such as `&amp;` at `at`, and returns its text and where it ends.
-pub fn character_reference(text: [u8], at: Int) -> (Text, Int)? {
+// Reads an entity such as `&amp;` at `at`, and returns its text and where it ends.
+pub fn entity(text: [u8], at: Int) -> (Text, Int)? {
   if text[at] != '&' { return none }
   (character, size) = try html.parse_reference(text[at + 1..], in_attribute: true)
   if text[at + size] == ';' { (character, at + 1 + size) } else { none }

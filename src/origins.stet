@@ -223,9 +223,9 @@ pub fn Origins.inherited_meanings(
   link: Target,
 ) -> List<Meaning>? {
   if @carried_meanings(section, mark) is some(meanings) { return meanings }
-  holders = @sources_of(section.path())
+  pages = @sources_of(section.path())
     .filter(source => @urls.get(source) is some(urls) and urls.has(mark.url))
-  if holders.is_empty() { none } else { @meanings_from(holders, link) }
+  if pages.is_empty() { none } else { @meanings_from(pages, link) }
 }
 
 // Returns all that a broken link in `section` may mean, by the best evidence that there is.

@@ -1,7 +1,7 @@
 // A tree's sections in one list, page after page. They're known by their positions in it.
 import ./sections { Section }
 import ./tree { Place, Tree }
-import ./wording { Span }
+import ./wording { PassageRange }
 
 pub data Outline {
   entries: List<Entry> = [],
@@ -74,8 +74,8 @@ pub fn Outline.titles(self, page: Int) -> List<Text> {
   @entries[@page_starts[page]..@page_starts[page + 1]].map(entry => entry.title)
 }
 
-pub fn Outline.with_subsections(self, section: Int) -> Span {
-  Span { start: section, end: @entries[section].end }
+pub fn Outline.with_subsections(self, section: Int) -> PassageRange {
+  PassageRange { start: section, end: @entries[section].end }
 }
 
 // Returns the section whose text an anchor's holder is among.

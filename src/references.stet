@@ -1,5 +1,5 @@
 // References such as `[the FAQ][faq]`, and the definitions that make links of them.
-import ./link_syntax { Link }
+import ./link_syntax { Link, ParsedDefinition }
 
 // Bracketed text that's a link if its page defines its label, and otherwise isn't.
 pub data Reference {
@@ -29,7 +29,7 @@ pub const reach = 120
 pub data Definition { link: Link, head: List<u8>, tail: List<u8>, start: Int, end: Int }
 
 // `text` has the markers of quotes and lists blanked out, and the definition begins at `start`.
-pub fn Definition.new(text: [u8], start: Int, found: link_syntax.Definition) -> Definition {
+pub fn Definition.new(text: [u8], start: Int, found: ParsedDefinition) -> Definition {
   Definition {
     link: Link { site: found.site, words: found.label },
     head: on_one_line(text[start..found.site.start]),

@@ -7,7 +7,7 @@ import ./leads { Lead, Owners, convincing_share, notable_share, supporting_share
 import ./outline { Outline }
 import ./page_moves { PageMove }
 import ./tree { Place, Tree }
-import ./wording { Comparison, Percent, Span, has_phrase, max_repeats }
+import ./wording { Comparison, PassageRange, Percent, has_phrase, max_repeats }
 
 // The points for the same heading or id, and the most for being where the rest of the page went.
 const namesake_bonus = 35

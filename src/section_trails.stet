@@ -19,10 +19,10 @@ fn Matcher.trail_of(self, from: Int, suspects: [Lead], subsections: Subsections)
     return drift.follow([sighting], lives_on: true)
   }
 
-  span = @before.with_subsections(from)
-  is_leaf = span.end == from + 1
-  phrases = @compared.earlier_wording(span)
-  own_phrases = @compared.earlier_wording(Span { start: from, end: from + 1 })
+  range = @before.with_subsections(from)
+  is_leaf = range.end == from + 1
+  phrases = @compared.earlier_wording(range)
+  own_phrases = @compared.earlier_wording(PassageRange { start: from, end: from + 1 })
 
   // A section that has the heading itself among its subsections isn't another place.
   var enclosing = Set<Int>()

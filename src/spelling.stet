@@ -130,8 +130,7 @@ fn escape(url: [u8], written: Written) -> List<u8> {
     if is_markdown and written.text.contains(['\\', c]) and markup.is_escape(['\\', c], 0) {
       text.extend(['\\', c])
     } else if c == '&'
-        and (written.text.contains("&amp;")
-          or link_syntax.character_reference(url, at) is not none) {
+        and (written.text.contains("&amp;") or link_syntax.entity(url, at) is not none) {
       text.extend("&amp;")
     } else if would_end_target(c, url, written) {
       text.extend(percent_escape(c))

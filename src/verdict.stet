@@ -55,7 +55,7 @@ pub data Occurrence { written: Written, words: Str, section: Place }
 fn Occurrence.mark(self) -> Mark { Mark { words: @words, url: @written.url() } }
 
 // How a link stands before anything is done about it.
-type Standing =
+type Assessment =
   | right
   | suspect(reason: Reason, meanings: List<Meaning>)
   | wrong(meanings: List<Meaning>)
@@ -200,7 +200,7 @@ fn find_drift(survey: Survey, occurrence: Occurrence) -> List<Place>? {
   survey.origins.find_drift(from, occurrence.section, mark, here)
 }
 
-fn assess(survey: Survey, occurrence: Occurrence) -> Standing {
+fn assess(survey: Survey, occurrence: Occurrence) -> Assessment {
   claim if survey.is_sound()
       and rules.is_plausible(
         survey.earlier, survey.current, survey.moves, occurrence.written, occurrence.words,

@@ -17,9 +17,9 @@ pub type Comparison {
   earlier: List<Passage>,
   current: List<Passage>,
   weights: List<u32>,  // for each phrase
-  // The current passages that have phrase p are holders[starts[p]..starts[p + 1]], last first.
+  // The current passages that have phrase p are postings[starts[p]..starts[p + 1]], last first.
   starts: List<u32>,
-  holders: List<u32>,
+  postings: List<u32>,
 }
 
 // How much of an earlier passage is in the current one at `to`. Unlike a share, a portion
@@ -27,7 +27,7 @@ pub type Comparison {
 pub data Overlap { to: Int, weight: Int, share: Percent, portion: Percent }
 
 // The passages from `start` up to `end`.
-pub data Span { start: Int, end: Int }
+pub data PassageRange { start: Int, end: Int }
 
 // What more passages than this have in common says nothing about where one of them went. Leaving
 // it out also keeps the work in proportion to the size of the documentation.
@@ -92,25 +92,25 @@ pub fn Phrasebook.compare(
   take earlier: List<Passage>,
   take current: List<Passage>,
 ) -> Comparison {
-  weights = @count_holders(earlier).map(count => {
+  weights = @count_passages(earlier).map(count => {
     if 0 < count <= max_repeats { unique_weight / count } else { 0 }
   })
 
   // Each start begins at the end of its phrase's range, and steps back as that's filled.
-  var starts = @count_holders(current) + [0]
+  var starts = @count_passages(current) + [0]
   for phrase in 1..starts.size { starts[phrase] += starts[phrase - 1] }
-  var holders = List.filled(starts[starts.size - 1], u32(0))
+  var postings = List.filled(starts[starts.size - 1], u32(0))
   for at, passage in current {
     for phrase in passage {
       starts[phrase] -= 1
-      holders[starts[phrase]] = u32(at)
+      postings[starts[phrase]] = u32(at)
     }
   }
 
-  Comparison { earlier, current, weights, starts, holders }
+  Comparison { earlier, current, weights, starts, postings }
 }
 
-fn Phrasebook.count_holders(self, passages: [Passage]) -> List<u32> {
+fn Phrasebook.count_passages(self, passages: [Passage]) -> List<u32> {
   var counts = List.filled(@next_number(), u32(0))
   for passage in passages {
     for phrase in passage { counts[phrase] += 1 }
@@ -126,8 +126,8 @@ pub fn Comparison.overlaps(self, from: Int) -> List<Overlap> {
     weight = @weights[phrase]
     if weight == 0 { continue }
     total += weight
-    for holder in @holders[@starts[phrase]..@starts[phrase + 1]] {
-      shared.get_or_insert(holder, 0) += weight
+    for to in @postings[@starts[phrase]..@starts[phrase + 1]] {
+      shared.get_or_insert(to, 0) += weight
     }
   }
 
@@ -151,19 +151,19 @@ pub fn Comparison.distinct_share(self, from: Int, rival: Int, to: Int) -> Percen
   share_of(shared, total)
 }
 
-pub fn Comparison.earlier_wording(self, from: Span) -> Passage {
+pub fn Comparison.earlier_wording(self, from: PassageRange) -> Passage {
   union(@earlier[from.start..from.end])
 }
 
 // Returns the portion of some earlier wording that's anywhere in `to`, or none if it's no evidence.
-pub fn Comparison.portion(self, phrases: Passage, to: Span) -> Percent? {
+pub fn Comparison.portion(self, phrases: Passage, to: PassageRange) -> Percent? {
   var shared = 0, total = 0
   for phrase in phrases {
     weight = @weights[phrase]
     if weight == 0 { continue }
     total += weight
-    holders = @holders[@starts[phrase]..@starts[phrase + 1]]
-    if holders.get(holders.partition_point(at => at >= to.end)) is some(at) and at >= to.start {
+    having = @postings[@starts[phrase]..@starts[phrase + 1]]
+    if having.get(having.partition_point(at => at >= to.end)) is some(at) and at >= to.start {
       shared += weight
     }
   }

@@ -90,7 +90,7 @@ fn mend_folder(options: Options, earlier: Tree, current: Tree) -> u8 {
     options.dry_run
       or (repair.bytes is not none and is_saved(repair))
       or ((every finding in repair.findings { finding.verdict is not :mended(_, _) })
-        and (every parting in repair.partings { parting.outcome is not :restored(_, _) })
+        and (every finding in repair.label_findings { finding.outcome is not :restored(_, _) })
         and every removal in repair.removals { removal.outcome is not :removed })
   }
 

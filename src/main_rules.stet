@@ -3,7 +3,7 @@ part of main
 
 spec fn has_left(repair: Repair) -> Bool {
   (any finding in repair.findings { finding.verdict is :left(_, _) })
-    or (any parting in repair.partings { parting.outcome is :left(_, _) })
+    or (any finding in repair.label_findings { finding.outcome is :left(_, _) })
     or any removal in repair.removals { removal.outcome is :left(_) }
 }
 

@@ -4,12 +4,13 @@ part mend_rules, proofs/mend
 import ./additions { Addition }
 import ./changes
 import ./corrections
+import ./label_findings { LabelFinding }
 import ./link_syntax { Link, Site }
 import ./mixups
 import ./moves { Moves }
 import ./origins
 import ./page { Page }
-import ./partings { Parting }
+import ./partings
 import ./provenance { Provenance }
 import ./removals { Removal }
 import ./rewrite { Edit }
@@ -25,12 +26,12 @@ pub data Finding { site: Site, verdict: Verdict }
 pub data Repair {
   path: Text,
   findings: List<Finding>,
-  partings: List<Parting> = [],
+  label_findings: List<LabelFinding> = [],
   removals: List<Removal> = [],
   bytes: List<u8>?,
 }
 
-// Returns a repair for each current page that has any findings, partings or removals. It adds
+// Returns a repair for each current page that has any findings or removals. It adds
 // definitions only if it `restores`, and removes them only if it `prunes`.
 pub fn plan(
   earlier: Tree,
@@ -93,10 +94,10 @@ pub fn plan(
 
     unused: List<Removal> = if prunes { removals.find(found) } else { [] }
     findings = examine(survey, path, found, unused)
-    parted = partings.find(survey, sources, path, found, restores)
+    label_findings = partings.find(survey, sources, path, found, restores)
       + mixups.find(survey, sources, path, found, rewrite.by_start(edits_for(findings)))
-    if findings.is_empty() and parted.is_empty() and unused.is_empty() { continue }
-    planned = prune(found, restore(found, retarget(path, found, findings), parted), unused)
+    if findings.is_empty() and label_findings.is_empty() and unused.is_empty() { continue }
+    planned = prune(found, restore(found, retarget(path, found, findings), label_findings), unused)
     proof giving_up_keeps_the_rules(
       survey, path, found, findings, planned.findings, unused, planned.removals,
     )
@@ -162,47 +163,52 @@ fn retarget(path: Str, found: Page, findings: [Finding]) -> Repair {
   give_up(Repair { path, findings, bytes: none }, :unwritable)
 }
 
-// Adds the partings to a repair that has only new targets, with each definition that the page can
-// take.
-fn restore(found: Page, retargeted: Repair, parted: [Parting]) -> Repair {
+// Adds the findings about labels to a repair that has only new targets, with each definition that
+// the page can take.
+fn restore(found: Page, retargeted: Repair, label_findings: [LabelFinding]) -> Repair {
   proved require has_just_new_targets(found, retargeted.findings, retargeted.bytes)
   claim result.path == retargeted.path and identical(result.findings, retargeted.findings)
-  claim is_mended(found, result.findings, result.partings, result.bytes)
-  claim every parting in result.partings { parting.outcome is :left(_, _) or parted.has(parting) }
+  claim is_mended(found, result.findings, result.label_findings, result.bytes)
+  claim every finding in result.label_findings {
+    finding.outcome is :left(_, _) or label_findings.has(finding)
+  }
 
-  wanted = additions_for(parted)
-  if wanted.is_empty() { return Repair { ..retargeted, partings: parted } }
+  wanted = additions_for(label_findings)
+  if wanted.is_empty() {
+    return Repair { ..retargeted, label_findings: label_findings }
+  }
+
   before = page.parse(retargeted.bytes else found.bytes, found.dialect)
-  labels = Set.of(additions.applicable(before, wanted).map(each => each.label))
-  settled = parted.map(parting => {
-    is_kept = parting.outcome is :restored(_, addition) and labels.has(addition.label)
-    if is_kept { parting } else { parting.given_up(:unwritable) }
+  added = Set.of(additions.applicable(before, wanted).map(each => each.label))
+  settled = label_findings.map(finding => {
+    is_kept = finding.outcome is :restored(_, addition) and added.has(addition.label)
+    if is_kept { finding } else { finding.given_up(:unwritable) }
   })
 
   kept = additions_for(settled)
-  if kept.is_empty() { return Repair { ..retargeted, partings: settled } }
+  if kept.is_empty() { return Repair { ..retargeted, label_findings: settled } }
   after = additions.apply(before, kept) else panic("they're applicable")
-  Repair { ..retargeted, partings: settled, bytes: after.bytes }
+  Repair { ..retargeted, label_findings: settled, bytes: after.bytes }
 }
 
-fn additions_for(parted: [Parting]) -> List<Addition> {
-  claim result == new_definitions(parted)
+fn additions_for(label_findings: [LabelFinding]) -> List<Addition> {
+  claim result == new_definitions(label_findings)
   claim if result.is_empty() {
-    every parting in parted { parting.outcome is not :restored(_, _) }
+    every finding in label_findings { finding.outcome is not :restored(_, _) }
   }
 
-  parted.filter_map(parting => {
-    :restored(_, addition) = parting.outcome else return none
+  label_findings.filter_map(finding => {
+    :restored(_, addition) = finding.outcome else return none
     addition
   })
 }
 
 // Adds the removals to a repair that has none, and makes each that the page can do without.
 fn prune(found: Page, mended: Repair, unused: [Removal]) -> Repair {
-  proved require is_mended(found, mended.findings, mended.partings, mended.bytes)
+  proved require is_mended(found, mended.findings, mended.label_findings, mended.bytes)
   claim result.path == mended.path
     and identical(result.findings, mended.findings)
-    and identical(result.partings, mended.partings)
+    and identical(result.label_findings, mended.label_findings)
   claim has_just_its_changes(found, result)
   claim are_of_same_definitions(unused, result.removals)
 
@@ -224,8 +230,8 @@ pub fn give_up(planned: Repair, reason: Reason) -> Repair {
     and result.bytes is none
     and differ_only_by_giving_up(planned.findings, result.findings)
   claim every finding in result.findings { finding.verdict is not :mended(_, _) }
-  claim result.partings.size == planned.partings.size
-    and every parting in result.partings { parting.outcome is not :restored(_, _) }
+  claim result.label_findings.size == planned.label_findings.size
+    and every finding in result.label_findings { finding.outcome is not :restored(_, _) }
   claim are_of_same_definitions(planned.removals, result.removals)
     and every removal in result.removals { removal.outcome is :left(_) }
 
@@ -234,9 +240,15 @@ pub fn give_up(planned: Repair, reason: Reason) -> Repair {
     Finding { ..finding, verdict: :left(reason, [place]) }
   })
 
-  parted = planned.partings.map(parting => parting.given_up(reason))
+  label_findings = planned.label_findings.map(finding => finding.given_up(reason))
   unused = planned.removals.map(removal => removal.given_up(reason))
-  Repair { path: planned.path, findings: left, partings: parted, removals: unused, bytes: none }
+  Repair {
+    path: planned.path,
+    findings: left,
+    label_findings: label_findings,
+    removals: unused,
+    bytes: none,
+  }
 }
 
 fn edits_for(findings: [Finding]) -> List<Edit> {

@@ -36,8 +36,8 @@ pub spec fn restores_rightly(
   restores: Bool,
   planned: Repair,
 ) -> Bool {
-  current.pages.get(planned.path) is some(found) and every parting in planned.partings {
-    if parting.outcome is :restored(_, addition) {
+  current.pages.get(planned.path) is some(found) and every finding in planned.label_findings {
+    if finding.outcome is :restored(_, addition) {
       restores and rules.may_restore(earlier, current, sources, planned.path, found, addition)
     }
   }
@@ -114,11 +114,11 @@ pub spec fn has_just_its_changes(found: Page, planned: Repair) -> Bool {
   opaque
   made = removals_made(planned.removals)
   if made.is_empty() {
-    return is_mended(found, planned.findings, planned.partings, planned.bytes)
+    return is_mended(found, planned.findings, planned.label_findings, planned.bytes)
   }
 
   planned.bytes is some(bytes) and any mended: List<u8>? {
-    is_mended(found, planned.findings, planned.partings, mended)
+    is_mended(found, planned.findings, planned.label_findings, mended)
       and removals.apply(page.parse(mended else found.bytes, found.dialect), made)?.bytes == bytes
   }
 }
@@ -128,14 +128,14 @@ pub spec fn has_just_its_changes(found: Page, planned: Repair) -> Bool {
 spec fn is_mended(
   found: Page,
   findings: [Finding],
-  parted: [Parting],
+  label_findings: [LabelFinding],
   new_bytes: List<u8>?,
 ) -> Bool {
   opaque
-  added = new_definitions(parted)
+  added = new_definitions(label_findings)
   if added.is_empty() {
     return has_just_new_targets(found, findings, new_bytes)
-      and every parting in parted { parting.outcome is not :restored(_, _) }
+      and every finding in label_findings { finding.outcome is not :restored(_, _) }
   }
 
   new_bytes is some(bytes) and any retargeted: List<u8>? {
@@ -152,9 +152,9 @@ spec fn removals_made(unused: [Removal]) -> [Removal] {
   unused.filter(each => each.outcome is :removed)
 }
 
-spec fn new_definitions(parted: [Parting]) -> [Addition] {
-  last = parted.last() else return []
-  others = new_definitions(parted[..parted.size - 1])
+spec fn new_definitions(label_findings: [LabelFinding]) -> [Addition] {
+  last = label_findings.last() else return []
+  others = new_definitions(label_findings[..label_findings.size - 1])
   :restored(_, addition) = last.outcome else return others
   others + [addition]
 }

@@ -1,9 +1,9 @@
 // Finds the references that have picked up another page's definition, as when two pages that each
 // had a `[1]` are merged.
 import ./aims { Destination }
+import ./label_findings { LabelFinding }
 import ./link_syntax { Link }
 import ./page { Page }
-import ./partings { Parting }
 import ./provenance { Provenance }
 import ./references { Reference }
 import ./spelling { Written }
@@ -23,13 +23,13 @@ pub fn find(
   path: Str,
   found: Page,
   new_targets: Map<Int, List<u8>>,
-) -> List<Parting> {
+) -> List<LabelFinding> {
   // Nothing is changed for them.
   claim every mixup in result { mixup.outcome is :left(:redefined, _) }
 
   if survey.unchanged.has(path) or found.definitions.is_empty() { return [] }
   contributors = survey.origins.sources_of(path) + [path]
-  var mixups = List<Parting>()
+  var mixups = List<LabelFinding>()
   for label, uses in found.references().group_by(reference => reference.label) {
     link = found.definitions.get(label)?.link else continue
     users = Set.of(uses.flat_map(each => copy provenance.sources(path, each)))
@@ -105,7 +105,7 @@ fn gather(
   provenance: Provenance,
   path: Str,
   misled: Map<Text, Version>,
-) -> Parting? {
+) -> LabelFinding? {
   var first: (Int, List<u8>)? = none, candidates = Set<Destination>()
   for reference in uses {
     sources = provenance.sources(path, reference)
@@ -118,5 +118,5 @@ fn gather(
   }
 
   (at, name) = try first
-  Parting { at, name, outcome: :left(:redefined, candidates.keys()) }
+  LabelFinding { at, name, outcome: :left(:redefined, candidates.keys()) }
 }

@@ -1,26 +1,13 @@
 // Finds the references that have been parted from their definitions, and what would restore them.
 import ./additions { Addition }
-import ./aims { Destination }
+import ./aims
+import ./label_findings { LabelFinding, Outcome }
 import ./page { Page }
 import ./provenance { Provenance }
 import ./references { Definition, Reference }
 import ./rules
 import ./tree { Tree }
-import ./verdict { Occurrence, Reason, Survey }
-
-// A label whose references no longer have their own definition. `at` is the first of them, and
-// `name` is how that definition spelled it.
-pub data Parting { at: Int, name: List<u8>, outcome: Outcome }
-
-pub type Outcome =
-  | restored(Destination, Addition)
-  | left(reason: Reason, candidates: List<Destination>)
-
-// Returns the parting as it's reported if its definition isn't added after all.
-pub fn Parting.given_up(self, reason: Reason) -> Parting {
-  :restored(destination, _) = @outcome else return self
-  Parting { ..self, outcome: :left(reason, [destination]) }
-}
+import ./verdict { Occurrence, Survey }
 
 // A definition that some of a page's references had, on the earlier page `source`.
 type Loss { source: Text, definition: Definition }
@@ -32,7 +19,7 @@ pub fn find(
   path: Str,
   found: Page,
   restores: Bool,
-) -> List<Parting> {
+) -> List<LabelFinding> {
   claim every parting in result {
     keeps_rules(parting, survey, provenance, path, found, restores)
   }
@@ -40,7 +27,7 @@ pub fn find(
   if survey.unchanged.has(path) { return [] }
   in_anchors = labels_in_anchors(found)
   mentioned = found.references()
-  var parted = List<Parting>()
+  var parted = List<LabelFinding>()
   for label, uses in mentioned.group_by(reference => reference.label) {
     if found.definitions.has(label) { continue }
     parting = parting_of(survey, provenance, path, found, label, uses) else continue
@@ -58,7 +45,7 @@ pub fn find(
 }
 
 pub spec fn keeps_rules(
-  parting: Parting,
+  parting: LabelFinding,
   survey: Survey,
   provenance: Provenance,
   path: Str,
@@ -77,7 +64,7 @@ fn parting_of(
   found: Page,
   label: Str,
   uses: [Reference],
-) -> Parting? {
+) -> LabelFinding? {
   claim if result is some(parting) and parting.outcome is :restored(_, addition) {
     addition.label == label and not rules.is_broken(survey.current, addition.written_on(path))
   }
@@ -89,7 +76,7 @@ fn parting_of(
   sources = uses.flat_map(each => copy provenance.sources(path, each))
   losses = find_losses(survey.earlier, label, sources)
   outcome = follow(survey, path, found, label, losses)
-  Parting { at: first.at, name: losses[0].definition.name(), outcome }
+  LabelFinding { at: first.at, name: losses[0].definition.name(), outcome }
 }
 
 fn were_links(earlier: Tree, provenance: Provenance, path: Str, uses: [Reference]) -> Bool {

@@ -1,10 +1,10 @@
 // Words what was done, and what's left for a person.
 import printf
 import ./aims { Destination }
+import ./label_findings { LabelFinding }
 import ./mend { Finding, Repair }
 import ./names
 import ./page { Page }
-import ./partings { Parting }
 import ./removals { Removal }
 import ./tree { Place }
 import ./verdict { Reason }
@@ -13,12 +13,12 @@ pub data Totals { mended: Int = 0, pages: Int = 0, removed: Int = 0, left: Int =
 
 pub fn Totals.add(edit self, repair: Repair) {
   mended = repair.findings.count(finding => finding.verdict is :mended(_, _))
-    + repair.partings.count(parting => parting.outcome is :restored(_, _))
+    + repair.label_findings.count(finding => finding.outcome is :restored(_, _))
   @mended += mended
   if mended > 0 { @pages += 1 }
   @removed += repair.removals.count(removal => removal.outcome is :removed)
   @left += repair.findings.count(finding => finding.verdict is :left(_, _))
-  @left += repair.partings.count(parting => parting.outcome is :left(_, _))
+  @left += repair.label_findings.count(finding => finding.outcome is :left(_, _))
   @left += repair.removals.count(removal => removal.outcome is :left(_))
 }
 
@@ -42,12 +42,12 @@ pub fn Totals.summary(self, is_dry_run: Bool) -> Text {
 }
 
 // Something that the report tells of.
-pub type Item = link(Finding) | label(Parting) | unused(Removal)
+pub type Item = link(Finding) | label(LabelFinding) | unused(Removal)
 
 fn Item.at(self) -> Int {
   match self {
     :link(finding) => finding.site.start
-    :label(parting) => parting.at
+    :label(finding) => finding.at
     :unused(removal) => removal.definition.start
   }
 }
@@ -58,8 +58,8 @@ pub fn describe(repair: Repair, found: Page, name: Str) -> List<Text> {
     tells_of(result, :link(finding), repair.path, found, name)
   }
 
-  claim every parting in repair.partings {
-    tells_of(result, :label(parting), repair.path, found, name)
+  claim every finding in repair.label_findings {
+    tells_of(result, :label(finding), repair.path, found, name)
   }
 
   claim every removal in repair.removals {
@@ -68,7 +68,7 @@ pub fn describe(repair: Repair, found: Page, name: Str) -> List<Text> {
 
   items = (
     repair.findings.map(each => Item.link(each))
-      + repair.partings.map(each => Item.label(each))
+      + repair.label_findings.map(each => Item.label(each))
       + repair.removals.map(each => Item.unused(each))
   ).sorted_by(item => item.at())
   var lines = List<Text>(), line_number = 1, counted = 0
@@ -109,7 +109,7 @@ fn lines_about(item: Item, path: Str, found: Page, name: Str, line_number: Int) 
       :mended(_, _) => 1
       :left(_, candidates) => 1 + candidates.size
     }
-    :label(parting) => match parting.outcome {
+    :label(finding) => match finding.outcome {
       :restored(_, _) => 1
       :left(_, candidates) => 1 + candidates.size
     }
@@ -126,18 +126,18 @@ fn lines_about(item: Item, path: Str, found: Page, name: Str, line_number: Int) 
         :left(reason, places) => left_lines(link, reason, places.map(each => seen_from(path, each)))
       }
     }
-    :label(parting) => {
-      label = "{start} {parting.name.utf8_lossy()}"
-      match parting.outcome {
-        :restored(_, addition) => ["{label} -> {addition.target.utf8_lossy()}"]
-        :left(reason, places) => left_lines(label, reason, places.map(each => shown(path, each)))
+    :label(finding) => {
+      subject = "{start} {finding.name.utf8_lossy()}"
+      match finding.outcome {
+        :restored(_, addition) => ["{subject} -> {addition.target.utf8_lossy()}"]
+        :left(reason, places) => left_lines(subject, reason, places.map(each => shown(path, each)))
       }
     }
     :unused(Removal { definition, outcome, .. }) => {
-      label = "{start} {definition.name().utf8_lossy()}"
+      subject = "{start} {definition.name().utf8_lossy()}"
       match outcome {
-        :removed => ["{label} is removed ({found.written(definition.link).utf8_lossy()})"]
-        :left(reason) => left_lines(label, reason, [])
+        :removed => ["{subject} is removed ({found.written(definition.link).utf8_lossy()})"]
+        :left(reason) => left_lines(subject, reason, [])
       }
     }
   }

@@ -3,6 +3,7 @@ import ./blocks
 import ./link_syntax { Wrapping }
 import ./page { Page }
 import ./sections { Section }
+import ./sifting { sift }
 import ./spelling { Written }
 
 // A definition's line, without its ending, and the label's key and the target that are in it.
@@ -70,15 +71,8 @@ spec fn listed(additions: [Addition], line_end: [u8]) -> [u8] {
 
 // Returns as many of the additions as can be applied together, in order.
 pub fn applicable(before: Page, additions: [Addition]) -> List<Addition> {
-  if is_left_open(before) { [] } else { sift(before, [], additions) }
-}
-
-// Trying them by halves takes few readings of the page, since it's rare for one to be refused.
-fn sift(before: Page, kept: [Addition], others: [Addition]) -> List<Addition> {
-  if apply(before, kept + others) is not none { return kept + others }
-  if others.size <= 1 { return copy kept }
-  half = others.size / 2
-  sift(before, sift(before, kept, others[..half]), others[half..])
+  if is_left_open(before) { return [] }
+  sift([], additions, tried => apply(before, tried) is not none)
 }
 
 // Returns true if the page ends inside code or HTML, which would take in any definition.

@@ -7,6 +7,7 @@ import ./markup { margin_characters }
 import ./page { Page }
 import ./references { Definition }
 import ./rewrite
+import ./sifting { sift }
 import ./verdict { Reason }
 
 // An unused definition. Its `position` among its page's definitions stays the same when targets are
@@ -74,7 +75,7 @@ pub fn applicable(found: Page, before: Page, removals: [Removal]) -> List<Remova
 
   // One removal can clear the way for another, which mustn't be left for the next run.
   while not others.is_empty() {
-    more = sift(before, made, others)
+    more = sift(made, others, tried => apply(before, tried) is not none)
     if more.size == made.size { break }
     made = more
     positions = Set.of(made.map(each => each.position))
@@ -82,14 +83,6 @@ pub fn applicable(found: Page, before: Page, removals: [Removal]) -> List<Remova
   }
 
   made
-}
-
-// Trying them by halves takes few readings of the page, since it's rare for one to be refused.
-fn sift(before: Page, made: [Removal], others: [Removal]) -> List<Removal> {
-  if apply(before, made + others) is not none { return made + others }
-  if others.size <= 1 { return copy made }
-  half = others.size / 2
-  sift(before, sift(before, made, others[..half]), others[half..])
 }
 
 // Returns false if the definition's first line also begins a list item or a footnote.

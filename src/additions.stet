@@ -13,8 +13,7 @@ pub fn Addition.written_on(self, path: Str) -> Written {
   Written { from: path, text: @target, wrapping: @wrapping }
 }
 
-// Returns the page with the definitions, or none if they'd do more or less than define their
-// labels.
+// Returns the page with the definitions, or none unless all that they do is define their labels.
 pub fn apply(before: Page, additions: [Addition]) -> Page? {
   claim if result is some(after) {
     identical(after, page.parse(after.bytes, before.dialect))

@@ -46,8 +46,7 @@ fn links_on(path: Str, found: Page, sections: Set<Place>) -> List<Placed> {
   links
 }
 
-// `drifted` has the candidates of the links in `before` that would have drifted if left as they
-// were.
+// `drifted` has the candidates of each link in `before` that would have drifted if left alone.
 fn compare(
   current: Tree,
   path: Str,
@@ -65,8 +64,8 @@ fn compare(
     }
   }
 
-  // A correction to some other place is known by its position among its section's links with its
-  // words.
+  // A correction to any other place is known by its position among its section's links that have
+  // the same words.
   groups = after.group_by(link => (link.section, link.mark.words))
   for key, was in before.group_by(link => (link.section, link.mark.words)) {
     now = groups.get(key) else continue
@@ -88,8 +87,7 @@ pub fn Corrections.includes(self, current: Tree, from: Str, mark: Mark) -> Bool 
     and corrected.destinations.has((copy mark.words, here))
 }
 
-// Returns true if writing this link on the page at `from` would hide a correction from the next
-// run.
+// Returns true if the next run would miss a correction, were this link on the page at `from`.
 pub fn Corrections.is_undone_by(self, from: Str, mark: Mark) -> Bool {
   @pages.get(from) is some(corrected) and corrected.replaced.has(mark)
 }

@@ -3,8 +3,7 @@
 import ./tree { Place }
 import ./wording { Percent }
 
-// The portions of the old wording that have to be in a place for it to have moved or remained
-// there.
+// The portions of the old wording that a place needs, for that to have moved or remained there.
 pub const moved_portion = 80
 const remaining_portion = 20
 

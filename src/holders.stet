@@ -7,8 +7,7 @@ import ./wording { max_repeats }
 // How much of a section's body and links, and of its page's paragraphs, come before some point.
 pub data Extent { body: Int = 0, links: Int = 0, paragraphs: Int = 0 }
 
-// A holder runs up to the next one. `group` is where its list item begins on the page, or else its
-// block.
+// A holder runs up to the next one. `group` is where its list item, or else its block, begins.
 pub data Holder { start: Extent, group: Int, has_content: Bool = false, ids: List<Text> = [] }
 
 // An anchor with no words or picture belongs to its group, and if that has none, to what follows.

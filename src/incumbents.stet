@@ -1,6 +1,5 @@
 // Several earlier sections may have a current one's heading, and no wording that tells them apart.
-// What's around them then says which one it is. The others can't have become it, since it was there
-// all along.
+// What's around them then says which one it has been all along. The others can't have become it.
 part of section_moves
 
 // What a current section has that an earlier one had. The fields are compared in order, from the

@@ -81,9 +81,8 @@ pub fn find_owners(leads: [List<Lead>]) -> Map<Int, Owners> {
 }
 
 // Takes out of each lead the wording that its destination had anyway, from its owner. Otherwise a
-// deleted page would seem to have moved to any sibling that was written from the same template. The
-// leads to `shared` passages are kept whole, since those are known to stand for several earlier
-// ones.
+// deleted page would seem to have moved to any sibling that was written from the same template. A
+// lead to a `shared` passage is kept whole, since that's known to stand for several earlier ones.
 pub fn discount(
   leads: [Lead],
   from: Int,

@@ -70,8 +70,7 @@ pub fn is_callout(rest: [u8]) -> Bool {
 // `blocks` makes in `Parser.ends_paragraph`. It stops at list items, footnotes and table rules,
 // which the parser has dealt with before it asks that. And it takes any line in angle brackets for
 // HTML, since a tag can't be read until its expressions are found. It doesn't know the line's
-// containers, so it pays no attention to indentation or quotes, and it runs on past a rule such as
-// `***`.
+// containers, so it ignores indentation and quotes. It also runs on past a rule such as `***`.
 pub fn guess_paragraph_end(text: [u8], start: Int) -> Int {
   var end = start + text[start..].find_or_end('\n')
   while end < text.size {

@@ -9,8 +9,7 @@ pub type Wrapping = bare | angle_brackets | quoted_attribute | bare_attribute | 
 // Where a link's target is in its page, without the brackets or quotes around it.
 pub data Site { start: Int, end: Int, wrapping: Wrapping }
 
-// `words` are those that the link is attached to, as a key. A definition has only its label for
-// that.
+// `words` are those that the link is attached to, as a key. A definition's are its label.
 pub data Link { site: Site, words: Text }
 
 // A line such as `[label]: target "title"`, which stops at `end`.

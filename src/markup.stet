@@ -1,5 +1,4 @@
-// The smallest pieces of Markdown, which all of its readers share: white space, escapes and code
-// spans.
+// The small pieces of Markdown that all of its readers share: white space, escapes and code spans.
 
 pub const blanks = ascii_set(" \t")
 pub const line_blanks = ascii_set(" \t\r")  // with the CR that a line may end in

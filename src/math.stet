@@ -60,8 +60,8 @@ fn display_end(text: [u8], page: [u8], start: Int) -> Int? {
 }
 
 // A formula's lines may begin with `+` or be just `=`, which Markdown takes for a new block.
-// They're still its paragraph if the dollars set them off, and no blank line, heading or next item
-// ends it.
+// They're still its paragraph if the dollars set them off, and if there's no blank line, heading or
+// next list item among them.
 fn set_off_end(text: [u8], page: [u8], start: Int) -> Int? {
   close = start + 2 + try page[start + 2..].find_bytes("$$")
   (rest, some(below)) = page[start + 2..close].cut('\n') else return none

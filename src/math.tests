@@ -1,6 +1,5 @@
 // Mixes math and MDX comments with real links, and with dollars that aren't math. Just the real
-// links may be mended, and the anchors have to be those that the page would have without the
-// delimiters.
+// links may be mended, and the page has to have the anchors that it would without the delimiters.
 import ./helpers { check_links, tree_of }
 
 // URL is a link, and FAKE only looks like one. Each of these can share a line with any other.

@@ -31,8 +31,8 @@ pub data Repair {
   bytes: List<u8>?,
 }
 
-// Returns a repair for each current page that has any findings or removals. It adds
-// definitions only if it `restores`, and removes them only if it `prunes`.
+// Returns a repair for each current page that has any findings or removals. It adds definitions
+// only if it `restores`, and removes them only if it `prunes`.
 pub fn plan(
   earlier: Tree,
   current: Tree,

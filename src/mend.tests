@@ -5,8 +5,7 @@ const b = prose("b")
 const c = prose("c")
 const d = prose("d")
 
-// Returns the page at `path` once it's mended, and then why each link was left, with its
-// candidates.
+// Returns the page at `path` once it's mended, and then each left link's reason and candidates.
 fn mended(path: Str, before: Files, after: Files) -> Text {
   done = Mending(before, after)
   var shown = text_at(done.pages, path)
@@ -32,8 +31,7 @@ fn after_split(text: Str) -> Text {
   mended("from.md", before, after)
 }
 
-// Mends a link to x.md#use, on a page that stayed as it was, after x.md and y.md were given this
-// text.
+// Mends a link to x.md#use, on a page that stayed as it was, after x.md and y.md got this text.
 fn after_edit(was: Str, x: Str, y: Str = "") -> Text {
   link = "[use](x.md#use)"
   mended(

@@ -43,8 +43,8 @@ pub spec fn restores_rightly(
   }
 }
 
-// True if the repair has removals only if they're asked for, and then for just the unused
-// definitions.
+// True if the repair has removals only if they're asked for, and then for just the definitions that
+// nothing uses.
 pub spec fn prunes_rightly(current: Tree, prunes: Bool, planned: Repair) -> Bool {
   opaque
   current.pages.get(planned.path) is some(found)

@@ -12,8 +12,7 @@ import ./verdict { Survey }
 // What an earlier page's definition of a label was, and where it should lead now.
 type Version { name: List<u8>, url: List<u8>, meant: Destination?, candidates: List<Destination> }
 
-// The definition that a label has now. `now` is where it leads once it's mended, unless it's
-// broken.
+// The definition that a label has now. Unless it's broken, `now` is where it leads once mended.
 type InForce { url: List<u8>, now: Destination? }
 
 // `new_targets` has the targets that this run gives to the page's links, by where they begin.

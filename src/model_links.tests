@@ -1,5 +1,5 @@
-// How the generated documentation names its pages and writes its links. This shares no code with
-// the program.
+// How the generated pages are named, and how their links are written. This is part of the model, so
+// it shares no code with the program.
 
 pub table File | path: Str {
   home         | "index.md"

@@ -33,8 +33,7 @@ pub fn is_index(page: Str) -> Bool { index_names.has(stem(name_of(page))) }
 
 pub fn parts(path: Str) -> List<Str> { path.split('/').filter(name => not name.is_empty()) }
 
-// Follows a relative path from a folder. If it leaves the documentation, the result begins with
-// `..`.
+// Follows a relative path from a folder. A result outside the documentation begins with `..`.
 pub fn follow(folder: Str, path: Str) -> Text {
   var names = parts(folder)
   for name in parts(path) {

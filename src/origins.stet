@@ -31,8 +31,7 @@ pub type Origins {
   // What the earlier links meant, by the section and the page that each was clearly carried to.
   // The list is empty for one that was already broken.
   carried: Map<Place, Map<Mark, List<Meaning>>> = Map(),
-  // For each current page, where the links that were carried to it may rightly lead, by their
-  // words.
+  // For each current page, and by a link's words, where those carried to it may rightly lead.
   fitting: Map<Text, Map<Text, Set<Fit>>> = Map(),
   // What they meant wherever they were, or none if they disagree.
   anywhere: Map<Mark, Meaning?> = Map(),
@@ -214,8 +213,7 @@ pub fn Origins.find_drift(
 // Returns true if some earlier link had these words and this target.
 pub fn Origins.has_seen(self, mark: Mark) -> Bool { @anywhere.has(mark) }
 
-// Like `carried_meanings`, but settles for the same target on a page that this one has wording
-// from.
+// Like `carried_meanings`, but settles for the same target on any source of this page's wording.
 pub fn Origins.inherited_meanings(
   self,
   section: Place,

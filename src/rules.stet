@@ -54,8 +54,7 @@ pub spec fn may_restore(
     }
 }
 
-// True if the reference was traced to the earlier copy, and each page that it may be from defined
-// it.
+// True if the reference was traced to the earlier copy, and all its possible pages defined it.
 pub spec fn was_link(
   earlier: Tree,
   provenance: Provenance,
@@ -140,8 +139,7 @@ pub spec fn is_unchanged(earlier: Tree, current: Tree, path: Str) -> Bool {
     and was.bytes == now.bytes
 }
 
-// True if the same pages, files and folders are under `folder` in both copies, with the same
-// contents.
+// True if `folder` has the same pages, files and folders in both copies, with the same contents.
 pub spec fn is_all_unchanged(earlier: Tree, current: Tree, folder: Str) -> Bool {
   every path: Text {
     if is_under(path, folder) { is_same_entry(earlier, current, path) }
@@ -199,8 +197,7 @@ pub spec fn became(moves: Moves, was: Place, fit: Fit) -> Bool {
   }
 }
 
-// A convincing candidate is enough, even if it has rivals. What wasn't read is taken to have
-// stayed.
+// A convincing candidate is enough, even if it has rivals. What wasn't read counts as unmoved.
 spec fn is_match(moves: Moves, was: Place, now: Place) -> Bool {
   (was is :unseen(_) and now == was) or any candidate in moves.candidates_for(was) {
     candidate.is_convincing and candidate.place == now

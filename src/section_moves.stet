@@ -11,14 +11,12 @@ import ./wording { Comparison, PassageRange, Percent, has_phrase, max_repeats }
 
 // The points for the same heading or id, and the most for being where the rest of the page went.
 const namesake_bonus = 35
-
 const page_bonus = 40
 
 // This is enough under the same heading, but not under another.
 const subsections_share = 40
 
-// Where an earlier page went. `twin` is the page that it became, if that has the very same
-// headings.
+// Where an earlier page went. `twin` is the page that it became, if no heading has changed.
 type Home { shares: Map<Int, Percent>, stays: Int?, twin: Int? }
 
 // A section's direct subsections, and the leads of those that have a clear destination.
@@ -253,8 +251,7 @@ fn Matcher.narrow(self, from: Int, take found: List<Lead>) -> List<Lead> {
   if @before.entries[from].is_holder { @narrow_anchor(from, found) } else { found }
 }
 
-// A section that's still at its address with most of its wording hasn't moved, even if it was
-// copied.
+// A section that's still at its address with most of its wording hasn't moved, even if copied.
 fn Matcher.stays(self, from: Int, lead: Lead) -> Bool {
   before = @before.entries[from]
   after = @after.entries[lead.to]

@@ -1,8 +1,7 @@
 // Finds which of some changes to a page can be made together.
 
-// Returns `kept`, and then as many of the `others` as `is_allowed` takes along with those, in
-// order. Trying them by halves takes few readings of the page, since it's rare for one to be
-// refused.
+// Returns `kept`, and then as many of the `others` as are allowed along with those, in order.
+// Trying them by halves takes few readings of the page, since it's rare for one to be refused.
 pub fn sift<T: Copy>(kept: [T], others: [T], is_allowed: fn([T]) -> Bool) -> List<T> {
   if is_allowed(kept + others) { return kept + others }
   if others.size <= 1 { return copy kept }

@@ -136,8 +136,8 @@ fn try_to_mend(survey: Survey, occurrence: Occurrence) -> Verdict {
       or rules.is_old(survey.earlier, occurrence.words, occurrence.written.url())
   }
 
-  // A link is changed only to the clear winner for all that it may mean, if the wording hasn't
-  // left.
+  // A link is changed only to the clear winner for all that it may mean, and never to a place that
+  // the wording has left.
   claim if result is :mended(place, _) {
     assess(survey, occurrence) is :wrong(meanings)
       and not meanings.is_empty()

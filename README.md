@@ -1,27 +1,34 @@
 # mend-links
 
-Repairs the relative links in a folder of Markdown pages after pages have moved or split. It
-compares the folder with an earlier copy, works out from their shared wording where each page and
-headed section went, and rewrites the links' targets in place. A link with no clear destination is
-left as it is, and reported with its candidates. So is a link that still works but has drifted: its
-wording has moved on, as it does after a new "Step 1", or was deleted and another section took its
-anchor.
+When you move, rename or split the pages in a folder of Markdown documentation, the links between
+them break. This command repairs them. It compares the folder with a copy from before the change,
+works out from their shared wording where each page and section went, and rewrites the links in
+place. If a link has no clear destination, the command leaves it as it is, and tells you where it
+might belong.
 
+## Running it
 Build it with `stet release -o out/mend-links`, and put out/ on your PATH.
 
-    mend-links EARLIER DOCS              # mends the links in DOCS
-    mend-links EARLIER DOCS --dry-run    # only reports
-    mend-links EARLIER DOCS --restore    # also adds the definitions that references have lost
-    mend-links EARLIER DOCS --prune      # also removes the definitions that nothing uses
+You need two folders. DOCS is the documentation as it is now, and EARLIER is a copy from before it
+was reorganized, which is only read. They can't be the same folder, or one inside the other. To get
+EARLIER, run `cp -r docs ../old` before you start. If it's too late for that, and docs/ is in git,
+take it from the last commit before the change. At the top of the repository, if that commit is HEAD:
 
-Pages are the files that end in .md, .markdown or .mdx. EARLIER and DOCS can't be the same folder,
-or one inside the other.
+    mkdir ../old
+    git archive HEAD:docs | tar -x -C ../old
 
-It exits with 0 if no link is left to check, 1 if some are, and 2 if it couldn't read or save a file.
-A link that was broken in the earlier copy too is among those left to check.
+Then run one of these. You can combine the options.
+
+    mend-links ../old docs --dry-run    # reports what it would do, and changes nothing
+    mend-links ../old docs              # mends the links in docs/
+    mend-links ../old docs --restore    # also adds the definitions that references have lost
+    mend-links ../old docs --prune      # also removes the definitions that nothing uses
+
+It exits with 0 if no link is left for you to check, 1 if some are, and 2 if it couldn't read or save
+a file.
 
 ## An example
-In an empty folder:
+Here a guide moves and gets a new heading, and an FAQ is split in two. Run this in an empty folder:
 
 ```sh
 mkdir -p old docs/start
@@ -36,6 +43,9 @@ echo "$billing" > docs/billing.md
 echo "$accounts" > docs/accounts.md
 mend-links old docs
 ```
+
+It prints this, and exits with 1, since only you can say which half of the FAQ was meant:
+
 ```text
 docs/index.md:1: ./guide.md#install -> ./start/setup.md#setting-up
 docs/index.md:2: faq.md is left: it could mean several places
@@ -45,24 +55,49 @@ docs/start/setup.md:2: index.md -> ../index.md
 Mended 2 links in 2 pages. Left 1 link for you to check.
 ```
 
+## When a link is left
+The report gives a reason for each link that it leaves, and any places that it may belong, each on a
+line that begins with "maybe". Correct the link by hand, and run the command again to check it.
+
+| The link | What happened | What to do |
+|-|-|-|
+| could mean several places | Its destination was split or copied, or its text has moved on from the old address. | Choose one of the places. |
+| has no convincing match | One place is like its destination, but too little to be sure, as when a picture was redrawn. | Look at that place, and link to it if it's right. |
+| led to something that's gone | Its destination seems to have been deleted. The link may still work, but then it reaches other text. | Find a new destination, or remove the link. |
+| led nowhere in the earlier copy either | It was already broken, or it's new and mistyped. | Correct it or remove it. |
+| works, but its old destination seems to have moved | It now reaches something else, as a link to "Step 1" does after a new first step is added. | Link to the place that's shown, unless you want what it reaches now. |
+| led to something outside what was read | It led out of the folder or to a hidden file, and its page has moved. | Check that the path that's shown exists, and use it. |
+| leads outside what was read, but may have been written for another folder | It leaves the folder, and has a target that meant something else before its page moved. | Check where it leads, and use the place that's shown if that was meant. |
+| lost its definition | It's a reference whose definition is no longer on its page. | Run with `--restore`. If it's still left, add the definition by hand. |
+| now uses another definition | It's a reference that picked up another page's definition of its label. | Give it a new label, and define that. |
+| can't be rewritten without changing the page | The repair or the removal would change how other text reads. | Make the change by hand, and check the text around it. |
+| is on a page that couldn't be saved | The save failed, or someone edited the page during the run. | Deal with the error that was printed, and run the command again. |
+
 ## What it mends
-- Inline links, images, reference definitions, `href`, `src` and `srcset` in HTML, and `to` in MDX,
-  but nothing in code, math, comments or front matter. In MDX's JavaScript, only tags have links.
-- Links to pages, headings, HTML anchors and folders, and to other files if their contents are
-  unchanged, even when another file has taken their path.
+Pages are the files that end in .md, .markdown or .mdx.
+- It mends inline links, images, reference definitions, `href`, `src` and `srcset` in HTML, and `to`
+  in MDX. It changes nothing in code, math, comments or front matter, and in MDX's JavaScript it
+  changes only the links in tags.
+- It follows links to pages, headings, HTML anchors and folders. It follows links to other files if
+  their contents are unchanged, even when another file has taken their path.
 - A link to an HTML anchor goes with the heading, paragraph, list item, table row or HTML block that
   holds it. A heading may have its own id, as `{#id}` or `{: #id .wide }`.
-- The style is kept: a leading `./`, a missing or `.html` extension, a trailing slash, escapes, angle
-  brackets, a query and a title.
+- Each link keeps its style: a leading `./`, a missing or `.html` extension, a trailing slash,
+  escapes, angle brackets, a query and a title.
 
 Only the two folders are read, so a link that leaves DOCS can't be checked. It's reported if its
 page's move upset it. To mend those too, compare two copies of the whole repository.
 [NOTES.md](NOTES.md) has the finer rules.
 
+It takes about 2 seconds and 150 MB to plan the repairs for 9 MB of pages, and 18 seconds and 1.3 GB
+for 90 MB. Restoring 120,000 definitions in those adds about a quarter to the time and a fifth to
+the memory, and removing as many adds next to nothing. Saving adds about a millisecond for each page.
+
 ## References that lose their definitions
-When a page is split, its definitions (`[faq]: faq.md`) stay with one half, and on the other
-`[the FAQ][faq]` is no longer a link. Each such label is reported once for each page, with where it
-should lead:
+A reference such as `[the FAQ][faq]` is a link only if its page has a definition of its label, such
+as `[faq]: faq.md`. When a page is split, its definitions stay with one half, and the references on
+the other stop being links. Each such label is reported once for each page, with where it should
+lead:
 
     docs/s/b.md:3: [faq] is left: it lost its definition
         maybe ../faq.md
@@ -76,7 +111,8 @@ is reported as one that "now uses another definition". Nothing is changed for it
 
 ## Definitions that nothing uses
 With `--prune`, each definition whose label no reference on its page uses is removed, even if it was
-unused before. It works with or without `--restore`.
+unused before. It works with or without `--restore`. Without `--prune`, such a definition is checked
+and mended like any other link.
 
     docs/g.md:5: [faq] is removed (faq.md)
     Mended 0 links in 0 pages. Removed 1 definition.
@@ -90,7 +126,7 @@ empty. A definition that can't be removed is reported as left, as when two numbe
 become one without it.
 
 ## Limits
-Most of these come with no warning.
+Most of these come with no warning, so read the changes before you commit them.
 
 A definition can be lost:
 - `--prune` sees no use on a page that includes this one, in a fence that the site shows as Markdown,
@@ -127,7 +163,8 @@ A link can be left wrong, or be sent to the wrong place:
   picture or section of the same name.
 - A definition that moves with its references isn't checked if it happens to work.
 - A new page's broken link may be pointed at what the same link on another page leads to.
-- Links with the same words on one page can hide each other's drift.
+- A link that works but reaches the wrong text can go unreported, if another link on its page has the
+  same words.
 - A link out of DOCS that never worked goes unreported.
 
 Some folders are slow, or get little mended:
@@ -138,91 +175,50 @@ Some folders are slow, or get little mended:
 - If a manual keeps many equal versions side by side, and the same pages move in each, their links
   are left for you to check.
 
-## How far it can be trusted
-All of these rules are about what the program reads as a link, a definition or a heading, and that
-reading is only tested. Text that it misreads has no protection: a link there may be missed, code may
-be changed, and `--prune` may remove a definition that's in use. The known cases are among the
-limits above.
+## What's proved, and what's only tested
+The program reads each page to find its links, definitions and headings. It then gives each place
+that a link might belong a score, mostly for how much of the old wording is there. The reading and
+the scores are only tested, and the proofs rest on both. Text that's misread has no protection.
 
-**Proved**, for runs that don't crash. The rules are written out in src/rules.stet,
+**These are proved**, for runs that don't crash. The rules are written out in src/rules.stet,
 src/removal_rules.stet, src/mend_rules.stet and src/main_rules.stet.
-- These links are neither changed nor reported, apart from unused definitions under `--prune`:
-  - One that isn't relative, or is just `#` or `#top`.
-  - One that leads where it did in the earlier copy, if neither its page nor the page, file or folder
-    that it reaches has changed at all. No score has a say in this.
-  - One that reaches a convincing match for its old destination, which is where an earlier link with
-    its label led. That earlier link has to have clearly come to this page. If the destination's
-    wording has drifted, the link may be reported, but still isn't changed.
-- A link that isn't broken is changed only if some earlier link had both its label and its target.
-  It's never pulled away from new writing, which is anything in DOCS that wasn't matched to an
-  earlier page, section, file or folder.
-- A link is changed only to a convincing candidate that scores at least 30 points above every other.
-  If the link could mean several things, they all have to have that winner. It's never changed to a
-  place that its wording was found to have left.
-- A link counts as reaching a page or a heading only if that page or anchor was found in DOCS.
-- A definition is added only with `--restore`, and only if its target isn't broken. Every reference
-  on the page that would use it has to have been traced to earlier pages that all defined its label.
-- A definition is removed only with `--prune`, and only if no use of its label was found on its page
-  and its target isn't `#` or empty. With `--prune`, each such definition is either removed or left.
-- Each broken relative link is mended, removed or left.
-- Whatever is mended, restored, removed or left gets a line in the report, and so does each
-  candidate. What those lines say, including their line numbers, is only tested. If the report can't
-  be written out, the pages are still changed.
-- A saved page differs from the one that was read in just three ways. Mended targets are put in.
-  Restored definitions are added at the end, after at most two line ends. Removed definitions' lines
-  are taken out, with nothing else but white space.
-- A page is saved only if it's still as it was when it was read. If it isn't saved, its changes are
-  reported as left. A dry run saves nothing, and reports what it would do.
-- Once both folders have been read, the exit code is 2 if a save failed, or else 1 if anything was
-  left, or else 0. So 0 means that every broken link was mended or removed, or in a dry run would be.
-  It doesn't vouch for links out of DOCS, links that work but reach the wrong thing, or references
-  that lost their definitions.
+- A link is neither mended nor left for you if it isn't relative, or if it leads where it did and
+  neither its page nor what it reaches has changed at all. `--prune` may still remove it, if it's an
+  unused definition.
+- A link is changed only to a place whose score is good enough by itself, and at least 30 points
+  above every other's.
+- A link that isn't broken is changed only if an earlier link had the same words and target. It's
+  never pulled away from a place in DOCS that wasn't matched to anything in the earlier copy.
+- Each broken relative link is mended, removed or left, and whatever is done or left gets a line in
+  the report. What that line says is only tested.
+- A definition is added only with `--restore`, and only if its target isn't broken, and each
+  reference that would use it was traced to earlier pages that defined its label.
+- A definition is removed only with `--prune`, and only if no use of its label was found on its page.
+- A saved page differs from the one that was read only by its mended targets, its added and removed
+  definitions, and white space that goes with those definitions.
+- A page isn't saved in a dry run, or if it's found to have changed since it was read.
+- Exit code 0 means that every broken link was mended or removed, or in a dry run would be. That
+  doesn't cover links out of DOCS, links that work but reach the wrong thing, or references that lost
+  their definitions.
 
-**Checked on every run**. It's proved that these checks are made.
-- Each new target is read back, and has to be relative and lead to the chosen place, which exists.
-- Each mended page is parsed again before it's saved, and has to have the same headings, wording,
-  anchors, labels and other links. With definitions added, it has to have the same references too,
-  and each definition has to be in force.
-- A pruned page is parsed again too. It has to have the same text, nesting, list numbers, anchors and
-  labels in use, and every definition that isn't reported as removed. Two bullet lists, quotes or
-  code blocks that had only a definition between them may still become one.
+**These are checked on every run**, and it's proved that the checks are made. Each new target has to
+be relative, and lead to the chosen place, which has to exist. Each changed page is read again before
+it's saved, and has to have the same wording, anchors and other links. The runtime also allows no
+writing outside DOCS.
 
-The runtime also allows no writing outside DOCS, so EARLIER can't be changed.
-
-**Only tested**
-- Listing the folders and reading Markdown: what's a link or a definition, whether it's relative,
-  which path it names, which labels a page uses, and which blocks and anchors it has. NOTES.md says
-  which syntax is read.
-- The scores, which decide what's a convincing match and what clearly went where, and finding what a
-  link meant. So it's only tested that links reach the right section, that a right link stays if
-  either of its pages has changed, and that a second run changes nothing.
-- That a link which has drifted is reported, and that its correction is then left alone.
-- Which earlier page a reference came from. So it's only tested that a parted reference, or one that
-  uses another page's definition, is reported, and that a restored definition has its own
-  destination, title and style.
-- That an unused definition which can be removed is, and isn't mended as well. Also where its lines
-  begin and end, and which blank lines go with them.
-- That math, comments and MDX's JavaScript are never rewritten, apart from the targets of the
-  JavaScript's tags, and that a label in them counts as used. That's a matter of reading Markdown.
-- That a link which can be mended is. The proofs would allow it to be left and reported.
-- Keeping a link's style, which candidates are listed, the report's wording, order and totals, and
-  that it says nothing else.
-- That a crash, a failing disk or a second run at the same time leaves each page whole. If a run is
+**Everything else is only tested**, by fixed examples and by generated reorganizations whose right
+answers are known. That includes:
+- that a link goes to the right section, that a right link stays if either of its pages has changed,
+  and that a second run changes nothing
+- that a link which can be mended is, and that a definition which can be restored or removed is
+- that a link which works but reaches the wrong text is reported, and so is a reference without its
+  own definition, and that a restored definition leads to the right place
+- that code, math, comments and JavaScript aren't rewritten, and that every use of a label is found
+- that a link keeps its style, and that the report is worded and totaled correctly
+- that a crash, a failing disk or a second run at the same time leaves each page whole. If a run is
   cut short, run it again.
 
-Generated reorganizations are run through the whole program and compared with a model, line by line.
-Their sections are moved, reworded, copied, split or deleted. Their links are to headings and whole
-pages, in Markdown and HTML and in many styles, with repeated labels and link-like text among them.
-The model allows more than one outcome for a link to a page whose sections had different fates, and
-for some links that work only by accident. Smaller generated tests cover renumbered folders with
-their pictures, steps and chapters that shift, pages that trade names, subheadings that come and go,
-look-alike pages, repeated headings, HTML anchors and what holds them, the attributes of tags and
-headings, math, comments and JavaScript, and links and code nested in lists, footnotes and MDX
-components. Links out of DOCS have only fixed examples. Pages with references are split and merged
-against a model of their own, with and without `--restore`. Another model covers pruning, and a
-third the blank lines that it takes.
-
-It takes about 2 seconds and 150 MB to plan the repairs for 9 MB of pages, and 18 seconds and 1.3 GB
-for 90 MB. Restoring 120,000 definitions in those adds about a quarter to the time and a fifth to
-the memory, and removing as many adds next to nothing. Saving adds about a millisecond for each
-page.
+## Working on it
+`stet test` runs the tests, and `stet prove` checks the proofs. Unit tests are beside their modules in
+src/, and those in src/end_to_end/ run the whole command. `stet test --scripts` adds the scripts in
+test/, which try the built program on a real disk and on large folders.

@@ -113,8 +113,11 @@ pub fn Reader.new(page: [u8], layout: Layout) -> Reader {
 
 // Reads the next block. Code is shown as it's written, so it isn't given any content here.
 pub fn Reader.read(edit self, block: Block) -> Inlines {
+  // Fences are many of a manual's lines, and have nothing to scan for.
+  if block.kind is :fenced and not @counts_every_label(block) { return Inlines {} }
+
   var scanner = @scanner_for(block)
-  scanner.add_block_labels(block)
+  if @counts_every_label(block) { scanner.add_labels(@context.text, block.end) }
   match block.kind {
     :heading(_) | :paragraph => scanner.read_markdown_block()
     :html => scanner.read_html_block()

@@ -68,16 +68,14 @@ fn Scanner.read_tag(edit self, tag: Tag) {
   if has_links { @found.links.append(links) }
 }
 
-// Adds the labels of a block that isn't read as Markdown. One may be closed in a later block, since
-// each line of code is a block by itself.
-fn Scanner.add_block_labels(edit self, block: Block) {
-  has_labels = match block.kind {
+// Returns true if any label whose brackets open in the block counts as used. They may close in a
+// later one, since each line of code is a block by itself.
+fn Reader.counts_every_label(self, block: Block) -> Bool {
+  match block.kind {
     :code | :html => true
-    :fenced | :definition(_) => @is_linkless()
+    :fenced | :definition(_) => block.start < @linkless_end
     :heading(_) | :paragraph => false
   }
-
-  if has_labels { @add_labels(@context.text, block.end) }
 }
 
 // Adds each defined label whose brackets open between here and `end`, and close within `text`.

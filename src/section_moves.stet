@@ -198,6 +198,7 @@ fn Matcher.intakes(self, from: Int, subsections: Subsections) -> List<Intake> {
 }
 
 fn Matcher.credit_intakes(self, from: Int, own: [Lead], intakes: [Intake]) -> List<Lead> {
+  if intakes.is_empty() { return copy own }
   var found = Map.of(own, lead => (lead.to, lead))
   for Intake { to, share, .. } in intakes {
     edit lead = found.get_or_insert(to, @weigh(from, Lead { to }, @has_same_title(from, to)))

@@ -194,8 +194,8 @@ src/removal_rules.stet, src/mend_rules.stet and src/main_rules.stet.
 - A definition is added only with `--restore`, and only if its target isn't broken, and each
   reference that would use it was traced to earlier pages that defined its label.
 - A definition is removed only with `--prune`, and only if no use of its label was found on its page.
-- A saved page differs from the one that was read only by its mended targets, its added and removed
-  definitions, and white space that goes with those definitions.
+- A saved page differs from the one that was read only by its mended targets, its added definitions
+  and the lines of its removed ones. Adding or removing a definition may also change white space.
 - A page isn't saved in a dry run, or if it's found to have changed since it was read.
 - Exit code 0 means that every broken link was mended or removed, or in a dry run would be. That
   doesn't cover links out of DOCS, links that work but reach the wrong thing, or references that lost
